@@ -1,6 +1,69 @@
-// The units that a tape is marked in.
+// Lengths, and how people read and type them.
+//
+// All the lengths of one sail are whole numbers of its tape's smallest step, which is a millimeter
+// or a sixteenth of an inch. So no number is converted or rounded on its way from dock to loft.
 
-pub table Units | label: Str {
-  metric        | "Meters"
-  imperial      | "Feet and inches"
+pub table Units | label: Str        | steps: Str {
+  metric        | "Meters"          | "millimeters"
+  imperial      | "Feet and inches" | "sixteenths of an inch"
+}
+
+// That's 200 m or 1,041 ft, either of which is well over the tallest mast.
+const max_steps = 200_000
+
+// Zero isn't a length, so that it can't stand in for one that nobody took.
+pub type Length = Int where 1 <= it <= max_steps
+
+const steps_per_inch = 16
+const steps_per_foot = 12 * steps_per_inch
+
+// Gives "12.450 m" or "40 ft 10 1/4 in".
+pub fn Units.show(self, steps: Size) -> Text {
+  if self is :metric { return "{steps / 1000}.{(steps % 1000).zero_pad(3)} m" }
+  if steps < steps_per_foot { return show_inches(steps) }
+  "{steps / steps_per_foot} ft {show_inches(steps % steps_per_foot)}"
+}
+
+// For a difference or a tolerance, which reads better as "20 mm" than as "0.020 m".
+pub fn Units.show_small(self, steps: Size) -> Text {
+  if self is :metric and steps < 1000 { "{steps} mm" } else { @show(steps) }
+}
+
+fn show_inches(steps: Size) -> Text {
+  (whole, sixteenths) = (steps / steps_per_inch, steps % steps_per_inch)
+  if sixteenths == 0 { return "{whole} in" }
+  if whole == 0 { "{fraction(sixteenths)} in" } else { "{whole} {fraction(sixteenths)} in" }
+}
+
+// Gives some sixteenths in their lowest terms, such as "3/4".
+pub fn fraction(sixteenths: Int) -> Text {
+  factor = [8, 4, 2].first_where(it => sixteenths % it == 0) else 1
+  "{sixteenths / factor}/{steps_per_inch / factor}"
+}
+
+// Reads "12.45" or "12,45". Anything finer than a millimeter is refused, and not rounded.
+pub fn read_meters(text: Str) -> Length? {
+  with_point = text.trim().replace(",", ".")
+  (whole, after_point) = with_point.cut('.')
+  decimals = after_point else ""
+  if decimals.size > 3 { return none }
+  millimeters = try read_count(decimals + "0".repeat(3 - decimals.size))
+  Length.of((try read_count(whole)) * 1000 + millimeters)
+}
+
+// Some tapes count only inches, so those may be 12 or more if there are no feet.
+pub fn read_feet_and_inches(feet: Str, inches: Str, sixteenths: Int) -> Length? {
+  (whole_feet, whole_inches) = (try read_count(feet.trim()), try read_count(inches.trim()))
+  if (whole_feet > 0 and whole_inches >= 12) or not (0 <= sixteenths < steps_per_inch) {
+    return none
+  }
+
+  Length.of(whole_feet * steps_per_foot + whole_inches * steps_per_inch + sixteenths)
+}
+
+// A blank counts as 0.
+fn read_count(digits: Str) -> Int? {
+  if digits.is_empty() { return 0 }
+  count = try digits.parse_digits(10)
+  if count <= max_steps { Int(count) } else { none }
 }

@@ -1,0 +1,38 @@
+expect Units.metric.show(12_450) == "12.450 m"
+expect Units.metric.show(45) == "0.045 m"
+expect Units.metric.show_small(999) == "999 mm"
+expect Units.metric.show_small(1_000) == "1.000 m"
+expect Units.imperial.show(7_844) == "40 ft 10 1/4 in"
+expect Units.imperial.show(192) == "1 ft 0 in"
+expect Units.imperial.show(191) == "11 15/16 in"
+expect Units.imperial.show_small(6) == "3/8 in"
+expect Units.imperial.show_small(0) == "0 in"
+
+test "meters are read with a point or a comma" {
+  expect read_meters(each("12.45", "12,45", " 12.450 ", "012.45")) == 12_450
+  expect read_meters(".045") == 45
+  expect read_meters(each("3", "3.")) == 3_000
+}
+
+test "meters that would need a guess or rounding are refused" {
+  expect read_meters(each("", ".", "0", "-1", "1.-5", "1.2345", "1.2.3", "1e2", "12 45", "1.é"))
+    is none
+  expect read_meters(each("12450", "200.001", "9223372036854775807")) is none
+}
+
+test "feet and inches are read with either left blank" {
+  expect read_feet_and_inches("40", "10", 4) == 7_844
+  expect read_feet_and_inches("2", "", 0) == 384
+  expect read_feet_and_inches("", "24", 0) == 384
+  expect read_feet_and_inches("", "", 0) is none
+  expect read_feet_and_inches("1", each("12", "1.5", "-1"), 0) is none
+  expect read_feet_and_inches("1", "1", each(-1, 16)) is none
+}
+
+test "every length in meters reads back as it's shown" (length: Length) {
+  expect read_meters(Units.metric.show(length).replace(" m", "")) == length
+}
+
+test "no two lengths are shown alike" (units: Units, length: Length, step: u8) {
+  expect units.show(length) != units.show(length + step + 1)
+}
