@@ -1,0 +1,76 @@
+// Which measurement to ask the owner for next.
+import ./checking { judge }
+import ./sheet { Survey }
+
+// Each has the id of a measurement.
+pub type Request = measure_again(Int) | measure(Int)
+
+pub fn Request.id(self) -> Int {
+  match self {
+    :measure_again(id) | :measure(id) => id
+  }
+}
+
+// How many of the checks that use this measurement disagree.
+pub fn failures(survey: Survey, id: Int) -> Int {
+  survey.sheet.checks.count(
+    it => it.details.involves(id) and judge(it.details, survey.numbers) is :disagrees(_)
+  )
+}
+
+// How many of them pass, and so vouch for it.
+pub fn passes(survey: Survey, id: Int) -> Int {
+  survey.sheet.checks.count(
+    it => it.details.involves(id) and judge(it.details, survey.numbers) is :passes(_)
+  )
+}
+
+// `confirmed` has the measurements that were taken again and came out the same. To ask for one of
+// those a third time would tell us nothing.
+pub fn next_request(survey: Survey, confirmed: [Int]) -> Request? {
+  // It asks again for a measurement in the most failures, and does that before anything else.
+  claim if result is some(:measure_again(id)) {
+    failures(survey, id) > 0
+      and not confirmed.has(id)
+      and every other in survey.sheet.measurements {
+        confirmed.has(other.id) or failures(survey, other.id) <= failures(survey, id)
+      }
+  } else {
+    every other in survey.sheet.measurements {
+      confirmed.has(other.id) or failures(survey, other.id) == 0
+    }
+  }
+
+  // The owner is never sent for something that isn't on the sheet, or let go with a number missing.
+  claim if result is some(request) {
+    survey.sheet.has_measurement(request.id())
+  } else {
+    every measurement in survey.sheet.measurements { survey.numbers.has(measurement.id) }
+  }
+
+  if likeliest_culprit(survey, confirmed) is some(id) { return :measure_again(id) }
+  missing = try survey.sheet.measurements.first_where(it => not survey.numbers.has(it.id))
+  :measure(missing.id)
+}
+
+// A tie goes to the one that the fewest checks vouch for, and then to the first on the sheet.
+fn likeliest_culprit(survey: Survey, confirmed: [Int]) -> Int? {
+  suspects =
+    survey.sheet.measurements.filter(it => failures(survey, it.id) > 0 and not confirmed.has(it.id))
+  worst = try suspects.max_by(it => failures(survey, it.id))
+  tied = suspects.filter(it => failures(survey, it.id) == failures(survey, worst.id))
+  (tied.min_by(it => passes(survey, it.id)) else worst).id
+}
+
+pub data Progress { measurements: Int, entered: Int, checks: Int, passing: Int, failing: Int }
+
+pub fn progress(survey: Survey) -> Progress {
+  verdicts = survey.sheet.checks.map(it => judge(it.details, survey.numbers))
+  Progress {
+    measurements: survey.sheet.measurements.size,
+    entered: survey.sheet.measurements.count(it => survey.numbers.has(it.id)),
+    checks: verdicts.size,
+    passing: verdicts.count(it => it is :passes(_)),
+    failing: verdicts.count(it => it is :disagrees(_)),
+  }
+}
