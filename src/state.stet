@@ -1,10 +1,13 @@
 // What the server saves, and the rules that it follows. Rows are held in memory, and each change is
 // synced to a log on disk before the reply is sent.
 import server/members
+import server/private_rows { Private }
 import server/saved_state
 import server/store
 import ./boat { Boat, BoatIndexes }
 import ./roles { Role }
+import ./sail { Sail, SailIndexes }
+import ./sail_rules
 
 // A form shows the message that follows each `where`.
 pub type UserName = Text
@@ -14,6 +17,9 @@ pub type State {
   // By user id. Show these to others, and not email addresses.
   pub names: store.Table<Text, UserName> = store.Table(),
   pub boats: store.Table<Text, Boat, store.InMemory, BoatIndexes> = store.Table(),  // by id
+
+  // By id. Each belongs to its boat's owner, and only access.stet can look inside it.
+  pub sails: store.Table<Text, Private<Sail>, store.InMemory, SailIndexes> = store.Table(),
 }
 
 pub State is store.Tables
@@ -39,7 +45,7 @@ pub State is saved_state.Stored {
   // This runs after every change, whichever mutation, job or sign-up made it. If a rule is broken,
   // nothing is saved. Each `proved require` has `stet prove` show that no mutation can break one.
   fn rules(before: State, after: State, edit tx: saved_state.Tx) {
-    State { names, boats } = after
+    State { names, boats, sails } = after
     is_sailmaker = tx.role >= Role.sailmaker.rank()
 
     only_own_name = names.all_changes(before.names, (member_id, _, _) => member_id == tx.user_id)
@@ -57,5 +63,81 @@ pub State is saved_state.Stored {
 
     kept_same_owner = tx.keeps_rule("a boat never changes hands", same_owner)
     proved require kept_same_owner
+
+    only_own_sails = sails.all_old_rows(before.sails, stored => stored.owner == tx.user_id)
+    kept_own_sails =
+      tx.keeps_rule("an owner changes only their own sails", only_own_sails or is_sailmaker)
+    proved require kept_own_sails
+
+    lofts_part = sails.all_changes(before.sails, (_, was, now) => {
+      is_sailmaker or sail_rules.leaves_lofts_part(opened(was), opened(now))
+    })
+
+    kept_lofts_part = tx.keeps_rule("only a sailmaker writes a sheet or cuts a sail", lofts_part)
+    proved require kept_lofts_part
+
+    owners_part = sails.all_changes(before.sails, (_, was, now) => {
+      now?.owner == tx.user_id or sail_rules.leaves_owners_part(opened(was), opened(now))
+    })
+
+    kept_owners_part = tx.keeps_rule("only the owner enters numbers or signs off", owners_part)
+    proved require kept_owners_part
+
+    agreed = sails.all_changes(
+      before.sails,
+      (_, was, now) => sail_rules.signs_only_agreement(opened(was), opened(now)),
+    )
+    kept_agreed = tx.keeps_rule("nobody signs off until everything agrees", agreed)
+    proved require kept_agreed
+
+    withdrawn = sails.all_changes(
+      before.sails,
+      (_, was, now) => sail_rules.withdraws_stale_sign_off(opened(was), opened(now)),
+    )
+    kept_withdrawn = tx.keeps_rule("a change withdraws the sign-off", withdrawn)
+    proved require kept_withdrawn
+
+    cut_as_signed = sails.all_changes(
+      before.sails,
+      (_, was, now) => sail_rules.cuts_only_what_was_signed(opened(was), opened(now)),
+    )
+    kept_cut_as_signed =
+      tx.keeps_rule("a sail is cut only on the numbers that were signed off", cut_as_signed)
+    proved require kept_cut_as_signed
+
+    cut_is_final =
+      sails.all_old_rows(before.sails, stored => opened(stored)?.stage is not some(:cut(_)))
+    kept_cut_is_final = tx.keeps_rule("a sail that's been cut never changes", cut_is_final)
+    proved require kept_cut_is_final
+
+    same_boat = sails.all_changes(
+      before.sails,
+      (_, was, now) => sail_rules.stays_on_its_boat(opened(was), opened(now)),
+    )
+    kept_same_boat = tx.keeps_rule("a sail keeps its boat and its units", same_boat)
+    proved require kept_same_boat
   }
+
+  fn invariants(before: State, after: State, edit checks: saved_state.Checks) {
+    State { boats, sails, .. } = after
+
+    owned_with_boat = sails.all_new_values(
+      before.sails,
+      stored => (opened(stored)?.boat_id else "", stored.owner),
+      ((boat_id, owner_id)) => boats.get(boat_id)?.owner_id == owner_id,
+    )
+    checks.guard_rule("a sail belongs to its boat's owner", owned_with_boat)
+
+    no_sails_left = boats.all_changes(
+      before.boats,
+      (id, _, boat) => boat is not none or sails.count_by(it => it.boat, id) == 0,
+    )
+    checks.guard_rule("a boat that has sails isn't removed", no_sails_left)
+  }
+}
+
+// Only the rules may use this, as main.stet claims.
+fn opened(stored: Private<Sail>?) -> Sail? {
+  row = try stored
+  row.read(private_rows.read_as(row.owner))
 }

@@ -1,6 +1,9 @@
 // These tests break each rule in `State.rules` on purpose. The mutations never do, so nothing else
 // would notice if a rule were weakened or removed.
+import ../share/checking { check_of, survey_of }
+import ../share/sheet { Survey }
 import ./boat { BoatDetails }
+import ./sail { Cutting, SailDetails, SignOff, Stage }
 
 fn boat_of(owner_id: Str, name: Str = "Tern") -> Boat {
   Boat { owner_id, details: BoatDetails { name, design: "", berth: "", tape: :metric } }
@@ -40,4 +43,120 @@ test "an owner changes only their own boats" {
 
 test "a boat never changes hands" {
   expect not is_allowed(each("ann", "bo", "sam"), db => db.boats.put("tern", boat_of("bo")))
+}
+
+// ## Sails
+
+// The first two lengths should add up to the third.
+fn measured(lengths: [Int]) -> Survey { survey_of(lengths, [check_of([1, 2], 3)]) }
+
+fn good() -> Survey { measured([300, 400, 700]) }
+fn also_good() -> Survey { measured([301, 400, 700]) }
+fn sign_off_of(survey: Survey) -> SignOff { SignOff { at: Moment.epoch(), survey } }
+fn signed(survey: Survey) -> Stage { :signed(sign_off_of(survey)) }
+
+fn cut(survey: Survey) -> Stage {
+  :cut(Cutting { at: Moment.epoch(), sailmaker_id: "sam", sign_off: sign_off_of(survey) })
+}
+
+fn sail_of(survey: Survey, stage: Stage = :measuring) -> Sail {
+  Sail {
+    boat_id: "tern",
+    sailmaker_id: "sam",
+    details: SailDetails { name: "Main" },
+    survey,
+    stage,
+  }
+}
+
+// Returns the first rule that's broken by changing Ann's sail from `was` to `now`.
+fn change(user_id: Str, was: Sail?, now: Sail?) -> Text? {
+  var before = sample_state()
+  before.boats.insert("dinghy", boat_of("ann"))
+  if was is some(old_sail) { before.sails.insert("main", Private("ann", old_sail)) }
+  broken_rule(before, user_id, db => {
+    if now is some(new_sail) {
+      db.sails.put("main", Private("ann", new_sail))
+    } else {
+      db.sails.remove("main")
+    }
+  })
+}
+
+test "an owner changes only their own sails" {
+  expect change("ann", sail_of(good()), sail_of(also_good())) is none
+  expect change("bo", sail_of(good(), signed(good())), sail_of(good()))
+    == "an owner changes only their own sails"
+}
+
+test "only a sailmaker writes a sheet or cuts a sail" {
+  (was, now): (Sail?, Sail?) = each(
+    (none, some(sail_of(measured([0, 0, 0]), :draft))),
+    (some(sail_of(good())), none),
+    (some(sail_of(good(), :draft)), some(sail_of(good()))),
+    (some(sail_of(good())), some(sail_of(survey_of([300, 400, 700], [])))),
+    (some(sail_of(good())), some(Sail { ..sail_of(good()), details: SailDetails { name: "Jib" } })),
+    (some(sail_of(good(), signed(good()))), some(sail_of(good(), cut(good())))),
+  )
+  expect change("sam", was, now) is none
+  expect change("ann", was, now) == "only a sailmaker writes a sheet or cuts a sail"
+}
+
+test "only the owner enters numbers or signs off" {
+  rule = "only the owner enters numbers or signs off"
+  now = each(
+    sail_of(also_good()),
+    sail_of(measured([300, 0, 700])),
+    sail_of(good(), signed(good())),
+  )
+  expect change("ann", sail_of(good()), now) is none
+  expect change("sam", sail_of(good()), now) == rule
+  expect change("sam", none, now) == rule
+}
+
+test "nobody signs off until everything agrees" {
+  survey = each(measured([300, 400, 711]), measured([700, 0, 700]), measured([300, 400, 700, 0]))
+  expect change("ann", sail_of(survey), sail_of(survey, signed(survey)))
+    == "nobody signs off until everything agrees"
+}
+
+test "a change withdraws the sign-off" {
+  (rule, was) = ("a change withdraws the sign-off", sail_of(good(), signed(good())))
+  expect change("ann", was, sail_of(also_good())) is none
+  expect change("ann", was, sail_of(also_good(), signed(good()))) == rule
+  expect change("ann", sail_of(also_good()), sail_of(also_good(), signed(good()))) == rule
+  expect change("sam", was, sail_of(survey_of([300, 400, 700], []), signed(good()))) == rule
+}
+
+test "a sail is cut only on the numbers that were signed off" {
+  rule = "a sail is cut only on the numbers that were signed off"
+  expect change("sam", sail_of(also_good(), signed(good())), sail_of(also_good(), cut(good())))
+    == rule
+  expect change("sam", sail_of(good()), sail_of(good(), cut(good()))) is not none
+  expect not sail_rules.cuts_only_what_was_signed(sail_of(good()), sail_of(good(), cut(good())))
+}
+
+test "a sail that's been cut never changes" {
+  now: Sail? = each(none, some(sail_of(good())), some(sail_of(good(), signed(good()))))
+  expect change("sam", sail_of(good(), cut(good())), now) == "a sail that's been cut never changes"
+}
+
+test "a sail keeps its boat and its units" {
+  var now = sail_of(good())
+  if each(true, false) { now.boat_id = "dinghy" } else { now.survey.sheet.units = :imperial }
+  expect change("sam", sail_of(good()), now) == "a sail keeps its boat and its units"
+}
+
+test "a sail belongs to its boat's owner, and keeps the boat from being removed" {
+  blank = sail_of(measured([0, 0, 0]))
+  expect not is_allowed("sam", db => db.sails.put("main", Private("bo", blank)))
+  expect not is_allowed("sam", db => {
+    db.sails.put("main", Private("ann", blank))
+    db.boats.remove("tern")
+  })
+
+  var before = sample_state()
+  before.sails.insert("main", Private("ann", blank))
+  expect broken_rule(before, "ann", db => db.boats.remove("tern"))
+    == "a boat that has sails isn't removed"
 }

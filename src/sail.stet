@@ -1,0 +1,41 @@
+// A sail, as it's saved.
+import time
+import server/private_rows { Private }
+import server/store
+import ../share/sheet { Survey, Title }
+
+pub data SailDetails { name: Title, due: time.Date? = none }
+
+// A sign-off has its own copy of what was signed, so it can't come to mean other numbers.
+pub data SignOff { at: Moment, survey: Survey }
+
+pub data Cutting { at: Moment, sailmaker_id: Text, sign_off: SignOff }
+
+// A draft hasn't been sent to the owner, who can't see it.
+pub type Stage = draft | measuring | signed(SignOff) | cut(Cutting)
+
+pub data Sail {
+  boat_id: Text,
+  sailmaker_id: Text,  // who started it
+  details: SailDetails,
+  survey: Survey,
+  confirmed: List<Int> = [],  // the measurements that were taken again and came out the same
+  stage: Stage = :draft,
+}
+
+pub fn Sail.sign_off(self) -> SignOff? {
+  match @stage {
+    :draft | :measuring => none
+    :signed(sign_off) => sign_off
+    :cut(cutting) => cutting.sign_off
+  }
+}
+
+pub data SailIndexes { boat: store.Index<Text> }
+
+pub SailIndexes is store.Indexes<Text, Private<Sail>> {
+  fn add_keys(edit self, _id: Text, stored: Private<Sail>) {
+    boat_id = copy stored.read_for_index(@boat).boat_id
+    @boat.add(boat_id)
+  }
+}
