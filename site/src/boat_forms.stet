@@ -1,11 +1,15 @@
 // The dialogs that add and edit a boat.
 import editing { Draft }
+import router
+import text_search
+import widgets/combobox
 import widgets/dialog
 import ../../share/length { Units }
-import ../../src/boats { BoatDetails }
+import ../../src/boats { BoatDetails, ShownBoat }
+import ../../src/people
 import ./layout { Field, FormButtons }
 
-pub view NewBoatDialog(on.close) {
+pub view NewBoatDialog(asks_for_owner: Bool = false, on.close) {
   var draft = Draft<BoatDetails>.blank().preset((edit new) => new.tape.set(:metric))
 
   <dialog.Dialog aria-label="New boat" on.close={on.close()}>
@@ -13,14 +17,64 @@ pub view NewBoatDialog(on.close) {
       edits={edit @draft}
       key={1}
       on.submit={
-        _ = await Server.boats.add(form)
+        id = await add_boat(form)
         form.reset()
-        await on.close()
+        router.push("/boats/{id}")
       }
     >
       <h2>"New boat"</h2>
+      if asks_for_owner { <OwnerField/> }
       <BoatFields boat={edit @draft}/>
       <FormButtons submit="Add boat" on.cancel={on.close()}/>
+    </form>
+  </dialog.Dialog>
+}
+
+fn add_boat(details: BoatDetails, owner_id: Text?) -> Text {
+  if owner_id is some(id) {
+    await Server.boats.add_for(id, details)
+  } else {
+    await Server.boats.add(details)
+  }
+}
+
+view OwnerField() {
+  live everyone = Server.people.list()
+  var search = ""
+  live options = @everyone.map(
+    found => found
+      .map(person => combobox.Option { value: person.id, label: "{person.name} ({person.email})" })
+      .filter(option => text_search.contains(option.label, @search))
+  )
+
+  <div class="stack field">
+    <label for="owner">"Owner"</label>
+    <combobox.SearchableSelect
+      id="owner"
+      name="owner_id"
+      options={@options}
+      required
+      no_options="Nobody has that name. Invite them under People first."
+      on.search={@search = value}
+    />
+  </div>
+}
+
+pub view EditBoatDialog(boat: ShownBoat, on.close) {
+  var draft = Draft.of(boat.details)
+
+  <dialog.Dialog aria-label="Boat details" on.close={on.close()}>
+    <form
+      edits={edit @draft}
+      key={boat.id}
+      on.submit={
+        await Server.boats.update(boat.id, form)
+        await on.close()
+      }
+    >
+      <h2>"Boat details"</h2>
+      <BoatFields boat={edit @draft}/>
+      <FormButtons submit="Save" on.cancel={on.close()}/>
     </form>
   </dialog.Dialog>
 }

@@ -2,10 +2,11 @@
 import icons { Icon }
 import ../../src/boats { ShownBoat }
 import ./boat_forms { NewBoatDialog }
+import ./boat_screens { describe }
 import ./layout { Shell }
 
 view HomeScreen() at "/" in Shell {
-  live my_boats = await Server.boats.mine()
+  live my_boats = await Server.boats.list()
   var is_adding = false
 
   <title>"My boats"</title>
@@ -27,6 +28,8 @@ view HomeScreen() at "/" in Shell {
 
 view BoatCard(boat: ShownBoat) {
   <article class="boat card stack">
-    <hgroup><h2>{boat.details.name}</h2><p>{boat.details.design}</p></hgroup>
+    <hgroup>
+      <h2><a href="/boats/{boat.id}">{boat.details.name}</a></h2><p>{describe(boat.details)}</p>
+    </hgroup>
   </article>
 }

@@ -41,6 +41,9 @@ pub view Shell(children: view()) in Layout {
           <Icon name={icons.anchor}/>"My boats"
         </a>
         if @is_sailmaker {
+          <a href="/boats" aria-current={if @section == "boats" { "page" }}>
+            <Icon name={icons.anchor}/>"Boats"
+          </a>
           <a href="/people" aria-current={if @section == "people" { "page" }}>
             <Icon name={icons.users}/>"People"
           </a>
