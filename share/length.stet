@@ -17,6 +17,12 @@ pub type Length = Int where 1 <= it <= max_steps
 const steps_per_inch = 16
 const steps_per_foot = 12 * steps_per_inch
 
+// A sixteenth of an inch is exactly 127/80 mm. This rounds, so it's only for tolerances.
+pub fn Units.convert(self, steps: Size, to: Units) -> Size {
+  if to == self { return steps }
+  if to is :imperial { (steps * 80 + 63) / 127 } else { (steps * 127 + 40) / 80 }
+}
+
 // Gives "12.450 m" or "40 ft 10 1/4 in".
 pub fn Units.show(self, steps: Size) -> Text {
   if self is :metric { return "{steps / 1000}.{(steps % 1000).zero_pad(3)} m" }

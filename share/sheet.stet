@@ -1,13 +1,18 @@
 // A sail's sheet is the sailmaker's list of what to measure, and of how the numbers should agree.
 import ./length { Length, Units }
+import ./rig { Span }
 
 pub type Title = Text
   where not it.is_blank() and it.char_count() <= 80, "Enter a name of up to 80 characters."
 
 pub type Instructions = Text where it.char_count() <= 600, "Keep this to 600 characters."
-pub type Tolerance = Int where 0 <= it <= 10_000, "Enter a whole number from 0 to 10,000."
 
-pub data MeasurementDetails { name: Title, instructions: Instructions = "" }
+const max_tolerance = 10_000
+
+pub type Tolerance = Int where 0 <= it <= max_tolerance, "Enter a whole number from 0 to 10,000."
+
+// `span` is where it goes on the drawing of the rig, if anywhere.
+pub data MeasurementDetails { name: Title, instructions: Instructions = "", span: Span? = none }
 pub data Measurement { key id: Int, details: MeasurementDetails }
 
 // How a check's parts should compare with its whole.
@@ -44,6 +49,29 @@ pub fn Sheet.has_measurement(self, id: Int) -> Bool { @measurements.any(it => it
 
 pub fn Sheet.checks_on(self, measurement_id: Int) -> List<Check> {
   @checks.filter(it => it.details.involves(measurement_id))
+}
+
+// Returns its id.
+pub fn Sheet.add_measurement(edit self, details: MeasurementDetails) -> Int {
+  id = @next_id
+  @measurements.push(Measurement { id, details })
+  @next_id += 1
+  id
+}
+
+pub fn Sheet.add_check(edit self, details: CheckDetails) {
+  @checks.push(Check { id: @next_id, details })
+  @next_id += 1
+}
+
+// The same sheet for another tape, with each tolerance at that tape's nearest mark.
+pub fn Sheet.in_units(self, units: Units) -> Sheet {
+  var converted = Sheet { ..self, units }
+  for edit check in converted.checks {
+    check.details.tolerance = min(max_tolerance, @units.convert(check.details.tolerance, units))
+  }
+
+  converted
 }
 
 // The owner's numbers, by the ids of their measurements.
