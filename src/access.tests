@@ -1,8 +1,11 @@
+import calls { Seen }
 import server/access_test { Customer }
 import server/scenarios { anonymous }
 import server/two_worlds
 import ./account { joined, signed_in }
+import ./boats { boat_named }
 import ./main { play }
+import ./orders { Order, start_sail }
 import ./people { invited }
 
 // This fails if a user can see or change what's another's, or use what's only for staff. It finds
@@ -43,10 +46,15 @@ fn set_up_users(name: Str) -> Customer {
   expect signed_out.post("/_calls/sign_out", "").status() == 204
   ((clerk, _), (leaver, leaver_id)) =
     (invited("clerk-{name}", :sailmaker), invited("left-{name}", :sailmaker))
+  spare_id = user.send(Server.boats.add(boat_named("{name}'s dinghy")))
+  user.send(Server.boats.remove(Seen.of(user.send(Server.boats.one(spare_id)))))
+  boat_id = user.send(Server.boats.add(boat_named("{name}'s boat")))
+  order = Order { sam: clerk, ann: user, boat_id, id: start_sail(clerk, boat_id, "{name}'s sail") }
+  clerk.send(Server.orders.send(order.seen()))
   Customer {
     people: [user],
     staff: [copy admin, copy clerk],  // They may see every user's data.
-    staff_only: ["/_calls/people/*", "/_calls/boats/add_for"],
+    staff_only: ["/_calls/people/*", "/_calls/boats/add_for", "/_calls/orders/*"],
     refused: [(signed_out, "/_calls/account/my_name"), (clerk, only_for_admins)],
     leavers: [(leaver, admin.new_call(Server.people.set_disabled(leaver_id, true)))],
   }

@@ -24,6 +24,11 @@ pub type State {
 
 pub State is store.Tables
 
+pub fn State.replace_sail(edit self, id: Str, take changed: Sail) {
+  stored = @sails.get(id) else panic("access.stet has just found it")
+  @sails.put(id, Private(stored.owner, changed))
+}
+
 pub const database = saved_state.Database<State>.new()
 
 // Users sign in with an email address that they've shown is theirs. Their session is in a cookie.

@@ -1,0 +1,10 @@
+// Where a sail has got to, as both the loft and the owner are told.
+
+pub table Status | label: Str {
+  draft          | "Draft"
+  measuring      | "Being measured"
+  failing        | "Checks failing"
+  agreed         | "Ready to sign off"
+  signed         | "Signed off"
+  cut            | "Cut"
+}

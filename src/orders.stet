@@ -1,0 +1,66 @@
+// How a sailmaker starts a sail, sends its sheet to the owner, or cancels it.
+import calls { Edit, Seen }
+import server/backend { Staff, Tx, User }
+import server/private_rows { Private }
+import ../share/length { Units }
+import ../share/sheet { Survey }
+import ./access
+import ./sail { Sail, SailDetails }
+import ./sails { Snapshot }
+import ./standard_sheets { StandardSheet }
+import ./state { State }
+
+// `copy_of` has a sail's id. Only its sheet is copied, and never its numbers.
+pub type Source = standard(StandardSheet) | copy_of(Text)
+
+export mutation start(
+  staff: Staff,
+  edit db: State,
+  edit tx: Tx,
+  boat_id: Text,
+  details: SailDetails,
+  units: Units,
+  source: Source,
+) -> Text {
+  user = User.of_staff(staff)
+  its_boat = access.boat(db, user, boat_id)
+  first_sheet = match source {
+    :standard(standard) => standard_sheets.build(standard, units)
+    :copy_of(other_id) => access.sail(db, user, other_id, :read).survey.sheet.in_units(units)
+  }
+
+  id = tx.new_id()
+  draft = Sail { boat_id, sailmaker_id: staff.id, details, survey: Survey { sheet: first_sheet } }
+  db.sails.insert(id, Private(its_boat.owner_id, draft))
+  id
+}
+
+export mutation update(
+  staff: Staff,
+  edit db: State,
+  id: Text,
+  change: Edit<SailDetails>,
+) -> SailDetails {
+  saved = access.managed_sail(db, staff, id)
+  details = change.over(saved.details)
+  db.replace_sail(id, Sail { ..saved, details })
+  details
+}
+
+export mutation send(staff: Staff, edit db: State, seen: Seen<Snapshot>) {
+  id = seen.value.id
+  saved = access.managed_sail(db, staff, id)
+  if saved.stage is not :draft { fail calls.invalid("This sheet has already been sent.") }
+  seen.check_unchanged(Snapshot(id, saved))
+  if saved.survey.sheet.measurements.is_empty() {
+    fail calls.invalid("Add at least one measurement before you send the sheet.")
+  }
+
+  db.replace_sail(id, Sail { ..saved, stage: :measuring })
+}
+
+export mutation cancel(staff: Staff, edit db: State, seen: Seen<Snapshot>) {
+  id = seen.value.id
+  seen.check_unchanged(Snapshot(id, access.managed_sail(db, staff, id)))
+  db.sails.remove(id)
+}

@@ -1,0 +1,90 @@
+// Showing sails, to their owners and to the loft.
+import time
+import server/backend { User }
+import ../share/asking { Progress }
+import ../share/checking { agrees }
+import ../share/sheet { Survey }
+import ../share/status { Status }
+import ./access
+import ./account
+import ./boat { BoatDetails }
+import ./sail { Sail, SailDetails }
+import ./state { State }
+
+pub data ListedSail {
+  key id: Text,
+  name: Text,
+  due: time.Date?,
+  boat_id: Text,
+  boat: Text,
+  owner: Text,
+  status: Status,
+  progress: Progress,
+}
+
+// All that a decision about a sail depends on. The page passes this back as the person saw it, and
+// the decision is refused if any of it has changed since.
+pub data Snapshot { key id: Text, survey: Survey, signed_at: Moment? }
+
+pub fn Snapshot.new(id: Str, saved: Sail) -> Snapshot {
+  Snapshot { id, survey: saved.survey, signed_at: saved.sign_off()?.at }
+}
+
+pub data ShownSail {
+  snapshot: Snapshot,
+  details: SailDetails,
+  status: Status,
+  confirmed: List<Int>,
+  boat_id: Text,
+  boat: BoatDetails,
+  owner: Text,
+  sailmaker: Text,
+  may_measure: Bool,
+  may_manage: Bool,
+}
+
+export query list(user: User, db: State) -> List<ListedSail> {
+  access.sails(db, user).map(((id, saved)) => listed(db, user, id, saved))
+}
+
+fn listed(db: State, user: User, id: Str, saved: Sail) -> ListedSail {
+  its_boat = access.boat(db, user, saved.boat_id)
+  ListedSail {
+    id,
+    name: saved.details.name,
+    due: saved.details.due,
+    boat_id: saved.boat_id,
+    boat: its_boat.details.name,
+    owner: account.name_of(db, its_boat.owner_id),
+    status: status_of(saved),
+    progress: asking.progress(saved.survey),
+  }
+}
+
+export query one(user: User, db: State, id: Text) -> ShownSail {
+  saved = access.sail(db, user, id, :read)
+  its_boat = access.boat(db, user, saved.boat_id)
+  ShownSail {
+    snapshot: Snapshot(id, saved),
+    details: saved.details,
+    status: status_of(saved),
+    confirmed: saved.confirmed,
+    boat_id: saved.boat_id,
+    boat: its_boat.details,
+    owner: account.name_of(db, its_boat.owner_id),
+    sailmaker: account.name_of(db, saved.sailmaker_id),
+    may_measure: access.sail_refusal(user, its_boat.owner_id, saved, :measure) is none,
+    may_manage: access.sail_refusal(user, its_boat.owner_id, saved, :manage) is none,
+  }
+}
+
+fn status_of(saved: Sail) -> Status {
+  match saved.stage {
+    :draft => :draft
+    :measuring if agrees(saved.survey) => :agreed
+    :measuring if asking.progress(saved.survey).failing > 0 => :failing
+    :measuring => :measuring
+    :signed(_) => :signed
+    :cut(_) => :cut
+  }
+}
