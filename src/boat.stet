@@ -8,7 +8,7 @@ pub type BoatName = Text
 
 pub type Remark = Text where it.char_count() <= 120, "Keep this to 120 characters."
 
-// `tape` is what the owner measures in, which is the default for the boat's next sail.
+// `tape` is what the owner measures in, and so what the boat's next sail will be in.
 pub data BoatDetails { name: BoatName, design: Remark, berth: Remark, tape: Units }
 
 pub data Boat { owner_id: Text, details: BoatDetails }

@@ -2,7 +2,6 @@
 import calls { Edit, Seen }
 import server/backend { Staff, Tx, User }
 import server/private_rows { Private }
-import ../share/length { Units }
 import ../share/sheet { Survey }
 import ./access
 import ./sail { Sail, SailDetails }
@@ -19,11 +18,11 @@ export mutation start(
   edit tx: Tx,
   boat_id: Text,
   details: SailDetails,
-  units: Units,
   source: Source,
 ) -> Text {
   user = User.of_staff(staff)
   its_boat = access.boat(db, user, boat_id)
+  units = its_boat.details.tape
   first_sheet = match source {
     :standard(standard) => standard_sheets.build(standard, units)
     :copy_of(other_id) => access.sail(db, user, other_id, :read).survey.sheet.in_units(units)

@@ -1,8 +1,10 @@
 // The helpers at the top set the scene for the other tests of sails.
-import server/scenarios { TestClient }
+import test_tabs { css }
+import server/scenarios { TestClient, becomes_true }
+import ../share/length { Units }
 import ../share/status { Status }
 import ./account { joined }
-import ./boats { boat_named }
+import ./boats { BoatDetails, boat_named }
 import ./main { play }
 import ./people { invited }
 import ./sails { ShownSail }
@@ -12,8 +14,8 @@ pub data Order { sam: TestClient, ann: TestClient, boat_id: Text, id: Text }
 
 pub fn drafted(units: Units = :metric) -> Order {
   (ann, (sam, _)) = (joined("Ann"), invited("Sam", :sailmaker))
-  boat_id = ann.send(Server.boats.add(boat_named("Tern")))
-  Order { id: start_sail(sam, boat_id, "Mainsail", units: units), sam, ann, boat_id }
+  boat_id = ann.send(Server.boats.add(BoatDetails { ..boat_named("Tern"), tape: units }))
+  Order { id: start_sail(sam, boat_id, "Mainsail"), sam, ann, boat_id }
 }
 
 pub fn sent(units: Units = :metric) -> Order {
@@ -27,9 +29,8 @@ pub fn start_sail(
   boat_id: Str,
   name: Str,
   source: Source = :standard(:mainsail),
-  units: Units = :metric,
 ) -> Text {
-  sam.send(Server.orders.start(boat_id, SailDetails { name }, units, source))
+  sam.send(Server.orders.start(boat_id, SailDetails { name }, source))
 }
 
 pub fn Order.shown(self) -> ShownSail { @sam.send(Server.sails.one(@id)) }
@@ -79,5 +80,50 @@ test "a boat can be removed once its sail is canceled, and not before" with scen
     order.sam.send(Server.orders.cancel(order.seen()))
     order.ann.send(removing)
     expect order.sam.send(Server.boats.list()).is_empty()
+  })
+}
+
+// ## Through the page
+
+test "a sailmaker starts a sail and sends it, and it appears on the owner's screen"
+    with scenarios, test_tabs {
+  play(() => {
+    order = drafted()
+    (loft, dock) = (order.sam.open_tab("/"), order.ann.open_tab("/"))
+    loft.click("Start a sail")
+    loft.type("Sail's name", "Runner")
+    loft.type("Due (optional)", "2027-04-15")
+    loft.type("Start from", "spinnaker")
+    loft.click("Create draft")
+    expect loft.is_visible("Ann can't see this yet") and dock.count(css(".sails li")) == 0
+
+    loft.click("Send to Ann")
+    expect becomes_true(15s, () => dock.is_visible("Runner"))
+    expect dock.texts(css(".sails small")) == ["0 of 7 measured · due Apr 15, 2027"]
+    dock.click("Runner")
+    expect not dock.is_visible("More")
+  })
+}
+
+test "a sailmaker redates a sail, which shows as late once its day has passed, and cancels it"
+    with scenarios, test_tabs {
+  play(() => {
+    order = sent()
+    tab = order.sam.open_tab("/sails/{order.id}")
+    for (day, shown) in [
+      ("2027-03-01", "Due Mar 1, 2027"),
+      ("2027-02-28", "Due Feb 28, 2027 (late)"),
+    ] {
+      tab.click("More")
+      tab.click("Change name or date")
+      tab.type("Due (optional)", day)
+      tab.click("Save")
+      expect tab.is_visible(shown)
+    }
+
+    tab.click("More")
+    tab.click("Cancel this sail")
+    tab.click("Cancel it")
+    expect tab.address() == "/" and tab.is_visible("No sails yet.")
   })
 }

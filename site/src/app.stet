@@ -8,6 +8,7 @@ import ./boat_screens
 import ./home_screen
 import ./people_screen
 import ./reset_screens
+import ./sail_screen
 import ./welcome { Welcome }
 
 // The page's settings, which an ordinary app leaves as they are.

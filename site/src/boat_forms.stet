@@ -1,13 +1,12 @@
 // The dialogs that add and edit a boat.
 import editing { Draft }
 import router
-import text_search
-import widgets/combobox
+import widgets/combobox { Option }
 import widgets/dialog
 import ../../share/length { Units }
 import ../../src/boats { BoatDetails, ShownBoat }
 import ../../src/people
-import ./layout { Field, FormButtons }
+import ./layout { Field, FormButtons, Picker }
 
 pub view NewBoatDialog(asks_for_owner: Bool = false, on.close) {
   var draft = Draft<BoatDetails>.blank().preset((edit new) => new.tape.set(:metric))
@@ -40,24 +39,16 @@ fn add_boat(details: BoatDetails, owner_id: Text?) -> Text {
 
 view OwnerField() {
   live everyone = Server.people.list()
-  var search = ""
-  live options = @everyone.map(
-    found => found
-      .map(person => combobox.Option { value: person.id, label: "{person.name} ({person.email})" })
-      .filter(option => text_search.contains(option.label, @search))
-  )
 
-  <div class="stack field">
-    <label for="owner">"Owner"</label>
-    <combobox.SearchableSelect
-      id="owner"
-      name="owner_id"
-      options={@options}
-      required
-      no_options="Nobody has that name. Invite them under People first."
-      on.search={@search = value}
-    />
-  </div>
+  <Picker
+    label="Owner"
+    name="owner_id"
+    no_options="Nobody has that name. Invite them under People first."
+    options={(@everyone else []).map(it => Option {
+      value: it.id,
+      label: "{it.name} ({it.email})",
+    })}
+  />
 }
 
 pub view EditBoatDialog(boat: ShownBoat, on.close) {

@@ -7,8 +7,11 @@ import extra/data_table { DataTable }
 import widgets/dialog
 import ../../src/account
 import ../../src/boats { BoatDetails, ShownBoat }
+import ../../src/sails
 import ./boat_forms { EditBoatDialog, NewBoatDialog }
 import ./layout { Shell }
+import ./sail_forms { NewSailDialog }
+import ./sail_parts { SailList }
 
 data BoatRow { id: Text, name: Text, design: Text, owner: Text, berth: Text }
 
@@ -54,8 +57,11 @@ view BoatsScreen() at "/boats" in Shell {
 
 view BoatScreen(id: Text) at "/boats/{id}" in Shell {
   live boat = await Server.boats.one(id)
+  live all_sails = await Server.sails.list()
+  live is_sailmaker = await Server.account.is_sailmaker()
   live decision = calls.deciding_on(@boat)
   var is_editing = false
+  var is_starting = false
 
   fn remove() {
     if await dialog.confirm(
@@ -78,7 +84,23 @@ view BoatScreen(id: Text) at "/boats/{id}" in Shell {
       <Icon name={icons.trash_2}/>"Remove boat"
     </button>
   </header>
-  <p class="muted">"Owned by {@boat.owner}"</p>
+  <p class="muted">
+    "Owned by {@boat.owner}, who measures in {@boat.details.tape.label.lower_ascii()}."
+  </p>
+  <section>
+    <header>
+      <h2>"Sails"</h2>
+      if @is_sailmaker {
+        <button class="primary" on.click={@is_starting = true}>
+          <Icon name={icons.plus}/>"Start a sail"
+        </button>
+      }
+    </header>
+    <SailList sails={@all_sails.filter(it => it.boat_id == id)}/>
+  </section>
+  if @is_starting {
+    <NewSailDialog boats={[@boat]} on.close={@is_starting = false}/>
+  }
   if @is_editing {
     <EditBoatDialog boat={@boat} on.close={@is_editing = false}/>
   }

@@ -2,6 +2,8 @@
 import avatar { Avatar }
 import icons { Icon }
 import router
+import text_search
+import widgets/combobox { Option, SearchableSelect }
 import widgets/dialog
 import widgets/toasts
 import ../../src/account
@@ -38,7 +40,8 @@ pub view Shell(children: view()) in Layout {
       <a class="brand" href="/"><Icon name={icons.sailboat}/>"Measure Before We Cut"</a>
       <nav>
         <a href="/" aria-current={if @section == "" { "page" }}>
-          <Icon name={icons.anchor}/>"My boats"
+          <Icon name={icons.ruler}/>
+          if @is_sailmaker { "The loft" } else { "My boats" }
         </a>
         if @is_sailmaker {
           <a href="/boats" aria-current={if @section == "boats" { "page" }}>
@@ -72,4 +75,22 @@ pub view FormButtons(submit: Str, on.cancel) {
     <button class="primary">{submit}</button>
     <button type="button" on.click={on.cancel()}>"Cancel"</button>
   </footer>
+}
+
+// A required field for one of many options. If there's only one, it's already chosen.
+pub view Picker(label: Str, name: HtmlName, options: List<Option>, no_options: Str? = none) {
+  var search = ""
+
+  <div class="stack field">
+    <label for={name}>{label}</label>
+    <SearchableSelect
+      id={name}
+      name={name}
+      required
+      no_options={no_options}
+      options={options.filter(it => text_search.contains(it.label, @search))}
+      initial={if options.size == 1 { options[0] } else { none }}
+      on.search={@search = value}
+    />
+  </div>
 }

@@ -1,0 +1,59 @@
+// Small views that describe a sail, wherever it's listed.
+import locale
+import time
+import ../../share/asking { Progress }
+import ../../share/status { Status }
+import ../../src/sails { ListedSail }
+
+table tone(status: Status) -> Literal {
+  :draft or :cut => ""
+  :measuring     => "primary"
+  :failing       => "danger"
+  :agreed        => "warning"
+  :signed        => "success"
+}
+
+pub view StatusBadge(status: Status) { <span class="badge {tone(status)}">{status.label}</span> }
+
+pub fn describe_progress(progress: Progress) -> Text {
+  entered = "{progress.entered} of {progress.measurements} measured"
+  if progress.failing == 0 {
+    entered
+  } else {
+    "{entered}, {progress.failing.with_noun("check")} failing"
+  }
+}
+
+// A sail that has been cut is never late.
+pub view DueDate(due: time.Date, status: Status, prefix: Str = "") {
+  var today = locale.local_date(Clock.now())
+  live is_late = status is not :cut and @today is some(day) and due < day
+
+  <span class.danger={@is_late}>
+    "{prefix}{locale.date(due)}"
+    if @is_late { " (late)" }
+  </span>
+}
+
+pub view SailList(sails: List<ListedSail>) {
+  if sails.is_empty() {
+    <p class="muted">"No sails yet. Each one appears here with its list of what to measure."</p>
+  } else {
+    <ul class="list sails">
+      for sail in sails {
+        <li>
+          <div>
+            <a href="/sails/{sail.id}">{sail.name}</a>
+            <small>
+              {describe_progress(sail.progress)}
+              if sail.due is some(due) {
+                " · " <DueDate due={due} status={sail.status} prefix="due "/>
+              }
+            </small>
+          </div>
+          <StatusBadge status={sail.status}/>
+        </li>
+      }
+    </ul>
+  }
+}

@@ -1,0 +1,61 @@
+// One sail, as its owner or a sailmaker sees it.
+import calls
+import icons { Icon }
+import router
+import widgets/dialog
+import widgets/menus
+import ../../src/orders
+import ../../src/sails { ShownSail }
+import ./layout { Shell }
+import ./next_step { NextStep }
+import ./sail_forms { EditSailDialog }
+import ./sail_parts { DueDate, StatusBadge }
+
+view SailScreen(id: Text) at "/sails/{id}" in Shell {
+  live sail = await Server.sails.one(id)
+
+  <title>"{@sail.details.name} for {@sail.boat.name}"</title>
+  <header>
+    <hgroup>
+      <h1>{@sail.details.name}</h1>
+      <p>
+        <a href="/boats/{@sail.boat_id}">{@sail.boat.name}</a>
+        " · Owner: {@sail.owner} · Sailmaker: {@sail.sailmaker}"
+        if @sail.details.due is some(due) {
+          " · " <DueDate due={due} status={@sail.status} prefix="Due "/>
+        }
+      </p>
+    </hgroup>
+    <StatusBadge status={@sail.status}/>
+    if @sail.may_manage { <SailMenu sail={@sail}/> }
+  </header>
+  <NextStep sail={@sail}/>
+}
+
+view SailMenu(sail: ShownSail) {
+  live decision = calls.deciding_on(sail.snapshot)
+  var is_editing = false
+
+  fn cancel() {
+    detail = "Its sheet and any numbers that {sail.owner} has entered will be deleted."
+    if await dialog.confirm(
+      "Cancel {sail.details.name}?",
+      detail: detail,
+      accept: "Cancel it",
+      decline: "Keep it",
+      is_destructive: true,
+    ) {
+      await Server.orders.cancel(@decision.seen)
+      router.push("/")
+    }
+  }
+
+  <menus.Menu aria-label="More" class="ghost icon">
+    view label() { <Icon name={icons.ellipsis}/> }
+    <menus.MenuItem on.click={@is_editing = true}>"Change name or date"</menus.MenuItem>
+    <menus.MenuItem on.click={await cancel()}>"Cancel this sail"</menus.MenuItem>
+  </menus.Menu>
+  if @is_editing {
+    <EditSailDialog id={sail.snapshot.id} details={sail.details} on.close={@is_editing = false}/>
+  }
+}
