@@ -47,6 +47,10 @@ pub data Sheet {
 
 pub fn Sheet.has_measurement(self, id: Int) -> Bool { @measurements.any(it => it.id == id) }
 
+pub fn Sheet.measurement(self, id: Int) -> Measurement? {
+  @measurements.first_where(it => it.id == id)
+}
+
 pub fn Sheet.checks_on(self, measurement_id: Int) -> List<Check> {
   @checks.filter(it => it.details.involves(measurement_id))
 }

@@ -5,6 +5,7 @@ import server/two_worlds
 import ./account { joined, signed_in }
 import ./boats { boat_named }
 import ./main { play }
+import ./measuring { enter, luff, reading }
 import ./orders { Order, start_sail }
 import ./people { invited }
 
@@ -51,6 +52,8 @@ fn set_up_users(name: Str) -> Customer {
   boat_id = user.send(Server.boats.add(boat_named("{name}'s boat")))
   order = Order { sam: clerk, ann: user, boat_id, id: start_sail(clerk, boat_id, "{name}'s sail") }
   clerk.send(Server.orders.send(order.seen()))
+  enter(order, luff, 10_350)
+  user.send(Server.measuring.clear(reading(order, luff)))
   Customer {
     people: [user],
     staff: [copy admin, copy clerk],  // They may see every user's data.

@@ -2,6 +2,7 @@
 import time
 import server/private_rows { Private }
 import server/store
+import ../share/length { Length }
 import ../share/sheet { Survey, Title }
 
 pub data SailDetails { name: Title, due: time.Date? = none }
@@ -29,6 +30,22 @@ pub fn Sail.sign_off(self) -> SignOff? {
     :signed(sign_off) => sign_off
     :cut(cutting) => cutting.sign_off
   }
+}
+
+pub fn Sail.withdraw_sign_off(edit self) {
+  if @stage is :signed(_) { @stage = :measuring }
+}
+
+// Passing none clears it.
+pub fn Sail.set_number(edit self, id: Int, length: Length?) {
+  if length is some(number) {
+    @survey.numbers[id] = number
+  } else {
+    _ = @survey.numbers.swap_remove(id)
+  }
+
+  @confirmed.retain(other => other != id)
+  @withdraw_sign_off()
 }
 
 pub data SailIndexes { boat: store.Index<Text> }

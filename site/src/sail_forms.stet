@@ -25,6 +25,7 @@ pub view NewSailDialog(boats: List<ShownBoat>, on.close) {
   }
 
   <dialog.Dialog aria-label="New sail" on.close={on.close()}>
+    // allow(unchecked-edit): This only adds a sail, and suggests its boat.
     <form
       on.submit={
         id = await start(form)
