@@ -1,5 +1,6 @@
 import tasks
-import server/scenarios { anonymous, kill, start }
+import test_tabs { BrowserTab, css }
+import server/scenarios { anonymous, becomes_true, kill, start, wait }
 import ../share/asking { next_request, Request }
 import ./account { joined }
 import ./main { play }
@@ -116,5 +117,107 @@ test "a copied sheet comes without its numbers" with scenarios {
 
     expect second.shown().snapshot.survey.sheet == first.shown().snapshot.survey.sheet
     expect second.shown().snapshot.survey.numbers.is_empty()
+  })
+}
+
+// ## Through the page
+
+fn asked_for(tab: BrowserTab) -> List<Text> { tab.texts(css(".in-hand hgroup > *")) }
+
+fn answer(tab: BrowserTab, meters: Str) {
+  tab.type("Meters", meters)
+  tab.click("Save")
+}
+
+test "an owner is led through the sheet, and back to a slip" with scenarios, test_tabs {
+  play(() => {
+    order = sent()
+    tab = order.ann.open_tab("/sails/{order.id}")
+    expect asked_for(tab) == ["To measure", "Masthead to deck"]
+    for meters in ["11.45", "10,53", "10.86"] { answer(tab, meters) }
+    expect asked_for(tab) == ["To measure", "Boom height"]
+    expect tab.texts(css(".verdict")) == [
+      "Waiting for Boom height.",
+      "Waiting for Foot, Band to boom end, Boom length.",
+      "Waiting for Foot.",
+      "Waiting for Boom length, Mast to backstay.",
+    ]
+
+    answer(tab, "1.1")
+    expect asked_for(tab) == ["To measure again", "Masthead to deck"]
+    answer(tab, "11.45")
+    expect asked_for(tab) == ["To measure again", "Luff"] and tab.is_visible("Same twice")
+    answer(tab, "10.35")
+    expect asked_for(tab) == ["To measure", "Foot"] and tab.value("Meters") == ""
+    expect tab.texts(css(".tally")) == ["4 of 8 in", "1 of 4 passing"]
+    expect tab.texts(css(".length"))
+      == ["11.450 m", "10.350 m", "10.860 m", "1.100 m", "Missing", "Missing", "Missing", "Missing"]
+  })
+}
+
+test "failing checks come first with their working, on both screens" with scenarios, test_tabs {
+  play(() => {
+    order = measured()
+    tab = each(order.ann, order.sam).open_tab("/sails/{order.id}")
+    enter(order, luff, 10_130)
+    expect becomes_true(15s, () => asked_for(tab) == ["To measure again", "Luff"])
+    expect tab.has_text(css(".so-far"), "It stands at 10.130 m, and is in 2 failing checks.")
+    expect tab.texts(css(".formula")) == [
+      "Luff + Boom height = Masthead to deck, within 20 mm",
+      "Diagonal of Luff and Foot = Leech, within 60 mm",
+      "Foot + Band to boom end = Boom length, within 10 mm",
+      "Boom length ≤ Mast to backstay",
+    ]
+    expect tab.texts(css(".verdict")) == [
+      "Fails: 11.230 m against 11.450 m, 220 mm under.",
+      "Fails: 10.648 m against 10.860 m, 212 mm under.",
+      "Passes: 3.450 m against 3.450 m, exactly the same.",
+      "Passes: 3.450 m against 4.020 m, 570 mm to spare.",
+    ]
+    expect tab.texts(css(".measurement .badge"))
+      == ["1 failing", "2 failing", "1 failing", "1 failing", "1 failing"]
+  })
+}
+
+test "an owner picks a measurement out of turn, mistypes it, and clears it"
+    with scenarios, test_tabs {
+  play(() => {
+    order = sent()
+    tab = order.ann.open_tab("/sails/{order.id}")
+    tab.click(css(".name", text: "Foot"))
+    answer(tab, "3280")
+    expect tab.has_text(css(".field-error"), "Enter meters") and tab.value("Meters") == "3280"
+    answer(tab, "3.28")
+    expect number(order, foot) == 3_280 and asked_for(tab) == ["To measure", "Masthead to deck"]
+    tab.click(css(".name", text: "Foot"))
+    tab.click("Clear the number")
+    expect number(order, foot) is none
+  })
+}
+
+test "an owner with a tape in feet enters feet, inches and a fraction" with scenarios, test_tabs {
+  play(() => {
+    order = sent(:imperial)
+    tab = order.ann.open_tab("/sails/{order.id}")
+    tab.type("Feet", "37")
+    tab.type("Inches", "6")
+    tab.type("Fraction of an inch", "12")
+    tab.click("Save")
+    expect number(order, 1) == 7_212 and tab.texts(css(".length"))[0] == "37 ft 6 3/4 in"
+    expect tab.texts(css(".formula"))[0].ends_with("within 13/16 in")
+    expect tab.value("Fraction of an inch") == "0"
+  })
+}
+
+test "a number is saved once, whatever the network at the dock does" with scenarios, test_tabs {
+  play(() => {
+    order = measured()
+    tab = order.ann.open_tab("/sails/{order.id}")
+    tab.click(css(".name", text: "Luff"))
+    tab.set_network(each(:lost_request(1), :lost_reply(1), :repeat(5s)))
+    answer(tab, "10.53")
+    wait(45s)
+    expect number(order, luff) == 10_530 and order.shown().confirmed.is_empty()
+    expect tab.value("Meters") == "" and tab.count(css(".form-error")) == 0
   })
 }

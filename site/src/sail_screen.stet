@@ -10,6 +10,7 @@ import ./layout { Shell }
 import ./next_step { NextStep }
 import ./sail_forms { EditSailDialog }
 import ./sail_parts { DueDate, StatusBadge }
+import ./survey_panel { SurveyPanel }
 
 view SailScreen(id: Text) at "/sails/{id}" in Shell {
   live sail = await Server.sails.one(id)
@@ -30,6 +31,7 @@ view SailScreen(id: Text) at "/sails/{id}" in Shell {
     if @sail.may_manage { <SailMenu sail={@sail}/> }
   </header>
   <NextStep sail={@sail}/>
+  <SurveyPanel sail={@sail}/>
 }
 
 view SailMenu(sail: ShownSail) {

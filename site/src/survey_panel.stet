@@ -1,0 +1,110 @@
+// A sail's numbers and checks, under the one measurement that's in hand.
+import ../../share/asking { failures, next_request, progress }
+import ../../share/sheet { Measurement, Survey }
+import ../../src/measuring { Reading }
+import ../../src/sails { ShownSail }
+import ./check_list { CheckList }
+import ./measure_form { MeasureForm }
+
+pub view SurveyPanel(sail: ShownSail) {
+  // This is none unless the person has picked a measurement out of turn.
+  var picked_id: Int? = none
+  live survey = sail.snapshot.survey
+  live tally = progress(@survey)
+  live requested_id = next_request(@survey, sail.confirmed)?.id()
+  live in_hand =
+    find(@survey, if find(@survey, @picked_id) is none { @requested_id } else { @picked_id })
+
+  if @in_hand is some(measurement) {
+    <InHand key={measurement.id} sail={sail} measurement={measurement} on.done={@picked_id = none}/>
+  }
+  <div class="columns">
+    <section>
+      <header>
+        <h2>"Measurements"</h2>
+        <span class="muted tally">"{@tally.entered} of {@tally.measurements} in"</span>
+      </header>
+      <ul class="list measurements">
+        for measurement in @survey.sheet.measurements {
+          <MeasurementRow
+            sail={sail}
+            measurement={measurement}
+            is_in_hand={measurement.id == @in_hand?.id}
+            on.pick={@picked_id = measurement.id}
+          />
+        }
+      </ul>
+    </section>
+    <section>
+      <header>
+        <h2>"Cross-checks"</h2>
+        <span class="muted tally">"{@tally.passing} of {@tally.checks} passing"</span>
+      </header>
+      <CheckList survey={@survey}/>
+    </section>
+  </div>
+}
+
+fn find(survey: Survey, id: Int?) -> Measurement? { survey.sheet.measurement(try id) }
+
+view InHand(sail: ShownSail, measurement: Measurement, on.done) {
+  live survey = sail.snapshot.survey
+  live length = @survey.numbers.get(measurement.id)
+  live failing = failures(@survey, measurement.id)
+
+  <article class="card in-hand" aria-live="polite">
+    <div class="stack">
+      <hgroup>
+        <p class="eyebrow" class.danger={@failing > 0}>
+          if @length is none {
+            "To measure"
+          } else if @failing > 0 {
+            "To measure again"
+          } else {
+            "Measured"
+          }
+        </p>
+        <h2>{measurement.details.name}</h2>
+      </hgroup>
+      if not measurement.details.instructions.is_blank() {
+        <p class="instructions">{measurement.details.instructions}</p>
+      }
+      if @length is some(number) {
+        <p class="so-far">
+          "It stands at " <strong>{@survey.sheet.units.show(number)}</strong>
+          if @failing > 0 { ", and is in {@failing.with_noun("failing check")}" }
+          "."
+          if @failing > 0 and sail.may_measure {
+            " Take it afresh, and enter what you read, even if it's the same."
+          }
+        </p>
+      }
+      if sail.may_measure {
+        <MeasureForm
+          reading={Reading { sail_id: sail.snapshot.id, measurement, length: @length }}
+          units={@survey.sheet.units}
+          is_signed={sail.status is :signed}
+          on.done={on.done()}
+        />
+      }
+    </div>
+  </article>
+}
+
+view MeasurementRow(sail: ShownSail, measurement: Measurement, is_in_hand: Bool, on.pick) {
+  live survey = sail.snapshot.survey
+  live failing = failures(@survey, measurement.id)
+
+  <li>
+    <button class="plain measurement" aria-current={is_in_hand} on.click={on.pick()}>
+      <span class="name">{measurement.details.name}</span>
+      if sail.confirmed.has(measurement.id) { <span class="badge">"Same twice"</span> }
+      if @failing > 0 { <span class="badge danger">"{@failing} failing"</span> }
+      if @survey.numbers.get(measurement.id) is some(length) {
+        <strong class="length number">{@survey.sheet.units.show(length)}</strong>
+      } else {
+        <span class="length muted">"Missing"</span>
+      }
+    </button>
+  </li>
+}
