@@ -5,6 +5,7 @@
 
 :root {
   --font-heading: "Iowan Old Style", "Palatino Linotype", Palatino, Charter, Georgia, serif;
+  --font-size: 15px;
   --tape: #f5c12e;
 }
 

@@ -221,3 +221,15 @@ test "a number is saved once, whatever the network at the dock does" with scenar
     expect tab.value("Meters") == "" and tab.count(css(".form-error")) == 0
   })
 }
+
+test "the drawing stretches the tape between the measurement's ends" with scenarios, test_tabs {
+  play(() => {
+    order = sent()
+    tab = order.ann.open_tab("/sails/{order.id}")
+    expect tab.texts(css(".rig text")) == ["Masthead", "Mast at deck"]
+    tab.click(css(".name", text: "Foot"))
+    expect tab.texts(css(".rig text")) == ["Gooseneck", "Black band"]
+    ends = ["x1", "y1", "x2", "y2"].map(name => tab.attribute(css(".tape"), name) else "")
+    expect ends == ["205", "246", "115", "246"]
+  })
+}

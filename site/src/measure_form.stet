@@ -48,12 +48,12 @@ pub view MeasureForm(reading: Reading, units: Units, is_signed: Bool, on.done) {
     <fieldset name="length" class="tape-fields">
       if units is :metric { <MetricFields/> } else { <ImperialFields/> }
     </fieldset>
-    <footer>
+    <div class="row">
       <button class="primary">"Save"</button>
       if reading.length is not none {
         <button type="button" class="ghost" on.click={await clear()}>"Clear the number"</button>
       }
-    </footer>
+    </div>
   </form>
 }
 
@@ -81,7 +81,7 @@ view MetricFields() {
       placeholder="0.000"
       autofocus
     />
-    "m"
+    <span>"m"</span>
   </label>
 }
 
@@ -95,7 +95,7 @@ view ImperialFields() {
       placeholder="0"
       autofocus
     />
-    "ft"
+    <span>"ft"</span>
   </label>
   <label class="input">
     <input
@@ -105,7 +105,7 @@ view ImperialFields() {
       autocomplete="off"
       placeholder="0"
     />
-    "in"
+    <span>"in"</span>
   </label>
   <select name="sixteenths" aria-label="Fraction of an inch">
     <option value="0">"+ 0"</option>

@@ -5,6 +5,7 @@ import ../../src/measuring { Reading }
 import ../../src/sails { ShownSail }
 import ./check_list { CheckList }
 import ./measure_form { MeasureForm }
+import ./rig_drawing { RigDrawing }
 
 pub view SurveyPanel(sail: ShownSail) {
   // This is none unless the person has picked a measurement out of turn.
@@ -88,6 +89,7 @@ view InHand(sail: ShownSail, measurement: Measurement, on.done) {
         />
       }
     </div>
+    if measurement.details.span is some(span) { <RigDrawing span={span}/> }
   </article>
 }
 
