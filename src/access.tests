@@ -1,13 +1,14 @@
 import calls { Seen }
 import server/access_test { Customer }
-import server/scenarios { anonymous }
+import server/scenarios { anonymous, TestClient }
 import server/two_worlds
 import ./account { joined, signed_in }
 import ./boats { boat_named }
 import ./main { play }
-import ./measuring { enter, luff, reading }
+import ./measuring { enter_all, luff, reading }
 import ./orders { Order, start_sail }
 import ./people { invited }
+import ./sign_offs { mark_as_cut, sign }
 
 // This fails if a user can see or change what's another's, or use what's only for staff. It finds
 // each export by itself.
@@ -47,18 +48,39 @@ fn set_up_users(name: Str) -> Customer {
   expect signed_out.post("/_calls/sign_out", "").status() == 204
   ((clerk, _), (leaver, leaver_id)) =
     (invited("clerk-{name}", :sailmaker), invited("left-{name}", :sailmaker))
-  spare_id = user.send(Server.boats.add(boat_named("{name}'s dinghy")))
-  user.send(Server.boats.remove(Seen.of(user.send(Server.boats.one(spare_id)))))
-  boat_id = user.send(Server.boats.add(boat_named("{name}'s boat")))
-  order = Order { sam: clerk, ann: user, boat_id, id: start_sail(clerk, boat_id, "{name}'s sail") }
-  clerk.send(Server.orders.send(order.seen()))
-  enter(order, luff, 10_350)
-  user.send(Server.measuring.clear(reading(order, luff)))
+  make_sails(name, user, clerk)
   Customer {
     people: [user],
     staff: [copy admin, copy clerk],  // They may see every user's data.
-    staff_only: ["/_calls/people/*", "/_calls/boats/add_for", "/_calls/orders/*"],
+    staff_only: [
+      "/_calls/people/*", "/_calls/boats/add_for", "/_calls/orders/*", "/_calls/sign_offs/mark_cut",
+    ],
     refused: [(signed_out, "/_calls/account/my_name"), (clerk, only_for_admins)],
     leavers: [(leaver, admin.new_call(Server.people.set_disabled(leaver_id, true)))],
+  }
+}
+
+// The test can't make up what a `Seen` holds, so this sends each call that takes one.
+fn make_sails(name: Str, owner: TestClient, sailmaker: TestClient) {
+  spare_id = owner.send(Server.boats.add(boat_named("{name}'s dinghy")))
+  owner.send(Server.boats.remove(Seen.of(owner.send(Server.boats.one(spare_id)))))
+  boat_id = owner.send(Server.boats.add(boat_named("{name}'s boat")))
+  for is_finished in [true, false] {
+    order = Order {
+      sam: sailmaker,
+      ann: owner,
+      boat_id,
+      id: start_sail(sailmaker, boat_id, "{name}'s sail"),
+    }
+
+    sailmaker.send(Server.orders.send(order.seen()))
+    enter_all(order)
+    sign(order)
+    if is_finished {
+      mark_as_cut(order)
+    } else {
+      owner.send(Server.sign_offs.take_back(order.seen()))
+      owner.send(Server.measuring.clear(reading(order, luff)))
+    }
   }
 }

@@ -24,8 +24,12 @@ pub fn enter(order: Order, id: Int, length: Length) {
 // An order whose numbers are all in, and agree.
 pub fn measured() -> Order {
   order = sent()
-  for at, length in true_mainsail { enter(order, at + 1, length) }
+  enter_all(order)
   order
+}
+
+pub fn enter_all(order: Order) {
+  for at, length in true_mainsail { enter(order, at + 1, length) }
 }
 
 pub fn number(order: Order, id: Int) -> Length? { order.shown().snapshot.survey.numbers.get(id) }

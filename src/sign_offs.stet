@@ -1,0 +1,57 @@
+// The owner signs their numbers off, and a sailmaker marks the sail as cut.
+import calls { Seen }
+import server/backend { Staff, Tx, User }
+import ../share/checking { agrees }
+import ./access
+import ./sail { Cutting, Sail, SignOff }
+import ./sails { Snapshot }
+import ./state { State }
+
+export mutation give(user: User, edit db: State, edit tx: Tx, seen: Seen<Snapshot>) {
+  id = seen.value.id
+  db.replace_sail(id, signed(access.sail(db, user, id, :measure), seen, tx.now))
+}
+
+fn signed(saved: Sail, seen: Seen<Snapshot>, now: Moment) -> Sail {
+  // An owner never signs for anything but what was on their screen.
+  claim if succeeds {
+    result.stage is :signed(sign_off) and sign_off.survey == seen.value.survey
+  }
+
+  if saved.stage is :signed(_) { fail calls.invalid("You've already signed off.") }
+  changed = "The numbers or the sheet have changed since you saw them. Look them over again."
+  seen.check_unchanged(Snapshot(seen.value.id, saved), message: changed)
+  if not agrees(saved.survey) {
+    fail calls.invalid("You can sign off once every measurement is in and every check passes.")
+  }
+
+  Sail { ..saved, stage: :signed(SignOff { at: now, survey: saved.survey }) }
+}
+
+export mutation take_back(user: User, edit db: State, seen: Seen<Snapshot>) {
+  id = seen.value.id
+  var saved = access.sail(db, user, id, :measure)
+  if saved.stage is not :signed(_) { return }
+  seen.check_unchanged(Snapshot(id, saved))
+  saved.withdraw_sign_off()
+  db.replace_sail(id, saved)
+}
+
+export mutation mark_cut(staff: Staff, edit db: State, edit tx: Tx, seen: Seen<Snapshot>) {
+  id = seen.value.id
+  db.replace_sail(id, cut(access.managed_sail(db, staff, id), seen, staff.id, tx.now))
+}
+
+fn cut(saved: Sail, seen: Seen<Snapshot>, sailmaker_id: Str, now: Moment) -> Sail {
+  // A sailmaker never cuts from a screen whose numbers aren't the ones that the owner signed.
+  claim if succeeds {
+    saved.stage is :signed(sign_off) and sign_off.survey == seen.value.survey
+  }
+
+  :signed(sign_off) =
+    saved.stage else fail calls.invalid("Don't cut: these numbers aren't signed off.")
+  changed = "Don't cut yet: the owner has signed off again since you saw these numbers."
+  seen.check_unchanged(Snapshot(seen.value.id, saved), message: changed)
+  if sign_off.survey != saved.survey { panic("a change should have withdrawn this sign-off") }
+  Sail { ..saved, stage: :cut(Cutting { at: now, sailmaker_id, sign_off }) }
+}
