@@ -37,6 +37,9 @@ pub fn CheckDetails.involves(self, measurement_id: Int) -> Bool {
   @whole == measurement_id or @parts.has(measurement_id)
 }
 
+// The most measurements that a sheet may have, and the most checks.
+pub const max_rows = 100
+
 // An id is never used twice, so a new measurement can't inherit the number of one that was removed.
 pub data Sheet {
   units: Units,

@@ -20,3 +20,9 @@
 .sign-in-again::backdrop { background: var(--background) }
 fieldset[name=code] { display: contents }
 .field { --gap: 0.375rem }
+.panel { --gap: 1.5rem; padding: 0 }
+.panel > * { --gap: initial }
+
+@media print {
+  .no-print { display: none }
+}

@@ -30,6 +30,8 @@ pub fn Snapshot.new(id: Str, saved: Sail) -> Snapshot {
   Snapshot { id, survey: saved.survey, signed_at: saved.sign_off()?.at }
 }
 
+pub data CutNote { at: Moment, by: Text }
+
 pub data ShownSail {
   snapshot: Snapshot,
   details: SailDetails,
@@ -39,6 +41,7 @@ pub data ShownSail {
   boat: BoatDetails,
   owner: Text,
   sailmaker: Text,
+  cut: CutNote?,
   may_measure: Bool,
   may_manage: Bool,
 }
@@ -73,9 +76,15 @@ export query one(user: User, db: State, id: Text) -> ShownSail {
     boat: its_boat.details,
     owner: account.name_of(db, its_boat.owner_id),
     sailmaker: account.name_of(db, saved.sailmaker_id),
+    cut: cut_note(db, saved),
     may_measure: access.sail_refusal(user, its_boat.owner_id, saved, :measure) is none,
     may_manage: access.sail_refusal(user, its_boat.owner_id, saved, :manage) is none,
   }
+}
+
+fn cut_note(db: State, saved: Sail) -> CutNote? {
+  :cut(cutting) = saved.stage else return none
+  CutNote { at: cutting.at, by: account.name_of(db, cutting.sailmaker_id) }
 }
 
 fn status_of(saved: Sail) -> Status {

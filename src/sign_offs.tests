@@ -1,5 +1,6 @@
 import tasks
-import server/scenarios { kill, start }
+import test_tabs { css }
+import server/scenarios { becomes_true, kill, start, wait }
 import ./account { joined }
 import ./main { play }
 import ./measuring { enter, luff, measured, number, reading }
@@ -124,5 +125,106 @@ test "a cut that's sent again is saved once, even if the server crashes or its d
     _ = simulate(() => loft.post_call(cutting))
     loft.send(cutting)
     expect order.status() is :cut and number(order, luff) == 10_350
+  })
+}
+
+// ## Through the page
+
+const true_rows: List<Text> = [
+  "Masthead to deck", "11.450 m", "Luff", "10.350 m", "Leech", "10.860 m", "Boom height", "1.100 m",
+  "Foot", "3.280 m", "Band to boom end", "0.170 m", "Boom length", "3.450 m", "Mast to backstay",
+  "4.020 m",
+]
+
+test "an owner signs off, and the sailmaker cuts and gets a ticket" with scenarios, test_tabs {
+  play(() => {
+    order = measured()
+    (dock, loft) =
+      (order.ann.open_tab("/sails/{order.id}"), order.sam.open_tab("/sails/{order.id}"))
+    expect loft.is_visible("It can be cut once Ann has signed off.")
+      and not loft.is_visible("Review and sign off")
+    dock.click("Review and sign off")
+    expect dock.texts(css("dialog td")) == true_rows
+    dock.click("Sign off these numbers")
+    expect dock.is_visible("You signed off on Mar 1, 2027")
+      and not dock.is_visible("Review and cut")
+
+    wait(24h)
+    expect loft.is_visible("Ann signed off on Mar 1, 2027")
+      and not loft.is_visible("Cutting ticket")
+    loft.click("Review and cut")
+    expect loft.texts(css("dialog td")) == true_rows
+    loft.click("Mark as cut")
+    expect loft.texts(css(".ticket td")) == true_rows
+    expect loft.has_text(css(".ticket"), "Ann, Mar 1, 2027")
+      and loft.has_text(css(".ticket"), "Sam, Mar 2, 2027")
+
+    expect becomes_true(15s, () => dock.is_visible("Sam cut this sail on Mar 2, 2027"))
+    dock.click("Numbers")
+    dock.click(css(".name", text: "Luff"))
+    expect not dock.is_visible("Save")
+  })
+}
+
+test "an owner is asked before a new number withdraws their sign-off" with scenarios, test_tabs {
+  play(() => {
+    order = signed_off()
+    tab = order.ann.open_tab("/sails/{order.id}")
+    tab.click(css(".name", text: "Luff"))
+    tab.type("Meters", "10.355")
+    tab.click("Save")
+    tab.click("Cancel")
+    expect order.status() is :signed
+    tab.click("Save")
+    tab.click("Change the number")
+    expect tab.is_visible("Everything agrees") and number(order, luff) == 10_355
+
+    tab.click("Review and sign off")
+    tab.click("Sign off these numbers")
+    tab.click("Take back my sign-off")
+    expect order.status() is :agreed
+  })
+}
+
+test "a sailmaker who looked away while the numbers changed is stopped once"
+    with scenarios, test_tabs {
+  play(() => {
+    order = signed_off()
+    tab = order.sam.open_tab("/sails/{order.id}")
+    tab.click("Review and cut")
+    tab.hide()
+    enter(order, luff, 10_355)
+    sign(order)
+    tab.show()
+    wait(5s)
+    tab.click("Mark as cut")
+    expect order.status() is :signed and tab.has_text(css("dialog"), "changed")
+    expect tab.texts(css("dialog td"))[3] == "10.355 m"
+    tab.click("Mark as cut")
+    expect order.status() is :cut
+  })
+}
+
+test "a cut that's overtaken by a change is refused, and says why" with scenarios, test_tabs {
+  play(() => {
+    order = signed_off()
+    tab = order.sam.open_tab("/sails/{order.id}")
+    tab.click("Review and cut")
+    tab.set_network(:late_request(2s))
+    tab.click("Mark as cut")
+    enter(order, luff, 10_355)
+    expect becomes_true(10s, () => tab.is_visible("Don't cut: these numbers aren't signed off."))
+    expect order.status() is :agreed
+  })
+}
+
+test "if every suspect is confirmed, the owner is told to talk to the loft"
+    with scenarios, test_tabs {
+  play(() => {
+    order = measured()
+    for (id, length) in [(8, 3_000), (8, 3_000), (7, 3_450)] { enter(order, id, length) }
+    tab = order.ann.open_tab("/sails/{order.id}")
+    expect tab.is_visible("Measuring again hasn't settled it")
+      and not tab.is_visible("Review and sign off")
   })
 }

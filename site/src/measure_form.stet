@@ -15,18 +15,20 @@ pub view MeasureForm(reading: Reading, units: Units, is_signed: Bool, on.done) {
     await dialog.confirm("Withdraw your sign-off?", detail: detail, accept: "Change the number")
   }
 
-  fn save(meters: Text = "", feet: Text = "", inches: Text = "", sixteenths: Int = 0) {
+  // Returns false if the owner thinks better of it.
+  fn save(meters: Text = "", feet: Text = "", inches: Text = "", sixteenths: Int = 0) -> Bool {
     length = if units is :metric {
       metric_length(meters)
     } else {
       imperial_length(feet, inches, sixteenths)
     }
 
-    if length != reading.length and not await may_change() { return }
+    if length != reading.length and not await may_change() { return false }
     saved = "{@name}: {units.show(length)}"
     await Server.measuring.record(@decision.seen, length)
     toasts.show(saved, kind: :success, duration: 3s)
     await on.done()
+    true
   }
 
   fn clear() {
@@ -40,10 +42,7 @@ pub view MeasureForm(reading: Reading, units: Units, is_signed: Bool, on.done) {
   <form
     data-never-store=""
     aria-label="Measure {@name}"
-    on.submit={
-      await save(form)
-      form.reset()
-    }
+    on.submit={if await save(form) { form.reset() }}
   >
     <fieldset name="length" class="tape-fields">
       if units is :metric { <MetricFields/> } else { <ImperialFields/> }

@@ -6,5 +6,11 @@
   background: color-mix(in oklab, var(--edge) 9%, var(--background));
 }
 
+.failing { --edge: var(--destructive) }
+.done { --edge: var(--success) }
 .words { flex: 1 1 20rem; display: grid; gap: 0.25rem }
 h2 { font-size: 1.15rem }
+
+@media print {
+  .banner { display: none }
+}

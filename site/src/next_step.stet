@@ -1,27 +1,118 @@
 // The banner that says where a sail has got to, with the button that moves it on.
 import calls
 import icons { Icon }
+import locale
+import widgets/dialog
+import ../../share/asking { next_request }
 import ../../src/orders
 import ../../src/sails { ShownSail }
+import ../../src/sign_offs
+import ./layout { FormButtons }
+import ./ticket { NumberTable }
 
+// There's no banner while there's something to measure, since that is then the next step.
 pub view NextStep(sail: ShownSail) {
-  live decision = calls.deciding_on(sail.snapshot)
+  live owner = if sail.may_measure { "You" } else { sail.owner }
 
-  if sail.status is :draft {
-    <Banner
+  match sail.status {
+    :draft => <Banner
       title="{sail.owner} can't see this yet"
       detail="Check the sheet, and send it when it's ready."
     >
-      <button class="primary" on.click={await Server.orders.send(@decision.seen)}>
-        <Icon name={icons.send}/>"Send to {sail.owner}"
-      </button>
+      <SendButton sail={sail}/>
     </Banner>
+    :measuring | :failing => if next_request(sail.snapshot.survey, sail.confirmed) is none {
+      <Banner
+        tone="failing"
+        title="Measuring again hasn't settled it"
+        detail="Every number in a failing check came out the same twice. The check may not suit this boat, so talk it over."
+      />
+    }
+    :agreed => if sail.may_measure {
+      <Banner
+        title="Everything agrees"
+        detail="Look your numbers over and sign them off, so that the loft can cut."
+      >
+        <SignOffButton sail={sail}/>
+      </Banner>
+    } else {
+      <Banner title="Everything agrees" detail="It can be cut once {sail.owner} has signed off."/>
+    }
+    :signed => <Banner
+      tone="done"
+      title="{@owner} signed off on {when(sail.snapshot.signed_at)}"
+      detail="Any change to the numbers or the sheet withdraws that, until the sail is marked as cut."
+    >
+      if sail.may_measure { <TakeBackButton sail={sail}/> }
+      if sail.may_manage { <CutButton sail={sail}/> }
+    </Banner>
+    :cut => <Banner
+      tone="done"
+      title="{sail.cut?.by else ""} cut this sail on {when(sail.cut?.at)}"
+      detail="It was cut to the numbers that {sail.owner} signed off, which can no longer change."
+    />
   }
 }
 
+fn when(moment: Moment?) -> Text { moment.map(at => locale.moment_date(at)) else "" }
+
 view Banner(title: Str, detail: Str, tone: Literal = "", children: view()) {
-  <div class="banner row {tone}" role="status">
-    <div class="words"><h2>{title}</h2><p>{detail}</p></div>
+  <div class="banner row {tone}">
+    <div class="words" role="status"><h2>{title}</h2><p>{detail}</p></div>
     children()
   </div>
+}
+
+view SendButton(sail: ShownSail) {
+  live decision = calls.deciding_on(sail.snapshot)
+
+  <button class="primary" on.click={await Server.orders.send(@decision.seen)}>
+    <Icon name={icons.send}/>"Send to {sail.owner}"
+  </button>
+}
+
+view SignOffButton(sail: ShownSail) {
+  live decision = calls.deciding_on(sail.snapshot)
+  var is_reviewing = false
+
+  <button class="primary" on.click={@is_reviewing = true}>
+    <Icon name={icons.pen_line}/>"Review and sign off"
+  </button>
+  if @is_reviewing {
+    <dialog.Dialog aria-label="Your sign-off" on.close={@is_reviewing = false}>
+      <form on.submit={await Server.sign_offs.give(@decision.seen)}>
+        <h2>"Sign off {sail.details.name}"</h2>
+        <p>"The loft will cut your sail to exactly these numbers."</p>
+        <NumberTable survey={sail.snapshot.survey}/>
+        <FormButtons submit="Sign off these numbers" on.cancel={@is_reviewing = false}/>
+      </form>
+    </dialog.Dialog>
+  }
+}
+
+view TakeBackButton(sail: ShownSail) {
+  live decision = calls.deciding_on(sail.snapshot)
+
+  <button on.click={await Server.sign_offs.take_back(@decision.seen)}>
+    "Take back my sign-off"
+  </button>
+}
+
+view CutButton(sail: ShownSail) {
+  live decision = calls.deciding_on(sail.snapshot)
+  var is_reviewing = false
+
+  <button class="primary" on.click={@is_reviewing = true}>
+    <Icon name={icons.scissors}/>"Review and cut"
+  </button>
+  if @is_reviewing {
+    <dialog.Dialog aria-label="Cutting" on.close={@is_reviewing = false}>
+      <form on.submit={await Server.sign_offs.mark_cut(@decision.seen)}>
+        <h2>"Cut {sail.details.name}"</h2>
+        <p>"Mark it before you touch the cloth. That locks these numbers for good."</p>
+        <NumberTable survey={sail.snapshot.survey}/>
+        <FormButtons submit="Mark as cut" on.cancel={@is_reviewing = false}/>
+      </form>
+    </dialog.Dialog>
+  }
 }

@@ -4,6 +4,7 @@ import icons { Icon }
 import router
 import widgets/dialog
 import widgets/menus
+import widgets/tabs
 import ../../src/orders
 import ../../src/sails { ShownSail }
 import ./layout { Shell }
@@ -11,9 +12,22 @@ import ./next_step { NextStep }
 import ./sail_forms { EditSailDialog }
 import ./sail_parts { DueDate, StatusBadge }
 import ./survey_panel { SurveyPanel }
+import ./ticket { Ticket }
 
-view SailScreen(id: Text) at "/sails/{id}" in Shell {
+table Tab | label: Str {
+  ticket  | "Cutting ticket"
+  numbers | "Numbers"
+}
+
+// The first is the one to open at.
+fn tabs_for(sail: ShownSail) -> List<Tab> {
+  if sail.status is :cut { [:ticket, :numbers] } else { [:numbers] }
+}
+
+view SailScreen(id: Text, edit tab: Tab? = none) at "/sails/{id}" in Shell {
   live sail = await Server.sails.one(id)
+  live offered = tabs_for(@sail)
+  live open_tab = @offered.first_where(it => it == @tab) else @offered[0]
 
   <title>"{@sail.details.name} for {@sail.boat.name}"</title>
   <header>
@@ -31,7 +45,22 @@ view SailScreen(id: Text) at "/sails/{id}" in Shell {
     if @sail.may_manage { <SailMenu sail={@sail}/> }
   </header>
   <NextStep sail={@sail}/>
-  <SurveyPanel sail={@sail}/>
+  <tabs.Tabs
+    id="sail"
+    class="no-print"
+    aria-label="This sail"
+    items={@offered}
+    selected={@open_tab}
+    on.select={@tab = value}
+  >
+    view label(item) { {item.label} }
+  </tabs.Tabs>
+  <tabs.Panel id="sail" class="stack panel">
+    match @open_tab {
+      :ticket => <Ticket sail={@sail}/>
+      :numbers => <SurveyPanel sail={@sail}/>
+    }
+  </tabs.Panel>
 }
 
 view SailMenu(sail: ShownSail) {
