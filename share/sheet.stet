@@ -54,6 +54,11 @@ pub fn Sheet.measurement(self, id: Int) -> Measurement? {
   @measurements.first_where(it => it.id == id)
 }
 
+// Whether all that a check compares is on this sheet.
+pub fn Sheet.can_judge(self, check: CheckDetails) -> Bool {
+  @has_measurement(check.whole) and check.parts.all(id => @has_measurement(id))
+}
+
 pub fn Sheet.checks_on(self, measurement_id: Int) -> List<Check> {
   @checks.filter(it => it.details.involves(measurement_id))
 }

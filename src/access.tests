@@ -5,9 +5,10 @@ import server/two_worlds
 import ./account { joined, signed_in }
 import ./boats { boat_named }
 import ./main { play }
-import ./measuring { enter_all, luff, reading }
+import ./measuring { enter, reading }
 import ./orders { Order, start_sail }
 import ./people { invited }
+import ./sheets { add_named }
 import ./sign_offs { mark_as_cut, sign }
 
 // This fails if a user can see or change what's another's, or use what's only for staff. It finds
@@ -53,7 +54,8 @@ fn set_up_users(name: Str) -> Customer {
     people: [user],
     staff: [copy admin, copy clerk],  // They may see every user's data.
     staff_only: [
-      "/_calls/people/*", "/_calls/boats/add_for", "/_calls/orders/*", "/_calls/sign_offs/mark_cut",
+      "/_calls/people/*", "/_calls/boats/add_for", "/_calls/orders/*", "/_calls/sheets/*",
+      "/_calls/sign_offs/mark_cut",
     ],
     refused: [(signed_out, "/_calls/account/my_name"), (clerk, only_for_admins)],
     leavers: [(leaver, admin.new_call(Server.people.set_disabled(leaver_id, true)))],
@@ -70,11 +72,12 @@ fn make_sails(name: Str, owner: TestClient, sailmaker: TestClient) {
       sam: sailmaker,
       ann: owner,
       boat_id,
-      id: start_sail(sailmaker, boat_id, "{name}'s sail"),
+      id: start_sail(sailmaker, boat_id, "{name}'s sail", :standard(:blank)),
     }
 
+    luff = add_named(order, "{name}'s luff")
     sailmaker.send(Server.orders.send(order.seen()))
-    enter_all(order)
+    enter(order, luff, 10_350)
     sign(order)
     if is_finished {
       mark_as_cut(order)

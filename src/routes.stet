@@ -9,6 +9,7 @@ import ./orders
 import ./people
 import ./reset
 import ./sails
+import ./sheets
 import ./sign_offs
 import ./state { database }
 
@@ -28,6 +29,7 @@ pub fn add(edit router: backend.Router) {
   people.add_routes(edit router)
   reset.add_routes(edit router)
   sails.add_routes(edit router)
+  sheets.add_routes(edit router)
   sign_offs.add_routes(edit router)
   backend.add_sign_out(edit router, database)
   router.background(() => account_mail.send_codes(database))

@@ -3,7 +3,7 @@ import time
 import server/private_rows { Private }
 import server/store
 import ../share/length { Length }
-import ../share/sheet { Survey, Title }
+import ../share/sheet { Sheet, Survey, Title }
 
 pub data SailDetails { name: Title, due: time.Date? = none }
 
@@ -45,6 +45,14 @@ pub fn Sail.set_number(edit self, id: Int, length: Length?) {
   }
 
   @confirmed.retain(other => other != id)
+  @withdraw_sign_off()
+}
+
+// A measurement that has gone takes its number with it.
+pub fn Sail.set_sheet(edit self, sheet: Sheet) {
+  @survey.numbers.retain((id, _) => sheet.has_measurement(id))
+  @confirmed.retain(id => sheet.has_measurement(id))
+  @survey.sheet = sheet
   @withdraw_sign_off()
 }
 

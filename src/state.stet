@@ -133,6 +133,13 @@ pub State is saved_state.Stored {
     )
     checks.guard_rule("a sail belongs to its boat's owner", owned_with_boat)
 
+    checks_are_whole = sails.all_changes(before.sails, (_, _, stored) => {
+      sheet = opened(stored)?.survey.sheet else return true
+      sheet.checks.all(check => sheet.can_judge(check.details))
+    })
+
+    checks.guard_rule("a check compares only what's on its sheet", checks_are_whole)
+
     no_sails_left = boats.all_changes(
       before.boats,
       (id, _, boat) => boat is not none or sails.count_by(it => it.boat, id) == 0,

@@ -160,3 +160,8 @@ test "a sail belongs to its boat's owner, and keeps the boat from being removed"
   expect broken_rule(before, "ann", db => db.boats.remove("tern"))
     == "a boat that has sails isn't removed"
 }
+
+test "a check compares only what's on its sheet" {
+  expect change("sam", none, sail_of(measured([0, 0])))
+    == "a check compares only what's on its sheet"
+}

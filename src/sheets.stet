@@ -1,0 +1,175 @@
+// How a sailmaker edits a sail's sheet. Any change to it withdraws the owner's sign-off.
+import calls { Edit, Seen }
+import unicode
+import server/backend { Staff }
+import ../share/sheet { Check, CheckDetails, max_rows, Measurement, MeasurementDetails, Sheet }
+import ./access
+import ./sail { Sail }
+import ./state { State }
+
+// ## Measurements
+
+export mutation add_measurement(
+  staff: Staff,
+  edit db: State,
+  sail_id: Text,
+  details: MeasurementDetails,
+) {
+  saved = access.managed_sail(db, staff, sail_id)
+  var edited = copy saved.survey.sheet
+  if edited.measurements.size >= max_rows {
+    fail calls.invalid("A sheet has room for {max_rows} measurements.")
+  }
+
+  id = edited.add_measurement(details)
+  check_measurement(edited, id, details)
+  save(edit db, sail_id, saved, edited)
+}
+
+export mutation update_measurement(
+  staff: Staff,
+  edit db: State,
+  sail_id: Text,
+  id: Int,
+  change: Edit<MeasurementDetails>,
+) -> MeasurementDetails {
+  saved = access.managed_sail(db, staff, sail_id)
+  var edited = copy saved.survey.sheet
+  at = find_measurement(edited, id)
+  details = change.over(edited.measurements[at].details)
+  check_measurement(edited, id, details)
+  edited.measurements[at].details = details
+  save(edit db, sail_id, saved, edited)
+  details
+}
+
+// Puts it before another, or else last. The owner is asked for them in this order.
+export mutation move_measurement(
+  staff: Staff,
+  edit db: State,
+  sail_id: Text,
+  id: Int,
+  before_id: Int?,
+) {
+  saved = access.managed_sail(db, staff, sail_id)
+  var edited = copy saved.survey.sheet
+  moved = edited.measurements.remove(find_measurement(edited, id))
+  to = if before_id is some(other) {
+    find_measurement(edited, other)
+  } else {
+    edited.measurements.size
+  }
+
+  edited.measurements.insert(to, moved)
+  save(edit db, sail_id, saved, edited)
+}
+
+export mutation remove_measurement(
+  staff: Staff,
+  edit db: State,
+  sail_id: Text,
+  seen: Seen<Measurement>,
+) {
+  saved = access.managed_sail(db, staff, sail_id)
+  var edited = copy saved.survey.sheet
+  removed = edited.measurements.remove(find_measurement(edited, seen.value.id))
+  seen.check_unchanged(removed)
+  if edited.checks_on(removed.id).first() is some(check) {
+    fail calls.invalid(
+      "The check “{check.details.name}” uses {removed.details.name}. Change or remove that first."
+    )
+  }
+
+  if edited.measurements.is_empty() and saved.stage is not :draft {
+    fail calls.invalid("A sheet that has been sent needs at least one measurement.")
+  }
+
+  save(edit db, sail_id, saved, edited)
+}
+
+fn find_measurement(edited: Sheet, id: Int) -> Int {
+  edited.measurements.find_where(it => it.id == id)
+    else fail calls.invalid("That measurement has been removed.")
+}
+
+// A cutting ticket tells measurements apart only by their names.
+fn check_measurement(edited: Sheet, id: Int, details: MeasurementDetails) {
+  name = unicode.name_key(details.name)
+  if edited.measurements.any(it => it.id != id and unicode.name_key(it.details.name) == name) {
+    fail calls.invalid("Another measurement has that name.", field: "name")
+  }
+
+  if details.span is some(span) and span.start == span.end {
+    fail calls.invalid("Choose two different places.", field: "span.end")
+  }
+}
+
+// ## Checks
+
+export mutation add_check(staff: Staff, edit db: State, sail_id: Text, details: CheckDetails) {
+  saved = access.managed_sail(db, staff, sail_id)
+  var edited = copy saved.survey.sheet
+  if edited.checks.size >= max_rows {
+    fail calls.invalid("A sheet has room for {max_rows} checks.")
+  }
+
+  check_terms(edited, details)
+  edited.add_check(details)
+  save(edit db, sail_id, saved, edited)
+}
+
+export mutation update_check(
+  staff: Staff,
+  edit db: State,
+  sail_id: Text,
+  id: Int,
+  change: Edit<CheckDetails>,
+) -> CheckDetails {
+  saved = access.managed_sail(db, staff, sail_id)
+  var edited = copy saved.survey.sheet
+  at = find_check(edited, id)
+  details = change.over(edited.checks[at].details)
+  check_terms(edited, details)
+  edited.checks[at].details = details
+  save(edit db, sail_id, saved, edited)
+  details
+}
+
+export mutation remove_check(staff: Staff, edit db: State, sail_id: Text, seen: Seen<Check>) {
+  saved = access.managed_sail(db, staff, sail_id)
+  var edited = copy saved.survey.sheet
+  seen.check_unchanged(edited.checks.remove(find_check(edited, seen.value.id)))
+  save(edit db, sail_id, saved, edited)
+}
+
+fn find_check(edited: Sheet, id: Int) -> Int {
+  edited.checks.find_where(it => it.id == id)
+    else fail calls.invalid("That check has been removed.")
+}
+
+fn check_terms(edited: Sheet, details: CheckDetails) {
+  CheckDetails { kind, parts, whole, .. } = details
+  if not edited.can_judge(details) {
+    fail calls.invalid("One of those measurements has been removed.")
+  }
+
+  if parts.is_empty() or Set.of(parts).size < parts.size {
+    fail calls.invalid("Choose one or more different measurements.", field: "parts")
+  }
+
+  if kind is :right_angle and parts.size != 2 {
+    fail calls.invalid("A right angle has exactly two sides.", field: "parts")
+  }
+
+  if parts.has(whole) {
+    fail calls.invalid("A measurement can't be checked against itself.", field: "whole")
+  }
+}
+
+// Saving a form as it was mustn't cost the owner their sign-off.
+fn save(edit db: State, sail_id: Str, saved: Sail, edited: Sheet) {
+  if edited == saved.survey.sheet { return }
+  var changed = copy saved
+  changed.set_sheet(edited)
+  db.replace_sail(sail_id, changed)
+}

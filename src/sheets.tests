@@ -1,0 +1,163 @@
+import tasks
+import server/scenarios
+import ../share/sheet { CheckKind }
+import ./main { play }
+import ./measuring { enter, luff, measured, number, reading }
+import ./orders { drafted, Order, sent, start_sail }
+import ./sign_offs { mark_as_cut, sign, signed_off }
+
+pub fn sheet_of(order: Order) -> Sheet { copy order.shown().snapshot.survey.sheet }
+
+pub fn add_named(order: Order, name: Str) -> Int {
+  order.sam.send(Server.sheets.add_measurement(order.id, MeasurementDetails { name }))
+  sheet_of(order).next_id - 1
+}
+
+fn remove(order: Order, id: Int) {
+  order.sam.send(
+    Server.sheets.remove_measurement(order.id, Seen.of(sheet_of(order).measurement(id) else never))
+  )
+}
+
+fn reword(order: Order, id: Int, instructions: Str) {
+  was = copy (sheet_of(order).measurement(id) else never).details
+  _ = order.sam.send(
+    Server.sheets.update_measurement(order.id, id, Edit.of(was, MeasurementDetails {
+      ..was,
+      instructions,
+    }))
+  )
+}
+
+fn set_first_tolerance(order: Order, tolerance: Int) {
+  Check { id, details } = copy sheet_of(order).checks[0]
+  _ = order.sam.send(Server.sheets.update_check(order.id, id, Edit.of(details, CheckDetails {
+    ..details,
+    tolerance,
+  })))
+}
+
+pub fn add_terms(order: Order, parts: List<Int>, whole: Int, kind: CheckKind = :adds_up) {
+  order.sam.send(Server.sheets.add_check(order.id, CheckDetails {
+    name: "Extra",
+    kind,
+    parts,
+    whole,
+    tolerance: 5,
+  }))
+}
+
+type SheetEdit = add | reword | move | add_check | loosen | remove_check
+
+fn make(order: Order, change: SheetEdit) {
+  match change {
+    :add => _ = add_named(order, "Reef height")
+    :reword => reword(order, luff, "Measure to the tack pin.")
+    :move => order.sam.send(Server.sheets.move_measurement(order.id, luff, none))
+    :add_check => add_terms(order, [luff], 3, :fits_within)
+    :loosen => set_first_tolerance(order, 21)
+    :remove_check =>
+      order.sam.send(Server.sheets.remove_check(order.id, Seen.of(sheet_of(order).checks[0])))
+  }
+}
+
+test "every change to the sheet withdraws the sign-off, and keeps the numbers" with scenarios {
+  play(() => {
+    order = signed_off()
+    make(order, each(SheetEdit.all))
+    expect mark_as_cut(order) fails e and e.message.contains("aren't signed off")
+    expect number(order, luff) == 10_350
+  })
+}
+
+test "saving a check as it was keeps the sign-off, and a cut sail's sheet is locked"
+    with scenarios {
+  play(() => {
+    order = signed_off()
+    set_first_tolerance(order, 20)
+    mark_as_cut(order)
+    for change in SheetEdit.all {
+      expect make(order, change) fails e and e.message.contains("has been cut")
+    }
+  })
+}
+
+test "an owner can't change their own sheet" with scenarios {
+  play(() => {
+    order = sent()
+    for change in SheetEdit.all {
+      expect make(Order { ..order, sam: order.ann }, change) fails e and e.kind is :forbidden
+    }
+  })
+}
+
+test "an owner can't sign or measure from a sheet that has since changed" with scenarios {
+  play(() => {
+    order = measured()
+    (snapshot, seen_luff) = (order.seen(), reading(order, luff))
+    make(order, :reword)
+    expect order.ann.send(Server.sign_offs.give(snapshot)) fails e and e.code == "changed_elsewhere"
+    expect order.ann.send(Server.measuring.record(seen_luff, 10_351)) fails e
+      and e.code == "changed_elsewhere"
+  })
+}
+
+test "a measurement takes its number with it, and can't go while a check uses it" with scenarios {
+  play(() => {
+    order = measured()
+    expect remove(order, luff) fails e
+      and e.message.starts_with("The check “Up the mast” uses Luff.")
+    reef = add_named(order, "Reef height")
+    enter(order, reef, 1_500)
+    sign(order)
+    seen = reading(order, reef)
+    remove(order, reef)
+    expect order.status() is :agreed and number(order, reef) is none
+    expect order.ann.send(Server.measuring.record(seen, 1_400)) fails e
+      and e.message.contains("no longer needs")
+    expect number(order, add_named(order, "Reef height")) is none
+  })
+}
+
+test "a sheet that has been sent keeps at least one measurement" with scenarios {
+  play(() => {
+    first = drafted()
+    order = Order { ..first, id: start_sail(first.sam, first.boat_id, "Jib", :standard(:blank)) }
+    remove(order, add_named(order, "Luff"))
+    id = add_named(order, "Foot")
+    order.sam.send(Server.orders.send(order.seen()))
+    expect remove(order, id) fails e and e.message.contains("at least one")
+  })
+}
+
+test "a name that's taken, or a check that makes no sense, is refused" with scenarios {
+  play(() => {
+    order = drafted()
+    expect add_named(order, " luff ") fails e and e.field == "name"
+    expect add_terms(order, [], 1) fails e and e.field == "parts"
+    expect add_terms(order, [2, 2], 1) fails e and e.field == "parts"
+    expect add_terms(order, [2, 3, 4], 1, :right_angle) fails e and e.field == "parts"
+    expect add_terms(order, [1, 2], 1) fails e and e.field == "whole"
+    expect add_terms(order, [99], 1) fails e and e.message.contains("has been removed")
+    expect add_terms(order, [1], 99) fails e and e.message.contains("has been removed")
+  })
+}
+
+test "additions that arrive at once are all kept, up to the sheet's limit" with scenarios {
+  play(() => {
+    order = drafted()
+    for round in 0..10 {
+      _ = tasks.map_index(
+        10,
+        i => order.sam.post_call(Server.sheets.add_measurement(order.id, MeasurementDetails {
+          name: "Batten {round}{i}",
+        })),
+      )
+    }
+
+    ids = sheet_of(order).measurements.map(it => it.id)
+    expect ids.size == 100 and Set.of(ids).size == 100
+    expect add_named(order, "One more") fails e
+      and e.message == "A sheet has room for 100 measurements."
+  })
+}
