@@ -1,4 +1,5 @@
 import tasks
+import test_tabs { css }
 import server/scenarios
 import ../share/sheet { CheckKind }
 import ./main { play }
@@ -159,5 +160,78 @@ test "additions that arrive at once are all kept, up to the sheet's limit" with 
     expect ids.size == 100 and Set.of(ids).size == 100
     expect add_named(order, "One more") fails e
       and e.message == "A sheet has room for 100 measurements."
+  })
+}
+
+// ## Through the page
+
+test "a sailmaker writes a sheet from nothing" with scenarios, test_tabs {
+  play(() => {
+    first = drafted()
+    order = Order { ..first, id: start_sail(first.sam, first.boat_id, "Cover", :standard(:blank)) }
+    tab = order.sam.open_tab("/sails/{order.id}")
+    expect tab.is_disabled("Add a check")
+    for name in ["Fore", "Aft", "Whole", "Width"] {
+      tab.click("Add a measurement")
+      tab.type("Name", name)
+      tab.click("Add")
+    }
+
+    tab.click("Add a check")
+    tab.type("Name", "Halves")
+    tab.type("Compare them with", "3")
+    tab.type("Tolerance, in millimeters", "15")
+    tab.click("Add")
+    expect tab.has_text(css("dialog"), "Choose one or more different measurements.")
+    for name in ["Fore", "Aft"] {
+      tab.type("Take these measurements", name)
+      tab.click(css("[role=option]", text: name))
+    }
+
+    expect tab.texts(css(".preview")) == ["Fore + Aft = Whole, within 15 mm"]
+    tab.click("Add")
+
+    expect tab.texts(css(".formula")) == ["Fore + Aft = Whole, within 15 mm"]
+    expect tab.texts(css(".coverage"))
+      == ["In 1 check", "In 1 check", "In 1 check", "No check would catch a slip in this"]
+  })
+}
+
+test "a sailmaker is warned of the sign-off, and edits and removes rows" with scenarios, test_tabs {
+  play(() => {
+    order = signed_off()
+    tab = order.sam.open_tab("/sails/{order.id}?tab=sheet")
+    expect tab.is_visible("Any change here withdraws Ann's sign-off.")
+    tab.click("Edit Up the mast")
+    tab.type("Tolerance, in millimeters", "25")
+    tab.click("Save")
+    expect tab.texts(css(".formula"))[0].ends_with("within 25 mm") and order.status() is :agreed
+
+    tab.click("Edit Luff")
+    tab.type("To", "masthead")
+    tab.click("Save")
+    expect tab.has_text(css("dialog"), "Choose two different places.")
+    tab.type("To", "mast_foot")
+    tab.click("Save")
+    expect sheet_of(order).measurement(luff)?.details.span?.end == :mast_foot
+
+    for name in ["Boom clears the backstay", "Mast to backstay"] {
+      tab.click("Remove {name}")
+      tab.click("Remove")
+    }
+
+    expect sheet_of(order).measurements.size == 7 and sheet_of(order).checks.size == 3
+  })
+}
+
+test "a sailmaker changes the order in which measurements are asked for" with scenarios, test_tabs {
+  play(() => {
+    order = sent()
+    tab = order.sam.open_tab("/sails/{order.id}?tab=sheet")
+    tab.click("Move Leech")
+    for key in ["up", "up", "enter"] { tab.press(key) }
+    expect sheet_of(order).measurements[..4].map(it => it.id) == [3, 1, 2, 4]
+    dock = order.ann.open_tab("/sails/{order.id}?tab=sheet")
+    expect dock.texts(css(".in-hand h2")) == ["Leech"] and not dock.is_visible("Edit the sheet")
   })
 }

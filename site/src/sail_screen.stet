@@ -11,17 +11,23 @@ import ./layout { Shell }
 import ./next_step { NextStep }
 import ./sail_forms { EditSailDialog }
 import ./sail_parts { DueDate, StatusBadge }
+import ./sheet_editor { SheetEditor }
 import ./survey_panel { SurveyPanel }
 import ./ticket { Ticket }
 
 table Tab | label: Str {
   ticket  | "Cutting ticket"
   numbers | "Numbers"
+  sheet   | "Edit the sheet"
 }
 
 // The first is the one to open at.
 fn tabs_for(sail: ShownSail) -> List<Tab> {
-  if sail.status is :cut { [:ticket, :numbers] } else { [:numbers] }
+  match sail.status {
+    :draft => [:sheet, :numbers]
+    :cut => [:ticket, :numbers]
+    else => if sail.may_manage { [:numbers, :sheet] } else { [:numbers] }
+  }
 }
 
 view SailScreen(id: Text, edit tab: Tab? = none) at "/sails/{id}" in Shell {
@@ -57,6 +63,7 @@ view SailScreen(id: Text, edit tab: Tab? = none) at "/sails/{id}" in Shell {
   </tabs.Tabs>
   <tabs.Panel id="sail" class="stack panel">
     match @open_tab {
+      :sheet => <SheetEditor sail={@sail}/>
       :ticket => <Ticket sail={@sail}/>
       :numbers => <SurveyPanel sail={@sail}/>
     }
