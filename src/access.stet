@@ -4,6 +4,7 @@ import calls
 import server/backend { Staff, User }
 import server/private_rows { Private }
 import ./boat { Boat }
+import ./event { Event }
 import ./roles { Role }
 import ./sail { Sail }
 import ./state { State }
@@ -43,17 +44,18 @@ pub fn boat(db: State, user: User, id: Str) -> Boat {
 // ## Sails
 
 // To measure is to enter numbers or sign them off. To manage is all that the loft does.
-pub type SailAction = read | measure | manage
+pub type SailAction = read | discuss | measure | manage
 
 // Returns why `user` may not do this, or none if they may. The page is sent the same answers, so it
 // offers only what the server would allow.
 pub fn sail_refusal(user: User, owner_id: Str, saved: Sail, action: SailAction) -> Str? {
   match action {
     :read => none
+    :discuss | :measure if saved.stage is :draft => "This sheet hasn't been sent yet."
+    :discuss => none
     _ if saved.stage is :cut(_) => "This sail has been cut, so nothing about it can change."
     :measure if owner_id != user.id =>
       "Only the boat's owner can enter its numbers or sign them off."
-    :measure if saved.stage is :draft => "This sheet hasn't been sent yet."
     :manage if not is_sailmaker(user) => "Only a sailmaker can do that."
     else => none
   }
@@ -84,4 +86,15 @@ pub fn sails(db: State, user: User) -> List<(Text, Sail)> {
   boats(db, user)
     .flat_map(((boat_id, _)) => db.sails.all_with_key(it => it.boat, boat_id).to_list())
     .filter_map(((id, stored)) => some((id, try visible_sail(user, stored))))
+}
+
+// A sail's latest events, by id, with the newest first.
+pub fn events(db: State, user: User, sail_id: Str, count: Size) -> List<(Text, Event)> {
+  _ = sail(db, user, sail_id, :read)
+  db.events.all()
+    .under(sail_id)
+    .reversed()
+    .limit(count)
+    .to_list()
+    .filter_map(((key, stored)) => some((key.1, copy (try open(user, stored)))))
 }

@@ -1,10 +1,11 @@
 // How an owner enters their numbers.
 import calls { Seen }
-import server/backend { User }
+import server/backend { Tx, User }
 import ../share/asking { failures }
 import ../share/length { Length }
 import ../share/sheet { Measurement }
 import ./access
+import ./history { save_sail }
 import ./sail { Sail }
 import ./state { State }
 
@@ -13,23 +14,31 @@ import ./state { State }
 pub data Reading { sail_id: Text, measurement: Measurement, length: Length? }
 
 // The same number again changes nothing, but for a suspect it shows that the fault lies elsewhere.
-export mutation record(user: User, edit db: State, seen: Seen<Reading>, length: Length) {
+export mutation record(
+  user: User,
+  edit db: State,
+  edit tx: Tx,
+  seen: Seen<Reading>,
+  length: Length,
+) {
   Reading { sail_id, measurement, .. } = seen.value
-  var saved = sail_as_seen(db, user, seen)
+  saved = sail_as_seen(db, user, seen)
+  var changed = copy saved
   if saved.survey.numbers.get(measurement.id) != length {
-    saved.set_number(measurement.id, length)
-  } else if failures(saved.survey, measurement.id) > 0 and not saved.confirmed.has(measurement.id) {
-    saved.confirmed.push(measurement.id)
+    changed.set_number(measurement.id, length)
+  } else if failures(saved.survey, measurement.id) > 0 {
+    changed.confirm(measurement.id)
   }
 
-  db.replace_sail(sail_id, saved)
+  save_sail(edit db, edit tx, sail_id, saved, changed)
 }
 
-export mutation clear(user: User, edit db: State, seen: Seen<Reading>) {
-  var saved = sail_as_seen(db, user, seen)
+export mutation clear(user: User, edit db: State, edit tx: Tx, seen: Seen<Reading>) {
+  saved = sail_as_seen(db, user, seen)
   if seen.value.length is none { return }
-  saved.set_number(seen.value.measurement.id, none)
-  db.replace_sail(seen.value.sail_id, saved)
+  var changed = copy saved
+  changed.set_number(seen.value.measurement.id, none)
+  save_sail(edit db, edit tx, seen.value.sail_id, saved, changed)
 }
 
 fn sail_as_seen(db: State, user: User, seen: Seen<Reading>) -> Sail {

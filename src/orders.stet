@@ -4,6 +4,7 @@ import server/backend { Staff, Tx, User }
 import server/private_rows { Private }
 import ../share/sheet { Survey }
 import ./access
+import ./history { save_sail }
 import ./sail { Sail, SailDetails }
 import ./sails { Snapshot }
 import ./standard_sheets { StandardSheet }
@@ -37,16 +38,17 @@ export mutation start(
 export mutation update(
   staff: Staff,
   edit db: State,
+  edit tx: Tx,
   id: Text,
   change: Edit<SailDetails>,
 ) -> SailDetails {
   saved = access.managed_sail(db, staff, id)
   details = change.over(saved.details)
-  db.replace_sail(id, Sail { ..saved, details })
+  save_sail(edit db, edit tx, id, saved, Sail { ..saved, details })
   details
 }
 
-export mutation send(staff: Staff, edit db: State, seen: Seen<Snapshot>) {
+export mutation send(staff: Staff, edit db: State, edit tx: Tx, seen: Seen<Snapshot>) {
   id = seen.value.id
   saved = access.managed_sail(db, staff, id)
   if saved.stage is not :draft { fail calls.invalid("This sheet has already been sent.") }
@@ -55,11 +57,12 @@ export mutation send(staff: Staff, edit db: State, seen: Seen<Snapshot>) {
     fail calls.invalid("Add at least one measurement before you send the sheet.")
   }
 
-  db.replace_sail(id, Sail { ..saved, stage: :measuring })
+  save_sail(edit db, edit tx, id, saved, Sail { ..saved, stage: :measuring })
 }
 
 export mutation cancel(staff: Staff, edit db: State, seen: Seen<Snapshot>) {
   id = seen.value.id
   seen.check_unchanged(Snapshot(id, access.managed_sail(db, staff, id)))
   db.sails.remove(id)
+  for key in db.events.all().under(id).keys() { db.events.remove(key) }
 }

@@ -4,6 +4,7 @@ import server/http
 import ./account
 import ./account_mail
 import ./boats
+import ./history
 import ./measuring
 import ./orders
 import ./people
@@ -24,6 +25,7 @@ pub fn config() -> http.Config {
 pub fn add(edit router: backend.Router) {
   account.add_routes(edit router)
   boats.add_routes(edit router)
+  history.add_routes(edit router)
   measuring.add_routes(edit router)
   orders.add_routes(edit router)
   people.add_routes(edit router)

@@ -32,8 +32,12 @@ pub fn Sail.sign_off(self) -> SignOff? {
   }
 }
 
-pub fn Sail.withdraw_sign_off(edit self) {
+fn Sail.withdraw_sign_off(edit self) {
   if @stage is :signed(_) { @stage = :measuring }
+}
+
+pub fn Sail.confirm(edit self, id: Int) {
+  if not @confirmed.has(id) { @confirmed.push(id) }
 }
 
 // Passing none clears it.

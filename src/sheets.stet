@@ -1,9 +1,10 @@
 // How a sailmaker edits a sail's sheet. Any change to it withdraws the owner's sign-off.
 import calls { Edit, Seen }
 import unicode
-import server/backend { Staff }
+import server/backend { Staff, Tx }
 import ../share/sheet { Check, CheckDetails, max_rows, Measurement, MeasurementDetails, Sheet }
 import ./access
+import ./history { save_sail }
 import ./sail { Sail }
 import ./state { State }
 
@@ -12,6 +13,7 @@ import ./state { State }
 export mutation add_measurement(
   staff: Staff,
   edit db: State,
+  edit tx: Tx,
   sail_id: Text,
   details: MeasurementDetails,
 ) {
@@ -23,12 +25,13 @@ export mutation add_measurement(
 
   id = edited.add_measurement(details)
   check_measurement(edited, id, details)
-  save(edit db, sail_id, saved, edited)
+  save(edit db, edit tx, sail_id, saved, edited)
 }
 
 export mutation update_measurement(
   staff: Staff,
   edit db: State,
+  edit tx: Tx,
   sail_id: Text,
   id: Int,
   change: Edit<MeasurementDetails>,
@@ -39,7 +42,7 @@ export mutation update_measurement(
   details = change.over(edited.measurements[at].details)
   check_measurement(edited, id, details)
   edited.measurements[at].details = details
-  save(edit db, sail_id, saved, edited)
+  save(edit db, edit tx, sail_id, saved, edited)
   details
 }
 
@@ -47,6 +50,7 @@ export mutation update_measurement(
 export mutation move_measurement(
   staff: Staff,
   edit db: State,
+  edit tx: Tx,
   sail_id: Text,
   id: Int,
   before_id: Int?,
@@ -61,12 +65,13 @@ export mutation move_measurement(
   }
 
   edited.measurements.insert(to, moved)
-  save(edit db, sail_id, saved, edited)
+  save(edit db, edit tx, sail_id, saved, edited)
 }
 
 export mutation remove_measurement(
   staff: Staff,
   edit db: State,
+  edit tx: Tx,
   sail_id: Text,
   seen: Seen<Measurement>,
 ) {
@@ -84,7 +89,7 @@ export mutation remove_measurement(
     fail calls.invalid("A sheet that has been sent needs at least one measurement.")
   }
 
-  save(edit db, sail_id, saved, edited)
+  save(edit db, edit tx, sail_id, saved, edited)
 }
 
 fn find_measurement(edited: Sheet, id: Int) -> Int {
@@ -106,7 +111,13 @@ fn check_measurement(edited: Sheet, id: Int, details: MeasurementDetails) {
 
 // ## Checks
 
-export mutation add_check(staff: Staff, edit db: State, sail_id: Text, details: CheckDetails) {
+export mutation add_check(
+  staff: Staff,
+  edit db: State,
+  edit tx: Tx,
+  sail_id: Text,
+  details: CheckDetails,
+) {
   saved = access.managed_sail(db, staff, sail_id)
   var edited = copy saved.survey.sheet
   if edited.checks.size >= max_rows {
@@ -115,12 +126,13 @@ export mutation add_check(staff: Staff, edit db: State, sail_id: Text, details: 
 
   check_terms(edited, details)
   edited.add_check(details)
-  save(edit db, sail_id, saved, edited)
+  save(edit db, edit tx, sail_id, saved, edited)
 }
 
 export mutation update_check(
   staff: Staff,
   edit db: State,
+  edit tx: Tx,
   sail_id: Text,
   id: Int,
   change: Edit<CheckDetails>,
@@ -131,15 +143,21 @@ export mutation update_check(
   details = change.over(edited.checks[at].details)
   check_terms(edited, details)
   edited.checks[at].details = details
-  save(edit db, sail_id, saved, edited)
+  save(edit db, edit tx, sail_id, saved, edited)
   details
 }
 
-export mutation remove_check(staff: Staff, edit db: State, sail_id: Text, seen: Seen<Check>) {
+export mutation remove_check(
+  staff: Staff,
+  edit db: State,
+  edit tx: Tx,
+  sail_id: Text,
+  seen: Seen<Check>,
+) {
   saved = access.managed_sail(db, staff, sail_id)
   var edited = copy saved.survey.sheet
   seen.check_unchanged(edited.checks.remove(find_check(edited, seen.value.id)))
-  save(edit db, sail_id, saved, edited)
+  save(edit db, edit tx, sail_id, saved, edited)
 }
 
 fn find_check(edited: Sheet, id: Int) -> Int {
@@ -167,9 +185,9 @@ fn check_terms(edited: Sheet, details: CheckDetails) {
 }
 
 // Saving a form as it was mustn't cost the owner their sign-off.
-fn save(edit db: State, sail_id: Str, saved: Sail, edited: Sheet) {
+fn save(edit db: State, edit tx: Tx, sail_id: Str, saved: Sail, edited: Sheet) {
   if edited == saved.survey.sheet { return }
   var changed = copy saved
   changed.set_sheet(edited)
-  db.replace_sail(sail_id, changed)
+  save_sail(edit db, edit tx, sail_id, saved, changed)
 }

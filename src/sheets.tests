@@ -14,7 +14,7 @@ pub fn add_named(order: Order, name: Str) -> Int {
   sheet_of(order).next_id - 1
 }
 
-fn remove(order: Order, id: Int) {
+pub fn remove(order: Order, id: Int) {
   order.sam.send(
     Server.sheets.remove_measurement(order.id, Seen.of(sheet_of(order).measurement(id) else never))
   )
@@ -48,9 +48,9 @@ pub fn add_terms(order: Order, parts: List<Int>, whole: Int, kind: CheckKind = :
   }))
 }
 
-type SheetEdit = add | reword | move | add_check | loosen | remove_check
+pub type SheetEdit = add | reword | move | add_check | loosen | remove_check
 
-fn make(order: Order, change: SheetEdit) {
+pub fn make(order: Order, change: SheetEdit) {
   match change {
     :add => _ = add_named(order, "Reef height")
     :reword => reword(order, luff, "Measure to the tack pin.")

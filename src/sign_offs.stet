@@ -3,13 +3,15 @@ import calls { Seen }
 import server/backend { Staff, Tx, User }
 import ../share/checking { agrees }
 import ./access
+import ./history { save_sail }
 import ./sail { Cutting, Sail, SignOff }
 import ./sails { Snapshot }
 import ./state { State }
 
 export mutation give(user: User, edit db: State, edit tx: Tx, seen: Seen<Snapshot>) {
   id = seen.value.id
-  db.replace_sail(id, signed(access.sail(db, user, id, :measure), seen, tx.now))
+  saved = access.sail(db, user, id, :measure)
+  save_sail(edit db, edit tx, id, saved, signed(saved, seen, tx.now))
 }
 
 fn signed(saved: Sail, seen: Seen<Snapshot>, now: Moment) -> Sail {
@@ -28,18 +30,18 @@ fn signed(saved: Sail, seen: Seen<Snapshot>, now: Moment) -> Sail {
   Sail { ..saved, stage: :signed(SignOff { at: now, survey: saved.survey }) }
 }
 
-export mutation take_back(user: User, edit db: State, seen: Seen<Snapshot>) {
+export mutation take_back(user: User, edit db: State, edit tx: Tx, seen: Seen<Snapshot>) {
   id = seen.value.id
-  var saved = access.sail(db, user, id, :measure)
+  saved = access.sail(db, user, id, :measure)
   if saved.stage is not :signed(_) { return }
   seen.check_unchanged(Snapshot(id, saved))
-  saved.withdraw_sign_off()
-  db.replace_sail(id, saved)
+  save_sail(edit db, edit tx, id, saved, Sail { ..saved, stage: :measuring })
 }
 
 export mutation mark_cut(staff: Staff, edit db: State, edit tx: Tx, seen: Seen<Snapshot>) {
   id = seen.value.id
-  db.replace_sail(id, cut(access.managed_sail(db, staff, id), seen, staff.id, tx.now))
+  saved = access.managed_sail(db, staff, id)
+  save_sail(edit db, edit tx, id, saved, cut(saved, seen, staff.id, tx.now))
 }
 
 fn cut(saved: Sail, seen: Seen<Snapshot>, sailmaker_id: Str, now: Moment) -> Sail {

@@ -5,6 +5,7 @@ import server/private_rows { Private }
 import server/saved_state
 import server/store
 import ./boat { Boat, BoatIndexes }
+import ./event { Event }
 import ./roles { Role }
 import ./sail { Sail, SailIndexes }
 import ./sail_rules
@@ -20,14 +21,12 @@ pub type State {
 
   // By id. Each belongs to its boat's owner, and only access.stet can look inside it.
   pub sails: store.Table<Text, Private<Sail>, store.InMemory, SailIndexes> = store.Table(),
+
+  // By sail and then in order. These are private in the same way.
+  pub events: store.Table<(Text, Text), Private<Event>> = store.Table(),
 }
 
 pub State is store.Tables
-
-pub fn State.replace_sail(edit self, id: Str, take changed: Sail) {
-  stored = @sails.get(id) else panic("access.stet has just found it")
-  @sails.put(id, Private(stored.owner, changed))
-}
 
 pub const database = saved_state.Database<State>.new()
 
@@ -50,7 +49,7 @@ pub State is saved_state.Stored {
   // This runs after every change, whichever mutation, job or sign-up made it. If a rule is broken,
   // nothing is saved. Each `proved require` has `stet prove` show that no mutation can break one.
   fn rules(before: State, after: State, edit tx: saved_state.Tx) {
-    State { names, boats, sails } = after
+    State { names, boats, sails, events } = after
     is_sailmaker = tx.role >= Role.sailmaker.rank()
 
     only_own_name = names.all_changes(before.names, (member_id, _, _) => member_id == tx.user_id)
@@ -121,6 +120,16 @@ pub State is saved_state.Stored {
     )
     kept_same_boat = tx.keeps_rule("a sail keeps its boat and its units", same_boat)
     proved require kept_same_boat
+
+    is_fixed = events.all_changes(before.events, ((sail_id, _), was, now) => {
+      if now is some(stored) {
+        was is none and sails.get(sail_id)?.owner == stored.owner
+      } else {
+        not sails.has(sail_id)
+      }
+    })
+
+    tx.guard_rule("a sail's history is its owner's, and only grows", is_fixed)
   }
 
   fn invariants(before: State, after: State, edit checks: saved_state.Checks) {

@@ -165,3 +165,19 @@ test "a check compares only what's on its sheet" {
   expect change("sam", none, sail_of(measured([0, 0])))
     == "a check compares only what's on its sheet"
 }
+
+test "a sail's history is its owner's, and only grows" {
+  event = Event { at: Moment.epoch(), author_id: "ann", what: :signed }
+  var before = sample_state()
+  before.sails.insert("main", Private("ann", sail_of(good())))
+  before.events.insert(("main", "1"), Private("ann", event))
+
+  rule = "a sail's history is its owner's, and only grows"
+  expect broken_rule(before, "ann", db => db.events.put(("main", "2"), Private("ann", event)))
+    is none
+  expect broken_rule(before, "sam", db => db.events.put(("main", "2"), Private("bo", event)))
+    == rule
+  expect broken_rule(before, "sam", db => db.events.remove(("main", "1"))) == rule
+  rewritten = Private("ann", Event { ..event, what: :sent })
+  expect broken_rule(before, "sam", db => db.events.put(("main", "1"), rewritten)) == rule
+}

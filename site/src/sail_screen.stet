@@ -7,6 +7,7 @@ import widgets/menus
 import widgets/tabs
 import ../../src/orders
 import ../../src/sails { ShownSail }
+import ./history_panel { HistoryPanel }
 import ./layout { Shell }
 import ./next_step { NextStep }
 import ./sail_forms { EditSailDialog }
@@ -19,14 +20,15 @@ table Tab | label: Str {
   ticket  | "Cutting ticket"
   numbers | "Numbers"
   sheet   | "Edit the sheet"
+  history | "Messages and history"
 }
 
 // The first is the one to open at.
 fn tabs_for(sail: ShownSail) -> List<Tab> {
   match sail.status {
     :draft => [:sheet, :numbers]
-    :cut => [:ticket, :numbers]
-    else => if sail.may_manage { [:numbers, :sheet] } else { [:numbers] }
+    :cut => [:ticket, :numbers, :history]
+    else => if sail.may_manage { [:numbers, :sheet, :history] } else { [:numbers, :history] }
   }
 }
 
@@ -64,6 +66,7 @@ view SailScreen(id: Text, edit tab: Tab? = none) at "/sails/{id}" in Shell {
   <tabs.Panel id="sail" class="stack panel">
     match @open_tab {
       :sheet => <SheetEditor sail={@sail}/>
+      :history => <HistoryPanel sail_id={id} units={@sail.snapshot.survey.sheet.units}/>
       :ticket => <Ticket sail={@sail}/>
       :numbers => <SurveyPanel sail={@sail}/>
     }

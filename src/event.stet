@@ -1,0 +1,78 @@
+// What has happened to a sail. Its history is worked out by comparing it before and after each
+// change, so that no mutation has to remember what to record.
+import ../share/length { Length }
+import ../share/sheet { Sheet }
+import ./sail { Sail }
+
+pub type Message = Text
+  where not it.is_blank() and it.char_count() <= 2_000, "Write a message of up to 2,000 characters."
+
+// Names are copied, since a measurement may later be renamed or removed.
+pub data NumberChange { name: Text, was: Length?, now: Length? }
+
+pub type Happening =
+  | sent
+  | number_changed(NumberChange)
+  | confirmed(Text)
+  | added(Text)
+  | edited(Text)
+  | removed(Text)
+  | reordered
+  | signed
+  | withdrawn
+  | cut
+  | message(Message)
+
+pub data Event { at: Moment, author_id: Text, what: Happening }
+
+// A history begins when the sheet is sent, so the owner never sees how the draft was written.
+pub fn happenings(was: Sail, now: Sail) -> List<Happening> {
+  if was.stage is :draft {
+    return if now.stage is :draft { [] } else { [:sent] }
+  }
+
+  var found = sheet_changes(was.survey.sheet, now.survey.sheet) + number_changes(was, now)
+  match (was.stage, now.stage) {
+    (:measuring, :signed(_)) => found.push(:signed)
+    (:signed(_), :measuring) => found.push(:withdrawn)
+    (:signed(_), :cut(_)) => found.push(:cut)
+    else => {}
+  }
+
+  found
+}
+
+fn number_changes(was: Sail, now: Sail) -> List<Happening> {
+  var found = List<Happening>()
+  for measurement in now.survey.sheet.measurements {
+    (id, name) = (measurement.id, Text(measurement.details.name))
+    change = NumberChange { name, was: was.survey.numbers.get(id), now: now.survey.numbers.get(id) }
+    if change.was != change.now { found.push(:number_changed(change)) }
+    if now.confirmed.has(id) and not was.confirmed.has(id) { found.push(:confirmed(name)) }
+  }
+
+  found
+}
+
+fn sheet_changes(was: Sheet, now: Sheet) -> List<Happening> {
+  found = row_changes(was.measurements, now.measurements, it => (it.id, Text(it.details.name)))
+    + row_changes(was.checks, now.checks, it => (it.id, Text(it.details.name)))
+  if found.is_empty() and was != now { [:reordered] } else { found }
+}
+
+// `label` gives a row's id and name.
+fn row_changes<T: Equal>(was: [T], now: [T], label: fn(T) -> (Int, Text)) -> List<Happening> {
+  var found = List<Happening>()
+  for row in was {
+    (id, name) = label(row)
+    if not now.any(it => label(it).0 == id) { found.push(:removed(name)) }
+  }
+
+  for row in now {
+    (id, name) = label(row)
+    if was.has(row) { continue }
+    found.push(if was.any(it => label(it).0 == id) { :edited(name) } else { :added(name) })
+  }
+
+  found
+}

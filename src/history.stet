@@ -1,0 +1,44 @@
+// Each sail's history, and the messages in it between its owner and the loft.
+import server/backend { Tx, User }
+import server/private_rows { Private }
+import ./access
+import ./account
+import ./event { Event, Happening, Message }
+import ./sail { Sail }
+import ./state { State }
+
+pub data ShownEvent { key id: Text, at: Moment, author: Text, what: Happening }
+pub data History { events: List<ShownEvent>, has_earlier: Bool }
+
+// Gives the newest first.
+export query latest(user: User, db: State, sail_id: Text, count: u16) -> History {
+  found = access.events(db, user, sail_id, Int(count) + 1)
+  events = found[..min(found.size, Int(count))].map(((id, saved)) => ShownEvent {
+    id,
+    at: saved.at,
+    author: account.name_of(db, saved.author_id),
+    what: saved.what,
+  })
+
+  History { events, has_earlier: found.size > events.size }
+}
+
+export mutation write(user: User, edit db: State, edit tx: Tx, sail_id: Text, text: Message) {
+  _ = access.sail(db, user, sail_id, :discuss)
+  record(edit db, edit tx, sail_id, :message(text))
+}
+
+// Every change to a sail is saved by this, which also records it.
+pub fn save_sail(edit db: State, edit tx: Tx, id: Str, was: Sail, now: Sail) {
+  for what in event.happenings(was, now) { record(edit db, edit tx, id, what) }
+  db.sails.put(id, Private(owner_of(db, id), now))
+}
+
+fn record(edit db: State, edit tx: Tx, sail_id: Str, what: Happening) {
+  happened = Event { at: tx.now, author_id: tx.user_id, what }
+  db.events.insert((sail_id, tx.new_id()), Private(owner_of(db, sail_id), happened))
+}
+
+fn owner_of(db: State, sail_id: Str) -> Text {
+  db.sails.get(sail_id)?.owner else panic("access.stet has just found this sail")
+}

@@ -1,0 +1,83 @@
+import test_tabs { css }
+import server/scenarios { becomes_true }
+import ./account { joined }
+import ./main { play }
+import ./measuring { enter, luff, reading }
+import ./orders { drafted, sent }
+import ./sheets { add_named, make, remove }
+import ./sign_offs { mark_as_cut, sign, signed_off }
+
+test "the history tells who did what, newest first" with scenarios, test_tabs {
+  play(() => {
+    order = signed_off()
+    for length in [10_530, 10_530, 10_350] { enter(order, luff, length) }
+    sign(order)
+    make(order, :loosen)
+    make(order, :move)
+    reef = add_named(order, "Reef")
+    enter(order, reef, 1_500)
+    order.ann.send(Server.measuring.clear(reading(order, reef)))
+    remove(order, reef)
+    sign(order)
+    mark_as_cut(order)
+
+    told = order.ann.open_tab("/sails/{order.id}?tab=history").texts(css(".event"))
+    expect told.size == 24 and told[23] == "Sam sent the sheet."
+    expect told[..15].reversed() == [
+      "Ann signed off.",
+      "Ann changed Luff from 10.350 m to 10.530 m.",
+      "Ann withdrew the sign-off.",
+      "Ann measured Luff again, and got the same.",
+      "Ann changed Luff from 10.530 m to 10.350 m.",
+      "Ann signed off.",
+      "Sam edited “Up the mast” on the sheet.",
+      "Sam withdrew the sign-off.",
+      "Sam changed the order of the measurements.",
+      "Sam added “Reef” to the sheet.",
+      "Ann measured Reef as 1.500 m.",
+      "Ann cleared Reef.",
+      "Sam removed “Reef” from the sheet.",
+      "Ann signed off.",
+      "Sam marked the sail as cut.",
+    ]
+  })
+}
+
+test "the owner and the loft write to each other, and can read far back" with scenarios, test_tabs {
+  play(() => {
+    order = sent()
+    for number in 1..=39 {
+      order.sam.send(Server.history.write(order.id, "Note {number}"))
+    }
+
+    (dock, loft) =
+      (order.ann.open_tab("/sails/{order.id}"), order.sam.open_tab("/sails/{order.id}?tab=history"))
+    expect loft.count(css(".event")) == 40 and not loft.is_visible("Show earlier")
+    dock.click("Messages and history")
+    dock.type("Message", "There's no black band.")
+    dock.click("Send message")
+    expect becomes_true(15s, () => loft.texts(css("blockquote"))[0] == "There's no black band.")
+    expect not loft.has_text(css("ol"), "sent the sheet.")
+    loft.click("Show earlier")
+    expect loft.has_text(css("ol"), "sent the sheet.")
+  })
+}
+
+test "a draft has no history and takes no messages" with scenarios {
+  play(() => {
+    order = drafted()
+    make(order, :add)
+    expect order.sam.send(Server.history.write(order.id, "Hello")) fails e
+      and e.message.contains("hasn't been sent")
+    order.sam.send(Server.orders.send(order.seen()))
+    expect order.ann.send(Server.history.latest(order.id, 10)).events.map(it => it.what) == [:sent]
+  })
+}
+
+test "a stranger can't read or write a sail's messages" with scenarios {
+  play(() => {
+    (order, bo) = (sent(), joined("Bo"))
+    expect bo.send(Server.history.latest(order.id, 10)) fails e and e.kind is :not_found
+    expect bo.send(Server.history.write(order.id, "Hello")) fails e and e.kind is :not_found
+  })
+}
