@@ -4,6 +4,7 @@ import server/private_rows { Private }
 import ./access
 import ./account
 import ./event { Event, Happening, Message }
+import ./notices
 import ./sail { Sail }
 import ./state { State }
 
@@ -24,13 +25,28 @@ export query latest(user: User, db: State, sail_id: Text, count: u16) -> History
 }
 
 export mutation write(user: User, edit db: State, edit tx: Tx, sail_id: Text, text: Message) {
-  _ = access.sail(db, user, sail_id, :discuss)
+  about = access.sail(db, user, sail_id, :discuss)
+  if not has_just_written(db, user, sail_id, tx.now) {
+    notices.queue(db, edit tx, sail_id, about, :message)
+  }
+
   record(edit db, edit tx, sail_id, :message(text))
 }
 
-// Every change to a sail is saved by this, which also records it.
+// A run of messages needs only one mail.
+fn has_just_written(db: State, user: User, sail_id: Str, now: Moment) -> Bool {
+  access.events(db, user, sail_id, 1).any(
+    ((_, last)) => last.what is :message(_) and last.author_id == user.id and now - last.at < 1h
+  )
+}
+
+// Every change to a sail is saved by this, which also records it and mails whoever should know.
 pub fn save_sail(edit db: State, edit tx: Tx, id: Str, was: Sail, now: Sail) {
-  for what in event.happenings(was, now) { record(edit db, edit tx, id, what) }
+  for what in event.happenings(was, now) {
+    record(edit db, edit tx, id, what)
+    if notices.news_of(what) is some(news) { notices.queue(db, edit tx, id, now, news) }
+  }
+
   db.sails.put(id, Private(owner_of(db, id), now))
 }
 

@@ -5,6 +5,7 @@ import server/private_rows { Private }
 import ../share/sheet { Survey }
 import ./access
 import ./history { save_sail }
+import ./notices
 import ./sail { Sail, SailDetails }
 import ./sails { Snapshot }
 import ./standard_sheets { StandardSheet }
@@ -60,9 +61,11 @@ export mutation send(staff: Staff, edit db: State, edit tx: Tx, seen: Seen<Snaps
   save_sail(edit db, edit tx, id, saved, Sail { ..saved, stage: :measuring })
 }
 
-export mutation cancel(staff: Staff, edit db: State, seen: Seen<Snapshot>) {
+export mutation cancel(staff: Staff, edit db: State, edit tx: Tx, seen: Seen<Snapshot>) {
   id = seen.value.id
-  seen.check_unchanged(Snapshot(id, access.managed_sail(db, staff, id)))
+  saved = access.managed_sail(db, staff, id)
+  seen.check_unchanged(Snapshot(id, saved))
+  if saved.stage is not :draft { notices.queue(db, edit tx, id, saved, :canceled) }
   db.sails.remove(id)
   for key in db.events.all().under(id).keys() { db.events.remove(key) }
 }

@@ -1,0 +1,92 @@
+// Mail that tells the owner or the sailmaker that it's their turn. It names the sail and links to
+// it, and has none of its numbers or messages.
+import error
+import json { Json }
+import smtp
+import server/backend { Tx }
+import server/jobs
+import server/mail
+import ./account
+import ./event { Happening }
+import ./mail_settings { Mailer }
+import ./roles { Role }
+import ./sail { Sail }
+import ./state { database, State }
+
+// `deed` goes between the name of whoever did it and the sail's.
+pub table News | subject: Str                    | deed: Str {
+  sent         | "Your sail is ready to measure" | "has sent you what to measure for"
+  signed       | "A sail is ready to cut"        | "has signed off"
+  withdrawn    | "A sign-off has been withdrawn" | "has made a change that withdraws the sign-off of"
+  cut          | "Your sail has been cut"        | "has cut"
+  canceled     | "Your sail has been canceled"   | "has canceled"
+  message      | "A message about a sail"        | "has written to you about"
+}
+
+pub table news_of(what: Happening) -> News? {
+  :sent       => :sent
+  :signed     => :signed
+  :withdrawn  => :withdrawn
+  :cut        => :cut
+  :message(_) => :message
+  else        => none
+}
+
+// `sail_id` is none if there's no longer a sail to link to.
+data Notice { recipient_id: Text, is_for_loft: Bool, subject: Text, text: Text, sail_id: Text? }
+
+Notice is Json { is_saved = true }
+
+data Notices {}
+
+Notices is jobs.Queue {
+  name = "notices"
+  Value = Notice
+}
+
+// What the owner does goes to the sailmaker who started the sail, and the rest goes to the owner.
+pub fn queue(db: State, edit tx: Tx, sail_id: Str, about: Sail, news: News) {
+  its_boat = db.boats.get(about.boat_id) else panic("a boat that has sails isn't removed")
+  is_for_loft = tx.user_id == its_boat.owner_id
+  recipient_id = if is_for_loft { about.sailmaker_id } else { its_boat.owner_id }
+  if recipient_id == tx.user_id { return }
+
+  notice = Notice {
+    recipient_id,
+    is_for_loft,
+    subject: news.subject,
+    text: "{account.name_of(db, tx.user_id)} {news.deed} “{about.details.name}”, for {its_boat.details.name}.",
+    sail_id: if news is :canceled { none } else { Text(sail_id) },
+  }
+
+  Notices {}.add(edit tx, recipient_id, notice)
+}
+
+// Sends notices until the server stops. `account_mail.send_links` logs what's wrong with the
+// settings.
+pub fn send_all() {
+  (mailer, site_url) = (mail_settings.mailer(), mail_settings.site_url()) catch _ { return }
+  Notices {}.run_calls(database, :one_peer, job => send(mailer, site_url, job))
+}
+
+fn send(mailer: Mailer, site_url: Href, job: jobs.Job<Notice>) {
+  notice = job.value
+
+  // Someone who has left the loft no longer hears about its sails.
+  recipient = database.members().get(notice.recipient_id) else return
+  if recipient.disabled or (notice.is_for_loft and recipient.role < Role.sailmaker.rank()) {
+    return
+  }
+
+  address = smtp.Address.parse_international(recipient.name)
+    else fail jobs.give_up(error.other("bad address"))
+  link: Href = if notice.sail_id is some(id) { "{site_url}/sails/{id}" } else { "{site_url}/" }
+  message = smtp.Mail {
+    sender: smtp.Mailbox { name: "", address: mailer.sender },
+    to: [smtp.Mailbox { name: "", address }],
+    subject: notice.subject,
+    text: "{notice.text}\n\n{link}\n",
+  }
+
+  jobs.require_sent(mail.try_send_smtp(mailer.relay, job.idempotency_key, message))
+}
