@@ -6,10 +6,11 @@ import ./account { joined, signed_in }
 import ./boats { boat_named }
 import ./main { play }
 import ./measuring { enter, reading }
-import ./orders { Order, start_sail }
+import ./orders { Order, sent, start_sail }
 import ./people { invited }
 import ./sheets { add_named }
 import ./sign_offs { mark_as_cut, sign }
+import ./history
 
 // This fails if a user can see or change what's another's, or use what's only for staff. It finds
 // each export by itself.
@@ -33,6 +34,28 @@ test "only staff can tell what a member's email address is" with scenarios {
       () => admin.post_call(Server.people.invite("Ann", "ann@example.com", :owner)),
       () => admin.post_call(Server.people.invite("Ann", "amy@example.com", :owner)),
     )
+  })
+}
+
+test "nothing that Bo reads or does tells him about Ann's boat" with scenarios {
+  set_time_limit(5m)
+  two_worlds.run(play, worlds => {
+    (order, bo) = (sent(), joined("Bo"))
+    (own_boat, seen, luff_reading) =
+      (order.ann.send(Server.boats.one(order.boat_id)), order.seen(), reading(order, 2))
+    _ = worlds.secretly_either(
+      owner: order.ann,
+      outsiders: [bo, anonymous()],
+      () => order.ann.post_call(Server.measuring.record(luff_reading, 10_350)),
+      () => order.ann.post_call(Server.history.write(order.id, "The key is under the hatch.")),
+    )
+
+    // A right guess at what's saved mustn't be refused any differently from a wrong one.
+    _ = bo.post_call(Server.measuring.record(luff_reading, 9_000))
+    _ = bo.post_call(Server.measuring.clear(luff_reading))
+    _ = bo.post_call(Server.sign_offs.give(seen))
+    _ = bo.post_call(Server.sign_offs.take_back(seen))
+    _ = bo.post_call(Server.boats.remove(Seen.of(own_boat)))
   })
 }
 

@@ -1,0 +1,85 @@
+import test_tabs { css }
+import time
+import server/scenarios
+import ./account { joined }
+import ./boats { boat_named }
+import ./main { play }
+import ./measuring { enter, enter_all, luff }
+import ./orders { drafted, Order }
+import ./sign_offs { mark_as_cut, sign }
+
+// Starts a sail, and takes it as far as `status`.
+fn add_sail(like: Order, name: Str, due: Str, status: Status) {
+  details = SailDetails { name, due: time.Date.parse(due) }
+  order = Order {
+    ..like,
+    id: like.sam.send(Server.orders.start(like.boat_id, details, :standard(:mainsail))),
+  }
+
+  order.sam.send(Server.orders.send(order.seen()))
+  if status is :measuring { return enter(order, luff, 10_350) }
+  enter_all(order)
+  if status is :failing { enter(order, luff, 10_530) }
+  if status is :signed | :cut { sign(order) }
+  if status is :cut { mark_as_cut(order) }
+}
+
+// Ann's Tern has a draft and three other sails, and Bo's Petrel has three. Returns Ann's draft.
+fn busy_loft() -> Order {
+  (tern, bo) = (drafted(), joined("Bo"))
+  petrel = Order { ..tern, ann: bo, boat_id: bo.send(Server.boats.add(boat_named("Petrel"))) }
+  add_sail(tern, "Old main", "2027-01-10", :cut)
+  add_sail(tern, "Trysail", "", :measuring)
+  add_sail(tern, "Racing main", "2027-04-01", :failing)
+  add_sail(petrel, "Cruising main", "2027-02-20", :agreed)
+  add_sail(petrel, "Mizzen", "2027-05-01", :signed)
+  add_sail(petrel, "Spare main", "2027-03-15", :signed)
+  tern
+}
+
+test "the loft's board counts its sails, and lists those that wait for it first"
+    with scenarios, test_tabs {
+  play(() => {
+    tab = busy_loft().sam.open_tab("/")
+    expect tab.texts(css(".stats dd")) == ["2", "1", "3", "1"]
+    rows = tab.texts(css("tbody td")).chunks(6).map(cells => cells.join(" | "))
+    expect rows == [
+      "Spare main | Petrel | Bo | Signed off | 8 of 8 measured | Mar 15, 2027",
+      "Mizzen | Petrel | Bo | Signed off | 8 of 8 measured | May 1, 2027",
+      "Mainsail | Tern | Ann | Draft | 0 of 8 measured | ",
+      "Cruising main | Petrel | Bo | Ready to sign off | 8 of 8 measured | Feb 20, 2027 (late)",
+      "Racing main | Tern | Ann | Checks failing | 8 of 8 measured, 2 checks failing | Apr 1, 2027",
+      "Trysail | Tern | Ann | Being measured | 1 of 8 measured | ",
+      "Old main | Tern | Ann | Cut | 8 of 8 measured | Jan 10, 2027",
+    ]
+    tab.type("Search", "petrel")
+    expect tab.texts(css("tbody a")) == ["Spare main", "Mizzen", "Cruising main"]
+  })
+}
+
+test "each boat lists just its own sails, without drafts for the owner" with scenarios, test_tabs {
+  play(() => {
+    order = busy_loft()
+    _ = order.ann.send(Server.boats.add(boat_named("Dinghy")))
+    dock = order.ann.open_tab("/")
+    expect dock.texts(css(".boat h2")) == ["Tern", "Dinghy"]
+    expect dock.texts(css(".sails a")) == ["Old main", "Trysail", "Racing main"]
+    expect dock.texts(css(".sails .badge")) == ["Cut", "Being measured", "Checks failing"]
+    loft = order.sam.open_tab("/boats/{order.boat_id}")
+    expect loft.texts(css(".sails a")) == ["Mainsail", "Old main", "Trysail", "Racing main"]
+  })
+}
+
+test "a sailmaker starts from the sheet of another boat's sail" with scenarios, test_tabs {
+  play(() => {
+    order = drafted(:imperial)
+    boat_id = order.ann.send(Server.boats.add(boat_named("Petrel")))
+    tab = order.sam.open_tab("/boats/{boat_id}")
+    tab.click("Start a sail")
+    tab.type("Sail's name", "Twin")
+    tab.click("Copy the sheet of an earlier sail")
+    expect tab.value("Earlier sail") == "Mainsail for Tern"
+    tab.click("Create draft")
+    expect tab.texts(css(".formula"))[0] == "Luff + Boom height = Masthead to deck, within 21 mm"
+  })
+}
