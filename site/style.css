@@ -10,18 +10,15 @@
 }
 
 .short-form { max-width: 28rem }
-.cards { display: grid; gap: 1rem; grid-template-columns: repeat(auto-fill, minmax(min(24rem, 100%), 1fr)); align-items: start }
-
-.sign-in { width: 100%; max-width: 24rem; margin-inline: auto }
-.signed-out { visibility: hidden }
-.sign-in-again { width: 26rem; border: 0; background: none; box-shadow: none }
-.sign-in-again[open] { display: grid; gap: 1rem }
-.sign-in-again > .row { order: -1 }
-.sign-in-again::backdrop { background: var(--background) }
-fieldset[name=code] { display: contents }
+.cards { display: grid; gap: 1rem; max-width: 52rem }
 .field { --gap: 0.375rem }
-.panel { --gap: 1.5rem; padding: 0 }
-.panel > * { --gap: initial }
+.field > input { width: 100% }
+.panel { display: grid; grid-template-columns: minmax(0, 1fr); gap: 1.75rem; padding: 0 }
+.panel > .columns { --gap: 2.5rem }
+.list small { white-space: normal }
+hgroup .badge { margin-inline-end: 0.25rem }
+.row-link { font-weight: 600 }
+h1, h2 { overflow-wrap: anywhere }
 
 @media print {
   .no-print { display: none }

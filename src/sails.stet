@@ -20,6 +20,7 @@ pub data ListedSail {
   owner: Text,
   status: Status,
   progress: Progress,
+  may_measure: Bool,
 }
 
 // All that a decision about a sail depends on. The page passes this back as the person saw it, and
@@ -61,6 +62,7 @@ fn listed(db: State, user: User, id: Str, saved: Sail) -> ListedSail {
     owner: account.name_of(db, its_boat.owner_id),
     status: status_of(saved),
     progress: asking.progress(saved.survey),
+    may_measure: access.sail_refusal(user, its_boat.owner_id, saved, :measure) is none,
   }
 }
 

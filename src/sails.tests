@@ -63,10 +63,12 @@ test "each boat lists just its own sails, without drafts for the owner" with sce
     _ = order.ann.send(Server.boats.add(boat_named("Dinghy")))
     dock = order.ann.open_tab("/")
     expect dock.texts(css(".boat h2")) == ["Tern", "Dinghy"]
-    expect dock.texts(css(".sails a")) == ["Old main", "Trysail", "Racing main"]
-    expect dock.texts(css(".sails .badge")) == ["Cut", "Being measured", "Checks failing"]
+    expect dock.texts(css(".sail-name")) == ["Trysail", "Racing main", "Old main"]
+    expect dock.texts(css(".sails .button")) == ["Measure", "Measure again"]
+    expect dock.texts(css(".sails .badge")) == ["Being measured", "Checks failing", "Cut"]
     loft = order.sam.open_tab("/boats/{order.boat_id}")
-    expect loft.texts(css(".sails a")) == ["Mainsail", "Old main", "Trysail", "Racing main"]
+    expect loft.texts(css(".sail-name")) == ["Mainsail", "Trysail", "Racing main", "Old main"]
+    expect loft.count(css(".sails .button")) == 0
   })
 }
 

@@ -79,5 +79,6 @@ view BoatFields(edit boat: Draft<BoatDetails>) {
     <select value={edit @boat.tape}>
       for units in Units.all { <option value={units.name}>{units.label}</option> }
     </select>
+    <small>"A sail that's already been started keeps its units."</small>
   </label>
 }

@@ -1,4 +1,4 @@
-.history { max-width: 46rem }
+.history { max-width: 46rem; gap: 2rem }
 li { align-items: baseline }
 .event { display: block; overflow-wrap: anywhere }
 

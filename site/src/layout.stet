@@ -55,7 +55,7 @@ pub view Shell(children: view()) in Layout {
           <Icon name={icons.key_round}/>"Account"
         </a>
       </nav>
-      <div class="row">
+      <div class="row no-print">
         <Avatar name={@name}/>
         <span class="wide-only">{@name}</span>
         <button class="ghost small" on.click={Server.sign_out("/")}>"Sign out"</button>
@@ -87,6 +87,7 @@ pub view Picker(label: Str, name: HtmlName, options: List<Option>, no_options: S
       id={name}
       name={name}
       required
+      placeholder="Type to search"
       no_options={no_options}
       options={options.filter(it => text_search.contains(it.label, @search))}
       initial={if options.size == 1 { options[0] } else { none }}

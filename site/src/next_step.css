@@ -9,7 +9,8 @@
 .failing { --edge: var(--destructive) }
 .done { --edge: var(--success) }
 .words { flex: 1 1 20rem; display: grid; gap: 0.25rem }
-h2 { font-size: 1.15rem }
+.words > * { margin: 0 }
+h2 { font-size: 1.15rem; outline: none }
 
 @media print {
   .banner { display: none }

@@ -81,7 +81,7 @@ view SignOffButton(sail: ShownSail) {
   if @is_reviewing {
     <dialog.Dialog aria-label="Your sign-off" on.close={@is_reviewing = false}>
       <form on.submit={await Server.sign_offs.give(@decision.seen)}>
-        <h2>"Sign off {sail.details.name}"</h2>
+        <h2 tabindex="-1" autofocus>"Sign off {sail.details.name}"</h2>
         <p>"The loft will cut your sail to exactly these numbers."</p>
         <NumberTable survey={sail.snapshot.survey}/>
         <FormButtons submit="Sign off these numbers" on.cancel={@is_reviewing = false}/>
@@ -108,7 +108,8 @@ view CutButton(sail: ShownSail) {
   if @is_reviewing {
     <dialog.Dialog aria-label="Cutting" on.close={@is_reviewing = false}>
       <form on.submit={await Server.sign_offs.mark_cut(@decision.seen)}>
-        <h2>"Cut {sail.details.name}"</h2>
+        // The focus starts here, so that a second press of Enter can't cut.
+        <h2 tabindex="-1" autofocus>"Cut {sail.details.name}"</h2>
         <p>"Mark it before you touch the cloth. That locks these numbers for good."</p>
         <NumberTable survey={sail.snapshot.survey}/>
         <FormButtons submit="Mark as cut" on.cancel={@is_reviewing = false}/>

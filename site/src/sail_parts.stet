@@ -35,25 +35,40 @@ pub view DueDate(due: time.Date, status: Status, prefix: Str = "") {
   </span>
 }
 
+table owners_task(status: Status) -> Str? {
+  :measuring => "Measure"
+  :failing   => "Measure again"
+  :agreed    => "Sign off"
+  else       => none
+}
+
+// The sails that have been cut come last.
 pub view SailList(sails: List<ListedSail>) {
   if sails.is_empty() {
     <p class="muted">"No sails yet. Each one appears here with its list of what to measure."</p>
   } else {
     <ul class="list sails">
-      for sail in sails {
-        <li>
-          <div>
-            <a href="/sails/{sail.id}">{sail.name}</a>
-            <small>
-              {describe_progress(sail.progress)}
-              if sail.due is some(due) {
-                " · " <DueDate due={due} status={sail.status} prefix="due "/>
-              }
-            </small>
-          </div>
-          <StatusBadge status={sail.status}/>
-        </li>
-      }
+      for sail in sails.sorted_by(it => it.status is :cut) { <SailItem sail={sail}/> }
     </ul>
   }
+}
+
+view SailItem(sail: ListedSail) {
+  <li>
+    <div>
+      <a class="sail-name" href="/sails/{sail.id}">{sail.name}</a>
+      <small>
+        {describe_progress(sail.progress)}
+        if sail.due is some(due) and sail.status is not :cut {
+          " · " <DueDate due={due} status={sail.status} prefix="due "/>
+        }
+      </small>
+    </div>
+    <StatusBadge status={sail.status}/>
+    if sail.may_measure and owners_task(sail.status) is some(task) {
+      <a class="button primary small" href="/sails/{sail.id}" aria-label="{task}: {sail.name}">
+        {task}
+      </a>
+    }
+  </li>
 }

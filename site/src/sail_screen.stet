@@ -42,6 +42,8 @@ view SailScreen(id: Text, edit tab: Tab? = none) at "/sails/{id}" in Shell {
     <hgroup>
       <h1>{@sail.details.name}</h1>
       <p>
+        <StatusBadge status={@sail.status}/>
+        " "
         <a href="/boats/{@sail.boat_id}">{@sail.boat.name}</a>
         " · Owner: {@sail.owner} · Sailmaker: {@sail.sailmaker}"
         if @sail.details.due is some(due) {
@@ -49,7 +51,6 @@ view SailScreen(id: Text, edit tab: Tab? = none) at "/sails/{id}" in Shell {
         }
       </p>
     </hgroup>
-    <StatusBadge status={@sail.status}/>
     if @sail.may_manage { <SailMenu sail={@sail}/> }
   </header>
   <NextStep sail={@sail}/>
@@ -63,7 +64,7 @@ view SailScreen(id: Text, edit tab: Tab? = none) at "/sails/{id}" in Shell {
   >
     view label(item) { {item.label} }
   </tabs.Tabs>
-  <tabs.Panel id="sail" class="stack panel">
+  <tabs.Panel id="sail" class="panel">
     match @open_tab {
       :sheet => <SheetEditor sail={@sail}/>
       :history => <HistoryPanel sail_id={id} units={@sail.snapshot.survey.sheet.units}/>

@@ -78,7 +78,7 @@ view MeasurementRow(sail_id: Text, sheet: Sheet, measurement: Measurement) {
       if @check_count == 0 {
         <small class="coverage warning">"No check would catch a slip in this"</small>
       } else {
-        <small class="coverage">"In {@check_count.with_noun("check")}"</small>
+        <small class="coverage muted">"In {@check_count.with_noun("check")}"</small>
       }
     </div>
     <RowButtons

@@ -1,4 +1,5 @@
 // A sail's numbers and checks, under the one measurement that's in hand.
+import icons { Icon }
 import ../../share/asking { failures, next_request, progress }
 import ../../share/sheet { Measurement, Survey }
 import ../../src/measuring { Reading }
@@ -107,6 +108,7 @@ view MeasurementRow(sail: ShownSail, measurement: Measurement, is_in_hand: Bool,
       } else {
         <span class="length muted">"Missing"</span>
       }
+      <Icon name={if sail.may_measure { icons.pencil } else { icons.chevron_right }} class="muted"/>
     </button>
   </li>
 }

@@ -13,3 +13,7 @@
 h1 { font-size: clamp(2rem, 5vw, 2.75rem); line-height: 1.1; color: var(--primary-text) }
 p { font-size: 1.1rem }
 ol { display: grid; gap: 0.4rem; color: var(--muted-foreground) }
+
+@media (max-width: 46rem) {
+  .picture { display: none }
+}
