@@ -3,7 +3,7 @@ import test_tabs { css }
 import server/scenarios
 import ../share/sheet { CheckKind }
 import ./main { play }
-import ./measuring { enter, luff, measured, number, reading }
+import ./measuring { enter, luff, measured, number, reading, Reading }
 import ./orders { drafted, Order, sent, start_sail }
 import ./sign_offs { mark_as_cut, sign, signed_off }
 
@@ -160,6 +160,43 @@ test "additions that arrive at once are all kept, up to the sheet's limit" with 
     expect ids.size == 100 and Set.of(ids).size == 100
     expect add_named(order, "One more") fails e
       and e.message == "A sheet has room for 100 measurements."
+  })
+}
+
+test "the largest sheet can be measured, signed off and cut, and its ticket has every row"
+    with scenarios, test_tabs {
+  set_time_limit(5m)
+  play(() => {
+    first = drafted()
+    order = Order {
+      ..first,
+      id: start_sail(first.sam, first.boat_id, "Square rig", :standard(:blank)),
+    }
+
+    wide = "🌊"
+    measurements = List.filled_by(100, at => Measurement {
+      id: at + 1,
+      details: MeasurementDetails { name: "{wide.repeat(77)}{at}", instructions: wide.repeat(600) },
+    })
+
+    for it in measurements {
+      order.sam.send(Server.sheets.add_measurement(order.id, it.details))
+    }
+
+    for _ in 0..100 { add_terms(order, List.filled_by(99, at => at + 1), 100) }
+    expect add_terms(order, [1], 2) fails e and e.message == "A sheet has room for 100 checks."
+
+    order.sam.send(Server.orders.send(order.seen()))
+    for measurement in measurements {
+      seen = Seen.of(Reading { sail_id: order.id, measurement, length: none })
+      order.ann.send(
+        Server.measuring.record(seen, if measurement.id == 100 { 198_000 } else { 2_000 })
+      )
+    }
+
+    sign(order)
+    mark_as_cut(order)
+    expect order.sam.open_tab("/sails/{order.id}").count(css(".ticket tbody tr")) == 100
   })
 }
 
