@@ -13,6 +13,11 @@ pub fn Request.id(self) -> Int {
 
 // How many of the checks that use this measurement disagree.
 pub fn failures(survey: Survey, id: Int) -> Int {
+  // Nobody is sent back to the dock for a number that no check disputes.
+  claim (result > 0) == any check in survey.sheet.checks {
+    check.details.involves(id) and judge(check.details, survey.numbers) is :disagrees(_)
+  }
+
   survey.sheet.checks.count(
     it => it.details.involves(id) and judge(it.details, survey.numbers) is :disagrees(_)
   )

@@ -52,6 +52,15 @@ pub fn agrees(survey: Survey) -> Bool {
       and (every check in survey.sheet.checks { is_measured(check.details, survey.numbers) })
   }
 
+  // It's held up by a missing number or a check that doesn't pass, and by nothing else.
+  claim if not survey.sheet.measurements.is_empty() {
+    result
+      == ((every measurement in survey.sheet.measurements { survey.numbers.has(measurement.id) })
+        and (every check in survey.sheet.checks {
+          judge(check.details, survey.numbers) is :passes(_)
+        }))
+  }
+
   not survey.sheet.measurements.is_empty()
     and survey.sheet.measurements.all(it => survey.numbers.has(it.id))
     and survey.sheet.checks.all(it => judge(it.details, survey.numbers) is :passes(_))

@@ -34,6 +34,8 @@ pub data CheckDetails {
 pub data Check { key id: Int, details: CheckDetails }
 
 pub fn CheckDetails.involves(self, measurement_id: Int) -> Bool {
+  claim result == (measurement_id == @whole or any id in @parts { id == measurement_id })
+
   @whole == measurement_id or @parts.has(measurement_id)
 }
 

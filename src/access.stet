@@ -67,6 +67,8 @@ fn visible_sail(user: User, stored: Private<Sail>) -> Sail? {
 }
 
 pub fn sail(db: State, user: User, id: Str, action: SailAction) -> Sail {
+  claim if succeeds and user.role < Role.sailmaker.rank() { db.sails.row(id)?.owner == user.id }
+
   missing = "We can't find that sail. It may have been canceled."
   stored = db.sails.get(id) else fail calls.not_found(missing)
   saved = visible_sail(user, stored) else fail calls.not_found(missing)

@@ -25,6 +25,11 @@ pub data Sail {
 }
 
 pub fn Sail.sign_off(self) -> SignOff? {
+  // The rules all go by this, so only these claims would notice a mistake in it.
+  claim if @stage is :signed(given) { result == given }
+  claim if @stage is :cut(cutting) { result == cutting.sign_off }
+  claim (result is none) == (@stage is :draft | :measuring)
+
   match @stage {
     :draft | :measuring => none
     :signed(sign_off) => sign_off
