@@ -32,8 +32,9 @@ pub table news_of(what: Happening) -> News? {
   else        => none
 }
 
-// `sail_id` is none if there's no longer a sail to link to.
-data Notice { recipient_id: Text, is_for_loft: Bool, subject: Text, text: Text, sail_id: Text? }
+News is Json
+
+data Notice { recipient_id: Text, is_for_loft: Bool, news: News, text: Text, sail_id: Text }
 
 Notice is Json { is_saved = true }
 
@@ -54,9 +55,9 @@ pub fn queue(db: State, edit tx: Tx, sail_id: Str, about: Sail, news: News) {
   notice = Notice {
     recipient_id,
     is_for_loft,
-    subject: news.subject,
+    news,
     text: "{account.name_of(db, tx.user_id)} {news.deed} “{about.details.name}”, for {its_boat.details.name}.",
-    sail_id: if news is :canceled { none } else { Text(sail_id) },
+    sail_id,
   }
 
   Notices {}.add(edit tx, recipient_id, notice)
@@ -80,13 +81,20 @@ fn send(mailer: Mailer, site_url: Href, job: jobs.Job<Notice>) {
 
   address = smtp.Address.parse_international(recipient.name)
     else fail jobs.give_up(error.other("bad address"))
-  link: Href = if notice.sail_id is some(id) { "{site_url}/sails/{id}" } else { "{site_url}/" }
   message = smtp.Mail {
     sender: smtp.Mailbox { name: "", address: mailer.sender },
     to: [smtp.Mailbox { name: "", address }],
-    subject: notice.subject,
-    text: "{notice.text}\n\n{link}\n",
+    subject: notice.news.subject,
+    text: "{notice.text}\n\n{link_for(notice, site_url)}\n",
   }
 
   jobs.require_sent(mail.try_send_smtp(mailer.relay, job.idempotency_key, message))
+}
+
+fn link_for(notice: Notice, site_url: Href) -> Href {
+  match notice.news {
+    :canceled => "{site_url}/"
+    :message => "{site_url}/sails/{notice.sail_id}?tab=history"
+    else => "{site_url}/sails/{notice.sail_id}"
+  }
 }

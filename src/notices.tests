@@ -43,6 +43,8 @@ test "a run of messages sends one mail, and another after an hour" with scenario
     (order, since) = (sent(), checkpoint())
     for _ in 0..3 { order.ann.send(Server.history.write(order.id, "Hello?")) }
     expect mail_to("sam", since) == ["Ann has written to you about “Mainsail”, for Tern."]
+    expect since.outgoing_calls("MAIL sam@example.com")[0].body
+      .contains("/sails/{order.id}?tab=history")
     wait(1h)
     order.ann.send(Server.history.write(order.id, "Anyone?"))
     expect mail_to("sam", since).size == 2
