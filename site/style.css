@@ -9,6 +9,7 @@
   --tape: #f5c12e;
 }
 
+.error-page { max-width: 36rem; margin: 3rem auto; padding-inline: 1rem }
 .short-form { max-width: 28rem }
 .cards { display: grid; gap: 1rem; max-width: 52rem }
 .field { --gap: 0.375rem }

@@ -5,7 +5,7 @@ import ./account { joined }
 import ./boats { boat_named }
 import ./main { play }
 import ./measuring { enter, enter_all, luff }
-import ./orders { drafted, Order }
+import ./orders { drafted, Order, sent }
 import ./sign_offs { mark_as_cut, sign }
 
 // Starts a sail, and takes it as far as `status`.
@@ -83,5 +83,31 @@ test "a sailmaker starts from the sheet of another boat's sail" with scenarios, 
     expect tab.value("Earlier sail") == "Mainsail for Tern"
     tab.click("Create draft")
     expect tab.texts(css(".formula"))[0] == "Luff + Boom height = Masthead to deck, within 21 mm"
+  })
+}
+
+test "of two boats with the same name, a sail is started for the one that was picked"
+    with scenarios, test_tabs {
+  play(() => {
+    order = drafted()
+    second_id = order.ann.send(Server.boats.add(boat_named("Tern")))
+    tab = order.sam.open_tab("/")
+    tab.click("Start a sail")
+    tab.type("Boat", "Ter")
+    for key in ["down", "down", "enter"] { tab.press(key) }
+    tab.type("Sail's name", "Jib")
+    tab.click("Create draft")
+    expect order.sam.send(Server.sails.list()).first_where(it => it.name == "Jib")?.boat_id
+      == second_id
+  })
+}
+
+test "someone who follows a link to another's sail is told that it can't be found"
+    with scenarios, test_tabs {
+  play(() => {
+    order = sent()
+    tab = joined("Bo").open_tab("/sails/{order.id}")
+    expect tab.is_visible("We can't find that sail. It may have been canceled.")
+    expect not tab.received_text().contains("Tern")
   })
 }
