@@ -2,6 +2,8 @@ import calls { Seen }
 import server/access_test { Customer }
 import server/scenarios { anonymous, TestClient }
 import server/two_worlds
+import ../share/rig { Span }
+import ../share/sheet { MeasurementDetails }
 import ./account { joined, signed_in }
 import ./boats { boat_named }
 import ./main { play }
@@ -99,8 +101,15 @@ fn make_sails(name: Str, owner: TestClient, sailmaker: TestClient) {
     }
 
     luff = add_named(order, "{name}'s luff")
+    span = Span { start: :mast_foot, end: :stemhead }
+    sailmaker.send(Server.sheets.add_measurement(order.id, MeasurementDetails {
+      name: "{name}'s foot",
+      span,
+    }))
+
+    sailmaker.send(Server.sheets.move_measurement(order.id, luff + 1, luff))
     sailmaker.send(Server.orders.send(order.seen()))
-    enter(order, luff, 10_350)
+    for id in [luff, luff + 1] { enter(order, id, 10_350) }
     sign(order)
     if is_finished {
       mark_as_cut(order)

@@ -149,10 +149,13 @@ test "an owner is led through the sheet, and back to a slip" with scenarios, tes
 
     answer(tab, "1.1")
     expect asked_for(tab) == ["To measure again", "Masthead to deck"]
+    expect tab.texts(css(".verdict"))[0] == "Fails: 11.630 m against 11.450 m, 180 mm over."
     answer(tab, "11.45")
     expect asked_for(tab) == ["To measure again", "Luff"] and tab.is_visible("Same twice")
     answer(tab, "10.35")
     expect asked_for(tab) == ["To measure", "Foot"] and tab.value("Meters") == ""
+    expect tab.texts(css(".verdict")).map(it => Text(it.cut(' ').0))
+      == ["Waiting", "Waiting", "Waiting", "Passes:"]
     expect tab.texts(css(".tally")) == ["4 of 8 in", "1 of 4 passing"]
     expect tab.texts(css(".length"))
       == ["11.450 m", "10.350 m", "10.860 m", "1.100 m", "Missing", "Missing", "Missing", "Missing"]

@@ -111,3 +111,20 @@ test "someone who follows a link to another's sail is told that it can't be foun
     expect not tab.received_text().contains("Tern")
   })
 }
+
+test "each status counts toward its own figures, and gives the owner its own button"
+    with scenarios, test_tabs {
+  play(() => {
+    (status, figures, buttons): (Status, Str, Str) = each(
+      (Status.measuring, "0 1 1 0", "Measure"),
+      (Status.failing, "0 1 1 1", "Measure again"),
+      (Status.agreed, "0 1 1 0", "Sign off"),
+      (Status.signed, "1 1 0 0", ""),
+      (Status.cut, "0 1 0 0", ""),
+    )
+    order = drafted()
+    add_sail(order, "Trysail", "", status)
+    expect order.sam.open_tab("/").texts(css(".stats dd")).join(" ") == figures
+    expect order.ann.open_tab("/").texts(css(".sails .button")).join(" ") == buttons
+  })
+}
