@@ -4,6 +4,7 @@
 - **Is a check that lacks a measurement a "failure", when choosing what to ask for?** We say no. It never passes, and it holds up the sign-off, but it casts no doubt on the numbers that are already there.
 - **What if the owner measures the likeliest culprit again, and gets the same number?** The spec would have us ask for it for ever. We ask for it first, and once it has come out the same twice, we go on to the other numbers in failing checks. The checks still fail until something changes.
 - **May a sailmaker correct a number?** We say no, since the numbers are the owner's word. A sailmaker sends a message, or changes the check.
+- **Does rewording a measurement void its number?** We keep the number, so that fixing a typo doesn't send anyone back to the dock. It does withdraw the sign-off. To ask for a different length, the sailmaker adds a new measurement.
 - **Is there one loft, or several?** One for each server. All of its sailmakers see all of its boats.
 
 ## Rules that must always hold
@@ -17,10 +18,26 @@ Who may see and do what:
 
 Measuring and cutting:
 - A check with a missing measurement never passes.
-- The owner is asked first for the measurement that's in the most failing checks.
+- The owner is asked first for the measurement that's in the most failing checks, unless they've taken it again and got the same.
 - Nobody signs off until every measurement is in and every check passes.
 - A sign-off is for the exact numbers and the exact sheet that the owner was looking at. Changing a number, a measurement or a check withdraws it.
 - A sail is cut only on the numbers that its owner signed off, and that the sailmaker was looking at.
 - Once a sail is cut, its record never changes and is never deleted.
 
 ## Other rules that a user would notice
+- Anyone can join as an owner. Sailmakers can invite and disable owners. An invitation can't be withdrawn while its invitee has a boat.
+- An owner or a sailmaker can edit a boat, and can remove one that has no sails. A draft counts, so an owner can learn that way that there is one.
+- A new sail is a draft, which its owner can't see until a sailmaker sends it. An empty sheet can't be sent, and a sent one can't be emptied.
+- A sail takes its units from its boat when it's started, and keeps them. Lengths are whole millimeters or sixteenths of an inch, from 1 to 200,000 of them. Zero isn't a length.
+- A check says that some lengths add up to another, fit within another, or make a right angle with a given diagonal. A gap that equals the tolerance passes, and a diagonal is first rounded to the tape's nearest mark.
+- A sheet has up to 100 measurements, each with its own name, and up to 100 checks. A measurement can't be removed while a check uses it, and takes its number with it.
+- A measurement that no check uses is still needed for the sign-off.
+- A copied sheet comes without its numbers. If the units differ, its tolerances go to the nearest mark.
+- Of measurements in equally many failing checks, the one in the fewest passing checks is asked for first, and then the first on the sheet. Missing ones come after those, in the sheet's order.
+- Entering the same number again, saving a form unchanged, or changing a sail's name or date keeps the sign-off. Reordering the sheet withdraws it. Changing a number back doesn't restore it.
+- An owner can take back their sign-off until the sail is cut.
+- Marking a sail as cut can't be undone. Only then is there a cutting ticket, so that a printed one can't go out of date.
+- Canceling a sail deletes its numbers and its history.
+- A due date is only a reminder. A sail that isn't cut shows as late from the next day.
+- A sail's history begins when it's sent. Messages can be written from then on, even after the cut.
+- The owner is mailed when the loft sends, cuts or cancels their sail, withdraws its sign-off, or writes. The sailmaker who started it is mailed when the owner signs off, withdraws that, or writes. A run of messages from one person, each within an hour of the last, sends one mail.
