@@ -28,11 +28,17 @@ pub fn signs_only_agreement(before: Sail?, after: Sail?) -> Bool {
   before?.sign_off() == sign_off or agrees(sign_off.survey)
 }
 
+// A sign-off is given for the survey that was already saved, and then only kept as it is.
 pub fn withdraws_stale_sign_off(before: Sail?, after: Sail?) -> Bool {
+  // A rule that allows too much is proved just as well, so this says what it must never let by. No
+  // sail comes out of a change to its numbers or its sheet with a sign-off, whether old or new.
+  claim if result and after?.survey != before?.survey { after?.sign_off() is none }
+
   now = after else return true
   sign_off = now.sign_off() else return true
-  is_untouched = before is some(was) and was.survey == now.survey and was.sign_off() == sign_off
-  is_untouched or sign_off.survey == now.survey
+  was = before else return false
+  was.survey == now.survey
+    and if was.sign_off() is some(given) { sign_off == given } else { sign_off.survey == now.survey }
 }
 
 pub fn cuts_only_what_was_signed(before: Sail?, after: Sail?) -> Bool {
@@ -45,4 +51,9 @@ pub fn cuts_only_what_was_signed(before: Sail?, after: Sail?) -> Bool {
 pub fn stays_on_its_boat(before: Sail?, after: Sail?) -> Bool {
   (some(was), some(now)) = (before, after) else return true
   now.boat_id == was.boat_id and now.survey.sheet.units == was.survey.sheet.units
+}
+
+pub fn is_signed_as_it_stands(saved: Sail?) -> Bool {
+  sign_off = saved?.sign_off() else return true
+  saved?.survey == sign_off.survey
 }

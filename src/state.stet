@@ -142,6 +142,15 @@ pub State is saved_state.Stored {
     )
     checks.guard_rule("a sail belongs to its boat's owner", owned_with_boat)
 
+    signed_as_it_stands = sails.all_new_values(
+      before.sails,
+      stored => sail_rules.is_signed_as_it_stands(opened(stored)),
+      holds => holds,
+    )
+    kept_signed_as_it_stands =
+      checks.keeps_rule("a sign-off is for its sail's numbers", signed_as_it_stands)
+    proved require kept_signed_as_it_stands
+
     checks_are_whole = sails.all_changes(before.sails, (_, _, stored) => {
       sheet = opened(stored)?.survey.sheet else return true
       sheet.checks.all(check => sheet.can_judge(check.details))
@@ -159,6 +168,9 @@ pub State is saved_state.Stored {
 
 // Only the rules may use this, as main.stet claims.
 fn opened(stored: Private<Sail>?) -> Sail? {
+  // Most rules pass a sail that isn't there, so they'd say nothing if this lost one.
+  claim (result is none) == (stored is none)
+
   row = try stored
   row.read(private_rows.read_as(row.owner))
 }

@@ -128,6 +128,25 @@ test "a change withdraws the sign-off" {
   expect change("sam", was, sail_of(survey_of([300, 400, 700], []), signed(good()))) == rule
 }
 
+test "a sign-off can't be rewritten to match a change, or given along with one" {
+  (rule, resigned) = ("a change withdraws the sign-off", sail_of(also_good(), signed(also_good())))
+  expect change("ann", sail_of(good(), each(Stage.measuring, signed(good()))), resigned) == rule
+  expect change("ann", sail_of(also_good()), resigned) is none
+}
+
+test "a sign-off that stands isn't replaced" {
+  later = SignOff { at: Moment.epoch() + 1h, survey: good() }
+  expect change("ann", sail_of(good(), signed(good())), sail_of(good(), :signed(later)))
+    == "a change withdraws the sign-off"
+}
+
+// No change gets this far, so it's for the rows that a release starts with.
+test "a sign-off is for its sail's numbers" {
+  stage = each(signed(good()), cut(good()))
+  expect sail_rules.is_signed_as_it_stands(sail_of(good(), stage))
+  expect not sail_rules.is_signed_as_it_stands(sail_of(also_good(), stage))
+}
+
 test "a sail is cut only on the numbers that were signed off" {
   rule = "a sail is cut only on the numbers that were signed off"
   expect change("sam", sail_of(also_good(), signed(good())), sail_of(also_good(), cut(good())))
