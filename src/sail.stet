@@ -4,6 +4,7 @@ import server/private_rows { Private }
 import server/store
 import ../share/length { Length }
 import ../share/sheet { Sheet, Survey, Title }
+import ./sail_rules
 
 pub data SailDetails { name: Title, due: time.Date? = none }
 
@@ -42,11 +43,18 @@ fn Sail.withdraw_sign_off(edit self) {
 }
 
 pub fn Sail.confirm(edit self, id: Int) {
+  claim @confirmed.has(id) and identical(self, Sail { ..old self, confirmed: @confirmed })
+
   if not @confirmed.has(id) { @confirmed.push(id) }
 }
 
 // Passing none clears it.
 pub fn Sail.set_number(edit self, id: Int, length: Length?) {
+  claim @survey.numbers.get(id) == length and not @confirmed.has(id) and @stage is not :signed(_)
+  claim every other: Int {
+    other == id or @survey.numbers.get(other) == (old @survey.numbers).get(other)
+  }
+
   if length is some(number) {
     @survey.numbers[id] = number
   } else {
@@ -57,10 +65,14 @@ pub fn Sail.set_number(edit self, id: Int, length: Length?) {
   @withdraw_sign_off()
 }
 
-// A measurement that has gone takes its number with it.
+// A measurement that has gone takes its number with it, and one that's new starts with none.
 pub fn Sail.set_sheet(edit self, sheet: Sheet) {
-  @survey.numbers.retain((id, _) => sheet.has_measurement(id))
-  @confirmed.retain(id => sheet.has_measurement(id))
+  claim sail_rules.leaves_owners_part(old self, self)
+  claim sail_rules.confirms_only_what_stayed(old self, self)
+  claim sail_rules.has_no_stray_numbers(self)
+
+  @survey.numbers.retain((id, _) => sheet.has_measurement(id) and @survey.sheet.has_measurement(id))
+  @confirmed.retain(id => sheet.has_measurement(id) and @survey.sheet.has_measurement(id))
   @survey.sheet = sheet
   @withdraw_sign_off()
 }

@@ -13,14 +13,43 @@ pub fn leaves_lofts_part(before: Sail?, after: Sail?) -> Bool {
     and (now.stage is :cut(_)) == (was.stage is :cut(_))
 }
 
-// Whether this leaves alone all that only the owner may change. A number may go with its
-// measurement, and a sign-off may be withdrawn, but neither may be given.
+// Whether this leaves alone all that only the owner may change. A number and its "Same twice" may
+// go with their measurement, and a sign-off may be withdrawn, but none of them may be given.
 pub fn leaves_owners_part(before: Sail?, after: Sail?) -> Bool {
+  // It never lets by a number or a mark that wasn't there before, even one that's off the sheet.
+  claim if result and after is some(changed) {
+    (every id, length in changed.survey.numbers { before?.survey.numbers.get(id) == length })
+      and (every id in changed.confirmed { before?.confirmed.has(id) == true })
+  }
+
   now = after else return true
-  was = before else return now.survey.numbers.is_empty() and now.sign_off() is none
-  now.survey.sheet.measurements.all(
-    it => now.survey.numbers.get(it.id) == was.survey.numbers.get(it.id)
-  ) and (now.sign_off() is none or now.sign_off() == was.sign_off())
+  was = before
+    else return now.survey.numbers.is_empty()
+      and now.confirmed.is_empty()
+      and now.sign_off() is none
+
+  gives_nothing = now.survey.numbers.all((id, length) => was.survey.numbers.get(id) == length)
+    and now.confirmed.all(id => was.confirmed.has(id))
+    and (now.sign_off() is none or now.sign_off() == was.sign_off())
+
+  // A measurement keeps what it had, and one that's new to the sheet starts with nothing.
+  keeps_the_rest = now.survey.sheet.measurements.all(it => {
+    is_old = was.survey.sheet.has_measurement(it.id)
+    now.survey.numbers.has(it.id) == (is_old and was.survey.numbers.has(it.id))
+      and now.confirmed.has(it.id) == (is_old and was.confirmed.has(it.id))
+  })
+
+  gives_nothing and keeps_the_rest
+}
+
+// The owner isn't asked again for a number that's marked, so a false mark could hide a slip.
+pub fn confirms_only_what_stayed(before: Sail?, after: Sail?) -> Bool {
+  now = after else return true
+  was = before else return now.confirmed.is_empty()
+  now.confirmed.all(id => {
+    now.survey.numbers.get(id) == was.survey.numbers.get(id)
+      and (was.confirmed.has(id) or was.survey.numbers.has(id))
+  })
 }
 
 pub fn signs_only_agreement(before: Sail?, after: Sail?) -> Bool {
@@ -38,7 +67,11 @@ pub fn withdraws_stale_sign_off(before: Sail?, after: Sail?) -> Bool {
   sign_off = now.sign_off() else return true
   was = before else return false
   was.survey == now.survey
-    and if was.sign_off() is some(given) { sign_off == given } else { sign_off.survey == now.survey }
+    and if was.sign_off() is some(given) {
+      sign_off == given
+    } else {
+      sign_off.survey == now.survey
+    }
 }
 
 pub fn cuts_only_what_was_signed(before: Sail?, after: Sail?) -> Bool {
@@ -56,4 +89,9 @@ pub fn stays_on_its_boat(before: Sail?, after: Sail?) -> Bool {
 pub fn is_signed_as_it_stands(saved: Sail?) -> Bool {
   sign_off = saved?.sign_off() else return true
   saved?.survey == sign_off.survey
+}
+
+pub fn has_no_stray_numbers(saved: Sail?) -> Bool {
+  survey = saved?.survey else return true
+  survey.numbers.all((id, _) => survey.sheet.has_measurement(id))
 }

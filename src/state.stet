@@ -87,6 +87,14 @@ pub State is saved_state.Stored {
     kept_owners_part = tx.keeps_rule("only the owner enters numbers or signs off", owners_part)
     proved require kept_owners_part
 
+    confirmed = sails.all_changes(
+      before.sails,
+      (_, was, now) => sail_rules.confirms_only_what_stayed(opened(was), opened(now)),
+    )
+    kept_confirmed =
+      tx.keeps_rule("only a number that's unchanged is marked as the same twice", confirmed)
+    proved require kept_confirmed
+
     agreed = sails.all_changes(
       before.sails,
       (_, was, now) => sail_rules.signs_only_agreement(opened(was), opened(now)),
@@ -150,6 +158,14 @@ pub State is saved_state.Stored {
     kept_signed_as_it_stands =
       checks.keeps_rule("a sign-off is for its sail's numbers", signed_as_it_stands)
     proved require kept_signed_as_it_stands
+
+    no_strays = sails.all_new_values(
+      before.sails,
+      stored => sail_rules.has_no_stray_numbers(opened(stored)),
+      holds => holds,
+    )
+    kept_no_strays = checks.keeps_rule("a number is for a measurement on the sheet", no_strays)
+    proved require kept_no_strays
 
     checks_are_whole = sails.all_changes(before.sails, (_, _, stored) => {
       sheet = opened(stored)?.survey.sheet else return true

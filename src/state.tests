@@ -1,7 +1,7 @@
 // These tests break each rule in `State.rules` on purpose. The mutations never do, so nothing else
 // would notice if a rule were weakened or removed.
 import ../share/checking { check_of, survey_of }
-import ../share/sheet { Survey }
+import ../share/sheet { MeasurementDetails, Survey }
 import ./boat { BoatDetails }
 import ./sail { Cutting, SailDetails, SignOff, Stage }
 
@@ -112,6 +112,48 @@ test "only the owner enters numbers or signs off" {
   expect change("ann", sail_of(good()), now) is none
   expect change("sam", sail_of(good()), now) == rule
   expect change("sam", none, now) == rule
+}
+
+test "a sailmaker can't plant a number for a measurement that's yet to be added" {
+  (rule, was) = ("only the owner enters numbers or signs off", sail_of(good()))
+  var planted = copy was
+  planted.survey.numbers[was.survey.sheet.next_id] = 500
+  expect change("sam", was, planted) == rule
+  expect change("ann", was, planted) == "a number is for a measurement on the sheet"
+
+  // Even if such a number had been saved, no measurement could take it up.
+  var adopted = copy planted
+  _ = adopted.survey.sheet.add_measurement(MeasurementDetails { name: "Reef" })
+  expect change("sam", planted, adopted) == rule
+}
+
+test "a number goes with its measurement" {
+  was = Sail { ..sail_of(measured([300, 400, 700, 50])), confirmed: [4] }
+  expect change("sam", was, sail_of(good())) is none
+  var left_behind = sail_of(good())
+  left_behind.survey.numbers[4] = 50
+  expect change("sam", was, left_behind) == "a number is for a measurement on the sheet"
+}
+
+test "only the owner marks a number as the same twice, or takes that mark off" {
+  rule = "only the owner enters numbers or signs off"
+  plain = sail_of(measured([300, 400, 711]))
+  marked = Sail { ..plain, confirmed: [2] }
+  (was, now) = each((plain, marked), (marked, plain))
+  expect change("ann", was, now) is none
+  expect change("sam", was, now) == rule
+  expect change("sam", none, Sail { ..sail_of(measured([0, 0, 0]), :draft), confirmed: [2] })
+    == rule
+}
+
+test "only a number that's unchanged is marked as the same twice" {
+  was = Sail { ..sail_of(measured([300, 0, 711])), confirmed: [1] }
+  now = each(
+    Sail { ..was, survey: measured([301, 0, 711]) },
+    Sail { ..was, confirmed: [1, 2] },
+    Sail { ..was, survey: measured([300, 400, 711]), confirmed: [1, 2] },
+  )
+  expect change("ann", was, now) == "only a number that's unchanged is marked as the same twice"
 }
 
 test "nobody signs off until everything agrees" {
