@@ -5,6 +5,7 @@
 - **What if the owner measures the likeliest culprit again, and gets the same number?** The spec would have us ask for it for ever. We ask for it first, and once it has come out the same twice, we go on to the other numbers in failing checks. The checks still fail until something changes.
 - **May a sailmaker correct a number?** We say no, since the numbers are the owner's word. A sailmaker sends a message, or changes the check.
 - **Does rewording a measurement void its number?** We keep the number, so that fixing a typo doesn't send anyone back to the dock. It does withdraw the sign-off. To ask for a different length, the sailmaker adds a new measurement.
+- **May a boat or a person be renamed after a cut?** We say yes, and the cut sail's page and ticket keep the names that it was cut under. Lists show today's names, so that the sail can be found. A sail that was cut by the first release saved no names, so it shows today's everywhere.
 - **Is there one loft, or several?** One for each server. All of its sailmakers see all of its boats.
 
 ## Rules that must always hold
@@ -22,7 +23,7 @@ Measuring and cutting:
 - Nobody signs off until every measurement is in and every check passes.
 - A sign-off is for the exact numbers and the exact sheet that the owner was looking at. Changing a number, a measurement or a check withdraws it.
 - A sail is cut only on the numbers that its owner signed off, and that the sailmaker was looking at.
-- Once a sail is cut, its record never changes and is never deleted.
+- Once a sail is cut, its record never changes and is never deleted. That includes the boat's details and the names on its ticket.
 
 ## Other rules that a user would notice
 - Anyone can join as an owner. Sailmakers can invite and disable owners. An invitation can't be withdrawn while its invitee has a boat.

@@ -4,6 +4,7 @@ import server/private_rows { Private }
 import server/store
 import ../share/length { Length }
 import ../share/sheet { Sheet, Survey, Title }
+import ./boat { BoatDetails }
 import ./sail_rules
 
 pub data SailDetails { name: Title, due: time.Date? = none }
@@ -11,7 +12,12 @@ pub data SailDetails { name: Title, due: time.Date? = none }
 // A sign-off has its own copy of what was signed, so it can't come to mean other numbers.
 pub data SignOff { at: Moment, survey: Survey }
 
-pub data Cutting { at: Moment, sailmaker_id: Text, sign_off: SignOff }
+// A boat or a person can be renamed at any time, so a cut has its own copy of what they were
+// called.
+pub data CutNames { boat: BoatDetails, owner: Text, sailmaker: Text, cut_by: Text }
+
+// `names` is none only if the sail was cut by a release that didn't save them.
+pub data Cutting { at: Moment, sailmaker_id: Text, sign_off: SignOff, names: CutNames? = none }
 
 // A draft hasn't been sent to the owner, who can't see it.
 pub type Stage = draft | measuring | signed(SignOff) | cut(Cutting)
@@ -36,6 +42,13 @@ pub fn Sail.sign_off(self) -> SignOff? {
     :signed(sign_off) => sign_off
     :cut(cutting) => cutting.sign_off
   }
+}
+
+pub fn Sail.cut_names(self) -> CutNames? {
+  claim result == if @stage is :cut(cutting) { cutting.names } else { none }
+
+  :cut(cutting) = @stage else return none
+  cutting.names
 }
 
 fn Sail.withdraw_sign_off(edit self) {

@@ -69,15 +69,16 @@ fn listed(db: State, user: User, id: Str, saved: Sail) -> ListedSail {
 export query one(user: User, db: State, id: Text) -> ShownSail {
   saved = access.sail(db, user, id, :read)
   its_boat = access.boat(db, user, saved.boat_id)
+  as_cut = saved.cut_names()
   ShownSail {
     snapshot: Snapshot(id, saved),
     details: saved.details,
     status: status_of(saved),
     confirmed: saved.confirmed,
     boat_id: saved.boat_id,
-    boat: its_boat.details,
-    owner: account.name_of(db, its_boat.owner_id),
-    sailmaker: account.name_of(db, saved.sailmaker_id),
+    boat: as_cut?.boat else its_boat.details,
+    owner: as_cut?.owner else account.name_of(db, its_boat.owner_id),
+    sailmaker: as_cut?.sailmaker else account.name_of(db, saved.sailmaker_id),
     cut: cut_note(db, saved),
     may_measure: access.sail_refusal(user, its_boat.owner_id, saved, :measure) is none,
     may_manage: access.sail_refusal(user, its_boat.owner_id, saved, :manage) is none,
@@ -86,7 +87,10 @@ export query one(user: User, db: State, id: Text) -> ShownSail {
 
 fn cut_note(db: State, saved: Sail) -> CutNote? {
   :cut(cutting) = saved.stage else return none
-  CutNote { at: cutting.at, by: account.name_of(db, cutting.sailmaker_id) }
+  CutNote {
+    at: cutting.at,
+    by: cutting.names?.cut_by else account.name_of(db, cutting.sailmaker_id),
+  }
 }
 
 fn status_of(saved: Sail) -> Status {

@@ -3,8 +3,9 @@ import calls { Seen }
 import server/backend { Staff, Tx, User }
 import ../share/checking { agrees }
 import ./access
+import ./account { name_of }
 import ./history { save_sail }
-import ./sail { Cutting, Sail, SignOff }
+import ./sail { CutNames, Cutting, Sail, SignOff }
 import ./sails { Snapshot }
 import ./state { State }
 
@@ -41,10 +42,18 @@ export mutation take_back(user: User, edit db: State, edit tx: Tx, seen: Seen<Sn
 export mutation mark_cut(staff: Staff, edit db: State, edit tx: Tx, seen: Seen<Snapshot>) {
   id = seen.value.id
   saved = access.managed_sail(db, staff, id)
-  save_sail(edit db, edit tx, id, saved, cut(saved, seen, staff.id, tx.now))
+  its_boat = access.boat(db, User.of_staff(staff), saved.boat_id)
+  names = CutNames {
+    boat: its_boat.details,
+    owner: name_of(db, its_boat.owner_id),
+    sailmaker: name_of(db, saved.sailmaker_id),
+    cut_by: name_of(db, tx.user_id),
+  }
+
+  save_sail(edit db, edit tx, id, saved, cut(saved, seen, tx.user_id, names, tx.now))
 }
 
-fn cut(saved: Sail, seen: Seen<Snapshot>, sailmaker_id: Str, now: Moment) -> Sail {
+fn cut(saved: Sail, seen: Seen<Snapshot>, sailmaker_id: Str, names: CutNames, now: Moment) -> Sail {
   // A sailmaker never cuts from a screen whose numbers aren't the ones that the owner signed.
   claim if succeeds {
     saved.stage is :signed(sign_off) and sign_off.survey == seen.value.survey
@@ -55,5 +64,5 @@ fn cut(saved: Sail, seen: Seen<Snapshot>, sailmaker_id: Str, now: Moment) -> Sai
   changed = "Don't cut yet: the owner has signed off again since you saw these numbers."
   seen.check_unchanged(Snapshot(seen.value.id, saved), message: changed)
   if sign_off.survey != saved.survey { panic("a change should have withdrawn this sign-off") }
-  Sail { ..saved, stage: :cut(Cutting { at: now, sailmaker_id, sign_off }) }
+  Sail { ..saved, stage: :cut(Cutting { at: now, sailmaker_id, sign_off, names }) }
 }

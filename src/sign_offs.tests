@@ -5,7 +5,9 @@ import ./account { joined }
 import ./main { play }
 import ./measuring { enter, luff, measured, number, reading }
 import ./orders { Order }
+import ./people { invited }
 import ./sail { SailDetails }
+import ./boats { BoatDetails }
 
 pub fn sign(order: Order) { order.ann.send(Server.sign_offs.give(order.seen())) }
 pub fn mark_as_cut(order: Order) { order.sam.send(Server.sign_offs.mark_cut(order.seen())) }
@@ -163,6 +165,53 @@ test "an owner signs off, and the sailmaker cuts and gets a ticket" with scenari
     dock.click("Numbers")
     dock.click(css(".name", text: "Luff"))
     expect not dock.is_visible("Save")
+  })
+}
+
+// Ann becomes Bo, and her Tern becomes Petrel. Sam becomes Max.
+pub fn rename_everything(order: Order) {
+  was = copy order.ann.send(Server.boats.one(order.boat_id)).details
+  petrel = BoatDetails { name: "Petrel", design: "J/24", berth: "Mooring 9", tape: :imperial }
+  _ = order.ann.send(Server.boats.update(order.boat_id, calls.Edit.of(was, petrel)))
+  for (client, name) in [(order.ann, "Bo"), (order.sam, "Max")] {
+    _ = client.send(
+      Server.account.rename(calls.Edit.of(client.send(Server.account.my_name()), name))
+    )
+  }
+}
+
+test "a cutting ticket keeps the names that it was cut under" with scenarios, test_tabs {
+  play(() => {
+    (order, (kim, _)) = (signed_off(), invited("Kim", :sailmaker))
+    mark_as_cut(Order { ..order, sam: kim })
+    as_cut = order.shown()
+    rename_everything(order)
+    _ = kim.send(Server.account.rename(calls.Edit.of("Kim", "Lee")))
+    kill()
+    start([])
+    expect order.shown() == as_cut
+
+    tab = each(order.ann, order.sam).open_tab("/sails/{order.id}")
+    expect tab.texts(css(".ticket dd")).map(it => Text(it.cut(',').0))
+      == ["Mainsail", "Tern Contessa 32", "Ann", "Kim"]
+    expect tab.has_text(css("hgroup"), "Tern · Owner: Ann · Sailmaker: Sam")
+
+    // The lists go by today's names, which are the ones that someone would search for.
+    expect order.sam.send(Server.sails.list()).map(it => "{it.boat}, {it.owner}") == ["Petrel, Bo"]
+  })
+}
+
+test "until the cut, a sail follows new names and keeps its sign-off" with scenarios {
+  play(() => {
+    order = signed_off()
+    rename_everything(order)
+    before_cut = order.shown()
+    mark_as_cut(order)
+    for it in [before_cut, order.shown()] {
+      expect "{it.boat.name}, {it.owner}, {it.sailmaker}" == "Petrel, Bo, Max"
+    }
+
+    expect order.shown().cut?.by == "Max"
   })
 }
 

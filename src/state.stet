@@ -122,6 +122,11 @@ pub State is saved_state.Stored {
     kept_cut_is_final = tx.keeps_rule("a sail that's been cut never changes", cut_is_final)
     proved require kept_cut_is_final
 
+    cut_is_true =
+      sails.all_changes(before.sails, (_, _, now) => records_cut(after, tx, opened(now)))
+    kept_cut_is_true = tx.keeps_rule("a cut records who, when and for which boat", cut_is_true)
+    proved require kept_cut_is_true
+
     same_boat = sails.all_changes(
       before.sails,
       (_, was, now) => sail_rules.stays_on_its_boat(opened(was), opened(now)),
@@ -180,6 +185,18 @@ pub State is saved_state.Stored {
     )
     checks.guard_rule("a boat that has sails isn't removed", no_sails_left)
   }
+}
+
+fn records_cut(db: State, tx: saved_state.Tx, changed: Sail?) -> Bool {
+  now = changed else return true
+  :cut(cutting) = now.stage else return true
+  (some(names), some(its_boat)) = (cutting.names, db.boats.get(now.boat_id)) else return false
+  cutting.at == tx.now
+    and cutting.sailmaker_id == tx.user_id
+    and names.boat == its_boat.details
+    and names.owner == (db.names.get(its_boat.owner_id) else "")
+    and names.sailmaker == (db.names.get(now.sailmaker_id) else "")
+    and names.cut_by == (db.names.get(tx.user_id) else "")
 }
 
 // Only the rules may use this, as main.stet claims.

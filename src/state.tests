@@ -1,9 +1,11 @@
 // These tests break each rule in `State.rules` on purpose. The mutations never do, so nothing else
 // would notice if a rule were weakened or removed.
+import server/backend
 import ../share/checking { check_of, survey_of }
 import ../share/sheet { MeasurementDetails, Survey }
 import ./boat { BoatDetails }
-import ./sail { Cutting, SailDetails, SignOff, Stage }
+import ./sail { CutNames, Cutting, SailDetails, SignOff, Stage }
+import ./sails
 
 fn boat_of(owner_id: Str, name: Str = "Tern") -> Boat {
   Boat { owner_id, details: BoatDetails { name, design: "", berth: "", tape: :metric } }
@@ -13,6 +15,7 @@ fn boat_of(owner_id: Str, name: Str = "Tern") -> Boat {
 fn sample_state() -> State {
   var sample = State {}
   sample.boats.insert("tern", boat_of("ann"))
+  for (id, name) in [("ann", "Ann"), ("sam", "Sam")] { sample.names.insert(id, name) }
   sample
 }
 
@@ -30,8 +33,8 @@ fn is_allowed(user_id: Str, make_edit: fn(edit State)) -> Bool {
 }
 
 test "only a sailmaker can set someone else's name" {
-  expect is_allowed(each("ann", "sam"), db => db.names.put("ann", "Ann"))
-  expect not is_allowed("bo", db => db.names.put("ann", "Ann"))
+  expect is_allowed(each("ann", "sam"), db => db.names.put("ann", "Anne"))
+  expect not is_allowed("bo", db => db.names.put("ann", "Anne"))
 }
 
 test "an owner changes only their own boats" {
@@ -55,8 +58,11 @@ fn also_good() -> Survey { measured([301, 400, 700]) }
 fn sign_off_of(survey: Survey) -> SignOff { SignOff { at: Moment.epoch(), survey } }
 fn signed(survey: Survey) -> Stage { :signed(sign_off_of(survey)) }
 
-fn cut(survey: Survey) -> Stage {
-  :cut(Cutting { at: Moment.epoch(), sailmaker_id: "sam", sign_off: sign_off_of(survey) })
+fn cut(survey: Survey) -> Stage { :cut(cutting_of(survey)) }
+
+fn cutting_of(survey: Survey) -> Cutting {
+  names = CutNames { boat: boat_of("ann").details, owner: "Ann", sailmaker: "Sam", cut_by: "Sam" }
+  Cutting { at: Moment.epoch(), sailmaker_id: "sam", sign_off: sign_off_of(survey), names }
 }
 
 fn sail_of(survey: Survey, stage: Stage = :measuring) -> Sail {
@@ -200,6 +206,31 @@ test "a sail is cut only on the numbers that were signed off" {
 test "a sail that's been cut never changes" {
   now: Sail? = each(none, some(sail_of(good())), some(sail_of(good(), signed(good()))))
   expect change("sam", sail_of(good(), cut(good())), now) == "a sail that's been cut never changes"
+}
+
+test "a cut records who, when and for which boat" {
+  honest = cutting_of(good())
+  names = honest.names else never
+  forged = each(
+    Cutting { ..honest, at: Moment.epoch() + 1h },
+    Cutting { ..honest, sailmaker_id: "kim" },
+    Cutting { ..honest, names: none },
+    Cutting { ..honest, names: CutNames { ..names, boat: boat_of("ann", "Petrel").details } },
+    Cutting { ..honest, names: CutNames { ..names, owner: "Bo" } },
+    Cutting { ..honest, names: CutNames { ..names, sailmaker: "Kim" } },
+    Cutting { ..honest, names: CutNames { ..names, cut_by: "Kim" } },
+  )
+  expect change("sam", sail_of(good(), signed(good())), sail_of(good(), :cut(forged)))
+    == "a cut records who, when and for which boat"
+}
+
+test "a sail that was cut before names were saved is shown with today's" {
+  var db = sample_state()
+  old_cut = sail_of(good(), :cut(Cutting { ..cutting_of(good()), names: none }))
+  db.sails.insert("main", Private("ann", old_cut))
+  shown = sails.one(backend.fake_user("ann"), db, "main")
+  expect "{shown.boat.name}, {shown.owner}, {shown.sailmaker}" == "Tern, Ann, Sam"
+  expect shown.cut?.by == "Sam"
 }
 
 test "a sail keeps its boat and its units" {
