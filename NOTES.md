@@ -40,5 +40,5 @@ Measuring and cutting:
 - Marking a sail as cut can't be undone. Only then is there a cutting ticket, so that a printed one can't go out of date.
 - Canceling a sail deletes its numbers and its history.
 - A due date is only a reminder. A sail that isn't cut shows as late from the next day.
-- A sail's history begins when it's sent. Messages can be written from then on, even after the cut.
+- A sail's history begins when it's sent. Messages can be written from then on, even after the cut. Each entry keeps the name that its author had at the time.
 - The owner is mailed when the loft sends, cuts or cancels their sail, withdraws its sign-off, or writes. The sailmaker who started it is mailed when the owner signs off, withdraws that, or writes. A run of messages from one person, each within an hour of the last, sends one mail.

@@ -23,7 +23,8 @@ pub type Happening =
   | cut
   | message(Message)
 
-pub data Event { at: Moment, author_id: Text, what: Happening }
+// `author` is their name at the time. It's none in an event from a release that didn't save it.
+pub data Event { at: Moment, author_id: Text, what: Happening, author: Text? = none }
 
 // A history begins when the sheet is sent, so the owner never sees how the draft was written.
 pub fn happenings(was: Sail, now: Sail) -> List<Happening> {

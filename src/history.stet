@@ -17,7 +17,7 @@ export query latest(user: User, db: State, sail_id: Text, count: u16) -> History
   events = found[..min(found.size, Int(count))].map(((id, saved)) => ShownEvent {
     id,
     at: saved.at,
-    author: account.name_of(db, saved.author_id),
+    author: saved.author else account.name_of(db, saved.author_id),
     what: saved.what,
   })
 
@@ -51,7 +51,8 @@ pub fn save_sail(edit db: State, edit tx: Tx, id: Str, was: Sail, now: Sail) {
 }
 
 fn record(edit db: State, edit tx: Tx, sail_id: Str, what: Happening) {
-  happened = Event { at: tx.now, author_id: tx.user_id, what }
+  author = account.name_of(db, tx.user_id)
+  happened = Event { at: tx.now, author_id: tx.user_id, what, author }
   db.events.insert((sail_id, tx.new_id()), Private(owner_of(db, sail_id), happened))
 }
 

@@ -5,7 +5,7 @@ import ./main { play }
 import ./measuring { enter, luff, reading }
 import ./orders { drafted, sent }
 import ./sheets { add_named, make, remove }
-import ./sign_offs { mark_as_cut, sign, signed_off }
+import ./sign_offs { mark_as_cut, rename_everything, sign, signed_off }
 
 test "the history tells who did what, newest first" with scenarios, test_tabs {
   play(() => {
@@ -40,6 +40,17 @@ test "the history tells who did what, newest first" with scenarios, test_tabs {
       "Ann signed off.",
       "Sam marked the sail as cut.",
     ]
+  })
+}
+
+test "a new name doesn't rewrite a cut sail's history" with scenarios {
+  play(() => {
+    order = signed_off()
+    mark_as_cut(order)
+    rename_everything(order)
+    order.ann.send(Server.history.write(order.id, "I've changed my name."))
+    told = order.sam.send(Server.history.latest(order.id, 3))
+    expect told.events.map(it => it.author) == ["Bo", "Sam", "Ann"]
   })
 }
 

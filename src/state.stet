@@ -143,6 +143,15 @@ pub State is saved_state.Stored {
     })
 
     tx.guard_rule("a sail's history is its owner's, and only grows", is_fixed)
+
+    is_attributed = events.all_changes(before.events, (_, _, now) => {
+      happened = opened(now) else return true
+      happened.at == tx.now
+        and happened.author_id == tx.user_id
+        and happened.author == (names.get(tx.user_id) else "")
+    })
+
+    tx.guard_rule("nobody writes history under another name or time", is_attributed)
   }
 
   fn invariants(before: State, after: State, edit checks: saved_state.Checks) {
@@ -200,8 +209,8 @@ fn records_cut(db: State, tx: saved_state.Tx, changed: Sail?) -> Bool {
 }
 
 // Only the rules may use this, as main.stet claims.
-fn opened(stored: Private<Sail>?) -> Sail? {
-  // Most rules pass a sail that isn't there, so they'd say nothing if this lost one.
+fn opened<T: Copy>(stored: Private<T>?) -> T? {
+  // Most rules pass a row that isn't there, so they'd say nothing if this lost one.
   claim (result is none) == (stored is none)
 
   row = try stored

@@ -4,6 +4,7 @@ import server/backend
 import ../share/checking { check_of, survey_of }
 import ../share/sheet { MeasurementDetails, Survey }
 import ./boat { BoatDetails }
+import ./history
 import ./sail { CutNames, Cutting, SailDetails, SignOff, Stage }
 import ./sails
 
@@ -231,6 +232,10 @@ test "a sail that was cut before names were saved is shown with today's" {
   shown = sails.one(backend.fake_user("ann"), db, "main")
   expect "{shown.boat.name}, {shown.owner}, {shown.sailmaker}" == "Tern, Ann, Sam"
   expect shown.cut?.by == "Sam"
+
+  old_event = Event { at: Moment.epoch(), author_id: "sam", what: :cut }
+  db.events.insert(("main", "1"), Private("ann", old_event))
+  expect history.latest(backend.fake_user("ann"), db, "main", 1).events[0].author == "Sam"
 }
 
 test "a sail keeps its boat and its units" {
@@ -259,7 +264,7 @@ test "a check compares only what's on its sheet" {
 }
 
 test "a sail's history is its owner's, and only grows" {
-  event = Event { at: Moment.epoch(), author_id: "ann", what: :signed }
+  event = Event { at: Moment.epoch(), author_id: "ann", what: :signed, author: "Ann" }
   var before = sample_state()
   before.sails.insert("main", Private("ann", sail_of(good())))
   before.events.insert(("main", "1"), Private("ann", event))
@@ -272,4 +277,20 @@ test "a sail's history is its owner's, and only grows" {
   expect broken_rule(before, "sam", db => db.events.remove(("main", "1"))) == rule
   rewritten = Private("ann", Event { ..event, what: :sent })
   expect broken_rule(before, "sam", db => db.events.put(("main", "1"), rewritten)) == rule
+}
+
+test "nobody writes history under another name or time" {
+  honest = Event { at: Moment.epoch(), author_id: "sam", what: :signed, author: "Sam" }
+  forged = each(
+    Event { ..honest, at: Moment.epoch() + 1h },
+    Event { ..honest, author_id: "ann" },
+    Event { ..honest, author: "Ann" },
+    Event { ..honest, author: none },
+  )
+  var before = sample_state()
+  before.sails.insert("main", Private("ann", sail_of(good())))
+  expect broken_rule(before, "sam", db => db.events.put(("main", "1"), Private("ann", honest)))
+    is none
+  expect broken_rule(before, "sam", db => db.events.put(("main", "1"), Private("ann", forged)))
+    == "nobody writes history under another name or time"
 }
