@@ -4,7 +4,7 @@ import ../share/checking { agrees }
 import ./sail { Sail }
 
 // Whether this leaves alone all that only a sailmaker may change.
-pub fn leaves_lofts_part(before: Sail?, after: Sail?) -> Bool {
+pub fn leaves_lofts_part(before: read Sail?, after: read Sail?) -> Bool {
   (some(was), some(now)) = (before, after) else return false
   now.survey.sheet == was.survey.sheet
     and now.details == was.details
@@ -15,7 +15,7 @@ pub fn leaves_lofts_part(before: Sail?, after: Sail?) -> Bool {
 
 // Whether this leaves alone all that only the owner may change. A number and its "Same twice" may
 // go with their measurement, and a sign-off may be withdrawn, but none of them may be given.
-pub fn leaves_owners_part(before: Sail?, after: Sail?) -> Bool {
+pub fn leaves_owners_part(before: read Sail?, after: read Sail?) -> Bool {
   // It never lets by a number or a mark that wasn't there before, even one that's off the sheet.
   claim if result and after is some(changed) {
     (every id, length in changed.survey.numbers { before?.survey.numbers.get(id) == length })
@@ -43,7 +43,7 @@ pub fn leaves_owners_part(before: Sail?, after: Sail?) -> Bool {
 }
 
 // The owner isn't asked again for a number that's marked, so a false mark could hide a slip.
-pub fn confirms_only_what_stayed(before: Sail?, after: Sail?) -> Bool {
+pub fn confirms_only_what_stayed(before: read Sail?, after: read Sail?) -> Bool {
   now = after else return true
   was = before else return now.confirmed.is_empty()
   now.confirmed.all(id => {
@@ -52,13 +52,13 @@ pub fn confirms_only_what_stayed(before: Sail?, after: Sail?) -> Bool {
   })
 }
 
-pub fn signs_only_agreement(before: Sail?, after: Sail?) -> Bool {
+pub fn signs_only_agreement(before: read Sail?, after: read Sail?) -> Bool {
   sign_off = after?.sign_off() else return true
   before?.sign_off() == sign_off or agrees(sign_off.survey)
 }
 
 // A sign-off is given for the survey that was already saved, and then only kept as it is.
-pub fn withdraws_stale_sign_off(before: Sail?, after: Sail?) -> Bool {
+pub fn withdraws_stale_sign_off(before: read Sail?, after: read Sail?) -> Bool {
   // A rule that allows too much is proved just as well, so this says what it must never let by. No
   // sail comes out of a change to its numbers or its sheet with a sign-off, whether old or new.
   claim if result and after?.survey != before?.survey { after?.sign_off() is none }
@@ -74,24 +74,24 @@ pub fn withdraws_stale_sign_off(before: Sail?, after: Sail?) -> Bool {
     }
 }
 
-pub fn cuts_only_what_was_signed(before: Sail?, after: Sail?) -> Bool {
+pub fn cuts_only_what_was_signed(before: read Sail?, after: read Sail?) -> Bool {
   now = after else return true
   :cut(cutting) = now.stage else return true
   was = before else return false
   was.sign_off() == cutting.sign_off and cutting.sign_off.survey == now.survey
 }
 
-pub fn stays_on_its_boat(before: Sail?, after: Sail?) -> Bool {
+pub fn stays_on_its_boat(before: read Sail?, after: read Sail?) -> Bool {
   (some(was), some(now)) = (before, after) else return true
   now.boat_id == was.boat_id and now.survey.sheet.units == was.survey.sheet.units
 }
 
-pub fn is_signed_as_it_stands(saved: Sail?) -> Bool {
+pub fn is_signed_as_it_stands(saved: read Sail?) -> Bool {
   sign_off = saved?.sign_off() else return true
   saved?.survey == sign_off.survey
 }
 
-pub fn has_no_stray_numbers(saved: Sail?) -> Bool {
+pub fn has_no_stray_numbers(saved: read Sail?) -> Bool {
   survey = saved?.survey else return true
   survey.numbers.all((id, _) => survey.sheet.has_measurement(id))
 }

@@ -159,7 +159,7 @@ pub State is saved_state.Stored {
 
     owned_with_boat = sails.all_new_values(
       before.sails,
-      stored => (opened(stored)?.boat_id else "", stored.owner),
+      stored => (Text(opened(stored)?.boat_id else ""), stored.owner),
       ((boat_id, owner_id)) => boats.get(boat_id)?.owner_id == owner_id,
     )
     checks.guard_rule("a sail belongs to its boat's owner", owned_with_boat)
@@ -196,7 +196,7 @@ pub State is saved_state.Stored {
   }
 }
 
-fn records_cut(db: State, tx: saved_state.Tx, changed: Sail?) -> Bool {
+fn records_cut(db: State, tx: saved_state.Tx, changed: read Sail?) -> Bool {
   now = changed else return true
   :cut(cutting) = now.stage else return true
   (some(names), some(its_boat)) = (cutting.names, db.boats.get(now.boat_id)) else return false
@@ -209,7 +209,9 @@ fn records_cut(db: State, tx: saved_state.Tx, changed: Sail?) -> Bool {
 }
 
 // Only the rules may use this, as main.stet claims.
-fn opened<T: Copy>(stored: Private<T>?) -> T? {
+fn opened<T>(stored: read Private<T>?) -> read T? {
+  from stored
+
   // Most rules pass a row that isn't there, so they'd say nothing if this lost one.
   claim (result is none) == (stored is none)
 
