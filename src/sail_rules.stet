@@ -74,6 +74,11 @@ pub fn withdraws_stale_sign_off(before: read Sail?, after: read Sail?) -> Bool {
     }
 }
 
+pub fn dates_new_sign_off(before: read Sail?, after: read Sail?, now: Moment) -> Bool {
+  some(:signed(sign_off)) = after?.stage else return true
+  before?.stage is some(:signed(_)) or sign_off.at == now
+}
+
 pub fn cuts_only_what_was_signed(before: read Sail?, after: read Sail?) -> Bool {
   now = after else return true
   :cut(cutting) = now.stage else return true

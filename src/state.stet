@@ -80,6 +80,14 @@ pub State is saved_state.Stored {
     kept_lofts_part = tx.keeps_rule("only a sailmaker writes a sheet or cuts a sail", lofts_part)
     proved require kept_lofts_part
 
+    // Otherwise a sailmaker could pass the next rule by making the sail their own.
+    same_hands = sails.all_changes(
+      before.sails,
+      (_, was, now) => was is none or now is none or was?.owner == now?.owner,
+    )
+    kept_same_hands = tx.keeps_rule("a sail never changes hands", same_hands)
+    proved require kept_same_hands
+
     owners_part = sails.all_changes(before.sails, (_, was, now) => {
       now?.owner == tx.user_id or sail_rules.leaves_owners_part(opened(was), opened(now))
     })
@@ -108,6 +116,13 @@ pub State is saved_state.Stored {
     )
     kept_withdrawn = tx.keeps_rule("a change withdraws the sign-off", withdrawn)
     proved require kept_withdrawn
+
+    dated = sails.all_changes(
+      before.sails,
+      (_, was, now) => sail_rules.dates_new_sign_off(opened(was), opened(now), tx.now),
+    )
+    kept_dated = tx.keeps_rule("a sign-off has the time that it was given", dated)
+    proved require kept_dated
 
     cut_as_signed = sails.all_changes(
       before.sails,
@@ -162,7 +177,8 @@ pub State is saved_state.Stored {
       stored => (Text(opened(stored)?.boat_id else ""), stored.owner),
       ((boat_id, owner_id)) => boats.get(boat_id)?.owner_id == owner_id,
     )
-    checks.guard_rule("a sail belongs to its boat's owner", owned_with_boat)
+    kept_owned_with_boat = checks.keeps_rule("a sail belongs to its boat's owner", owned_with_boat)
+    proved require kept_owned_with_boat
 
     signed_as_it_stands = sails.all_new_values(
       before.sails,
@@ -188,11 +204,21 @@ pub State is saved_state.Stored {
 
     checks.guard_rule("a check compares only what's on its sheet", checks_are_whole)
 
+    // If two measurements had one id, the second would have a number that nobody took for it.
+    ids_differ = sails.all_changes(before.sails, (_, _, stored) => {
+      sheet = opened(stored)?.survey.sheet else return true
+      ids = sheet.measurements.map(it => it.id) + sheet.checks.map(it => it.id)
+      Set.of(ids).size == ids.size and ids.all(id => id < sheet.next_id)
+    })
+
+    checks.guard_rule("each row of a sheet has an id of its own", ids_differ)
+
     no_sails_left = boats.all_changes(
       before.boats,
       (id, _, boat) => boat is not none or sails.count_by(it => it.boat, id) == 0,
     )
-    checks.guard_rule("a boat that has sails isn't removed", no_sails_left)
+    kept_no_sails_left = checks.keeps_rule("a boat that has sails isn't removed", no_sails_left)
+    proved require kept_no_sails_left
   }
 }
 

@@ -2,7 +2,7 @@
 // would notice if a rule were weakened or removed.
 import server/backend
 import ../share/checking { check_of, survey_of }
-import ../share/sheet { MeasurementDetails, Survey }
+import ../share/sheet { Measurement, MeasurementDetails, Survey }
 import ./boat { BoatDetails }
 import ./history
 import ./sail { CutNames, Cutting, SailDetails, SignOff, Stage }
@@ -109,6 +109,14 @@ test "only a sailmaker writes a sheet or cuts a sail" {
   expect change("ann", was, now) == "only a sailmaker writes a sheet or cuts a sail"
 }
 
+test "a sailmaker can't enter a number by taking the sail over" {
+  var before = sample_state()
+  before.sails.insert("main", Private("ann", sail_of(good())))
+  taken = Private("sam", sail_of(also_good()))
+  expect broken_rule(before, "sam", db => db.sails.put("main", taken))
+    == "a sail never changes hands"
+}
+
 test "only the owner enters numbers or signs off" {
   rule = "only the owner enters numbers or signs off"
   now = each(
@@ -189,6 +197,12 @@ test "a sign-off that stands isn't replaced" {
     == "a change withdraws the sign-off"
 }
 
+test "a sign-off has the time that it was given" {
+  backdated = SignOff { at: Moment.epoch() - 1h, survey: good() }
+  expect change("ann", sail_of(good()), sail_of(good(), :signed(backdated)))
+    == "a sign-off has the time that it was given"
+}
+
 // No change gets this far, so it's for the rows that a release starts with.
 test "a sign-off is for its sail's numbers" {
   stage = each(signed(good()), cut(good()))
@@ -261,6 +275,20 @@ test "a sail belongs to its boat's owner, and keeps the boat from being removed"
 test "a check compares only what's on its sheet" {
   expect change("sam", none, sail_of(measured([0, 0])))
     == "a check compares only what's on its sheet"
+}
+
+test "each row of a sheet has an id of its own" {
+  var now = sail_of(good())
+  if each(true, false) {
+    now.survey.sheet.measurements.push(Measurement {
+      id: 1,
+      details: MeasurementDetails { name: "Reef" },
+    })
+  } else {
+    now.survey.sheet.next_id = 101
+  }
+
+  expect change("sam", sail_of(good()), now) == "each row of a sheet has an id of its own"
 }
 
 test "a sail's history is its owner's, and only grows" {
