@@ -1,11 +1,13 @@
 // Which measurement to ask the owner for next.
 import ./checking { judge }
-import ./sheet { Survey }
+import ./sheet { CheckDetails, Survey }
 
 // Each has the id of a measurement.
 pub type Request = measure_again(Int) | measure(Int)
 
 pub fn Request.id(self) -> Int {
+  claim self == :measure_again(result) or self == :measure(result)
+
   match self {
     :measure_again(id) | :measure(id) => id
   }
@@ -13,6 +15,8 @@ pub fn Request.id(self) -> Int {
 
 // How many of the checks that use this measurement disagree.
 pub fn failures(survey: Survey, id: Int) -> Int {
+  claim result == failing_checks(survey, id)
+
   // Nobody is sent back to the dock for a number that no check disputes.
   claim (result > 0) == any check in survey.sheet.checks {
     check.details.involves(id) and judge(check.details, survey.numbers) is :disagrees(_)
@@ -25,6 +29,8 @@ pub fn failures(survey: Survey, id: Int) -> Int {
 
 // How many of them pass, and so vouch for it.
 pub fn passes(survey: Survey, id: Int) -> Int {
+  claim result == passing_checks(survey, id)
+
   survey.sheet.checks.count(
     it => it.details.involves(id) and judge(it.details, survey.numbers) is :passes(_)
   )
@@ -35,14 +41,33 @@ pub fn passes(survey: Survey, id: Int) -> Int {
 pub fn next_request(survey: Survey, confirmed: [Int]) -> Request? {
   // It asks again for a measurement in the most failures, and does that before anything else.
   claim if result is some(:measure_again(id)) {
-    failures(survey, id) > 0
+    failing_checks(survey, id) > 0
       and not confirmed.has(id)
       and every other in survey.sheet.measurements {
-        confirmed.has(other.id) or failures(survey, other.id) <= failures(survey, id)
+        confirmed.has(other.id) or failing_checks(survey, other.id) <= failing_checks(survey, id)
       }
   } else {
     every other in survey.sheet.measurements {
-      confirmed.has(other.id) or failures(survey, other.id) == 0
+      confirmed.has(other.id) or failing_checks(survey, other.id) == 0
+    }
+  }
+
+  // A tie goes to the one that the fewest checks vouch for.
+  claim if result is some(:measure_again(id)) {
+    every other in survey.sheet.measurements {
+      confirmed.has(other.id)
+        or failing_checks(survey, other.id) < failing_checks(survey, id)
+        or passing_checks(survey, other.id) >= passing_checks(survey, id)
+    }
+  }
+
+  // What's asked for again has a number. What's asked for as missing has none, and is the first
+  // such.
+  claim if result is some(:measure_again(id)) { survey.numbers.has(id) }
+  claim if result is some(:measure(id)) {
+    not survey.numbers.has(id) and any at, asked in survey.sheet.measurements {
+      asked.id == id
+        and every earlier in survey.sheet.measurements[..at] { survey.numbers.has(earlier.id) }
     }
   }
 
@@ -70,6 +95,14 @@ fn likeliest_culprit(survey: Survey, confirmed: [Int]) -> Int? {
 pub data Progress { measurements: Int, entered: Int, checks: Int, passing: Int, failing: Int }
 
 pub fn progress(survey: Survey) -> Progress {
+  spec measurements = survey.sheet.measurements
+  spec checks = survey.sheet.checks
+  spec numbers = survey.numbers
+  claim result.measurements == measurements.size and result.checks == checks.size
+  claim result.entered == measurements.count(it => numbers.has(it.id))
+  claim result.passing == checks.count(it => judge(it.details, numbers) is :passes(_))
+  claim result.failing == checks.count(it => judge(it.details, numbers) is :disagrees(_))
+
   verdicts = survey.sheet.checks.map(it => judge(it.details, survey.numbers))
   Progress {
     measurements: survey.sheet.measurements.size,
@@ -79,3 +112,19 @@ pub fn progress(survey: Survey) -> Progress {
     failing: verdicts.count(it => it is :disagrees(_)),
   }
 }
+
+// ## What the claims are written in
+
+spec fn failing_checks(survey: Survey, id: Int) -> Int {
+  survey.sheet.checks.count(
+    it => compares(it.details, id) and judge(it.details, survey.numbers) is :disagrees(_)
+  )
+}
+
+spec fn passing_checks(survey: Survey, id: Int) -> Int {
+  survey.sheet.checks.count(
+    it => compares(it.details, id) and judge(it.details, survey.numbers) is :passes(_)
+  )
+}
+
+spec fn compares(check: CheckDetails, id: Int) -> Bool { check.whole == id or check.parts.has(id) }

@@ -50,7 +50,12 @@ pub data Sheet {
   next_id: Int = 1,
 }
 
-pub fn Sheet.has_measurement(self, id: Int) -> Bool { @measurements.any(it => it.id == id) }
+pub fn Sheet.has_measurement(self, id: Int) -> Bool {
+  // The rules and the claims go by this, so only this claim would notice a mistake in it.
+  claim result == any measurement in @measurements { measurement.id == id }
+
+  @measurements.any(it => it.id == id)
+}
 
 pub fn Sheet.measurement(self, id: Int) -> Measurement? {
   @measurements.first_where(it => it.id == id)
