@@ -17,9 +17,7 @@ fn may_see(user: User, owner_id: Str) -> Bool { owner_id == user.id or is_sailma
 pub fn open<T>(user: User, stored: Private<T>) -> read T? {
   from stored
 
-  claim if result is not none {
-    stored.owner == user.id or user.role >= Role.sailmaker.rank()
-  }
+  claim (result is not none) == (stored.owner == user.id or user.role >= Role.sailmaker.rank())
 
   if not may_see(user, stored.owner) { return none }
   stored.read(private_rows.read_as(stored.owner))
@@ -29,6 +27,16 @@ pub fn open<T>(user: User, stored: Private<T>) -> read T? {
 
 // By id, with the oldest first.
 pub fn boats(db: State, user: User) -> List<(Text, Boat)> {
+  claim if user.role < Role.sailmaker.rank() {
+    every listed in result { listed.1.owner_id == user.id }
+  }
+
+  claim every id: Text {
+    if db.boats.row(id)?.owner_id == user.id {
+      any listed in result { listed.0 == id }
+    }
+  }
+
   if is_sailmaker(user) { return db.boats.all().to_list() }
   db.boats.all_with_key(it => it.owner, user.id).to_list()
 }
@@ -36,6 +44,9 @@ pub fn boats(db: State, user: User) -> List<(Text, Boat)> {
 // Whoever may see a boat may edit it too.
 pub fn boat(db: State, user: User, id: Str) -> Boat {
   claim if succeeds and user.role < Role.sailmaker.rank() { result.owner_id == user.id }
+  claim succeeds
+    == (db.boats.row(id) is some(row)
+      and (row.owner_id == user.id or user.role >= Role.sailmaker.rank()))
 
   if db.boats.get(id) is some(saved) and may_see(user, saved.owner_id) { return saved }
   fail calls.not_found("We can't find that boat. It may have been removed.")
@@ -67,7 +78,19 @@ fn visible_sail(user: User, stored: Private<Sail>) -> Sail? {
 }
 
 pub fn sail(db: State, user: User, id: Str, action: SailAction) -> Sail {
-  claim if succeeds and user.role < Role.sailmaker.rank() { db.sails.row(id)?.owner == user.id }
+  claim if succeeds and user.role < Role.sailmaker.rank() {
+    db.sails.row(id)?.owner == user.id and result.stage is not :draft
+  }
+
+  // An owner is never kept from their own sail, from when it's sent until it's cut.
+  claim if db.sails.row(id)?.owner == user.id and action is not :manage {
+    if saved_sail(db, user, id)?.stage is some(:measuring | :signed(_)) { succeeds }
+  }
+
+  // A sailmaker can read any sail, and manage any that isn't cut.
+  claim if user.role >= Role.sailmaker.rank() and saved_sail(db, user, id) is some(row) {
+    if action is :read or (action is :manage and row.stage is not :cut(_)) { succeeds }
+  }
 
   missing = "We can't find that sail. It may have been canceled."
   stored = db.sails.get(id) else fail calls.not_found(missing)
@@ -78,6 +101,9 @@ pub fn sail(db: State, user: User, id: Str, action: SailAction) -> Sail {
 
   saved
 }
+
+// For claims about a sail's row.
+pub spec fn saved_sail(db: State, user: User, id: Str) -> Sail? { open(user, try db.sails.row(id)) }
 
 pub fn managed_sail(db: State, staff: Staff, id: Str) -> Sail {
   sail(db, User.of_staff(staff), id, :manage)

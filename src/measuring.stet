@@ -7,6 +7,7 @@ import ../share/sheet { Measurement }
 import ./access
 import ./history { save_sail }
 import ./sail { Sail }
+import ./sail_rules
 import ./state { State }
 
 // A measurement and its number, as the owner saw them. So a number can't be saved for something
@@ -21,6 +22,18 @@ export mutation record(
   seen: Seen<Reading>,
   length: Length,
 ) {
+  // The number is saved just as it came, for its own measurement and for no other.
+  claim if succeeds {
+    every id: Int {
+      saved_number(db, user, seen.value.sail_id, id)
+        == if id == seen.value.measurement.id {
+          some(length)
+        } else {
+          saved_number(old db, user, seen.value.sail_id, id)
+        }
+    }
+  }
+
   Reading { sail_id, measurement, .. } = seen.value
   saved = sail_as_seen(db, user, seen)
   var changed = copy saved
@@ -30,10 +43,17 @@ export mutation record(
     changed.confirm(measurement.id)
   }
 
+  // The same number again keeps the sign-off, so the proofs of these two rules need a hand.
+  prove sail_rules.withdraws_stale_sign_off(saved, changed)
+  prove sail_rules.signs_only_agreement(saved, changed)
   save_sail(edit db, edit tx, sail_id, saved, changed)
 }
 
 export mutation clear(user: User, edit db: State, edit tx: Tx, seen: Seen<Reading>) {
+  claim if succeeds {
+    saved_number(db, user, seen.value.sail_id, seen.value.measurement.id) is none
+  }
+
   saved = sail_as_seen(db, user, seen)
   if seen.value.length is none { return }
   var changed = copy saved
@@ -48,4 +68,8 @@ fn sail_as_seen(db: State, user: User, seen: Seen<Reading>) -> Sail {
     else fail calls.invalid("The sailmaker no longer needs that measurement.")
   seen.check_unchanged(Reading { sail_id, measurement, length: saved.survey.numbers.get(id) })
   saved
+}
+
+spec fn saved_number(db: State, user: User, sail_id: Str, id: Int) -> Length? {
+  (try access.saved_sail(db, user, sail_id)).survey.numbers.get(id)
 }

@@ -53,6 +53,8 @@ pub fn confirms_only_what_stayed(before: read Sail?, after: read Sail?) -> Bool 
 }
 
 pub fn signs_only_agreement(before: read Sail?, after: read Sail?) -> Bool {
+  claim if identical(after?.sign_off(), before?.sign_off()) { result }
+
   sign_off = after?.sign_off() else return true
   before?.sign_off() == sign_off or agrees(sign_off.survey)
 }
@@ -62,6 +64,13 @@ pub fn withdraws_stale_sign_off(before: read Sail?, after: read Sail?) -> Bool {
   // A rule that allows too much is proved just as well, so this says what it must never let by. No
   // sail comes out of a change to its numbers or its sheet with a sign-off, whether old or new.
   claim if result and after?.survey != before?.survey { after?.sign_off() is none }
+
+  // It does let by any change that leaves both alone, such as a cut.
+  claim if before is some(earlier) and after is some(later) {
+    if identical(later.survey, earlier.survey) and identical(later.sign_off(), earlier.sign_off()) {
+      result
+    }
+  }
 
   now = after else return true
   sign_off = now.sign_off() else return true

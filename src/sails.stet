@@ -67,6 +67,17 @@ fn listed(db: State, user: User, id: Str, saved: Sail) -> ListedSail {
 }
 
 export query one(user: User, db: State, id: Text) -> ShownSail {
+  // The page is sent the numbers that are saved, and is never told of a sign-off that isn't.
+  claim if succeeds {
+    access.saved_sail(db, user, id) is some(row)
+      and result.snapshot.id == id
+      and result.snapshot.survey == row.survey
+      and result.confirmed == row.confirmed
+      and (result.status is :signed) == (row.stage is :signed(_))
+      and (result.status is :cut) == (row.stage is :cut(_))
+      and (result.status is :agreed) == (row.stage is :measuring and agrees(row.survey))
+  }
+
   saved = access.sail(db, user, id, :read)
   its_boat = access.boat(db, user, saved.boat_id)
   as_cut = saved.cut_names()

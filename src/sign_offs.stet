@@ -10,6 +10,12 @@ import ./sails { Snapshot }
 import ./state { State }
 
 export mutation give(user: User, edit db: State, edit tx: Tx, seen: Seen<Snapshot>) {
+  // What's saved as signed is what came with the call.
+  claim if succeeds {
+    access.saved_sail(db, user, seen.value.id)?.stage is some(:signed(sign_off))
+      and sign_off.survey == seen.value.survey
+  }
+
   id = seen.value.id
   saved = access.sail(db, user, id, :measure)
   save_sail(edit db, edit tx, id, saved, signed(saved, seen, tx.now))
@@ -19,6 +25,11 @@ fn signed(saved: Sail, seen: Seen<Snapshot>, now: Moment) -> Sail {
   // An owner never signs for anything but what was on their screen.
   claim if succeeds {
     result.stage is :signed(sign_off) and sign_off.survey == seen.value.survey
+  }
+
+  // If their screen is up to date and everything agrees, they aren't refused.
+  claim if saved.stage is :measuring and agrees(saved.survey) {
+    if seen.value.survey == saved.survey and seen.value.signed_at is none { succeeds }
   }
 
   if saved.stage is :signed(_) { fail calls.invalid("You've already signed off.") }
@@ -32,6 +43,11 @@ fn signed(saved: Sail, seen: Seen<Snapshot>, now: Moment) -> Sail {
 }
 
 export mutation take_back(user: User, edit db: State, edit tx: Tx, seen: Seen<Snapshot>) {
+  // An owner who is told that it worked has no sign-off left for the loft to cut on.
+  claim if succeeds {
+    access.saved_sail(db, user, seen.value.id)?.stage is some(:measuring)
+  }
+
   id = seen.value.id
   saved = access.sail(db, user, id, :measure)
   if saved.stage is not :signed(_) { return }
@@ -40,6 +56,13 @@ export mutation take_back(user: User, edit db: State, edit tx: Tx, seen: Seen<Sn
 }
 
 export mutation mark_cut(staff: Staff, edit db: State, edit tx: Tx, seen: Seen<Snapshot>) {
+  // What's saved as cut is what came with the call.
+  claim if succeeds {
+    access.saved_sail(db, User.of_staff(staff), seen.value.id) is some(now)
+      and now.stage is :cut(_)
+      and now.survey == seen.value.survey
+  }
+
   id = seen.value.id
   saved = access.managed_sail(db, staff, id)
   its_boat = access.boat(db, User.of_staff(staff), saved.boat_id)
@@ -57,6 +80,15 @@ fn cut(saved: Sail, seen: Seen<Snapshot>, sailmaker_id: Str, names: CutNames, no
   // A sailmaker never cuts from a screen whose numbers aren't the ones that the owner signed.
   claim if succeeds {
     saved.stage is :signed(sign_off) and sign_off.survey == seen.value.survey
+  }
+
+  claim if succeeds {
+    identical(result.survey, saved.survey) and identical(result.sign_off(), saved.sign_off())
+  }
+
+  // If their screen is up to date and the sail is signed off, they aren't refused.
+  claim if saved.stage is :signed(given) and given.survey == saved.survey {
+    if seen.value.survey == saved.survey and seen.value.signed_at == given.at { succeeds }
   }
 
   :signed(sign_off) =
