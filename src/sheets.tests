@@ -2,6 +2,7 @@ import tasks
 import test_tabs { css }
 import server/scenarios
 import ../share/sheet { CheckKind }
+import ./account { joined }
 import ./main { play }
 import ./measuring { enter, luff, measured, number, reading, Reading }
 import ./orders { drafted, Order, sent, start_sail }
@@ -89,6 +90,27 @@ test "an owner can't change their own sheet" with scenarios {
     for change in SheetEdit.all {
       expect make(Order { ..order, sam: order.ann }, change) fails e and e.kind is :forbidden
     }
+  })
+}
+
+test "only a sailmaker removes a measurement, and not from a sail that's been cut" with scenarios {
+  play(() => {
+    // No check uses these, so only who is asking, and when, can stand in the way.
+    order = measured()
+    (reef, batten) = (add_named(order, "Reef height"), add_named(order, "Top batten"))
+    enter(order, batten, 900)
+    sheet = sheet_of(order)
+    removing =
+      Server.sheets.remove_measurement(order.id, Seen.of(sheet.measurement(reef) else never))
+    for owner in [order.ann, joined("Bo")] {
+      expect owner.send(removing) fails e and e.kind is :forbidden
+    }
+
+    expect sheet_of(order) == sheet
+    order.sam.send(removing)
+    sign(order)
+    mark_as_cut(order)
+    expect remove(order, batten) fails e and e.message.contains("has been cut")
   })
 }
 
