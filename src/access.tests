@@ -1,18 +1,20 @@
-import calls { Seen }
+import calls { Edit, Seen }
 import server/access_test { Customer }
 import server/scenarios { anonymous, TestClient }
 import server/two_worlds
 import ../share/rig { Span }
-import ../share/sheet { MeasurementDetails }
+import ../share/sheet { CheckDetails, MeasurementDetails, Sheet }
 import ./account { joined, signed_in }
 import ./boats { boat_named }
 import ./main { play }
 import ./measuring { enter, reading }
-import ./orders { Order, sent, start_sail }
+import ./orders { drafted, Order, sent, start_sail }
 import ./people { invited }
+import ./sail { SailDetails }
 import ./sheets { add_named }
 import ./sign_offs { mark_as_cut, sign }
 import ./history
+import ./standard_sheets
 
 // This fails if a user can see or change what's another's, or use what's only for staff. It finds
 // each export by itself.
@@ -36,6 +38,9 @@ test "only staff can tell what a member's email address is" with scenarios {
       () => admin.post_call(Server.people.invite("Ann", "ann@example.com", :owner)),
       () => admin.post_call(Server.people.invite("Ann", "amy@example.com", :owner)),
     )
+
+    sheet = standard_sheets.build(:mainsail, :metric)
+    for outsider in [bo, anonymous()] { try_editing_a_sheet(outsider, "no-such-sail", sheet) }
   })
 }
 
@@ -58,7 +63,43 @@ test "nothing that Bo reads or does tells him about Ann's boat" with scenarios {
     _ = bo.post_call(Server.sign_offs.give(seen))
     _ = bo.post_call(Server.sign_offs.take_back(seen))
     _ = bo.post_call(Server.boats.remove(Seen.of(own_boat)))
+    for outsider in [bo, anonymous()] {
+      try_editing_a_sheet(outsider, order.id, seen.value.survey.sheet)
+    }
   })
+}
+
+test "Bo can't tell whether Ann has a boat, or her boat a sail" with scenarios {
+  set_time_limit(5m)
+  is_sail = each(false, true)
+  two_worlds.run(play, worlds => {
+    (order, bo) = (drafted(), joined("Bo"))
+    _ = bo.send(Server.boats.add(boat_named("Auk")))
+    starting = Server.orders.start(order.boat_id, SailDetails { name: "Jib" }, :standard(:blank))
+    _ = worlds.secretly(owner: order.sam, outsiders: [bo, anonymous()], () => if is_sail {
+      order.sam.post_call(starting)
+    } else {
+      order.ann.post_call(Server.boats.add(boat_named("Petrel")))
+    })
+
+    sheet = copy order.shown().snapshot.survey.sheet
+    for outsider in [bo, anonymous()] { try_editing_a_sheet(outsider, order.id, sheet) }
+  })
+}
+
+// `two_worlds` can't make up the arguments of these calls.
+fn try_editing_a_sheet(outsider: TestClient, sail_id: Str, sheet: Sheet) {
+  (measurement, check) = (sheet.measurements[0], sheet.checks[0])
+  rewording = Edit.of(measurement.details, MeasurementDetails { name: "Mast" })
+  loosening = Edit.of(check.details, CheckDetails { ..check.details, tolerance: 99 })
+  replies = [
+    outsider.post_call(Server.sheets.update_measurement(sail_id, measurement.id, rewording)),
+    outsider.post_call(Server.sheets.remove_measurement(sail_id, Seen.of(measurement))),
+    outsider.post_call(Server.sheets.add_check(sail_id, check.details)),
+    outsider.post_call(Server.sheets.update_check(sail_id, check.id, loosening)),
+  ]
+
+  expect replies.all(it => it.status() is 401 | 403)
 }
 
 // List what a lower role may use after `except`, so that a route that's added later is refused too.
@@ -106,6 +147,17 @@ fn make_sails(name: Str, owner: TestClient, sailmaker: TestClient) {
       name: "{name}'s foot",
       span,
     }))
+
+    _ = sailmaker.send(
+      Server.sheets.update_measurement(
+        order.id,
+        luff,
+        Edit.of(
+          MeasurementDetails { name: "{name}'s luff" },
+          MeasurementDetails { name: "{name}'s luff", span },
+        ),
+      )
+    )
 
     sailmaker.send(Server.sheets.move_measurement(order.id, luff + 1, luff))
     sailmaker.send(Server.orders.send(order.seen()))

@@ -1,7 +1,18 @@
-// Proofs about what the queries send, which `State.rules` can't see. Nothing calls this code.
-import server/backend { User }
+// Proofs about what a caller is sent, which `State.rules` can't see. Nothing calls this code.
+import calls { Edit, Seen }
+import server/backend { Tx, User }
+import server/private_rows { Private }
+import ../share/length { Length }
 import ./access
-import ./sails
+import ./boat { Boat, BoatDetails }
+import ./boats { ShownBoat }
+import ./event { Message }
+import ./history
+import ./measuring { Reading }
+import ./roles { Role }
+import ./sail { Sail }
+import ./sails { Snapshot }
+import ./sign_offs
 import ./state { State }
 
 // A cut sail's page, with its ticket, comes from its own row, which never changes. `later` may
@@ -17,4 +28,130 @@ pub fn cut_sail_reads_the_same(db: State, later: State, user: User, id: Text) ->
   }
 
   proof_only(not identical(later.sails.get(id), db.sails.get(id)) or identical(now, then))
+}
+
+// ## An owner learns nothing of another's boat or sail
+
+type Outcome<T, E> = replied(T) | refused(E)
+
+fn outcome<T, E>(call: fn() -> T fails E) -> Outcome<T, E> {
+  :replied(call() catch refusal { return :refused(refusal) })
+}
+
+// This doesn't use access.stet, or a mistake there would change what's proved along with the code.
+fn is_hidden_from(user: User, owner_id: Str?) -> Bool {
+  user.role < Role.sailmaker.rank() and owner_id != user.id
+}
+
+// Adding, changing or removing another owner's sail makes no difference to the reply or the refusal
+// that an owner gets for any sail.
+pub fn anothers_sail_changes_no_reply(
+  edit db: State,
+  user: User,
+  asked_id: Text,
+  hidden_id: Text,
+  replacement: Private<Sail>?,
+) -> ProofOnly<Bool> fails nothing {
+  claim result
+
+  if not is_hidden_from(user, db.sails.get(hidden_id)?.owner)
+      or not is_hidden_from(user, replacement?.owner) {
+    return proof_only(true)
+  }
+
+  before = outcome(() => sails.one(user, db, asked_id))
+  if replacement is some(row) { db.sails.put(hidden_id, row) } else { db.sails.remove(hidden_id) }
+  after = outcome(() => sails.one(user, db, asked_id))
+  proof_only(identical(before, after))
+}
+
+// The same, for a boat.
+pub fn anothers_boat_changes_no_reply(
+  edit db: State,
+  user: User,
+  asked_id: Text,
+  hidden_id: Text,
+  replacement: Boat?,
+) -> ProofOnly<Bool> fails nothing {
+  claim result
+
+  if not is_hidden_from(user, db.boats.get(hidden_id)?.owner_id)
+      or not is_hidden_from(user, replacement?.owner_id) {
+    return proof_only(true)
+  }
+
+  before =
+    (outcome(() => boats.one(user, db, asked_id)), outcome(() => sails.one(user, db, asked_id)))
+  if replacement is some(row) { db.boats.put(hidden_id, row) } else { db.boats.remove(hidden_id) }
+  after =
+    (outcome(() => boats.one(user, db, asked_id)), outcome(() => sails.one(user, db, asked_id)))
+  proof_only(identical(before, after))
+}
+
+// Every other call that an owner can make with a sail's id. Add a case for each new one.
+pub type SailCall =
+  | read_history(Text, u16)
+  | write(Text, Message)
+  | record(Seen<Reading>, Length)
+  | clear(Seen<Reading>)
+  | give(Seen<Snapshot>)
+  | take_back(Seen<Snapshot>)
+
+fn SailCall.sail_id(self) -> Text {
+  match self {
+    :read_history(id, _) | :write(id, _) => id
+    :record(seen, _) | :clear(seen) => seen.value.sail_id
+    :give(seen) | :take_back(seen) => seen.value.id
+  }
+}
+
+fn SailCall.make(self, user: User, edit db: State, edit tx: Tx) {
+  match self {
+    :read_history(id, count) => _ = history.latest(user, db, id, count)
+    :write(id, text) => history.write(user, edit db, edit tx, id, text)
+    :record(seen, length) => measuring.record(user, edit db, edit tx, seen, length)
+    :clear(seen) => measuring.clear(user, edit db, edit tx, seen)
+    :give(seen) => sign_offs.give(user, edit db, edit tx, seen)
+    :take_back(seen) => sign_offs.take_back(user, edit db, edit tx, seen)
+  }
+}
+
+// A call about another owner's sail is refused just as it is once that sail has gone. So a right
+// guess at its numbers gets the same answer as a wrong one.
+pub fn anothers_sail_is_refused_as_missing(
+  edit db: State,
+  edit tx: Tx,
+  user: User,
+  call: SailCall,
+) -> ProofOnly<Bool> fails nothing {
+  claim result
+
+  if not is_hidden_from(user, db.sails.get(call.sail_id())?.owner) { return proof_only(true) }
+  before = outcome(() => call.make(user, edit db, edit tx))
+  db.sails.remove(call.sail_id())
+  after = outcome(() => call.make(user, edit db, edit tx))
+  proof_only(before is :refused(_) and identical(before, after))
+}
+
+// The same, for editing or removing a boat.
+pub fn anothers_boat_is_refused_as_missing(
+  edit db: State,
+  user: User,
+  seen: Seen<ShownBoat>,
+  change: Edit<BoatDetails>,
+) -> ProofOnly<Bool> fails nothing {
+  claim result
+
+  id = seen.value.id
+  if not is_hidden_from(user, db.boats.get(id)?.owner_id) { return proof_only(true) }
+  before = (
+    outcome(() => boats.update(user, edit db, id, change)),
+    outcome(() => boats.remove(user, edit db, seen)),
+  )
+  db.boats.remove(id)
+  after = (
+    outcome(() => boats.update(user, edit db, id, change)),
+    outcome(() => boats.remove(user, edit db, seen)),
+  )
+  proof_only(before is (:refused(_), :refused(_)) and identical(before, after))
 }
