@@ -82,8 +82,11 @@ test "Bo can't tell whether Ann has a boat, or her boat a sail" with scenarios {
       order.ann.post_call(Server.boats.add(boat_named("Petrel")))
     })
 
-    sheet = copy order.shown().snapshot.survey.sheet
-    for outsider in [bo, anonymous()] { try_editing_a_sheet(outsider, order.id, sheet) }
+    seen = order.seen()
+    for outsider in [bo, anonymous()] {
+      try_editing_a_sheet(outsider, order.id, seen.value.survey.sheet)
+      _ = outsider.post_call(Server.sign_offs.mark_cut(seen))
+    }
   })
 }
 
