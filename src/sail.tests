@@ -1,0 +1,187 @@
+// Plays generated steps on the real server and on a plain model, which is written from SPEC.md and
+// NOTES.md and shares no code with the server.
+import calls { Edit, Seen }
+import server/scenarios { kill, start }
+import ../share/sheet { Check, CheckDetails }
+import ../share/status { Status }
+import ./main { play }
+import ./measuring { enter, number, reading }
+import ./orders { drafted, Order, start_sail }
+import ./sheets { add_named, add_terms, sheet_of }
+import ./sign_offs { mark_as_cut, sign }
+import ./sails
+
+// The one check is that fore and aft add up to the whole. A small slip is within its tolerance, and
+// a large one only when it has been loosened.
+table Side | id: Int | truth: Int {
+  fore     | 1       | 300
+  aft      | 2       | 400
+  whole    | 3       | 700
+}
+
+table Slip | size: Int {
+  exact    | 0
+  small    | 5
+  large    | 20
+}
+
+// `look` reloads the screen that an old sign-off or an old cut is sent from.
+type Step =
+  | enter(Side, Slip)
+  | clear(Side)
+  | change_tolerance
+  | look
+  | sign
+  | sign_from_old_screen
+  | take_back
+  | cut
+  | cut_from_old_screen
+  | crash
+
+type Steps = List<Step> where it.size <= 16
+
+data Model {
+  numbers: List<Int?> = [300, 400, 700],
+  same_twice: List<Bool> = [false, false, false],
+  tolerance: Int = 5,
+  sign_offs: Int = 1,  // how many there have been
+  is_signed: Bool = true,
+  is_cut: Bool = false,
+}
+
+// This is none while a number is missing.
+fn Model.gap(self) -> Int? {
+  ((try @numbers[0]) + (try @numbers[1]) - (try @numbers[2])).abs()
+}
+
+fn Model.status(self) -> Status {
+  if @is_cut { return :cut }
+  if @is_signed { return :signed }
+  gap = @gap() else return :measuring
+  if gap <= @tolerance { :agreed } else { :failing }
+}
+
+fn Model.looks_like(self, other: Model) -> Bool {
+  (@numbers, @tolerance, @is_signed) == (other.numbers, other.tolerance, other.is_signed)
+    and (not @is_signed or @sign_offs == other.sign_offs)
+}
+
+fn Model.set(edit self, side: Side, length: Int?) {
+  if @numbers[Int(side)] != length {
+    @numbers[Int(side)] = length
+    @same_twice[Int(side)] = false
+    @is_signed = false
+  } else if @status() is :failing {
+    @same_twice[Int(side)] = true
+  }
+}
+
+// Returns false if the step is refused.
+fn Model.apply(edit self, step: Step, on_old_screen: Model) -> Bool {
+  if step is :look | :crash { return true }
+  if @is_cut { return false }
+  if step is :sign_from_old_screen | :cut_from_old_screen and not @looks_like(on_old_screen) {
+    return false
+  }
+
+  match step {
+    :enter(side, slip) => @set(side, side.truth + slip.size)
+    :clear(side) => @set(side, none)
+    :change_tolerance => {
+      @tolerance = if @tolerance == 5 { 20 } else { 5 }
+      @is_signed = false
+    }
+    :sign | :sign_from_old_screen => {
+      if @status() is not :agreed { return false }
+      @is_signed = true
+      @sign_offs += 1
+    }
+    :take_back => @is_signed = false
+    :cut | :cut_from_old_screen => {
+      if not @is_signed { return false }
+      @is_cut = true
+    }
+    :look | :crash => {}
+  }
+
+  true
+}
+
+// The sail that a new Model stands for.
+pub fn small_signed_sail() -> Order {
+  first = drafted()
+  order = Order { ..first, id: start_sail(first.sam, first.boat_id, "Cover", :standard(:blank)) }
+  for side in Side.all { _ = add_named(order, side.name) }
+  add_terms(order, [1, 2], 3)
+  order.sam.send(Server.orders.send(order.seen()))
+  for side in Side.all { enter(order, side.id, side.truth) }
+  sign(order)
+  order
+}
+
+fn change_tolerance(order: Order) {
+  Check { id, details } = copy sheet_of(order).checks[0]
+  changed = CheckDetails { ..details, tolerance: if details.tolerance == 5 { 20 } else { 5 } }
+  _ = order.sam.send(Server.sheets.update_check(order.id, id, Edit.of(details, changed)))
+}
+
+fn take_step(order: Order, step: Step, old_screen: Seen<sails.Snapshot>) {
+  match step {
+    :enter(side, slip) => enter(order, side.id, side.truth + slip.size)
+    :clear(side) => order.ann.send(Server.measuring.clear(reading(order, side.id)))
+    :change_tolerance => change_tolerance(order)
+    :look => {}
+    :sign => sign(order)
+    :sign_from_old_screen => order.ann.send(Server.sign_offs.give(old_screen))
+    :take_back => order.ann.send(Server.sign_offs.take_back(order.seen()))
+    :cut => mark_as_cut(order)
+    :cut_from_old_screen => order.sam.send(Server.sign_offs.mark_cut(old_screen))
+    :crash => {
+      kill()
+      start([])
+    }
+  }
+}
+
+fn compare_with_model(steps: [Step]) {
+  order = small_signed_sail()
+  var model = Model {}, on_old_screen = Model {}, old_screen = order.seen()
+  for step in steps {
+    if model.apply(step, on_old_screen) {
+      take_step(order, step, old_screen)
+    } else {
+      // A broken rule or a panic would be refused too, but as the server's own error.
+      expect take_step(order, step, old_screen) fails e
+        and (e.kind is :invalid | :forbidden or e.code == "changed_elsewhere")
+    }
+
+    if step is :look {
+      on_old_screen = model
+      old_screen = order.seen()
+    }
+
+    shown = order.shown()
+    expect shown.status == model.status()
+    for at, side in Side.all {
+      expect shown.snapshot.survey.numbers.get(side.id) == model.numbers[at]
+      expect shown.confirmed.has(side.id) == model.same_twice[at]
+    }
+  }
+}
+
+test "the server agrees with a plain model of a sail" (steps: Steps) with scenarios {
+  set_time_limit(5m)
+  play(() => compare_with_model(steps))
+}
+
+// Generated steps are often cut short by a cut, so they seldom get this far.
+test "an old screen can't cut, even if the same numbers have been signed off again" with scenarios {
+  change: List<Step> = each(
+    [:take_back],
+    [:enter(:fore, :small), :enter(:fore, :exact)],
+    [:change_tolerance, :change_tolerance],
+  )
+  play(
+    () => compare_with_model(change + [:sign, :cut_from_old_screen, :look, :cut_from_old_screen])
+  )
+}
