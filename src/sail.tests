@@ -1,11 +1,12 @@
 // Plays generated steps on the real server and on a plain model, which is written from SPEC.md and
 // NOTES.md and shares no code with the server.
 import calls { Edit, Seen }
-import server/scenarios { kill, start }
-import ../share/sheet { Check, CheckDetails }
+import tasks
+import server/scenarios { Call, kill, start }
+import ../share/sheet { Check, CheckDetails, MeasurementDetails }
 import ../share/status { Status }
 import ./main { play }
-import ./measuring { enter, number, reading }
+import ./measuring { enter, reading }
 import ./orders { drafted, Order, start_sail }
 import ./sheets { add_named, add_terms, sheet_of }
 import ./sign_offs { mark_as_cut, sign }
@@ -184,4 +185,64 @@ test "an old screen can't cut, even if the same numbers have been signed off aga
   play(
     () => compare_with_model(change + [:sign, :cut_from_old_screen, :look, :cut_from_old_screen])
   )
+}
+
+// ## People acting at once
+
+// Each of these changes what a sign-off or a cut would be for.
+type Rival = new_number | cleared_number | new_measurement | removed_check
+
+fn rival_call(order: Order, rival: Rival) -> Call {
+  match rival {
+    :new_number => order.ann.new_call(Server.measuring.record(reading(order, 1), 301))
+    :cleared_number => order.ann.new_call(Server.measuring.clear(reading(order, 1)))
+    :new_measurement => order.sam.new_call(
+      Server.sheets.add_measurement(order.id, MeasurementDetails { name: "Reef" })
+    )
+    :removed_check =>
+      order.sam.new_call(Server.sheets.remove_check(order.id, Seen.of(sheet_of(order).checks[0])))
+  }
+}
+
+test "a change that races a sign-off always leaves the sail unsigned" with scenarios {
+  set_time_limit(5m)
+  rival = each(Rival.all)
+  play(() => {
+    order = small_signed_sail()
+    order.ann.send(Server.sign_offs.take_back(order.seen()))
+    racers = [rival_call(order, rival), order.ann.new_call(Server.sign_offs.give(order.seen()))]
+    simulate(only: [], () => {
+      replies = tasks.map_index(2, i => racers[i].send())
+      expect replies[0].status() == 200
+      expect replies[1].status() == 200 or replies[1].contains("changed_elsewhere")
+      expect order.status() is :agreed | :measuring
+    })
+  })
+}
+
+test "of a change, a taking back and a cut at once, the cut either comes first or is refused"
+    with scenarios {
+  set_time_limit(5m)
+  rival = each(Rival.all)
+  play(() => {
+    order = small_signed_sail()
+    signed = order.seen()
+    racers = [
+      rival_call(order, rival),
+      order.ann.new_call(Server.sign_offs.take_back(signed)),
+      order.sam.new_call(Server.sign_offs.mark_cut(signed)),
+    ]
+    simulate(only: [], () => {
+      replies = tasks.map_index(3, i => racers[i].send())
+      now = order.shown()
+      if replies[2].status() == 200 {
+        expect replies[..2].all(it => it.contains("has been cut"))
+        expect now.status is :cut and now.snapshot == signed.value
+      } else {
+        expect replies[..2].all(it => it.status() == 200)
+          and replies[2].contains("aren't signed off")
+        expect now.status is :agreed | :measuring and now.snapshot.survey != signed.value.survey
+      }
+    })
+  })
 }
