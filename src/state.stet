@@ -157,7 +157,8 @@ pub State is saved_state.Stored {
       }
     })
 
-    tx.guard_rule("a sail's history is its owner's, and only grows", is_fixed)
+    kept_fixed = tx.keeps_rule("a sail's history is its owner's, and only grows", is_fixed)
+    proved require kept_fixed
 
     is_attributed = events.all_changes(before.events, (_, _, now) => {
       happened = opened(now) else return true
