@@ -160,6 +160,13 @@ pub State is saved_state.Stored {
     kept_fixed = tx.keeps_rule("a sail's history is its owner's, and only grows", is_fixed)
     proved require kept_fixed
 
+    only_own_history =
+      events.all_new_values(before.events, stored => stored.owner, id => id == tx.user_id)
+    tx.guard_rule(
+      "an owner writes only in their own sails' history",
+      only_own_history or is_sailmaker,
+    )
+
     is_attributed = events.all_changes(before.events, (_, _, now) => {
       happened = opened(now) else return true
       happened.at == tx.now

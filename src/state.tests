@@ -322,3 +322,11 @@ test "nobody writes history under another name or time" {
   expect broken_rule(before, "sam", db => db.events.put(("main", "1"), Private("ann", forged)))
     == "nobody writes history under another name or time"
 }
+
+test "an owner writes only in their own sails' history" {
+  event = Event { at: Moment.epoch(), author_id: "bo", what: :message("Hello"), author: "" }
+  var before = sample_state()
+  before.sails.insert("main", Private("ann", sail_of(good())))
+  expect broken_rule(before, "bo", db => db.events.put(("main", "1"), Private("ann", event)))
+    == "an owner writes only in their own sails' history"
+}
