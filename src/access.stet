@@ -82,16 +82,6 @@ pub fn sail(db: State, user: User, id: Str, action: SailAction) -> Sail {
     db.sails.row(id)?.owner == user.id and result.stage is not :draft
   }
 
-  // An owner is never kept from their own sail, from when it's sent until it's cut.
-  claim if db.sails.row(id)?.owner == user.id and action is not :manage {
-    if saved_sail(db, user, id)?.stage is some(:measuring | :signed(_)) { succeeds }
-  }
-
-  // A sailmaker can read any sail, and manage any that isn't cut.
-  claim if user.role >= Role.sailmaker.rank() and saved_sail(db, user, id) is some(row) {
-    if action is :read or (action is :manage and row.stage is not :cut(_)) { succeeds }
-  }
-
   missing = "We can't find that sail. It may have been canceled."
   stored = db.sails.get(id) else fail calls.not_found(missing)
   saved = visible_sail(user, stored) else fail calls.not_found(missing)

@@ -22,18 +22,6 @@ export mutation record(
   seen: Seen<Reading>,
   length: Length,
 ) {
-  // The number is saved just as it came, for its own measurement and for no other.
-  claim if succeeds {
-    every id: Int {
-      saved_number(db, user, seen.value.sail_id, id)
-        == if id == seen.value.measurement.id {
-          some(length)
-        } else {
-          saved_number(old db, user, seen.value.sail_id, id)
-        }
-    }
-  }
-
   Reading { sail_id, measurement, .. } = seen.value
   saved = sail_as_seen(db, user, seen)
   var changed = copy saved
@@ -50,10 +38,6 @@ export mutation record(
 }
 
 export mutation clear(user: User, edit db: State, edit tx: Tx, seen: Seen<Reading>) {
-  claim if succeeds {
-    saved_number(db, user, seen.value.sail_id, seen.value.measurement.id) is none
-  }
-
   saved = sail_as_seen(db, user, seen)
   if seen.value.length is none { return }
   var changed = copy saved
@@ -68,8 +52,4 @@ fn sail_as_seen(db: State, user: User, seen: Seen<Reading>) -> Sail {
     else fail calls.invalid("The sailmaker no longer needs that measurement.")
   seen.check_unchanged(Reading { sail_id, measurement, length: saved.survey.numbers.get(id) })
   saved
-}
-
-spec fn saved_number(db: State, user: User, sail_id: Str, id: Int) -> Length? {
-  (try access.saved_sail(db, user, sail_id)).survey.numbers.get(id)
 }

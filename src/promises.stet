@@ -1,6 +1,7 @@
-// Proofs about what a caller is sent, which `State.rules` can't see. Nothing calls this code.
+// Proofs about what a caller asks for and is sent, which `State.rules` can't see. Nothing calls
+// this code.
 import calls { Edit, Seen }
-import server/backend { Tx, User }
+import server/backend { Staff, Tx, User }
 import server/private_rows { Private }
 import ../share/length { Length }
 import ./access
@@ -14,6 +15,84 @@ import ./sail { Sail }
 import ./sails { Snapshot }
 import ./sign_offs
 import ./state { State }
+
+// ## What each call saves
+//
+// These claims are here, and not on the mutations, where they'd slow the proofs of `State.rules`.
+
+pub fn recording(user: User, edit db: State, edit tx: Tx, seen: Seen<Reading>, length: Length) {
+  // The number is saved just as it came, for its own measurement and for no other.
+  claim if succeeds {
+    every id: Int {
+      saved_number(db, user, seen.value.sail_id, id)
+        == if id == seen.value.measurement.id {
+          some(length)
+        } else {
+          saved_number(old db, user, seen.value.sail_id, id)
+        }
+    }
+  }
+
+  measuring.record(user, edit db, edit tx, seen, length)
+}
+
+pub fn clearing(user: User, edit db: State, edit tx: Tx, seen: Seen<Reading>) {
+  claim if succeeds {
+    saved_number(db, user, seen.value.sail_id, seen.value.measurement.id) is none
+  }
+
+  measuring.clear(user, edit db, edit tx, seen)
+}
+
+spec fn saved_number(db: State, user: User, sail_id: Str, id: Int) -> Length? {
+  (try access.saved_sail(db, user, sail_id)).survey.numbers.get(id)
+}
+
+pub fn signing(user: User, edit db: State, edit tx: Tx, seen: Seen<Snapshot>) {
+  // What's saved as signed is what came with the call.
+  claim if succeeds {
+    access.saved_sail(db, user, seen.value.id)?.stage is some(:signed(sign_off))
+      and sign_off.survey == seen.value.survey
+  }
+
+  sign_offs.give(user, edit db, edit tx, seen)
+}
+
+pub fn taking_back(user: User, edit db: State, edit tx: Tx, seen: Seen<Snapshot>) {
+  // An owner who is told that it worked has no sign-off left for the loft to cut on.
+  claim if succeeds {
+    access.saved_sail(db, user, seen.value.id)?.stage is some(:measuring)
+  }
+
+  sign_offs.take_back(user, edit db, edit tx, seen)
+}
+
+pub fn cutting(staff: Staff, edit db: State, edit tx: Tx, seen: Seen<Snapshot>) {
+  // What's saved as cut is what came with the call.
+  claim if succeeds {
+    access.saved_sail(db, User.of_staff(staff), seen.value.id) is some(now)
+      and now.stage is :cut(_)
+      and now.survey == seen.value.survey
+  }
+
+  sign_offs.mark_cut(staff, edit db, edit tx, seen)
+}
+
+// ## What's let in, and what's sent
+
+pub fn letting_in(db: State, user: User, id: Str, action: access.SailAction) {
+  // An owner is never kept from their own sail, from when it's sent until it's cut.
+  claim if db.sails.row(id)?.owner == user.id and action is not :manage {
+    if access.saved_sail(db, user, id)?.stage is some(:measuring | :signed(_)) { succeeds }
+  }
+
+  // A sailmaker can read any sail, and manage any that isn't cut.
+  claim if user.role >= Role.sailmaker.rank() and access.saved_sail(db, user, id) is some(row) {
+    if action is :read or (action is :manage and row.stage is not :cut(_)) { succeeds }
+  }
+
+  _ = access.sail(db, user, id, action)
+}
 
 // A cut sail's page, with its ticket, comes from its own row, which never changes. `later` may
 // differ from `db` in anything else, such as the boat's details and everyone's name.

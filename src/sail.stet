@@ -64,9 +64,6 @@ pub fn Sail.confirm(edit self, id: Int) {
 // Passing none clears it.
 pub fn Sail.set_number(edit self, id: Int, length: Length?) {
   claim @survey.numbers.get(id) == length and not @confirmed.has(id) and @stage is not :signed(_)
-  claim every other: Int {
-    other == id or @survey.numbers.get(other) == (old @survey.numbers).get(other)
-  }
 
   if length is some(number) {
     @survey.numbers[id] = number

@@ -10,12 +10,6 @@ import ./sails { Snapshot }
 import ./state { State }
 
 export mutation give(user: User, edit db: State, edit tx: Tx, seen: Seen<Snapshot>) {
-  // What's saved as signed is what came with the call.
-  claim if succeeds {
-    access.saved_sail(db, user, seen.value.id)?.stage is some(:signed(sign_off))
-      and sign_off.survey == seen.value.survey
-  }
-
   id = seen.value.id
   saved = access.sail(db, user, id, :measure)
   save_sail(edit db, edit tx, id, saved, signed(saved, seen, tx.now))
@@ -43,11 +37,6 @@ fn signed(saved: Sail, seen: Seen<Snapshot>, now: Moment) -> Sail {
 }
 
 export mutation take_back(user: User, edit db: State, edit tx: Tx, seen: Seen<Snapshot>) {
-  // An owner who is told that it worked has no sign-off left for the loft to cut on.
-  claim if succeeds {
-    access.saved_sail(db, user, seen.value.id)?.stage is some(:measuring)
-  }
-
   id = seen.value.id
   saved = access.sail(db, user, id, :measure)
   if saved.stage is not :signed(_) { return }
@@ -56,13 +45,6 @@ export mutation take_back(user: User, edit db: State, edit tx: Tx, seen: Seen<Sn
 }
 
 export mutation mark_cut(staff: Staff, edit db: State, edit tx: Tx, seen: Seen<Snapshot>) {
-  // What's saved as cut is what came with the call.
-  claim if succeeds {
-    access.saved_sail(db, User.of_staff(staff), seen.value.id) is some(now)
-      and now.stage is :cut(_)
-      and now.survey == seen.value.survey
-  }
-
   id = seen.value.id
   saved = access.managed_sail(db, staff, id)
   its_boat = access.boat(db, User.of_staff(staff), saved.boat_id)
