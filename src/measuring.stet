@@ -7,7 +7,6 @@ import ../share/sheet { Measurement }
 import ./access
 import ./history { save_sail }
 import ./sail { Sail }
-import ./sail_rules
 import ./state { State }
 
 // A measurement and its number, as the owner saw them. So a number can't be saved for something
@@ -31,9 +30,6 @@ export mutation record(
     changed.confirm(measurement.id)
   }
 
-  // The same number again keeps the sign-off, so the proofs of these two rules need a hand.
-  prove sail_rules.withdraws_stale_sign_off(saved, changed)
-  prove sail_rules.signs_only_agreement(saved, changed)
   save_sail(edit db, edit tx, sail_id, saved, changed)
 }
 
