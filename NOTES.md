@@ -12,7 +12,7 @@
 Who may see and do what:
 - A visitor sees nothing but the sign-in form.
 - An owner sees and changes only their own boats, and those boats' measurements. They can't tell that anyone else's exist.
-- Only a boat's owner enters its numbers, and only they sign them off.
+- Only a boat's owner enters its numbers, marks one as "Same twice" or signs them off.
 - A sailmaker sees every boat and sail. Only a sailmaker starts a sail, writes its list of measurements and checks (its *sheet*), cancels it, or marks it as cut.
 - An admin is a sailmaker who also gives out roles.
 - A boat never changes hands, and a sail never moves to another boat.

@@ -14,22 +14,42 @@ Open http://127.0.0.1:8081 and sign in as that admin, who is the first sailmaker
     stet test --thorough --scripts
 
 ## What's proved
-For every call that the server has (src/state.stet, src/sail_rules.stet):
-- An owner changes only their own boats and sails.
-- Only a boat's owner enters its numbers or signs them off. Only a sailmaker changes a sheet or marks a sail as cut.
-- Nobody signs off until every measurement is in and every check passes.
-- Changing a number or the sheet withdraws the sign-off.
-- A sail is cut only if it was signed off, and on just those numbers. That they're still the sail's numbers is also checked on every call, and the proof relies on that.
-- A sail that's been cut is never changed or deleted.
+The proofs take Stet's store and sign-in at their word, and say nothing of a call that panics. The page is only tested.
 
-For the functions that decide (share/checking.stet, share/asking.stet, src/sign_offs.stet, src/access.stet):
+For every change that the server can make, including by a call that's added later (src/state.stet, src/sail_rules.stet):
+- An owner changes only their own boats and sails. Neither changes hands, a sail stays on its boat, and a boat that has sails isn't removed.
+- Only a boat's owner enters its numbers, marks one as "Same twice" or signs them off. A number is saved only for a measurement on the sheet, and a measurement that a sailmaker adds starts with none. A mark goes when its number changes.
+- Only a sailmaker starts or cancels a sail, changes its sheet or marks it as cut.
+- Nobody signs off until every measurement is in and every check passes.
+- A change to a number or the sheet leaves the sail with no sign-off. A sign-off is given for what was already saved, and is never rewritten.
+- A sail is cut only if it was signed off, and on just those numbers. That they're still the sail's numbers is also checked on every call, and the proof relies on that.
+- A cut saves who made it, when, the boat's details and the names of that day. A sail that's been cut is never changed or deleted, and its history only grows.
+
+For the functions that decide (share/checking.stet, share/asking.stet):
 - A check with a missing measurement never passes. Any other passes exactly when it's within its tolerance.
-- The measurement that's chosen to be taken again is in the most failing checks, leaving out any that came out the same twice. That the page then asks for it is only tested.
-- A sign-off or a cut is refused unless the numbers that come with the call are the saved ones. That the page sends the numbers that it showed is only tested.
-- An owner who asks for a boat or a sail by its id gets only their own. No query can look inside a saved sail or its history unless it's for that owner or a sailmaker. That no list, refusal or mail gives away anything else is only tested.
+- The count of failing checks that a measurement is in is exact. The one that's chosen to be taken again has the highest, leaving out any that came out the same twice, and a tie goes to the one in the fewest passing checks. A further tie is only tested.
+- Failing that, the first measurement on the sheet that has no number is chosen, and nothing is chosen only when none is missing. That the page then asks for what was chosen is only tested.
+
+For today's calls (src/promises.stet, src/sign_offs.stet, src/sails.stet, src/access.stet):
+- A number that's accepted is saved as it came, and changes no other on its sheet. A sail's page is sent the numbers that are saved.
+- What's saved as signed off or as cut is the sheet and the numbers that came with the call. That the page sends the ones that it showed is only tested.
+- An owner is let in to their own sail from when it's sent until it's cut, and the decision to sign off or cut refuses no screen that's up to date and ready. That the whole call then goes through is only tested.
+- What's sent for a cut sail's page and ticket doesn't change when its boat is edited or anyone is renamed. This leaves out a sail that was cut by the first release, which saved no names.
+- An owner is refused a draft, and another's boat or sail. A call about another's gets the very refusal that it would if there were no such thing. Another's boat or sail makes no difference to the reply for any sail's page, nor another's boat to the reply for any boat's.
+- The boats that are found for an owner's lists are all of theirs and no others. No query can look inside a saved sail or its history unless it's for that owner or a sailmaker. That no list, history or mail gives away anything else is only tested.
+
+## What's only checked as it runs
+A change is refused if it breaks one of these, but no proof says that no call tries to.
+- Only a sailmaker sets someone else's name.
+- An owner writes only in their own sails' history, and each entry has its true author and time.
+- A check compares only what's on its sheet, and each row of a sheet has an id of its own.
+
+The proofs about changes don't cover rows that another release saved. A new release tests those against `State.invariants`, and doesn't start if one fails.
 
 ## What's only tested
-All the rest, including that each allowed action works, everything on the page, reading and showing lengths, the standard sheets, the history, the mail and the accounts. The tests cover screens that are out of date, people acting at once, lost replies and crashes. A few more rules, such as that a sail belongs to its boat's owner, are checked on every change.
+All the rest, including that each allowed action works, that a visitor sees nothing, who gives out roles, everything on the page, reading and showing lengths, the standard sheets, what the history says, the mail and the accounts.
+
+src/state.tests breaks each rule on purpose, since one that allows too much would be proved too. src/sail.tests compares the server with a plain model on generated steps, and races changes against a sign-off and a cut. src/access.tests plays scenes with and without another owner's boat, sail or number, and compares all that an outsider is sent. Other tests cover screens that are out of date, lost replies and crashes.
 
 The standard sheets' wording and tolerances are ours, so have a sailmaker review them.
 
