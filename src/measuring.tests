@@ -6,6 +6,7 @@ import ./account { joined }
 import ./main { play }
 import ./orders { drafted, Order, sent, start_sail }
 import ./standard_sheets { true_mainsail }
+import ./sheets
 
 // The ids of two of the mainsail's measurements.
 pub const luff = 2
@@ -238,5 +239,35 @@ test "the drawing stretches the tape between the measurement's ends" with scenar
     expect tab.texts(css(".rig text")) == ["Gooseneck", "Black band"]
     ends = ["x1", "y1", "x2", "y2"].map(name => tab.attribute(css(".tape"), name) else "")
     expect ends == ["205", "246", "115", "246"]
+  })
+}
+
+// ## While the owner's eyes are on the tape
+
+test "a number goes to the measurement that was asked for, though the next one has changed"
+    with scenarios, test_tabs {
+  play(() => {
+    order = sent()
+    tab = order.ann.open_tab("/sails/{order.id}")
+    expect asked_for(tab) == ["To measure", "Masthead to deck"]
+    order.sam.send(Server.sheets.move_measurement(order.id, foot, 1))
+    wait(15s)
+    answer(tab, "11.45")
+    expect number(order, 1) == 11_450 and number(order, foot) is none
+    expect asked_for(tab) == ["To measure", "Foot"]
+  })
+}
+
+test "a slow save doesn't take away the measurement that the owner has gone on to"
+    with scenarios, test_tabs {
+  play(() => {
+    order = sent()
+    tab = order.ann.open_tab("/sails/{order.id}")
+    tab.set_network(:late_request(4s))
+    answer(tab, "11.45")
+    tab.click(css(".name", text: "Foot"))
+    wait(15s)
+    answer(tab, "3.28")
+    expect [1, luff, foot].map(id => number(order, id)) == [some(11_450), none, some(3_280)]
   })
 }
