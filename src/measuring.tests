@@ -6,7 +6,7 @@ import ./account { joined }
 import ./main { play }
 import ./orders { drafted, Order, sent, start_sail }
 import ./standard_sheets { true_mainsail }
-import ./sheets
+import ./sheets { add_named, add_terms, remove, sheet_of }
 
 // The ids of two of the mainsail's measurements.
 pub const luff = 2
@@ -269,5 +269,83 @@ test "a slow save doesn't take away the measurement that the owner has gone on t
     wait(15s)
     answer(tab, "3.28")
     expect [1, luff, foot].map(id => number(order, id)) == [some(11_450), none, some(3_280)]
+  })
+}
+
+// The first two should add up to the third, and no check uses the fourth.
+table Row | id: Int | truth: Length {
+  fore    | 1       | 300
+  aft     | 2       | 400
+  whole   | 3       | 700
+  width   | 4       | 150
+}
+
+// What the loft, or someone with the owner's other phone, may do at any time.
+type Elsewhere = enter(Row) | slip(Row) | clear(Row) | move_last(Row) | remove(Row) | loosen
+type Meanwhile = List<Elsewhere> where it.size <= 3
+
+fn do_elsewhere(order: Order, change: Elsewhere) {
+  is_there = match change {
+    :enter(row) | :slip(row) | :clear(row) | :move_last(row) | :remove(row) =>
+      sheet_of(order).has_measurement(row.id)
+    :loosen => not sheet_of(order).checks.is_empty()
+  }
+
+  if not is_there { return }
+  match change {
+    :enter(row) => enter(order, row.id, row.truth)
+    :slip(row) => enter(order, row.id, row.truth + 50)
+    :clear(row) => order.ann.send(Server.measuring.clear(reading(order, row.id)))
+    :move_last(row) => order.sam.send(Server.sheets.move_measurement(order.id, row.id, none))
+    :remove(row) => {
+      for check in sheet_of(order).checks_on(row.id) {
+        order.sam.send(Server.sheets.remove_check(order.id, Seen.of(check)))
+      }
+
+      remove(order, row.id)
+    }
+    :loosen => sheets.make(order, :loosen)
+  }
+}
+
+test "whatever happens elsewhere, a number is saved for what the owner went to measure" (
+  earlier: Meanwhile,
+  picked: Row?,
+  meanwhile: Meanwhile,
+) with scenarios, test_tabs {
+  set_time_limit(5m)
+  play(() => {
+    first = drafted()
+    order = Order { ..first, id: start_sail(first.sam, first.boat_id, "Cover", :standard(:blank)) }
+    for row in Row.all { _ = add_named(order, row.name) }
+    _ = add_named(order, "spare")  // It stays missing, so there's always something to ask for.
+    add_terms(order, [1, 2], 3)
+    order.sam.send(Server.orders.send(order.seen()))
+    for change in earlier { do_elsewhere(order, change) }
+
+    tab = order.ann.open_tab("/sails/{order.id}")
+    var taken = request(order)?.id() else never
+    if picked is some(row) and sheet_of(order).has_measurement(row.id) {
+      tab.click(css(".name", text: row.name))
+      taken = row.id
+    }
+
+    for change in meanwhile { do_elsewhere(order, change) }
+    wait(15s)
+    if not sheet_of(order).has_measurement(taken) {
+      expect not tab.is_visible("Meters")
+      return
+    }
+
+    var expected = copy order.shown().snapshot.survey.numbers
+    expected[taken] = 999
+    answer(tab, "0.999")
+
+    // If that very measurement has changed, the owner is told, and presses again.
+    if tab.count(css(".form-error")) > 0 { tab.click("Save") }
+    now = copy order.shown().snapshot.survey
+    expect now.numbers == expected
+    next = request(order).map(it => now.sheet.measurement(it.id()) else never)
+    expect tab.texts(css(".in-hand h2")).first() == next.map(it => Text(it.details.name))
   })
 }
