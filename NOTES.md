@@ -20,6 +20,7 @@ Who may see and do what:
 Measuring and cutting:
 - A check with a missing measurement never passes.
 - The owner is asked first for the measurement that's in the most failing checks, unless they've taken it again and got the same.
+- A number is saved for the measurement that the owner was asked for, or picked. Nothing that happens elsewhere puts another in its place.
 - Nobody signs off until every measurement is in and every check passes.
 - A sign-off is for the exact numbers and the exact sheet that the owner was looking at. Changing a number, a measurement or a check withdraws it.
 - A sail is cut only on the numbers that its owner signed off, and that the sailmaker was looking at.
@@ -35,6 +36,7 @@ Measuring and cutting:
 - A measurement that no check uses is still needed for the sign-off.
 - A copied sheet comes without its numbers. If the units differ, its tolerances go to the nearest mark.
 - Of measurements in equally many failing checks, the one in the fewest passing checks is asked for first, and then the first on the sheet. Missing ones come after those, in the sheet's order.
+- If something else comes to be needed first while the owner is measuring, they get a button to go on to it. Reloading the page goes on to it too.
 - Entering the same number again, saving a form unchanged, or changing a sail's name or date keeps the sign-off. Reordering the sheet withdraws it. Changing a number back doesn't restore it.
 - An owner can take back their sign-off until the sail is cut.
 - Marking a sail as cut can't be undone. Only then is there a cutting ticket, so that a printed one can't go out of date.

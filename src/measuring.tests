@@ -230,6 +230,20 @@ test "a number is saved once, whatever the network at the dock does" with scenar
   })
 }
 
+test "a number that was saved as an outage began leads on to the next" with scenarios, test_tabs {
+  play(() => {
+    order = sent()
+    tab = order.ann.open_tab("/sails/{order.id}")
+    tab.set_network(:lost_reply(1))
+    answer(tab, "11.45")
+    tab.set_network(:offline)
+    wait(each(10s, 2m))
+    tab.set_network(:ok)
+    wait(1m)
+    expect number(order, 1) == 11_450 and asked_for(tab) == ["To measure", "Luff"]
+  })
+}
+
 test "the drawing stretches the tape between the measurement's ends" with scenarios, test_tabs {
   play(() => {
     order = sent()
@@ -269,6 +283,25 @@ test "a slow save doesn't take away the measurement that the owner has gone on t
     wait(15s)
     answer(tab, "3.28")
     expect [1, luff, foot].map(id => number(order, id)) == [some(11_450), none, some(3_280)]
+  })
+}
+
+test "an owner is told what has become of their measurement, and goes on when they choose"
+    with scenarios, test_tabs {
+  play(() => {
+    order = measured()
+    (reef, _) = (add_named(order, "Reef"), add_named(order, "Batten"))
+    (dock, loft) =
+      (order.ann.open_tab("/sails/{order.id}"), order.sam.open_tab("/sails/{order.id}"))
+    enter(order, reef, 1_500)
+    wait(15s)
+    expect asked_for(dock) == ["Measured", "Reef"] and asked_for(loft) == ["To measure", "Batten"]
+
+    remove(order, reef)
+    wait(15s)
+    expect dock.is_visible("That measurement has been removed from the sheet.")
+    dock.click("Go on to Batten")
+    expect asked_for(dock) == ["To measure", "Batten"] and dock.is_focused("Meters")
   })
 }
 

@@ -9,16 +9,32 @@ import ./measure_form { MeasureForm }
 import ./rig_drawing { RigDrawing }
 
 pub view SurveyPanel(sail: ShownSail) {
-  // This is none unless the person has picked a measurement out of turn.
-  var picked_id: Int? = none
+  // The measurement that the person has picked, or that the owner has been asked for. Their eyes
+  // are then on the tape, so only what they do here may put another in its place.
+  var held_id: Int? = none
   live survey = sail.snapshot.survey
   live tally = progress(@survey)
-  live requested_id = next_request(@survey, sail.confirmed)?.id()
-  live in_hand =
-    find(@survey, if find(@survey, @picked_id) is none { @requested_id } else { @picked_id })
+  live requested = find(@survey, next_request(@survey, sail.confirmed)?.id())
+  live in_hand = if @held_id is none { @requested } else { find(@survey, @held_id) }
+
+  task hold_request {
+    restart on @held_id, @requested
+
+    if @held_id is none and sail.may_measure { @held_id = @requested?.id }
+  }
+
+  // A slow save may end after the owner has picked another.
+  fn let_go(id: Int) {
+    if @held_id == id { @held_id = none }
+  }
 
   if @in_hand is some(measurement) {
-    <InHand key={measurement.id} sail={sail} measurement={measurement} on.done={@picked_id = none}/>
+    <InHand key={measurement.id} sail={sail} measurement={measurement} on.done={let_go(value)}/>
+  } else if @held_id is not none {
+    <p class="alert" role="status">"That measurement has been removed from the sheet."</p>
+  }
+  if @requested is some(next) and next.id != @in_hand?.id {
+    <div><button on.click={@held_id = none}>"Go on to {next.details.name}"</button></div>
   }
   <div class="columns">
     <section>
@@ -32,7 +48,7 @@ pub view SurveyPanel(sail: ShownSail) {
             sail={sail}
             measurement={measurement}
             is_in_hand={measurement.id == @in_hand?.id}
-            on.pick={@picked_id = measurement.id}
+            on.pick={@held_id = measurement.id}
           />
         }
       </ul>
@@ -49,7 +65,7 @@ pub view SurveyPanel(sail: ShownSail) {
 
 fn find(survey: Survey, id: Int?) -> Measurement? { survey.sheet.measurement(try id) }
 
-view InHand(sail: ShownSail, measurement: Measurement, on.done) {
+view InHand(sail: ShownSail, measurement: Measurement, on.done: Int) {
   live survey = sail.snapshot.survey
   live length = @survey.numbers.get(measurement.id)
   live failing = failures(@survey, measurement.id)
@@ -86,7 +102,7 @@ view InHand(sail: ShownSail, measurement: Measurement, on.done) {
           reading={Reading { sail_id: sail.snapshot.id, measurement, length: @length }}
           units={@survey.sheet.units}
           is_signed={sail.status is :signed}
-          on.done={on.done()}
+          on.done={on.done(measurement.id)}
         />
       }
     </div>
