@@ -1,3 +1,4 @@
+import tasks
 import test_tabs { css, open_tab }
 import server/scenarios { anonymous }
 import ./account { join_by_form, joined, signed_in }
@@ -72,5 +73,30 @@ test "an invitation isn't withdrawn from under a boat" with scenarios {
     expect admin.send(Server.people.withdraw(ann_id)) fails e and e.message.contains("have a boat")
     expect admin.send(Server.boats.add_for("nobody", boat_named("Auk"))) fails e
       and e.kind is :invalid
+  })
+}
+
+test "a stranger can't bury the loft in boats, but the loft can add a whole fleet" with scenarios {
+  play(() => {
+    (eve, admin) = (joined("eve"), signed_in("admin"))
+    for _ in 0..4 {
+      replies = tasks.map_index(10, _ => eve.post_call(Server.boats.add(boat_named("Spam"))))
+      expect replies.all(it => it.status() == 200 or it.contains("Ask the loft to add"))
+    }
+
+    expect admin.send(Server.boats.list()).size == 25
+    _ = joined("ann").send(Server.boats.add(boat_named("Tern")))
+
+    // She turns out to run a sailing school.
+    eve_id = id_of(admin, "eve")
+    for _ in 0..100 {
+      _ = admin.send(Server.boats.add_for(eve_id, boat_named("Dinghy")))
+    }
+
+    fleet = eve.send(Server.boats.list())
+    expect fleet.size == 125
+    renaming = calls.Edit.of(fleet[0].details, boat_named("Flagship"))
+    expect eve.send(Server.boats.update(fleet[0].id, renaming)).name == "Flagship"
+    eve.send(Server.boats.remove(calls.Seen.of(fleet[1])))
   })
 }
