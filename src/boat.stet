@@ -13,6 +13,10 @@ pub data BoatDetails { name: BoatName, design: Remark, berth: Remark, tape: Unit
 
 pub data Boat { owner_id: Text, details: BoatDetails }
 
+// Anyone can join, and the loft's screens load every boat. So once an owner has this many, only a
+// sailmaker can add another.
+pub const max_own_boats = 25
+
 pub data BoatIndexes { owner: store.Index<Text> }
 
 pub BoatIndexes is store.Indexes<Text, Boat> {

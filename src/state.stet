@@ -4,7 +4,7 @@ import server/members
 import server/private_rows { Private }
 import server/saved_state
 import server/store
-import ./boat { Boat, BoatIndexes }
+import ./boat { Boat, BoatIndexes, max_own_boats }
 import ./event { Event }
 import ./roles { Role }
 import ./sail { Sail, SailIndexes }
@@ -67,6 +67,14 @@ pub State is saved_state.Stored {
 
     kept_same_owner = tx.keeps_rule("a boat never changes hands", same_owner)
     proved require kept_same_owner
+
+    few_boats = boats.all_new_values(
+      before.boats,
+      boat => boat.owner_id,
+      id => boats.count_by(it => it.owner, id) <= max_own_boats,
+    )
+    kept_few_boats = tx.keeps_rule("an owner adds only so many boats", few_boats or is_sailmaker)
+    proved require kept_few_boats
 
     only_own_sails = sails.all_old_rows(before.sails, stored => stored.owner == tx.user_id)
     kept_own_sails =

@@ -49,6 +49,17 @@ test "a boat never changes hands" {
   expect not is_allowed(each("ann", "bo", "sam"), db => db.boats.put("tern", boat_of("bo")))
 }
 
+test "an owner adds only so many boats" {
+  var before = sample_state()
+  for at in 0..23 { before.boats.insert("dinghy {at}", boat_of("ann")) }
+  expect broken_rule(before, "ann", db => db.boats.put("new", boat_of("ann"))) is none
+
+  before.boats.insert("last", boat_of("ann"))
+  expect broken_rule(before, "sam", db => db.boats.put("new", boat_of("ann"))) is none
+  expect broken_rule(before, "ann", db => db.boats.put("new", boat_of("ann")))
+    == "an owner adds only so many boats"
+}
+
 // ## Sails
 
 // The first two lengths should add up to the third.
