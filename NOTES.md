@@ -28,6 +28,7 @@ Measuring and cutting:
 
 ## Other rules that a user would notice
 - Anyone can join as an owner. Sailmakers can invite and disable owners. An invitation can't be withdrawn while its invitee has a boat.
+- An owner can add boats until they have 25, and a sailmaker can add any number for them.
 - An owner or a sailmaker can edit a boat, and can remove one that has no sails. A draft counts, so an owner can learn that way that there is one.
 - A new sail is a draft, which its owner can't see until a sailmaker sends it. An empty sheet can't be sent, and a sent one can't be emptied.
 - A sail takes its units from its boat when it's started, and keeps them. Lengths are whole millimeters or sixteenths of an inch, from 1 to 200,000 of them. Zero isn't a length.

@@ -18,6 +18,7 @@ The proofs take Stet's store and sign-in at their word, and say nothing of a cal
 
 For every change that the server can make, including by a call that's added later (src/state.stet, src/sail_rules.stet):
 - An owner changes only their own boats and sails. Neither changes hands, a sail stays on its boat, and a boat that has sails isn't removed.
+- An owner who has 25 boats can't add another.
 - Only a boat's owner enters its numbers, marks one as "Same twice" or signs them off. A number is saved only for a measurement on the sheet, and a measurement that the loft adds starts with none. That it has an id of its own is only checked. A mark goes when its number changes.
 - Only a sailmaker starts or cancels a sail, changes its sheet or marks it as cut.
 - Nobody signs off until every measurement is in and every check passes.

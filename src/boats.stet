@@ -3,7 +3,7 @@ import calls { Edit, Seen }
 import server/backend { Staff, Tx, User }
 import ./access
 import ./account
-import ./boat { Boat }
+import ./boat { Boat, max_own_boats }
 import ./state { State }
 
 pub type BoatDetails = boat.BoatDetails
@@ -23,6 +23,10 @@ export query one(user: User, db: State, id: Text) -> ShownBoat {
 }
 
 export mutation add(user: User, edit db: State, edit tx: Tx, details: BoatDetails) -> Text {
+  if db.boats.count_by(it => it.owner, user.id) >= max_own_boats {
+    fail calls.invalid("You can add up to {max_own_boats} boats. Ask the loft to add any more.")
+  }
+
   id = tx.new_id()
   db.boats.insert(id, Boat { owner_id: user.id, details })
   id
