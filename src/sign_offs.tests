@@ -1,11 +1,12 @@
 import tasks
-import test_tabs { css }
+import test_tabs { BrowserTab, css }
 import server/scenarios { becomes_true, kill, start, wait }
 import ./account { joined }
 import ./main { play }
 import ./measuring { enter, luff, measured, number, reading }
 import ./orders { Order }
 import ./people { invited }
+import ./sheets { add_named }
 import ./sail { SailDetails }
 import ./boats { BoatDetails }
 
@@ -275,5 +276,21 @@ test "if every suspect is confirmed, the owner is told to talk to the loft"
     tab = order.ann.open_tab("/sails/{order.id}")
     expect tab.is_visible("Measuring again hasn't settled it")
       and not tab.is_visible("Review and sign off")
+  })
+}
+
+// Whether every match is inside a window of this width.
+fn fits(tab: BrowserTab, target: Str, width: Int) -> Bool {
+  tab.bounding_boxes(target).all(box => box.x >= 0.0 and box.x + box.width <= F64(width))
+}
+
+test "a long name doesn't push the numbers out of a phone's sign-off" with scenarios, test_tabs {
+  play(() => {
+    order = measured()
+    enter(order, add_named(order, "Masthead/gooseneck/halyard_hauled_tight_at_the_winch"), 1_500)
+    tab = order.ann.open_tab("/sails/{order.id}")
+    tab.resize(390, 800)
+    tab.click("Review and sign off")
+    expect fits(tab, css("dialog td"), 390)
   })
 }
