@@ -3,10 +3,10 @@ import test_tabs { BrowserTab, css }
 import server/scenarios { becomes_true, kill, start, wait }
 import ./account { joined }
 import ./main { play }
-import ./measuring { enter, luff, measured, number, reading }
-import ./orders { Order }
+import ./measuring { enter, enter_all, luff, measured, number, reading }
+import ./orders { drafted, Order }
 import ./people { invited }
-import ./sheets { add_named }
+import ./sheets { add_named, add_terms }
 import ./sail { SailDetails }
 import ./boats { BoatDetails }
 
@@ -292,5 +292,44 @@ test "a long name doesn't push the numbers out of a phone's sign-off" with scena
     tab.resize(390, 800)
     tab.click("Review and sign off")
     expect fits(tab, css("dialog td"), 390)
+  })
+}
+
+test "the widest names leave every length in view, from measuring to the printed ticket"
+    with scenarios, test_tabs {
+  set_time_limit(2m)
+  (name, width) = (each("W".repeat(80), "Wide word ".repeat(8)), each(360, 720))
+  play(() => {
+    order = drafted(:imperial)
+    (boat, sail) = (order.shown().boat, order.shown().details)
+    boat_edit = calls.Edit.of(boat, BoatDetails { ..boat, name, design: name })
+    _ = order.ann.send(Server.boats.update(order.boat_id, boat_edit))
+    _ = order.sam.send(Server.orders.update(order.id, calls.Edit.of(sail, SailDetails { name })))
+    _ = order.ann.send(Server.account.rename(calls.Edit.of("Ann", name)))
+    order.sam.send(Server.orders.send(order.seen()))
+    enter_all(order)
+    long = add_named(order, name)
+    add_terms(order, [luff], long, :fits_within)
+
+    dock = order.ann.open_tab("/sails/{order.id}")
+    dock.resize(width, 800)
+    dock.click(css(".name", text: "Luff"))
+    expect not dock.overflows_horizontally(css("html"))
+    enter(order, long, 199_999)
+    wait(15s)
+    expect fits(dock, css(".length"), width) and not dock.overflows_horizontally(css("html"))
+    dock.click("Review and sign off")
+    expect fits(dock, css("dialog td"), width)
+    dock.click("Sign off these numbers")
+
+    loft = order.sam.open_tab("/sails/{order.id}")
+    loft.resize(width, 800)
+    loft.click("Review and cut")
+    expect fits(loft, css("dialog td"), width)
+    loft.click("Mark as cut")
+    for is_printing in [false, true] {
+      loft.set_printing(is_printing)
+      expect fits(loft, css(".ticket td"), width) and not loft.overflows_horizontally(css("html"))
+    }
   })
 }
