@@ -19,7 +19,9 @@
 .list small { white-space: normal }
 hgroup .badge { margin-inline-end: 0.25rem }
 .row-link { font-weight: 600 }
-h1, h2 { overflow-wrap: anywhere }
+
+/* A name may be one long word, which mustn't push a length out of view. */
+h1, h2, p, dd, td.wrap, .check { overflow-wrap: anywhere }
 
 @media print {
   .no-print { display: none }

@@ -300,7 +300,7 @@ test "an owner is told what has become of their measurement, and goes on when th
     remove(order, reef)
     wait(15s)
     expect dock.is_visible("That measurement has been removed from the sheet.")
-    dock.click("Go on to Batten")
+    dock.click("Go on to what's needed next")
     expect asked_for(dock) == ["To measure", "Batten"] and dock.is_focused("Meters")
   })
 }

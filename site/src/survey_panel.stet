@@ -34,7 +34,7 @@ pub view SurveyPanel(sail: ShownSail) {
     <p class="alert" role="status">"That measurement has been removed from the sheet."</p>
   }
   if @requested is some(next) and next.id != @in_hand?.id {
-    <div><button on.click={@held_id = none}>"Go on to {next.details.name}"</button></div>
+    <div><button on.click={@held_id = none}>"Go on to what's needed next"</button></div>
   }
   <div class="columns">
     <section>
