@@ -1,6 +1,6 @@
 import test_tabs { css }
 import time
-import server/scenarios
+import server/scenarios { wait }
 import ./account { joined }
 import ./boats { boat_named }
 import ./main { play }
@@ -126,5 +126,15 @@ test "each status counts toward its own figures, and gives the owner its own but
     add_sail(order, "Trysail", "", status)
     expect order.sam.open_tab("/").texts(css(".stats dd")).join(" ") == figures
     expect order.ann.open_tab("/").texts(css(".sails .button")).join(" ") == buttons
+  })
+}
+
+test "a board that's left open overnight shows what has become late" with scenarios, test_tabs {
+  play(() => {
+    order = drafted()
+    add_sail(order, "Trysail", "2027-03-01", :measuring)
+    tab = order.sam.open_tab("/")
+    wait(24h)
+    expect tab.has_text(css("tbody"), "Mar 1, 2027 (late)")
   })
 }
