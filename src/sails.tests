@@ -1,6 +1,7 @@
+import calls
 import test_tabs { css }
 import time
-import server/scenarios { wait }
+import server/scenarios { move_clock, wait }
 import ./account { joined }
 import ./boats { boat_named }
 import ./main { play }
@@ -136,5 +137,28 @@ test "a board that's left open overnight shows what has become late" with scenar
     tab = order.sam.open_tab("/")
     wait(24h)
     expect tab.has_text(css("tbody"), "Mar 1, 2027 (late)")
+  })
+}
+
+type Hours = Int where 0 <= it <= 30
+
+test "on every open screen, a sail is late from the next day" (hours: Hours)
+    with scenarios, test_tabs {
+  set_time_limit(5m)
+  play(() => {
+    // A scene starts just after 09:00 on March 1.
+    order = sent()
+    due_today = SailDetails { name: "Mainsail", due: time.Date.parse("2027-03-01") }
+    redating = calls.Edit.of(order.shown().details, due_today)
+    _ = order.sam.send(Server.orders.update(order.id, redating))
+    tabs = [
+      order.sam.open_tab("/"),
+      order.ann.open_tab("/"),
+      order.ann.open_tab("/sails/{order.id}"),
+    ]
+
+    move_clock(1h * hours)
+    wait(2m)
+    for tab in tabs { expect tab.screen().contains("(late)") == (hours >= 15) }
   })
 }
