@@ -29,6 +29,14 @@ pub view DueDate(due: time.Date, status: Status, prefix: Str = "") {
   var today = locale.local_date(Clock.now())
   live is_late = status is not :cut and @today is some(day) and due < day
 
+  // The loft leaves its board open for days.
+  task follow_date {
+    loop {
+      await sleep(1m)
+      @today = locale.local_date(Clock.now())
+    }
+  }
+
   <span class.danger={@is_late}>
     "{prefix}{locale.date(due)}"
     if @is_late { " (late)" }
