@@ -1,5 +1,5 @@
 import test_tabs { css }
-import server/scenarios { becomes_true }
+import server/scenarios { becomes_true, move_clock }
 import ./account { joined }
 import ./main { play }
 import ./measuring { enter, luff, reading }
@@ -90,5 +90,15 @@ test "a stranger can't read or write a sail's messages" with scenarios {
     (order, bo) = (sent(), joined("Bo"))
     expect bo.send(Server.history.latest(order.id, 10)) fails e and e.kind is :not_found
     expect bo.send(Server.history.write(order.id, "Hello")) fails e and e.kind is :not_found
+  })
+}
+
+test "the history says when each thing happened, without a mouse" with scenarios, test_tabs {
+  play(() => {
+    order = sent()
+    move_clock(50h)
+    enter(order, luff, 10_350)
+    tab = order.ann.open_tab("/sails/{order.id}?tab=history")
+    expect tab.texts(css("li time")) == ["Mar 3, 2027, 11:00 AM", "Mar 1, 2027, 9:00 AM"]
   })
 }
