@@ -59,7 +59,7 @@ The standard sheets' wording and tolerances are ours, so have a sailmaker review
 - src/ is the server. Start at state.stet, and at access.stet, which says who may do what.
 - site/ is the page, which starts in site/src/app.stet.
 
-The page uses Stet's look, data_table, sortable, combobox, dialog, menus, tabs, toasts and icons. A sail's measurements are a list of buttons and not a data_table, since they keep the sailmaker's order and each one opens a form. We left zoomable, since the drawing has no finer detail to show, and diff_view, since a change is one number and not a text. Nothing needs uploads or shortcuts.
+The page uses Stet's look, data_table, sortable, combobox, dialog, menus, tabs, toasts and icons. A sail's measurements are a list of buttons and not a data_table, since they keep the sailmaker's order and each one opens a form. We left zoomable, since the drawing has no finer detail to show, and diff_view, since a change is one number and not a text. The history doesn't use relative_time, which gives the exact time only to a mouse. Nothing needs uploads or shortcuts.
 
 ## Putting it online
 Stet's pages are experimental, and `stet doc KNOWN.pages` lists their known bugs.

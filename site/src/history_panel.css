@@ -1,6 +1,6 @@
 .history { max-width: 46rem; gap: 2rem }
-li { align-items: baseline }
-.event { display: block; overflow-wrap: anywhere }
+li { flex-wrap: wrap; align-items: baseline; row-gap: 0.125rem }
+.event { display: block; flex: 1 1 20rem; overflow-wrap: anywhere }
 
 blockquote {
   margin: 0.4rem 0 0;

@@ -1,6 +1,6 @@
 // All that has happened to a sail, with the messages between its owner and the loft.
 import calls
-import widgets/relative_time { RelativeTime }
+import locale
 import ../../share/length { Units }
 import ../../src/event { Happening, NumberChange }
 import ../../src/history { ShownEvent }
@@ -48,7 +48,7 @@ view EventRow(shown: ShownEvent, units: Units) {
       <strong>{shown.author}</strong>" {describe(shown.what, units)}"
       if shown.what is :message(text) { <blockquote>{text}</blockquote> }
     </div>
-    <RelativeTime class="muted" at={shown.at} is_past={true}/>
+    <time class="muted" datetime="{shown.at}">{locale.date_time(shown.at)}</time>
   </li>
 }
 
