@@ -15,7 +15,7 @@ Who may see and do what:
 - Only a boat's owner enters its numbers, marks one as "Same twice" or signs them off.
 - A sailmaker sees every boat and sail. Only a sailmaker starts a sail, writes its list of measurements and checks (its *sheet*), cancels it, or marks it as cut.
 - An admin is a sailmaker who also gives out roles.
-- A boat never changes hands, and a sail never moves to another boat.
+- A boat never changes hands, and a sail never moves to another boat, or goes back to being a draft.
 
 Measuring and cutting:
 - A check with a missing measurement never passes.

@@ -20,7 +20,7 @@ For every change that the server can make, including by a call that's added late
 - An owner changes only their own boats and sails. Neither changes hands, a sail stays on its boat, and a boat that has sails isn't removed.
 - An owner who has 25 boats can't add another.
 - Only a boat's owner enters its numbers, marks one as "Same twice" or signs them off. A number is saved only for a measurement on the sheet, and a measurement that the loft adds starts with none. That it has an id of its own is only checked. A mark goes when its number changes.
-- Only a sailmaker starts or cancels a sail, changes its sheet or marks it as cut.
+- Only a sailmaker starts or cancels a sail, changes its sheet or marks it as cut. A sail that's been sent never goes back to being a draft.
 - Nobody signs off until every measurement is in and every check passes.
 - A change to a number or the sheet leaves the sail with no sign-off. A sign-off is given for what was already saved, and is never rewritten.
 - A sail is cut only if it was signed off, and on just those numbers. That they're still the sail's numbers is also checked on every call, and the proof relies on that.

@@ -95,6 +95,12 @@ pub fn cuts_only_what_was_signed(before: read Sail?, after: read Sail?) -> Bool 
   was.sign_off() == cutting.sign_off and cutting.sign_off.survey == now.survey
 }
 
+// A draft is hidden from its owner, and a change to one leaves no history.
+pub fn stays_sent(before: read Sail?, after: read Sail?) -> Bool {
+  (some(was), some(now)) = (before, after) else return true
+  was.stage is :draft or now.stage is not :draft
+}
+
 pub fn stays_on_its_boat(before: read Sail?, after: read Sail?) -> Bool {
   (some(was), some(now)) = (before, after) else return true
   now.boat_id == was.boat_id and now.survey.sheet.units == was.survey.sheet.units

@@ -140,6 +140,14 @@ pub State is saved_state.Stored {
       tx.keeps_rule("a sail is cut only on the numbers that were signed off", cut_as_signed)
     proved require kept_cut_as_signed
 
+    still_sent = sails.all_changes(
+      before.sails,
+      (_, was, now) => sail_rules.stays_sent(opened(was), opened(now)),
+    )
+    kept_sent =
+      tx.keeps_rule("a sail that's been sent never goes back to being a draft", still_sent)
+    proved require kept_sent
+
     cut_is_final =
       sails.all_old_rows(before.sails, stored => opened(stored)?.stage is not some(:cut(_)))
     kept_cut_is_final = tx.keeps_rule("a sail that's been cut never changes", cut_is_final)

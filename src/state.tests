@@ -229,6 +229,12 @@ test "a sail is cut only on the numbers that were signed off" {
   expect not sail_rules.cuts_only_what_was_signed(sail_of(good()), sail_of(good(), cut(good())))
 }
 
+test "a sail that's been sent never goes back to being a draft" {
+  was = sail_of(good(), each(Stage.measuring, signed(good())))
+  expect change("sam", was, sail_of(good(), :draft))
+    == "a sail that's been sent never goes back to being a draft"
+}
+
 test "a sail that's been cut never changes" {
   now: Sail? = each(none, some(sail_of(good())), some(sail_of(good(), signed(good()))))
   expect change("sam", sail_of(good(), cut(good())), now) == "a sail that's been cut never changes"
