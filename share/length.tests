@@ -33,6 +33,32 @@ test "every length in meters reads back as it's shown" (length: Length) {
   expect read_meters(Units.metric.show(length).replace(" m", "")) == length
 }
 
+// Adds up text such as "40 ft 10 1/4 in", in sixteenths, as someone would at the cutting table.
+fn read_off_ticket(shown: Str) -> Int {
+  var total = 0, pending = 0
+  for word in shown.words() {
+    if word is "ft" | "in" {
+      total += pending * if word == "ft" { 12 } else { 1 }
+      pending = 0
+    } else {
+      (over, under) = word.cut('/')
+      pending += 16 * (over.to_int() else never) / ((under else "1").to_int() else never)
+    }
+  }
+
+  total
+}
+
+test "feet and inches are saved and shown as the length that was typed" (feet: u8) {
+  for inches in 0..12 {
+    for sixteenths in 0..16 {
+      typed = (Int(feet) * 12 + inches) * 16 + sixteenths
+      expect read_feet_and_inches("{feet}", "{inches}", sixteenths) == Length.of(typed)
+      expect read_off_ticket(Units.imperial.show(typed)) == typed
+    }
+  }
+}
+
 test "no two lengths are shown alike" (units: Units, length: Length, step: u8) {
   expect units.show(length) != units.show(length + step + 1)
 }
