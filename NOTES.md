@@ -2,11 +2,15 @@
 
 ## Open questions about the spec
 - **Is a check that lacks a measurement a "failure", when choosing what to ask for?** We say no. It never passes, and it holds up the sign-off, but it casts no doubt on the numbers that are already there.
-- **What if the owner measures the likeliest culprit again, and gets the same number?** The spec would have us ask for it for ever. We ask for it first, and once it has come out the same twice, we go on to the other numbers in failing checks. The checks still fail until something changes.
+- **What if the owner measures the likeliest culprit again, and gets the same number?** The spec would have us ask for it for ever. We ask for it first, and once it has come out the same twice, we go on to the other numbers in failing checks. The checks still fail until something changes. The mark lasts until the number changes, so it stays if the sailmaker then rewords how to measure it, and the owner isn't asked to follow the new wording. Should rewording clear it?
 - **May a sailmaker correct a number?** We say no, since the numbers are the owner's word. A sailmaker sends a message, or changes the check.
-- **Does rewording a measurement void its number?** We keep the number, so that fixing a typo doesn't send anyone back to the dock. It does withdraw the sign-off. To ask for a different length, the sailmaker adds a new measurement.
+- **Does rewording a measurement void its number?** We keep the number, so that fixing a typo doesn't send anyone back to the dock. It does withdraw the sign-off. To ask for a different length, the sailmaker adds a new measurement. But a sailmaker who swaps the names Luff and Leech has swapped their numbers, with every check still passing, and only the owner's next sign-off can catch that. Should a new name void the number?
 - **May a boat or a person be renamed after a cut?** We say yes, and the cut sail's page and ticket keep the names that it was cut under. Lists show today's names, so that the sail can be found. A sail that was cut by the first release saved no names, so it shows today's everywhere.
 - **Is there one loft, or several?** One for each server. All of its sailmakers see all of its boats.
+- **May two people have the same name?** We say yes, and the history shows only names. So an owner can call themselves Sam, write a message that reads as the sailmaker's, and change back. The true author is saved. Should each entry say whether it's the owner's or the loft's?
+- **Who hears from an owner once their sailmaker has left?** Nobody is mailed. A sign-off still shows on the board, but a message shows only on its sail. Should another sailmaker take the sail over, or the admins be mailed?
+- **Should strangers be able to join?** We say yes. Each can add only 25 boats, but some 4,000 accounts could add enough to stop the loft's first screen from loading. An owner who has a sail can write messages and set off mail without limit, until they're disabled. To have only people whom the loft invites, change share/joining.stet.
+- **Is "fits within" enough of a check on a length?** It only catches a slip in one direction. The standard mainsail has no other check on "Mast to backstay", so 40.2 m passes for 4.02 m, and the editor doesn't warn of that.
 
 ## Rules that must always hold
 Who may see and do what:
@@ -35,7 +39,7 @@ Measuring and cutting:
 - A check says that some lengths add up to another, fit within another, or make a right angle with a given diagonal. A gap that equals the tolerance passes, and a diagonal is first rounded to the tape's nearest mark.
 - A sheet has up to 100 measurements, each with its own name, and up to 100 checks. A measurement can't be removed while a check uses it, and takes its number with it.
 - A measurement that no check uses is still needed for the sign-off.
-- A copied sheet comes without its numbers. If the units differ, its tolerances go to the nearest mark.
+- A copied sheet comes without its numbers. If the units differ, its tolerances go to the nearest mark, up to the limit of 10,000 marks.
 - Of measurements in equally many failing checks, the one in the fewest passing checks is asked for first, and then the first on the sheet. Missing ones come after those, in the sheet's order.
 - If something else comes to be needed first while the owner is measuring, they get a button to go on to it. Reloading the page goes on to it too.
 - Entering the same number again, saving a form unchanged, or changing a sail's name or date keeps the sign-off. Reordering the sheet withdraws it. Changing a number back doesn't restore it.
