@@ -8,8 +8,9 @@ import ./orders { drafted, Order, sent, start_sail }
 import ./standard_sheets { true_mainsail }
 import ./sheets { add_named, add_terms, remove, sheet_of }
 
-// The ids of two of the mainsail's measurements.
+// The ids of three of the mainsail's measurements.
 pub const luff = 2
+pub const leech = 3
 pub const foot = 5
 
 pub fn reading(order: Order, id: Int) -> Seen<Reading> {
@@ -127,7 +128,7 @@ test "a copied sheet comes without its numbers" with scenarios {
 
 // ## Through the page
 
-fn asked_for(tab: BrowserTab) -> List<Text> { tab.texts(css(".in-hand hgroup > *")) }
+pub fn asked_for(tab: BrowserTab) -> List<Text> { tab.texts(css(".in-hand hgroup > *")) }
 
 fn answer(tab: BrowserTab, meters: Str) {
   tab.type("Meters", meters)

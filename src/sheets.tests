@@ -4,7 +4,7 @@ import server/scenarios
 import ../share/sheet { CheckKind }
 import ./account { joined }
 import ./main { play }
-import ./measuring { enter, luff, measured, number, reading, Reading }
+import ./measuring { asked_for, enter, foot, leech, luff, measured, number, reading, Reading }
 import ./orders { drafted, Order, sent, start_sail }
 import ./sign_offs { mark_as_cut, sign, signed_off }
 
@@ -21,14 +21,25 @@ pub fn remove(order: Order, id: Int) {
   )
 }
 
+pub fn details_of(order: Order, id: Int) -> MeasurementDetails {
+  copy (sheet_of(order).measurement(id) else never).details
+}
+
+pub fn revise(order: Order, id: Int, details: MeasurementDetails) {
+  change = Edit.of(details_of(order, id), details)
+  _ = order.sam.send(Server.sheets.update_measurement(order.id, id, change))
+}
+
+pub fn rename(order: Order, id: Int, name: Str) {
+  revise(order, id, MeasurementDetails { ..details_of(order, id), name })
+}
+
 fn reword(order: Order, id: Int, instructions: Str) {
-  was = copy (sheet_of(order).measurement(id) else never).details
-  _ = order.sam.send(
-    Server.sheets.update_measurement(order.id, id, Edit.of(was, MeasurementDetails {
-      ..was,
-      instructions,
-    }))
-  )
+  revise(order, id, MeasurementDetails { ..details_of(order, id), instructions })
+}
+
+pub fn swap_luff_and_leech(order: Order) {
+  for (id, name) in [(luff, "Spare"), (leech, "Luff"), (luff, "Leech")] { rename(order, id, name) }
 }
 
 fn set_first_tolerance(order: Order, tolerance: Int) {
@@ -292,5 +303,52 @@ test "a sailmaker changes the order in which measurements are asked for" with sc
     expect sheet_of(order).measurements[..4].map(it => it.id) == [3, 1, 2, 4]
     dock = order.ann.open_tab("/sails/{order.id}?tab=sheet")
     expect dock.texts(css(".in-hand h2")) == ["Leech"] and not dock.is_visible("Edit the sheet")
+  })
+}
+
+// ## A measurement that's edited after it was taken
+
+test "swapping two names clears both numbers, and no others" with scenarios, test_tabs {
+  play(() => {
+    order = signed_off()
+    swap_luff_and_leech(order)
+    tab = order.ann.open_tab("/sails/{order.id}")
+    expect tab.texts(css(".length"))
+      == ["11.450 m", "Missing", "Missing", "1.100 m", "3.280 m", "0.170 m", "3.450 m", "4.020 m"]
+    expect tab.texts(css(".verdict")) == [
+      "Waiting for Leech.",
+      "Waiting for Leech, Luff.",
+      "Passes: 3.450 m against 3.450 m, exactly the same.",
+      "Passes: 3.450 m against 4.020 m, 570 mm to spare.",
+    ]
+    expect asked_for(tab) == ["To measure", "Leech"] and tab.texts(css(".name"))[1] == "Leech"
+    expect order.status() is :measuring
+    expect sign(order) fails e and e.message.contains("every measurement is in")
+  })
+}
+
+test "a name in other capitals, or with spaces at its ends, keeps its number" with scenarios {
+  play(() => {
+    order = signed_off()
+    rename(order, foot, each("FOOT", " Foot\u{a0}"))
+    expect number(order, foot) == 3_280 and order.status() is :agreed
+    sign(order)
+  })
+}
+
+test "moving a measurement on the drawing clears its number, and moving it back restores nothing"
+    with scenarios, test_tabs {
+  play(() => {
+    order = measured()
+    tab = order.sam.open_tab("/sails/{order.id}?tab=sheet")
+    for far_end in ["boom_end", "boom_band"] {
+      tab.click("Edit Foot")
+      tab.type("To", far_end)
+      tab.click("Save")
+      expect details_of(order, foot).span?.end.name == far_end and number(order, foot) is none
+    }
+
+    enter(order, foot, 3_280)
+    expect order.status() is :agreed
   })
 }
