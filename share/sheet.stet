@@ -1,4 +1,5 @@
 // A sail's sheet is the sailmaker's list of what to measure, and of how the numbers should agree.
+import unicode
 import ./length { Length, Units }
 import ./rig { Span }
 
@@ -14,6 +15,13 @@ pub type Tolerance = Int where 0 <= it <= max_tolerance, "Enter a whole number f
 // `span` is where it goes on the drawing of the rig, if anywhere.
 pub data MeasurementDetails { name: Title, instructions: Instructions = "", span: Span? = none }
 pub data Measurement { key id: Int, details: MeasurementDetails }
+
+// Whether a number that was taken for one will do for the other. We can't tell a typo from a
+// different length, so any other name, or any other place on the drawing, counts as different.
+pub fn MeasurementDetails.is_same_length(self, other: MeasurementDetails) -> Bool {
+  @span == other.span
+    and (@name == other.name or unicode.name_key(@name) == unicode.name_key(other.name))
+}
 
 // How a check's parts should compare with its whole.
 pub table CheckKind | label: Str                                 | sign: Str {
@@ -58,7 +66,26 @@ pub fn Sheet.has_measurement(self, id: Int) -> Bool {
 }
 
 pub fn Sheet.measurement(self, id: Int) -> Measurement? {
+  claim if result is some(found) {
+    found.id == id and @measurements.has(found)
+  } else {
+    not @has_measurement(id)
+  }
+
   @measurements.first_where(it => it.id == id)
+}
+
+// Whether this measurement is on both sheets, and is the same length on each.
+pub fn Sheet.asks_same_length(self, earlier: Sheet, id: Int) -> Bool {
+  // The rules and the code both go by this, so only this claim would notice a mistake in it.
+  claim result
+    == (@measurement(id) is some(a)
+      and earlier.measurement(id) is some(b)
+      and a.details.span == b.details.span
+      and unicode.name_key(a.details.name) == unicode.name_key(b.details.name))
+
+  (some(now), some(was)) = (@measurement(id), earlier.measurement(id)) else return false
+  now.details.is_same_length(was.details)
 }
 
 // Whether all that a check compares is on this sheet.

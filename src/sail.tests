@@ -3,12 +3,13 @@
 import calls { Edit, Seen }
 import tasks
 import server/scenarios { Call, kill, start }
+import ../share/rig { Span }
 import ../share/sheet { Check, CheckDetails, MeasurementDetails }
 import ../share/status { Status }
 import ./main { play }
 import ./measuring { enter, reading }
 import ./orders { drafted, Order, start_sail }
-import ./sheets { add_named, add_terms, sheet_of }
+import ./sheets { add_named, add_terms, details_of, revise, sheet_of }
 import ./sign_offs { mark_as_cut, sign }
 import ./sails
 
@@ -26,10 +27,22 @@ table Slip | size: Int {
   large    | 20
 }
 
+// A sailmaker's edit of one measurement. Making it a second time undoes it.
+type Revision = name | capitals | place
+
+fn toggle(edit made: Set<(Side, Revision)>, side: Side, revision: Revision) {
+  if made.has((side, revision)) {
+    _ = made.swap_remove((side, revision))
+  } else {
+    _ = made.add((side, revision))
+  }
+}
+
 // `look` reloads the screen that an old sign-off or an old cut is sent from.
 type Step =
   | enter(Side, Slip)
   | clear(Side)
+  | revise(Side, Revision)
   | change_tolerance
   | look
   | sign
@@ -44,6 +57,7 @@ type Steps = List<Step> where it.size <= 16
 data Model {
   numbers: List<Int?> = [300, 400, 700],
   same_twice: List<Bool> = [false, false, false],
+  revisions: Set<(Side, Revision)> = Set(),
   tolerance: Int = 5,
   sign_offs: Int = 1,  // how many there have been
   is_signed: Bool = true,
@@ -64,6 +78,7 @@ fn Model.status(self) -> Status {
 
 fn Model.looks_like(self, other: Model) -> Bool {
   (@numbers, @tolerance, @is_signed) == (other.numbers, other.tolerance, other.is_signed)
+    and @revisions == other.revisions
     and (not @is_signed or @sign_offs == other.sign_offs)
 }
 
@@ -88,6 +103,14 @@ fn Model.apply(edit self, step: Step, on_old_screen: Model) -> Bool {
   match step {
     :enter(side, slip) => @set(side, side.truth + slip.size)
     :clear(side) => @set(side, none)
+    :revise(side, revision) => {
+      toggle(edit @revisions, side, revision)
+      @is_signed = false
+      if revision is :name | :place {
+        @numbers[Int(side)] = none
+        @same_twice[Int(side)] = false
+      }
+    }
     :change_tolerance => {
       @tolerance = if @tolerance == 5 { 20 } else { 5 }
       @is_signed = false
@@ -126,10 +149,26 @@ fn change_tolerance(order: Order) {
   _ = order.sam.send(Server.sheets.update_check(order.id, id, Edit.of(details, changed)))
 }
 
+fn revised(was: MeasurementDetails, revision: Revision) -> MeasurementDetails {
+  var now = copy was
+  match revision {
+    :name => now.name = was.name.strip_suffix(" 2") else "{was.name} 2"
+    :capitals => now.name = if was.name == was.name.lower_ascii() {
+      was.name.upper_ascii()
+    } else {
+      was.name.lower_ascii()
+    }
+    :place => now.span = if was.span is none { Span {} } else { none }
+  }
+
+  now
+}
+
 fn take_step(order: Order, step: Step, old_screen: Seen<sails.Snapshot>) {
   match step {
     :enter(side, slip) => enter(order, side.id, side.truth + slip.size)
     :clear(side) => order.ann.send(Server.measuring.clear(reading(order, side.id)))
+    :revise(side, revision) => revise(order, side.id, revised(details_of(order, side.id), revision))
     :change_tolerance => change_tolerance(order)
     :look => {}
     :sign => sign(order)
@@ -185,6 +224,12 @@ test "an old screen can't cut, even if the same numbers have been signed off aga
   play(
     () => compare_with_model(change + [:sign, :cut_from_old_screen, :look, :cut_from_old_screen])
   )
+}
+
+test "each kind of edit, and its undoing, clears just what the model does" with scenarios {
+  edited = Step.revise(:aft, each(Revision.all))
+  same_twice: List<Step> = [:enter(:aft, :large), :enter(:aft, :large), :enter(:fore, :exact)]
+  play(() => compare_with_model(same_twice + [edited, edited]))
 }
 
 // ## People acting at once

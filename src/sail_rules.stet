@@ -13,8 +13,9 @@ pub fn leaves_lofts_part(before: read Sail?, after: read Sail?) -> Bool {
     and (now.stage is :cut(_)) == (was.stage is :cut(_))
 }
 
-// Whether this leaves alone all that only the owner may change. A number and its "Same twice" may
-// go with their measurement, and a sign-off may be withdrawn, but none of them may be given.
+// Whether this leaves alone all that only the owner may change. A number and its "Same twice" go
+// when their measurement does, or becomes a different length, and a sign-off may be withdrawn. None
+// of them may be given.
 pub fn leaves_owners_part(before: read Sail?, after: read Sail?) -> Bool {
   // It never lets by a number or a mark that wasn't there before, even one that's off the sheet.
   claim if result and after is some(changed) {
@@ -32,14 +33,23 @@ pub fn leaves_owners_part(before: read Sail?, after: read Sail?) -> Bool {
     and now.confirmed.all(id => was.confirmed.has(id))
     and (now.sign_off() is none or now.sign_off() == was.sign_off())
 
-  // A measurement keeps what it had, and one that's new to the sheet starts with nothing.
+  // A measurement keeps what it had, and one that's new or different starts with nothing.
   keeps_the_rest = now.survey.sheet.measurements.all(it => {
-    is_old = was.survey.sheet.has_measurement(it.id)
-    now.survey.numbers.has(it.id) == (is_old and was.survey.numbers.has(it.id))
-      and now.confirmed.has(it.id) == (is_old and was.confirmed.has(it.id))
+    is_same = now.survey.sheet.asks_same_length(was.survey.sheet, it.id)
+    now.survey.numbers.has(it.id) == (is_same and was.survey.numbers.has(it.id))
+      and now.confirmed.has(it.id) == (is_same and was.confirmed.has(it.id))
   })
 
   gives_nothing and keeps_the_rest
+}
+
+// This binds the owner too, since a sailmaker may own the boat.
+pub fn keeps_numbers_in_place(before: read Sail?, after: read Sail?) -> Bool {
+  now = after else return true
+  was = before else return now.survey.numbers.is_empty()
+  now.survey.sheet.measurements.all(it => {
+    not now.survey.numbers.has(it.id) or now.survey.sheet.asks_same_length(was.survey.sheet, it.id)
+  })
 }
 
 // The owner isn't asked again for a number that's marked, so a false mark could hide a slip.

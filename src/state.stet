@@ -103,6 +103,14 @@ pub State is saved_state.Stored {
     kept_owners_part = tx.keeps_rule("only the owner enters numbers or signs off", owners_part)
     proved require kept_owners_part
 
+    in_place = sails.all_changes(
+      before.sails,
+      (_, was, now) => sail_rules.keeps_numbers_in_place(opened(was), opened(now)),
+    )
+    kept_in_place =
+      tx.keeps_rule("a number keeps the name and place that it was taken for", in_place)
+    proved require kept_in_place
+
     confirmed = sails.all_changes(
       before.sails,
       (_, was, now) => sail_rules.confirms_only_what_stayed(opened(was), opened(now)),

@@ -2,6 +2,7 @@
 // would notice if a rule were weakened or removed.
 import server/backend
 import ../share/checking { check_of, survey_of }
+import ../share/rig { Span }
 import ../share/sheet { Measurement, MeasurementDetails, Survey }
 import ./boat { BoatDetails }
 import ./history
@@ -159,6 +160,57 @@ test "a number goes with its measurement" {
   var left_behind = sail_of(good())
   left_behind.survey.numbers[4] = 50
   expect change("sam", was, left_behind) == "a number is for a measurement on the sheet"
+}
+
+// The sail with its first measurement edited, and all else as it was.
+fn edited(was: Sail, details: MeasurementDetails) -> Sail {
+  var now = copy was
+  now.survey.sheet.measurements[0].details = details
+  now
+}
+
+fn without_number(was: Sail, id: Int) -> Sail {
+  var now = copy was
+  now.set_number(id, none)
+  now
+}
+
+test "a number keeps the name and place that it was taken for" {
+  was = sail_of(good())
+  now = edited(
+    was,
+    each(
+      MeasurementDetails { name: "Leech" },
+      MeasurementDetails { name: "A length", span: Span {} },
+    ),
+  )
+  expect change("sam", was, without_number(now, 1)) is none
+  expect change("sam", was, now) == "only the owner enters numbers or signs off"
+
+  // Here Sam owns the boat, so he may both enter its numbers and edit its sheet.
+  var before = sample_state()
+  before.boats.put("tern", boat_of("sam"))
+  before.sails.insert("main", Private("sam", was))
+  for id in ["main", "new"] {
+    expect broken_rule(before, "sam", db => db.sails.put(id, Private("sam", now)))
+      == "a number keeps the name and place that it was taken for"
+  }
+}
+
+test "a sailmaker clears a number only by making its own measurement a different length" {
+  (rule, was) = ("only the owner enters numbers or signs off", sail_of(good()))
+  same = edited(
+    was,
+    each(
+      MeasurementDetails { name: " A LENGTH " },
+      MeasurementDetails { name: "A length", instructions: "Pull hard." },
+    ),
+  )
+  expect change("sam", was, same) is none
+  expect change("sam", was, without_number(same, 1)) == rule
+
+  renamed = without_number(edited(was, MeasurementDetails { name: "Leech" }), 1)
+  expect change("sam", was, without_number(renamed, 2)) == rule
 }
 
 test "only the owner marks a number as the same twice, or takes that mark off" {
