@@ -4,7 +4,6 @@
 - **Is a check that lacks a measurement a "failure", when choosing what to ask for?** We say no. It never passes, and it holds up the sign-off, but it casts no doubt on the numbers that are already there.
 - **What if the owner measures the likeliest culprit again, and gets the same number?** The spec would have us ask for it for ever. We ask for it first, and once it has come out the same twice, we go on to the other numbers in failing checks. The checks still fail until something changes. The mark lasts until the number changes, so it stays if the sailmaker then rewords how to measure it, and the owner isn't asked to follow the new wording. Should rewording clear it?
 - **May a sailmaker correct a number?** We say no, since the numbers are the owner's word. A sailmaker sends a message, or changes the check.
-- **Does rewording a measurement void its number?** We keep the number, so that fixing a typo doesn't send anyone back to the dock. It does withdraw the sign-off. To ask for a different length, the sailmaker adds a new measurement. But a sailmaker who swaps the names Luff and Leech has swapped their numbers, with every check still passing, and only the owner's next sign-off can catch that. Should a new name void the number?
 - **May a boat or a person be renamed after a cut?** We say yes, and the cut sail's page and ticket keep the names that it was cut under. Lists show today's names, so that the sail can be found. A sail that was cut by the first release saved no names, so it shows today's everywhere.
 - **Is there one loft, or several?** One for each server. All of its sailmakers see all of its boats.
 - **May two people have the same name?** We say yes, and the history shows only names. So an owner can call themselves Sam, write a message that reads as the sailmaker's, and change back. The true author is saved. Should each entry say whether it's the owner's or the loft's?
@@ -25,6 +24,7 @@ Measuring and cutting:
 - A check with a missing measurement never passes.
 - The owner is asked first for the measurement that's in the most failing checks, unless they've taken it again and got the same.
 - A number is saved for the measurement that the owner was asked for, or picked. Nothing that happens elsewhere puts another in its place.
+- A number is only ever shown, signed off or cut under the name and the place on the drawing that it was taken for. Changing a measurement's name, or its place in any way, clears its number and its "Same twice", and no other's. Changing it back restores nothing.
 - Nobody signs off until every measurement is in and every check passes.
 - A sign-off is for the exact numbers and the exact sheet that the owner was looking at. Changing a number, a measurement or a check withdraws it.
 - A sail is cut only on the numbers that its owner signed off, and that the sailmaker was looking at.
@@ -38,6 +38,7 @@ Measuring and cutting:
 - A sail takes its units from its boat when it's started, and keeps them. Lengths are whole millimeters or sixteenths of an inch, from 1 to 200,000 of them. Zero isn't a length.
 - A check says that some lengths add up to another, fit within another, or make a right angle with a given diagonal. A gap that equals the tolerance passes, and a diagonal is first rounded to the tape's nearest mark.
 - A sheet has up to 100 measurements, each with its own name, and up to 100 checks. A measurement can't be removed while a check uses it, and takes its number with it.
+- A name that differs only in capitals, or in spaces at its ends, is the same name. Swapping a measurement's two ends, or putting it on the drawing or taking it off, changes its place.
 - A measurement that no check uses is still needed for the sign-off.
 - A copied sheet comes without its numbers. If the units differ, its tolerances go to the nearest mark, up to the limit of 10,000 marks.
 - Of measurements in equally many failing checks, the one in the fewest passing checks is asked for first, and then the first on the sheet. Missing ones come after those, in the sheet's order.

@@ -75,14 +75,16 @@ pub fn Sail.set_number(edit self, id: Int, length: Length?) {
   @withdraw_sign_off()
 }
 
-// A measurement that has gone takes its number with it, and one that's new starts with none.
+// A measurement that has gone takes its number with it, and one that's new, or is now a different
+// length, starts with none.
 pub fn Sail.set_sheet(edit self, sheet: Sheet) {
   claim sail_rules.leaves_owners_part(old self, self)
   claim sail_rules.confirms_only_what_stayed(old self, self)
+  claim sail_rules.keeps_numbers_in_place(old self, self)
   claim sail_rules.has_no_stray_numbers(self)
 
-  @survey.numbers.retain((id, _) => sheet.has_measurement(id) and @survey.sheet.has_measurement(id))
-  @confirmed.retain(id => sheet.has_measurement(id) and @survey.sheet.has_measurement(id))
+  @survey.numbers.retain((id, _) => sheet.asks_same_length(@survey.sheet, id))
+  @confirmed.retain(id => sheet.asks_same_length(@survey.sheet, id))
   @survey.sheet = sheet
   @withdraw_sign_off()
 }
