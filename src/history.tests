@@ -4,7 +4,7 @@ import ./account { joined }
 import ./main { play }
 import ./measuring { enter, luff, reading }
 import ./orders { drafted, sent }
-import ./sheets { add_named, make, remove }
+import ./sheets { add_named, make, remove, swap_luff_and_leech }
 import ./sign_offs { mark_as_cut, rename_everything, sign, signed_off }
 
 test "the history tells who did what, newest first" with scenarios, test_tabs {
@@ -39,6 +39,24 @@ test "the history tells who did what, newest first" with scenarios, test_tabs {
       "Sam removed “Reef” from the sheet.",
       "Ann signed off.",
       "Sam marked the sail as cut.",
+    ]
+  })
+}
+
+test "the history gives a number that an edit cleared, and the name that it was taken for"
+    with scenarios, test_tabs {
+  play(() => {
+    order = signed_off()
+    swap_luff_and_leech(order)
+    told = order.ann.open_tab("/sails/{order.id}?tab=history").texts(css(".event"))
+    expect told[..7].reversed() == [
+      "Ann signed off.",
+      "Sam edited “Spare” on the sheet.",
+      "Sam cleared 10.350 m from Luff.",
+      "Sam withdrew the sign-off.",
+      "Sam edited “Luff” on the sheet.",
+      "Sam cleared 10.860 m from Leech.",
+      "Sam edited “Leech” on the sheet.",
     ]
   })
 }

@@ -56,6 +56,7 @@ fn describe(what: Happening, units: Units) -> Text {
   match what {
     :sent => "sent the sheet."
     :number_changed(change) => describe_number(change, units)
+    :voided(name, length) => "cleared {units.show(length)} from {name}."
     :confirmed(name) => "measured {name} again, and got the same."
     :added(name) => "added “{name}” to the sheet."
     :edited(name) => "edited “{name}” on the sheet."
