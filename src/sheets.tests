@@ -1,6 +1,6 @@
 import tasks
 import test_tabs { css }
-import server/scenarios
+import server/scenarios { wait }
 import ../share/sheet { CheckKind }
 import ./account { joined }
 import ./main { play }
@@ -336,6 +336,24 @@ test "a name in other capitals, or with spaces at its ends, keeps its number" wi
   })
 }
 
+test "the dialog that edits a measurement shows any number, and what would clear it"
+    with scenarios, test_tabs {
+  play(() => {
+    order = sent()
+    tab = order.sam.open_tab("/sails/{order.id}?tab=sheet")
+    enter(order, luff, 10_350)
+    tab.click("Edit Foot")
+    wait(15s)
+    expect tab.count(css("dialog .alert")) == 0
+
+    enter(order, foot, 3_280)
+    wait(15s)
+    expect tab.texts(css("dialog .alert")) == [
+      "It has been measured as 3.280 m. Changing its name or its place on the drawing clears that number. It stays if you change only how to take it, or the name's capitals or the spaces at its ends.",
+    ]
+  })
+}
+
 test "moving a measurement on the drawing clears its number, and moving it back restores nothing"
     with scenarios, test_tabs {
   play(() => {
@@ -343,6 +361,7 @@ test "moving a measurement on the drawing clears its number, and moving it back 
     tab = order.sam.open_tab("/sails/{order.id}?tab=sheet")
     for far_end in ["boom_end", "boom_band"] {
       tab.click("Edit Foot")
+      expect tab.has_text(css("dialog"), "3.280 m") == (far_end == "boom_end")
       tab.type("To", far_end)
       tab.click("Save")
       expect details_of(order, foot).span?.end.name == far_end and number(order, foot) is none

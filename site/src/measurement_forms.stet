@@ -1,6 +1,7 @@
 // The dialogs that add or edit one measurement.
 import editing { Draft }
 import widgets/dialog
+import ../../share/length { Length, Units }
 import ../../share/rig { Landmark }
 import ../../share/sheet { Measurement, MeasurementDetails }
 import ../../src/sheets
@@ -27,7 +28,7 @@ pub view NewMeasurementDialog(sail_id: Text, on.close) {
   </dialog.Dialog>
 }
 
-pub view EditMeasurementDialog(sail_id: Text, measurement: Measurement, on.close) {
+pub view EditMeasurementDialog(sail_id: Text, measurement: Measurement, length: Length?, units: Units, on.close) {
   var draft = Draft.of(measurement.details)
 
   <dialog.Dialog aria-label="Measurement" on.close={on.close()}>
@@ -40,9 +41,15 @@ pub view EditMeasurementDialog(sail_id: Text, measurement: Measurement, on.close
       }
     >
       <h2>"Edit the measurement"</h2>
-      <p class="muted">
-        "Any number that's been entered stays. To ask for a different length, add a new measurement."
-      </p>
+      if length is some(number) {
+        <div class="alert warning">
+          <p>
+            "It has been measured as " <strong>{units.show(number)}</strong>
+            ". Changing its name or its place on the drawing clears that number. "
+            "It stays if you change only how to take it, or the name's capitals or the spaces at its ends."
+          </p>
+        </div>
+      }
       <MeasurementFields details={edit @draft}/>
       <FormButtons submit="Save" on.cancel={on.close()}/>
     </form>

@@ -3,7 +3,8 @@ import calls
 import icons { Icon }
 import extra/sortable { Sortable }
 import widgets/dialog
-import ../../share/sheet { Check, Measurement, Sheet }
+import ../../share/length { Length }
+import ../../share/sheet { Check, Measurement, Numbers, Sheet }
 import ../../src/sails { ShownSail }
 import ../../src/sheets
 import ./check_forms { EditCheckDialog, NewCheckDialog }
@@ -18,12 +19,12 @@ pub view SheetEditor(sail: ShownSail) {
     <p class="alert warning">"Any change here withdraws {sail.owner}'s sign-off."</p>
   }
   <div class="columns">
-    <MeasurementsSection sail_id={@sail_id} sheet={@sheet}/>
+    <MeasurementsSection sail_id={@sail_id} sheet={@sheet} numbers={sail.snapshot.survey.numbers}/>
     <ChecksSection sail_id={@sail_id} sheet={@sheet}/>
   </div>
 }
 
-view MeasurementsSection(sail_id: Text, sheet: Sheet) {
+view MeasurementsSection(sail_id: Text, sheet: Sheet, numbers: Numbers) {
   var is_adding = false
 
   <section>
@@ -45,7 +46,7 @@ view MeasurementsSection(sail_id: Text, sheet: Sheet) {
       on.move={Server.sheets.move_measurement(sail_id, value.id, value.before)}
     >
       view row(measurement) {
-        <MeasurementRow sail_id={sail_id} sheet={sheet} measurement={measurement}/>
+        <MeasurementRow sail_id={sail_id} sheet={sheet} measurement={measurement} length={numbers.get(measurement.id)}/>
       }
     </Sortable>
     if @is_adding {
@@ -66,7 +67,7 @@ fn with_pending_moves(sail_id: Str, measurements: List<Measurement>) -> List<Mea
   rows
 }
 
-view MeasurementRow(sail_id: Text, sheet: Sheet, measurement: Measurement) {
+view MeasurementRow(sail_id: Text, sheet: Sheet, measurement: Measurement, length: Length?) {
   live decision = calls.deciding_on(measurement)
   live name = measurement.details.name
   live check_count = sheet.checks_on(measurement.id).size
@@ -90,6 +91,8 @@ view MeasurementRow(sail_id: Text, sheet: Sheet, measurement: Measurement) {
       <EditMeasurementDialog
         sail_id={sail_id}
         measurement={measurement}
+        length={length}
+        units={sheet.units}
         on.close={@is_editing = false}
       />
     }
