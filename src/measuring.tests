@@ -6,7 +6,7 @@ import ./account { joined }
 import ./main { play }
 import ./orders { drafted, Order, sent, start_sail }
 import ./standard_sheets { true_mainsail }
-import ./sheets { add_named, add_terms, remove, sheet_of }
+import ./sheets { add_named, add_terms, remove, sheet_of, swap_luff_and_leech }
 
 // The ids of three of the mainsail's measurements.
 pub const luff = 2
@@ -303,6 +303,23 @@ test "an owner is told what has become of their measurement, and goes on when th
     expect dock.is_visible("That measurement has been removed from the sheet.")
     dock.click("Go on to what's needed next")
     expect asked_for(dock) == ["To measure", "Batten"] and dock.is_focused("Meters")
+  })
+}
+
+test "a length that's on its way from the tape isn't saved under a name that was swapped in"
+    with scenarios, test_tabs {
+  play(() => {
+    order = sent()
+    tab = order.ann.open_tab("/sails/{order.id}")
+    tab.click(css(".name", text: "Luff"))
+    tab.type("Meters", "10.35")
+    swap_luff_and_leech(order)
+    wait(15s)
+    for _ in 0..2 {
+      if tab.is_visible("Save") { tab.click("Save") }
+    }
+
+    expect order.shown().snapshot.survey.numbers.is_empty()
   })
 }
 
