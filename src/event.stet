@@ -50,7 +50,9 @@ fn number_changes(was: Sail, now: Sail) -> List<Happening> {
     (id, name) = (measurement.id, Text(measurement.details.name))
     change = NumberChange { name, was: was.survey.numbers.get(id), now: now.survey.numbers.get(id) }
     if change.was != change.now {
-      if change.was is some(length) and was.survey.sheet.measurement(id) is some(earlier) and earlier != measurement {
+      if change.was is some(length)
+          and was.survey.sheet.measurement(id) is some(earlier)
+          and earlier != measurement {
         found.push(:voided(earlier.details.name, length))
       } else {
         found.push(:number_changed(change))

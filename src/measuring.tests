@@ -2,11 +2,15 @@ import tasks
 import test_tabs { BrowserTab, css }
 import server/scenarios { anonymous, becomes_true, kill, start, wait }
 import ../share/asking { next_request, Request }
+import ../share/rig { Span }
+import ../share/sheet { MeasurementDetails }
 import ./account { joined }
 import ./main { play }
 import ./orders { drafted, Order, sent, start_sail }
 import ./standard_sheets { true_mainsail }
-import ./sheets { add_named, add_terms, remove, sheet_of, swap_luff_and_leech }
+import ./sheets {
+  add_named, add_terms, details_of, remove, rename, revise, sheet_of, swap_luff_and_leech,
+}
 
 // The ids of three of the mainsail's measurements.
 pub const luff = 2
@@ -332,13 +336,27 @@ table Row | id: Int | truth: Length {
 }
 
 // What the loft, or someone with the owner's other phone, may do at any time.
-type Elsewhere = enter(Row) | slip(Row) | clear(Row) | move_last(Row) | remove(Row) | loosen
+type Elsewhere =
+  | enter(Row)
+  | slip(Row)
+  | clear(Row)
+  | move_last(Row)
+  | remove(Row)
+  | rename(Row)
+  | draw(Row)
+  | loosen
+
 type Meanwhile = List<Elsewhere> where it.size <= 3
 
 fn do_elsewhere(order: Order, change: Elsewhere) {
   is_there = match change {
-    :enter(row) | :slip(row) | :clear(row) | :move_last(row) | :remove(row) =>
-      sheet_of(order).has_measurement(row.id)
+    :enter(row)
+      | :slip(row)
+      | :clear(row)
+      | :move_last(row)
+      | :remove(row)
+      | :rename(row)
+      | :draw(row) => sheet_of(order).has_measurement(row.id)
     :loosen => not sheet_of(order).checks.is_empty()
   }
 
@@ -355,6 +373,9 @@ fn do_elsewhere(order: Order, change: Elsewhere) {
 
       remove(order, row.id)
     }
+    :rename(row) => rename(order, row.id, "new {details_of(order, row.id).name}")
+    :draw(row) =>
+      revise(order, row.id, MeasurementDetails { ..details_of(order, row.id), span: Span {} })
     :loosen => sheets.make(order, :loosen)
   }
 }
@@ -377,13 +398,16 @@ test "whatever happens elsewhere, a number is saved for what the owner went to m
     tab = order.ann.open_tab("/sails/{order.id}")
     var taken = request(order)?.id() else never
     if picked is some(row) and sheet_of(order).has_measurement(row.id) {
-      tab.click(css(".name", text: row.name))
+      tab.click(css(".name", text: details_of(order, row.id).name))
       taken = row.id
     }
 
+    asked = details_of(order, taken)
     for change in meanwhile { do_elsewhere(order, change) }
     wait(15s)
-    if not sheet_of(order).has_measurement(taken) {
+
+    // If what they went to measure is no longer on the sheet, there's nowhere to put their number.
+    if sheet_of(order).measurement(taken)?.details != asked {
       expect not tab.is_visible("Meters")
       return
     }

@@ -28,7 +28,13 @@ pub view NewMeasurementDialog(sail_id: Text, on.close) {
   </dialog.Dialog>
 }
 
-pub view EditMeasurementDialog(sail_id: Text, measurement: Measurement, length: Length?, units: Units, on.close) {
+pub view EditMeasurementDialog(
+  sail_id: Text,
+  measurement: Measurement,
+  length: Length?,
+  units: Units,
+  on.close,
+) {
   var draft = Draft.of(measurement.details)
 
   <dialog.Dialog aria-label="Measurement" on.close={on.close()}>

@@ -46,7 +46,12 @@ view MeasurementsSection(sail_id: Text, sheet: Sheet, numbers: Numbers) {
       on.move={Server.sheets.move_measurement(sail_id, value.id, value.before)}
     >
       view row(measurement) {
-        <MeasurementRow sail_id={sail_id} sheet={sheet} measurement={measurement} length={numbers.get(measurement.id)}/>
+        <MeasurementRow
+          sail_id={sail_id}
+          sheet={sheet}
+          measurement={measurement}
+          length={numbers.get(measurement.id)}
+        />
       }
     </Sortable>
     if @is_adding {
