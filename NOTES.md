@@ -43,6 +43,7 @@ Measuring and cutting:
 - A copied sheet comes without its numbers. If the units differ, its tolerances go to the nearest mark, up to the limit of 10,000 marks.
 - Of measurements in equally many failing checks, the one in the fewest passing checks is asked for first, and then the first on the sheet. Missing ones come after those, in the sheet's order.
 - If something else comes to be needed first while the owner is measuring, they get a button to go on to it. Reloading the page goes on to it too.
+- If the measurement that the owner has in hand gets another name or place, what they've typed is dropped, and they have to press a button before they can enter it.
 - Entering the same number again, saving a form unchanged, or changing a sail's name or date keeps the sign-off. Reordering the sheet withdraws it. Changing a number back doesn't restore it.
 - An owner can take back their sign-off until the sail is cut.
 - Marking a sail as cut can't be undone. Only then is there a cutting ticket, so that a printed one can't go out of date.

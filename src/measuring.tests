@@ -324,6 +324,13 @@ test "a length that's on its way from the tape isn't saved under a name that was
     }
 
     expect order.shown().snapshot.survey.numbers.is_empty()
+    expect asked_for(tab) == ["To measure", "Leech"]
+    expect tab.has_text(css(".in-hand .alert"), "since you were asked for “Luff”")
+
+    tab.click("Measure it as it is now")
+    expect tab.value("Meters") == "" and tab.is_focused("Meters")
+    answer(tab, "10.86")
+    expect number(order, luff) == 10_860
   })
 }
 

@@ -235,7 +235,7 @@ test "each kind of edit, and its undoing, clears just what the model does" with 
 // ## People acting at once
 
 // Each of these changes what a sign-off or a cut would be for.
-type Rival = new_number | cleared_number | new_measurement | removed_check
+type Rival = new_number | cleared_number | new_measurement | new_name | removed_check
 
 fn rival_call(order: Order, rival: Rival) -> Call {
   match rival {
@@ -244,6 +244,12 @@ fn rival_call(order: Order, rival: Rival) -> Call {
     :new_measurement => order.sam.new_call(
       Server.sheets.add_measurement(order.id, MeasurementDetails { name: "Reef" })
     )
+    :new_name => {
+      was = details_of(order, 1)
+      order.sam.new_call(
+        Server.sheets.update_measurement(order.id, 1, Edit.of(was, revised(was, :name)))
+      )
+    }
     :removed_check =>
       order.sam.new_call(Server.sheets.remove_check(order.id, Seen.of(sheet_of(order).checks[0])))
   }

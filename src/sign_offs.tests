@@ -6,7 +6,7 @@ import ./main { play }
 import ./measuring { enter, enter_all, luff, measured, number, reading }
 import ./orders { drafted, Order }
 import ./people { invited }
-import ./sheets { add_named, add_terms }
+import ./sheets { add_named, add_terms, swap_luff_and_leech }
 import ./sail { SailDetails }
 import ./boats { BoatDetails }
 
@@ -233,6 +233,22 @@ test "an owner is asked before a new number withdraws their sign-off" with scena
     tab.click("Sign off these numbers")
     tab.click("Take back my sign-off")
     expect order.status() is :agreed
+  })
+}
+
+test "a number that's waiting on that question isn't saved under a new name"
+    with scenarios, test_tabs {
+  play(() => {
+    order = signed_off()
+    tab = order.ann.open_tab("/sails/{order.id}")
+    tab.click(css(".name", text: "Luff"))
+    tab.type("Meters", "10.355")
+    tab.click("Save")
+    swap_luff_and_leech(order)
+    wait(each(0s, 15s))
+    if tab.is_visible("Change the number") { tab.click("Change the number") }
+    wait(15s)
+    expect number(order, luff) is none and tab.is_visible("Measure it as it is now")
   })
 }
 

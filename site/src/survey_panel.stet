@@ -66,6 +66,8 @@ pub view SurveyPanel(sail: ShownSail) {
 fn find(survey: Survey, id: Int?) -> Measurement? { survey.sheet.measurement(try id) }
 
 view InHand(sail: ShownSail, measurement: Measurement, on.done: Int) {
+  // If the loft makes this a different length, what the owner has read off the tape isn't for it.
+  var asked = measurement.details
   live survey = sail.snapshot.survey
   live length = @survey.numbers.get(measurement.id)
   live failing = failures(@survey, measurement.id)
@@ -97,7 +99,13 @@ view InHand(sail: ShownSail, measurement: Measurement, on.done: Int) {
           }
         </p>
       }
-      if sail.may_measure {
+      if sail.may_measure and not measurement.details.is_same_length(@asked) {
+        <p class="alert warning">
+          "The loft has changed this one's name or place since you were asked for “{@asked.name}”. "
+          "Look at it again before you enter a number."
+        </p>
+        <div><button on.click={@asked = measurement.details}>"Measure it as it is now"</button></div>
+      } else if sail.may_measure {
         <MeasureForm
           reading={Reading { sail_id: sail.snapshot.id, measurement, length: @length }}
           units={@survey.sheet.units}
