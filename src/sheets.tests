@@ -371,3 +371,26 @@ test "moving a measurement on the drawing clears its number, and moving it back 
     expect order.status() is :agreed
   })
 }
+
+test "new instructions keep the number, and clear that measurement's mark alone"
+    with scenarios, test_tabs {
+  play(() => {
+    order = measured()
+    for _ in 0..2 { enter(order, luff, 10_530) }
+    (dock, loft) =
+      (order.ann.open_tab("/sails/{order.id}"), order.sam.open_tab("/sails/{order.id}?tab=sheet"))
+    expect dock.is_visible("Same twice")
+      and asked_for(dock) == ["To measure again", "Masthead to deck"]
+
+    loft.click("Edit Luff")
+    loft.click("Save")
+    expect order.shown().confirmed == [luff]
+    reword(order, foot, "Pull the tape tight.")
+    expect order.shown().confirmed == [luff]
+
+    reword(order, luff, "Read it at the top of the boom.")
+    dock.reload()
+    expect number(order, luff) == 10_530 and not dock.is_visible("Same twice")
+    expect asked_for(dock) == ["To measure again", "Luff"]
+  })
+}

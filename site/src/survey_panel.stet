@@ -104,7 +104,9 @@ view InHand(sail: ShownSail, measurement: Measurement, on.done: Int) {
           "The loft has changed this one's name or place since you were asked for “{@asked.name}”. "
           "Look at it again before you enter a number."
         </p>
-        <div><button on.click={@asked = measurement.details}>"Measure it as it is now"</button></div>
+        <div>
+          <button on.click={@asked = measurement.details}>"Measure it as it is now"</button>
+        </div>
       } else if sail.may_measure {
         <MeasureForm
           reading={Reading { sail_id: sail.snapshot.id, measurement, length: @length }}
