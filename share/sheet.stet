@@ -88,6 +88,8 @@ pub fn Sheet.asks_same_length(self, earlier: Sheet, id: Int) -> Bool {
   now.details.is_same_length(was.details)
 }
 
+pub fn Sheet.instructions(self, id: Int) -> Instructions? { @measurement(id)?.details.instructions }
+
 // Whether all that a check compares is on this sheet.
 pub fn Sheet.can_judge(self, check: CheckDetails) -> Bool {
   @has_measurement(check.whole) and check.parts.all(id => @has_measurement(id))

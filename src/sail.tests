@@ -28,7 +28,7 @@ table Slip | size: Int {
 }
 
 // A sailmaker's edit of one measurement. Making it a second time undoes it.
-type Revision = name | capitals | place
+type Revision = name | capitals | place | wording
 
 fn toggle(edit made: Set<(Side, Revision)>, side: Side, revision: Revision) {
   if made.has((side, revision)) {
@@ -106,10 +106,8 @@ fn Model.apply(edit self, step: Step, on_old_screen: Model) -> Bool {
     :revise(side, revision) => {
       toggle(edit @revisions, side, revision)
       @is_signed = false
-      if revision is :name | :place {
-        @numbers[Int(side)] = none
-        @same_twice[Int(side)] = false
-      }
+      if revision is :name | :place { @numbers[Int(side)] = none }
+      if revision is not :capitals { @same_twice[Int(side)] = false }
     }
     :change_tolerance => {
       @tolerance = if @tolerance == 5 { 20 } else { 5 }
@@ -159,6 +157,7 @@ fn revised(was: MeasurementDetails, revision: Revision) -> MeasurementDetails {
       was.name.lower_ascii()
     }
     :place => now.span = if was.span is none { Span {} } else { none }
+    :wording => now.instructions = if was.instructions == "" { "Pull hard." } else { "" }
   }
 
   now

@@ -14,8 +14,8 @@ pub fn leaves_lofts_part(before: read Sail?, after: read Sail?) -> Bool {
 }
 
 // Whether this leaves alone all that only the owner may change. A number and its "Same twice" go
-// when their measurement does, or becomes a different length, and a sign-off may be withdrawn. None
-// of them may be given.
+// when their measurement does, or becomes a different length. The mark also goes when its
+// instructions change, and a sign-off may be withdrawn. None of them may be given.
 pub fn leaves_owners_part(before: read Sail?, after: read Sail?) -> Bool {
   // It never lets by a number or a mark that wasn't there before, even one that's off the sheet.
   claim if result and after is some(changed) {
@@ -36,8 +36,9 @@ pub fn leaves_owners_part(before: read Sail?, after: read Sail?) -> Bool {
   // A measurement keeps what it had, and one that's new or different starts with nothing.
   keeps_the_rest = now.survey.sheet.measurements.all(it => {
     is_same = now.survey.sheet.asks_same_length(was.survey.sheet, it.id)
+    is_reworded = now.survey.sheet.instructions(it.id) != was.survey.sheet.instructions(it.id)
     now.survey.numbers.has(it.id) == (is_same and was.survey.numbers.has(it.id))
-      and now.confirmed.has(it.id) == (is_same and was.confirmed.has(it.id))
+      and now.confirmed.has(it.id) == (is_same and not is_reworded and was.confirmed.has(it.id))
   })
 
   gives_nothing and keeps_the_rest
@@ -58,6 +59,7 @@ pub fn confirms_only_what_stayed(before: read Sail?, after: read Sail?) -> Bool 
   was = before else return now.confirmed.is_empty()
   now.confirmed.all(id => {
     now.survey.numbers.get(id) == was.survey.numbers.get(id)
+      and now.survey.sheet.instructions(id) == was.survey.sheet.instructions(id)
       and (was.confirmed.has(id) or was.survey.numbers.has(id))
   })
 }

@@ -224,6 +224,20 @@ test "only the owner marks a number as the same twice, or takes that mark off" {
     == rule
 }
 
+test "a sailmaker takes a mark off by rewording its own measurement, and can't leave it on" {
+  rule = "only the owner enters numbers or signs off"
+  was = Sail { ..sail_of(measured([300, 400, 711])), confirmed: [1, 2] }
+  reworded = edited(was, MeasurementDetails { name: "A length", instructions: "Pull hard." })
+  expect change("sam", was, Sail { ..reworded, confirmed: [2] }) is none
+  expect change("sam", was, Sail { ..reworded, confirmed: [] }) == rule
+  expect change("sam", was, reworded) == rule
+  expect not sail_rules.confirms_only_what_stayed(was, reworded)
+
+  in_capitals = edited(was, MeasurementDetails { name: "A LENGTH" })
+  expect change("sam", was, in_capitals) is none
+  expect change("sam", was, Sail { ..in_capitals, confirmed: [2] }) == rule
+}
+
 test "only a number that's unchanged is marked as the same twice" {
   was = Sail { ..sail_of(measured([300, 0, 711])), confirmed: [1] }
   now = each(
