@@ -2,7 +2,6 @@
 
 ## Open questions about the spec
 - **Is a check that lacks a measurement a "failure", when choosing what to ask for?** We say no. It never passes, and it holds up the sign-off, but it casts no doubt on the numbers that are already there.
-- **What if the owner measures the likeliest culprit again, and gets the same number?** The spec would have us ask for it for ever. We ask for it first, and once it has come out the same twice, we go on to the other numbers in failing checks. The checks still fail until something changes. The mark lasts until the number changes, so it stays if the sailmaker then rewords how to measure it, and the owner isn't asked to follow the new wording. Should rewording clear it?
 - **May a sailmaker correct a number?** We say no, since the numbers are the owner's word. A sailmaker sends a message, or changes the check.
 - **May a boat or a person be renamed after a cut?** We say yes, and the cut sail's page and ticket keep the names that it was cut under. Lists show today's names, so that the sail can be found. A sail that was cut by the first release saved no names, so it shows today's everywhere.
 - **Is there one loft, or several?** One for each server. All of its sailmakers see all of its boats.
@@ -22,9 +21,10 @@ Who may see and do what:
 
 Measuring and cutting:
 - A check with a missing measurement never passes.
-- The owner is asked first for the measurement that's in the most failing checks, unless they've taken it again and got the same.
+- The owner is asked first for the measurement that's in the most failing checks, unless they've taken it again and got the same. After that "Same twice", the asking moves on, and the checks still fail until something changes.
 - A number is saved for the measurement that the owner was asked for, or picked. Nothing that happens elsewhere puts another in its place.
 - A number is only ever shown, signed off or cut under the name and the place on the drawing that it was taken for. Changing a measurement's name, or its place in any way, clears its number and its "Same twice", and no other's. Changing it back restores nothing.
+- Changing only a measurement's instructions keeps its number, and clears its "Same twice". A sailmaker clears a number or a mark only in those two ways, or by removing its measurement.
 - Nobody signs off until every measurement is in and every check passes.
 - A sign-off is for the exact numbers and the exact sheet that the owner was looking at. Changing a number, a measurement or a check withdraws it.
 - A sail is cut only on the numbers that its owner signed off, and that the sailmaker was looking at.

@@ -76,7 +76,7 @@ pub fn Sail.set_number(edit self, id: Int, length: Length?) {
 }
 
 // A measurement that has gone takes its number with it, and one that's new, or is now a different
-// length, starts with none.
+// length, starts with none. One that's only reworded loses just its mark.
 pub fn Sail.set_sheet(edit self, sheet: Sheet) {
   claim sail_rules.leaves_owners_part(old self, self)
   claim sail_rules.confirms_only_what_stayed(old self, self)
@@ -84,7 +84,11 @@ pub fn Sail.set_sheet(edit self, sheet: Sheet) {
   claim sail_rules.has_no_stray_numbers(self)
 
   @survey.numbers.retain((id, _) => sheet.asks_same_length(@survey.sheet, id))
-  @confirmed.retain(id => sheet.asks_same_length(@survey.sheet, id))
+  @confirmed.retain(id => {
+    sheet.asks_same_length(@survey.sheet, id)
+      and sheet.instructions(id) == @survey.sheet.instructions(id)
+  })
+
   @survey.sheet = sheet
   @withdraw_sign_off()
 }
