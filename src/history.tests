@@ -1,9 +1,10 @@
+import calls { Edit }
 import test_tabs { css }
-import server/scenarios { becomes_true, move_clock }
+import server/scenarios { TestClient, becomes_true, move_clock }
 import ./account { joined }
 import ./main { play }
 import ./measuring { enter, luff, reading }
-import ./orders { drafted, sent }
+import ./orders { drafted, Order, sent }
 import ./sheets { add_named, make, remove, swap_luff_and_leech }
 import ./sign_offs { mark_as_cut, rename_everything, sign, signed_off }
 
@@ -118,5 +119,30 @@ test "the history says when each thing happened, without a mouse" with scenarios
     enter(order, luff, 10_350)
     tab = order.ann.open_tab("/sails/{order.id}?tab=history")
     expect tab.texts(css("li time")) == ["Mar 3, 2027, 11:00 AM", "Mar 1, 2027, 9:00 AM"]
+  })
+}
+
+// ## Which side an entry is from
+
+fn write_as(order: Order, author: TestClient, name: Str, text: Str) {
+  own_name = author.send(Server.account.my_name())
+  _ = author.send(Server.account.rename(Edit.of(own_name, name)))
+  author.send(Server.history.write(order.id, text))
+  _ = author.send(Server.account.rename(Edit.of(name, own_name)))
+}
+
+test "an owner who takes a sailmaker's name is still marked as the owner"
+    with scenarios, test_tabs {
+  play(() => {
+    order = sent()
+    write_as(order, order.ann, "Sam", "Go ahead, the luff is fine.")
+    write_as(order, order.sam, "Sam", "Please check the luff.")
+    write_as(order, order.ann, "Loft Sam", "Cut it.")
+
+    tab = each(order.ann, order.sam).open_tab("/sails/{order.id}?tab=history")
+    expect tab.texts(css("blockquote")).reversed()
+      == ["Go ahead, the luff is fine.", "Please check the luff.", "Cut it."]
+    expect tab.texts(css(".event strong")).reversed() == ["Sam", "Sam", "Sam", "Loft Sam"]
+    expect tab.texts(css(".mark")).reversed() == ["Loft", "Owner", "Loft", "Owner"]
   })
 }
