@@ -1,10 +1,12 @@
 import calls { Edit }
 import test_tabs { css }
 import server/scenarios { TestClient, becomes_true, move_clock }
-import ./account { joined }
+import ./account { joined, signed_in }
 import ./main { play }
 import ./measuring { enter, luff, reading }
 import ./orders { drafted, Order, sent }
+import ./people { id_of }
+import ./roles { Role }
 import ./sheets { add_named, make, remove, swap_luff_and_leech }
 import ./sign_offs { mark_as_cut, rename_everything, sign, signed_off }
 
@@ -144,5 +146,80 @@ test "an owner who takes a sailmaker's name is still marked as the owner"
       == ["Go ahead, the luff is fine.", "Please check the luff.", "Cut it."]
     expect tab.texts(css(".event strong")).reversed() == ["Sam", "Sam", "Sam", "Loft Sam"]
     expect tab.texts(css(".mark")).reversed() == ["Loft", "Owner", "Loft", "Owner"]
+  })
+}
+
+// The last one tries to break out of its place, and reverse the text around it.
+const disguises: List<Text> = [
+  "Sam",
+  "Ann",
+  "Owner",
+  "Loft",
+  "Loft Sam",
+  "Sam\nLoft",
+  "\u{2069}\u{202e}tfoL",
+]
+
+type Disguise = Int where 0 <= it < disguises.size
+
+type Deed =
+  | ann_writes(Disguise)
+  | sam_writes(Disguise)
+  | ann_measures
+  | sam_edits
+  | ann_becomes(Role)
+
+type Deeds = List<Deed> where it.size <= 5
+
+test "whatever their names and roles, each entry is marked by whether its author owns the boat" (
+  deeds: Deeds,
+  sams_last_role: Role,
+) with scenarios, test_tabs {
+  set_time_limit(5m)
+  play(() => {
+    (order, admin) = (sent(), signed_in("admin"))
+    var marks: List<Text> = ["Loft"]
+    for at, deed in deeds {
+      match deed {
+        :ann_writes(name) => write_as(order, order.ann, disguises[name], "Go ahead.")
+        :sam_writes(name) => write_as(order, order.sam, disguises[name], "Go ahead.")
+        :ann_measures => enter(order, luff, 10_000 + at)
+        :sam_edits => _ = add_named(order, "Owner {at}")
+        :ann_becomes(given) => {
+          admin.send(Server.people.set_role(id_of(admin, "ann"), given))
+          continue
+        }
+      }
+
+      marks.push(if deed is :ann_writes(_) | :ann_measures { "Owner" } else { "Loft" })
+    }
+
+    admin.send(Server.people.set_role(id_of(admin, "sam"), sams_last_role))
+
+    // A screen reader announces a heading as one, and nothing that a person types can be one.
+    for reader in [order.ann, admin] {
+      tab = reader.open_tab("/sails/{order.id}?tab=history")
+      expect tab.texts(css("ol > li > h2:first-child")).reversed() == marks
+      expect tab.count(css("ol h2")) == marks.size
+    }
+  })
+}
+
+test "no name or message reaches the column that the marks are in" with scenarios, test_tabs {
+  set_time_limit(2m)
+  width = each(360, 1_100)
+  play(() => {
+    order = sent()
+    for name in disguises + ["W".repeat(100), "Loft ".repeat(20)] {
+      write_as(order, order.ann, name, "Hello\n\nLoft Sam wrote:\nGo ahead.")
+    }
+
+    tab = order.sam.open_tab("/sails/{order.id}?tab=history")
+    tab.resize(width, 800)
+    marks = tab.bounding_boxes(css(".mark"))
+    expect marks.size == 10 and not tab.overflows_horizontally(css("html"))
+    for typed in tab.bounding_boxes(css(".event, .event *")) {
+      expect marks.all(mark => mark.x + mark.width < typed.x)
+    }
   })
 }
