@@ -5,7 +5,6 @@
 - **May a sailmaker correct a number?** We say no, since the numbers are the owner's word. A sailmaker sends a message, or changes the check.
 - **May a boat or a person be renamed after a cut?** We say yes, and the cut sail's page and ticket keep the names that it was cut under. Lists show today's names, so that the sail can be found. A sail that was cut by the first release saved no names, so it shows today's everywhere.
 - **Is there one loft, or several?** One for each server. All of its sailmakers see all of its boats.
-- **May two people have the same name?** We say yes, and the history shows only names. So an owner can call themselves Sam, write a message that reads as the sailmaker's, and change back. The true author is saved. Should each entry say whether it's the owner's or the loft's?
 - **Who hears from an owner once their sailmaker has left?** Nobody is mailed. A sign-off still shows on the board, but a message shows only on its sail. Should another sailmaker take the sail over, or the admins be mailed?
 - **Should strangers be able to join?** We say yes. Each can add only 25 boats, but some 4,000 accounts could add enough to stop the loft's first screen from loading. An owner who has a sail can write messages and set off mail without limit, until they're disabled. To have only people whom the loft invites, change share/joining.stet.
 - **Is "fits within" enough of a check on a length?** It only catches a slip in one direction. The standard mainsail has no other check on "Mast to backstay", so 40.2 m passes for 4.02 m, and the editor doesn't warn of that.
@@ -16,6 +15,7 @@ Who may see and do what:
 - An owner sees and changes only their own boats, and those boats' measurements. They can't tell that anyone else's exist.
 - Only a boat's owner enters its numbers, marks one as "Same twice" or signs them off.
 - A sailmaker sees every boat and sail. Only a sailmaker starts a sail, writes its list of measurements and checks (its *sheet*), cancels it, or marks it as cut.
+- Nobody can make a history entry look as if it came from the other side. Every entry is marked "Owner" if its author owns that boat, and "Loft" otherwise, in a way that no name can imitate, on screen or read aloud.
 - An admin is a sailmaker who also gives out roles.
 - A boat never changes hands, and a sail never moves to another boat, or goes back to being a draft.
 
@@ -49,5 +49,5 @@ Measuring and cutting:
 - Marking a sail as cut can't be undone. Only then is there a cutting ticket, so that a printed one can't go out of date.
 - Canceling a sail deletes its numbers and its history.
 - A due date is only a reminder. A sail that isn't cut shows as late from the next day.
-- A sail's history begins when it's sent. Messages can be written from then on, even after the cut. Each entry keeps the name that its author had at the time.
+- A sail's history begins when it's sent. Messages can be written from then on, even after the cut. Each entry keeps the name that its author had at the time, and two people may have the same name. All that a sailmaker does to their own boat's sail is marked "Owner".
 - The owner is mailed when the loft sends, cuts or cancels their sail, withdraws its sign-off, or writes. The sailmaker who started it is mailed when the owner signs off, withdraws that, or writes. A run of messages from one person, each within an hour of the last, sends one mail.

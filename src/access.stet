@@ -108,6 +108,12 @@ pub fn sails(db: State, user: User) -> List<(Text, Sail)> {
 
 // A sail's latest events, by id, with the newest first.
 pub fn events(db: State, user: User, sail_id: Str, count: Size) -> List<(Text, Event)> {
+  claim if succeeds {
+    every listed in result {
+      db.events.row((sail_id, listed.0)) is some(stored) and open(user, stored) == listed.1
+    }
+  }
+
   _ = sail(db, user, sail_id, :read)
   db.events.all()
     .under(sail_id)

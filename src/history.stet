@@ -8,16 +8,29 @@ import ./notices
 import ./sail { Sail }
 import ./state { State }
 
-pub data ShownEvent { key id: Text, at: Moment, author: Text, what: Happening }
+// Anyone may take any name, so only `is_by_owner` tells which side an entry is from.
+pub data ShownEvent { key id: Text, at: Moment, author: Text, is_by_owner: Bool, what: Happening }
 pub data History { events: List<ShownEvent>, has_earlier: Bool }
 
 // Gives the newest first.
 export query latest(user: User, db: State, sail_id: Text, count: u16) -> History {
+  // An entry is the owner's exactly when the owner made it, whatever anyone's name or role is.
+  claim if succeeds {
+    every shown in result.events {
+      db.events.row((sail_id, shown.id)) is some(stored)
+        and access.open(user, stored) is some(saved)
+        and shown.what == saved.what
+        and shown.is_by_owner == (db.sails.row(sail_id)?.owner == saved.author_id)
+    }
+  }
+
   found = access.events(db, user, sail_id, Int(count) + 1)
+  owner_id = owner_of(db, sail_id)
   events = found[..min(found.size, Int(count))].map(((id, saved)) => ShownEvent {
     id,
     at: saved.at,
     author: saved.author else account.name_of(db, saved.author_id),
+    is_by_owner: saved.author_id == owner_id,
     what: saved.what,
   })
 

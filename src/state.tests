@@ -335,6 +335,21 @@ test "a sail that was cut before names were saved is shown with today's" {
   expect history.latest(backend.fake_user("ann"), db, "main", 1).events[0].author == "Sam"
 }
 
+test "an entry that was saved without a name is marked too" {
+  var db = sample_state()
+  db.sails.insert("main", Private("ann", sail_of(good())))
+  for (id, author_id) in [("1", "sam"), ("2", "ann")] {
+    db.events.insert(("main", id), Private("ann", Event {
+      at: Moment.epoch(),
+      author_id,
+      what: :message("Hello"),
+    }))
+  }
+
+  told = history.latest(backend.fake_user("ann"), db, "main", 2)
+  expect told.events.map(it => it.is_by_owner) == [true, false]
+}
+
 test "a sail keeps its boat and its units" {
   var now = sail_of(good())
   if each(true, false) { now.boat_id = "dinghy" } else { now.survey.sheet.units = :imperial }

@@ -1,6 +1,15 @@
 .history { max-width: 46rem; gap: 2rem }
-li { flex-wrap: wrap; align-items: baseline; row-gap: 0.125rem }
-.event { display: block; flex: 1 1 20rem; overflow-wrap: anywhere }
+li { display: grid; grid-template-columns: 4rem minmax(0, 1fr) auto; align-items: baseline; row-gap: 0.125rem }
+.mark { justify-self: start; font-family: inherit; letter-spacing: normal }
+
+/* A name mustn't pile accents on another entry, or reverse the words that follow it. */
+.event { display: block; overflow-wrap: anywhere; overflow: clip }
+.event > strong { display: inline-block }
+
+@media (width < 40rem) {
+  li { grid-template-columns: 4rem minmax(0, 1fr) }
+  time { grid-column: 2 }
+}
 
 blockquote {
   margin: 0.4rem 0 0;

@@ -42,8 +42,14 @@ pub view HistoryPanel(sail_id: Text, units: Units) {
   </div>
 }
 
+// The mark comes first, in a column of its own, and is read aloud as a heading. A name is only text
+// in the next column, so it can't pass for one.
 view EventRow(shown: ShownEvent, units: Units) {
   <li>
+    <h2 class="mark badge" class.primary={not shown.is_by_owner}>
+      if shown.is_by_owner { "Owner" } else { "Loft" }
+    </h2>
+    <span class="sr-only">"Under the name: "</span>
     <div class="event">
       <strong>{shown.author}</strong>" {describe(shown.what, units)}"
       if shown.what is :message(text) { <blockquote>{text}</blockquote> }
