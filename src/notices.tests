@@ -2,8 +2,8 @@ import server/scenarios { Checkpoint, checkpoint, wait }
 import ./account { signed_in }
 import ./main { play }
 import ./measuring { enter, enter_all, luff, measured }
-import ./orders { drafted, sent }
-import ./people { id_of }
+import ./orders { drafted, Order, sent, start_sail }
+import ./people { id_of, invited }
 import ./sheets { make }
 import ./sign_offs { mark_as_cut, sign }
 import ./history
@@ -70,5 +70,61 @@ test "someone who is no longer a sailmaker isn't mailed" with scenarios {
     admin.send(Server.people.set_role(id_of(admin, "sam"), :owner))
     order.ann.send(Server.sign_offs.give(seen))
     expect mail_to("sam", since).is_empty()
+  })
+}
+
+// ## Once the sailmaker who started a sail has left
+
+// Kim has started this one. Sam and Lee are the only admins who can sign in.
+fn started_by_kim() -> Order {
+  (first, (kim, _), _) = (drafted(), invited("Kim", :sailmaker), invited("Lee", :admin))
+  order = Order { ..first, id: start_sail(kim, first.boat_id, "Mainsail") }
+  signed_in("admin").send(Server.people.set_role(id_of(order.sam, "sam"), :admin))
+  disable(order, "admin")
+  kim.send(Server.orders.send(order.seen()))
+  enter_all(order)
+  wait(30s)
+  order
+}
+
+fn disable(order: Order, name: Str) {
+  order.sam.send(Server.people.set_disabled(id_of(order.sam, name), true))
+}
+
+fn give_role(order: Order, name: Str, role: Role) {
+  order.sam.send(Server.people.set_role(id_of(order.sam, name), role))
+}
+
+fn write(order: Order, text: Str) { order.ann.send(Server.history.write(order.id, text)) }
+
+// Whom an action sets off mail to, with a name for each mail.
+fn mailed_by(action: fn()) -> List<Text> {
+  since = checkpoint()
+  action()
+  wait(30s)
+  since.outgoing_calls("MAIL ").map(it => Text(it.text.cut(' ').1?.cut('@').0 else never)).sorted()
+}
+
+test "an owner's message goes to the admins once their sailmaker is disabled" with scenarios {
+  play(() => {
+    order = started_by_kim()
+    expect mailed_by(() => write(order, "Hello.")) == ["kim"]
+    disable(order, "kim")
+    wait(2h)
+    since = checkpoint()
+    expect mailed_by(() => write(order, "Don't cut yet, I have a new boom.")) == ["lee", "sam"]
+    expect mail_to("lee", since) == ["Ann has written to you about “Mainsail”, for Tern."]
+    expect mailed_by(() => write(order, "It's longer.")).is_empty()
+  })
+}
+
+test "the admins who can sign in stand in for a sailmaker only while she isn't one" with scenarios {
+  play(() => {
+    order = started_by_kim()
+    give_role(order, "kim", :owner)
+    disable(order, "lee")
+    expect mailed_by(() => sign(order)) == ["sam"]
+    give_role(order, "kim", :sailmaker)
+    expect mailed_by(() => order.ann.send(Server.sign_offs.take_back(order.seen()))) == ["kim"]
   })
 }
