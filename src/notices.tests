@@ -1,4 +1,4 @@
-import server/scenarios { Checkpoint, checkpoint, wait }
+import server/scenarios { Checkpoint, checkpoint, kill, set_peer, start, wait }
 import ./account { signed_in }
 import ./main { play }
 import ./measuring { enter, enter_all, luff, measured }
@@ -126,5 +126,101 @@ test "the admins who can sign in stand in for a sailmaker only while she isn't o
     expect mailed_by(() => sign(order)) == ["sam"]
     give_role(order, "kim", :sailmaker)
     expect mailed_by(() => order.ann.send(Server.sign_offs.take_back(order.seen()))) == ["kim"]
+  })
+}
+
+data Standing { role: Role, is_disabled: Bool }
+type Deed = write | sign | take_back | change_a_signed_number
+
+test "whoever has left, and whenever, the loft hears once of what an owner does" (
+  kim: Standing,
+  lee: Standing,
+  anns_role: Role,
+  deed: Deed,
+  is_mail_held_up: Bool,
+) with scenarios {
+  set_time_limit(5m)
+  play(() => {
+    order = started_by_kim()
+    order.sam.send(Server.people.invite("Max", "max@example.com", :admin))  // He never accepts.
+    give_role(order, "ann", anns_role)
+    if deed is :take_back | :change_a_signed_number { sign(order) }
+    wait(30s)
+
+    mailed = mailed_by(() => {
+      if is_mail_held_up {
+        set_peer("smtp", :down)
+        act(order, deed)
+      }
+
+      for (name, standing) in [("kim", kim), ("lee", lee)] {
+        give_role(order, name, standing.role)
+        if standing.is_disabled { disable(order, name) }
+      }
+
+      if is_mail_held_up {
+        kill()
+        start([])
+        set_peer("smtp", :ok)
+        wait(15m)
+      } else {
+        act(order, deed)
+      }
+    })
+
+    if kim.role is not :owner and not kim.is_disabled {
+      expect mailed == ["kim"]
+    } else if lee.role is :admin and not lee.is_disabled {
+      expect mailed == ["lee", "sam"]
+    } else {
+      expect mailed == ["sam"]
+    }
+  })
+}
+
+fn act(order: Order, deed: Deed) {
+  match deed {
+    :write => write(order, "Hello.")
+    :sign => sign(order)
+    :take_back => order.ann.send(Server.sign_offs.take_back(order.seen()))
+    :change_a_signed_number => enter(order, luff, 10_351)
+  }
+}
+
+test "an admin who leaves while a mail waits doesn't get it, and the others get it once"
+    with scenarios {
+  play(() => {
+    order = started_by_kim()
+    disable(order, "kim")
+    mailed = mailed_by(() => {
+      set_peer("smtp", :down)
+      sign(order)
+      wait(30s)
+      if each(true, false) { disable(order, "lee") } else { give_role(order, "lee", :sailmaker) }
+      set_peer("smtp", :ok)
+      wait(15m)
+    })
+
+    expect mailed == ["sam"]
+  })
+}
+
+test "someone who started their own sail isn't mailed, and is heard once they've left the loft"
+    with scenarios {
+  play(() => {
+    first = started_by_kim()
+    give_role(first, "ann", :sailmaker)
+    order = Order { ..first, id: start_sail(first.ann, first.boat_id, "Jib") }
+    expect mailed_by(() => order.ann.send(Server.orders.send(order.seen()))).is_empty()
+    give_role(order, "ann", :owner)
+    expect mailed_by(() => write(order, "Who has this now?")) == ["lee", "sam"]
+  })
+}
+
+test "mail for an owner who is disabled goes to nobody else" with scenarios {
+  play(() => {
+    order = started_by_kim()
+    disable(order, "ann")
+    expect mailed_by(() => order.sam.send(Server.history.write(order.id, "Hello?"))).is_empty()
   })
 }
