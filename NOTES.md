@@ -5,7 +5,6 @@
 - **May a sailmaker correct a number?** We say no, since the numbers are the owner's word. A sailmaker sends a message, or changes the check.
 - **May a boat or a person be renamed after a cut?** We say yes, and the cut sail's page and ticket keep the names that it was cut under. Lists show today's names, so that the sail can be found. A sail that was cut by the first release saved no names, so it shows today's everywhere.
 - **Is there one loft, or several?** One for each server. All of its sailmakers see all of its boats.
-- **Who hears from an owner once their sailmaker has left?** Nobody is mailed. A sign-off still shows on the board, but a message shows only on its sail. Should another sailmaker take the sail over, or the admins be mailed?
 - **Should strangers be able to join?** We say yes. Each can add only 25 boats, but some 4,000 accounts could add enough to stop the loft's first screen from loading. An owner who has a sail can write messages and set off mail without limit, until they're disabled. To have only people whom the loft invites, change share/joining.stet.
 - **Is "fits within" enough of a check on a length?** It only catches a slip in one direction. The standard mainsail has no other check on "Mast to backstay", so 40.2 m passes for 4.02 m, and the editor doesn't warn of that.
 
@@ -51,3 +50,5 @@ Measuring and cutting:
 - A due date is only a reminder. A sail that isn't cut shows as late from the next day.
 - A sail's history begins when it's sent. Messages can be written from then on, even after the cut. Each entry keeps the name that its author had at the time, and two people may have the same name. All that a sailmaker does to their own boat's sail is marked "Owner".
 - The owner is mailed when the loft sends, cuts or cancels their sail, withdraws its sign-off, or writes. The sailmaker who started it is mailed when the owner signs off, withdraws that, or writes. A run of messages from one person, each within an hour of the last, sends one mail.
+- While that sailmaker is disabled or is no longer a sailmaker, each of their mails goes once to every admin who can sign in. That's judged when the mail is sent, and leaves out an admin who is only invited. It holds even if they started the sail for their own boat.
+- Nobody is mailed about their own action. So if the only admin is the boat's owner, and its sailmaker has left, nobody is mailed.

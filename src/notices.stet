@@ -6,6 +6,7 @@ import smtp
 import server/backend { Tx }
 import server/jobs
 import server/mail
+import server/members { Member }
 import ./account
 import ./event { Happening }
 import ./mail_settings { Mailer }
@@ -34,7 +35,15 @@ pub table news_of(what: Happening) -> News? {
 
 News is Json
 
-data Notice { recipient_id: Text, is_for_loft: Bool, news: News, text: Text, sail_id: Text }
+data Notice {
+  recipient_id: Text,
+  is_for_loft: Bool,
+  news: News,
+  text: Text,
+  sail_id: Text,
+  actor_id: Text? = none,      // whose action it reports, unless an earlier release queued it
+  is_passed_on: Bool = false,  // to an admin, from a sailmaker who has left
+}
 
 Notice is Json { is_saved = true }
 
@@ -50,14 +59,13 @@ pub fn queue(db: State, edit tx: Tx, sail_id: Str, about: Sail, news: News) {
   its_boat = db.boats.get(about.boat_id) else panic("a boat that has sails isn't removed")
   is_for_loft = tx.user_id == its_boat.owner_id
   recipient_id = if is_for_loft { about.sailmaker_id } else { its_boat.owner_id }
-  if recipient_id == tx.user_id { return }
-
   notice = Notice {
     recipient_id,
     is_for_loft,
     news,
     text: "{account.name_of(db, tx.user_id)} {news.deed} “{about.details.name}”, for {its_boat.details.name}.",
     sail_id,
+    actor_id: tx.user_id,
   }
 
   Notices {}.add(edit tx, recipient_id, notice)
@@ -67,17 +75,17 @@ pub fn queue(db: State, edit tx: Tx, sail_id: Str, about: Sail, news: News) {
 // settings.
 pub fn send_all() {
   (mailer, site_url) = (mail_settings.mailer(), mail_settings.site_url()) catch _ { return }
-  Notices {}.run_calls(database, :one_peer, job => send(mailer, site_url, job))
+  Notices {}.run(database, :one_peer, job => send(mailer, site_url, job), pass_on)
 }
 
-fn send(mailer: Mailer, site_url: Href, job: jobs.Job<Notice>) {
-  notice = job.value
+type Delivery = done | recipient_has_left
 
-  // Someone who has left the loft no longer hears about its sails.
-  recipient = database.members().get(notice.recipient_id) else return
-  if recipient.disabled or (notice.is_for_loft and recipient.role < Role.sailmaker.rank()) {
-    return
-  }
+// Someone may leave while their mail waits, so that's looked up at each try.
+fn send(mailer: Mailer, site_url: Href, job: jobs.Job<Notice>) -> Delivery {
+  notice = job.value
+  recipient = database.members().get(notice.recipient_id) else return :recipient_has_left
+  if not may_receive(recipient, notice) { return :recipient_has_left }
+  if recipient.id == notice.actor_id { return :done }
 
   address = smtp.Address.parse_international(recipient.name)
     else fail jobs.give_up(error.other("bad address"))
@@ -89,6 +97,34 @@ fn send(mailer: Mailer, site_url: Href, job: jobs.Job<Notice>) {
   }
 
   jobs.require_sent(mail.try_send_smtp(mailer.relay, job.idempotency_key, message))
+  :done
+}
+
+fn may_receive(member: Member, notice: Notice) -> Bool {
+  if member.disabled { return false }
+
+  // Someone who is only invited has no password yet, and so can't sign in.
+  if notice.is_passed_on {
+    return member.role >= Role.admin.rank() and not member.invited
+  }
+
+  not notice.is_for_loft or member.role >= Role.sailmaker.rank()
+}
+
+// Gives each admin a copy of what a sailmaker who has left would have had. This is saved in the
+// change that removes the notice, and a copy isn't passed on again, so nobody gets two.
+fn pass_on(edit db: State, edit tx: Tx, notice: Notice, delivery: Delivery) {
+  if delivery is :done or not notice.is_for_loft or notice.is_passed_on { return }
+  actor_id = if notice.actor_id is none {
+    db.sails.get(notice.sail_id)?.owner
+  } else {
+    notice.actor_id
+  }
+
+  passed_on = Notice { ..notice, actor_id, is_passed_on: true }
+  for admin in tx.members.list().items.filter(it => may_receive(it, passed_on)) {
+    Notices {}.add(edit tx, admin.id, Notice { ..passed_on, recipient_id: admin.id })
+  }
 }
 
 fn link_for(notice: Notice, site_url: Href) -> Href {
