@@ -1,25 +1,21 @@
 # Notes
 
 ## Open questions about the spec
-- **Is a check that lacks a measurement a "failure", when choosing what to ask for?** We say no. It never passes, and it holds up the sign-off, but it casts no doubt on the numbers that are already there.
-- **May a sailmaker correct a number?** We say no, since the numbers are the owner's word. A sailmaker sends a message, or changes the check.
-- **May a boat or a person be renamed after a cut?** We say yes, and the cut sail's page and ticket keep the names that it was cut under. Lists show today's names, so that the sail can be found. A sail that was cut by the first release saved no names, so it shows today's everywhere.
-- **Is there one loft, or several?** One for each server. All of its sailmakers see all of its boats.
-- **Should strangers be able to join?** We say yes. Each can add only 25 boats, but some 4,000 accounts could add enough to stop the loft's first screen from loading. An owner who has a sail can write messages and set off mail without limit, until they're disabled. To have only people whom the loft invites, change share/joining.stet.
-- **Is "fits within" enough of a check on a length?** It only catches a slip in one direction. The standard mainsail has no other check on "Mast to backstay", so 40.2 m passes for 4.02 m, and the editor doesn't warn of that.
+- **Should the owner be mailed when an edit clears a number?** We say no, unless it withdraws their sign-off, as with any edit. The sail shows the number as missing, and its history says why.
+- **Does a run of messages start afresh when the sailmaker leaves?** We say no, since the admins get just the mails that the sailmaker would have had. So they aren't told of a message that comes within an hour of one that the sailmaker was told of.
 
 ## Rules that must always hold
 Who may see and do what:
 - A visitor sees nothing but the sign-in form.
 - An owner sees and changes only their own boats, and those boats' measurements. They can't tell that anyone else's exist.
-- Only a boat's owner enters its numbers, marks one as "Same twice" or signs them off.
+- Only a boat's owner enters its numbers, marks one as "Same twice" or signs them off. A sailmaker never enters or corrects a number on another's boat.
 - A sailmaker sees every boat and sail. Only a sailmaker starts a sail, writes its list of measurements and checks (its *sheet*), cancels it, or marks it as cut.
 - Nobody can make a history entry look as if it came from the other side. Every entry is marked "Owner" if its author owns that boat, and "Loft" otherwise, in a way that no name can imitate, on screen or read aloud.
 - An admin is a sailmaker who also gives out roles.
 - A boat never changes hands, and a sail never moves to another boat, or goes back to being a draft.
 
 Measuring and cutting:
-- A check with a missing measurement never passes.
+- A check with a missing measurement never passes. It isn't a failure when choosing what to ask for.
 - The owner is asked first for the measurement that's in the most failing checks, unless they've taken it again and got the same. After that "Same twice", the asking moves on, and the checks still fail until something changes.
 - A number is saved for the measurement that the owner was asked for, or picked. Nothing that happens elsewhere puts another in its place.
 - A number is only ever shown, signed off or cut under the name and the place on the drawing that it was taken for. Changing a measurement's name, or its place in any way, clears its number and its "Same twice", and no other's. Changing it back restores nothing.
@@ -30,12 +26,14 @@ Measuring and cutting:
 - Once a sail is cut, its record never changes and is never deleted. That includes the boat's details and the names on its ticket.
 
 ## Other rules that a user would notice
-- Anyone can join as an owner. Sailmakers can invite and disable owners. An invitation can't be withdrawn while its invitee has a boat.
-- An owner can add boats until they have 25, and a sailmaker can add any number for them.
+- There's one loft to a server.
+- Anyone can join as an owner. Sailmakers can invite and disable owners. Nothing limits an owner's messages or the mail that they set off, so one who floods the loft gets disabled. An invitation can't be withdrawn while its invitee has a boat.
+- An owner can add boats until they have 25, and a sailmaker can add any number for them. Nothing limits the accounts, and some 4,000 with 25 boats each would stop the loft's first screen from loading.
 - An owner or a sailmaker can edit a boat, and can remove one that has no sails. A draft counts, so an owner can learn that way that there is one.
 - A new sail is a draft, which its owner can't see until a sailmaker sends it. An empty sheet can't be sent, and a sent one can't be emptied.
 - A sail takes its units from its boat when it's started, and keeps them. Lengths are whole millimeters or sixteenths of an inch, from 1 to 200,000 of them. Zero isn't a length.
 - A check says that some lengths add up to another, fit within another, or make a right angle with a given diagonal. A gap that equals the tolerance passes, and a diagonal is first rounded to the tape's nearest mark.
+- "Fits within" looks in one direction only. The standard mainsail has no other check on "Mast to backstay", so 40.2 m passes for 4.02 m.
 - A sheet has up to 100 measurements, each with its own name, and up to 100 checks. A measurement can't be removed while a check uses it, and takes its number with it.
 - A name that differs only in capitals, or in spaces at its ends, is the same name. Swapping a measurement's two ends, or putting it on the drawing or taking it off, changes its place.
 - A measurement that no check uses is still needed for the sign-off.
@@ -46,6 +44,7 @@ Measuring and cutting:
 - Entering the same number again, saving a form unchanged, or changing a sail's name or date keeps the sign-off. Reordering the sheet withdraws it. Changing a number back doesn't restore it.
 - An owner can take back their sign-off until the sail is cut.
 - Marking a sail as cut can't be undone. Only then is there a cutting ticket, so that a printed one can't go out of date.
+- Boats and people may be renamed after a cut. The cut sail's page and ticket keep the names that it was cut under, and lists show today's. A sail that the first release cut saved no names, so it shows today's everywhere.
 - Canceling a sail deletes its numbers and its history.
 - A due date is only a reminder. A sail that isn't cut shows as late from the next day.
 - A sail's history begins when it's sent. Messages can be written from then on, even after the cut. Each entry keeps the name that its author had at the time, and two people may have the same name. All that a sailmaker does to their own boat's sail is marked "Owner".
