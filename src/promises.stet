@@ -33,6 +33,12 @@ pub fn recording(user: User, edit db: State, edit tx: Tx, seen: Seen<Reading>, l
     }
   }
 
+  // It's saved under the name, the place and the instructions that came with it.
+  claim if succeeds {
+    access.saved_sail(db, user, seen.value.sail_id) is some(now)
+      and now.survey.sheet.measurement(seen.value.measurement.id) == seen.value.measurement
+  }
+
   measuring.record(user, edit db, edit tx, seen, length)
 }
 
