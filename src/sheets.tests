@@ -349,7 +349,7 @@ test "the dialog that edits a measurement shows any number, and what would clear
     enter(order, foot, 3_280)
     wait(15s)
     expect tab.texts(css("dialog .alert")) == [
-      "It has been measured as 3.280 m. Changing its name or its place on the drawing clears that number. It stays if you change only how to take it, or the name's capitals or the spaces at its ends.",
+      "It has been measured as 3.280 m. Changing its name or its place on the drawing clears that number. New instructions or capitals don't.",
     ]
   })
 }

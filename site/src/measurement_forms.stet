@@ -52,7 +52,7 @@ pub view EditMeasurementDialog(
           <p>
             "It has been measured as " <strong>{units.show(number)}</strong>
             ". Changing its name or its place on the drawing clears that number. "
-            "It stays if you change only how to take it, or the name's capitals or the spaces at its ends."
+            "New instructions or capitals don't."
           </p>
         </div>
       }
