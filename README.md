@@ -4,6 +4,8 @@ A sail loft's portal. A sailmaker lists the measurements that a sail needs, with
 
 It has standard sheets for three kinds of sail, a drawing of where each tape goes, meters or feet and inches, and a history with messages for each sail. NOTES.md has its rules.
 
+Changing a measurement's name, or its place on the drawing, clears its number. Changing only its instructions doesn't, so **instructions that are rewritten to mean another length keep the old number.** To ask for another length, change the name too. A number whose measurement was renamed under an earlier release also stays as it is.
+
 ## Starting it
 
     ADMIN_EMAIL=you@example.com ADMIN_PASSWORD=a-long-password stet run --watch
@@ -19,7 +21,9 @@ The proofs take Stet's store and sign-in at their word, and say nothing of a cal
 For every change that the server can make, including by a call that's added later (src/state.stet, src/sail_rules.stet):
 - An owner changes only their own boats and sails. Neither changes hands, a sail stays on its boat, and a boat that has sails isn't removed.
 - An owner who has 25 boats can't add another.
-- Only a boat's owner enters its numbers, marks one as "Same twice" or signs them off. A number is saved only for a measurement on the sheet, and a measurement that the loft adds starts with none. That it has an id of its own is only checked. A mark goes when its number changes. Nothing stops a sailmaker from renaming a measurement that has a number.
+- Only a boat's owner enters its numbers, marks one as "Same twice" or signs them off. A number is saved only for a measurement on the sheet, and a measurement that the loft adds starts with none. That it has an id of its own is only checked. A mark goes when its number or its instructions change.
+- No number stays through a change to its measurement's name or its place on the drawing, even on a sailmaker's own boat. Names are compared by Stet's `unicode.name_key`, and that this ignores capitals and spaces at the ends is only tested.
+- On another's boat, a sailmaker clears a number only by removing its measurement, or changing that one's name or place. They clear a mark only in those ways, or by changing that one's instructions.
 - Only a sailmaker starts or cancels a sail, changes its sheet or marks it as cut. A sail that's been sent never goes back to being a draft.
 - Nobody signs off until every measurement is in and every check passes.
 - A change to a number or the sheet leaves the sail with no sign-off. A sign-off is given for what was already saved, and is never rewritten.
@@ -31,11 +35,12 @@ For the functions that decide (share/checking.stet, share/asking.stet):
 - The count of failing checks that a measurement is in is exact. The one that's chosen to be taken again has the highest, leaving out any that came out the same twice, and a tie goes to the one in the fewest passing checks. A further tie is only tested.
 - Failing that, the first measurement on the sheet that has no number is chosen, and nothing is chosen only when none is missing. That the page then asks for what was chosen is only tested.
 
-For today's calls (src/promises.stet, src/sign_offs.stet, src/sails.stet, src/access.stet):
-- A number that's accepted is saved as it came, and changes no other on its sheet. A sail's page is sent the numbers that are saved. That the page sends it for the measurement that it asked for is only tested.
+For today's calls (src/promises.stet, src/sign_offs.stet, src/sails.stet, src/history.stet, src/access.stet):
+- A number that's accepted is saved as it came, under the name and place that came with it, and changes no other on its sheet. A sail's page is sent the numbers that are saved. That the page sends it for the measurement that it asked for is only tested.
 - What's saved as signed off or as cut is the sheet and the numbers that came with the call. That the page sends the ones that it showed is only tested.
 - An owner is let in to their own sail from when it's sent until it's cut, and the decision to sign off or cut refuses no screen that's up to date and ready. That the whole call then goes through is only tested.
 - What's sent for a cut sail's page and ticket doesn't change when its boat is edited or anyone is renamed. This leaves out a sail that was cut by the first release, which saved no names.
+- Each history entry that's sent to a page is marked as the owner's exactly when its saved author owns the boat. That the true author is saved is checked on every call, and how the mark is shown is only tested.
 - An owner is refused a draft, and another's boat or sail. A call about another's gets the very refusal that it would if there were no such thing. Another's boat or sail makes no difference to the reply for any sail's page, nor another's boat to the reply for any boat's.
 - The boats that are found for an owner's lists are all of theirs and no others. No query can look inside a saved sail or its history unless it's for that owner or a sailmaker. That no list, history or mail gives away anything else is only tested.
 
@@ -50,7 +55,7 @@ The proofs about changes don't cover rows that another release saved. A new rele
 ## What's only tested
 All the rest, including that each allowed action works, that a visitor sees nothing, who gives out roles, everything on the page, reading and showing lengths, the standard sheets, what the history says, the mail and the accounts.
 
-src/state.tests breaks each rule on purpose, since one that allows too much would be proved too. src/sail.tests compares the server with a plain model on generated steps, and races changes against a sign-off and a cut. src/access.tests plays scenes with and without another owner's boat, sail or number, and compares all that an outsider is sent. src/measuring.tests changes a sail while its owner is measuring, and checks where their number goes. Other tests cover screens that are out of date, the widest names, lost replies and crashes.
+src/state.tests breaks each rule on purpose, since one that allows too much would be proved too. src/sail.tests compares the server with a plain model on generated steps, and races changes against a sign-off and a cut. src/access.tests plays scenes with and without another owner's boat, sail or number, and compares all that an outsider is sent. src/measuring.tests changes a sail while its owner is measuring, and checks where their number goes. src/history.tests draws names and roles and checks each entry's mark, though nobody has tried that with a real screen reader. src/notices.tests draws who has left the loft, and when, and checks who is mailed. Other tests cover screens that are out of date, the widest names, lost replies and crashes.
 
 The standard sheets' wording and tolerances are ours, so have a sailmaker review them.
 
