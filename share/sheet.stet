@@ -88,7 +88,12 @@ pub fn Sheet.asks_same_length(self, earlier: Sheet, id: Int) -> Bool {
   now.details.is_same_length(was.details)
 }
 
-pub fn Sheet.instructions(self, id: Int) -> Instructions? { @measurement(id)?.details.instructions }
+pub fn Sheet.instructions(self, id: Int) -> Instructions? {
+  // The same goes for this.
+  claim if @measurement(id) is some(found) { result == found.details.instructions }
+
+  @measurement(id)?.details.instructions
+}
 
 // Whether all that a check compares is on this sheet.
 pub fn Sheet.can_judge(self, check: CheckDetails) -> Bool {

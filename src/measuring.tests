@@ -334,6 +334,17 @@ test "a length that's on its way from the tape isn't saved under a name that was
   })
 }
 
+test "a name in other capitals leaves what the owner has typed" with scenarios, test_tabs {
+  play(() => {
+    order = sent()
+    tab = order.ann.open_tab("/sails/{order.id}")
+    tab.type("Meters", "11.45")
+    rename(order, 1, "MASTHEAD TO DECK")
+    wait(15s)
+    expect asked_for(tab) == ["To measure", "MASTHEAD TO DECK"] and tab.value("Meters") == "11.45"
+  })
+}
+
 // The first two should add up to the third, and no check uses the fourth.
 table Row | id: Int | truth: Length {
   fore    | 1       | 300
