@@ -1,6 +1,7 @@
 # Notes
 
 ## Open questions about the spec
+- **What of a number whose measurement was renamed or moved before that cleared it?** It stays, since old data doesn't say what kind of edit was made. On a sail that isn't cut yet, look in its history for an edit that came after the number.
 - **Should the owner be mailed when an edit clears a number?** We say no, unless it withdraws their sign-off, as with any edit. The sail shows the number as missing, and its history says why.
 - **Does a run of messages start afresh when the sailmaker leaves?** We say no, since the admins get just the mails that the sailmaker would have had. So they aren't told of a message that comes within an hour of one that the sailmaker was told of.
 
