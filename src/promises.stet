@@ -213,6 +213,7 @@ pub fn anothers_sail_is_refused_as_missing(
 
   if not is_hidden_from(user, db.sails.get(call.sail_id())?.owner) { return proof_only(true) }
   before = outcome(() => call.make(user, edit db, edit tx))
+  prove before is :refused(_)
   db.sails.remove(call.sail_id())
   after = outcome(() => call.make(user, edit db, edit tx))
   proof_only(before is :refused(_) and identical(before, after))
