@@ -1,9 +1,7 @@
 # Notes
 
 ## Open questions about the spec
-- **What of a number whose measurement was renamed or moved before that cleared it?** It stays, since old data doesn't say what kind of edit was made. On a sail that isn't cut yet, look in its history for an edit that came after the number.
-- **Should the owner be mailed when an edit clears a number?** We say no, unless it withdraws their sign-off, as with any edit. The sail shows the number as missing, and its history says why.
-- **Does a run of messages start afresh when the sailmaker leaves?** We say no, since the admins get just the mails that the sailmaker would have had. So they aren't told of a message that comes within an hour of one that the sailmaker was told of.
+None.
 
 ## Rules that must always hold
 Who may see and do what:
@@ -11,18 +9,21 @@ Who may see and do what:
 - An owner sees and changes only their own boats, and those boats' measurements. They can't tell that anyone else's exist.
 - Only a boat's owner enters its numbers, marks one as "Same twice" or signs them off. A sailmaker never enters or corrects a number on another's boat.
 - A sailmaker sees every boat and sail. Only a sailmaker starts a sail, writes its list of measurements and checks (its *sheet*), cancels it, or marks it as cut.
+- Only a sailmaker sets a range or accepts a number. Accepting never changes a number or makes a cross-check pass.
 - Nobody can make a history entry look as if it came from the other side. Every entry is marked "Owner" if its author owns that boat, and "Loft" otherwise, in a way that no name can imitate, on screen or read aloud.
 - An admin is a sailmaker who also gives out roles.
 - A boat never changes hands, and a sail never moves to another boat, or goes back to being a draft.
 
 Measuring and cutting:
 - A check with a missing measurement never passes. It isn't a failure when choosing what to ask for.
-- The owner is asked first for the measurement that's in the most failing checks, unless they've taken it again and got the same. After that "Same twice", the asking moves on, and the checks still fail until something changes.
+- The owner is asked first for the measurement with the most failures, which are its failing checks, and one more if it's "Unexpected". That's unless they've taken it again and got the same. After that "Same twice", the asking moves on, and the checks still fail until something changes.
 - A number is saved for the measurement that the owner was asked for, or picked. Nothing that happens elsewhere puts another in its place.
 - A number is only ever shown, signed off or cut under the name and the place on the drawing that it was taken for. Changing a measurement's name, or its place in any way, clears its number and its "Same twice", and no other's. Changing it back restores nothing.
 - Changing only a measurement's instructions keeps its number, and clears its "Same twice". A sailmaker clears a number or a mark only in those two ways, or by removing its measurement.
 - Nobody signs off until every measurement is in and every check passes.
-- A sign-off is for the exact numbers and the exact sheet that the owner was looking at. Changing a number, a measurement or a check withdraws it.
+- No sail is signed off or cut with a number outside its range, unless a sailmaker has accepted that very number against that very range.
+- An acceptance is for the number and the range that the sailmaker was looking at. It ends when either changes or goes, when the "Same twice" goes, or when a sailmaker takes it back before the cut. Changing things back doesn't restore it, and it's never copied.
+- A sign-off is for the exact numbers, sheet and acceptances that the owner was looking at. Changing a number, a measurement, a range or a check withdraws it, and so does the end of an acceptance.
 - A sail is cut only on the numbers that its owner signed off, and that the sailmaker was looking at.
 - Once a sail is cut, its record never changes and is never deleted. That includes the boat's details and the names on its ticket.
 
@@ -34,12 +35,21 @@ Measuring and cutting:
 - A new sail is a draft, which its owner can't see until a sailmaker sends it. An empty sheet can't be sent, and a sent one can't be emptied.
 - A sail takes its units from its boat when it's started, and keeps them. Lengths are whole millimeters or sixteenths of an inch, from 1 to 200,000 of them. Zero isn't a length.
 - A check says that some lengths add up to another, fit within another, or make a right angle with a given diagonal. A gap that equals the tolerance passes, and a diagonal is first rounded to the tape's nearest mark.
-- "Fits within" looks in one direction only. The standard mainsail has no other check on "Mast to backstay", so 40.2 m passes for 4.02 m.
+- "Fits within" looks in one direction only. The standard mainsail has no other check on "Mast to backstay", so without a range 40.2 m passes for 4.02 m.
 - A sheet has up to 100 measurements, each with its own name, and up to 100 checks. A measurement can't be removed while a check uses it, and takes its number with it.
 - A name that differs only in capitals, or in spaces at its ends, is the same name. Swapping a measurement's two ends, or putting it on the drawing or taking it off, changes its place.
+- A number whose measurement was renamed or moved under a release that didn't clear it stays, since old data doesn't say what kind of edit was made.
 - A measurement that no check uses is still needed for the sign-off.
-- A copied sheet comes without its numbers. If the units differ, its tolerances go to the nearest mark, up to the limit of 10,000 marks.
-- Of measurements in equally many failing checks, the one in the fewest passing checks is asked for first, and then the first on the sheet. Missing ones come after those, in the sheet's order.
+- A sailmaker may give any measurement a range, change it or remove it. Both ends are needed, they may be equal, and both count as inside. Standard sheets have none.
+- Changing a range keeps the number and its "Same twice", and doesn't interrupt an owner who is typing one. A range stays when its measurement is renamed or moved, and goes when that's removed.
+- The owner's screen shows a range only while its measurement has a number, and the history never gives one. It isn't a secret, though: their browser is sent it, and a sailmaker sees their own boat's in the sheet's editor.
+- A number outside its range is saved, and marked "Unexpected", with the range and how far over or under it is. The sail is then "Checks failing".
+- Once an unexpected number is "Same twice", any sailmaker may accept it, even on their own boat, with a reason of up to 200 characters that isn't blank. It's then marked "Accepted", and its range is no longer a failure. To change the reason, take it back and accept it again.
+- Both reviews and the cutting ticket show each accepted number with its range, the reason, and who accepted it, under their name at the time. The history records each acceptance, with its number and reason, and each ending.
+- While any unexpected number is "Same twice" and not accepted, the sail is "Loft to decide", whatever else is failing or missing. The owner is told which numbers, and can go on measuring. The loft's first screen counts those sails apart from the ones that are with their owners or failing, and lists them just after the ones that are ready to cut.
+- A length or a tolerance is never split across lines, or parted from its unit. What people type is shown as they typed it.
+- A copied sheet comes without its numbers. If the units differ, its tolerances go to the nearest mark, up to the limit of 10,000 marks, and its ranges to the nearest mark that's a valid length.
+- Of measurements with equally many failures, the one in the fewest passing checks is asked for first, and then the first on the sheet. Being inside a range isn't a passing check. Missing ones come after those, in the sheet's order.
 - If something else comes to be needed first while the owner is measuring, they get a button to go on to it. Reloading the page goes on to it too.
 - If the measurement that the owner has in hand gets another name or place, what they've typed is dropped, and they have to press a button before they can enter it.
 - Entering the same number again, saving a form unchanged, or changing a sail's name or date keeps the sign-off. Reordering the sheet withdraws it. Changing a number back doesn't restore it.
@@ -50,5 +60,8 @@ Measuring and cutting:
 - A due date is only a reminder. A sail that isn't cut shows as late from the next day.
 - A sail's history begins when it's sent. Messages can be written from then on, even after the cut. Each entry keeps the name that its author had at the time, and two people may have the same name. All that a sailmaker does to their own boat's sail is marked "Owner".
 - The owner is mailed when the loft sends, cuts or cancels their sail, withdraws its sign-off, or writes. The sailmaker who started it is mailed when the owner signs off, withdraws that, or writes. A run of messages from one person, each within an hour of the last, sends one mail.
+- That sailmaker is also mailed when the owner's reading makes the sail "Loft to decide", and the owner when a sailmaker's acceptance or edit ends that. No other way into or out of it sends a mail of its own.
+- An edit that clears a number mails nobody for that. The sail shows the number as missing, and its history says why.
 - While that sailmaker is disabled or is no longer a sailmaker, each of their mails goes once to every admin who can sign in. That's judged when the mail is sent, and leaves out an admin who is only invited. It holds even if they started the sail for their own boat.
+- A run of messages doesn't start afresh when the sailmaker leaves, so the admins aren't told of one that comes within an hour of one that the sailmaker was told of.
 - Nobody is mailed about their own action. So if the only admin is the boat's owner, and its sailmaker has left, nobody is mailed.
