@@ -23,22 +23,26 @@ pub fn Units.convert(self, steps: Size, to: Units) -> Size {
   if to is :imperial { (steps * 80 + 63) / 127 } else { (steps * 127 + 40) / 80 }
 }
 
+// A space that a line can't break at, so that a length stays in one piece with its units.
+const tie = "\u{a0}"
+
 // Gives "12.450 m" or "40 ft 10 1/4 in".
 pub fn Units.show(self, steps: Size) -> Text {
-  if self is :metric { return "{steps / 1000}.{(steps % 1000).zero_pad(3)} m" }
+  if self is :metric { return "{steps / 1000}.{(steps % 1000).zero_pad(3)}{tie}m" }
   if steps < steps_per_foot { return show_inches(steps) }
-  "{steps / steps_per_foot} ft {show_inches(steps % steps_per_foot)}"
+  "{steps / steps_per_foot}{tie}ft{tie}{show_inches(steps % steps_per_foot)}"
 }
 
 // For a difference or a tolerance, which reads better as "20 mm" than as "0.020 m".
 pub fn Units.show_small(self, steps: Size) -> Text {
-  if self is :metric and steps < 1000 { "{steps} mm" } else { @show(steps) }
+  if self is :metric and steps < 1000 { "{steps}{tie}mm" } else { @show(steps) }
 }
 
 fn show_inches(steps: Size) -> Text {
   (whole, sixteenths) = (steps / steps_per_inch, steps % steps_per_inch)
-  if sixteenths == 0 { return "{whole} in" }
-  if whole == 0 { "{fraction(sixteenths)} in" } else { "{whole} {fraction(sixteenths)} in" }
+  if sixteenths == 0 { return "{whole}{tie}in" }
+  part = "{fraction(sixteenths)}{tie}in"
+  if whole == 0 { part } else { "{whole}{tie}{part}" }
 }
 
 // Gives some sixteenths in their lowest terms, such as "3/4".

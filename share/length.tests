@@ -1,12 +1,15 @@
-expect Units.metric.show(12_450) == "12.450 m"
-expect Units.metric.show(45) == "0.045 m"
-expect Units.metric.show_small(999) == "999 mm"
-expect Units.metric.show_small(1_000) == "1.000 m"
-expect Units.imperial.show(7_844) == "40 ft 10 1/4 in"
-expect Units.imperial.show(192) == "1 ft 0 in"
-expect Units.imperial.show(191) == "11 15/16 in"
-expect Units.imperial.show_small(6) == "3/8 in"
-expect Units.imperial.show_small(0) == "0 in"
+// The text with a no-break space for each space.
+pub fn tied(text: Str) -> Text { text.replace(" ", "\u{a0}") }
+
+expect Units.metric.show(12_450) == tied("12.450 m")
+expect Units.metric.show(45) == tied("0.045 m")
+expect Units.metric.show_small(999) == tied("999 mm")
+expect Units.metric.show_small(1_000) == tied("1.000 m")
+expect Units.imperial.show(7_844) == tied("40 ft 10 1/4 in")
+expect Units.imperial.show(192) == tied("1 ft 0 in")
+expect Units.imperial.show(191) == tied("11 15/16 in")
+expect Units.imperial.show_small(6) == tied("3/8 in")
+expect Units.imperial.show_small(0) == tied("0 in")
 
 test "meters are read with a point or a comma" {
   expect read_meters(each("12.45", "12,45", " 12.450 ", "012.45")) == 12_450
@@ -30,13 +33,13 @@ test "feet and inches are read with either left blank" {
 }
 
 test "every length in meters reads back as it's shown" (length: Length) {
-  expect read_meters(Units.metric.show(length).replace(" m", "")) == length
+  expect read_meters(Units.metric.show(length).replace(tied(" m"), "")) == length
 }
 
 // Adds up text such as "40 ft 10 1/4 in", in sixteenths, as someone would at the cutting table.
 fn read_off_ticket(shown: Str) -> Int {
   var total = 0, pending = 0
-  for word in shown.words() {
+  for word in shown.split_text(tied(" ")) {
     if word is "ft" | "in" {
       total += pending * if word == "ft" { 12 } else { 1 }
       pending = 0
@@ -61,4 +64,8 @@ test "feet and inches are saved and shown as the length that was typed" (feet: u
 
 test "no two lengths are shown alike" (units: Units, length: Length, step: u8) {
   expect units.show(length) != units.show(length + step + 1)
+}
+
+test "no length has a space that a line could break at" (units: Units, length: Length) {
+  expect not units.show(length).has(' ') and not units.show_small(length).has(' ')
 }

@@ -174,13 +174,14 @@ test "failing checks come first with their working, on both screens" with scenar
     tab = each(order.ann, order.sam).open_tab("/sails/{order.id}")
     enter(order, luff, 10_130)
     expect becomes_true(15s, () => asked_for(tab) == ["To measure again", "Luff"])
-    expect tab.has_text(css(".so-far"), "It stands at 10.130 m, and is in 2 failing checks.")
+    expect tab.has_text(css(".so-far"), "It stands at 10.130\u{a0}m, and is in 2 failing checks.")
     expect tab.texts(css(".formula")) == [
       "Luff + Boom height = Masthead to deck, within 20 mm",
       "Diagonal of Luff and Foot = Leech, within 60 mm",
       "Foot + Band to boom end = Boom length, within 10 mm",
       "Boom length ≤ Mast to backstay",
     ]
+    expect tab.screen().contains("within 20\u{a0}mm")
     expect tab.texts(css(".verdict")) == [
       "Fails: 11.230 m against 11.450 m, 220 mm under.",
       "Fails: 10.648 m against 10.860 m, 212 mm under.",

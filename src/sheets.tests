@@ -361,7 +361,7 @@ test "moving a measurement on the drawing clears its number, and moving it back 
     tab = order.sam.open_tab("/sails/{order.id}?tab=sheet")
     for far_end in ["boom_end", "boom_band"] {
       tab.click("Edit Foot")
-      expect tab.has_text(css("dialog"), "3.280 m") == (far_end == "boom_end")
+      expect tab.has_text(css("dialog"), "3.280\u{a0}m") == (far_end == "boom_end")
       tab.type("To", far_end)
       tab.click("Save")
       expect details_of(order, foot).span?.end.name == far_end and number(order, foot) is none
