@@ -14,13 +14,24 @@ const max_steps = 200_000
 // Zero isn't a length, so that it can't stand in for one that nobody took.
 pub type Length = Int where 1 <= it <= max_steps
 
+// What the loft expects a length to be. Both ends count as inside.
+pub data LengthRange { shortest: Length, longest: Length } where shortest <= longest
+
 const steps_per_inch = 16
 const steps_per_foot = 12 * steps_per_inch
 
-// A sixteenth of an inch is exactly 127/80 mm. This rounds, so it's only for tolerances.
+// A sixteenth of an inch is exactly 127/80 mm. This rounds, so it's never for an owner's number.
 pub fn Units.convert(self, steps: Size, to: Units) -> Size {
   if to == self { return steps }
   if to is :imperial { (steps * 80 + 63) / 127 } else { (steps * 127 + 40) / 80 }
+}
+
+// Each end goes to the nearest mark that's a length.
+pub fn Units.convert_range(self, range: LengthRange, to: Units) -> LengthRange {
+  LengthRange {
+    shortest: min(max_steps, @convert(range.shortest, to)),
+    longest: min(max_steps, @convert(range.longest, to)),
+  }
 }
 
 // A space that a line can't break at, so that a length stays in one piece with its units.
@@ -36,6 +47,10 @@ pub fn Units.show(self, steps: Size) -> Text {
 // For a difference or a tolerance, which reads better as "20 mm" than as "0.020 m".
 pub fn Units.show_small(self, steps: Size) -> Text {
   if self is :metric and steps < 1000 { "{steps}{tie}mm" } else { @show(steps) }
+}
+
+pub fn Units.show_range(self, range: LengthRange) -> Text {
+  "{@show(range.shortest)} to {@show(range.longest)}"
 }
 
 fn show_inches(steps: Size) -> Text {

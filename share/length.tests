@@ -69,3 +69,20 @@ test "no two lengths are shown alike" (units: Units, length: Length, step: u8) {
 test "no length has a space that a line could break at" (units: Units, length: Length) {
   expect not units.show(length).has(' ') and not units.show_small(length).has(' ')
 }
+
+test "a range is converted to the nearest marks that are lengths" (range: LengthRange) {
+  // In eightieths of a millimeter, a millimeter is 80 and a sixteenth of an inch is 127.
+  (from, to, mark, new_mark) =
+    each((Units.metric, Units.imperial, 80, 127), (Units.imperial, Units.metric, 127, 80))
+  converted = from.convert_range(range, to)
+  for (was, now) in [(range.shortest, converted.shortest), (range.longest, converted.longest)] {
+    for other in [now - 1, now + 1] {
+      if Length.of(other) is none { continue }
+      expect (now * new_mark - was * mark).abs() <= (other * new_mark - was * mark).abs()
+    }
+  }
+
+  expect from.convert_range(range, from) == range
+}
+
+expect Units.metric.convert_range(LengthRange { shortest: 1, longest: 1 }, :imperial).shortest == 1

@@ -1,6 +1,6 @@
 // A sail's sheet is the sailmaker's list of what to measure, and of how the numbers should agree.
 import unicode
-import ./length { Length, Units }
+import ./length { Length, LengthRange, Units }
 import ./rig { Span }
 
 pub type Title = Text
@@ -56,6 +56,7 @@ pub data Sheet {
   measurements: List<Measurement> = [],
   checks: List<Check> = [],
   next_id: Int = 1,
+  ranges: Map<Int, LengthRange> = Map(),  // by the ids of the measurements that have one
 }
 
 pub fn Sheet.has_measurement(self, id: Int) -> Bool {
@@ -117,12 +118,14 @@ pub fn Sheet.add_check(edit self, details: CheckDetails) {
   @next_id += 1
 }
 
-// The same sheet for another tape, with each tolerance at that tape's nearest mark.
+// The same sheet for another tape, with each tolerance and range at that tape's nearest mark.
 pub fn Sheet.in_units(self, units: Units) -> Sheet {
   var converted = Sheet { ..self, units }
   for edit check in converted.checks {
     check.details.tolerance = min(max_tolerance, @units.convert(check.details.tolerance, units))
   }
+
+  for id, range in @ranges { converted.ranges[id] = @units.convert_range(range, units) }
 
   converted
 }

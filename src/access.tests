@@ -11,7 +11,7 @@ import ./measuring { enter, reading }
 import ./orders { drafted, Order, sent, start_sail }
 import ./people { invited }
 import ./sail { SailDetails }
-import ./sheets { add_named }
+import ./sheets { add_named, Expectation, give_range }
 import ./sign_offs { mark_as_cut, sign }
 import ./history
 import ./standard_sheets
@@ -98,6 +98,9 @@ fn try_editing_a_sheet(outsider: TestClient, sail_id: Str, sheet: Sheet) {
   replies = [
     outsider.post_call(Server.sheets.update_measurement(sail_id, measurement.id, rewording)),
     outsider.post_call(Server.sheets.remove_measurement(sail_id, Seen.of(measurement))),
+    outsider.post_call(
+      Server.sheets.set_range(sail_id, Seen.of(Expectation { measurement, range: none }), none)
+    ),
     outsider.post_call(Server.sheets.add_check(sail_id, check.details)),
     outsider.post_call(Server.sheets.update_check(sail_id, check.id, loosening)),
   ]
@@ -163,6 +166,7 @@ fn make_sails(name: Str, owner: TestClient, sailmaker: TestClient) {
     )
 
     sailmaker.send(Server.sheets.move_measurement(order.id, luff + 1, luff))
+    give_range(order, luff, 10_250, 10_450)
     sailmaker.send(Server.orders.send(order.seen()))
     for id in [luff, luff + 1] { enter(order, id, 10_350) }
     sign(order)

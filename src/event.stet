@@ -1,7 +1,7 @@
 // What has happened to a sail. Its history is worked out by comparing it before and after each
 // change, so that no mutation has to remember what to record.
-import ../share/length { Length }
-import ../share/sheet { Sheet }
+import ../share/length { Length, LengthRange }
+import ../share/sheet { Measurement, Sheet }
 import ./sail { Sail }
 
 pub type Message = Text
@@ -66,9 +66,14 @@ fn number_changes(was: Sail, now: Sail) -> List<Happening> {
 }
 
 fn sheet_changes(was: Sheet, now: Sheet) -> List<Happening> {
-  found = row_changes(was.measurements, now.measurements, it => (it.id, Text(it.details.name)))
+  found = row_changes(with_ranges(was), with_ranges(now), ((it, _)) => (it.id, Text(it.details.name)))
     + row_changes(was.checks, now.checks, it => (it.id, Text(it.details.name)))
   if found.is_empty() and was != now { [:reordered] } else { found }
+}
+
+// A new range is told as an edit, without its lengths, which could lead the owner's reading.
+fn with_ranges(of: Sheet) -> List<(Measurement, LengthRange?)> {
+  of.measurements.map(it => (it, of.ranges.get(it.id)))
 }
 
 // `label` gives a row's id and name.

@@ -2,6 +2,7 @@
 import calls { Edit, Seen }
 import unicode
 import server/backend { Staff, Tx }
+import ../share/length { LengthRange }
 import ../share/sheet { Check, CheckDetails, max_rows, Measurement, MeasurementDetails, Sheet }
 import ./access
 import ./history { save_sail }
@@ -79,6 +80,7 @@ export mutation remove_measurement(
   var edited = copy saved.survey.sheet
   removed = edited.measurements.remove(find_measurement(edited, seen.value.id))
   seen.check_unchanged(removed)
+  _ = edited.ranges.swap_remove(removed.id)
   if edited.checks_on(removed.id).first() is some(check) {
     fail calls.invalid(
       "The check “{check.details.name}” uses {removed.details.name}. Change or remove that first."
@@ -107,6 +109,29 @@ fn check_measurement(edited: Sheet, id: Int, details: MeasurementDetails) {
   if details.span is some(span) and span.start == span.end {
     fail calls.invalid("Choose two different places.", field: "span.end")
   }
+}
+
+// ## Ranges
+
+// A measurement and its range, as the sailmaker saw them.
+pub data Expectation { measurement: Measurement, range: LengthRange? }
+
+// Passing none removes it.
+export mutation set_range(
+  staff: Staff,
+  edit db: State,
+  edit tx: Tx,
+  sail_id: Text,
+  seen: Seen<Expectation>,
+  range: LengthRange?,
+) {
+  saved = access.managed_sail(db, staff, sail_id)
+  var edited = copy saved.survey.sheet
+  id = seen.value.measurement.id
+  measurement = edited.measurements[find_measurement(edited, id)]
+  seen.check_unchanged(Expectation { measurement, range: edited.ranges.get(id) })
+  if range is some(given) { edited.ranges[id] = given } else { _ = edited.ranges.swap_remove(id) }
+  save(edit db, edit tx, sail_id, saved, edited)
 }
 
 // ## Checks

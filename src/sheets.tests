@@ -1,8 +1,11 @@
 import tasks
 import test_tabs { css }
 import server/scenarios { wait }
+import ../share/length { Length }
 import ../share/sheet { CheckKind }
 import ./account { joined }
+import ./boats { BoatDetails, boat_named }
+import ./history
 import ./main { play }
 import ./measuring { asked_for, enter, foot, leech, luff, measured, number, reading, Reading }
 import ./orders { drafted, Order, sent, start_sail }
@@ -60,13 +63,31 @@ pub fn add_terms(order: Order, parts: List<Int>, whole: Int, kind: CheckKind = :
   }))
 }
 
-pub type SheetEdit = add | reword | move | add_check | loosen | remove_check
+pub fn expectation(order: Order, id: Int) -> Seen<Expectation> {
+  sheet = sheet_of(order)
+  Seen.of(Expectation {
+    measurement: sheet.measurement(id) else never,
+    range: sheet.ranges.get(id),
+  })
+}
+
+pub fn give_range(order: Order, id: Int, shortest: Length, longest: Length) {
+  range = LengthRange { shortest, longest }
+  order.sam.send(Server.sheets.set_range(order.id, expectation(order, id), range))
+}
+
+pub fn remove_range(order: Order, id: Int) {
+  order.sam.send(Server.sheets.set_range(order.id, expectation(order, id), none))
+}
+
+pub type SheetEdit = add | reword | move | give_range | add_check | loosen | remove_check
 
 pub fn make(order: Order, change: SheetEdit) {
   match change {
     :add => _ = add_named(order, "Reef height")
     :reword => reword(order, luff, "Measure to the tack pin.")
     :move => order.sam.send(Server.sheets.move_measurement(order.id, luff, none))
+    :give_range => give_range(order, luff, 10_250, 10_450)
     :add_check => add_terms(order, [luff], 3, :fits_within)
     :loosen => set_first_tolerance(order, 21)
     :remove_check =>
@@ -392,5 +413,72 @@ test "new instructions keep the number, and clear that measurement's mark alone"
     dock.reload()
     expect number(order, luff) == 10_530 and not dock.is_visible("Same twice")
     expect asked_for(dock) == ["To measure again", "Luff"]
+  })
+}
+
+// ## Ranges
+
+fn shown_range(order: Order, id: Int) -> Text? {
+  sheet = sheet_of(order)
+  sheet.ranges.get(id).map(it => sheet.units.show_range(it).replace("\u{a0}", " "))
+}
+
+test "a range withdraws the sign-off only if it changes, and is told as an edit" with scenarios {
+  play(() => {
+    order = measured()
+    expect sheet_of(order).ranges.is_empty()
+    give_range(order, luff, 10_250, 10_450)
+    sign(order)
+    give_range(order, luff, 10_250, 10_450)
+    remove_range(order, foot)
+    expect order.status() is :signed
+
+    if each(true, false) {
+      give_range(order, luff, 10_250, 10_451)
+    } else {
+      remove_range(order, luff)
+    }
+
+    expect order.status() is :agreed and number(order, luff) == 10_350
+    expect order.ann.send(Server.history.latest(order.id, 4)).events.map(it => it.what)
+      == [:withdrawn, :edited("Luff"), :signed, :edited("Luff")]
+  })
+}
+
+test "a range stays through an edit of its measurement, and goes when that's removed"
+    with scenarios {
+  play(() => {
+    order = sent()
+    reef = add_named(order, "Reef")
+    give_range(order, reef, 1_400, 1_600)
+    rename(order, reef, "First reef")
+    expect shown_range(order, reef) == "1.400 m to 1.600 m"
+    remove(order, reef)
+    expect sheet_of(order).ranges.is_empty()
+  })
+}
+
+test "a range isn't saved over another's change, or under another name" with scenarios {
+  play(() => {
+    order = sent()
+    seen = expectation(order, luff)
+    if each(true, false) { make(order, :give_range) } else { swap_luff_and_leech(order) }
+    range = LengthRange { shortest: 10_000, longest: 11_000 }
+    expect order.sam.send(Server.sheets.set_range(order.id, seen, range)) fails e
+      and e.code == "changed_elsewhere"
+  })
+}
+
+test "a copied sheet keeps its ranges, at the nearest marks that are lengths" with scenarios {
+  play(() => {
+    tern = sent()
+    make(tern, :give_range)
+    boat_id = tern.ann.send(Server.boats.add(BoatDetails { ..boat_named("Auk"), tape: :imperial }))
+    auk = Order { ..tern, boat_id, id: start_sail(tern.sam, boat_id, "Main", :copy_of(tern.id)) }
+    expect shown_range(auk, luff) == "33 ft 7 9/16 in to 34 ft 3 7/16 in"
+
+    give_range(auk, luff, 30 * 192, 700 * 192)
+    back = Order { ..tern, id: start_sail(tern.sam, tern.boat_id, "Spare", :copy_of(auk.id)) }
+    expect shown_range(back, luff) == "9.144 m to 200.000 m" and sheet_of(back).ranges.size == 1
   })
 }

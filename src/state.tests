@@ -2,6 +2,7 @@
 // would notice if a rule were weakened or removed.
 import server/backend
 import ../share/checking { check_of, survey_of }
+import ../share/length { Length, LengthRange }
 import ../share/rig { Span }
 import ../share/sheet { Measurement, MeasurementDetails, Survey }
 import ./boat { BoatDetails }
@@ -119,6 +120,21 @@ test "only a sailmaker writes a sheet or cuts a sail" {
   )
   expect change("sam", was, now) is none
   expect change("ann", was, now) == "only a sailmaker writes a sheet or cuts a sail"
+}
+
+// The first length should be from 250 to `longest`.
+fn ranged(survey: Survey, longest: Length) -> Survey {
+  var with_range = copy survey
+  with_range.sheet.ranges[1] = LengthRange { shortest: 250, longest }
+  with_range
+}
+
+test "only a sailmaker sets, changes or removes a range" {
+  (narrow, wide) = (ranged(good(), 299), ranged(good(), 300))
+  (was, now) = each((good(), narrow), (narrow, wide), (narrow, good()))
+  expect change("sam", sail_of(was), sail_of(now)) is none
+  expect change("ann", sail_of(was), sail_of(now))
+    == "only a sailmaker writes a sheet or cuts a sail"
 }
 
 test "a sailmaker can't enter a number by taking the sail over" {
