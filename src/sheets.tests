@@ -1,7 +1,7 @@
 import tasks
-import test_tabs { css }
+import test_tabs { BrowserTab, css }
 import server/scenarios { wait }
-import ../share/length { Length }
+import ../share/length { Length, Units }
 import ../share/sheet { CheckKind }
 import ./account { joined }
 import ./boats { BoatDetails, boat_named }
@@ -480,5 +480,87 @@ test "a copied sheet keeps its ranges, at the nearest marks that are lengths" wi
     give_range(auk, luff, 30 * 192, 700 * 192)
     back = Order { ..tern, id: start_sail(tern.sam, tern.boat_id, "Spare", :copy_of(auk.id)) }
     expect shown_range(back, luff) == "9.144 m to 200.000 m" and sheet_of(back).ranges.size == 1
+  })
+}
+
+fn type_range(tab: BrowserTab, shortest: Str, longest: Str) {
+  tab.type("Shortest: Meters", shortest)
+  tab.type("Longest: Meters", longest)
+  tab.click("Save")
+}
+
+test "a range needs two lengths in order, which may be equal" with scenarios, test_tabs {
+  play(() => {
+    order = drafted()
+    tab = order.sam.open_tab("/sails/{order.id}?tab=sheet")
+    tab.click("Range of Mast to backstay")
+    for (shortest, longest, field, refusal) in [
+      ("3.800", "", "longest", "Enter meters"),
+      ("", "4.300", "shortest", "Enter meters"),
+      ("0", "4.300", "shortest", "Enter meters"),
+      ("4.300", "3.800", "longest", "can't be less than the shortest"),
+    ] {
+      type_range(tab, shortest, longest)
+      expect tab.has_text(css("[name={field}] .field-error"), refusal)
+      expect sheet_of(order).ranges.is_empty()
+    }
+
+    type_range(tab, "4.020", "4.02")
+    expect tab.texts(css(".range")) == ["Expected 4.020 m to 4.020 m"]
+    tab.click("Range of Luff")
+    expect tab.value("Shortest: Meters") == "" and not tab.is_visible("Remove the range")
+    type_range(tab, "10.25", "10.45")
+    tab.click("Range of Mast to backstay")
+    expect tab.value("Shortest: Meters") == "4.020"
+    tab.click("Remove the range")
+    expect tab.texts(css(".range")) == ["Expected 10.250 m to 10.450 m"]
+  })
+}
+
+test "a range in feet and inches starts from what's saved" with scenarios, test_tabs {
+  play(() => {
+    order = drafted(:imperial)
+    give_range(order, luff, 6_457, 6_583)
+    tab = order.sam.open_tab("/sails/{order.id}?tab=sheet")
+    tab.click("Range of Luff")
+    tab.type("Longest: Feet", "35")
+    tab.type("Longest: Fraction of an inch", "8")
+    tab.click("Save")
+    expect tab.texts(css(".range")) == ["Expected 33 ft 7 9/16 in to 35 ft 3 1/2 in"]
+  })
+}
+
+test "a sailmaker is stopped once if the range changes while they type" with scenarios, test_tabs {
+  play(() => {
+    order = sent()
+    tab = order.sam.open_tab("/sails/{order.id}?tab=sheet")
+    tab.click("Range of Luff")
+    make(order, :give_range)
+    wait(each(0s, 15s))
+    type_range(tab, "10", "11")
+    expect shown_range(order, luff) == "10.250 m to 10.450 m"
+    expect tab.texts(css("dialog p"))[0].starts_with("It's now 10.250 m to 10.450 m.")
+    tab.click("Save")
+    expect shown_range(order, luff) == "10.000 m to 11.000 m"
+  })
+}
+
+test "each of the editor's dialogs has Save in view on a laptop" with scenarios, test_tabs {
+  set_time_limit(2m)
+  play(() => {
+    order = sent(each(Units.all))
+    enter(order, luff, 10_350)
+    make(order, :give_range)
+    tab = order.sam.open_tab("/sails/{order.id}?tab=sheet")
+    tab.resize(1_280, 600)  // what a browser leaves of a small laptop's screen
+    for opener in [
+      "Range of Luff", "Edit Luff", "Edit Up the mast", "Add a measurement", "Add a check",
+    ] {
+      tab.click(opener)
+      wait(1s)
+      (frame, save) = (tab.bounding_box(css("dialog")), tab.bounding_box(css("dialog .primary")))
+      expect save.y + save.height <= min(frame.y + frame.height, 600.0)
+      tab.click("Cancel")
+    }
   })
 }

@@ -70,10 +70,11 @@ pub view Shell(children: view()) in Layout {
 pub view Field(label: Str, ...input) {<div><label>{label} <input .../></label></div>}
 
 // The buttons at the end of a form in a dialog.
-pub view FormButtons(submit: Str, on.cancel) {
+pub view FormButtons(submit: Str, on.cancel, children: view()) {
   <footer>
     <button class="primary">{submit}</button>
     <button type="button" on.click={on.cancel()}>"Cancel"</button>
+    children()
   </footer>
 }
 

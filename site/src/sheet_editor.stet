@@ -6,10 +6,11 @@ import widgets/dialog
 import ../../share/length { Length }
 import ../../share/sheet { Check, Measurement, Numbers, Sheet }
 import ../../src/sails { ShownSail }
-import ../../src/sheets
+import ../../src/sheets { Expectation }
 import ./check_forms { EditCheckDialog, NewCheckDialog }
 import ./check_list { formula }
 import ./measurement_forms { EditMeasurementDialog, NewMeasurementDialog }
+import ./range_form { RangeDialog }
 
 pub view SheetEditor(sail: ShownSail) {
   live sail_id = sail.snapshot.id
@@ -76,17 +77,25 @@ view MeasurementRow(sail_id: Text, sheet: Sheet, measurement: Measurement, lengt
   live decision = calls.deciding_on(measurement)
   live name = measurement.details.name
   live check_count = sheet.checks_on(measurement.id).size
+  live range = sheet.ranges.get(measurement.id)
   var is_editing = false
+  var is_setting_range = false
 
   <div class="sheet-row">
     <div>
       <strong>{@name}</strong>
+      if @range is some(given) {
+        <small class="range">"Expected {sheet.units.show_range(given)}"</small>
+      }
       if @check_count == 0 {
         <small class="coverage warning">"No check would catch a slip in this"</small>
       } else {
         <small class="coverage muted">"In {@check_count.with_noun("check")}"</small>
       }
     </div>
+    <button class="ghost small" aria-label="Range of {@name}" on.click={@is_setting_range = true}>
+      "Range"
+    </button>
     <RowButtons
       name={@name}
       on.edit={@is_editing = true}
@@ -99,6 +108,14 @@ view MeasurementRow(sail_id: Text, sheet: Sheet, measurement: Measurement, lengt
         length={length}
         units={sheet.units}
         on.close={@is_editing = false}
+      />
+    }
+    if @is_setting_range {
+      <RangeDialog
+        sail_id={sail_id}
+        expectation={Expectation { measurement, range: @range }}
+        units={sheet.units}
+        on.close={@is_setting_range = false}
       />
     }
   </div>

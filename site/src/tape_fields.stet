@@ -1,0 +1,90 @@
+// The fields in which someone types one length, in a sail's units.
+import calls
+import ../../share/length { fraction, Length, read_feet_and_inches, read_meters, Units }
+
+// What's in the fields. Only those for the sail's units are drawn.
+pub data Typed { meters: Text = "", feet: Text = "", inches: Text = "", sixteenths: Int = 0 }
+
+fn Typed.of(length: Length) -> Typed {
+  Typed {
+    meters: "{length / 1000}.{(length % 1000).zero_pad(3)}",
+    feet: "{length / 16 / 12}",
+    inches: "{length / 16 % 12}",
+    sixteenths: length % 16,
+  }
+}
+
+// `field` is the name of the fields at which a refusal is shown.
+pub fn Typed.length(self, units: Units, field: Str) -> Length {
+  if units is :metric {
+    return read_meters(@meters) else fail calls.invalid(
+      "Enter meters to the nearest millimeter, such as 10.350, from 0.001 to 200.",
+      field: field,
+    )
+  }
+
+  read_feet_and_inches(@feet, @inches, @sixteenths) else fail calls.invalid(
+    "Enter whole feet, and whole inches under 12. Then choose any fraction.",
+    field: field,
+  )
+}
+
+// A form that has more than one of these tells them apart by `legend`.
+pub view TapeFields(
+  name: Literal,
+  units: Units,
+  legend: Str? = none,
+  initial: Length? = none,
+  autofocus: Bool = false,
+) {
+  live typed = initial.map(it => Typed.of(it)) else Typed {}
+  live prefix = legend.map(it => "{it}: ") else ""
+
+  <fieldset name={name} class="tape-fields">
+    if legend is some(words) { <legend>{words}</legend> }
+    if units is :metric {
+      <label class="input">
+        <input
+          name="{name}.meters"
+          value={@typed.meters}
+          aria-label="{@prefix}Meters"
+          inputmode="decimal"
+          autocomplete="off"
+          placeholder="0.000"
+          autofocus={autofocus}
+        />
+        <span>"m"</span>
+      </label>
+    } else {
+      <label class="input">
+        <input
+          name="{name}.feet"
+          value={@typed.feet}
+          aria-label="{@prefix}Feet"
+          inputmode="numeric"
+          autocomplete="off"
+          placeholder="0"
+          autofocus={autofocus}
+        />
+        <span>"ft"</span>
+      </label>
+      <label class="input">
+        <input
+          name="{name}.inches"
+          value={@typed.inches}
+          aria-label="{@prefix}Inches"
+          inputmode="numeric"
+          autocomplete="off"
+          placeholder="0"
+        />
+        <span>"in"</span>
+      </label>
+      <select name="{name}.sixteenths" value={@typed.sixteenths} aria-label="{@prefix}Fraction of an inch">
+        <option value="0">"+ 0"</option>
+        for sixteenths in 1..16 {
+          <option value={sixteenths}>"+ {fraction(sixteenths)}"</option>
+        }
+      </select>
+    }
+  </fieldset>
+}
