@@ -1,5 +1,5 @@
 // Which measurement to ask the owner for next.
-import ./checking { judge }
+import ./checking { breaks_range, is_unexpected, judge }
 import ./sheet { CheckDetails, Survey }
 
 // Each has the id of a measurement.
@@ -13,11 +13,18 @@ pub fn Request.id(self) -> Int {
   }
 }
 
-// How many of the checks that use this measurement disagree.
+// One for each failing check that uses this measurement, and one more if its number is unexpected.
 pub fn failures(survey: Survey, id: Int) -> Int {
+  claim result == all_failures(survey, id)
+
+  check_failures(survey, id) + if is_unexpected(survey, id) { 1 } else { 0 }
+}
+
+// How many of the checks that use this measurement disagree.
+pub fn check_failures(survey: Survey, id: Int) -> Int {
   claim result == failing_checks(survey, id)
 
-  // Nobody is sent back to the dock for a number that no check disputes.
+  // It blames no number that no check disputes.
   claim (result > 0) == any check in survey.sheet.checks {
     check.details.involves(id) and judge(check.details, survey.numbers) is :disagrees(_)
   }
@@ -41,14 +48,14 @@ pub fn passes(survey: Survey, id: Int) -> Int {
 pub fn next_request(survey: Survey, confirmed: [Int]) -> Request? {
   // It asks again for a measurement in the most failures, and does that before anything else.
   claim if result is some(:measure_again(id)) {
-    failing_checks(survey, id) > 0
+    all_failures(survey, id) > 0
       and not confirmed.has(id)
       and every other in survey.sheet.measurements {
-        confirmed.has(other.id) or failing_checks(survey, other.id) <= failing_checks(survey, id)
+        confirmed.has(other.id) or all_failures(survey, other.id) <= all_failures(survey, id)
       }
   } else {
     every other in survey.sheet.measurements {
-      confirmed.has(other.id) or failing_checks(survey, other.id) == 0
+      confirmed.has(other.id) or all_failures(survey, other.id) == 0
     }
   }
 
@@ -56,7 +63,7 @@ pub fn next_request(survey: Survey, confirmed: [Int]) -> Request? {
   claim if result is some(:measure_again(id)) {
     every other in survey.sheet.measurements {
       confirmed.has(other.id)
-        or failing_checks(survey, other.id) < failing_checks(survey, id)
+        or all_failures(survey, other.id) < all_failures(survey, id)
         or passing_checks(survey, other.id) >= passing_checks(survey, id)
     }
   }
@@ -92,7 +99,16 @@ fn likeliest_culprit(survey: Survey, confirmed: [Int]) -> Int? {
   (tied.min_by(it => passes(survey, it.id)) else worst).id
 }
 
-pub data Progress { measurements: Int, entered: Int, checks: Int, passing: Int, failing: Int }
+pub data Progress {
+  measurements: Int,
+  entered: Int,
+  checks: Int,
+  passing: Int,
+  failing: Int,
+  unexpected: Int,
+}
+
+pub fn Progress.has_failures(self) -> Bool { @failing > 0 or @unexpected > 0 }
 
 pub fn progress(survey: Survey) -> Progress {
   spec measurements = survey.sheet.measurements
@@ -102,6 +118,7 @@ pub fn progress(survey: Survey) -> Progress {
   claim result.entered == measurements.count(it => numbers.has(it.id))
   claim result.passing == checks.count(it => judge(it.details, numbers) is :passes(_))
   claim result.failing == checks.count(it => judge(it.details, numbers) is :disagrees(_))
+  claim result.unexpected == measurements.count(it => breaks_range(survey, it.id))
 
   verdicts = survey.sheet.checks.map(it => judge(it.details, survey.numbers))
   Progress {
@@ -110,10 +127,15 @@ pub fn progress(survey: Survey) -> Progress {
     checks: verdicts.size,
     passing: verdicts.count(it => it is :passes(_)),
     failing: verdicts.count(it => it is :disagrees(_)),
+    unexpected: survey.sheet.measurements.count(it => is_unexpected(survey, it.id)),
   }
 }
 
 // ## What the claims are written in
+
+spec fn all_failures(survey: Survey, id: Int) -> Int {
+  failing_checks(survey, id) + if breaks_range(survey, id) { 1 } else { 0 }
+}
 
 spec fn failing_checks(survey: Survey, id: Int) -> Int {
   survey.sheet.checks.count(

@@ -42,5 +42,5 @@ test "whichever number is wrong, answering each request truly ends in agreement"
 
 test "a waiting check counts as neither passing nor failing" {
   expect progress(two_sums([100, 250, 300, 400, 0, 0]))
-    == Progress { measurements: 6, entered: 4, checks: 2, passing: 0, failing: 1 }
+    == Progress { measurements: 6, entered: 4, checks: 2, passing: 0, failing: 1, unexpected: 0 }
 }

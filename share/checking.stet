@@ -42,6 +42,15 @@ fn nearest_root(square: Int) -> Int {
   if square - root * root > root { root + 1 } else { root }
 }
 
+// Whether this measurement's number is outside its range.
+pub fn is_unexpected(survey: Survey, id: Int) -> Bool {
+  claim result == breaks_range(survey, id)
+
+  (some(range), some(length)) =
+    (survey.sheet.ranges.get(id), survey.numbers.get(id)) else return false
+  not range.has(length)
+}
+
 // Whether a survey is ready to be signed off.
 pub fn agrees(survey: Survey) -> Bool {
   // Nothing is left to guess: there's a number for all that the loft asked for, or that a check
@@ -52,21 +61,30 @@ pub fn agrees(survey: Survey) -> Bool {
       and (every check in survey.sheet.checks { is_measured(check.details, survey.numbers) })
   }
 
-  // It's held up by a missing number or a check that doesn't pass, and by nothing else.
+  // It's held up by a missing or unexpected number or a check that doesn't pass, and by nothing
+  // else.
   claim if not survey.sheet.measurements.is_empty() {
     result
       == ((every measurement in survey.sheet.measurements { survey.numbers.has(measurement.id) })
         and (every check in survey.sheet.checks {
           judge(check.details, survey.numbers) is :passes(_)
-        }))
+        })
+        and (every id, _ in survey.sheet.ranges { not breaks_range(survey, id) }))
   }
 
   not survey.sheet.measurements.is_empty()
     and survey.sheet.measurements.all(it => survey.numbers.has(it.id))
     and survey.sheet.checks.all(it => judge(it.details, survey.numbers) is :passes(_))
+    and survey.sheet.ranges.all((id, _) => not is_unexpected(survey, id))
 }
 
 // ## What the claims are written in
+
+pub spec fn breaks_range(survey: Survey, id: Int) -> Bool {
+  survey.sheet.ranges.get(id) is some(range)
+    and survey.numbers.get(id) is some(length)
+    and (length < range.shortest or length > range.longest)
+}
 
 spec fn is_measured(check: CheckDetails, numbers: Numbers) -> Bool {
   numbers.has(check.whole) and every id in check.parts { numbers.has(id) }

@@ -17,6 +17,8 @@ pub type Length = Int where 1 <= it <= max_steps
 // What the loft expects a length to be. Both ends count as inside.
 pub data LengthRange { shortest: Length, longest: Length } where shortest <= longest
 
+pub fn LengthRange.has(self, length: Length) -> Bool { @shortest <= length <= @longest }
+
 const steps_per_inch = 16
 const steps_per_foot = 12 * steps_per_inch
 

@@ -1,6 +1,6 @@
 import tasks
 import test_tabs { BrowserTab, css }
-import server/scenarios { anonymous, becomes_true, kill, start, wait }
+import server/scenarios { anonymous, becomes_true, checkpoint, kill, start, wait }
 import ../share/asking { next_request, Request }
 import ../share/rig { Span }
 import ../share/sheet { MeasurementDetails }
@@ -8,14 +8,20 @@ import ./account { joined }
 import ./main { play }
 import ./orders { drafted, Order, sent, start_sail }
 import ./standard_sheets { true_mainsail }
+import ./sign_offs { sign }
 import ./sheets {
-  add_named, add_terms, details_of, remove, rename, revise, sheet_of, swap_luff_and_leech,
+  add_named, add_terms, details_of, give_range, remove, rename, revise, sheet_of,
+  swap_luff_and_leech,
 }
 
-// The ids of three of the mainsail's measurements.
+// The ids of some of the mainsail's measurements.
+pub const masthead = 1
 pub const luff = 2
 pub const leech = 3
+const boom_height = 4
 pub const foot = 5
+const boom_length = 7
+pub const backstay = 8
 
 pub fn reading(order: Order, id: Int) -> Seen<Reading> {
   survey = copy order.shown().snapshot.survey
@@ -40,7 +46,7 @@ pub fn enter_all(order: Order) {
 
 pub fn number(order: Order, id: Int) -> Length? { order.shown().snapshot.survey.numbers.get(id) }
 
-fn request(order: Order) -> Request? {
+pub fn request(order: Order) -> Request? {
   sail = order.shown()
   next_request(sail.snapshot.survey, sail.confirmed)
 }
@@ -134,7 +140,7 @@ test "a copied sheet comes without its numbers" with scenarios {
 
 pub fn asked_for(tab: BrowserTab) -> List<Text> { tab.texts(css(".in-hand hgroup > *")) }
 
-fn answer(tab: BrowserTab, meters: Str) {
+pub fn answer(tab: BrowserTab, meters: Str) {
   tab.type("Meters", meters)
   tab.click("Save")
 }
@@ -259,6 +265,114 @@ test "the drawing stretches the tape between the measurement's ends" with scenar
     expect tab.texts(css(".rig text")) == ["Gooseneck", "Black band"]
     ends = ["x1", "y1", "x2", "y2"].map(name => tab.attribute(css(".tape"), name) else "")
     expect ends == ["205", "246", "115", "246"]
+  })
+}
+
+// ## Numbers outside their ranges
+
+// An order with ranges for Luff and Mast to backstay, and the true numbers.
+fn with_ranges() -> Order {
+  order = drafted()
+  give_range(order, luff, 10_250, 10_450)
+  give_range(order, backstay, 3_800, 4_300)
+  order.sam.send(Server.orders.send(order.seen()))
+  enter_all(order)
+  order
+}
+
+// The same, but measured with a tape that was hoisted 300 mm short.
+pub fn measured_short() -> Order {
+  order = with_ranges()
+  for (id, length) in [(masthead, 11_150), (luff, 10_050), (leech, 10_560)] {
+    enter(order, id, length)
+  }
+
+  order
+}
+
+test "a range shows once there's a number, and one outside it is asked for again"
+    with scenarios, test_tabs {
+  play(() => {
+    order = with_ranges()
+    order.ann.send(Server.measuring.clear(reading(order, backstay)))
+    tab = order.ann.open_tab("/sails/{order.id}")
+    expect asked_for(tab) == ["To measure", "Mast to backstay"]
+    expect tab.texts(css(".range")) == ["The loft expects 10.250 m to 10.450 m."]
+    expect not tab.screen().contains("3.800") and not tab.screen().contains("4.300")
+
+    for (meters, gap) in [
+      ("40.200", "35.900 m over"), ("4.301", "1 mm over"), ("3.799", "1 mm under"),
+    ] {
+      answer(tab, meters)
+      working = "Unexpected The loft expects 3.800 m to 4.300 m. It's {gap}."
+      expect tab.texts(css(".range"))[1] == working
+      expect tab.texts(css(".so-far"))[0].starts_with("It stands at {meters} m. {working} Take it")
+      expect tab.is_visible("4 of 4 passing") and tab.is_visible("Checks failing")
+      expect asked_for(tab) == ["To measure again", "Mast to backstay"]
+      expect not tab.is_visible("Review and sign off")
+      expect sign(order) fails e and e.message.contains("no number is unexpected")
+    }
+
+    expect order.ann.open_tab("/").texts(css(".sails small")) == ["8 of 8 measured, 1 unexpected"]
+    for meters in ["4.300", "3.800"] {
+      tab.click(css(".name", text: "Mast to backstay"))
+      answer(tab, meters)
+      expect tab.is_visible("Everything agrees") and not tab.is_visible("Unexpected")
+    }
+  })
+}
+
+test "a tape that was hoisted short is found out, and the loft isn't troubled"
+    with scenarios, test_tabs {
+  play(() => {
+    (order, since) = (measured_short(), checkpoint())
+    tab = order.ann.open_tab("/sails/{order.id}")
+    expect tab.texts(css(".range"))[0].ends_with("It's 200 mm under.")
+    for (name, passing, meters) in [
+      ("Luff", 4, "10.350"),
+      ("Luff", 2, "10.350"),
+      ("Masthead to deck", 2, "11.450"),
+      ("Leech", 3, "10.860"),
+    ] {
+      expect asked_for(tab) == ["To measure again", name] and order.status() is :failing
+      expect tab.is_visible("{passing} of 4 passing")
+      answer(tab, meters)
+    }
+
+    wait(30s)
+    expect tab.is_visible("Everything agrees") and since.outgoing_calls("MAIL sam@").is_empty()
+  })
+}
+
+test "a number outside its range has one more failure, and one inside it breaks no tie"
+    with scenarios {
+  play(() => {
+    order = with_ranges()
+    enter(order, boom_length, 3_540)
+    expect request(order) == :measure_again(6)
+    give_range(order, boom_length, 3_400, 3_500)
+    expect request(order) == :measure_again(boom_length)
+    expect failures(order.shown().snapshot.survey, boom_length) == 2
+
+    enter(order, boom_length, 3_450)
+    enter(order, boom_height, 1_200)
+    give_range(order, masthead, 11_300, 11_600)
+    expect request(order) == :measure_again(masthead)
+  })
+}
+
+test "a new range doesn't interrupt an owner who is typing, or show itself"
+    with scenarios, test_tabs {
+  play(() => {
+    order = sent()
+    tab = order.ann.open_tab("/sails/{order.id}")
+    tab.type("Meters", "11.45")
+    before = tab.screen()
+    give_range(order, masthead, 11_300, 11_600)
+    wait(15s)
+    expect tab.screen() == before
+    tab.click("Save")
+    expect number(order, masthead) == 11_450
   })
 }
 

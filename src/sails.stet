@@ -108,7 +108,7 @@ fn status_of(saved: Sail) -> Status {
   match saved.stage {
     :draft => :draft
     :measuring if agrees(saved.survey) => :agreed
-    :measuring if asking.progress(saved.survey).failing > 0 => :failing
+    :measuring if asking.progress(saved.survey).has_failures() => :failing
     :measuring => :measuring
     :signed(_) => :signed
     :cut(_) => :cut

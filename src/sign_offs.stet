@@ -30,7 +30,9 @@ fn signed(saved: Sail, seen: Seen<Snapshot>, now: Moment) -> Sail {
   changed = "The numbers or the sheet have changed since you saw them. Look them over again."
   seen.check_unchanged(Snapshot(seen.value.id, saved), message: changed)
   if not agrees(saved.survey) {
-    fail calls.invalid("You can sign off once every measurement is in and every check passes.")
+    fail calls.invalid(
+      "You can sign off once every measurement is in, every check passes and no number is unexpected."
+    )
   }
 
   Sail { ..saved, stage: :signed(SignOff { at: now, survey: saved.survey }) }

@@ -265,7 +265,12 @@ test "only a number that's unchanged is marked as the same twice" {
 }
 
 test "nobody signs off until everything agrees" {
-  survey = each(measured([300, 400, 711]), measured([700, 0, 700]), measured([300, 400, 700, 0]))
+  survey = each(
+    measured([300, 400, 711]),
+    measured([700, 0, 700]),
+    measured([300, 400, 700, 0]),
+    ranged(good(), 299),
+  )
   expect change("ann", sail_of(survey), sail_of(survey, signed(survey)))
     == "nobody signs off until everything agrees"
 }

@@ -16,12 +16,10 @@ table tone(status: Status) -> Literal {
 pub view StatusBadge(status: Status) { <span class="badge {tone(status)}">{status.label}</span> }
 
 pub fn describe_progress(progress: Progress) -> Text {
-  entered = "{progress.entered} of {progress.measurements} measured"
-  if progress.failing == 0 {
-    entered
-  } else {
-    "{entered}, {progress.failing.with_noun("check")} failing"
-  }
+  var told = "{progress.entered} of {progress.measurements} measured"
+  if progress.failing > 0 { told.add(", {progress.failing.with_noun("check")} failing") }
+  if progress.unexpected > 0 { told.add(", {progress.unexpected} unexpected") }
+  told
 }
 
 // A sail that has been cut is never late.

@@ -9,7 +9,8 @@
 .in-hand h2 { font-size: 1.75rem }
 .eyebrow { font-size: 0.8rem; font-weight: 600; letter-spacing: 0.06em; text-transform: uppercase }
 .instructions { white-space: pre-line; overflow-wrap: anywhere }
-.measurements > li { padding: 0 }
+.measurements > li { display: block; padding: 0 }
+.range { margin: 0; padding: 0 0.75rem 0.75rem; font-size: 0.9rem }
 
 .measurement {
   display: flex;

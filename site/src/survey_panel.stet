@@ -1,11 +1,12 @@
 // A sail's numbers and checks, under the one measurement that's in hand.
 import icons { Icon }
-import ../../share/asking { failures, next_request, progress }
+import ../../share/asking { check_failures, failures, next_request, progress }
 import ../../share/sheet { Measurement, Survey }
 import ../../src/measuring { Reading }
 import ../../src/sails { ShownSail }
 import ./check_list { CheckList }
 import ./measure_form { MeasureForm }
+import ./range_parts { range_working, RangeBadge }
 import ./rig_drawing { RigDrawing }
 
 pub view SurveyPanel(sail: ShownSail) {
@@ -70,15 +71,16 @@ view InHand(sail: ShownSail, measurement: Measurement, on.done: Int) {
   var asked = measurement.details
   live survey = sail.snapshot.survey
   live length = @survey.numbers.get(measurement.id)
-  live failing = failures(@survey, measurement.id)
+  live failing = check_failures(@survey, measurement.id)
+  live is_in_doubt = failures(@survey, measurement.id) > 0
 
   <article class="card in-hand" aria-live="polite">
     <div class="stack">
       <hgroup>
-        <p class="eyebrow" class.danger={@failing > 0}>
+        <p class="eyebrow" class.danger={@is_in_doubt}>
           if @length is none {
             "To measure"
-          } else if @failing > 0 {
+          } else if @is_in_doubt {
             "To measure again"
           } else {
             "Measured"
@@ -94,7 +96,10 @@ view InHand(sail: ShownSail, measurement: Measurement, on.done: Int) {
           "It stands at " <strong>{@survey.sheet.units.show(number)}</strong>
           if @failing > 0 { ", and is in {@failing.with_noun("failing check")}" }
           "."
-          if @failing > 0 and sail.may_measure {
+          if range_working(@survey, measurement.id) is some(working) {
+            " " <RangeBadge survey={@survey} id={measurement.id}/> " {working}"
+          }
+          if @is_in_doubt and sail.may_measure {
             " Take it afresh, and enter what you read, even if it's the same."
           }
         </p>
@@ -122,7 +127,7 @@ view InHand(sail: ShownSail, measurement: Measurement, on.done: Int) {
 
 view MeasurementRow(sail: ShownSail, measurement: Measurement, is_in_hand: Bool, on.pick) {
   live survey = sail.snapshot.survey
-  live failing = failures(@survey, measurement.id)
+  live failing = check_failures(@survey, measurement.id)
 
   <li>
     <button class="plain measurement" aria-current={is_in_hand} on.click={on.pick()}>
@@ -136,5 +141,10 @@ view MeasurementRow(sail: ShownSail, measurement: Measurement, is_in_hand: Bool,
       }
       <Icon name={if sail.may_measure { icons.pencil } else { icons.chevron_right }} class="muted"/>
     </button>
+    if range_working(@survey, measurement.id) is some(working) {
+      <p class="range">
+        <RangeBadge survey={@survey} id={measurement.id}/> " " <span class="muted">{working}</span>
+      </p>
+    }
   </li>
 }
