@@ -42,13 +42,15 @@ fn nearest_root(square: Int) -> Int {
   if square - root * root > root { root + 1 } else { root }
 }
 
-// Whether this measurement's number is outside its range.
+// Whether this measurement's number is outside its range, and hasn't been accepted.
 pub fn is_unexpected(survey: Survey, id: Int) -> Bool {
   claim result == breaks_range(survey, id)
 
   (some(range), some(length)) =
     (survey.sheet.ranges.get(id), survey.numbers.get(id)) else return false
-  not range.has(length)
+  if range.has(length) { return false }
+  given = survey.acceptances.get(id) else return true
+  given.length != length or given.range != range
 }
 
 // Whether a survey is ready to be signed off.
@@ -84,6 +86,7 @@ pub spec fn breaks_range(survey: Survey, id: Int) -> Bool {
   survey.sheet.ranges.get(id) is some(range)
     and survey.numbers.get(id) is some(length)
     and (length < range.shortest or length > range.longest)
+    and not (survey.acceptances.get(id) is some(given) and given.length == length and given.range == range)
 }
 
 spec fn is_measured(check: CheckDetails, numbers: Numbers) -> Bool {

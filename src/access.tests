@@ -3,7 +3,8 @@ import server/access_test { Customer }
 import server/scenarios { anonymous, TestClient }
 import server/two_worlds
 import ../share/rig { Span }
-import ../share/sheet { CheckDetails, MeasurementDetails, Sheet }
+import ../share/sheet { CheckDetails, Finding, MeasurementDetails, Sheet }
+import ./acceptances { accept, unaccept }
 import ./account { joined, signed_in }
 import ./boats { boat_named }
 import ./main { play }
@@ -95,6 +96,7 @@ fn try_editing_a_sheet(outsider: TestClient, sail_id: Str, sheet: Sheet) {
   (measurement, check) = (sheet.measurements[0], sheet.checks[0])
   rewording = Edit.of(measurement.details, MeasurementDetails { name: "Mast" })
   loosening = Edit.of(check.details, CheckDetails { ..check.details, tolerance: 99 })
+  finding = Seen.of(Finding { measurement, length: none, range: none, acceptance: none })
   replies = [
     outsider.post_call(Server.sheets.update_measurement(sail_id, measurement.id, rewording)),
     outsider.post_call(Server.sheets.remove_measurement(sail_id, Seen.of(measurement))),
@@ -103,6 +105,8 @@ fn try_editing_a_sheet(outsider: TestClient, sail_id: Str, sheet: Sheet) {
     ),
     outsider.post_call(Server.sheets.add_check(sail_id, check.details)),
     outsider.post_call(Server.sheets.update_check(sail_id, check.id, loosening)),
+    outsider.post_call(Server.acceptances.give(sail_id, finding, "Altered.")),
+    outsider.post_call(Server.acceptances.take_back(sail_id, finding)),
   ]
 
   expect replies.all(it => it.status() is 401 | 403)
@@ -127,7 +131,7 @@ fn set_up_users(name: Str) -> Customer {
     staff: [copy admin, copy clerk],  // They may see every user's data.
     staff_only: [
       "/_calls/people/*", "/_calls/boats/add_for", "/_calls/orders/*", "/_calls/sheets/*",
-      "/_calls/sign_offs/mark_cut",
+      "/_calls/sign_offs/mark_cut", "/_calls/acceptances/*",
     ],
     refused: [(signed_out, "/_calls/account/my_name"), (clerk, only_for_admins)],
     leavers: [(leaver, admin.new_call(Server.people.set_disabled(leaver_id, true)))],
@@ -166,14 +170,16 @@ fn make_sails(name: Str, owner: TestClient, sailmaker: TestClient) {
     )
 
     sailmaker.send(Server.sheets.move_measurement(order.id, luff + 1, luff))
-    give_range(order, luff, 10_250, 10_450)
+    give_range(order, luff, 10_250, 10_300)
     sailmaker.send(Server.orders.send(order.seen()))
-    for id in [luff, luff + 1] { enter(order, id, 10_350) }
+    for id in [luff, luff, luff + 1] { enter(order, id, 10_350) }
+    accept(order, luff, "{name}'s mast is new.")
     sign(order)
     if is_finished {
       mark_as_cut(order)
     } else {
       owner.send(Server.sign_offs.take_back(order.seen()))
+      unaccept(order, luff)
       owner.send(Server.measuring.clear(reading(order, luff)))
     }
   }

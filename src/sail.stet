@@ -3,7 +3,7 @@ import time
 import server/private_rows { Private }
 import server/store
 import ../share/length { Length }
-import ../share/sheet { Sheet, Survey, Title }
+import ../share/sheet { Acceptance, Sheet, Survey, Title }
 import ./boat { BoatDetails }
 import ./sail_rules
 
@@ -72,11 +72,24 @@ pub fn Sail.set_number(edit self, id: Int, length: Length?) {
   }
 
   @confirmed.retain(other => other != id)
+  _ = @survey.acceptances.swap_remove(id)
+  @withdraw_sign_off()
+}
+
+// Passing none ends it.
+pub fn Sail.set_acceptance(edit self, id: Int, acceptance: Acceptance?) {
+  if acceptance is some(given) {
+    @survey.acceptances[id] = given
+  } else {
+    _ = @survey.acceptances.swap_remove(id)
+  }
+
   @withdraw_sign_off()
 }
 
 // A measurement that has gone takes its number with it, and one that's new, or is now a different
-// length, starts with none. One that's only reworded loses just its mark.
+// length, starts with none. One that's only reworded loses just its mark. An acceptance goes with
+// its mark or its range.
 pub fn Sail.set_sheet(edit self, sheet: Sheet) {
   claim sail_rules.leaves_owners_part(old self, self)
   claim sail_rules.confirms_only_what_stayed(old self, self)
@@ -89,6 +102,7 @@ pub fn Sail.set_sheet(edit self, sheet: Sheet) {
       and sheet.instructions(id) == @survey.sheet.instructions(id)
   })
 
+  @survey.acceptances.retain((id, given) => @confirmed.has(id) and sheet.ranges.get(id) == given.range)
   @survey.sheet = sheet
   @withdraw_sign_off()
 }

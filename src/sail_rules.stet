@@ -64,6 +64,29 @@ pub fn confirms_only_what_stayed(before: read Sail?, after: read Sail?) -> Bool 
   })
 }
 
+// An owner gives no acceptance, and ends one only by changing its number.
+pub fn leaves_acceptances(before: read Sail?, after: read Sail?) -> Bool {
+  (some(was), some(now)) = (before, after) else return false
+  now.survey.acceptances.all((id, given) => was.survey.acceptances.get(id) == given)
+    and was.survey.acceptances.all(
+      (id, _) => now.survey.acceptances.has(id) or now.survey.numbers.get(id) != was.survey.numbers.get(id)
+    )
+}
+
+// An acceptance is given under the caller's `name`, for a number that was already the same twice.
+// No change to a number or the sheet comes with one, so none can be copied or restored.
+pub fn accepts_only_what_was_saved(before: read Sail?, after: read Sail?, name: Str) -> Bool {
+  now = after else return true
+  was = before else return now.survey.acceptances.is_empty()
+  now.survey.acceptances.all((id, given) => {
+    was.survey.acceptances.get(id) == given
+      or (given.by == name
+        and was.confirmed.has(id)
+        and now.survey.numbers == was.survey.numbers
+        and now.survey.sheet == was.survey.sheet)
+  })
+}
+
 pub fn signs_only_agreement(before: read Sail?, after: read Sail?) -> Bool {
   claim if identical(after?.sign_off(), before?.sign_off()) { result }
 
@@ -126,4 +149,13 @@ pub fn is_signed_as_it_stands(saved: read Sail?) -> Bool {
 pub fn has_no_stray_numbers(saved: read Sail?) -> Bool {
   survey = saved?.survey else return true
   survey.numbers.all((id, _) => survey.sheet.has_measurement(id))
+}
+
+pub fn has_no_stale_acceptances(saved: read Sail?) -> Bool {
+  now = saved else return true
+  now.survey.acceptances.all((id, given) => {
+    now.survey.numbers.get(id) == given.length
+      and now.survey.sheet.ranges.get(id) == given.range
+      and now.confirmed.has(id)
+  })
 }

@@ -37,7 +37,7 @@ pub fn rename(order: Order, id: Int, name: Str) {
   revise(order, id, MeasurementDetails { ..details_of(order, id), name })
 }
 
-fn reword(order: Order, id: Int, instructions: Str) {
+pub fn reword(order: Order, id: Int, instructions: Str) {
   revise(order, id, MeasurementDetails { ..details_of(order, id), instructions })
 }
 

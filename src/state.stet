@@ -119,6 +119,26 @@ pub State is saved_state.Stored {
       tx.keeps_rule("only a number that's unchanged is marked as the same twice", confirmed)
     proved require kept_confirmed
 
+    lofts_word = sails.all_changes(before.sails, (_, was, now) => {
+      is_sailmaker or sail_rules.leaves_acceptances(opened(was), opened(now))
+    })
+
+    kept_lofts_word =
+      tx.keeps_rule("only a sailmaker accepts a number or takes that back", lofts_word)
+    proved require kept_lofts_word
+
+    only_accepts = sails.all_changes(before.sails, (_, was, now) => {
+      sail_rules.accepts_only_what_was_saved(
+        opened(was),
+        opened(now),
+        names.get(tx.user_id) else "",
+      )
+    })
+
+    kept_only_accepts =
+      tx.keeps_rule("a sailmaker accepts what was saved, under their own name", only_accepts)
+    proved require kept_only_accepts
+
     agreed = sails.all_changes(
       before.sails,
       (_, was, now) => sail_rules.signs_only_agreement(opened(was), opened(now)),
@@ -228,6 +248,15 @@ pub State is saved_state.Stored {
     )
     kept_no_strays = checks.keeps_rule("a number is for a measurement on the sheet", no_strays)
     proved require kept_no_strays
+
+    none_stale = sails.all_new_values(
+      before.sails,
+      stored => sail_rules.has_no_stale_acceptances(opened(stored)),
+      holds => holds,
+    )
+    kept_none_stale =
+      checks.keeps_rule("an acceptance ends with its number, range or mark", none_stale)
+    proved require kept_none_stale
 
     checks_are_whole = sails.all_changes(before.sails, (_, _, stored) => {
       sheet = opened(stored)?.survey.sheet else return true

@@ -4,7 +4,7 @@ import server/backend
 import ../share/checking { check_of, survey_of }
 import ../share/length { Length, LengthRange }
 import ../share/rig { Span }
-import ../share/sheet { Measurement, MeasurementDetails, Survey }
+import ../share/sheet { Acceptance, Measurement, MeasurementDetails, Survey }
 import ./boat { BoatDetails }
 import ./history
 import ./sail { CutNames, Cutting, SailDetails, SignOff, Stage }
@@ -262,6 +262,68 @@ test "only a number that's unchanged is marked as the same twice" {
     Sail { ..was, survey: measured([300, 400, 711]), confirmed: [1, 2] },
   )
   expect change("ann", was, now) == "only a number that's unchanged is marked as the same twice"
+}
+
+// Its first number is 1 mm over its range, and has come out the same twice.
+fn undecided() -> Sail { Sail { ..sail_of(ranged(good(), 299)), confirmed: [1] } }
+
+fn accepted(was: Sail, by: Str = "Sam") -> Sail {
+  var now = copy was
+  range = LengthRange { shortest: 250, longest: 299 }
+  now.survey.acceptances[1] = Acceptance { length: 300, range, reason: "Altered.", by }
+  now
+}
+
+fn signed_as_it_is(was: Sail) -> Sail { Sail { ..was, stage: signed(was.survey) } }
+
+test "only a sailmaker accepts a number or takes that back" {
+  rule = "only a sailmaker accepts a number or takes that back"
+  expect change("sam", undecided(), accepted(undecided())) is none
+  expect change("sam", accepted(undecided()), undecided()) is none
+  expect change("ann", undecided(), accepted(undecided(), "Ann")) == rule
+  expect change("ann", accepted(undecided()), each(undecided(), accepted(undecided(), "Ann")))
+    == rule
+  expect change("ann", accepted(undecided()), sail_of(ranged(also_good(), 299))) is none
+}
+
+test "a sailmaker accepts what was saved, under their own name" {
+  rule = "a sailmaker accepts what was saved, under their own name"
+  expect change("sam", undecided(), accepted(undecided(), "Kim")) == rule
+  expect change("sam", Sail { ..undecided(), survey: good() }, accepted(undecided())) == rule
+  expect change("sam", none, accepted(sail_of(measured([0, 0, 0]), :draft))) == rule
+  unmarked = Sail { ..undecided(), confirmed: [] }
+  expect change("sam", unmarked, accepted(unmarked)) == rule
+
+  // On his own boat, Sam could otherwise change another number as he accepts this one.
+  var changed = accepted(undecided())
+  changed.set_number(2, 401)
+  expect not sail_rules.accepts_only_what_was_saved(undecided(), changed, "Sam")
+}
+
+test "an acceptance ends with its number, range or mark" {
+  was = accepted(undecided())
+  (user_id, now) = each(
+    ("ann", accepted(sail_of(ranged(also_good(), 299)))),
+    ("ann", Sail { ..was, confirmed: [] }),
+    ("sam", accepted(Sail { ..was, survey: ranged(good(), 298) })),
+    ("sam", accepted(Sail { ..was, survey: good() })),
+  )
+  expect change(user_id, was, now) == "an acceptance ends with its number, range or mark"
+}
+
+test "an acceptance lets by just its own number and range, and no failing check" {
+  was = accepted(undecided())
+  expect change("ann", was, signed_as_it_is(was)) is none
+  survey =
+    each(ranged(good(), 298), ranged(also_good(), 299), ranged(measured([300, 400, 711]), 299))
+  other = accepted(Sail { ..was, survey })
+  expect change("ann", other, signed_as_it_is(other)) == "nobody signs off until everything agrees"
+}
+
+test "the end of an acceptance withdraws the sign-off" {
+  was = signed_as_it_is(accepted(undecided()))
+  expect change("sam", was, Sail { ..undecided(), stage: was.stage })
+    == "a change withdraws the sign-off"
 }
 
 test "nobody signs off until everything agrees" {

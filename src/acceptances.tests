@@ -1,0 +1,201 @@
+import tasks
+import server/scenarios
+import ../share/sheet { Survey }
+import ./account { signed_in }
+import ./main { play }
+import ./measuring { backstay, enter, luff, masthead, measured_short, number, reading, request }
+import ./orders { Order, start_sail }
+import ./people { id_of, invited }
+import ./sheets { give_range, remove_range, rename, reword, sheet_of }
+import ./sign_offs { mark_as_cut, sign }
+
+pub const shortened = "Mast was shortened in 2019."
+
+pub fn finding(order: Order, id: Int) -> Seen<Finding> {
+  Seen.of(order.shown().snapshot.survey.finding(id) else panic("not on the sheet"))
+}
+
+pub fn accept(order: Order, id: Int, reason: Str = shortened) {
+  order.sam.send(Server.acceptances.give(order.id, finding(order, id), reason))
+}
+
+pub fn unaccept(order: Order, id: Int) {
+  order.sam.send(Server.acceptances.take_back(order.id, finding(order, id)))
+}
+
+fn acceptance(order: Order, id: Int) -> Acceptance? {
+  order.shown().snapshot.survey.acceptances.get(id)
+}
+
+// Luff is 200 mm under its range, and has come out the same twice.
+pub fn short_twice() -> Order {
+  order = measured_short()
+  enter(order, luff, 10_050)
+  order
+}
+
+pub fn accepted_and_signed() -> Order {
+  order = short_twice()
+  accept(order, luff)
+  sign(order)
+  order
+}
+
+test "only a sailmaker accepts a number, and only one that's unexpected and the same twice"
+    with scenarios {
+  play(() => {
+    order = measured_short()
+    expect accept(order, luff) fails e and e.message.contains("same twice")
+    expect accept(order, each(masthead, backstay)) fails e and e.message.contains("doesn't need")
+    enter(order, luff, 10_050)
+    expect request(order) is none and sign(order) fails e and e.kind is :invalid
+    giving = Server.acceptances.give(order.id, finding(order, luff), shortened)
+    expect order.ann.send(giving) fails e and e.kind is :forbidden
+
+    numbers = copy order.shown().snapshot.survey.numbers
+    order.sam.send(giving)
+    expect order.status() is :agreed and order.shown().snapshot.survey.numbers == numbers
+    expect accept(order, luff, "Again.") fails e and e.message.contains("doesn't need")
+    taking_back = Server.acceptances.take_back(order.id, finding(order, luff))
+    expect order.ann.send(taking_back) fails e and e.kind is :forbidden
+
+    sign(order)
+    mark_as_cut(order)
+    expect order.sam.send(taking_back) fails e and e.message.contains("has been cut")
+  })
+}
+
+expect Reason.of("🌊".repeat(200)) is not none
+expect Reason.of(each("", " \n", "\u{a0}", "x".repeat(201))) is none
+
+test "a sailmaker may accept a number on their own boat" with scenarios {
+  play(() => {
+    (order, admin) = (short_twice(), signed_in("admin"))
+    admin.send(Server.people.set_role(id_of(admin, "ann"), :sailmaker))
+    accept(Order { ..order, sam: order.ann }, luff)
+    expect acceptance(order, luff)?.by == "Ann" and order.status() is :agreed
+  })
+}
+
+test "taking an acceptance back, or changing its range, leaves the number and its mark"
+    with scenarios {
+  play(() => {
+    order = accepted_and_signed()
+    if each(true, false) {
+      unaccept(order, luff)
+    } else {
+      for shortest in [10_200, 10_250] { give_range(order, luff, shortest, 10_450) }
+    }
+
+    shown = order.shown()
+    expect acceptance(order, luff) is none and shown.snapshot.signed_at is none
+    expect number(order, luff) == 10_050 and shown.confirmed == [luff]
+    expect shown.status is :failing
+  })
+}
+
+test "new instructions, or another number, end an acceptance for good" with scenarios {
+  play(() => {
+    order = accepted_and_signed()
+    if each(true, false) {
+      reword(order, luff, "Measure to the tack pin.")
+    } else {
+      for length in [10_060, 10_050] { enter(order, luff, length) }
+    }
+
+    expect acceptance(order, luff) is none and order.shown().confirmed.is_empty()
+    expect order.status() is :failing and request(order) == :measure_again(luff)
+  })
+}
+
+test "an acceptance goes with its number or its range" with scenarios {
+  play(() => {
+    order = accepted_and_signed()
+    match each(0..3) {
+      0 => order.ann.send(Server.measuring.clear(reading(order, luff)))
+      1 => rename(order, luff, "Hoist")
+      else => remove_range(order, luff)
+    }
+
+    expect acceptance(order, luff) is none and order.shown().snapshot.signed_at is none
+  })
+}
+
+test "an acceptance outlasts the same reading again, and a change to another range" with scenarios {
+  play(() => {
+    order = accepted_and_signed()
+    before = order.shown()
+    enter(order, luff, 10_050)
+    unaccept(order, backstay)
+    expect order.shown() == before
+
+    remove_range(order, backstay)
+    expect order.status() is :agreed
+    expect order.shown().snapshot.survey.acceptances == before.snapshot.survey.acceptances
+    sign(order)
+  })
+}
+
+test "an acceptance is for what the sailmaker saw, and makes no check pass" with scenarios {
+  play(() => {
+    order = short_twice()
+    stale = Server.acceptances.give(order.id, finding(order, luff), shortened)
+    give_range(order, luff, 10_200, 10_450)
+    expect order.sam.send(stale) fails e and e.code == "changed_elsewhere"
+    give_range(order, luff, 10_250, 10_450)
+    for _ in 0..2 { enter(order, luff, 10_000) }
+    expect order.sam.send(stale) fails e and e.code == "changed_elsewhere"
+    expect acceptance(order, luff) is none
+
+    accept(order, luff)
+    expect acceptance(order, luff)?.length == 10_000
+    expect order.status() is :failing and request(order) == :measure_again(masthead)
+    expect sign(order) fails e and e.kind is :invalid
+  })
+}
+
+test "an owner signs off, and a sailmaker takes back, just the acceptance that they saw"
+    with scenarios {
+  play(() => {
+    order = short_twice()
+    accept(order, luff)
+    (snapshot, seen_luff) = (order.seen(), finding(order, luff))
+    unaccept(order, luff)
+    accept(order, luff, "The boom was raised.")
+    expect order.ann.send(Server.sign_offs.give(snapshot)) fails e and e.code == "changed_elsewhere"
+    expect order.sam.send(Server.acceptances.take_back(order.id, seen_luff)) fails e
+      and e.code == "changed_elsewhere"
+  })
+}
+
+test "an acceptance is never copied" with scenarios {
+  play(() => {
+    first = accepted_and_signed()
+    mark_as_cut(first)
+    second = Order {
+      ..first,
+      id: start_sail(first.sam, first.boat_id, "Spare", :copy_of(first.id)),
+    }
+
+    expect second.shown().snapshot.survey == Survey { sheet: sheet_of(first) }
+  })
+}
+
+test "of two sailmakers who accept as the owner measures again, nobody accepts the new number"
+    with scenarios {
+  set_time_limit(5m)
+  play(() => {
+    (order, (kim, _)) = (short_twice(), invited("Kim", :sailmaker))
+    giving = Server.acceptances.give(order.id, finding(order, luff), shortened)
+    racers = [
+      order.sam.new_call(giving),
+      kim.new_call(giving),
+      order.ann.new_call(Server.measuring.record(reading(order, luff), 10_060)),
+    ]
+    simulate(only: [], () => {
+      replies = tasks.map_index(3, i => racers[i].send())
+      expect replies[..2].any(it => it.contains("changed_elsewhere")) and replies[2].status() == 200
+      expect number(order, luff) == 10_060 and acceptance(order, luff) is none
+    })
+  })
+}
