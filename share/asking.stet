@@ -99,6 +99,13 @@ fn likeliest_culprit(survey: Survey, confirmed: [Int]) -> Int? {
   (tied.min_by(it => passes(survey, it.id)) else worst).id
 }
 
+// Measuring again has settled nothing about these, so the loft has to decide on them.
+pub fn to_decide(survey: Survey, confirmed: [Int]) -> List<Int> {
+  claim every id: Int { result.has(id) == (confirmed.has(id) and breaks_range(survey, id)) }
+
+  confirmed.filter(id => is_unexpected(survey, id))
+}
+
 pub data Progress {
   measurements: Int,
   entered: Int,

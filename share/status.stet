@@ -4,6 +4,7 @@ pub table Status | label: Str {
   draft          | "Draft"
   measuring      | "Being measured"
   failing        | "Checks failing"
+  deciding       | "Loft to decide"
   agreed         | "Ready to sign off"
   signed         | "Signed off"
   cut            | "Cut"

@@ -90,7 +90,7 @@ test "taking an acceptance back, or changing its range, leaves the number and it
     shown = order.shown()
     expect acceptance(order, luff) is none and shown.snapshot.signed_at is none
     expect number(order, luff) == 10_050 and shown.confirmed == [luff]
-    expect shown.status is :failing
+    expect shown.status is :deciding
   })
 }
 

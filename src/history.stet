@@ -60,7 +60,12 @@ pub fn save_sail(edit db: State, edit tx: Tx, id: Str, was: Sail, now: Sail) {
     if notices.news_of(what) is some(news) { notices.queue(db, edit tx, id, now, news) }
   }
 
-  db.sails.put(id, Private(owner_of(db, id), now))
+  owner_id = owner_of(db, id)
+  if notices.change_of_turn(was, now, tx.user_id == owner_id) is some(news) {
+    notices.queue(db, edit tx, id, now, news)
+  }
+
+  db.sails.put(id, Private(owner_id, now))
 }
 
 fn record(edit db: State, edit tx: Tx, sail_id: Str, what: Happening) {

@@ -8,6 +8,7 @@ import ./account { joined }
 import ./main { play }
 import ./orders { drafted, Order, sent, start_sail }
 import ./standard_sheets { true_mainsail }
+import ./acceptances { short_twice }
 import ./sign_offs { sign }
 import ./sheets {
   add_named, add_terms, details_of, give_range, remove, rename, revise, sheet_of,
@@ -358,6 +359,28 @@ test "a number outside its range has one more failure, and one inside it breaks 
     enter(order, boom_height, 1_200)
     give_range(order, masthead, 11_300, 11_600)
     expect request(order) == :measure_again(masthead)
+  })
+}
+
+test "an owner is told what the loft has to decide on, and can go on measuring"
+    with scenarios, test_tabs {
+  play(() => {
+    order = short_twice()
+    tab = order.ann.open_tab("/sails/{order.id}")
+    expect tab.is_visible("The loft has to decide on Luff") and asked_for(tab).is_empty()
+    expect not tab.is_visible("Review and sign off")
+    tab.click(css(".name", text: "Luff"))
+    expect asked_for(tab) == ["For the loft to decide", "Luff"]
+
+    // It's the loft's turn whatever else is failing or missing.
+    order.ann.send(Server.measuring.clear(reading(order, foot)))
+    enter(order, backstay, 3_000)
+    tab.visit("/")
+    expect tab.texts(css(".sails .badge")) == ["Loft to decide"]
+    tab.click("Go on measuring: Mainsail")
+    expect asked_for(tab) == ["To measure again", "Mast to backstay"]
+    answer(tab, "3")
+    expect tab.is_visible("The loft has to decide on Luff, Mast to backstay")
   })
 }
 

@@ -15,13 +15,15 @@ import ./sail { Sail }
 import ./state { database, State }
 
 // `deed` goes between the name of whoever did it and the sail's.
-pub table News | subject: Str                    | deed: Str {
-  sent         | "Your sail is ready to measure" | "has sent you what to measure for"
-  signed       | "A sail is ready to cut"        | "has signed off"
-  withdrawn    | "A sign-off has been withdrawn" | "has made a change that withdraws the sign-off of"
-  cut          | "Your sail has been cut"        | "has cut"
-  canceled     | "Your sail has been canceled"   | "has canceled"
-  message      | "A message about a sail"        | "has written to you about"
+pub table News | subject: Str                         | deed: Str {
+  sent         | "Your sail is ready to measure"      | "has sent you what to measure for"
+  signed       | "A sail is ready to cut"             | "has signed off"
+  withdrawn    | "A sign-off has been withdrawn"      | "has made a change that withdraws the sign-off of"
+  cut          | "Your sail has been cut"             | "has cut"
+  canceled     | "Your sail has been canceled"        | "has canceled"
+  message      | "A message about a sail"             | "has written to you about"
+  undecided    | "A number is for the loft to decide" | "has got the same unexpected number twice for"
+  decided      | "Your sail is back with you"         | "has made the loft's decision on"
 }
 
 pub table news_of(what: Happening) -> News? {
@@ -31,6 +33,16 @@ pub table news_of(what: Happening) -> News? {
   :cut        => :cut
   :message(_) => :message
   else        => none
+}
+
+// Only a reading marks a number, and so passes the turn to the loft. An owner who takes the turn
+// back, even as a sailmaker, needs no mail to say so.
+pub fn change_of_turn(was: Sail, now: Sail, is_by_owner: Bool) -> News? {
+  match (was.awaits_loft(), now.awaits_loft()) {
+    (false, true) if now.confirmed.any(id => not was.confirmed.has(id)) => :undecided
+    (true, false) if not is_by_owner => :decided
+    else => none
+  }
 }
 
 News is Json

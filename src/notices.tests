@@ -1,10 +1,11 @@
 import server/scenarios { Checkpoint, checkpoint, kill, set_peer, start, wait }
+import ./acceptances { accept, accepted_and_signed, unaccept }
 import ./account { signed_in }
 import ./main { play }
-import ./measuring { enter, enter_all, luff, measured }
+import ./measuring { enter, enter_all, leech, luff, measured, measured_short, request }
 import ./orders { drafted, Order, sent, start_sail }
 import ./people { id_of, invited }
-import ./sheets { make }
+import ./sheets { give_range, make, remove_range, rename, reword }
 import ./sign_offs { mark_as_cut, sign }
 import ./history
 
@@ -130,7 +131,7 @@ test "the admins who can sign in stand in for a sailmaker only while she isn't o
 }
 
 data Standing { role: Role, is_disabled: Bool }
-type Deed = write | sign | take_back | change_a_signed_number
+type Deed = write | sign | take_back | change_a_signed_number | confirm_an_unexpected_number
 
 test "whoever has left, and whenever, the loft hears once of what an owner does" (
   kim: Standing,
@@ -145,6 +146,7 @@ test "whoever has left, and whenever, the loft hears once of what an owner does"
     order.sam.send(Server.people.invite("Max", "max@example.com", :admin))  // He never accepts.
     give_role(order, "ann", anns_role)
     if deed is :take_back | :change_a_signed_number { sign(order) }
+    if deed is :confirm_an_unexpected_number { give_range(order, luff, 10_400, 10_500) }
     wait(30s)
 
     mailed = mailed_by(() => {
@@ -184,6 +186,7 @@ fn act(order: Order, deed: Deed) {
     :sign => sign(order)
     :take_back => order.ann.send(Server.sign_offs.take_back(order.seen()))
     :change_a_signed_number => enter(order, luff, 10_351)
+    :confirm_an_unexpected_number => enter(order, luff, 10_350)
   }
 }
 
@@ -222,5 +225,66 @@ test "mail for an owner who is disabled goes to nobody else" with scenarios {
     order = started_by_kim()
     disable(order, "ann")
     expect mailed_by(() => order.sam.send(Server.history.write(order.id, "Hello?"))).is_empty()
+  })
+}
+
+// ## When it's the loft's turn to decide
+
+test "the sailmaker is mailed of a number to decide on, and the owner of the decision"
+    with scenarios {
+  play(() => {
+    order = measured_short()
+    wait(30s)
+    since = checkpoint()
+    for _ in 0..2 { enter(order, luff, 10_050) }
+    match each(0..4) {
+      0 => accept(order, luff)
+      1 => remove_range(order, luff)
+      2 => reword(order, luff, "Hoist it fully.")
+      else => rename(order, luff, "Hoist")
+    }
+
+    expect mail_to("sam", since)
+      == ["Ann has got the same unexpected number twice for “Mainsail”, for Tern."]
+    expect mail_to("ann", since) == ["Sam has made the loft's decision on “Mainsail”, for Tern."]
+  })
+}
+
+test "with two numbers to decide on, each side is mailed once" with scenarios {
+  play(() => {
+    order = measured_short()
+    give_range(order, leech, 10_750, 10_950)
+    wait(30s)
+    expect request(order) == :measure_again(leech)
+    expect mailed_by(() => enter(order, leech, 10_560)) == ["sam"]
+    expect order.status() is :deciding and request(order) == :measure_again(luff)
+    expect mailed_by(() => enter(order, luff, 10_050)).is_empty()
+    expect mailed_by(() => accept(order, luff)).is_empty()
+    expect mailed_by(() => give_range(order, leech, 10_500, 10_950)) == ["ann"]
+    expect order.status() is :agreed
+  })
+}
+
+test "nobody is mailed that a side has taken the turn for itself" with scenarios {
+  play(() => {
+    order = accepted_and_signed()
+    wait(30s)
+    since = checkpoint()
+    expect mailed_by(() => unaccept(order, luff)) == ["ann"] and order.status() is :deciding
+    expect mail_to("ann", since)[0].contains("withdraws the sign-off")
+    expect mailed_by(() => enter(order, luff, 10_350)).is_empty() and order.status() is :failing
+  })
+}
+
+test "a sailmaker's decisions on their own boat mail nobody, though their reading does"
+    with scenarios {
+  play(() => {
+    order = measured_short()
+    signed_in("admin").send(Server.people.set_role(id_of(order.sam, "ann"), :sailmaker))
+    own = Order { ..order, sam: order.ann }
+    wait(30s)
+    expect mailed_by(() => enter(own, luff, 10_050)) == ["sam"]
+    expect mailed_by(() => accept(own, luff)).is_empty()
+    expect mailed_by(() => unaccept(own, luff)).is_empty() and own.status() is :deciding
   })
 }

@@ -2,6 +2,7 @@
 import time
 import server/private_rows { Private }
 import server/store
+import ../share/asking { to_decide }
 import ../share/length { Length }
 import ../share/sheet { Acceptance, Sheet, Survey, Title }
 import ./boat { BoatDetails }
@@ -50,6 +51,8 @@ pub fn Sail.cut_names(self) -> CutNames? {
   :cut(cutting) = @stage else return none
   cutting.names
 }
+
+pub fn Sail.awaits_loft(self) -> Bool { not to_decide(@survey, @confirmed).is_empty() }
 
 fn Sail.withdraw_sign_off(edit self) {
   if @stage is :signed(_) { @stage = :measuring }

@@ -21,6 +21,7 @@ pub data ListedSail {
   status: Status,
   progress: Progress,
   may_measure: Bool,
+  may_go_on: Bool,  // Whether this user has more to measure while the loft decides.
 }
 
 // All that a decision about a sail depends on. The page passes this back as the person saw it, and
@@ -53,6 +54,8 @@ export query list(user: User, db: State) -> List<ListedSail> {
 
 fn listed(db: State, user: User, id: Str, saved: Sail) -> ListedSail {
   its_boat = access.boat(db, user, saved.boat_id)
+  status = status_of(saved)
+  may_measure = access.sail_refusal(user, its_boat.owner_id, saved, :measure) is none
   ListedSail {
     id,
     name: saved.details.name,
@@ -60,9 +63,12 @@ fn listed(db: State, user: User, id: Str, saved: Sail) -> ListedSail {
     boat_id: saved.boat_id,
     boat: its_boat.details.name,
     owner: account.name_of(db, its_boat.owner_id),
-    status: status_of(saved),
+    status,
     progress: asking.progress(saved.survey),
-    may_measure: access.sail_refusal(user, its_boat.owner_id, saved, :measure) is none,
+    may_measure,
+    may_go_on: may_measure
+      and status is :deciding
+      and asking.next_request(saved.survey, saved.confirmed) is not none,
   }
 }
 
@@ -108,6 +114,7 @@ fn status_of(saved: Sail) -> Status {
   match saved.stage {
     :draft => :draft
     :measuring if agrees(saved.survey) => :agreed
+    :measuring if saved.awaits_loft() => :deciding
     :measuring if asking.progress(saved.survey).has_failures() => :failing
     :measuring => :measuring
     :signed(_) => :signed

@@ -7,6 +7,7 @@ import ./boats { boat_named }
 import ./main { play }
 import ./measuring { enter, enter_all, luff }
 import ./orders { drafted, Order, sent }
+import ./sheets { give_range }
 import ./sign_offs { mark_as_cut, sign }
 
 // Starts a sail, and takes it as far as `status`.
@@ -21,11 +22,16 @@ fn add_sail(like: Order, name: Str, due: Str, status: Status) {
   if status is :measuring { return enter(order, luff, 10_350) }
   enter_all(order)
   if status is :failing { enter(order, luff, 10_530) }
+  if status is :deciding {
+    give_range(order, luff, 10_400, 10_500)
+    enter(order, luff, 10_350)
+  }
+
   if status is :signed | :cut { sign(order) }
   if status is :cut { mark_as_cut(order) }
 }
 
-// Ann's Tern has a draft and three other sails, and Bo's Petrel has three. Returns Ann's draft.
+// Ann's Tern has a draft and three other sails, and Bo's Petrel has four. Returns Ann's draft.
 fn busy_loft() -> Order {
   (tern, bo) = (drafted(), joined("Bo"))
   petrel = Order { ..tern, ann: bo, boat_id: bo.send(Server.boats.add(boat_named("Petrel"))) }
@@ -33,6 +39,7 @@ fn busy_loft() -> Order {
   add_sail(tern, "Trysail", "", :measuring)
   add_sail(tern, "Racing main", "2027-04-01", :failing)
   add_sail(petrel, "Cruising main", "2027-02-20", :agreed)
+  add_sail(petrel, "Tall main", "2027-01-20", :deciding)
   add_sail(petrel, "Mizzen", "2027-05-01", :signed)
   add_sail(petrel, "Spare main", "2027-03-15", :signed)
   tern
@@ -42,11 +49,12 @@ test "the loft's board counts its sails, and lists those that wait for it first"
     with scenarios, test_tabs {
   play(() => {
     tab = busy_loft().sam.open_tab("/")
-    expect tab.texts(css(".stats dd")) == ["2", "1", "3", "1"]
+    expect tab.texts(css(".stats dd")) == ["2", "1", "1", "3", "1"]
     rows = tab.texts(css("tbody td")).chunks(6).map(cells => cells.join(" | "))
     expect rows == [
       "Spare main | Petrel | Bo | Signed off | 8 of 8 measured | Mar 15, 2027",
       "Mizzen | Petrel | Bo | Signed off | 8 of 8 measured | May 1, 2027",
+      "Tall main | Petrel | Bo | Loft to decide | 8 of 8 measured, 1 unexpected | Jan 20, 2027 (late)",
       "Mainsail | Tern | Ann | Draft | 0 of 8 measured | ",
       "Cruising main | Petrel | Bo | Ready to sign off | 8 of 8 measured | Feb 20, 2027 (late)",
       "Racing main | Tern | Ann | Checks failing | 8 of 8 measured, 2 checks failing | Apr 1, 2027",
@@ -54,7 +62,7 @@ test "the loft's board counts its sails, and lists those that wait for it first"
       "Old main | Tern | Ann | Cut | 8 of 8 measured | Jan 10, 2027",
     ]
     tab.type("Search", "petrel")
-    expect tab.texts(css("tbody a")) == ["Spare main", "Mizzen", "Cruising main"]
+    expect tab.texts(css("tbody a")) == ["Spare main", "Mizzen", "Tall main", "Cruising main"]
   })
 }
 
@@ -117,11 +125,12 @@ test "each status counts toward its own figures, and gives the owner its own but
     with scenarios, test_tabs {
   play(() => {
     (status, figures, buttons): (Status, Str, Str) = each(
-      (Status.measuring, "0 1 1 0", "Measure"),
-      (Status.failing, "0 1 1 1", "Measure again"),
-      (Status.agreed, "0 1 1 0", "Sign off"),
-      (Status.signed, "1 1 0 0", ""),
-      (Status.cut, "0 1 0 0", ""),
+      (Status.measuring, "0 0 1 1 0", "Measure"),
+      (Status.failing, "0 0 1 1 1", "Measure again"),
+      (Status.deciding, "0 1 1 0 0", ""),
+      (Status.agreed, "0 0 1 1 0", "Sign off"),
+      (Status.signed, "1 0 1 0 0", ""),
+      (Status.cut, "0 0 1 0 0", ""),
     )
     order = drafted()
     add_sail(order, "Trysail", "", status)

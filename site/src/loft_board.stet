@@ -29,9 +29,10 @@ fn SailRow.new(sail: ListedSail) -> SailRow {
 // The sails that are waiting for the loft come first, and those that are done come last.
 table urgency(status: Status) -> Int {
   :signed                           => 0
-  :draft                            => 1
-  :failing or :measuring or :agreed => 2
-  :cut                              => 3
+  :deciding => 1
+  :draft => 2
+  :failing or :measuring or :agreed => 3
+  :cut => 4
 }
 
 pub view LoftBoard(boats: List<ShownBoat>, sails: List<ListedSail>) {
@@ -65,6 +66,7 @@ pub view LoftBoard(boats: List<ShownBoat>, sails: List<ListedSail>) {
   </header>
   <dl class="stats">
     <div><dt>"Ready to cut"</dt><dd>{sails.count(it => it.status is :signed)}</dd></div>
+    <div><dt>"Loft to decide"</dt><dd>{sails.count(it => it.status is :deciding)}</dd></div>
     <div><dt>"Drafts to send"</dt><dd>{sails.count(it => it.status is :draft)}</dd></div>
     <div>
       <dt>"With their owners"</dt>

@@ -7,6 +7,7 @@
 }
 
 .failing { --edge: var(--destructive) }
+.deciding { --edge: var(--warning) }
 .done { --edge: var(--success) }
 .words { flex: 1 1 20rem; display: grid; gap: 0.25rem }
 .words > * { margin: 0 }

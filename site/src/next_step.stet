@@ -3,7 +3,7 @@ import calls
 import icons { Icon }
 import locale
 import widgets/dialog
-import ../../share/asking { next_request }
+import ../../share/asking { next_request, to_decide }
 import ../../src/orders
 import ../../src/sails { ShownSail }
 import ../../src/sign_offs
@@ -28,6 +28,17 @@ pub view NextStep(sail: ShownSail) {
         detail="Every number in a failing check came out the same twice. The check may not suit this boat, so talk it over."
       />
     }
+    :deciding => <Banner
+      tone="deciding"
+      title="The loft has to decide on {names_to_decide(sail)}"
+      detail={
+        if sail.may_manage {
+          "Accept a number that's right for this boat, change its range, or talk it over."
+        } else {
+          "The same reading twice is outside the range that the loft expects. You can go on measuring meanwhile."
+        }
+      }
+    />
     :agreed => if sail.may_measure {
       <Banner
         title="Everything agrees"
@@ -52,6 +63,12 @@ pub view NextStep(sail: ShownSail) {
       detail="It was cut to the numbers that {sail.owner} signed off, which can no longer change."
     />
   }
+}
+
+fn names_to_decide(sail: ShownSail) -> Text {
+  ids = to_decide(sail.snapshot.survey, sail.confirmed)
+  undecided = sail.snapshot.survey.sheet.measurements.filter(it => ids.has(it.id))
+  undecided.map(it => Text(it.details.name)).join(", ")
 }
 
 fn when(moment: Moment?) -> Text { moment.map(at => locale.moment_date(at)) else "" }

@@ -9,7 +9,7 @@ table tone(status: Status) -> Literal {
   :draft or :cut => ""
   :measuring     => "primary"
   :failing       => "danger"
-  :agreed        => "warning"
+  :deciding or :agreed => "warning"
   :signed        => "success"
 }
 
@@ -41,11 +41,12 @@ pub view DueDate(due: time.Date, status: Status, prefix: Str = "") {
   </span>
 }
 
-table owners_task(status: Status) -> Str? {
-  :measuring => "Measure"
-  :failing   => "Measure again"
-  :agreed    => "Sign off"
-  else       => none
+table owners_task(status: Status, may_go_on: Bool) -> Str? {
+  :measuring | _ => "Measure"
+  :failing | _ => "Measure again"
+  :deciding | true => "Go on measuring"
+  :agreed | _ => "Sign off"
+  _ | _ => none
 }
 
 // The sails that have been cut come last.
@@ -71,7 +72,7 @@ view SailItem(sail: ListedSail) {
       </small>
     </div>
     <StatusBadge status={sail.status}/>
-    if sail.may_measure and owners_task(sail.status) is some(task) {
+    if sail.may_measure and owners_task(sail.status, sail.may_go_on) is some(task) {
       <a class="button primary small" href="/sails/{sail.id}" aria-label="{task}: {sail.name}">
         {task}
       </a>

@@ -1,6 +1,6 @@
 // A sail's numbers and checks, under the one measurement that's in hand.
 import icons { Icon }
-import ../../share/asking { check_failures, failures, next_request, progress }
+import ../../share/asking { check_failures, failures, next_request, progress, to_decide }
 import ../../share/sheet { Measurement, Survey }
 import ../../src/measuring { Reading }
 import ../../src/sails { ShownSail }
@@ -72,7 +72,8 @@ view InHand(sail: ShownSail, measurement: Measurement, on.done: Int) {
   live survey = sail.snapshot.survey
   live length = @survey.numbers.get(measurement.id)
   live failing = check_failures(@survey, measurement.id)
-  live is_in_doubt = failures(@survey, measurement.id) > 0
+  live is_with_loft = to_decide(@survey, sail.confirmed).has(measurement.id)
+  live is_in_doubt = failures(@survey, measurement.id) > 0 and not @is_with_loft
 
   <article class="card in-hand" aria-live="polite">
     <div class="stack">
@@ -80,6 +81,8 @@ view InHand(sail: ShownSail, measurement: Measurement, on.done: Int) {
         <p class="eyebrow" class.danger={@is_in_doubt}>
           if @length is none {
             "To measure"
+          } else if @is_with_loft {
+            "For the loft to decide"
           } else if @is_in_doubt {
             "To measure again"
           } else {
