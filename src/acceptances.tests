@@ -1,13 +1,16 @@
 import tasks
-import server/scenarios
+import test_tabs { css }
+import server/scenarios { wait }
 import ../share/sheet { Survey }
 import ./account { signed_in }
 import ./main { play }
-import ./measuring { backstay, enter, luff, masthead, measured_short, number, reading, request }
-import ./orders { Order, start_sail }
+import ./measuring {
+  asked_for, backstay, enter, luff, enter_all, masthead, measured_short, number, reading, request,
+}
+import ./orders { Order, sent, start_sail }
 import ./people { id_of, invited }
-import ./sheets { give_range, remove_range, rename, reword, sheet_of }
-import ./sign_offs { mark_as_cut, sign }
+import ./sheets { add_named, give_range, remove_range, rename, reword, sheet_of }
+import ./sign_offs { fits, mark_as_cut, rename_everything, sign }
 
 pub const shortened = "Mast was shortened in 2019."
 
@@ -197,5 +200,127 @@ test "of two sailmakers who accept as the owner measures again, nobody accepts t
       expect replies[..2].any(it => it.contains("changed_elsewhere")) and replies[2].status() == 200
       expect number(order, luff) == 10_060 and acceptance(order, luff) is none
     })
+  })
+}
+
+// ## Through the page
+
+const accepted_luff: List<Text> = [
+  "Luff is 10.050 m. The loft expects 10.250 m to 10.450 m. It's 200 mm under.",
+  "Accepted by Sam: “Mast was shortened in 2019.”",
+]
+
+test "a sailmaker accepts a number, which both reviews and the ticket then show"
+    with scenarios, test_tabs {
+  play(() => {
+    order = measured_short()
+    (dock, loft) =
+      (order.ann.open_tab("/sails/{order.id}"), order.sam.open_tab("/sails/{order.id}"))
+    expect not loft.is_visible("Review and accept Luff")
+    enter(order, luff, 10_050)
+    wait(15s)
+    expect not dock.is_visible("Review and accept Luff")
+
+    loft.click("Review and accept Luff")
+    loft.type("Reason", " ")
+    loft.click("Accept this number")
+    expect loft.count(css(".field-error")) == 1 and order.status() is :deciding
+    loft.type("Reason", shortened)
+    loft.click("Accept this number")
+    wait(15s)
+    expect dock.texts(css(".measurements .badge")) == ["Same twice", "Accepted"]
+    dock.click(css(".name", text: "Luff"))
+    expect dock.texts(css(".reason")) == accepted_luff[1..]
+    expect not dock.is_visible("Take back the acceptance")
+
+    dock.click("Review and sign off")
+    expect dock.texts(css("dialog .accepted p")) == accepted_luff
+    dock.click("Sign off these numbers")
+    rename_everything(order)
+    wait(15s)
+    loft.click("Review and cut")
+    expect loft.texts(css("dialog .accepted p")) == accepted_luff
+    loft.click("Mark as cut")
+    expect loft.texts(css(".ticket .accepted p")) == accepted_luff
+    loft.click("Numbers")
+    loft.click(css(".name", text: "Luff"))
+    expect loft.is_visible("Accepted") and not loft.is_visible("Take back the acceptance")
+  })
+}
+
+test "a sailmaker is asked before taking an acceptance back" with scenarios, test_tabs {
+  play(() => {
+    order = accepted_and_signed()
+    tab = order.sam.open_tab("/sails/{order.id}")
+    tab.click(css(".name", text: "Luff"))
+    tab.click("Take back the acceptance")
+    expect tab.is_visible("That withdraws Ann's sign-off.")
+    tab.click("Take it back")
+    expect tab.is_visible("The loft has to decide on Luff") and tab.is_visible("Unexpected")
+  })
+}
+
+test "a number that changes while the reason is being written isn't accepted unseen"
+    with scenarios, test_tabs {
+  play(() => {
+    (order, pause) = (short_twice(), each(0s, 15s))
+    tab = order.sam.open_tab("/sails/{order.id}")
+    tab.click("Review and accept Luff")
+    tab.type("Reason", shortened)
+    for _ in 0..2 {
+      enter(order, luff, 10_000)
+      wait(pause)
+    }
+
+    tab.click("Accept this number")
+    expect acceptance(order, luff) is none and tab.has_text(css("dialog .form-error"), "changed")
+    expect tab.texts(css(".finding"))
+      == ["It stands at 10.000 m. The loft expects 10.250 m to 10.450 m. It's 250 mm under."]
+    tab.click("Accept this number")
+    expect acceptance(order, luff)?.length == 10_000 and tab.is_visible("Checks failing")
+    expect tab.texts(css(".verdict"))[0] == "Fails: 11.100 m against 11.150 m, 50 mm under."
+    expect asked_for(order.ann.open_tab("/sails/{order.id}"))
+      == ["To measure again", "Masthead to deck"]
+  })
+}
+
+test "an owner is stopped once if an acceptance changes during their review"
+    with scenarios, test_tabs {
+  play(() => {
+    order = short_twice()
+    accept(order, luff)
+    tab = order.ann.open_tab("/sails/{order.id}")
+    tab.click("Review and sign off")
+    tab.hide()
+    unaccept(order, luff)
+    accept(order, luff, "The boom was raised.")
+    tab.show()
+    wait(5s)
+    tab.click("Sign off these numbers")
+    expect order.status() is :agreed and tab.has_text(css("dialog"), "The boom was raised.")
+  })
+}
+
+test "the widest name and reason fit a phone, from deciding to the printed ticket"
+    with scenarios, test_tabs {
+  set_time_limit(2m)
+  play(() => {
+    order = sent(:imperial)
+    enter_all(order)
+    long = add_named(order, "W".repeat(80))
+    give_range(order, long, 1, 100_031)
+    for _ in 0..2 { enter(order, long, 199_999) }
+    tab = order.sam.open_tab("/sails/{order.id}")
+    tab.resize(360, 800)
+    expect not tab.overflows_horizontally(css("html"))
+    accept(order, long, "W".repeat(200))
+    sign(order)
+    wait(15s)
+    expect not tab.overflows_horizontally(css("html"))
+    tab.click("Review and cut")
+    expect fits(tab, css("dialog .accepted *"), 360)
+    tab.click("Mark as cut")
+    tab.set_printing(true)
+    expect tab.count(css(".ticket .accepted")) == 1 and fits(tab, css(".accepted *"), 360)
   })
 }

@@ -296,7 +296,7 @@ test "if every suspect is confirmed, the owner is told to talk to the loft"
 }
 
 // Whether every match is inside a window of this width.
-fn fits(tab: BrowserTab, target: Str, width: Int) -> Bool {
+pub fn fits(tab: BrowserTab, target: Str, width: Int) -> Bool {
   tab.bounding_boxes(target).all(box => box.x >= 0.0 and box.x + box.width <= F64(width))
 }
 

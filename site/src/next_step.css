@@ -11,6 +11,7 @@
 .done { --edge: var(--success) }
 .words { flex: 1 1 20rem; display: grid; gap: 0.25rem }
 .words > * { margin: 0 }
+.named { max-width: 100%; height: auto; padding-block: 0.35rem; white-space: normal; overflow-wrap: anywhere }
 h2 { font-size: 1.15rem; outline: none }
 
 @media print {

@@ -4,16 +4,23 @@ import icons { Icon }
 import locale
 import widgets/dialog
 import ../../share/asking { next_request, to_decide }
+import ../../share/sheet { Measurement }
 import ../../src/orders
 import ../../src/sails { ShownSail }
 import ../../src/sign_offs
+import ./acceptance_forms { AcceptDialog }
 import ./layout { FormButtons }
 import ./ticket { NumberTable }
 
 // There's no banner while there's something to measure, since that is then the next step.
 pub view NextStep(sail: ShownSail) {
   live owner = if sail.may_measure { "You" } else { sail.owner }
+  var accepting_id: Int? = none
 
+  // This is outside the banner, which comes and goes as the owner measures.
+  if @accepting_id is some(id) and sail.snapshot.survey.finding(id) is some(finding) {
+    <AcceptDialog key={id} sail={sail} finding={finding} on.close={@accepting_id = none}/>
+  }
   match sail.status {
     :draft => <Banner
       title="{sail.owner} can't see this yet"
@@ -30,7 +37,7 @@ pub view NextStep(sail: ShownSail) {
     }
     :deciding => <Banner
       tone="deciding"
-      title="The loft has to decide on {names_to_decide(sail)}"
+      title="The loft has to decide on {undecided(sail).map(it => Text(it.details.name)).join(", ")}"
       detail={
         if sail.may_manage {
           "Accept a number that's right for this boat, change its range, or talk it over."
@@ -38,7 +45,13 @@ pub view NextStep(sail: ShownSail) {
           "The same reading twice is outside the range that the loft expects. You can go on measuring meanwhile."
         }
       }
-    />
+    >
+      for measurement in undecided(sail) if sail.may_manage {
+        <button class="primary named" on.click={@accepting_id = measurement.id}>
+          "Review and accept {measurement.details.name}"
+        </button>
+      }
+    </Banner>
     :agreed => if sail.may_measure {
       <Banner
         title="Everything agrees"
@@ -65,10 +78,9 @@ pub view NextStep(sail: ShownSail) {
   }
 }
 
-fn names_to_decide(sail: ShownSail) -> Text {
+fn undecided(sail: ShownSail) -> List<Measurement> {
   ids = to_decide(sail.snapshot.survey, sail.confirmed)
-  undecided = sail.snapshot.survey.sheet.measurements.filter(it => ids.has(it.id))
-  undecided.map(it => Text(it.details.name)).join(", ")
+  sail.snapshot.survey.sheet.measurements.filter(it => ids.has(it.id))
 }
 
 fn when(moment: Moment?) -> Text { moment.map(at => locale.moment_date(at)) else "" }

@@ -9,8 +9,7 @@
 .in-hand h2 { font-size: 1.75rem }
 .eyebrow { font-size: 0.8rem; font-weight: 600; letter-spacing: 0.06em; text-transform: uppercase }
 .instructions { white-space: pre-line; overflow-wrap: anywhere }
-.measurements > li { display: block; padding: 0 }
-.range { margin: 0; padding: 0 0.75rem 0.75rem; font-size: 0.9rem }
+.measurements > li { padding: 0 }
 
 .measurement {
   display: flex;
@@ -26,3 +25,5 @@
 .measurement[aria-current="true"] { background: color-mix(in oklab, var(--tape) 20%, var(--background)) }
 .name { flex: 1; overflow-wrap: anywhere }
 .length { min-width: 4.75rem; text-align: end; white-space: nowrap }
+.measurement:has(.range) { flex-wrap: wrap; row-gap: 0.25rem }
+.range { flex-basis: 100%; font-size: 0.9rem; white-space: normal }

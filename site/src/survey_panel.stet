@@ -4,9 +4,10 @@ import ../../share/asking { check_failures, failures, next_request, progress, to
 import ../../share/sheet { Measurement, Survey }
 import ../../src/measuring { Reading }
 import ../../src/sails { ShownSail }
+import ./acceptance_forms { UnacceptButton }
 import ./check_list { CheckList }
 import ./measure_form { MeasureForm }
-import ./range_parts { range_working, RangeBadge }
+import ./range_parts { AcceptedBy, range_working, RangeBadge }
 import ./rig_drawing { RigDrawing }
 
 pub view SurveyPanel(sail: ShownSail) {
@@ -107,6 +108,10 @@ view InHand(sail: ShownSail, measurement: Measurement, on.done: Int) {
           }
         </p>
       }
+      if @survey.finding(measurement.id) is some(finding) and finding.acceptance is some(given) {
+        <AcceptedBy acceptance={given}/>
+        if sail.may_manage { <div><UnacceptButton sail={sail} finding={finding}/></div> }
+      }
       if sail.may_measure and not measurement.details.is_same_length(@asked) {
         <p class="alert warning">
           "The loft has changed this one's name or place since you were asked for “{@asked.name}”. "
@@ -143,11 +148,9 @@ view MeasurementRow(sail: ShownSail, measurement: Measurement, is_in_hand: Bool,
         <span class="length muted">"Missing"</span>
       }
       <Icon name={if sail.may_measure { icons.pencil } else { icons.chevron_right }} class="muted"/>
+      if range_working(@survey, measurement.id) is some(working) {
+        <span class="range muted"><RangeBadge survey={@survey} id={measurement.id}/> " {working}"</span>
+      }
     </button>
-    if range_working(@survey, measurement.id) is some(working) {
-      <p class="range">
-        <RangeBadge survey={@survey} id={measurement.id}/> " " <span class="muted">{working}</span>
-      </p>
-    }
   </li>
 }

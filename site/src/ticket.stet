@@ -5,6 +5,7 @@ import locale
 import extra/data_table
 import ../../share/sheet { max_rows, Survey }
 import ../../src/sails { ShownSail }
+import ./range_parts { AcceptedNumbers }
 
 // There's a ticket only once a sail is marked as cut. Before that, a printout could go out of date.
 pub view Ticket(sail: ShownSail) {
@@ -35,6 +36,7 @@ data NumberRow { id: Int, name: Text, length: Text }
 
 NumberRow is fields.Fields
 
+// Both reviews and the ticket show this, so each has the acceptances too.
 pub view NumberTable(survey: Survey) {
   live rows = survey.sheet.measurements.map(it => NumberRow {
     id: it.id,
@@ -50,4 +52,5 @@ pub view NumberTable(survey: Survey) {
     data_table.table(@rows, row => "{row.id}", @columns, data_table.Query { page_size: max_rows })
 
   <data_table.Table table={@table} label="Numbers" cards={false}/>
+  <AcceptedNumbers survey={survey}/>
 }
