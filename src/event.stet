@@ -1,7 +1,7 @@
 // What has happened to a sail. Its history is worked out by comparing it before and after each
 // change, so that no mutation has to remember what to record.
 import ../share/length { Length, LengthRange }
-import ../share/sheet { Measurement, Sheet }
+import ../share/sheet { Measurement, Reason, Sheet, Survey }
 import ./sail { Sail }
 
 pub type Message = Text
@@ -23,6 +23,8 @@ pub type Happening =
   | cut
   | message(Message)
   | voided(name: Text, length: Length)  // by an edit to the sheet, with the name it was taken for
+  | accepted(name: Text, length: Length, reason: Reason)
+  | acceptance_ended(name: Text, length: Length)
 
 // `author` is their name at the time. It's none in an event from a release that didn't save it.
 pub data Event { at: Moment, author_id: Text, what: Happening, author: Text? = none }
@@ -33,7 +35,7 @@ pub fn happenings(was: Sail, now: Sail) -> List<Happening> {
     return if now.stage is :draft { [] } else { [:sent] }
   }
 
-  var found = sheet_changes(was.survey.sheet, now.survey.sheet) + number_changes(was, now)
+  var found = sheet_changes(was.survey.sheet, now.survey.sheet) + number_changes(was, now) + acceptance_changes(was.survey, now.survey)
   match (was.stage, now.stage) {
     (:measuring, :signed(_)) => found.push(:signed)
     (:signed(_), :measuring) => found.push(:withdrawn)
@@ -60,6 +62,19 @@ fn number_changes(was: Sail, now: Sail) -> List<Happening> {
     }
 
     if now.confirmed.has(id) and not was.confirmed.has(id) { found.push(:confirmed(name)) }
+  }
+
+  found
+}
+
+// An ending has the name that the number was accepted under, since that may be what has changed.
+fn acceptance_changes(was: Survey, now: Survey) -> List<Happening> {
+  var found = List<Happening>()
+  for measurement in was.sheet.measurements {
+    (id, name) = (measurement.id, measurement.details.name)
+    if was.acceptances.get(id) == now.acceptances.get(id) { continue }
+    if was.acceptances.get(id) is some(ended) { found.push(:acceptance_ended(name, ended.length)) }
+    if now.acceptances.get(id) is some(given) { found.push(:accepted(name, given.length, given.reason)) }
   }
 
   found

@@ -1,13 +1,14 @@
 import calls { Edit }
 import test_tabs { css }
 import server/scenarios { TestClient, becomes_true, move_clock }
+import ./acceptances { accept, short_twice, shortened, unaccept }
 import ./account { joined, signed_in }
 import ./main { play }
 import ./measuring { enter, luff, reading }
 import ./orders { drafted, Order, sent }
 import ./people { id_of }
 import ./roles { Role }
-import ./sheets { add_named, make, remove, swap_luff_and_leech }
+import ./sheets { add_named, give_range, make, remove, rename, swap_luff_and_leech }
 import ./sign_offs { mark_as_cut, rename_everything, sign, signed_off }
 
 test "the history tells who did what, newest first" with scenarios, test_tabs {
@@ -61,6 +62,51 @@ test "the history gives a number that an edit cleared, and the name that it was 
       "Sam cleared 10.860 m from Leech.",
       "Sam edited “Leech” on the sheet.",
     ]
+  })
+}
+
+test "the history gives each acceptance with its reason, and each ending"
+    with scenarios, test_tabs {
+  play(() => {
+    order = short_twice()
+    accept(order, luff)
+    sign(order)
+    unaccept(order, luff)
+    accept(order, luff, "The boom was raised.")
+    for _ in 0..2 { enter(order, luff, 10_060) }
+    accept(order, luff)
+    rename(order, luff, "Hoist")
+
+    tab = order.ann.open_tab("/sails/{order.id}?tab=history")
+    expect tab.texts(css("blockquote")) == [shortened, "The boom was raised.", shortened]
+    expect tab.texts(css(".event"))[..12].reversed().map(it => Text(it.cut(':').0)) == [
+      "Sam accepted 10.050 m for Luff",
+      "Ann signed off.",
+      "Sam ended the acceptance of 10.050 m for Luff.",
+      "Sam withdrew the sign-off.",
+      "Sam accepted 10.050 m for Luff",
+      "Ann changed Luff from 10.050 m to 10.060 m.",
+      "Ann ended the acceptance of 10.050 m for Luff.",
+      "Ann measured Luff again, and got the same.",
+      "Sam accepted 10.060 m for Luff",
+      "Sam edited “Hoist” on the sheet.",
+      "Sam cleared 10.060 m from Luff.",
+      "Sam ended the acceptance of 10.060 m for Luff.",
+    ]
+    expect not tab.screen().contains("10.250")
+  })
+}
+
+test "removing an accepted measurement ends its acceptance in the history" with scenarios {
+  play(() => {
+    order = sent()
+    reef = add_named(order, "Reef")
+    give_range(order, reef, 1_000, 1_200)
+    for _ in 0..2 { enter(order, reef, 1_500) }
+    accept(order, reef)
+    remove(order, reef)
+    expect order.ann.send(Server.history.latest(order.id, 2)).events.map(it => it.what)
+      == [:acceptance_ended("Reef", 1_500), :removed("Reef")]
   })
 }
 

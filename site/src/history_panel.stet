@@ -53,6 +53,7 @@ view EventRow(shown: ShownEvent, units: Units) {
     <div class="event">
       <strong>{shown.author}</strong>" {describe(shown.what, units)}"
       if shown.what is :message(text) { <blockquote>{text}</blockquote> }
+      if shown.what is :accepted(_, _, reason) { <blockquote>{reason}</blockquote> }
     </div>
     <time class="muted" datetime="{shown.at}">{locale.date_time(shown.at)}</time>
   </li>
@@ -64,6 +65,8 @@ fn describe(what: Happening, units: Units) -> Text {
     :number_changed(change) => describe_number(change, units)
     :voided(name, length) => "cleared {units.show(length)} from {name}."
     :confirmed(name) => "measured {name} again, and got the same."
+    :accepted(name, length, _) => "accepted {units.show(length)} for {name}:"
+    :acceptance_ended(name, length) => "ended the acceptance of {units.show(length)} for {name}."
     :added(name) => "added “{name}” to the sheet."
     :edited(name) => "edited “{name}” on the sheet."
     :removed(name) => "removed “{name}” from the sheet."
