@@ -101,7 +101,9 @@ fn likeliest_culprit(survey: Survey, confirmed: [Int]) -> Int? {
 
 // Measuring again has settled nothing about these, so the loft has to decide on them.
 pub fn to_decide(survey: Survey, confirmed: [Int]) -> List<Int> {
-  claim every id: Int { result.has(id) == (confirmed.has(id) and breaks_range(survey, id)) }
+  claim every id: Int {
+    result.has(id) == (confirmed.has(id) and breaks_range(survey, id))
+  }
 
   confirmed.filter(id => is_unexpected(survey, id))
 }

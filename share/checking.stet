@@ -86,7 +86,9 @@ pub spec fn breaks_range(survey: Survey, id: Int) -> Bool {
   survey.sheet.ranges.get(id) is some(range)
     and survey.numbers.get(id) is some(length)
     and (length < range.shortest or length > range.longest)
-    and not (survey.acceptances.get(id) is some(given) and given.length == length and given.range == range)
+    and not (survey.acceptances.get(id) is some(given)
+      and given.length == length
+      and given.range == range)
 }
 
 spec fn is_measured(check: CheckDetails, numbers: Numbers) -> Bool {

@@ -142,7 +142,11 @@ pub data Acceptance { length: Length, range: LengthRange, reason: Reason, by: Te
 
 // A sheet with the numbers that have been entered on it, and those that the loft has accepted. This
 // is what an owner signs off.
-pub data Survey { sheet: Sheet, numbers: Numbers = Map(), acceptances: Map<Int, Acceptance> = Map() }
+pub data Survey {
+  sheet: Sheet,
+  numbers: Numbers = Map(),
+  acceptances: Map<Int, Acceptance> = Map(),
+}
 
 // All that a sailmaker goes by when they accept a number, or take that back.
 pub data Finding {

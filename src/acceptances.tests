@@ -203,6 +203,22 @@ test "of two sailmakers who accept as the owner measures again, nobody accepts t
   })
 }
 
+test "if an acceptance is taken back as the sail is cut, just one of them succeeds" with scenarios {
+  set_time_limit(5m)
+  play(() => {
+    (order, (kim, _)) = (accepted_and_signed(), invited("Kim", :sailmaker))
+    racers = [
+      kim.new_call(Server.acceptances.take_back(order.id, finding(order, luff))),
+      order.sam.new_call(Server.sign_offs.mark_cut(order.seen())),
+    ]
+    simulate(only: [], () => {
+      worked = tasks.map_index(2, i => racers[i].send().status() == 200)
+      expect worked[0] != worked[1] and (acceptance(order, luff) is none) == worked[0]
+      expect order.status() == if worked[0] { :deciding } else { :cut }
+    })
+  })
+}
+
 // ## Through the page
 
 const accepted_luff: List<Text> = [

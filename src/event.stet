@@ -35,7 +35,9 @@ pub fn happenings(was: Sail, now: Sail) -> List<Happening> {
     return if now.stage is :draft { [] } else { [:sent] }
   }
 
-  var found = sheet_changes(was.survey.sheet, now.survey.sheet) + number_changes(was, now) + acceptance_changes(was.survey, now.survey)
+  var found = sheet_changes(was.survey.sheet, now.survey.sheet)
+    + number_changes(was, now)
+    + acceptance_changes(was.survey, now.survey)
   match (was.stage, now.stage) {
     (:measuring, :signed(_)) => found.push(:signed)
     (:signed(_), :measuring) => found.push(:withdrawn)
@@ -74,15 +76,20 @@ fn acceptance_changes(was: Survey, now: Survey) -> List<Happening> {
     (id, name) = (measurement.id, measurement.details.name)
     if was.acceptances.get(id) == now.acceptances.get(id) { continue }
     if was.acceptances.get(id) is some(ended) { found.push(:acceptance_ended(name, ended.length)) }
-    if now.acceptances.get(id) is some(given) { found.push(:accepted(name, given.length, given.reason)) }
+    if now.acceptances.get(id) is some(given) {
+      found.push(:accepted(name, given.length, given.reason))
+    }
   }
 
   found
 }
 
 fn sheet_changes(was: Sheet, now: Sheet) -> List<Happening> {
-  found = row_changes(with_ranges(was), with_ranges(now), ((it, _)) => (it.id, Text(it.details.name)))
-    + row_changes(was.checks, now.checks, it => (it.id, Text(it.details.name)))
+  found = row_changes(
+    with_ranges(was),
+    with_ranges(now),
+    ((it, _)) => (it.id, Text(it.details.name)),
+  ) + row_changes(was.checks, now.checks, it => (it.id, Text(it.details.name)))
   if found.is_empty() and was != now { [:reordered] } else { found }
 }
 

@@ -105,7 +105,9 @@ pub fn Sail.set_sheet(edit self, sheet: Sheet) {
       and sheet.instructions(id) == @survey.sheet.instructions(id)
   })
 
-  @survey.acceptances.retain((id, given) => @confirmed.has(id) and sheet.ranges.get(id) == given.range)
+  @survey.acceptances.retain(
+    (id, given) => @confirmed.has(id) and sheet.ranges.get(id) == given.range
+  )
   @survey.sheet = sheet
   @withdraw_sign_off()
 }

@@ -3,13 +3,17 @@
 import calls { Edit, Seen }
 import tasks
 import server/scenarios { Call, kill, start }
+import ../share/length { LengthRange }
 import ../share/rig { Span }
 import ../share/sheet { Check, CheckDetails, MeasurementDetails }
 import ../share/status { Status }
+import ./acceptances { accept, finding, shortened, unaccept }
 import ./main { play }
 import ./measuring { enter, reading }
 import ./orders { drafted, Order, start_sail }
-import ./sheets { add_named, add_terms, details_of, revise, sheet_of }
+import ./sheets {
+  add_named, add_terms, details_of, expectation, give_range, remove_range, revise, sheet_of,
+}
 import ./sign_offs { mark_as_cut, sign }
 import ./sails
 
@@ -27,6 +31,13 @@ table Slip | size: Int {
   large    | 20
 }
 
+// How far a range reaches from the true length. Each slip is inside just one of them.
+table Band | from: Int | to: Int {
+  tight    | -4        | 0
+  shifted  | 5         | 19
+  long     | 20        | 20
+}
+
 // A sailmaker's edit of one measurement. Making it a second time undoes it.
 type Revision = name | capitals | place | wording
 
@@ -38,12 +49,16 @@ fn toggle(edit made: Set<(Side, Revision)>, side: Side, revision: Revision) {
   }
 }
 
-// `look` reloads the screen that an old sign-off or an old cut is sent from.
+// `look` reloads the screen that an old acceptance, sign-off or cut is sent from.
 type Step =
   | enter(Side, Slip)
   | clear(Side)
   | revise(Side, Revision)
   | change_tolerance
+  | set_range(Side, Band?)
+  | accept(Side)
+  | accept_from_old_screen(Side)
+  | unaccept(Side)
   | look
   | sign
   | sign_from_old_screen
@@ -57,6 +72,8 @@ type Steps = List<Step> where it.size <= 16
 data Model {
   numbers: List<Int?> = [300, 400, 700],
   same_twice: List<Bool> = [false, false, false],
+  bands: List<Band?> = [none, none, none],
+  accepted: List<Bool> = [false, false, false],
   revisions: Set<(Side, Revision)> = Set(),
   tolerance: Int = 5,
   sign_offs: Int = 1,  // how many there have been
@@ -69,25 +86,42 @@ fn Model.gap(self) -> Int? {
   ((try @numbers[0]) + (try @numbers[1]) - (try @numbers[2])).abs()
 }
 
+fn Model.is_unexpected(self, side: Side) -> Bool {
+  (some(length), some(band)) = (@numbers[Int(side)], @bands[Int(side)]) else return false
+  not (band.from <= length - side.truth <= band.to) and not @accepted[Int(side)]
+}
+
+fn Model.is_undecided(self, side: Side) -> Bool { @is_unexpected(side) and @same_twice[Int(side)] }
+
 fn Model.status(self) -> Status {
   if @is_cut { return :cut }
   if @is_signed { return :signed }
+  if Side.all.any(side => @is_undecided(side)) { return :deciding }
+  if Side.all.any(side => @is_unexpected(side)) { return :failing }
   gap = @gap() else return :measuring
   if gap <= @tolerance { :agreed } else { :failing }
 }
 
 fn Model.looks_like(self, other: Model) -> Bool {
   (@numbers, @tolerance, @is_signed) == (other.numbers, other.tolerance, other.is_signed)
-    and @revisions == other.revisions
+    and (@revisions, @bands, @accepted) == (other.revisions, other.bands, other.accepted)
     and (not @is_signed or @sign_offs == other.sign_offs)
+}
+
+fn Model.side_looks_like(self, other: Model, side: Side) -> Bool {
+  at = Int(side)
+  (@numbers[at], @bands[at], @accepted[at])
+      == (other.numbers[at], other.bands[at], other.accepted[at])
+    and Revision.all.all(it => @revisions.has((side, it)) == other.revisions.has((side, it)))
 }
 
 fn Model.set(edit self, side: Side, length: Int?) {
   if @numbers[Int(side)] != length {
     @numbers[Int(side)] = length
     @same_twice[Int(side)] = false
+    @accepted[Int(side)] = false
     @is_signed = false
-  } else if @status() is :failing {
+  } else if @is_unexpected(side) or (@gap() is some(gap) and gap > @tolerance) {
     @same_twice[Int(side)] = true
   }
 }
@@ -100,6 +134,10 @@ fn Model.apply(edit self, step: Step, on_old_screen: Model) -> Bool {
     return false
   }
 
+  if step is :accept_from_old_screen(side) and not @side_looks_like(on_old_screen, side) {
+    return false
+  }
+
   match step {
     :enter(side, slip) => @set(side, side.truth + slip.size)
     :clear(side) => @set(side, none)
@@ -107,7 +145,23 @@ fn Model.apply(edit self, step: Step, on_old_screen: Model) -> Bool {
       toggle(edit @revisions, side, revision)
       @is_signed = false
       if revision is :name | :place { @numbers[Int(side)] = none }
-      if revision is not :capitals { @same_twice[Int(side)] = false }
+      if revision is not :capitals {
+        @same_twice[Int(side)] = false
+        @accepted[Int(side)] = false
+      }
+    }
+    :set_range(side, band) => if @bands[Int(side)] != band {
+      @bands[Int(side)] = band
+      @accepted[Int(side)] = false
+      @is_signed = false
+    }
+    :accept(side) | :accept_from_old_screen(side) => {
+      if not @is_undecided(side) { return false }
+      @accepted[Int(side)] = true
+    }
+    :unaccept(side) => if @accepted[Int(side)] {
+      @accepted[Int(side)] = false
+      @is_signed = false
     }
     :change_tolerance => {
       @tolerance = if @tolerance == 5 { 20 } else { 5 }
@@ -169,6 +223,15 @@ fn take_step(order: Order, step: Step, old_screen: Seen<sails.Snapshot>) {
     :clear(side) => order.ann.send(Server.measuring.clear(reading(order, side.id)))
     :revise(side, revision) => revise(order, side.id, revised(details_of(order, side.id), revision))
     :change_tolerance => change_tolerance(order)
+    :set_range(side, some(band)) =>
+      give_range(order, side.id, side.truth + band.from, side.truth + band.to)
+    :set_range(side, none) => remove_range(order, side.id)
+    :accept(side) => accept(order, side.id)
+    :accept_from_old_screen(side) => {
+      seen = Seen.of(old_screen.value.survey.finding(side.id) else never)
+      order.sam.send(Server.acceptances.give(order.id, seen, shortened))
+    }
+    :unaccept(side) => unaccept(order, side.id)
     :look => {}
     :sign => sign(order)
     :sign_from_old_screen => order.ann.send(Server.sign_offs.give(old_screen))
@@ -204,6 +267,7 @@ fn compare_with_model(steps: [Step]) {
     for at, side in Side.all {
       expect shown.snapshot.survey.numbers.get(side.id) == model.numbers[at]
       expect shown.confirmed.has(side.id) == model.same_twice[at]
+      expect shown.snapshot.survey.acceptances.has(side.id) == model.accepted[at]
     }
   }
 }
@@ -211,6 +275,25 @@ fn compare_with_model(steps: [Step]) {
 test "the server agrees with a plain model of a sail" (steps: Steps) with scenarios {
   set_time_limit(5m)
   play(() => compare_with_model(steps))
+}
+
+// Generated steps seldom get as far as this by themselves.
+const up_to_acceptance: List<Step> = [
+  :set_range(:aft, :tight), :enter(:aft, :small), :enter(:aft, :small), :look, :accept(:aft), :sign,
+]
+
+test "it agrees from a signed acceptance onward too" (steps: Steps) with scenarios {
+  set_time_limit(5m)
+  play(() => compare_with_model(up_to_acceptance + steps))
+}
+
+test "each kind of edit ends an acceptance just when the model does" with scenarios {
+  edited = Step.revise(each(Side.fore, Side.aft), each(Revision.all))
+  play(
+    () => compare_with_model(
+      up_to_acceptance + [edited, :accept_from_old_screen(:aft), edited, :sign]
+    )
+  )
 }
 
 // Generated steps are often cut short by a cut, so they seldom get this far.
@@ -234,7 +317,7 @@ test "each kind of edit, and its undoing, clears just what the model does" with 
 // ## People acting at once
 
 // Each of these changes what a sign-off or a cut would be for.
-type Rival = new_number | cleared_number | new_measurement | new_name | removed_check
+type Rival = new_number | cleared_number | new_measurement | new_name | new_range | removed_check
 
 fn rival_call(order: Order, rival: Rival) -> Call {
   match rival {
@@ -248,6 +331,10 @@ fn rival_call(order: Order, rival: Rival) -> Call {
       order.sam.new_call(
         Server.sheets.update_measurement(order.id, 1, Edit.of(was, revised(was, :name)))
       )
+    }
+    :new_range => {
+      range = LengthRange { shortest: 250, longest: 350 }
+      order.sam.new_call(Server.sheets.set_range(order.id, expectation(order, 1), range))
     }
     :removed_check =>
       order.sam.new_call(Server.sheets.remove_check(order.id, Seen.of(sheet_of(order).checks[0])))

@@ -69,7 +69,8 @@ pub fn leaves_acceptances(before: read Sail?, after: read Sail?) -> Bool {
   (some(was), some(now)) = (before, after) else return false
   now.survey.acceptances.all((id, given) => was.survey.acceptances.get(id) == given)
     and was.survey.acceptances.all(
-      (id, _) => now.survey.acceptances.has(id) or now.survey.numbers.get(id) != was.survey.numbers.get(id)
+      (id, _) => now.survey.acceptances.has(id)
+        or now.survey.numbers.get(id) != was.survey.numbers.get(id)
     )
 }
 

@@ -2,7 +2,8 @@ import tasks
 import test_tabs { BrowserTab, css }
 import server/scenarios { wait }
 import ../share/length { Length, Units }
-import ../share/sheet { CheckKind }
+import ../share/sheet { CheckKind, Finding }
+import ./acceptances
 import ./account { joined }
 import ./boats { BoatDetails, boat_named }
 import ./history
@@ -241,16 +242,27 @@ test "the largest sheet can be measured, signed off and cut, and its ticket has 
     expect add_terms(order, [1], 2) fails e and e.message == "A sheet has room for 100 checks."
 
     order.sam.send(Server.orders.send(order.seen()))
+    _ = order.sam.send(Server.account.rename(Edit.of("Sam", wide.repeat(100))))
+
+    // Every number is outside its range, and is accepted with the longest reason.
+    range = LengthRange { shortest: 199_999, longest: 200_000 }
     for measurement in measurements {
-      seen = Seen.of(Reading { sail_id: order.id, measurement, length: none })
-      order.ann.send(
-        Server.measuring.record(seen, if measurement.id == 100 { 198_000 } else { 2_000 })
-      )
+      unset = Seen.of(Expectation { measurement, range: none })
+      order.sam.send(Server.sheets.set_range(order.id, unset, range))
+      length: Length = if measurement.id == 100 { 198_000 } else { 2_000 }
+      for was in [none, some(length)] {
+        seen = Seen.of(Reading { sail_id: order.id, measurement, length: was })
+        order.ann.send(Server.measuring.record(seen, length))
+      }
+
+      finding = Seen.of(Finding { measurement, length, range, acceptance: none })
+      order.sam.send(Server.acceptances.give(order.id, finding, wide.repeat(200)))
     }
 
     sign(order)
     mark_as_cut(order)
-    expect order.sam.open_tab("/sails/{order.id}").count(css(".ticket tbody tr")) == 100
+    tab = order.sam.open_tab("/sails/{order.id}")
+    expect tab.count(css(".ticket tbody tr")) == 100 and tab.count(css(".ticket .accepted")) == 100
   })
 }
 

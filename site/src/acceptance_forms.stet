@@ -31,7 +31,9 @@ pub view AcceptDialog(sail: ShownSail, finding: Finding, on.close) {
         }
       </p>
       <Field label="Reason" name="reason" autocomplete="off" required/>
-      <p class="muted">"The owner sees this before signing off, and it goes on the cutting ticket."</p>
+      <p class="muted">
+        "The owner sees this before signing off, and it goes on the cutting ticket."
+      </p>
       <FormButtons submit="Accept this number" on.cancel={on.close()}/>
     </form>
   </dialog.Dialog>
@@ -48,7 +50,11 @@ pub view UnacceptButton(sail: ShownSail, finding: Finding) {
       "The loft will have to decide on it again."
     }
 
-    if await dialog.confirm("Take back the acceptance of {@name}?", detail: detail, accept: "Take it back") {
+    if await dialog.confirm(
+      "Take back the acceptance of {@name}?",
+      detail: detail,
+      accept: "Take it back",
+    ) {
       await Server.acceptances.take_back(sail.snapshot.id, @decision.seen)
     }
   }

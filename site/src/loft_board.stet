@@ -29,10 +29,10 @@ fn SailRow.new(sail: ListedSail) -> SailRow {
 // The sails that are waiting for the loft come first, and those that are done come last.
 table urgency(status: Status) -> Int {
   :signed                           => 0
-  :deciding => 1
-  :draft => 2
+  :deciding                         => 1
+  :draft                            => 2
   :failing or :measuring or :agreed => 3
-  :cut => 4
+  :cut                              => 4
 }
 
 pub view LoftBoard(boats: List<ShownBoat>, sails: List<ListedSail>) {

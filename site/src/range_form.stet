@@ -32,7 +32,13 @@ pub view RangeDialog(sail_id: Text, expectation: Expectation, units: Units, on.c
         if @range is some(saved) { "It's now {units.show_range(saved)}. " }
         "A number outside the range can't be signed off unless the loft accepts it."
       </p>
-      <TapeFields name="shortest" legend="Shortest" units={units} initial={@range?.shortest} autofocus/>
+      <TapeFields
+        name="shortest"
+        legend="Shortest"
+        units={units}
+        initial={@range?.shortest}
+        autofocus
+      />
       <TapeFields name="longest" legend="Longest" units={units} initial={@range?.longest}/>
       <FormButtons submit="Save" on.cancel={on.close()}>
         if @range is not none {

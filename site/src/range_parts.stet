@@ -19,13 +19,17 @@ pub fn range_working(survey: Survey, id: Int) -> Text? {
 }
 
 pub view RangeBadge(survey: Survey, id: Int) {
-  if is_unexpected(survey, id) { <span class="badge danger">"Unexpected"</span> } else if survey.acceptances.has(id) {
+  if is_unexpected(survey, id) {
+    <span class="badge danger">"Unexpected"</span>
+  } else if survey.acceptances.has(id) {
     <span class="badge warning">"Accepted"</span>
   }
 }
 
 pub view AcceptedBy(acceptance: Acceptance) {
-  <p class="reason">"Accepted by " <bdi>{acceptance.by}</bdi> ": “" <bdi>{acceptance.reason}</bdi> "”"</p>
+  <p class="reason">
+    "Accepted by " <bdi>{acceptance.by}</bdi> ": “" <bdi>{acceptance.reason}</bdi> "”"
+  </p>
 }
 
 pub view AcceptedNumbers(survey: Survey) {
@@ -34,7 +38,10 @@ pub view AcceptedNumbers(survey: Survey) {
     <div class="alert warning">
       <div class="accepted">
         <p>
-          <strong><bdi>{measurement.details.name}</bdi> " is {survey.sheet.units.show(acceptance.length)}."</strong>
+          <strong>
+            <bdi>{measurement.details.name}</bdi>
+            " is {survey.sheet.units.show(acceptance.length)}."
+          </strong>
           " {range_working(survey, measurement.id) else ""}"
         </p>
         <AcceptedBy acceptance={acceptance}/>

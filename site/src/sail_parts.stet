@@ -6,11 +6,11 @@ import ../../share/status { Status }
 import ../../src/sails { ListedSail }
 
 table tone(status: Status) -> Literal {
-  :draft or :cut => ""
-  :measuring     => "primary"
-  :failing       => "danger"
+  :draft or :cut       => ""
+  :measuring           => "primary"
+  :failing             => "danger"
   :deciding or :agreed => "warning"
-  :signed        => "success"
+  :signed              => "success"
 }
 
 pub view StatusBadge(status: Status) { <span class="badge {tone(status)}">{status.label}</span> }
@@ -42,11 +42,11 @@ pub view DueDate(due: time.Date, status: Status, prefix: Str = "") {
 }
 
 table owners_task(status: Status, may_go_on: Bool) -> Str? {
-  :measuring | _ => "Measure"
-  :failing | _ => "Measure again"
-  :deciding | true => "Go on measuring"
-  :agreed | _ => "Sign off"
-  _ | _ => none
+  :measuring | _    => "Measure"
+  :failing   | _    => "Measure again"
+  :deciding  | true => "Go on measuring"
+  :agreed    | _    => "Sign off"
+  _          | _    => none
 }
 
 // The sails that have been cut come last.

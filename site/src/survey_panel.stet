@@ -110,7 +110,9 @@ view InHand(sail: ShownSail, measurement: Measurement, on.done: Int) {
       }
       if @survey.finding(measurement.id) is some(finding) and finding.acceptance is some(given) {
         <AcceptedBy acceptance={given}/>
-        if sail.may_manage { <div><UnacceptButton sail={sail} finding={finding}/></div> }
+        if sail.may_manage {
+          <div><UnacceptButton sail={sail} finding={finding}/></div>
+        }
       }
       if sail.may_measure and not measurement.details.is_same_length(@asked) {
         <p class="alert warning">
@@ -149,7 +151,9 @@ view MeasurementRow(sail: ShownSail, measurement: Measurement, is_in_hand: Bool,
       }
       <Icon name={if sail.may_measure { icons.pencil } else { icons.chevron_right }} class="muted"/>
       if range_working(@survey, measurement.id) is some(working) {
-        <span class="range muted"><RangeBadge survey={@survey} id={measurement.id}/> " {working}"</span>
+        <span class="range muted">
+          <RangeBadge survey={@survey} id={measurement.id}/> " {working}"
+        </span>
       }
     </button>
   </li>

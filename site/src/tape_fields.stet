@@ -79,7 +79,11 @@ pub view TapeFields(
         />
         <span>"in"</span>
       </label>
-      <select name="{name}.sixteenths" value={@typed.sixteenths} aria-label="{@prefix}Fraction of an inch">
+      <select
+        name="{name}.sixteenths"
+        value={@typed.sixteenths}
+        aria-label="{@prefix}Fraction of an inch"
+      >
         <option value="0">"+ 0"</option>
         for sixteenths in 1..16 {
           <option value={sixteenths}>"+ {fraction(sixteenths)}"</option>
