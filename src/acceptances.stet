@@ -7,6 +7,7 @@ import ./access
 import ./account { name_of }
 import ./history { save_sail }
 import ./sail { Sail }
+import ./sail_rules
 import ./state { State }
 
 export mutation give(
@@ -28,6 +29,15 @@ export mutation give(
 }
 
 fn accepted(saved: Sail, seen: Seen<Finding>, reason: Reason, by: Str) -> Sail {
+  claim if succeeds { sail_rules.accepts_only_what_was_saved(saved, result, by) }
+
+  // If their screen is up to date, and the number is unexpected and the same twice, they aren't
+  // refused.
+  spec seen_id = seen.value.measurement.id
+  claim if saved.survey.finding(seen_id) == seen.value {
+    succeeds == (is_unexpected(saved.survey, seen_id) and saved.confirmed.has(seen_id))
+  }
+
   check_as_seen(saved, seen)
   Finding { measurement, length, range, .. } = seen.value
   (id, name) = (measurement.id, measurement.details.name)

@@ -61,10 +61,7 @@ pub fn save_sail(edit db: State, edit tx: Tx, id: Str, was: Sail, now: Sail) {
   }
 
   owner_id = owner_of(db, id)
-  if notices.change_of_turn(was, now, tx.user_id == owner_id) is some(news) {
-    notices.queue(db, edit tx, id, now, news)
-  }
-
+  notices.queue_turn(db, edit tx, id, was, now, tx.user_id == owner_id)
   db.sails.put(id, Private(owner_id, now))
 }
 

@@ -35,9 +35,17 @@ pub table news_of(what: Happening) -> News? {
   else        => none
 }
 
+// Mails whoever's turn a change has made it.
+pub fn queue_turn(db: State, edit tx: Tx, id: Str, was: Sail, now: Sail, is_by_owner: Bool) {
+  // This is all that the proofs of `State.rules` need, and they're lost if they look any further.
+  claim tx.user_id == old tx.user_id and tx.role == old tx.role and tx.now == old tx.now
+
+  if change_of_turn(was, now, is_by_owner) is some(news) { queue(db, edit tx, id, now, news) }
+}
+
 // Only a reading marks a number, and so passes the turn to the loft. An owner who takes the turn
 // back, even as a sailmaker, needs no mail to say so.
-pub fn change_of_turn(was: Sail, now: Sail, is_by_owner: Bool) -> News? {
+fn change_of_turn(was: Sail, now: Sail, is_by_owner: Bool) -> News? {
   match (was.awaits_loft(), now.awaits_loft()) {
     (false, true) if now.confirmed.any(id => not was.confirmed.has(id)) => :undecided
     (true, false) if not is_by_owner => :decided

@@ -3,7 +3,9 @@
 import calls { Edit, Seen }
 import server/backend { Staff, Tx, User }
 import server/private_rows { Private }
-import ../share/length { Length }
+import ../share/length { Length, LengthRange }
+import ../share/sheet { Finding, Reason }
+import ./acceptances
 import ./access
 import ./boat { Boat, BoatDetails }
 import ./boats { ShownBoat }
@@ -13,6 +15,7 @@ import ./measuring { Reading }
 import ./roles { Role }
 import ./sail { Sail }
 import ./sails { Snapshot }
+import ./sheets { Expectation }
 import ./sign_offs
 import ./state { State }
 
@@ -52,6 +55,53 @@ pub fn clearing(user: User, edit db: State, edit tx: Tx, seen: Seen<Reading>) {
 
 spec fn saved_number(db: State, user: User, sail_id: Str, id: Int) -> Length? {
   (try access.saved_sail(db, user, sail_id)).survey.numbers.get(id)
+}
+
+pub fn setting_range(
+  staff: Staff,
+  edit db: State,
+  edit tx: Tx,
+  sail_id: Text,
+  seen: Seen<Expectation>,
+  range: LengthRange?,
+) {
+  // The range is saved just as it came, for the measurement that came with it.
+  claim if succeeds {
+    access.saved_sail(db, User.of_staff(staff), sail_id) is some(now)
+      and now.survey.sheet.ranges.get(seen.value.measurement.id) == range
+  }
+
+  sheets.set_range(staff, edit db, edit tx, sail_id, seen, range)
+}
+
+pub fn accepting(
+  staff: Staff,
+  edit db: State,
+  edit tx: Tx,
+  sail_id: Text,
+  seen: Seen<Finding>,
+  reason: Reason,
+) {
+  // What's saved as accepted is the number, the range and the reason that came with the call.
+  claim if succeeds {
+    access.saved_sail(db, User.of_staff(staff), sail_id) is some(now)
+      and now.survey.acceptances.get(seen.value.measurement.id) is some(given)
+      and seen.value.length == given.length
+      and seen.value.range == given.range
+      and given.reason == reason
+  }
+
+  acceptances.give(staff, edit db, edit tx, sail_id, seen, reason)
+}
+
+pub fn unaccepting(staff: Staff, edit db: State, edit tx: Tx, sail_id: Text, seen: Seen<Finding>) {
+  // A sailmaker who is told that it worked has no acceptance left for the owner to sign off.
+  claim if succeeds {
+    access.saved_sail(db, User.of_staff(staff), sail_id) is some(now)
+      and not now.survey.acceptances.has(seen.value.measurement.id)
+  }
+
+  acceptances.take_back(staff, edit db, edit tx, sail_id, seen)
 }
 
 pub fn signing(user: User, edit db: State, edit tx: Tx, seen: Seen<Snapshot>) {

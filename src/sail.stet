@@ -67,6 +67,24 @@ pub fn Sail.confirm(edit self, id: Int) {
 // Passing none clears it.
 pub fn Sail.set_number(edit self, id: Int, length: Length?) {
   claim @survey.numbers.get(id) == length and not @confirmed.has(id) and @stage is not :signed(_)
+  claim identical(@stage, if old @stage is :signed(_) { Stage.measuring } else { old @stage })
+  claim identical(self, Sail { ..old self, survey: @survey, confirmed: @confirmed, stage: @stage })
+  claim identical(@survey.sheet, old @survey.sheet)
+  claim every other: Int {
+    other == id or @survey.numbers.get(other) == (old @survey.numbers).get(other)
+  }
+
+  claim sail_rules.leaves_lofts_part(old self, self)
+  claim sail_rules.confirms_only_what_stayed(old self, self)
+  claim sail_rules.gives_no_acceptance(old self, self)
+  claim if (old @survey.numbers).get(id) != length { sail_rules.leaves_acceptances(old self, self) }
+  claim if sail_rules.has_no_stale_acceptances(old self) {
+    sail_rules.has_no_stale_acceptances(self)
+  }
+
+  claim if sail_rules.has_no_stray_numbers(old self) and @survey.sheet.has_measurement(id) {
+    sail_rules.has_no_stray_numbers(self)
+  }
 
   if length is some(number) {
     @survey.numbers[id] = number
@@ -98,6 +116,14 @@ pub fn Sail.set_sheet(edit self, sheet: Sheet) {
   claim sail_rules.confirms_only_what_stayed(old self, self)
   claim sail_rules.keeps_numbers_in_place(old self, self)
   claim sail_rules.has_no_stray_numbers(self)
+  claim sail_rules.gives_no_acceptance(old self, self)
+  claim if sail_rules.has_no_stale_acceptances(old self) {
+    sail_rules.has_no_stale_acceptances(self)
+  }
+
+  claim identical(@survey.sheet, sheet)
+  claim identical(@stage, if old @stage is :signed(_) { Stage.measuring } else { old @stage })
+  claim identical(self, Sail { ..old self, survey: @survey, confirmed: @confirmed, stage: @stage })
 
   @survey.numbers.retain((id, _) => sheet.asks_same_length(@survey.sheet, id))
   @confirmed.retain(id => {

@@ -64,19 +64,31 @@ pub fn confirms_only_what_stayed(before: read Sail?, after: read Sail?) -> Bool 
   })
 }
 
+pub fn gives_no_acceptance(was: Sail, now: Sail) -> Bool {
+  claim if identical(now.survey.acceptances, was.survey.acceptances) { result }
+
+  now.survey.acceptances.all((id, given) => was.survey.acceptances.get(id) == given)
+}
+
 // An owner gives no acceptance, and ends one only by changing its number.
 pub fn leaves_acceptances(before: read Sail?, after: read Sail?) -> Bool {
+  claim if before is some(earlier) and after is some(later) {
+    if identical(later.survey, earlier.survey) { result }
+  }
+
   (some(was), some(now)) = (before, after) else return false
-  now.survey.acceptances.all((id, given) => was.survey.acceptances.get(id) == given)
-    and was.survey.acceptances.all(
-      (id, _) => now.survey.acceptances.has(id)
-        or now.survey.numbers.get(id) != was.survey.numbers.get(id)
-    )
+  gives_no_acceptance(was, now) and was.survey.acceptances.all((id, _) => {
+    now.survey.acceptances.has(id) or now.survey.numbers.get(id) != was.survey.numbers.get(id)
+  })
 }
 
 // An acceptance is given under the caller's `name`, for a number that was already the same twice.
 // No change to a number or the sheet comes with one, so none can be copied or restored.
 pub fn accepts_only_what_was_saved(before: read Sail?, after: read Sail?, name: Str) -> Bool {
+  claim if before is some(earlier) and after is some(later) {
+    if gives_no_acceptance(earlier, later) { result }
+  }
+
   now = after else return true
   was = before else return now.survey.acceptances.is_empty()
   now.survey.acceptances.all((id, given) => {
@@ -158,5 +170,20 @@ pub fn has_no_stale_acceptances(saved: read Sail?) -> Bool {
     now.survey.numbers.get(id) == given.length
       and now.survey.sheet.ranges.get(id) == given.range
       and now.confirmed.has(id)
+  })
+}
+
+// This doesn't use `agrees`, or a mistake there would change the rule along with the code.
+pub fn is_signed_within_ranges(saved: read Sail?) -> Bool {
+  claim if saved?.stage is some(:draft | :measuring) { result }
+
+  now = saved else return true
+  if now.stage is :draft | :measuring { return true }
+  now.survey.sheet.ranges.all((id, range) => {
+    length = now.survey.numbers.get(id) else return true
+    range.shortest <= length <= range.longest
+      or (now.survey.acceptances.get(id) is some(given)
+        and given.length == length
+        and given.range == range)
   })
 }

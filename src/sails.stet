@@ -2,7 +2,7 @@
 import time
 import server/backend { User }
 import ../share/asking { Progress }
-import ../share/checking { agrees }
+import ../share/checking { agrees, breaks_range }
 import ../share/sheet { Survey }
 import ../share/status { Status }
 import ./access
@@ -82,6 +82,11 @@ export query one(user: User, db: State, id: Text) -> ShownSail {
       and (result.status is :signed) == (row.stage is :signed(_))
       and (result.status is :cut) == (row.stage is :cut(_))
       and (result.status is :agreed) == (row.stage is :measuring and agrees(row.survey))
+  }
+
+  // It's the loft's turn just when a number that came out the same twice is still unexpected.
+  claim if succeeds and access.saved_sail(db, user, id) is some(row) and row.stage is :measuring {
+    (result.status is :deciding) == any marked in row.confirmed { breaks_range(row.survey, marked) }
   }
 
   saved = access.sail(db, user, id, :read)

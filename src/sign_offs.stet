@@ -6,6 +6,7 @@ import ./access
 import ./account { name_of }
 import ./history { save_sail }
 import ./sail { CutNames, Cutting, Sail, SignOff }
+import ./sail_rules
 import ./sails { Snapshot }
 import ./state { State }
 
@@ -20,6 +21,8 @@ fn signed(saved: Sail, seen: Seen<Snapshot>, now: Moment) -> Sail {
   claim if succeeds {
     result.stage is :signed(sign_off) and sign_off.survey == seen.value.survey
   }
+
+  claim if succeeds { identical(result, Sail { ..saved, stage: result.stage }) }
 
   // If their screen is up to date and everything agrees, they aren't refused.
   claim if saved.stage is :measuring and agrees(saved.survey) {
@@ -67,8 +70,11 @@ fn cut(saved: Sail, seen: Seen<Snapshot>, sailmaker_id: Str, names: CutNames, no
   }
 
   claim if succeeds {
-    identical(result.survey, saved.survey) and identical(result.sign_off(), saved.sign_off())
+    identical(result, Sail { ..saved, stage: result.stage })
+      and identical(result.sign_off(), saved.sign_off())
   }
+
+  claim if succeeds { sail_rules.leaves_owners_part(saved, result) }
 
   // If their screen is up to date and the sail is signed off, they aren't refused.
   claim if saved.stage is :signed(given) and given.survey == saved.survey {

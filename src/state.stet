@@ -258,6 +258,15 @@ pub State is saved_state.Stored {
       checks.keeps_rule("an acceptance ends with its number, range or mark", none_stale)
     proved require kept_none_stale
 
+    within_ranges = sails.all_new_values(
+      before.sails,
+      stored => sail_rules.is_signed_within_ranges(opened(stored)),
+      holds => holds,
+    )
+    kept_within_ranges =
+      checks.keeps_rule("a signed or cut number is in its range, or accepted", within_ranges)
+    proved require kept_within_ranges
+
     checks_are_whole = sails.all_changes(before.sails, (_, _, stored) => {
       sheet = opened(stored)?.survey.sheet else return true
       sheet.checks.all(check => sheet.can_judge(check.details))

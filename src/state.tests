@@ -320,6 +320,17 @@ test "an acceptance lets by just its own number and range, and no failing check"
   expect change("ann", other, signed_as_it_is(other)) == "nobody signs off until everything agrees"
 }
 
+// No change gets this far, so it's for the rows that a release starts with.
+test "a signed or cut number is in its range, or accepted" {
+  stage = each(signed(good()), cut(good()))
+  expect sail_rules.is_signed_within_ranges(sail_of(ranged(good(), 300), stage))
+    and not sail_rules.is_signed_within_ranges(Sail { ..undecided(), stage })
+  expect sail_rules.is_signed_within_ranges(accepted(Sail { ..undecided(), stage }))
+  expect not sail_rules.is_signed_within_ranges(
+    accepted(sail_of(each(ranged(good(), 298), ranged(also_good(), 299)), stage))
+  )
+}
+
 test "the end of an acceptance withdraws the sign-off" {
   was = signed_as_it_is(accepted(undecided()))
   expect change("sam", was, Sail { ..undecided(), stage: was.stage })

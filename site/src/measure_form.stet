@@ -35,6 +35,7 @@ pub view MeasureForm(reading: Reading, units: Units, is_signed: Bool, on.done) {
 
   // The fields start empty even if there's a number, so that the owner has to read the tape. They
   // aren't stored, or a reload could put one measurement's number under another's name.
+  // allow(unchecked-edit): It gives its fields no saved value to start from.
   <form
     data-never-store=""
     aria-label="Measure {@name}"

@@ -26,6 +26,7 @@ pub view RangeDialog(sail_id: Text, expectation: Expectation, units: Units, on.c
 
   <dialog.Dialog aria-label="Range" on.close={on.close()}>
     // What's typed isn't stored, or it could come back under another measurement's name.
+    // allow(unchecked-edit): `decision` stops a save over someone else's change.
     <form data-never-store="" on.submit={await save(form)}>
       <h2>"Range of {expectation.measurement.details.name}"</h2>
       <p class="muted">
