@@ -113,6 +113,13 @@ pub fn Sheet.add_measurement(edit self, details: MeasurementDetails) -> Int {
   id
 }
 
+// Passing none removes it.
+pub fn Sheet.set_range(edit self, id: Int, range: LengthRange?) {
+  claim @ranges.get(id) == range and identical(self, Sheet { ..old self, ranges: @ranges })
+
+  if range is some(given) { @ranges[id] = given } else { _ = @ranges.swap_remove(id) }
+}
+
 pub fn Sheet.add_check(edit self, details: CheckDetails) {
   @checks.push(Check { id: @next_id, details })
   @next_id += 1

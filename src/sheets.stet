@@ -80,7 +80,7 @@ export mutation remove_measurement(
   var edited = copy saved.survey.sheet
   removed = edited.measurements.remove(find_measurement(edited, seen.value.id))
   seen.check_unchanged(removed)
-  _ = edited.ranges.swap_remove(removed.id)
+  edited.set_range(removed.id, none)
   if edited.checks_on(removed.id).first() is some(check) {
     fail calls.invalid(
       "The check “{check.details.name}” uses {removed.details.name}. Change or remove that first."
@@ -130,7 +130,7 @@ export mutation set_range(
   id = seen.value.measurement.id
   measurement = edited.measurements[find_measurement(edited, id)]
   seen.check_unchanged(Expectation { measurement, range: edited.ranges.get(id) })
-  if range is some(given) { edited.ranges[id] = given } else { _ = edited.ranges.swap_remove(id) }
+  edited.set_range(id, range)
   save(edit db, edit tx, sail_id, saved, edited)
 }
 

@@ -74,6 +74,10 @@ fn cut(saved: Sail, seen: Seen<Snapshot>, sailmaker_id: Str, names: CutNames, no
       and identical(result.sign_off(), saved.sign_off())
   }
 
+  claim if succeeds {
+    result.stage is :cut(_) and result.survey == seen.value.survey
+  }
+
   claim if succeeds { sail_rules.leaves_owners_part(saved, result) }
 
   // If their screen is up to date and the sail is signed off, they aren't refused.
