@@ -1,6 +1,6 @@
 # Measure Before We Cut
 
-A sail loft's portal. A sailmaker lists the measurements that a sail needs, with cross-checks between them. The boat's owner types in the numbers at the dock, and is sent back first to the one that's in the most failing checks. Once everything agrees, the owner signs off, and the sailmaker marks the sail as cut and prints its ticket.
+A sail loft's portal. A sailmaker lists the measurements that a sail needs, with cross-checks between them. The boat's owner types in the numbers at the dock, and is sent back first to the one with the most failures. A number outside the range that the loft expects is a failure too, until a sailmaker accepts it. Once everything agrees, the owner signs off, and the sailmaker marks the sail as cut and prints its ticket.
 
 It has standard sheets for three kinds of sail, a drawing of where each tape goes, meters or feet and inches, and a history with messages for each sail. NOTES.md has its rules.
 
@@ -24,20 +24,26 @@ For every change that the server can make, including by a call that's added late
 - Only a boat's owner enters its numbers, marks one as "Same twice" or signs them off. A number is saved only for a measurement on the sheet, and a measurement that the loft adds starts with none. That it has an id of its own is only checked. A mark goes when its number or its instructions change.
 - No number stays through a change to its measurement's name or its place on the drawing, even on a sailmaker's own boat. Names are compared by Stet's `unicode.name_key`, and that this ignores capitals and spaces at the ends is only tested.
 - On another's boat, a sailmaker clears a number only by removing its measurement, or changing that one's name or place. They clear a mark only in those ways, or by changing that one's instructions.
-- Only a sailmaker starts or cancels a sail, changes its sheet or marks it as cut. A sail that's been sent never goes back to being a draft.
+- Only a sailmaker starts or cancels a sail, changes its sheet, which has its ranges, or marks it as cut. A sail that's been sent never goes back to being a draft.
 - Nobody signs off until every measurement is in and every check passes.
-- A change to a number or the sheet leaves the sail with no sign-off. A sign-off is given for what was already saved, and is never rewritten.
+- No sail is signed off or cut with a number outside its range, unless that very number has been accepted against that very range.
+- Only a sailmaker accepts a number, under their own name, and only one that was already "Same twice". Accepting changes no number and nothing on the sheet, so it makes no check pass. A new sail has no acceptances.
+- An acceptance goes when its number or its range changes or goes, or its mark goes, and no change to a number or the sheet brings one back. An owner ends one only by changing or clearing its number. That it outlasts a sailmaker's other edits is only tested.
+- A change to a number, an acceptance or the sheet leaves the sail with no sign-off. A sign-off is given for what was already saved, and is never rewritten.
 - A sail is cut only if it was signed off, and on just those numbers. That they're still the sail's numbers is also checked on every call, and the proof relies on that.
 - A cut saves who made it, when, the boat's details and the names of that day. A sail that's been cut is never changed or deleted, and its history only grows.
 
 For the functions that decide (share/checking.stet, share/asking.stet):
 - A check with a missing measurement never passes. Any other passes exactly when it's within its tolerance.
-- The count of failing checks that a measurement is in is exact. The one that's chosen to be taken again has the highest, leaving out any that came out the same twice, and a tie goes to the one in the fewest passing checks. A further tie is only tested.
+- A number is unexpected exactly when it's outside its range, whose ends count as inside, and isn't accepted against it.
+- The count of a measurement's failures, which are its failing checks and one more if it's unexpected, is exact. The one that's chosen to be taken again has the highest, leaving out any that came out the same twice, and a tie goes to the one in the fewest passing checks. A further tie is only tested.
 - Failing that, the first measurement on the sheet that has no number is chosen, and nothing is chosen only when none is missing. That the page then asks for what was chosen is only tested.
 
 For today's calls (src/promises.stet, src/sign_offs.stet, src/sails.stet, src/history.stet, src/access.stet):
-- A number that's accepted is saved as it came, under the name and place that came with it, and changes no other on its sheet. A sail's page is sent the numbers that are saved. That the page sends it for the measurement that it asked for is only tested.
-- What's saved as signed off or as cut is the sheet and the numbers that came with the call. That the page sends the ones that it showed is only tested.
+- A number that isn't refused is saved as it came, under the name and place that came with it, and changes no other on its sheet. A sail's page is sent the numbers that are saved. That the page sends it for the measurement that it asked for is only tested.
+- A range is saved as it came. What's saved as accepted is the number, the range and the reason that came with the call, and taking it back leaves none.
+- A sail's page is told "Loft to decide" exactly when it's being measured and an unexpected number is "Same twice". The lists' statuses are only tested.
+- What's saved as signed off or as cut is the sheet, the numbers and the acceptances that came with the call. That the page sends the ones that it showed is only tested.
 - An owner is let in to their own sail from when it's sent until it's cut, and the decision to sign off or cut refuses no screen that's up to date and ready. That the whole call then goes through is only tested.
 - What's sent for a cut sail's page and ticket doesn't change when its boat is edited or anyone is renamed. This leaves out a sail that was cut by the first release, which saved no names.
 - Each history entry that's sent to a page is marked as the owner's exactly when its saved author owns the boat. That the true author is saved is checked on every call, and how the mark is shown is only tested.
@@ -53,9 +59,9 @@ A change is refused if it breaks one of these, but no proof says that no call tr
 The proofs about changes don't cover rows that another release saved. A new release tests those against `State.invariants`, and doesn't start if one fails.
 
 ## What's only tested
-All the rest, including that each allowed action works, that a visitor sees nothing, who gives out roles, everything on the page, reading and showing lengths, the standard sheets, what the history says, the mail and the accounts.
+All the rest, including that each allowed action works, that a visitor sees nothing, who gives out roles, everything on the page, when a range is shown, reading, showing and converting lengths, the standard sheets, what the history says, the mail and the accounts.
 
-src/state.tests breaks each rule on purpose, since one that allows too much would be proved too. src/sail.tests compares the server with a plain model on generated steps, and races changes against a sign-off and a cut. src/access.tests plays scenes with and without another owner's boat, sail or number, and compares all that an outsider is sent. src/measuring.tests changes a sail while its owner is measuring, and checks where their number goes. src/history.tests draws names and roles and checks each entry's mark, though nobody has tried that with a real screen reader. src/notices.tests draws who has left the loft, and when, and checks who is mailed. Other tests cover screens that are out of date, the widest names, lost replies and crashes.
+src/state.tests breaks each rule on purpose, since one that allows too much would be proved too. src/sail.tests compares the server with a plain model on generated steps, and races changes against a sign-off and a cut. src/access.tests plays scenes with and without another owner's boat, sail or number, and compares all that an outsider is sent. src/measuring.tests changes a sail while its owner is measuring, and checks where their number goes. src/acceptances.tests races acceptances against a reading and a cut. src/history.tests draws names and roles and checks each entry's mark, though nobody has tried that with a real screen reader. src/notices.tests draws who has left the loft, and when, and checks who is mailed. Other tests cover screens that are out of date, the widest names, lost replies and crashes.
 
 The standard sheets' wording and tolerances are ours, so have a sailmaker review them.
 
@@ -64,7 +70,7 @@ The standard sheets' wording and tolerances are ours, so have a sailmaker review
 - src/ is the server. Start at state.stet, and at access.stet, which says who may do what.
 - site/ is the page, which starts in site/src/app.stet.
 
-The page uses Stet's look, data_table, sortable, combobox, dialog, menus, tabs, toasts and icons. A sail's measurements are a list of buttons and not a data_table, since they keep the sailmaker's order and each one opens a form. We left zoomable, since the drawing has no finer detail to show, and diff_view, since a change is one number and not a text. The history doesn't use relative_time, which gives the exact time only to a mouse. Nothing needs uploads or shortcuts.
+The page uses Stet's look, data_table, sortable, combobox, dialog, menus, tabs, toasts and icons. A sail's measurements are a list of buttons and not a data_table, since they keep the sailmaker's order and each one opens a form. Accepted numbers are notes under the table and not columns of it, which wouldn't fit a phone. We left zoomable, since the drawing has no finer detail to show, and diff_view, since a change is one number and not a text. The history doesn't use relative_time, which gives the exact time only to a mouse. Nothing needs uploads or shortcuts.
 
 ## Putting it online
 Stet's pages are experimental, and `stet doc KNOWN.pages` lists their known bugs.
