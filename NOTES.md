@@ -16,7 +16,9 @@ Who may see and do what:
 
 Measuring and cutting:
 - A check with a missing measurement never passes. It isn't a failure when choosing what to ask for.
-- The owner is asked first for the measurement with the most failures, which are its failing checks, and one more if it's "Unexpected". That's unless they've taken it again and got the same. After that "Same twice", the asking moves on, and the checks still fail until something changes.
+- The owner is asked first for the measurement with the most failures, which are its failing checks, and one more if it's "Unexpected". That's unless it's marked "Same twice". The asking then moves on, and the checks still fail until something changes.
+- A number is "Same twice" only if its owner's last two readings of it were *close*, which is no more than 5 mm apart, or 3/16 in on a sail in feet and inches.
+- The number that stands is just what the owner last entered, and never an average or a rounding.
 - A number is saved for the measurement that the owner was asked for, or picked. Nothing that happens elsewhere puts another in its place.
 - A number is only ever shown, signed off or cut under the name and the place on the drawing that it was taken for. Changing a measurement's name, or its place in any way, clears its number and its "Same twice", and no other's. Changing it back restores nothing.
 - Changing only a measurement's instructions keeps its number, and clears its "Same twice". A sailmaker clears a number or a mark only in those two ways, or by removing its measurement.
@@ -50,6 +52,11 @@ Measuring and cutting:
 - A length or a tolerance is never split across lines, or parted from its unit. What people type is shown as they typed it.
 - A copied sheet comes without its numbers. If the units differ, its tolerances go to the nearest mark, up to the limit of 10,000 marks, and its ranges to the nearest mark that's a valid length.
 - Of measurements with equally many failures, the one in the fewest passing checks is asked for first, and then the first on the sheet. Being inside a range isn't a passing check. Missing ones come after those, in the sheet's order.
+- A close reading marks its number "Same twice" if the measurement had a failure just before, and keeps a mark that's there. Any other reading takes the mark away. A measurement that has no number has nothing to be close to, whatever it had before.
+- The allowance is the same for every measurement, and isn't a setting. Each reading is compared with the one before it, so a run of close ones keeps the mark however far it drifts.
+- A close reading that differs is still a change of number. Checks and ranges go by it, it withdraws the sign-off, and it ends the number's acceptance. If it's outside its range and keeps the mark, the loft has to decide again.
+- When a close reading changes the number and leaves it marked, the history has one entry for it, which gives both lengths and says that they count as the same. An acceptance or a sign-off that it ends has its own entry.
+- A sailmaker who is asked to accept a number is told that its last two readings were within 5 mm, or 3/16 in. That's in the banner, and in the dialog for as long as the number is "Same twice".
 - If something else comes to be needed first while the owner is measuring, they get a button to go on to it. Reloading the page goes on to it too.
 - If the measurement that the owner has in hand gets another name or place, what they've typed is dropped, and they have to press a button before they can enter it.
 - Entering the same number again, saving a form unchanged, or changing a sail's name or date keeps the sign-off. Reordering the sheet withdraws it. Changing a number back doesn't restore it.
@@ -60,7 +67,7 @@ Measuring and cutting:
 - A due date is only a reminder. A sail that isn't cut shows as late from the next day.
 - A sail's history begins when it's sent. Messages can be written from then on, even after the cut. Each entry keeps the name that its author had at the time, and two people may have the same name. All that a sailmaker does to their own boat's sail is marked "Owner".
 - The owner is mailed when the loft sends, cuts or cancels their sail, withdraws its sign-off, or writes. The sailmaker who started it is mailed when the owner signs off, withdraws that, or writes. A run of messages from one person, each within an hour of the last, sends one mail.
-- That sailmaker is also mailed when the owner's reading makes the sail "Loft to decide", and the owner when a sailmaker's acceptance or edit ends that. No other way into or out of it sends a mail of its own.
+- That sailmaker is also mailed when the owner's reading makes the sail "Loft to decide", even if the number already had its mark, and the owner when a sailmaker's acceptance or edit ends that. No other way into or out of it sends a mail of its own.
 - An edit that clears a number mails nobody for that. The sail shows the number as missing, and its history says why.
 - While that sailmaker is disabled or is no longer a sailmaker, each of their mails goes once to every admin who can sign in. That's judged when the mail is sent, and leaves out an admin who is only invited. It holds even if they started the sail for their own boat.
 - A run of messages doesn't start afresh when the sailmaker leaves, so the admins aren't told of one that comes within an hour of one that the sailmaker was told of.
