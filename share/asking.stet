@@ -43,7 +43,7 @@ pub fn passes(survey: Survey, id: Int) -> Int {
   )
 }
 
-// `confirmed` has the measurements that were taken again and came out the same. To ask for one of
+// `confirmed` has the measurements that were taken again and came out close. To ask for one of
 // those a third time would tell us nothing.
 pub fn next_request(survey: Survey, confirmed: [Int]) -> Request? {
   // It asks again for a measurement in the most failures, and does that before anything else.

@@ -3,9 +3,10 @@
 // All the lengths of one sail are whole numbers of its tape's smallest step, which is a millimeter
 // or a sixteenth of an inch. So no number is converted or rounded on its way from dock to loft.
 
-pub table Units | label: Str        | steps: Str {
-  metric        | "Meters"          | "millimeters"
-  imperial      | "Feet and inches" | "sixteenths of an inch"
+// `allowance` is how many steps apart two readings may be, and still count as the same.
+pub table Units | label: Str        | steps: Str              | allowance: Size {
+  metric        | "Meters"          | "millimeters"           | 5
+  imperial      | "Feet and inches" | "sixteenths of an inch" | 3
 }
 
 // That's 200 m or 1,041 ft, either of which is well over the tallest mast.
@@ -13,6 +14,15 @@ const max_steps = 200_000
 
 // Zero isn't a length, so that it can't stand in for one that nobody took.
 pub type Length = Int where 1 <= it <= max_steps
+
+// Nobody reads a hoisted tape to the same mark twice.
+pub fn Units.are_close(self, first: Length, second: Length) -> Bool {
+  // The rules and the code both go by this, so only this claim would notice a mistake in it.
+  claim result
+    == if self is :metric { -5 <= first - second <= 5 } else { -3 <= first - second <= 3 }
+
+  (first - second).abs() <= @allowance
+}
 
 // What the loft expects a length to be. Both ends count as inside.
 pub data LengthRange { shortest: Length, longest: Length } where shortest <= longest

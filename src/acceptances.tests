@@ -111,6 +111,17 @@ test "new instructions, or another number, end an acceptance for good" with scen
   })
 }
 
+test "a close reading keeps the mark, but ends the acceptance and the sign-off" with scenarios {
+  play(() => {
+    order = accepted_and_signed()
+    for length in [10_051, 10_050] {
+      enter(order, luff, length)
+      expect acceptance(order, luff) is none and order.shown().snapshot.signed_at is none
+      expect order.shown().confirmed == [luff] and order.status() is :deciding
+    }
+  })
+}
+
 test "an acceptance goes with its number or its range" with scenarios {
   play(() => {
     order = accepted_and_signed()

@@ -13,7 +13,7 @@ import ./state { State }
 // that the sailmaker has just reworded, or over one from another device.
 pub data Reading { sail_id: Text, measurement: Measurement, length: Length? }
 
-// The same number again changes nothing, but for a suspect it shows that the fault lies elsewhere.
+// The newer reading always stands, since people take more care the second time.
 export mutation record(
   user: User,
   edit db: State,
@@ -26,11 +26,18 @@ export mutation record(
   var changed = copy saved
   if saved.survey.numbers.get(measurement.id) != length {
     changed.set_number(measurement.id, length)
-  } else if failures(saved.survey, measurement.id) > 0 {
-    changed.confirm(measurement.id)
   }
 
+  if is_same_twice(saved, measurement.id, length) { changed.confirm(measurement.id) }
   save_sail(edit db, edit tx, sail_id, saved, changed)
+}
+
+// A close reading of a suspect shows that the fault lies elsewhere. One of any other number only
+// keeps the mark that it has.
+fn is_same_twice(saved: Sail, id: Int, length: Length) -> Bool {
+  standing = saved.survey.numbers.get(id) else return false
+  saved.survey.sheet.units.are_close(standing, length)
+    and (saved.confirmed.has(id) or failures(saved.survey, id) > 0)
 }
 
 export mutation clear(user: User, edit db: State, edit tx: Tx, seen: Seen<Reading>) {

@@ -28,7 +28,7 @@ pub data Sail {
   sailmaker_id: Text,  // who started it
   details: SailDetails,
   survey: Survey,
-  confirmed: List<Int> = [],  // the measurements that were taken again and came out the same
+  confirmed: List<Int> = [],  // the measurements that were taken again and came out close
   stage: Stage = :draft,
 }
 
@@ -75,7 +75,7 @@ pub fn Sail.set_number(edit self, id: Int, length: Length?) {
   }
 
   claim sail_rules.leaves_lofts_part(old self, self)
-  claim sail_rules.confirms_only_what_stayed(old self, self)
+  claim sail_rules.confirms_only_close_readings(old self, self)
   claim sail_rules.gives_no_acceptance(old self, self)
   claim if (old @survey.numbers).get(id) != length { sail_rules.leaves_acceptances(old self, self) }
   claim if sail_rules.has_no_stale_acceptances(old self) {
@@ -113,7 +113,7 @@ pub fn Sail.set_acceptance(edit self, id: Int, acceptance: Acceptance?) {
 // its mark or its range.
 pub fn Sail.set_sheet(edit self, sheet: Sheet) {
   claim sail_rules.leaves_owners_part(old self, self)
-  claim sail_rules.confirms_only_what_stayed(old self, self)
+  claim sail_rules.confirms_only_close_readings(old self, self)
   claim sail_rules.keeps_numbers_in_place(old self, self)
   claim sail_rules.has_no_stray_numbers(self)
   claim sail_rules.gives_no_acceptance(old self, self)

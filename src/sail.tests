@@ -18,16 +18,18 @@ import ./sign_offs { mark_as_cut, sign }
 import ./sails
 
 // The one check is that fore and aft add up to the whole. A small slip is within its tolerance, and
-// a large one only when it has been loosened.
+// a larger one only when it has been loosened.
 table Side | id: Int | truth: Int {
   fore     | 1       | 300
   aft      | 2       | 400
   whole    | 3       | 700
 }
 
+// A small slip is close to both its neighbors, which aren't close to each other.
 table Slip | size: Int {
   exact    | 0
   small    | 5
+  middling | 6
   large    | 20
 }
 
@@ -116,13 +118,16 @@ fn Model.side_looks_like(self, other: Model, side: Side) -> Bool {
 }
 
 fn Model.set(edit self, side: Side, length: Int?) {
-  if @numbers[Int(side)] != length {
-    @numbers[Int(side)] = length
+  if not (@numbers[Int(side)] is some(was) and length is some(now) and was - 5 <= now <= was + 5) {
     @same_twice[Int(side)] = false
-    @accepted[Int(side)] = false
-    @is_signed = false
   } else if @is_unexpected(side) or (@gap() is some(gap) and gap > @tolerance) {
     @same_twice[Int(side)] = true
+  }
+
+  if @numbers[Int(side)] != length {
+    @numbers[Int(side)] = length
+    @accepted[Int(side)] = false
+    @is_signed = false
   }
 }
 
@@ -285,6 +290,11 @@ const up_to_acceptance: List<Step> = [
 test "it agrees from a signed acceptance onward too" (steps: Steps) with scenarios {
   set_time_limit(5m)
   play(() => compare_with_model(up_to_acceptance + steps))
+}
+
+test "any two readings of an accepted number leave what the model does" with scenarios {
+  readings: List<Step> = [:enter(:aft, each(Slip.all)), :enter(:aft, each(Slip.all))]
+  play(() => compare_with_model(up_to_acceptance + readings + [:accept(:aft), :sign]))
 }
 
 test "each kind of edit ends an acceptance just when the model does" with scenarios {

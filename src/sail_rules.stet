@@ -54,13 +54,17 @@ pub fn keeps_numbers_in_place(before: read Sail?, after: read Sail?) -> Bool {
 }
 
 // The owner isn't asked again for a number that's marked, so a false mark could hide a slip.
-pub fn confirms_only_what_stayed(before: read Sail?, after: read Sail?) -> Bool {
+pub fn confirms_only_close_readings(before: read Sail?, after: read Sail?) -> Bool {
   now = after else return true
   was = before else return now.confirmed.is_empty()
   now.confirmed.all(id => {
-    now.survey.numbers.get(id) == was.survey.numbers.get(id)
-      and now.survey.sheet.instructions(id) == was.survey.sheet.instructions(id)
-      and (was.confirmed.has(id) or was.survey.numbers.has(id))
+    stays_close = match (was.survey.numbers.get(id), now.survey.numbers.get(id)) {
+      (some(earlier), some(later)) => was.survey.sheet.units.are_close(earlier, later)
+      (none, none) => was.confirmed.has(id)
+      else => false
+    }
+
+    stays_close and now.survey.sheet.instructions(id) == was.survey.sheet.instructions(id)
   })
 }
 

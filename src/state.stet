@@ -113,10 +113,9 @@ pub State is saved_state.Stored {
 
     confirmed = sails.all_changes(
       before.sails,
-      (_, was, now) => sail_rules.confirms_only_what_stayed(opened(was), opened(now)),
+      (_, was, now) => sail_rules.confirms_only_close_readings(opened(was), opened(now)),
     )
-    kept_confirmed =
-      tx.keeps_rule("only a number that's unchanged is marked as the same twice", confirmed)
+    kept_confirmed = tx.keeps_rule("only a close reading is marked as the same twice", confirmed)
     proved require kept_confirmed
 
     lofts_word = sails.all_changes(before.sails, (_, was, now) => {

@@ -2,7 +2,7 @@
 // would notice if a rule were weakened or removed.
 import server/backend
 import ../share/checking { check_of, survey_of }
-import ../share/length { Length, LengthRange }
+import ../share/length { Length, LengthRange, Units }
 import ../share/rig { Span }
 import ../share/sheet { Acceptance, Measurement, MeasurementDetails, Survey }
 import ./boat { BoatDetails }
@@ -247,21 +247,36 @@ test "a sailmaker takes a mark off by rewording its own measurement, and can't l
   expect change("sam", was, Sail { ..reworded, confirmed: [2] }) is none
   expect change("sam", was, Sail { ..reworded, confirmed: [] }) == rule
   expect change("sam", was, reworded) == rule
-  expect not sail_rules.confirms_only_what_stayed(was, reworded)
+  expect not sail_rules.confirms_only_close_readings(was, reworded)
 
   in_capitals = edited(was, MeasurementDetails { name: "A LENGTH" })
   expect change("sam", was, in_capitals) is none
   expect change("sam", was, Sail { ..in_capitals, confirmed: [2] }) == rule
 }
 
-test "only a number that's unchanged is marked as the same twice" {
+test "only a close reading is marked as the same twice" {
   was = Sail { ..sail_of(measured([300, 0, 711])), confirmed: [1] }
   now = each(
-    Sail { ..was, survey: measured([301, 0, 711]) },
+    Sail { ..was, survey: measured([306, 0, 711]) },
+    Sail { ..was, survey: measured([294, 0, 711]) },
+    Sail { ..was, survey: measured([0, 0, 711]) },
+    Sail { ..was, survey: measured([300, 0, 717]), confirmed: [1, 3] },
     Sail { ..was, confirmed: [1, 2] },
     Sail { ..was, survey: measured([300, 400, 711]), confirmed: [1, 2] },
   )
-  expect change("ann", was, now) == "only a number that's unchanged is marked as the same twice"
+  expect change("ann", was, now) == "only a close reading is marked as the same twice"
+}
+
+test "how close is close goes by the sail's units, and the reading has to be the owner's" {
+  (units, allowance) = each((Units.metric, 5), (Units.imperial, 3))
+  var was = Sail { ..sail_of(measured([300, 400, 711])), confirmed: each([], [1]) }
+  was.survey.sheet.units = units
+  var now = Sail { ..was, confirmed: [1] }
+  now.survey.numbers[1] = 300 + allowance
+  expect change("ann", was, now) is none
+  expect change("sam", was, now) == "only the owner enters numbers or signs off"
+  now.survey.numbers[1] = 301 + allowance
+  expect change("ann", was, now) == "only a close reading is marked as the same twice"
 }
 
 // Its first number is 1 mm over its range, and has come out the same twice.
@@ -304,6 +319,7 @@ test "an acceptance ends with its number, range or mark" {
   was = accepted(undecided())
   (user_id, now) = each(
     ("ann", accepted(sail_of(ranged(also_good(), 299)))),
+    ("ann", accepted(Sail { ..was, survey: ranged(also_good(), 299) })),
     ("ann", Sail { ..was, confirmed: [] }),
     ("sam", accepted(Sail { ..was, survey: ranged(good(), 298) })),
     ("sam", accepted(Sail { ..was, survey: good() })),
