@@ -43,14 +43,21 @@ pub fn queue_turn(db: State, edit tx: Tx, id: Str, was: Sail, now: Sail, is_by_o
   if change_of_turn(was, now, is_by_owner) is some(news) { queue(db, edit tx, id, now, news) }
 }
 
-// Only a reading marks a number, and so passes the turn to the loft. An owner who takes the turn
-// back, even as a sailmaker, needs no mail to say so.
+// The loft is told of its turn only if a reading passed it. An owner who takes the turn back, even
+// as a sailmaker, needs no mail to say so.
 fn change_of_turn(was: Sail, now: Sail, is_by_owner: Bool) -> News? {
   match (was.awaits_loft(), now.awaits_loft()) {
-    (false, true) if now.confirmed.any(id => not was.confirmed.has(id)) => :undecided
+    (false, true) if is_close_reading(was, now) => :undecided
     (true, false) if not is_by_owner => :decided
     else => none
   }
+}
+
+// Nothing else marks a number, or changes one and leaves its mark.
+fn is_close_reading(was: Sail, now: Sail) -> Bool {
+  now.confirmed.any(
+    id => not was.confirmed.has(id) or now.survey.numbers.get(id) != was.survey.numbers.get(id)
+  )
 }
 
 News is Json

@@ -1,8 +1,12 @@
+import test_tabs { css }
 import server/scenarios { Checkpoint, checkpoint, kill, set_peer, start, wait }
 import ./acceptances { accept, accepted_and_signed, unaccept }
 import ./account { signed_in }
 import ./main { play }
-import ./measuring { enter, enter_all, leech, luff, measured, measured_short, request }
+import ./measuring {
+  backstay, enter, enter_all, is_marked, leech, luff, measured, measured_short, number, request,
+  with_ranges,
+}
 import ./orders { drafted, Order, sent, start_sail }
 import ./people { id_of, invited }
 import ./sheets { give_range, make, remove_range, rename, reword }
@@ -262,6 +266,47 @@ test "with two numbers to decide on, each side is mailed once" with scenarios {
     expect mailed_by(() => accept(order, luff)).is_empty()
     expect mailed_by(() => give_range(order, leech, 10_500, 10_950)) == ["ann"]
     expect order.status() is :agreed
+  })
+}
+
+test "a run of close readings mails the sailmaker once" with scenarios {
+  play(() => {
+    order = measured_short()
+    wait(30s)
+    expect mailed_by(() => enter(order, luff, 10_053)) == ["sam"] and order.status() is :deciding
+    expect mailed_by(() => enter(order, luff, 10_057)).is_empty()
+    expect number(order, luff) == 10_057 and is_marked(order, luff)
+    expect mailed_by(() => enter(order, luff, 10_063)).is_empty() and not is_marked(order, luff)
+    expect order.status() is :failing and request(order) == :measure_again(luff)
+  })
+}
+
+test "the sailmaker is mailed when a close reading takes a marked number out of its range"
+    with scenarios, test_tabs {
+  play(() => {
+    order = with_ranges()
+    enter(order, backstay, 4_301)
+    wait(30s)
+    expect request(order) == :measure_again(backstay)
+    expect mailed_by(() => enter(order, backstay, 4_299)).is_empty()
+    expect is_marked(order, backstay) and order.status() is :agreed
+    expect mailed_by(() => enter(order, backstay, 4_302)) == ["sam"]
+    expect is_marked(order, backstay) and order.status() is :deciding
+    expect order.ann.open_tab("/sails/{order.id}").texts(css(".range"))[1].ends_with("2 mm over.")
+  })
+}
+
+test "the sailmaker is mailed when a close reading ends an acceptance" with scenarios {
+  play(() => {
+    order = accepted_and_signed()
+    wait(30s)
+    expect mailed_by(() => enter(order, luff, 10_050)).is_empty()
+    since = checkpoint()
+    enter(order, luff, 10_051)
+    expect mail_to("sam", since).sorted() == [
+      "Ann has got the same unexpected number twice for “Mainsail”, for Tern.",
+      "Ann has made a change that withdraws the sign-off of “Mainsail”, for Tern.",
+    ]
   })
 }
 
