@@ -25,6 +25,7 @@ pub type Happening =
   | voided(name: Text, length: Length)  // by an edit to the sheet, with the name it was taken for
   | accepted(name: Text, length: Length, reason: Reason)
   | acceptance_ended(name: Text, length: Length)
+  | came_close(name: Text, was: Length, now: Length)  // a new number that counts as the same
 
 // `author` is their name at the time. It's none in an event from a release that didn't save it.
 pub data Event { at: Moment, author_id: Text, what: Happening, author: Text? = none }
@@ -53,17 +54,17 @@ fn number_changes(was: Sail, now: Sail) -> List<Happening> {
   for measurement in now.survey.sheet.measurements {
     (id, name) = (measurement.id, Text(measurement.details.name))
     change = NumberChange { name, was: was.survey.numbers.get(id), now: now.survey.numbers.get(id) }
-    if change.was != change.now {
-      if change.was is some(length)
-          and was.survey.sheet.measurement(id) is some(earlier)
-          and earlier != measurement {
-        found.push(:voided(earlier.details.name, length))
-      } else {
-        found.push(:number_changed(change))
-      }
+    if change.was == change.now {
+      if now.confirmed.has(id) and not was.confirmed.has(id) { found.push(:confirmed(name)) }
+    } else if change.was is some(first) and change.now is some(second) and now.confirmed.has(id) {
+      found.push(:came_close(name, first, second))
+    } else if change.was is some(length)
+        and was.survey.sheet.measurement(id) is some(earlier)
+        and earlier != measurement {
+      found.push(:voided(earlier.details.name, length))
+    } else {
+      found.push(:number_changed(change))
     }
-
-    if now.confirmed.has(id) and not was.confirmed.has(id) { found.push(:confirmed(name)) }
   }
 
   found

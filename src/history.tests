@@ -1,10 +1,11 @@
 import calls { Edit }
 import test_tabs { css }
 import server/scenarios { TestClient, becomes_true, move_clock }
-import ./acceptances { accept, short_twice, shortened, unaccept }
+import ../share/length { Length }
+import ./acceptances { accept, accepted_and_signed, short_twice, shortened, unaccept }
 import ./account { joined, signed_in }
 import ./main { play }
-import ./measuring { enter, luff, reading }
+import ./measuring { boom_length, enter, luff, measured_short, reading, with_ranges }
 import ./orders { drafted, Order, sent }
 import ./people { id_of }
 import ./roles { Role }
@@ -43,6 +44,50 @@ test "the history tells who did what, newest first" with scenarios, test_tabs {
       "Sam removed “Reef” from the sheet.",
       "Ann signed off.",
       "Sam marked the sail as cut.",
+    ]
+  })
+}
+
+// The entries that some readings add to the history, oldest first.
+fn told_of(order: Order, id: Int, lengths: [Length]) -> List<Text> {
+  tab = order.ann.open_tab("/sails/{order.id}?tab=history")
+  earlier = tab.count(css(".event"))
+  for length in lengths { enter(order, id, length) }
+  tab.reload()
+  tab.texts(css(".event")).reversed()[earlier..]
+}
+
+test "a close reading that leaves a new number marked is one entry, with both lengths"
+    with scenarios, test_tabs {
+  play(() => {
+    expect told_of(measured_short(), luff, [10_053, 10_057, 10_057, 10_063, 10_063]) == [
+      "Ann measured Luff again as 10.053 m, which counts as the same as 10.050 m.",
+      "Ann measured Luff again as 10.057 m, which counts as the same as 10.053 m.",
+      "Ann changed Luff from 10.057 m to 10.063 m.",
+      "Ann measured Luff again, and got the same.",
+    ]
+  })
+}
+
+test "a close reading that leaves no mark is told as a change" with scenarios, test_tabs {
+  play(() => {
+    order = with_ranges()
+    enter(order, boom_length, 3_460)
+    expect told_of(order, boom_length, [3_458, 3_462]) == [
+      "Ann changed Boom length from 3.460 m to 3.458 m.",
+      "Ann changed Boom length from 3.458 m to 3.462 m.",
+    ]
+    expect order.ann.open_tab("/sails/{order.id}").texts(css(".verdict"))[0]
+      == "Fails: 3.450 m against 3.462 m, 12 mm under."
+  })
+}
+
+test "what a close reading ends has entries of its own" with scenarios, test_tabs {
+  play(() => {
+    expect told_of(accepted_and_signed(), luff, [10_049]) == [
+      "Ann measured Luff again as 10.049 m, which counts as the same as 10.050 m.",
+      "Ann ended the acceptance of 10.050 m for Luff.",
+      "Ann withdrew the sign-off.",
     ]
   })
 }
