@@ -1,11 +1,13 @@
 import tasks
 import test_tabs { css }
 import server/scenarios { wait }
+import ../share/length { Length }
 import ../share/sheet { Survey }
 import ./account { signed_in }
 import ./main { play }
 import ./measuring {
   asked_for, backstay, enter, luff, enter_all, masthead, measured_short, number, reading, request,
+  short_in_feet,
 }
 import ./orders { Order, sent, start_sail }
 import ./people { id_of, invited }
@@ -198,18 +200,19 @@ test "an acceptance is never copied" with scenarios {
 test "of two sailmakers who accept as the owner measures again, nobody accepts the new number"
     with scenarios {
   set_time_limit(5m)
+  length: Length = each(10_060, 10_053)
   play(() => {
     (order, (kim, _)) = (short_twice(), invited("Kim", :sailmaker))
     giving = Server.acceptances.give(order.id, finding(order, luff), shortened)
     racers = [
       order.sam.new_call(giving),
       kim.new_call(giving),
-      order.ann.new_call(Server.measuring.record(reading(order, luff), 10_060)),
+      order.ann.new_call(Server.measuring.record(reading(order, luff), length)),
     ]
     simulate(only: [], () => {
       replies = tasks.map_index(3, i => racers[i].send())
       expect replies[..2].any(it => it.contains("changed_elsewhere")) and replies[2].status() == 200
-      expect number(order, luff) == 10_060 and acceptance(order, luff) is none
+      expect number(order, luff) == length and acceptance(order, luff) is none
     })
   })
 }
@@ -272,6 +275,56 @@ test "a sailmaker accepts a number, which both reviews and the ticket then show"
     loft.click("Numbers")
     loft.click(css(".name", text: "Luff"))
     expect loft.is_visible("Accepted") and not loft.is_visible("Take back the acceptance")
+  })
+}
+
+test "a sailmaker is told how close the readings were, and the newer one is what's cut"
+    with scenarios, test_tabs {
+  play(() => {
+    order = measured_short()
+    enter(order, luff, 10_053)
+    loft = order.sam.open_tab("/sails/{order.id}")
+    told = "Its last two readings were within 5 mm."
+    expect loft.texts(css(".banner p"))[0].starts_with(told)
+    loft.click("Review and accept Luff")
+    expect loft.texts(css(".finding, .closeness"))
+      == ["It stands at 10.053 m. The loft expects 10.250 m to 10.450 m. It's 197 mm under.", told]
+    loft.type("Reason", shortened)
+    loft.click("Accept this number")
+
+    dock = order.ann.open_tab("/sails/{order.id}")
+    dock.click("Review and sign off")
+    expect dock.texts(css("dialog tbody tr"))[1] == "Luff 10.053 m"
+    dock.click("Sign off these numbers")
+    wait(15s)
+    loft.click("Review and cut")
+    expect loft.texts(css("dialog tbody tr"))[1] == "Luff 10.053 m"
+    loft.click("Mark as cut")
+    expect loft.texts(css(".ticket tbody tr"))[1] == "Luff 10.053 m"
+    expect loft.texts(css(".ticket .accepted strong")) == ["Luff is 10.053 m."]
+  })
+}
+
+test "that's told in the sail's units, and only while it's true" with scenarios, test_tabs {
+  play(() => {
+    order = short_in_feet()
+    enter(order, 1, 6_243)
+    tab = order.sam.open_tab("/sails/{order.id}")
+    tab.click("Review and accept Luff")
+    expect tab.texts(css(".closeness")) == ["Its last two readings were within 3/16 in."]
+    enter(order, 1, 6_247)
+    wait(15s)
+    expect tab.has_text(css(".finding"), "7/16") and not tab.screen().contains("last two readings")
+  })
+}
+
+test "with two numbers to decide on, a sailmaker is told that of each" with scenarios, test_tabs {
+  play(() => {
+    order = short_twice()
+    for length in [4_400, 4_404] { enter(order, backstay, length) }
+    expect order.sam.open_tab("/sails/{order.id}")
+      .texts(css(".banner p"))[0]
+      .starts_with("The last two readings of each were within 5 mm. Accept a number")
   })
 }
 

@@ -1,11 +1,18 @@
 // Where a sailmaker accepts an unexpected number, or takes that back.
 import calls
 import widgets/dialog
+import ../../share/length { Units }
 import ../../share/sheet { Finding }
 import ../../src/acceptances
 import ../../src/sails { ShownSail }
 import ./layout { Field, FormButtons }
 import ./range_parts { range_working }
+
+// What "Same twice" says of the `count` numbers that a sailmaker is asked to accept.
+pub fn closeness(units: Units, count: Int = 1) -> Text {
+  readings = if count == 1 { "Its last two readings" } else { "The last two readings of each" }
+  "{readings} were within {units.show_small(units.allowance)}."
+}
 
 // This stays open while the owner measures, so that a change to the number stops the next press.
 pub view AcceptDialog(sail: ShownSail, finding: Finding, on.close) {
@@ -30,6 +37,9 @@ pub view AcceptDialog(sail: ShownSail, finding: Finding, on.close) {
           "Its number has been cleared."
         }
       </p>
+      if sail.confirmed.has(finding.measurement.id) {
+        <p class="closeness">{closeness(@survey.sheet.units)}</p>
+      }
       <Field label="Reason" name="reason" autocomplete="off" required/>
       <p class="muted">
         "The owner sees this before signing off, and it goes on the cutting ticket."

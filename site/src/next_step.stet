@@ -8,7 +8,7 @@ import ../../share/sheet { Measurement }
 import ../../src/orders
 import ../../src/sails { ShownSail }
 import ../../src/sign_offs
-import ./acceptance_forms { AcceptDialog }
+import ./acceptance_forms { AcceptDialog, closeness }
 import ./layout { FormButtons }
 import ./ticket { NumberTable }
 
@@ -40,7 +40,8 @@ pub view NextStep(sail: ShownSail) {
       title="The loft has to decide on {undecided(sail).map(it => Text(it.details.name)).join(", ")}"
       detail={
         if sail.may_manage {
-          "Accept a number that's right for this boat, change its range, or talk it over."
+          closeness(sail.snapshot.survey.sheet.units, count: undecided(sail).size)
+            + " Accept a number that's right for this boat, change its range, or talk it over."
         } else {
           "The same reading twice is outside the range that the loft expects. You can go on measuring meanwhile."
         }
