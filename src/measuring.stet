@@ -23,13 +23,25 @@ export mutation record(
 ) {
   Reading { sail_id, measurement, .. } = seen.value
   saved = sail_as_seen(db, user, seen)
-  var changed = copy saved
-  if saved.survey.numbers.get(measurement.id) != length {
-    changed.set_number(measurement.id, length)
+  save_sail(edit db, edit tx, sail_id, saved, after_reading(saved, measurement.id, length))
+}
+
+pub fn after_reading(saved: Sail, id: Int, length: Length) -> Sail {
+  claim result.survey.numbers.get(id) == length
+
+  // It's marked just when it's close to the number that stood, and that had a mark or a failure.
+  claim result.confirmed.has(id)
+    == (saved.survey.numbers.get(id) is some(earlier)
+      and saved.survey.sheet.units.are_close(earlier, length)
+      and (saved.confirmed.has(id) or failures(saved.survey, id) > 0))
+  claim every other: Int {
+    other == id or result.confirmed.has(other) == saved.confirmed.has(other)
   }
 
-  if is_same_twice(saved, measurement.id, length) { changed.confirm(measurement.id) }
-  save_sail(edit db, edit tx, sail_id, saved, changed)
+  var changed = copy saved
+  if saved.survey.numbers.get(id) != length { changed.set_number(id, length) }
+  if is_same_twice(saved, id, length) { changed.confirm(id) }
+  changed
 }
 
 // A close reading of a suspect shows that the fault lies elsewhere. One of any other number only

@@ -43,6 +43,23 @@ pub fn recording(user: User, edit db: State, edit tx: Tx, seen: Seen<Reading>, l
   }
 
   measuring.record(user, edit db, edit tx, seen, length)
+  prove (old db).sails.row(seen.value.sail_id)?.owner == user.id
+  prove db.sails.row(seen.value.sail_id)?.owner == user.id
+  prove access.saved_sail(db, user, seen.value.sail_id) is some(_)
+}
+
+pub fn marking(user: User, edit db: State, edit tx: Tx, seen: Seen<Reading>, length: Length) {
+  // What's saved is just what `after_reading` gives, so its claims hold for the saved marks.
+  claim if succeeds {
+    access.saved_sail(old db, user, seen.value.sail_id) is some(was)
+      and access.saved_sail(db, user, seen.value.sail_id) is some(now)
+      and identical(now, measuring.after_reading(was, seen.value.measurement.id, length))
+  }
+
+  measuring.record(user, edit db, edit tx, seen, length)
+  prove (old db).sails.row(seen.value.sail_id)?.owner == user.id
+  prove db.sails.row(seen.value.sail_id)?.owner == user.id
+  prove access.saved_sail(db, user, seen.value.sail_id) is some(_)
 }
 
 pub fn clearing(user: User, edit db: State, edit tx: Tx, seen: Seen<Reading>) {
