@@ -250,9 +250,11 @@ test "the largest sheet can be measured, signed off and cut, and its ticket has 
       unset = Seen.of(Expectation { measurement, range: none })
       order.sam.send(Server.sheets.set_range(order.id, unset, range))
       length: Length = if measurement.id == 100 { 198_000 } else { 2_000 }
-      for was in [none, some(length)] {
+      close: Length = length + measurement.id % 6
+      readings: List<(Length?, Length)> = [(none, close), (close, length)]
+      for (was, now) in readings {
         seen = Seen.of(Reading { sail_id: order.id, measurement, length: was })
-        order.ann.send(Server.measuring.record(seen, length))
+        order.ann.send(Server.measuring.record(seen, now))
       }
 
       finding = Seen.of(Finding { measurement, length, range, acceptance: none })
