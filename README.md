@@ -1,6 +1,6 @@
 # Measure Before We Cut
 
-A sail loft's portal. A sailmaker lists the measurements that a sail needs, with cross-checks between them. The boat's owner types in the numbers at the dock, and is sent back first to the one with the most failures. A number outside the range that the loft expects is a failure too, until a sailmaker accepts it. Once everything agrees, the owner signs off, and the sailmaker marks the sail as cut and prints its ticket.
+A sail loft's portal. A sailmaker lists the measurements that a sail needs, with cross-checks between them. The boat's owner types in the numbers at the dock, and is sent back first to the one with the most failures. A number outside the range that the loft expects is a failure too, until a sailmaker accepts it. A second reading within 5 mm, or 3/16 in, counts as "Same twice", and the asking moves on. Once everything agrees, the owner signs off, and the sailmaker marks the sail as cut and prints its ticket.
 
 It has standard sheets for three kinds of sail, a drawing of where each tape goes, meters or feet and inches, and a history with messages for each sail. NOTES.md has its rules.
 
@@ -21,7 +21,8 @@ The proofs take Stet's store and sign-in at their word, and say nothing of a cal
 For every change that the server can make, including by a call that's added later (src/state.stet, src/sail_rules.stet):
 - An owner changes only their own boats and sails. Neither changes hands, a sail stays on its boat, and a boat that has sails isn't removed.
 - An owner who has 25 boats can't add another.
-- Only a boat's owner enters its numbers, marks one as "Same twice" or signs them off. A number is saved only for a measurement on the sheet, and a measurement that the loft adds starts with none. That it has an id of its own is only checked. A mark goes when its number or its instructions change.
+- Only a boat's owner enters its numbers, marks one as "Same twice" or signs them off. A number is saved only for a measurement on the sheet, and a measurement that the loft adds starts with none. That it has an id of its own is only checked.
+- A mark is given or kept only if its number has moved by no more than 5 mm, or 3/16 in on a sail in feet and inches. It goes when its number is cleared or its instructions change, and a measurement's first number never has one.
 - No number stays through a change to its measurement's name or its place on the drawing, even on a sailmaker's own boat. Names are compared by Stet's `unicode.name_key`, and that this ignores capitals and spaces at the ends is only tested.
 - On another's boat, a sailmaker clears a number only by removing its measurement, or changing that one's name or place. They clear a mark only in those ways, or by changing that one's instructions.
 - Only a sailmaker starts or cancels a sail, changes its sheet, which has its ranges, or marks it as cut. A sail that's been sent never goes back to being a draft.
@@ -39,8 +40,9 @@ For the functions that decide (share/checking.stet, share/asking.stet):
 - The count of a measurement's failures, which are its failing checks and one more if it's unexpected, is exact. The one that's chosen to be taken again has the highest, leaving out any that came out the same twice, and a tie goes to the one in the fewest passing checks. A further tie is only tested.
 - Failing that, the first measurement on the sheet that has no number is chosen, and nothing is chosen only when none is missing. That the page then asks for what was chosen is only tested.
 
-For today's calls (src/promises.stet, src/sign_offs.stet, src/sails.stet, src/history.stet, src/access.stet):
+For today's calls (src/promises.stet, src/measuring.stet, src/sign_offs.stet, src/sails.stet, src/history.stet, src/access.stet):
 - A number that isn't refused is saved as it came, under the name and place that came with it, and changes no other on its sheet. A sail's page is sent the numbers that are saved. That the page sends it for the measurement that it asked for is only tested.
+- A reading leaves its number marked "Same twice" exactly when it's within 5 mm, or 3/16 in, of the number that stood, and that number had a mark or a failure. It changes no other mark.
 - A range is saved as it came. What's saved as accepted is the number, the range and the reason that came with the call, and taking it back leaves none.
 - A sail's page is told "Loft to decide" exactly when it's being measured and an unexpected number is "Same twice". The lists' statuses are only tested.
 - What's saved as signed off or as cut is the sheet, the numbers and the acceptances that came with the call. That the page sends the ones that it showed is only tested.
