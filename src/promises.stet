@@ -68,6 +68,9 @@ pub fn clearing(user: User, edit db: State, edit tx: Tx, seen: Seen<Reading>) {
   }
 
   measuring.clear(user, edit db, edit tx, seen)
+  prove (old db).sails.row(seen.value.sail_id)?.owner == user.id
+  prove db.sails.row(seen.value.sail_id)?.owner == user.id
+  prove access.saved_sail(db, user, seen.value.sail_id) is some(_)
 }
 
 spec fn saved_number(db: State, user: User, sail_id: Str, id: Int) -> Length? {
