@@ -45,7 +45,7 @@ pub fn recording(user: User, edit db: State, edit tx: Tx, seen: Seen<Reading>, l
   measuring.record(user, edit db, edit tx, seen, length)
   prove (old db).sails.row(seen.value.sail_id)?.owner == user.id
   prove db.sails.row(seen.value.sail_id)?.owner == user.id
-  prove access.saved_sail(db, user, seen.value.sail_id) is some(_)
+  prove access.saved_sail(db, user, seen.value.sail_id) is not none
 }
 
 pub fn marking(user: User, edit db: State, edit tx: Tx, seen: Seen<Reading>, length: Length) {
@@ -59,7 +59,7 @@ pub fn marking(user: User, edit db: State, edit tx: Tx, seen: Seen<Reading>, len
   measuring.record(user, edit db, edit tx, seen, length)
   prove (old db).sails.row(seen.value.sail_id)?.owner == user.id
   prove db.sails.row(seen.value.sail_id)?.owner == user.id
-  prove access.saved_sail(db, user, seen.value.sail_id) is some(_)
+  prove access.saved_sail(db, user, seen.value.sail_id) is not none
 }
 
 pub fn clearing(user: User, edit db: State, edit tx: Tx, seen: Seen<Reading>) {
@@ -70,7 +70,7 @@ pub fn clearing(user: User, edit db: State, edit tx: Tx, seen: Seen<Reading>) {
   measuring.clear(user, edit db, edit tx, seen)
   prove (old db).sails.row(seen.value.sail_id)?.owner == user.id
   prove db.sails.row(seen.value.sail_id)?.owner == user.id
-  prove access.saved_sail(db, user, seen.value.sail_id) is some(_)
+  prove access.saved_sail(db, user, seen.value.sail_id) is not none
 }
 
 spec fn saved_number(db: State, user: User, sail_id: Str, id: Int) -> Length? {
