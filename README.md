@@ -16,40 +16,40 @@ Open http://127.0.0.1:8081 and sign in as that admin, who is the first sailmaker
     stet test --thorough --scripts
 
 ## What's proved
-The proofs take Stet's store and sign-in at their word, and say nothing of a call that panics. The page is only tested.
+The proofs take Stet's store and sign-in at their word, and say nothing of a call that panics. The page is only tested. That includes turning what's typed into a length, asking for the measurement that was chosen, saving the answer under that one, and sending back the numbers that it showed. Below, a *mark* is "Same twice", and a *sheet* is a sail's list of measurements, ranges and checks.
 
 For every change that the server can make, including by a call that's added later (src/state.stet, src/sail_rules.stet):
 - An owner changes only their own boats and sails. Neither changes hands, a sail stays on its boat, and a boat that has sails isn't removed.
 - An owner who has 25 boats can't add another.
-- Only a boat's owner enters its numbers, marks one as "Same twice" or signs them off. A number is saved only for a measurement on the sheet, and a measurement that the loft adds starts with none. That it has an id of its own is only checked.
-- A mark is given or kept only if its number has moved by no more than 5 mm, or 3/16 in on a sail in feet and inches. It goes when its number is cleared or its instructions change, and a measurement's first number never has one.
-- No number stays through a change to its measurement's name or its place on the drawing, even on a sailmaker's own boat. Names are compared by Stet's `unicode.name_key`, and that this ignores capitals and spaces at the ends is only tested.
-- On another's boat, a sailmaker clears a number only by removing its measurement, or changing that one's name or place. They clear a mark only in those ways, or by changing that one's instructions.
-- Only a sailmaker starts or cancels a sail, changes its sheet, which has its ranges, or marks it as cut. A sail that's been sent never goes back to being a draft.
+- Only a boat's owner enters its numbers, marks one as "Same twice" or signs them off. A number is saved only for a measurement on the sheet, and a measurement that the loft adds starts with none.
+- A change that moves a number by more than 5 mm, or 3/16 in on a sail in feet and inches, leaves it with no mark. Nothing limits how far a run of smaller changes moves it. A mark also goes when its number is cleared or its instructions change, and a measurement's first number never has one.
+- No number stays through a change to its measurement's name or its place on the drawing, even on a sailmaker's own boat. That other capitals, or spaces at its ends, make the same name is only tested.
+- On another's boat, a sailmaker clears a number only by canceling the sail, removing its measurement, or changing that one's name or place. They clear a mark only in those ways, or by changing that one's instructions.
+- Only a sailmaker starts or cancels a sail, changes its sheet, or marks it as cut. A sail that's been sent never goes back to being a draft.
 - Nobody signs off until every measurement is in and every check passes.
 - No sail is signed off or cut with a number outside its range, unless that very number has been accepted against that very range.
 - Only a sailmaker accepts a number, under their own name, and only one that was already "Same twice". Accepting changes no number and nothing on the sheet, so it makes no check pass. A new sail has no acceptances.
 - An acceptance goes when its number or its range changes or goes, or its mark goes, and no change to a number or the sheet brings one back. An owner ends one only by changing or clearing its number. That it outlasts a sailmaker's other edits is only tested.
-- A change to a number, an acceptance or the sheet leaves the sail with no sign-off. A sign-off is given for what was already saved, and is never rewritten.
+- A change to a number, an acceptance or the sheet leaves the sail with no sign-off. A sign-off is given for what was already saved, and is never rewritten. It doesn't cover the sail's name or the boat's details, which can change until the cut.
 - A sail is cut only if it was signed off, and on just those numbers. That they're still the sail's numbers is also checked on every call, and the proof relies on that.
 - A cut saves who made it, when, the boat's details and the names of that day. A sail that's been cut is never changed or deleted, and its history only grows.
 
 For the functions that decide (share/checking.stet, share/asking.stet):
-- A check with a missing measurement never passes. Any other passes exactly when it's within its tolerance.
+- A check with a missing measurement never passes. Any other passes exactly when it's within its tolerance, though "fits within" passes however much is to spare.
 - A number is unexpected exactly when it's outside its range, whose ends count as inside, and isn't accepted against it.
-- The count of a measurement's failures, which are its failing checks and one more if it's unexpected, is exact. The one that's chosen to be taken again has the highest, leaving out any that came out the same twice, and a tie goes to the one in the fewest passing checks. A further tie is only tested.
-- Failing that, the first measurement on the sheet that has no number is chosen, and nothing is chosen only when none is missing. That the page then asks for what was chosen is only tested.
+- A measurement's failures are counted exactly: one for each failing check that uses it, and one more if it's unexpected. Of those with no mark, the one with the most failures is chosen to be taken again. A tie goes to the one in the fewest passing checks, and a further tie is only tested.
+- If none of those has a failure, the first measurement on the sheet that has no number is chosen, if there is one.
 
 For today's calls (src/promises.stet, src/measuring.stet, src/sign_offs.stet, src/sails.stet, src/history.stet, src/access.stet):
-- A number that isn't refused is saved as it came, under the name and place that came with it, and changes no other on its sheet. A sail's page is sent the numbers that are saved. That the page sends it for the measurement that it asked for is only tested.
-- A reading leaves its number marked "Same twice" exactly when it's within 5 mm, or 3/16 in, of the number that stood, and that number had a mark or a failure. It changes no other mark.
+- A number that isn't refused is saved as it came, under the name and place that came with it, and changes no other on its sheet. A sail's page is sent the numbers that are saved.
+- A reading leaves its number marked "Same twice" exactly when it's within 5 mm, or 3/16 in, of the number that stood, and that number had a mark or a failure. It changes no other mark. That nothing but a reading gives a mark is only tested.
 - A range is saved as it came. What's saved as accepted is the number, the range and the reason that came with the call, and taking it back leaves none.
 - A sail's page is told "Loft to decide" exactly when it's being measured and an unexpected number is "Same twice". The lists' statuses are only tested.
-- What's saved as signed off or as cut is the sheet, the numbers and the acceptances that came with the call. That the page sends the ones that it showed is only tested.
-- An owner is let in to their own sail from when it's sent until it's cut, and the decision to sign off or cut refuses no screen that's up to date and ready. That the whole call then goes through is only tested.
+- What's saved as signed off or as cut is the sheet, the numbers and the acceptances that came with the call.
+- An owner is let in to their own sail from when it's sent until it's cut. If a sail is ready to sign off or cut, and the screen is up to date, its numbers are never the reason for a refusal. That the whole call then goes through is only tested.
 - What's sent for a cut sail's page and ticket doesn't change when its boat is edited or anyone is renamed. This leaves out a sail that was cut by the first release, which saved no names.
-- Each history entry that's sent to a page is marked as the owner's exactly when its saved author owns the boat. That the true author is saved is checked on every call, and how the mark is shown is only tested.
-- An owner is refused a draft, and another's boat or sail. A call about another's gets the very refusal that it would if there were no such thing. Another's boat or sail makes no difference to the reply for any sail's page, nor another's boat to the reply for any boat's.
+- Each history entry that's sent to a page is labeled as the owner's exactly when its saved author owns the boat. That the true author is saved is checked on every call.
+- An owner is refused a draft, and another's boat or sail. A call about another's gets the very refusal that it would if there were no such thing. Other people's boats and sails make no difference to the reply when an owner asks for one sail's numbers. Nor do other people's boats when they ask for one boat's details.
 - The boats that are found for an owner's lists are all of theirs and no others. No query can look inside a saved sail or its history unless it's for that owner or a sailmaker. That no list, history or mail gives away anything else is only tested.
 
 ## What's only checked as it runs
