@@ -44,3 +44,46 @@ I saw each of these. They break no rule, but could hurt someone.
 9. **Canceling a signed sail deletes its messages and history.** The dialog mentions only the sheet and the numbers.
 
 Two limits that the owner has already settled still hold. Without a range, 40.200 m for Mast to backstay is signed off and cut. So is an old number whose instructions were rewritten to mean another length.
+
+## 2027-01-09, at 8fa4482
+I looked where the review above didn't, and found three more bugs. The worst puts a length under the wrong measurement. I found no lost data, and no number cut that wasn't signed off.
+
+**What I tried.** With the built server and Chromium:
+- Data from the first release (ad9d182), with a sail at each stage, a queued mail and two pages left open. The data and the mail carried over, the owner's page still saved, and the sailmaker's asked for a reload before cutting. Going back to that release was refused.
+- A journal that was cut short, and a second server on the same data. Both were refused.
+- A mail relay that refuses or defers one address among good ones.
+- A slow connection: typing during a save, and typing before the page's script has come.
+- A ticket of 60 rows printed to PDF, printing in dark mode, other time zones, and the loft's screens at a phone's size.
+- 15,000 boats with a draft each. The board's list takes 0.2 s, and searching the boat picker about 2 s.
+
+In scenes: leaving a measurement and coming back, joining while invited, searching the board, and a sailmaker's own boat. I didn't try data from the releases in between, restoring a backup, a real phone or a screen reader.
+
+Sam, Ann and Tern are as above.
+
+### Bugs, worst first
+**1. A length that's typed during a slow save lands under the next measurement.**
+- Input: the server's replies take 3 s, as they may at a dock. Ann is asked for Masthead to deck, types 11.54 and presses Save. She sees her slip, clicks the field and types 11.45, while the heading still says "Masthead to deck".
+- Right answer: 11.45 is kept for Masthead to deck, or she's told that it wasn't taken. NOTES.md says that a number is only ever shown under the name that it was taken for.
+- What it did: the field went on showing 11.54. When the reply came, the heading became "Luff", with 11.45 in its field and no warning. One press of Save then left Masthead to deck at 11.540 m, and Luff at 11.450 m.
+- In feet and inches, she types 37, Enter, Tab and 6, meaning 37 ft 6 in. Masthead to deck is saved as 37 ft 0 in, and Luff opens with 6 in its field for feet.
+- If she presses Backspace or Enter during the wait, she's rightly told "The form was busy". I sent the keys as a keyboard does, so a phone's on-screen one may differ.
+
+**2. A cutting ticket can show two lengths under one name.**
+- Input: Sam adds a measurement named `Boom  height`, with two spaces, to the standard mainsail. Ann enters 1.900 for it and signs off, and Sam cuts.
+- Right answer: the name is refused, or the two can be told apart. NOTES.md says that each measurement has its own name, and that what people type is shown as they typed it.
+- What it did: the ticket has "Boom height 1.100 m" and "Boom height 1.900 m".
+- Messages lose their spaces too. Under the headings `Port   Stbd`, a line that leaves Port blank with spaces is shown as "Car 0.300", so the number seems to be for Port.
+
+**3. A sailmaker is mailed to go and measure someone else's boat.**
+- Input: Sid is a sailmaker who owns a boat. Sam starts a mainsail for it, and Sid sends the sheet.
+- Right answer: no mail, or one that's true. NOTES.md gives the mails for sending, cutting and canceling to the owner, and to nobody if it's their own action.
+- What it did: Sam got "Your sail is ready to measure", which says "Sid has sent you what to measure", though only Sid can enter its numbers. Sam also gets "Your sail has been cut" or "Your sail has been canceled" when Sid does those.
+
+### For the owner to decide
+I saw each of these. They break no rule, but could hurt someone.
+1. **Writing to the loft changes what's asked for.** Ann picks Foot, asks "Which band?" under "Messages and history", and goes back to "Numbers". It now asks for Masthead to deck, with no notice, and her 3.280 is saved as that if she doesn't read the heading. Going to "My boats" and back also loses her pick. NOTES.md says this only of a reload.
+2. **Touching the instructions ends an acceptance, with no warning.** Luff is accepted, and the sail is "Ready to sign off". Sam adds a space to the end of its instructions, and the dialog says only that new instructions don't clear the number. The mark and the acceptance go, and the sail is "Checks failing". Sam can't accept it again until Ann has measured again, and she isn't mailed.
+3. **Sam's last mail can say "ready to cut" when it isn't.** Ann signs off and takes it back, and the relay defers the first mail once. "A sign-off has been withdrawn" comes at once, and "A sail is ready to cut" five minutes later.
+4. **A mail that the relay refuses is told only to the server's log.** So Sam can wait on an owner who never heard of the sheet.
+5. **An owner can put their own lines in the loft's mail.** By calling the server directly, Ann gives herself a name with line breaks. Sam's next mail then opens with "Ann has signed off. Open" and a link of her choosing, above the real text.
+6. **A disabled owner's sign-off still stands.** Sam disables Ann, who then can't take it back, and cuts. Nobody is mailed.
