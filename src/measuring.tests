@@ -706,3 +706,63 @@ test "whatever happens elsewhere, a number is saved for what the owner went to m
     expect tab.texts(css(".in-hand h2")).first() == next.map(it => Text(it.details.name))
   })
 }
+
+// ## While a save is slow
+
+fn press_keys(tab: BrowserTab, keys: Str) {
+  for key in keys.chars { tab.press("{key}") }
+}
+
+fn is_told_of_lost_typing(tab: BrowserTab) -> Bool {
+  screen = tab.screen()
+  screen.contains("didn't take what you") or screen.contains("may not have been saved")
+}
+
+test "a correction that's typed during a slow save doesn't turn up under the next measurement"
+    with scenarios, test_tabs {
+  play(() => {
+    order = sent()
+    tab = order.ann.open_tab("/sails/{order.id}")
+    tab.set_network(each(:late_request(3s), :late_reply(3s)))
+    answer(tab, "11.54")
+    tab.click("Meters")
+    press_keys(tab, "11.45")
+    expect asked_for(tab)[1] == "Masthead to deck"
+    wait(5s)
+    expect asked_for(tab) == ["To measure", "Luff"] and tab.value("Meters") == ""
+    expect is_told_of_lost_typing(tab) and tab.is_focused("Meters")
+    tab.click("Save")
+    expect number(order, masthead) == 11_540 and number(order, luff) is none
+  })
+}
+
+test "inches that are typed during a slow save don't turn up as the next measurement's feet"
+    with scenarios, test_tabs {
+  play(() => {
+    order = sent(:imperial)
+    tab = order.ann.open_tab("/sails/{order.id}")
+    tab.set_network(:late_reply(3s))
+    for key in ["3", "7", "enter", "tab", "6"] { tab.press(key) }
+    wait(5s)
+    expect tab.texts(css(".length"))[0] == "37 ft 0 in" and asked_for(tab)[1] == "Luff"
+    expect ["Feet", "Inches", "Fraction of an inch"].map(it => tab.value(it)) == ["", "", "0"]
+    expect is_told_of_lost_typing(tab)
+  })
+}
+
+test "a measurement that's picked during a slow save takes its own number at once"
+    with scenarios, test_tabs {
+  play(() => {
+    order = sent()
+    tab = order.ann.open_tab("/sails/{order.id}")
+    tab.set_network(:late_reply(3s))
+    answer(tab, "11.54")
+    tab.click(css(".name", text: "Foot"))
+    press_keys(tab, "3.28")
+    wait(each(0s, 5s))
+    tab.click("Save")
+    wait(5s)
+    expect [masthead, luff, foot].map(id => number(order, id)) == [some(11_540), none, some(3_280)]
+    expect not is_told_of_lost_typing(tab)
+  })
+}
