@@ -2,6 +2,7 @@ import tasks
 import test_tabs { BrowserTab, css }
 import server/scenarios { anonymous, becomes_true, checkpoint, kill, start, wait }
 import ../share/asking { next_request, Request }
+import ../share/length { Units }
 import ../share/rig { Span }
 import ../share/sheet { MeasurementDetails }
 import ./account { joined }
@@ -764,5 +765,62 @@ test "a measurement that's picked during a slow save takes its own number at onc
     wait(5s)
     expect [masthead, luff, foot].map(id => number(order, id)) == [some(11_540), none, some(3_280)]
     expect not is_told_of_lost_typing(tab)
+  })
+}
+
+// What an owner may put in the form that's waiting, and what they may do after that.
+type LateEntry = keys | keys_and_enter | keys_in_next_field | pasted | fraction
+type LateEntries = List<LateEntry> where 1 <= it.size <= 3
+type Afterward = waits | types_through_the_reply | picks_another | looks_at_messages
+
+fn enter_late(tab: BrowserTab, units: Units, entry: LateEntry) {
+  (first, last) = if units is :metric { ("Meters", "Meters") } else { ("Feet", "Inches") }
+  if entry is :fraction and units is :imperial { return tab.type("Fraction of an inch", "8") }
+  if entry is :pasted { return tab.paste(first, "9") }
+  tab.press_in(if entry is :keys_in_next_field { last } else { first }, "9")
+  if entry is :keys_and_enter { tab.press("enter") }
+}
+
+test "whatever is entered while a save waits, the next form opens empty and the owner is told" (
+  units: Units,
+  entries: LateEntries,
+  afterward: Afterward,
+  is_asked_again: Bool,
+) with scenarios, test_tabs {
+  set_time_limit(5m)
+  play(() => {
+    order = sent(units)
+    if is_asked_again { give_range(order, masthead, 10, 20) }
+    tab = order.ann.open_tab("/sails/{order.id}")
+    tab.set_network(:late_reply(1500ms))
+    for key in ["3", "7", "enter"] { tab.press(key) }
+    for entry in entries { enter_late(tab, units, entry) }
+    match afterward {
+      :waits => {}
+      :types_through_the_reply => for _ in 0..6 {
+        tab.press("9")
+        wait(400ms)
+      }
+      :picks_another => tab.click(css(".name", text: "Foot"))
+      :looks_at_messages => {
+        tab.click("Messages and history")
+        wait(3s)
+        expect tab.value("Message") == ""
+        tab.click("Numbers")
+      }
+    }
+
+    wait(3s)
+    expect is_told_of_lost_typing(tab)
+    next = if is_asked_again { "Masthead to deck" } else { "Luff" }
+    expect asked_for(tab)[1] == if afterward is :picks_another { "Foot" } else { next }
+    if units is :metric {
+      expect tab.value("Meters") == ""
+    } else {
+      expect ["Feet", "Inches", "Fraction of an inch"].map(it => tab.value(it)) == ["", "", "0"]
+    }
+
+    saved = if units is :metric { "37.000 m" } else { "37 ft 0 in" }
+    expect tab.texts(css(".length")).filter(it => it != "Missing") == [saved]
   })
 }
