@@ -19,7 +19,7 @@ Measuring and cutting:
 - The owner is asked first for the measurement with the most failures, which are its failing checks, and one more if it's "Unexpected". That's unless it's marked "Same twice". The asking then moves on, and the checks still fail until something changes.
 - A number is "Same twice" only if its owner's last two readings of it were *close*, which is no more than 5 mm apart, or 3/16 in on a sail in feet and inches.
 - The number that stands is just what the owner last entered, and never an average or a rounding.
-- A number is saved for the measurement that the owner was asked for, or picked. Nothing that happens elsewhere puts another in its place.
+- What an owner types is only ever saved for the measurement that they were shown as they typed it, and only they choose when another takes its place.
 - A number is only ever shown, signed off or cut under the name and the place on the drawing that it was taken for. Changing a measurement's name, or its place in any way, clears its number and its "Same twice", and no other's. Changing it back restores nothing.
 - Changing only a measurement's instructions keeps its number, and clears its "Same twice". A sailmaker clears a number or a mark only in those two ways, or by removing its measurement.
 - Nobody signs off until every measurement is in and every check passes.
@@ -58,6 +58,7 @@ Measuring and cutting:
 - When a close reading changes the number and leaves it marked, the history has one entry for it, which gives both lengths and says that they count as the same. An acceptance or a sign-off that it ends has its own entry.
 - A sailmaker who is asked to accept a number is told that its last two readings were within 5 mm, or 3/16 in. That's in the banner, and in the dialog for as long as the number is "Same twice".
 - If something else comes to be needed first while the owner is measuring, they get a button to go on to it. Reloading the page goes on to it too.
+- What's typed in a form while its number is being saved isn't taken, and the owner is told. If they're still typing when the save ends, the next measurement waits until they've paused for a second.
 - If the measurement that the owner has in hand gets another name or place, what they've typed is dropped, and they have to press a button before they can enter it.
 - Entering the same number again, saving a form unchanged, or changing a sail's name or date keeps the sign-off. Reordering the sheet withdraws it. Changing a number back doesn't restore it.
 - An owner can take back their sign-off until the sail is cut.

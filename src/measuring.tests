@@ -734,6 +734,8 @@ test "a correction that's typed during a slow save doesn't turn up under the nex
     expect is_told_of_lost_typing(tab) and tab.is_focused("Meters")
     tab.click("Save")
     expect number(order, masthead) == 11_540 and number(order, luff) is none
+    answer(tab, "10.35")
+    expect number(order, luff) == 10_350
   })
 }
 
@@ -822,5 +824,41 @@ test "whatever is entered while a save waits, the next form opens empty and the 
 
     saved = if units is :metric { "37.000 m" } else { "37 ft 0 in" }
     expect tab.texts(css(".length")).filter(it => it != "Missing") == [saved]
+  })
+}
+
+test "a quick typist goes straight on to the next measurement" with scenarios, test_tabs {
+  play(() => {
+    order = sent()
+    tab = order.ann.open_tab("/sails/{order.id}")
+    tab.set_network(:late_reply(200ms))
+    press_keys(tab, "11.4")
+    tab.key_down("5")
+    tab.press("enter")
+    tab.key_up("5")
+    wait(300ms)
+    expect number(order, masthead) == 11_450 and asked_for(tab) == ["To measure", "Luff"]
+    expect not is_told_of_lost_typing(tab)
+  })
+}
+
+test "a length that's begun during a slow clearing doesn't end under the next measurement"
+    with scenarios, test_tabs {
+  play(() => {
+    order = sent()
+    enter(order, foot, 3_000)
+    tab = order.ann.open_tab("/sails/{order.id}")
+    tab.click(css(".name", text: "Foot"))
+    tab.set_network(:late_reply(1s))
+    tab.click("Clear the number")
+    tab.click("Meters")
+    for key in ["3", ".", "2", "8"] {
+      tab.press(key)
+      wait(400ms)
+    }
+
+    wait(3s)
+    expect asked_for(tab) == ["To measure", "Masthead to deck"] and tab.value("Meters") == ""
+    expect is_told_of_lost_typing(tab) and number(order, foot) is none
   })
 }

@@ -35,6 +35,7 @@ pub view TapeFields(
   units: Units,
   legend: Str? = none,
   initial: Length? = none,
+  readonly: Bool = false,
   autofocus: Bool = false,
 ) {
   live typed = initial.map(it => Typed.of(it)) else Typed {}
@@ -50,6 +51,7 @@ pub view TapeFields(
           aria-label="{@prefix}Meters"
           inputmode="decimal"
           autocomplete="off"
+          readonly={readonly}
           placeholder="0.000"
           autofocus={autofocus}
         />
@@ -63,6 +65,7 @@ pub view TapeFields(
           aria-label="{@prefix}Feet"
           inputmode="numeric"
           autocomplete="off"
+          readonly={readonly}
           placeholder="0"
           autofocus={autofocus}
         />
@@ -75,6 +78,7 @@ pub view TapeFields(
           aria-label="{@prefix}Inches"
           inputmode="numeric"
           autocomplete="off"
+          readonly={readonly}
           placeholder="0"
         />
         <span>"in"</span>
