@@ -10,7 +10,7 @@ import ./main { play }
 import ./orders { drafted, Order, sent, start_sail }
 import ./standard_sheets { true_mainsail }
 import ./acceptances { short_twice }
-import ./sign_offs { sign }
+import ./sign_offs { fits, sign }
 import ./sheets {
   add_named, add_terms, details_of, give_range, remove, rename, revise, reword, sheet_of,
   swap_luff_and_leech,
@@ -269,6 +269,33 @@ test "the drawing stretches the tape between the measurement's ends" with scenar
     expect tab.texts(css(".rig text")) == ["Gooseneck", "Black band"]
     ends = ["x1", "y1", "x2", "y2"].map(name => tab.attribute(css(".tape"), name) else "")
     expect ends == ["205", "246", "115", "246"]
+  })
+}
+
+// ## Reading a length before it's saved
+
+// A select that cuts its text short doesn't overflow, so its width is tested instead. This is what
+// "+ 15/16" takes, with the padding and the arrow.
+const fraction_width = 128.0
+
+fn expect_whole_lengths(tab: BrowserTab, width: Int) {
+  tab.resize(width, 800)
+  expect not tab.overflows_horizontally(css("html, dialog, .tape-fields, .tape-fields input"))
+  expect fits(tab, css(".tape-fields > *"), width)
+  if tab.count(css(".tape-fields select")) > 0 {
+    expect tab.bounding_boxes(css(".tape-fields select")).all(it => it.width >= fraction_width)
+  }
+}
+
+test "feet, inches and a fraction can be read before they're saved" with scenarios, test_tabs {
+  set_time_limit(2m)
+  play(() => {
+    order = sent(:imperial)
+    tab = order.ann.open_tab("/sails/{order.id}")
+    tab.type("Feet", "37")
+    tab.type("Inches", "10")
+    tab.type("Fraction of an inch", "13")
+    for width in [360, 390, 1_280] { expect_whole_lengths(tab, width) }
   })
 }
 
