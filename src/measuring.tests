@@ -299,6 +299,34 @@ test "feet, inches and a fraction can be read before they're saved" with scenari
   })
 }
 
+test "the widest lengths show whole wherever they're entered, on any screen from 360 px up"
+    with scenarios, test_tabs {
+  set_time_limit(5m)
+  units = each(Units.all)
+
+  // Some tapes count only inches, so each field gets the most digits that it can take.
+  widest: List<(Text, Text)> = if units is :metric {
+    [("Meters", "200.000")]
+  } else {
+    [("Feet", "1041"), ("Inches", "12499"), ("Fraction of an inch", "15")]
+  }
+
+  play(() => {
+    order = sent(units)
+    (dock, loft) =
+      (order.ann.open_tab("/sails/{order.id}"), order.sam.open_tab("/sails/{order.id}?tab=sheet"))
+    loft.click("Range of Luff")
+    for (field, text) in widest {
+      dock.type(field, text)
+      for end in ["Shortest", "Longest"] { loft.type("{end}: {field}", text) }
+    }
+
+    for width in List.filled_by(24, at => 360 + 30 * at) + [1_280, 1_920] {
+      for tab in [dock, loft] { expect_whole_lengths(tab, width) }
+    }
+  })
+}
+
 // ## Numbers outside their ranges
 
 // An order with ranges for Luff and Mast to backstay, and the true numbers.
