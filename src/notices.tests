@@ -100,10 +100,10 @@ fn give_role(order: Order, name: Str, role: Role) {
   order.sam.send(Server.people.set_role(id_of(order.sam, name), role))
 }
 
-fn write(order: Order, text: Str) { order.ann.send(Server.history.write(order.id, text)) }
+pub fn write(order: Order, text: Str) { order.ann.send(Server.history.write(order.id, text)) }
 
 // Whom an action sets off mail to, with a name for each mail.
-fn mailed_by(action: fn()) -> List<Text> {
+pub fn mailed_by(action: fn()) -> List<Text> {
   since = checkpoint()
   action()
   wait(30s)
@@ -131,6 +131,25 @@ test "the admins who can sign in stand in for a sailmaker only while she isn't o
     expect mailed_by(() => sign(order)) == ["sam"]
     give_role(order, "kim", :sailmaker)
     expect mailed_by(() => order.ann.send(Server.sign_offs.take_back(order.seen()))) == ["kim"]
+  })
+}
+
+test "each of an owner's messages is mailed from the sign-off until the cut" with scenarios {
+  has_left = each(false, true)
+  play(() => {
+    order = started_by_kim()
+    sign(order)
+    wait(30s)
+    expect mailed_by(() => write(order, "Thanks")) == ["kim"]
+    if has_left { disable(order, "kim") }
+    wait(50m)
+    loft: List<Text> = if has_left { ["lee", "sam"] } else { ["kim"] }
+    expect mailed_by(() => write(order, "Don't cut yet")) == loft and order.status() is :signed
+
+    mark_as_cut(order)
+    wait(2h)
+    expect mailed_by(() => write(order, "When is it ready?")) == loft
+    expect mailed_by(() => write(order, "No hurry.")).is_empty()
   })
 }
 

@@ -4,6 +4,8 @@ import server/scenarios { becomes_true, kill, start, wait }
 import ./account { joined }
 import ./main { play }
 import ./measuring { enter, enter_all, luff, measured, number, reading }
+import ./notices { mailed_by, write }
+import ./history
 import ./orders { drafted, Order }
 import ./people { invited }
 import ./sheets { add_named, add_terms, swap_luff_and_leech }
@@ -281,6 +283,43 @@ test "a cut that's overtaken by a change is refused, and says why" with scenario
     enter(order, luff, 10_355)
     expect becomes_true(10s, () => tab.is_visible("Don't cut: these numbers aren't signed off."))
     expect order.status() is :agreed
+  })
+}
+
+test "the review before cutting shows what the owner has written, and doesn't stop the cut"
+    with scenarios, test_tabs {
+  play(() => {
+    order = signed_off()
+    write(order, "Thanks")
+    wait(50m)
+    write(order, "Don't cut yet")
+    tab = order.sam.open_tab("/sails/{order.id}")
+    tab.click("Review and cut")
+    expect tab.texts(css("dialog blockquote")) == ["Don't cut yet", "Thanks"]
+
+    write(order, "Go ahead after all")
+    wait(5s)
+    expect tab.texts(css("dialog blockquote")) == ["Go ahead after all", "Don't cut yet", "Thanks"]
+    tab.click("Mark as cut")
+    expect order.status() is :cut
+  })
+}
+
+test "the review leaves out the loft's messages, and those from before the sign-off that stands"
+    with scenarios, test_tabs {
+  play(() => {
+    order = signed_off()
+    write(order, "Wait")
+    order.ann.send(Server.sign_offs.take_back(order.seen()))
+    wait(30s)
+    expect mailed_by(() => for text in ["New boom?", "No, the old one."] { write(order, text) })
+      == ["sam"]
+    sign(order)
+    order.sam.send(Server.history.write(order.id, "Cutting tomorrow"))
+    tab = order.sam.open_tab("/sails/{order.id}")
+    tab.click("Review and cut")
+    expect tab.count(css("dialog blockquote")) == 0
+    expect tab.is_visible("The owner hasn't written since signing off.")
   })
 }
 
