@@ -12,6 +12,7 @@ import ./boats { ShownBoat }
 import ./event { Message }
 import ./history
 import ./measuring { Reading }
+import ./notices
 import ./roles { Role }
 import ./sail { Sail }
 import ./sails { Snapshot }
@@ -152,6 +153,17 @@ pub fn cutting(staff: Staff, edit db: State, edit tx: Tx, seen: Seen<Snapshot>) 
   }
 
   sign_offs.mark_cut(staff, edit db, edit tx, seen)
+}
+
+pub fn writing(user: User, edit db: State, edit tx: Tx, sail_id: Text, text: Message) {
+  // While the loft could cut, no message from the owner is saved without a mail.
+  claim if succeeds and (old db).sails.row(sail_id)?.owner == user.id {
+    if access.saved_sail(old db, user, sail_id)?.stage is some(:signed(_)) {
+      notices.queue(news: :message) called
+    }
+  }
+
+  history.write(user, edit db, edit tx, sail_id, text)
 }
 
 // ## What's let in, and what's sent

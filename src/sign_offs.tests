@@ -1,6 +1,6 @@
 import tasks
 import test_tabs { BrowserTab, css }
-import server/scenarios { becomes_true, kill, start, wait }
+import server/scenarios { becomes_true, kill, move_clock, start, wait }
 import ./account { joined }
 import ./main { play }
 import ./measuring { enter, enter_all, luff, measured, number, reading }
@@ -8,7 +8,7 @@ import ./notices { mailed_by, write }
 import ./history
 import ./orders { drafted, Order }
 import ./people { invited }
-import ./sheets { add_named, add_terms, swap_luff_and_leech }
+import ./sheets { add_named, add_terms, reword, swap_luff_and_leech }
 import ./sail { SailDetails }
 import ./boats { BoatDetails }
 
@@ -320,6 +320,85 @@ test "the review leaves out the loft's messages, and those from before the sign-
     tab.click("Review and cut")
     expect tab.count(css("dialog blockquote")) == 0
     expect tab.is_visible("The owner hasn't written since signing off.")
+  })
+}
+
+type Burst = Int where 1 <= it <= 7
+
+// The clock may be put back, so a message's time doesn't say which side of a sign-off it's on.
+type Exchange =
+  | ann_writes(Burst)
+  | sam_writes(Burst)
+  | sign
+  | take_back
+  | sam_edits
+  | an_hour_passes
+  | clock_goes_back
+
+type Exchanges = List<Exchange> where it.size <= 7
+
+test "whatever has passed between them, the loft is mailed and shown all since the sign-off" (
+  exchanges: Exchanges,
+) with scenarios, test_tabs {
+  set_time_limit(5m)
+  play(() => {
+    order = signed_off()
+    wait(30s)
+    var is_signed = true, unheard = List<Text>(), last_writer = ""
+    for at, exchange in exchanges {
+      match exchange {
+        :ann_writes(count) => {
+          texts = List.filled_by(count, n => "Note {at}.{n}")
+          mails = if is_signed { count } else if last_writer == "ann" { 0 } else { 1 }
+          expect mailed_by(() => for text in texts { write(order, text) }).size == mails
+          unheard = texts.reversed() + unheard
+          last_writer = "ann"
+        }
+        :sam_writes(count) => {
+          mailed = mailed_by(
+            () => for _ in 0..count {
+              order.sam.send(Server.history.write(order.id, "From the loft"))
+            }
+          )
+
+          expect mailed.size == if last_writer == "sam" { 0 } else { 1 }
+          last_writer = "sam"
+        }
+        :sign if not is_signed => {
+          sign(order)
+          (is_signed, unheard, last_writer) = (true, [], "")
+        }
+        :take_back if is_signed => {
+          order.ann.send(Server.sign_offs.take_back(order.seen()))
+          (is_signed, last_writer) = (false, "")
+        }
+        :sam_edits => {
+          reword(order, luff, "Wording {at}")
+          (is_signed, last_writer) = (false, "")
+        }
+        :an_hour_passes => {
+          wait(70m)
+          last_writer = ""
+        }
+        :clock_goes_back => move_clock(-1m)
+        :sign | :take_back => {}
+      }
+
+      wait(30s)
+    }
+
+    if not is_signed {
+      sign(order)
+      unheard = []
+    }
+
+    tab = order.sam.open_tab("/sails/{order.id}")
+    tab.click("Review and cut")
+    expect tab.texts(css("dialog blockquote")) == unheard[..min(5, unheard.size)]
+    expect tab.has_text(css("dialog"), "There are more") == (unheard.size > 5)
+    expect tab.has_text(css("dialog"), "hasn't written") == unheard.is_empty()
+    tab.click("Mark as cut")
+    expect order.status() is :cut
   })
 }
 
