@@ -27,6 +27,7 @@ Measuring and cutting:
 - An acceptance is for the number and the range that the sailmaker was looking at. It ends when either changes or goes, when the "Same twice" goes, or when a sailmaker takes it back before the cut. Changing things back doesn't restore it, and it's never copied.
 - A sign-off is for the exact numbers, sheet and acceptances that the owner was looking at. Changing a number, a measurement, a range or a check withdraws it, and so does the end of an acceptance.
 - A sail is cut only on the numbers that its owner signed off, and that the sailmaker was looking at.
+- A sailmaker's review before cutting always shows whether the owner has written since signing off.
 - Once a sail is cut, its record never changes and is never deleted. That includes the boat's details and the names on its ticket.
 
 ## Other rules that a user would notice
@@ -68,9 +69,10 @@ Measuring and cutting:
 - Canceling a sail deletes its numbers and its history.
 - A due date is only a reminder. A sail that isn't cut shows as late from the next day.
 - A sail's history begins when it's sent. Messages can be written from then on, even after the cut. Each entry keeps the name that its author had at the time, and two people may have the same name. All that a sailmaker does to their own boat's sail is marked "Owner".
-- The owner is mailed when the loft sends, cuts or cancels their sail, withdraws its sign-off, or writes. The sailmaker who started it is mailed when the owner signs off, withdraws that, or writes. A run of messages from one person, each within an hour of the last, sends one mail.
+- The owner is mailed when the loft sends, cuts or cancels their sail, withdraws its sign-off, or writes. The sailmaker who started it is mailed when the owner signs off, withdraws that, or writes. A run of messages from one person, each within an hour of the last, sends one mail, except that each of the owner's sends its own while the sail is signed off and not cut.
+- The review before cutting shows the owner's five newest messages since the sign-off that stands, newest first, and says if there are more. A message doesn't withdraw the sign-off or stop the cut.
 - That sailmaker is also mailed when the owner's reading makes the sail "Loft to decide", even if the number already had its mark, and the owner when a sailmaker's acceptance or edit ends that. No other way into or out of it sends a mail of its own.
 - An edit that clears a number mails nobody for that. The sail shows the number as missing, and its history says why.
 - While that sailmaker is disabled or is no longer a sailmaker, each of their mails goes once to every admin who can sign in. That's judged when the mail is sent, and leaves out an admin who is only invited. It holds even if they started the sail for their own boat.
-- A run of messages doesn't start afresh when the sailmaker leaves, so the admins aren't told of one that comes within an hour of one that the sailmaker was told of.
+- A run of messages doesn't start afresh when the sailmaker leaves, so unless the sail is signed off and not cut, the admins aren't told of one that comes within an hour of one that the sailmaker was told of.
 - Nobody is mailed about their own action. So if the only admin is the boat's owner, and its sailmaker has left, nobody is mailed.

@@ -300,6 +300,7 @@ test "the review before cutting shows what the owner has written, and doesn't st
     write(order, "Go ahead after all")
     wait(5s)
     expect tab.texts(css("dialog blockquote")) == ["Go ahead after all", "Don't cut yet", "Thanks"]
+    expect tab.is_visible("Read the owner's 3 messages above before you cut.")
     tab.click("Mark as cut")
     expect order.status() is :cut
   })
@@ -320,6 +321,22 @@ test "the review leaves out the loft's messages, and those from before the sign-
     tab.click("Review and cut")
     expect tab.count(css("dialog blockquote")) == 0
     expect tab.is_visible("The owner hasn't written since signing off.")
+  })
+}
+
+test "the review is up to date when it opens, even if the screen was behind"
+    with scenarios, test_tabs {
+  play(() => {
+    order = signed_off()
+    tab = order.sam.open_tab("/sails/{order.id}")
+    tab.set_network(:late_reply(20s), only: "/_calls/live")
+    for text in ["Thanks", "Don't cut yet"] {
+      write(order, text)
+      wait(2s)
+    }
+
+    tab.click("Review and cut")
+    expect tab.texts(css("dialog blockquote")) == ["Don't cut yet", "Thanks"]
   })
 }
 

@@ -6,6 +6,8 @@ li { display: grid; grid-template-columns: 4rem minmax(0, 1fr) auto; align-items
 .event { display: block; overflow-wrap: anywhere; overflow: clip }
 .event > strong { display: inline-block }
 
+.late { display: grid; flex: 1; gap: 0.5rem; min-width: 0 }
+
 @media (width < 40rem) {
   li { grid-template-columns: 4rem minmax(0, 1fr) }
   time { grid-column: 2 }

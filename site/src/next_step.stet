@@ -9,6 +9,7 @@ import ../../src/orders
 import ../../src/sails { ShownSail }
 import ../../src/sign_offs
 import ./acceptance_forms { AcceptDialog, closeness }
+import ./history_panel { SinceSignOff }
 import ./layout { FormButtons }
 import ./ticket { NumberTable }
 
@@ -132,7 +133,14 @@ view CutButton(sail: ShownSail) {
   live decision = calls.deciding_on(sail.snapshot)
   var is_reviewing = false
 
-  <button class="primary" on.click={@is_reviewing = true}>
+  // A connection that has died can leave the screen behind, and no message would stop the cut.
+  <button
+    class="primary"
+    on.click={
+      @is_reviewing = true
+      Server.refresh()
+    }
+  >
     <Icon name={icons.scissors}/>"Review and cut"
   </button>
   if @is_reviewing {
@@ -141,7 +149,14 @@ view CutButton(sail: ShownSail) {
         // The focus starts here, so that a second press of Enter can't cut.
         <h2 tabindex="-1" autofocus>"Cut {sail.details.name}"</h2>
         <p>"Mark it before you touch the cloth. That locks these numbers for good."</p>
+        <SinceSignOff messages={sail.late_messages}/>
         <NumberTable survey={sail.snapshot.survey}/>
+
+        // On a long sheet, one may have come while the top was out of view.
+        count = sail.late_messages.newest.size
+        if count > 0 {
+          <p class="warning">"Read the owner's {count.with_noun("message")} above before you cut."</p>
+        }
         <FormButtons submit="Mark as cut" on.cancel={@is_reviewing = false}/>
       </form>
     </dialog.Dialog>
