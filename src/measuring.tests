@@ -665,6 +665,68 @@ test "a name in other capitals leaves what the owner has typed" with scenarios, 
   })
 }
 
+type Errand = to_messages | reload | to_my_boats
+
+// The owner leaves the sail's numbers, and comes back to them in the same tab.
+fn run(tab: BrowserTab, errand: Errand, meanwhile: fn()) {
+  match errand {
+    :to_messages => {
+      tab.click("Messages and history")
+      tab.type("Message", "Which band?")
+      tab.click("Send message")
+      meanwhile()
+      wait(2s)
+      tab.click("Numbers")
+    }
+    :reload => {
+      meanwhile()
+      tab.reload()
+    }
+    :to_my_boats => {
+      sail_name = copy tab.texts(css("h1"))[0]
+      tab.click("My boats")
+      meanwhile()
+      wait(2s)
+      tab.click(css(".sail-name", text: sail_name))
+    }
+  }
+}
+
+test "the measurement that the owner picked is still in hand when they come back"
+    with scenarios, test_tabs {
+  errand = each(Errand.all)
+  play(() => {
+    order = sent()
+    tab = order.ann.open_tab("/sails/{order.id}")
+    tab.click(css(".name", text: "Foot"))
+    run(tab, errand, () => {})
+    expect asked_for(tab) == ["To measure", "Foot"]
+    expect tab.is_visible("Go on to what's needed next")
+    expect asked_for(order.ann.open_tab("/sails/{order.id}")) == ["To measure", "Masthead to deck"]
+
+    answer(tab, "3.280")
+    expect number(order, foot) == 3_280 and asked_for(tab) == ["To measure", "Masthead to deck"]
+  })
+}
+
+test "an owner is warned of a new name that their measurement got while they were away"
+    with scenarios, test_tabs {
+  errand = each(Errand.all)
+  play(() => {
+    order = sent()
+    tab = order.ann.open_tab("/sails/{order.id}")
+    tab.click(css(".name", text: "Foot"))
+    run(tab, errand, () => rename(order, foot, "Reef height"))
+    expect asked_for(tab) == ["To measure", "Reef height"] and not tab.is_visible("Meters")
+    expect tab.has_text(css(".in-hand .alert"), "since you were asked for “Foot”")
+
+    tab.click("Measure it as it is now")
+    run(tab, errand, () => {})
+    answer(tab, "1.5")
+    expect number(order, foot) == 1_500
+  })
+}
+
 // The first two should add up to the third, and no check uses the fourth.
 table Row | id: Int | truth: Length {
   fore    | 1       | 300
