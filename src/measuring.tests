@@ -667,9 +667,11 @@ test "a name in other capitals leaves what the owner has typed" with scenarios, 
 
 type Errand = to_messages | reload | to_my_boats
 
-// The owner leaves the sail's numbers, and comes back to them in the same tab.
-fn run(tab: BrowserTab, errand: Errand, meanwhile: fn()) {
-  match errand {
+// The owner leaves the sail's numbers, and comes back to them in the same tab. Given none, they
+// stay.
+fn run(tab: BrowserTab, errand: Errand?, meanwhile: fn()) {
+  going = errand else return meanwhile()
+  match going {
     :to_messages => {
       tab.click("Messages and history")
       tab.type("Message", "Which band?")
@@ -780,10 +782,11 @@ fn do_elsewhere(order: Order, change: Elsewhere) {
   }
 }
 
-test "whatever happens elsewhere, a number is saved for what the owner went to measure" (
+test "wherever the owner goes and whatever happens, a number is saved for what they went to measure" (
   earlier: Meanwhile,
   picked: Row?,
   meanwhile: Meanwhile,
+  errand: Errand?,
 ) with scenarios, test_tabs {
   set_time_limit(5m)
   play(() => {
@@ -803,7 +806,7 @@ test "whatever happens elsewhere, a number is saved for what the owner went to m
     }
 
     asked = details_of(order, taken)
-    for change in meanwhile { do_elsewhere(order, change) }
+    run(tab, errand, () => for change in meanwhile { do_elsewhere(order, change) })
     wait(15s)
 
     // If what they went to measure is no longer on the sheet, there's nowhere to put their number.
@@ -821,7 +824,10 @@ test "whatever happens elsewhere, a number is saved for what the owner went to m
     now = copy order.shown().snapshot.survey
     expect now.numbers == expected
     next = request(order).map(it => now.sheet.measurement(it.id()) else never)
-    expect tab.texts(css(".in-hand h2")).first() == next.map(it => Text(it.details.name))
+    for _ in 0..2 {
+      expect tab.texts(css(".in-hand h2")).first() == next.map(it => Text(it.details.name))
+      run(tab, errand, () => {})
+    }
   })
 }
 
