@@ -59,9 +59,10 @@ Measuring and cutting:
 - A close reading that differs is still a change of number. Checks and ranges go by it, it withdraws the sign-off, and it ends the number's acceptance. If it's outside its range and keeps the mark, the loft has to decide again.
 - When a close reading changes the number and leaves it marked, the history has one entry for it, which gives both lengths and says that they count as the same. An acceptance or a sign-off that it ends has its own entry.
 - A sailmaker who is asked to accept a number is told that its last two readings were within 5 mm, or 3/16 in. That's in the banner, and in the dialog for as long as the number is "Same twice".
-- If something else comes to be needed first while the owner is measuring, they get a button to go on to it. Reloading the page goes on to it too.
+- If something else comes to be needed first while the owner is measuring, they get a button to go on to it.
+- In one browser tab, the measurement that the owner picked or was asked for stays in hand until they save or clear its number, pick another, or press that button. It outlasts a reload and a visit to another screen, though unsaved digits may not. A new tab, or a sign-in after signing out, starts with what's needed first.
 - What's typed in a form while its number is being saved isn't taken, and the owner is told. If they're still typing when the save ends, the next measurement waits until they've paused for a second.
-- If the measurement that the owner has in hand gets another name or place, what they've typed is dropped, and they have to press a button before they can enter it.
+- If the measurement that the owner has in hand gets another name or place, even while they're on another screen, what they've typed is dropped, and they have to press a button before they can enter it.
 - Entering the same number again, saving a form unchanged, or changing a sail's name or date keeps the sign-off. Reordering the sheet withdraws it. Changing a number back doesn't restore it.
 - An owner can take back their sign-off until the sail is cut.
 - Marking a sail as cut can't be undone. Only then is there a cutting ticket, so that a printed one can't go out of date.

@@ -436,6 +436,7 @@ test "an owner is told what the loft has to decide on, and can go on measuring"
     tab.visit("/")
     expect tab.texts(css(".sails .badge")) == ["Loft to decide"]
     tab.click("Go on measuring: Mainsail")
+    tab.click("Go on to what's needed next")
     expect asked_for(tab) == ["To measure again", "Mast to backstay"]
     answer(tab, "3")
     expect tab.is_visible("The loft has to decide on Luff, Mast to backstay")
@@ -729,6 +730,38 @@ test "an owner is warned of a new name that their measurement got while they wer
   })
 }
 
+test "each sail has its own measurement in hand, and a sailmaker's look isn't kept"
+    with scenarios, test_tabs {
+  play(() => {
+    order = sent()
+    spare = Order { ..order, id: start_sail(order.sam, order.boat_id, "Spare") }
+    spare.sam.send(Server.orders.send(spare.seen()))
+    for (client, kept) in [(order.ann, "Foot"), (order.sam, "Masthead to deck")] {
+      tab = client.open_tab("/sails/{order.id}")
+      tab.click(css(".name", text: "Foot"))
+      expect asked_for(tab)[1] == "Foot"
+      tab.visit("/sails/{spare.id}")
+      expect asked_for(tab)[1] == "Masthead to deck"
+      tab.back()
+      expect asked_for(tab)[1] == kept
+    }
+  })
+}
+
+test "an owner can measure in a browser that has no room to keep anything"
+    with scenarios, test_tabs {
+  play(() => {
+    order = sent()
+    tab = order.ann.open_tab("/")
+    tab.set_storage_full(true)
+    tab.click("Measure: Mainsail")
+    tab.click(css(".name", text: "Foot"))
+    for meters in ["3.28", "11.45"] { answer(tab, meters) }
+    expect [foot, masthead].map(id => number(order, id)) == [some(3_280), some(11_450)]
+    expect asked_for(tab) == ["To measure", "Luff"]
+  })
+}
+
 // The first two should add up to the third, and no check uses the fourth.
 table Row | id: Int | truth: Length {
   fore    | 1       | 300
@@ -890,6 +923,20 @@ test "a measurement that's picked during a slow save takes its own number at onc
     wait(5s)
     expect [masthead, luff, foot].map(id => number(order, id)) == [some(11_540), none, some(3_280)]
     expect not is_told_of_lost_typing(tab)
+  })
+}
+
+test "a slow save doesn't take away a measurement that has been picked again"
+    with scenarios, test_tabs {
+  play(() => {
+    order = sent()
+    tab = order.ann.open_tab("/sails/{order.id}")
+    tab.set_network(:late_reply(3s))
+    answer(tab, "11.54")
+    for name in ["Foot", "Masthead to deck"] { tab.click(css(".name", text: name)) }
+    press_keys(tab, "11.45")
+    wait(5s)
+    expect asked_for(tab) == ["Measured", "Masthead to deck"] and tab.value("Meters") == "11.45"
   })
 }
 

@@ -426,6 +426,7 @@ test "new instructions keep the number, and clear that measurement's mark alone"
     reword(order, luff, "Read it at the top of the boom.")
     dock.reload()
     expect number(order, luff) == 10_530 and not dock.is_visible("Same twice")
+    dock.click("Go on to what's needed next")
     expect asked_for(dock) == ["To measure again", "Luff"]
   })
 }

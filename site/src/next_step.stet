@@ -155,7 +155,9 @@ view CutButton(sail: ShownSail) {
         // On a long sheet, one may have come while the top was out of view.
         count = sail.late_messages.newest.size
         if count > 0 {
-          <p class="warning">"Read the owner's {count.with_noun("message")} above before you cut."</p>
+          <p class="warning">
+            "Read the owner's {count.with_noun("message")} above before you cut."
+          </p>
         }
         <FormButtons submit="Mark as cut" on.cancel={@is_reviewing = false}/>
       </form>

@@ -1,5 +1,8 @@
 // A sail's numbers and checks, under the one measurement that's in hand.
 import icons { Icon }
+import json { Json }
+import page
+import storage
 import ../../share/asking { check_failures, failures, next_request, progress, to_decide }
 import ../../share/sheet { Measurement, Survey }
 import ../../src/measuring { Reading }
@@ -10,10 +13,18 @@ import ./measure_form { MeasureForm }
 import ./range_parts { AcceptedBy, range_working, RangeBadge }
 import ./rig_drawing { RigDrawing }
 
+// A measurement as it was when the owner picked it or was asked for it. `turn` is new each time.
+data Held { measurement: Measurement, turn: Text }
+
+Held is Json
+
 pub view SurveyPanel(sail: ShownSail) {
-  // The measurement that the person has picked, or that the owner has been asked for. Their eyes
-  // are then on the tape, so only what they do here may put another in its place.
-  var held_id: Int? = none
+  // The owner's eyes are on the tape, so only what they do here may put another in its place. The
+  // browser's tab keeps it, since they may look at another screen, and a phone may reload.
+  live held =
+    storage.slot<Held?>("in hand {sail.snapshot.id}", none, area: :session, shows_notice: false)
+  var viewed_id: Int? = none  // the pick of someone who can only look
+  live held_id = if sail.may_measure { @held.value?.measurement.id } else { @viewed_id }
   live survey = sail.snapshot.survey
   live tally = progress(@survey)
   live requested = find(@survey, next_request(@survey, sail.confirmed)?.id())
@@ -22,21 +33,37 @@ pub view SurveyPanel(sail: ShownSail) {
   task hold_request {
     restart on @held_id, @requested
 
-    if @held_id is none and sail.may_measure { @held_id = @requested?.id }
+    if @held_id is none and sail.may_measure { hold(@requested) }
   }
 
-  // A slow save may end after the owner has picked another.
-  fn let_go(id: Int) {
-    if @held_id == id { @held_id = none }
+  // Passing none goes on to what's needed next.
+  fn hold(measurement: Measurement?) {
+    if sail.may_measure {
+      @held.set(measurement.map(it => Held { measurement: it, turn: page.uuid() }))
+    } else {
+      @viewed_id = measurement?.id
+    }
+  }
+
+  // A slow save may end after the owner has picked another, or has picked the same one again.
+  fn let_go(saved: Held?) {
+    @held.change(it => if it == saved { it = none })
   }
 
   if @in_hand is some(measurement) {
-    <InHand key={measurement.id} sail={sail} measurement={measurement} on.done={let_go(value)}/>
+    <InHand
+      key={measurement.id}
+      sail={sail}
+      measurement={measurement}
+      held={@held.value}
+      on.retake={hold(measurement)}
+      on.done={let_go(value)}
+    />
   } else if @held_id is not none {
     <p class="alert" role="status">"That measurement has been removed from the sheet."</p>
   }
   if @requested is some(next) and next.id != @in_hand?.id {
-    <div><button on.click={@held_id = none}>"Go on to what's needed next"</button></div>
+    <div><button on.click={hold(none)}>"Go on to what's needed next"</button></div>
   }
   <div class="columns">
     <section>
@@ -50,7 +77,7 @@ pub view SurveyPanel(sail: ShownSail) {
             sail={sail}
             measurement={measurement}
             is_in_hand={measurement.id == @in_hand?.id}
-            on.pick={@held_id = measurement.id}
+            on.pick={if measurement.id != @held_id { hold(measurement) }}
           />
         }
       </ul>
@@ -67,9 +94,9 @@ pub view SurveyPanel(sail: ShownSail) {
 
 fn find(survey: Survey, id: Int?) -> Measurement? { survey.sheet.measurement(try id) }
 
-view InHand(sail: ShownSail, measurement: Measurement, on.done: Int) {
+view InHand(sail: ShownSail, measurement: Measurement, held: Held?, on.retake, on.done: Held?) {
   // If the loft makes this a different length, what the owner has read off the tape isn't for it.
-  var asked = measurement.details
+  live asked = held?.measurement.details else measurement.details
   live survey = sail.snapshot.survey
   live length = @survey.numbers.get(measurement.id)
   live failing = check_failures(@survey, measurement.id)
@@ -120,14 +147,14 @@ view InHand(sail: ShownSail, measurement: Measurement, on.done: Int) {
           "Look at it again before you enter a number."
         </p>
         <div>
-          <button on.click={@asked = measurement.details}>"Measure it as it is now"</button>
+          <button on.click={on.retake()}>"Measure it as it is now"</button>
         </div>
       } else if sail.may_measure {
         <MeasureForm
           reading={Reading { sail_id: sail.snapshot.id, measurement, length: @length }}
           units={@survey.sheet.units}
           is_signed={sail.status is :signed}
-          on.done={on.done(measurement.id)}
+          on.done={on.done(held)}
         />
       }
     </div>
