@@ -20,7 +20,7 @@ import ./sheets {
 pub const masthead = 1
 pub const luff = 2
 pub const leech = 3
-const boom_height = 4
+pub const boom_height = 4
 pub const foot = 5
 const band_to_end = 6
 pub const boom_length = 7

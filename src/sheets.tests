@@ -8,7 +8,9 @@ import ./account { joined }
 import ./boats { BoatDetails, boat_named }
 import ./history
 import ./main { play }
-import ./measuring { asked_for, enter, foot, leech, luff, measured, number, reading, Reading }
+import ./measuring {
+  asked_for, boom_height, enter, foot, leech, luff, measured, number, reading, Reading,
+}
 import ./orders { drafted, Order, sent, start_sail }
 import ./sign_offs { mark_as_cut, sign, signed_off }
 
@@ -196,6 +198,28 @@ test "a name that's taken, or a check that makes no sense, is refused" with scen
     expect add_terms(order, [1, 2], 1) fails e and e.field == "whole"
     expect add_terms(order, [99], 1) fails e and e.message.contains("has been removed")
     expect add_terms(order, [1], 99) fails e and e.message.contains("has been removed")
+  })
+}
+
+test "a name that differs only in spacing, or in what shows nothing, is the same name"
+    with scenarios, test_tabs {
+  play(() => {
+    order = signed_off()
+    tab = order.sam.open_tab("/sails/{order.id}?tab=sheet")
+    taken = "Another measurement has that name."
+    for name in ["Boom  height", "Boom\u{a0}height", "Boom height\u{200b}"] {
+      tab.click("Add a measurement")
+      tab.type("Name", name)
+      tab.click("Add")
+      expect tab.is_visible(taken)
+      tab.click("Cancel")
+      expect rename(order, foot, name) fails e and e.message == taken
+    }
+
+    expect order.status() is :signed
+    rename(order, boom_height, "Boom  height")
+    expect number(order, boom_height) == 1_100
+    expect number(order, add_named(order, "Boomheight")) is none
   })
 }
 
