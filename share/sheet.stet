@@ -16,6 +16,31 @@ pub type Tolerance = Int where 0 <= it <= max_tolerance, "Enter a whole number f
 pub data MeasurementDetails { name: Title, instructions: Instructions = "", span: Span? = none }
 pub data Measurement { key id: Int, details: MeasurementDetails }
 
+// Two measurements' names are the same if their keys are. That ignores capitals, how long a run of
+// white space is, and characters that show nothing. Letters that only look alike still differ.
+pub fn name_key(name: Str) -> Text {
+  var shown = ""
+  for letter in name.chars {
+    if letter.is_space() or letter == braille_blank {
+      shown.push(' ')
+    } else if not shows_nothing(letter) {
+      shown.push_char(letter)
+    }
+  }
+
+  unicode.name_key(unicode.words(shown).join(" "))
+}
+
+// Unicode calls this a symbol, but it's drawn as a space.
+const braille_blank: Char = '\u{2800}'
+
+// Browsers also draw nothing for the marks of annotations and embedded objects.
+fn shows_nothing(letter: Char) -> Bool {
+  unicode.is_default_ignorable(letter)
+    or unicode.category(letter) is :control
+    or letter is '\u{fff9}'..='\u{fffc}'
+}
+
 // Whether a number that was taken for one will do for the other. We can't tell a typo from a
 // different length, so any other name, or any other place on the drawing, counts as different.
 pub fn MeasurementDetails.is_same_length(self, other: MeasurementDetails) -> Bool {
@@ -87,6 +112,30 @@ pub fn Sheet.asks_same_length(self, earlier: Sheet, id: Int) -> Bool {
 
   (some(now), some(was)) = (@measurement(id), earlier.measurement(id)) else return false
   now.details.is_same_length(was.details)
+}
+
+// Finds a name that this sheet has twice. One that a measurement already had in `earlier` is let
+// by, since an earlier release may have allowed it.
+pub fn Sheet.repeated_name(self, earlier: [Measurement]) -> Title? {
+  // The rules and the code both go by this, so only this claim would notice a mistake in it.
+  claim (result is none) == every it in @measurements {
+    (any was in earlier { was.id == it.id and was.details.name == it.details.name })
+      or every other in @measurements {
+        other.id == it.id or name_key(other.details.name) != name_key(it.details.name)
+      }
+  }
+
+  newly_named = @measurements.filter(
+    it => not earlier.any(was => was.id == it.id and was.details.name == it.details.name)
+  )
+  if newly_named.is_empty() { return none }
+  keys = @measurements.map(it => (it.id, name_key(it.details.name)))
+  repeated = try newly_named.first_where(it => {
+    own_key = name_key(it.details.name)
+    keys.any(((id, other_key)) => id != it.id and other_key == own_key)
+  })
+
+  repeated.details.name
 }
 
 pub fn Sheet.instructions(self, id: Int) -> Instructions? {

@@ -53,6 +53,17 @@ pub fn keeps_numbers_in_place(before: read Sail?, after: read Sail?) -> Bool {
   })
 }
 
+// A cutting ticket tells measurements apart only by their names.
+pub fn repeats_no_name(before: read Sail?, after: read Sail?) -> Bool {
+  claim if before is some(earlier) and after is some(later) {
+    if identical(later.survey.sheet, earlier.survey.sheet) { result }
+  }
+
+  now = after else return true
+  was = before else return now.survey.sheet.repeated_name([]) is none
+  now.survey.sheet.repeated_name(was.survey.sheet.measurements) is none
+}
+
 // The owner isn't asked again for a number that's marked, so a false mark could hide a slip.
 pub fn confirms_only_close_readings(before: read Sail?, after: read Sail?) -> Bool {
   now = after else return true

@@ -1,5 +1,6 @@
 import tasks
 import test_tabs { BrowserTab, css }
+import unicode
 import server/scenarios { wait }
 import ../share/length { Length, Units }
 import ../share/sheet { CheckKind, Finding }
@@ -220,6 +221,71 @@ test "a name that differs only in spacing, or in what shows nothing, is the same
     rename(order, boom_height, "Boom  height")
     expect number(order, boom_height) == 1_100
     expect number(order, add_named(order, "Boomheight")) is none
+  })
+}
+
+table Gap        | text: Str {
+  space          | " "
+  tab            | "\t"
+  line_break     | "\n"
+  no_break_space | "\u{a0}"
+  thin_space     | "\u{2009}"
+  wide_space     | "\u{3000}"
+  braille_blank  | "\u{2800}"
+}
+
+table Unseen         | text: Str {
+  zero_width_space   | "\u{200b}"
+  joiner             | "\u{200d}"
+  soft_hyphen        | "\u{ad}"
+  direction_mark     | "\u{202a}"
+  byte_order_mark    | "\u{feff}"
+  variation_selector | "\u{fe0f}"
+  filler             | "\u{3164}"
+  tag                | "\u{e0041}"
+  control            | "\u{1}"
+  object_mark        | "\u{fffc}"
+}
+
+// Each changes how a name is typed, and not how it reads.
+type Tweak = capitals | other_gap(Gap) | longer_gap(Gap) | gap_at_ends(Gap) | hide(Unseen, u8)
+type Tweaks = List<Tweak> where it.size <= 4
+
+fn tweaked(name: Str, tweaks: [Tweak]) -> Text {
+  var typed = Text(name)
+  for tweak in tweaks {
+    typed = match tweak {
+      :capitals => unicode.upper(typed)
+      :other_gap(gap) => typed.replace(" ", gap.text)
+      :longer_gap(gap) => typed.replace(" ", " {gap.text}")
+      :gap_at_ends(gap) => "{gap.text}{typed}{gap.text}"
+      :hide(unseen, at) => {
+        start = typed.first_bytes(Int(at) % (typed.size + 1))
+        "{start}{unseen.text}{typed.strip_prefix(start) else never}"
+      }
+    }
+  }
+
+  typed
+}
+
+test "however a name is retyped, it's refused for another measurement and keeps its own number" (
+  saved: Tweaks,
+  typed: Tweaks,
+) with scenarios {
+  set_time_limit(5m)
+  play(() => {
+    order = sent()
+    id = add_named(order, tweaked("Bo\u{302}me haute", saved))
+    enter(order, id, 1_100)
+    name = tweaked("Bôme haute", typed)
+    expect add_named(order, name) fails e and e.field == "name"
+    expect rename(order, foot, name) fails e and e.field == "name"
+    rename(order, id, name)
+    expect number(order, id) == 1_100 and details_of(order, id).name == name
+    for other in ["Bômehaute", "Bôme haut", "Bome haute"] {
+      _ = add_named(order, tweaked(other, typed))
+    }
   })
 }
 

@@ -111,6 +111,13 @@ pub State is saved_state.Stored {
       tx.keeps_rule("a number keeps the name and place that it was taken for", in_place)
     proved require kept_in_place
 
+    names_differ = sails.all_changes(
+      before.sails,
+      (_, was, now) => sail_rules.repeats_no_name(opened(was), opened(now)),
+    )
+    kept_names_differ = tx.keeps_rule("a sheet takes no name that it already has", names_differ)
+    proved require kept_names_differ
+
     confirmed = sails.all_changes(
       before.sails,
       (_, was, now) => sail_rules.confirms_only_close_readings(opened(was), opened(now)),

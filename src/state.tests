@@ -197,7 +197,7 @@ test "a number keeps the name and place that it was taken for" {
     was,
     each(
       MeasurementDetails { name: "Leech" },
-      MeasurementDetails { name: "A length", span: Span {} },
+      MeasurementDetails { name: "Length 1", span: Span {} },
     ),
   )
   expect change("sam", was, without_number(now, 1)) is none
@@ -218,8 +218,8 @@ test "a sailmaker clears a number only by making its own measurement a different
   same = edited(
     was,
     each(
-      MeasurementDetails { name: " A LENGTH " },
-      MeasurementDetails { name: "A length", instructions: "Pull hard." },
+      MeasurementDetails { name: " LENGTH 1 " },
+      MeasurementDetails { name: "Length 1", instructions: "Pull hard." },
     ),
   )
   expect change("sam", was, same) is none
@@ -227,6 +227,24 @@ test "a sailmaker clears a number only by making its own measurement a different
 
   renamed = without_number(edited(was, MeasurementDetails { name: "Leech" }), 1)
   expect change("sam", was, without_number(renamed, 2)) == rule
+}
+
+// Its first two measurements have a pair of names that an earlier release allowed.
+fn with_namesakes() -> Sail {
+  edited(sail_of(good()), MeasurementDetails { name: "Length  2" })
+}
+
+test "a sheet takes no name that it already has" {
+  (rule, was) = ("a sheet takes no name that it already has", sail_of(measured([0, 0, 0])))
+  details = MeasurementDetails { name: each("Length 2", "LENGTH\u{a0} 2", "Len\u{200b}gth 2") }
+  var added = copy was
+  _ = added.survey.sheet.add_measurement(details)
+  for now in [edited(was, details), added] {
+    expect change("sam", was, now) == rule and change("sam", none, now) == rule
+  }
+
+  expect change("sam", was, edited(was, MeasurementDetails { name: "Length2" })) is none
+  expect change("ann", with_namesakes(), without_number(with_namesakes(), 3)) is none
 }
 
 test "only the owner marks a number as the same twice, or takes that mark off" {
@@ -243,13 +261,13 @@ test "only the owner marks a number as the same twice, or takes that mark off" {
 test "a sailmaker takes a mark off by rewording its own measurement, and can't leave it on" {
   rule = "only the owner enters numbers or signs off"
   was = Sail { ..sail_of(measured([300, 400, 711])), confirmed: [1, 2] }
-  reworded = edited(was, MeasurementDetails { name: "A length", instructions: "Pull hard." })
+  reworded = edited(was, MeasurementDetails { name: "Length 1", instructions: "Pull hard." })
   expect change("sam", was, Sail { ..reworded, confirmed: [2] }) is none
   expect change("sam", was, Sail { ..reworded, confirmed: [] }) == rule
   expect change("sam", was, reworded) == rule
   expect not sail_rules.confirms_only_close_readings(was, reworded)
 
-  in_capitals = edited(was, MeasurementDetails { name: "A LENGTH" })
+  in_capitals = edited(was, MeasurementDetails { name: "LENGTH 1" })
   expect change("sam", was, in_capitals) is none
   expect change("sam", was, Sail { ..in_capitals, confirmed: [2] }) == rule
 }
