@@ -1,7 +1,7 @@
 # Notes
 
 ## Open questions about the spec
-None.
+- Should a sheet that has two measurements under one name, from an earlier release, be copied to a new sail? We refuse it, since the new sail's ticket would have the pair too. So if that sail has been cut, and can't be renamed, its sheet can never be copied.
 
 ## Rules that must always hold
 Who may see and do what:
@@ -21,6 +21,7 @@ Measuring and cutting:
 - The number that stands is just what the owner last entered, and never an average or a rounding.
 - What an owner types is only ever saved for the measurement that they were shown as they typed it, and only they choose when another takes its place.
 - A number is only ever shown, signed off or cut under the name and the place on the drawing that it was taken for. Changing a measurement's name, or its place in any way, clears its number and its "Same twice", and no other's. Changing it back restores nothing.
+- A sheet never takes a new name that differs from another of its measurements' only in capitals, spacing or characters that show nothing.
 - Changing only a measurement's instructions keeps its number, and clears its "Same twice". A sailmaker clears a number or a mark only in those two ways, or by removing its measurement.
 - Nobody signs off until every measurement is in and every check passes.
 - No sail is signed off or cut with a number outside its range, unless a sailmaker has accepted that very number against that very range.
@@ -40,7 +41,9 @@ Measuring and cutting:
 - A check says that some lengths add up to another, fit within another, or make a right angle with a given diagonal. A gap that equals the tolerance passes, and a diagonal is first rounded to the tape's nearest mark.
 - "Fits within" looks in one direction only. The standard mainsail has no other check on "Mast to backstay", so without a range 40.2 m passes for 4.02 m.
 - A sheet has up to 100 measurements, each with its own name, and up to 100 checks. A measurement can't be removed while a check uses it, and takes its number with it.
-- A name that differs only in capitals, or in spaces at its ends, is the same name. Swapping a measurement's two ends, or putting it on the drawing or taking it off, changes its place.
+- When measurements' names are compared, capitals, spaces at the ends and characters that show nothing are ignored, and any run of white space counts as one space. A rename that changes only those keeps the number.
+- A sail that got two measurements of one name under an earlier release keeps both, with their numbers, and can still be edited, signed off and cut. Its sheet can't be copied.
+- Swapping a measurement's two ends, or putting it on the drawing or taking it off, changes its place.
 - A number whose measurement was renamed or moved under a release that didn't clear it stays, since old data doesn't say what kind of edit was made.
 - A measurement that no check uses is still needed for the sign-off.
 - A sailmaker may give any measurement a range, change it or remove it. Both ends are needed, they may be equal, and both count as inside. Standard sheets have none.

@@ -17,7 +17,10 @@ pub fn numbers_of(lengths: [Int]) -> Numbers {
 pub fn survey_of(lengths: [Int], checks: [CheckDetails]) -> Survey {
   sheet = Sheet {
     units: :metric,
-    measurements: List.filled_by(lengths.size, at => Measurement { id: at + 1, details: MeasurementDetails { name: "Length {at + 1}" } }),
+    measurements: List.filled_by(lengths.size, at => Measurement {
+      id: at + 1,
+      details: MeasurementDetails { name: "Length {at + 1}" },
+    }),
     checks: List.filled_by(checks.size, at => Check { id: 101 + at, details: checks[at] }),
     next_id: 200,
   }

@@ -44,8 +44,7 @@ fn shows_nothing(letter: Char) -> Bool {
 // Whether a number that was taken for one will do for the other. We can't tell a typo from a
 // different length, so any other name, or any other place on the drawing, counts as different.
 pub fn MeasurementDetails.is_same_length(self, other: MeasurementDetails) -> Bool {
-  @span == other.span
-    and (@name == other.name or unicode.name_key(@name) == unicode.name_key(other.name))
+  @span == other.span and (@name == other.name or name_key(@name) == name_key(other.name))
 }
 
 // How a check's parts should compare with its whole.
@@ -108,7 +107,7 @@ pub fn Sheet.asks_same_length(self, earlier: Sheet, id: Int) -> Bool {
     == (@measurement(id) is some(a)
       and earlier.measurement(id) is some(b)
       and a.details.span == b.details.span
-      and unicode.name_key(a.details.name) == unicode.name_key(b.details.name))
+      and name_key(a.details.name) == name_key(b.details.name))
 
   (some(now), some(was)) = (@measurement(id), earlier.measurement(id)) else return false
   now.details.is_same_length(was.details)

@@ -2,7 +2,8 @@
 import calls { Edit, Seen }
 import server/backend { Staff, Tx, User }
 import server/private_rows { Private }
-import ../share/sheet { Survey }
+import ../share/length { Units }
+import ../share/sheet { Sheet, Survey }
 import ./access
 import ./history { save_sail }
 import ./notices
@@ -24,16 +25,27 @@ export mutation start(
 ) -> Text {
   user = User.of_staff(staff)
   its_boat = access.boat(db, user, boat_id)
-  units = its_boat.details.tape
-  first_sheet = match source {
-    :standard(standard) => standard_sheets.build(standard, units)
-    :copy_of(other_id) => access.sail(db, user, other_id, :read).survey.sheet.in_units(units)
-  }
-
+  first_sheet = sheet_from(db, user, source, its_boat.details.tape)
   id = tx.new_id()
   draft = Sail { boat_id, sailmaker_id: staff.id, details, survey: Survey { sheet: first_sheet } }
   db.sails.insert(id, Private(its_boat.owner_id, draft))
   id
+}
+
+fn sheet_from(db: State, user: User, source: Source, units: Units) -> Sheet {
+  made = match source {
+    :standard(standard) => standard_sheets.build(standard, units)
+    :copy_of(other_id) => access.sail(db, user, other_id, :read).survey.sheet.in_units(units)
+  }
+
+  // An earlier release may have let the other sail have such a pair.
+  if made.repeated_name([]) is some(name) {
+    fail calls.invalid(
+      "That sheet has two measurements named “{name}”. Rename one, or start from another sheet."
+    )
+  }
+
+  made
 }
 
 export mutation update(

@@ -1,13 +1,14 @@
 // The helpers at the top set the scene for the other tests of sails.
 import test_tabs { css }
+import server/backend
 import server/scenarios { TestClient, becomes_true }
-import ../share/length { Units }
 import ../share/status { Status }
 import ./account { joined }
 import ./boats { BoatDetails, boat_named }
 import ./main { play }
 import ./people { invited }
 import ./sails { ShownSail }
+import ./state { state_with_namesakes }
 
 // Sam the sailmaker is making a mainsail for Ann's boat, Tern.
 pub data Order { sam: TestClient, ann: TestClient, boat_id: Text, id: Text }
@@ -51,6 +52,12 @@ test "an owner sees a sail once its sheet is sent, and nobody else's ever" with 
     expect order.sam.send(Server.orders.send(order.seen())) fails e
       and e.message.contains("already been sent")
   })
+}
+
+test "a sheet that an earlier release let have one name twice isn't copied" {
+  (db, reader) = (state_with_namesakes(), backend.fake_user("ann"))
+  expect sheet_from(db, reader, :copy_of("main"), :metric) fails e
+    and e.message.starts_with("That sheet has two measurements named “Length  2”.")
 }
 
 test "an owner can't start, rename or cancel a sail" with scenarios {

@@ -41,7 +41,7 @@ table Band | from: Int | to: Int {
 }
 
 // A sailmaker's edit of one measurement. Making it a second time undoes it.
-type Revision = name | capitals | place | wording
+type Revision = name | capitals | spacing | place | wording
 
 fn toggle(edit made: Set<(Side, Revision)>, side: Side, revision: Revision) {
   if made.has((side, revision)) {
@@ -150,7 +150,7 @@ fn Model.apply(edit self, step: Step, on_old_screen: Model) -> Bool {
       toggle(edit @revisions, side, revision)
       @is_signed = false
       if revision is :name | :place { @numbers[Int(side)] = none }
-      if revision is not :capitals {
+      if revision is not :capitals | :spacing {
         @same_twice[Int(side)] = false
         @accepted[Int(side)] = false
       }
@@ -210,6 +210,7 @@ fn revised(was: MeasurementDetails, revision: Revision) -> MeasurementDetails {
   var now = copy was
   match revision {
     :name => now.name = was.name.strip_suffix(" 2") else "{was.name} 2"
+    :spacing => now.name = was.name.strip_prefix("\u{200b}  ") else "\u{200b}  {was.name}"
     :capitals => now.name = if was.name == was.name.lower_ascii() {
       was.name.upper_ascii()
     } else {

@@ -1,6 +1,5 @@
 // How a sailmaker edits a sail's sheet. Any change to it withdraws the owner's sign-off.
 import calls { Edit, Seen }
-import unicode
 import server/backend { Staff, Tx }
 import ../share/length { LengthRange }
 import ../share/sheet { Check, CheckDetails, max_rows, Measurement, MeasurementDetails, Sheet }
@@ -24,8 +23,8 @@ export mutation add_measurement(
     fail calls.invalid("A sheet has room for {max_rows} measurements.")
   }
 
-  id = edited.add_measurement(details)
-  check_measurement(edited, id, details)
+  check_span(details)
+  _ = edited.add_measurement(details)
   save(edit db, edit tx, sail_id, saved, edited)
 }
 
@@ -41,7 +40,7 @@ export mutation update_measurement(
   var edited = copy saved.survey.sheet
   at = find_measurement(edited, id)
   details = change.over(edited.measurements[at].details)
-  check_measurement(edited, id, details)
+  check_span(details)
   edited.measurements[at].details = details
   save(edit db, edit tx, sail_id, saved, edited)
   details
@@ -99,13 +98,7 @@ fn find_measurement(edited: Sheet, id: Int) -> Int {
     else fail calls.invalid("That measurement has been removed.")
 }
 
-// A cutting ticket tells measurements apart only by their names.
-fn check_measurement(edited: Sheet, id: Int, details: MeasurementDetails) {
-  name = unicode.name_key(details.name)
-  if edited.measurements.any(it => it.id != id and unicode.name_key(it.details.name) == name) {
-    fail calls.invalid("Another measurement has that name.", field: "name")
-  }
-
+fn check_span(details: MeasurementDetails) {
   if details.span is some(span) and span.start == span.end {
     fail calls.invalid("Choose two different places.", field: "span.end")
   }
@@ -212,6 +205,10 @@ fn check_terms(edited: Sheet, details: CheckDetails) {
 // Saving a form as it was mustn't cost the owner their sign-off.
 fn save(edit db: State, edit tx: Tx, sail_id: Str, saved: Sail, edited: Sheet) {
   if edited == saved.survey.sheet { return }
+  if edited.repeated_name(saved.survey.sheet.measurements) is not none {
+    fail calls.invalid("Another measurement has that name.", field: "name")
+  }
+
   var changed = copy saved
   changed.set_sheet(edited)
   save_sail(edit db, edit tx, sail_id, saved, changed)

@@ -1,6 +1,8 @@
 import tasks
 import test_tabs { BrowserTab, css }
 import unicode
+import server/backend
+import server/saved_state
 import server/scenarios { wait }
 import ../share/length { Length, Units }
 import ../share/sheet { CheckKind, Finding }
@@ -13,6 +15,8 @@ import ./measuring {
   asked_for, boom_height, enter, foot, leech, luff, measured, number, reading, Reading,
 }
 import ./orders { drafted, Order, sent, start_sail }
+import ./sails
+import ./state { state_with_namesakes }
 import ./sign_offs { mark_as_cut, sign, signed_off }
 
 pub fn sheet_of(order: Order) -> Sheet { copy order.shown().snapshot.survey.sheet }
@@ -287,6 +291,20 @@ test "however a name is retyped, it's refused for another measurement and keeps 
       _ = add_named(order, tweaked(other, typed))
     }
   })
+}
+
+test "a sail that already has one name twice opens, and keeps its numbers through an edit" {
+  var db = state_with_namesakes(), tx = saved_state.fake_tx("sam", Moment.epoch())
+  ann = backend.fake_user("ann")
+  saved = access.sail(db, ann, "main", :read)
+  var edited = copy saved.survey.sheet
+  edited.measurements[0].details.instructions = "Pull hard."
+  save(edit db, edit tx, "main", saved, edited)
+  shown = sails.one(ann, db, "main").snapshot.survey
+  expect shown.sheet == edited and shown.numbers == saved.survey.numbers
+
+  edited.measurements[0].details.name = each("LENGTH  2", "Length 2")
+  expect save(edit db, edit tx, "main", saved, edited) fails e and e.field == "name"
 }
 
 test "additions that arrive at once are all kept, up to the sheet's limit" with scenarios {

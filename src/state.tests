@@ -234,6 +234,13 @@ fn with_namesakes() -> Sail {
   edited(sail_of(good()), MeasurementDetails { name: "Length  2" })
 }
 
+// Ann's sail "main" has that pair.
+pub fn state_with_namesakes() -> State {
+  var sample = sample_state()
+  sample.sails.insert("main", Private("ann", with_namesakes()))
+  sample
+}
+
 test "a sheet takes no name that it already has" {
   (rule, was) = ("a sheet takes no name that it already has", sail_of(measured([0, 0, 0])))
   details = MeasurementDetails { name: each("Length 2", "LENGTH\u{a0} 2", "Len\u{200b}gth 2") }
