@@ -314,3 +314,22 @@ test "no name or message reaches the column that the marks are in" with scenario
     }
   })
 }
+
+// ## Spaces
+
+// A tab's texts have their spaces squeezed, so this measures the room that they take instead.
+test "a message keeps its spaces and its lines, for both sides" with scenarios, test_tabs {
+  set_time_limit(2m)
+  play(() => {
+    order = sent()
+    for text in ["Aft 0.300", "Car  Port  Stbd\nAft        0.300", "Aft{" ".repeat(300)}0.300"] {
+      order.ann.send(Server.history.write(order.id, text))
+    }
+
+    for reader in [order.ann, order.sam] {
+      tab = reader.open_tab("/sails/{order.id}?tab=history")
+      [spaced, two_lines, one_line] = tab.bounding_boxes(css("blockquote")) else never
+      expect one_line.height < two_lines.height and spaced.height == two_lines.height
+    }
+  })
+}
