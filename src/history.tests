@@ -9,7 +9,7 @@ import ./measuring { boom_length, enter, luff, measured_short, reading, with_ran
 import ./orders { drafted, Order, sent }
 import ./people { id_of }
 import ./roles { Role }
-import ./sheets { add_named, give_range, make, remove, rename, swap_luff_and_leech }
+import ./sheets { add_named, give_range, make, remove, rename, reword, swap_luff_and_leech }
 import ./sign_offs { mark_as_cut, rename_everything, sign, signed_off }
 
 test "the history tells who did what, newest first" with scenarios, test_tabs {
@@ -331,5 +331,38 @@ test "a message keeps its spaces and its lines, for both sides" with scenarios, 
       [spaced, two_lines, one_line] = tab.bounding_boxes(css("blockquote")) else never
       expect one_line.height < two_lines.height and spaced.height == two_lines.height
     }
+  })
+}
+
+test "wherever lines of typing are shown, a space takes room" with scenarios, test_tabs {
+  set_time_limit(2m)
+  gap = " ".repeat(300)
+  text = each("Aft{gap}0.300", "{gap}0.300")
+  play(() => {
+    order = signed_off()
+    reword(order, luff, text)
+    sign(order)
+    order.ann.send(Server.history.write(order.id, text))
+    tab = order.sam.open_tab("/sails/{order.id}")
+    tab.click(css(".name", text: "Luff"))
+    expect tab.bounding_box(css(".instructions")).height > 40.0  // more than one line
+    tab.click("Messages and history")
+    tab.click("Review and cut")
+    expect tab.count(css("blockquote")) == 2
+    expect tab.bounding_boxes(css("blockquote")).all(it => it.height > 55.0)  // with its padding
+  })
+}
+
+test "a message's columns line up, since each letter is as wide as the next"
+    with scenarios, test_tabs {
+  set_time_limit(2m)
+  play(() => {
+    order = sent()
+    for letter in ["i", "W", "0", "."] {
+      order.ann.send(Server.history.write(order.id, letter.repeat(1_000)))
+    }
+
+    boxes = order.sam.open_tab("/sails/{order.id}?tab=history").bounding_boxes(css("blockquote"))
+    expect boxes.all(it => it.height == boxes[0].height)
   })
 }
