@@ -54,7 +54,7 @@ Measuring and cutting:
 - Both reviews and the cutting ticket show each accepted number with its range, the reason, and who accepted it, under their name at the time. The history records each acceptance, with its number and reason, and each ending.
 - While any unexpected number is "Same twice" and not accepted, the sail is "Loft to decide", whatever else is failing or missing. The owner is told which numbers, and can go on measuring. The loft's first screen counts those sails apart from the ones that are with their owners or failing, and lists them just after the ones that are ready to cut.
 - Wherever a length is entered, all of it shows, on any screen from 360 px up.
-- A length or a tolerance is never split across lines, or parted from its unit. What people type is shown as they typed it.
+- A length or a tolerance is never split across lines, or parted from its unit. What people type is shown as they typed it. Messages and instructions keep every space, and messages are written and shown in a font of fixed width, so that columns line up.
 - A copied sheet comes without its numbers. If the units differ, its tolerances go to the nearest mark, up to the limit of 10,000 marks, and its ranges to the nearest mark that's a valid length.
 - Of measurements with equally many failures, the one in the fewest passing checks is asked for first, and then the first on the sheet. Being inside a range isn't a passing check. Missing ones come after those, in the sheet's order.
 - A close reading marks its number "Same twice" if the measurement had a failure just before, and keeps a mark that's there. Any other reading takes the mark away. A measurement that has no number has nothing to be close to, whatever it had before.

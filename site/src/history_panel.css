@@ -20,5 +20,8 @@ blockquote {
   border-radius: var(--radius);
   background: color-mix(in oklab, var(--primary) 10%, var(--background));
   color: var(--foreground);
-  white-space: pre-line;
+  white-space: pre-wrap;
 }
+
+/* A number that's lined up under a heading stays there, whatever font the reader has. */
+.message, textarea { font-family: ui-monospace, monospace }

@@ -53,7 +53,7 @@ view EventRow(shown: ShownEvent, units: Units) {
     <span class="sr-only">"Under the name: "</span>
     <div class="event">
       <strong>{shown.author}</strong>" {describe(shown.what, units)}"
-      if shown.what is :message(text) { <blockquote>{text}</blockquote> }
+      if shown.what is :message(text) { <blockquote class="message">{text}</blockquote> }
       if shown.what is :accepted(_, _, reason) { <blockquote>{reason}</blockquote> }
     </div>
     <time class="muted" datetime="{shown.at}">{locale.date_time(shown.at)}</time>
@@ -72,7 +72,7 @@ pub view SinceSignOff(messages: LateMessages) {
           for message in messages.newest {
             <div class="event">
               <time class="muted" datetime="{message.at}">{locale.date_time(message.at)}</time>
-              <blockquote>{message.text}</blockquote>
+              <blockquote class="message">{message.text}</blockquote>
             </div>
           }
           if messages.has_more { <p>"There are more under “Messages and history”."</p> }

@@ -8,7 +8,7 @@
 
 .in-hand h2 { font-size: 1.75rem }
 .eyebrow { font-size: 0.8rem; font-weight: 600; letter-spacing: 0.06em; text-transform: uppercase }
-.instructions { white-space: pre-line; overflow-wrap: anywhere }
+.instructions { white-space: pre-wrap; overflow-wrap: anywhere }
 .measurements > li { padding: 0 }
 
 .measurement {
