@@ -6,6 +6,13 @@ It has standard sheets for three kinds of sail, a drawing of where each tape goe
 
 Changing a measurement's name, or its place on the drawing, clears its number. Changing only its instructions doesn't, so **instructions that are rewritten to mean another length keep the old number.** To ask for another length, change the name too. A number whose measurement was renamed under an earlier release also stays as it is.
 
+## Known limits
+- Two measurements can't have names that differ only in capitals, spacing or characters that show nothing. But **letters that merely look alike stay different,** such as a Latin "o" and a Cyrillic "о", so a ticket can still have two names that read the same. A pair that an earlier release allowed also stays, and that sheet can't be copied.
+- On a phone, "Same twice" beside a long length can squeeze a measurement's name into a column of letters.
+- A right-to-left override in an owner's name can reverse the words after it, including the date on the cutting ticket.
+- A measurement with a right-to-left name can part a length from its unit, as in the note that it was saved.
+- When a sailmaker sends, cuts or cancels a sail for their own boat, the colleague who started it gets the mail that's worded for the owner.
+
 ## Starting it
 
     ADMIN_EMAIL=you@example.com ADMIN_PASSWORD=a-long-password stet run --watch
@@ -16,14 +23,15 @@ Open http://127.0.0.1:8081 and sign in as that admin, who is the first sailmaker
     stet test --thorough --scripts
 
 ## What's proved
-The proofs take Stet's store and sign-in at their word, and say nothing of a call that panics. The page is only tested. That includes turning what's typed into a length, asking for the measurement that was chosen, saving the answer under that one, and sending back the numbers that it showed. Below, a *mark* is "Same twice", and a *sheet* is a sail's list of measurements, ranges and checks.
+The proofs take Stet's store and sign-in at their word, and say nothing of a call that panics. The page is only tested. That includes turning what's typed into a length, asking for the measurement that was chosen, keeping it in hand, saving the answer under that one, and sending back the numbers that it showed. Below, a *mark* is "Same twice", and a *sheet* is a sail's list of measurements, ranges and checks.
 
 For every change that the server can make, including by a call that's added later (src/state.stet, src/sail_rules.stet):
 - An owner changes only their own boats and sails. Neither changes hands, a sail stays on its boat, and a boat that has sails isn't removed.
 - An owner who has 25 boats can't add another.
 - Only a boat's owner enters its numbers, marks one as "Same twice" or signs them off. A number is saved only for a measurement on the sheet, and a measurement that the loft adds starts with none.
 - A change that moves a number by more than 5 mm, or 3/16 in on a sail in feet and inches, leaves it with no mark. Nothing limits how far a run of smaller changes moves it. A mark also goes when its number is cleared or its instructions change, and a measurement's first number never has one.
-- No number stays through a change to its measurement's name or its place on the drawing, even on a sailmaker's own boat. That other capitals, or spaces at its ends, make the same name is only tested.
+- No number stays through a change to its measurement's name or its place on the drawing, even on a sailmaker's own boat. Which spellings count as the same name is only tested.
+- A sheet never takes a new name that counts as the same as another of its measurements', whether by adding, renaming or copying. That other names are let in is only tested.
 - On another's boat, a sailmaker clears a number only by canceling the sail, removing its measurement, or changing that one's name or place. They clear a mark only in those ways, or by changing that one's instructions.
 - Only a sailmaker starts or cancels a sail, changes its sheet, or marks it as cut. A sail that's been sent never goes back to being a draft.
 - Nobody signs off until every measurement is in and every check passes.
@@ -48,6 +56,7 @@ For today's calls (src/promises.stet, src/measuring.stet, src/sign_offs.stet, sr
 - What's saved as signed off or as cut is the sheet, the numbers and the acceptances that came with the call.
 - An owner is let in to their own sail from when it's sent until it's cut. If a sail is ready to sign off or cut, and the screen is up to date, its numbers are never the reason for a refusal. That the whole call then goes through is only tested.
 - What's sent for a cut sail's page and ticket doesn't change when its boat is edited or anyone is renamed. This leaves out a sail that was cut by the first release, which saved no names.
+- Each message that an owner writes while their sail is signed off and not cut queues a mail. Whom it goes to, that it's sent, and that the review before cutting shows the message are only tested.
 - Each history entry that's sent to a page is labeled as the owner's exactly when its saved author owns the boat. That the true author is saved is checked on every call.
 - An owner is refused a draft, and another's boat or sail. A call about another's gets the very refusal that it would if there were no such thing. Other people's boats and sails make no difference to the reply when an owner asks for one sail's numbers. Nor do other people's boats when they ask for one boat's details.
 - The boats that are found for an owner's lists are all of theirs and no others. No query can look inside a saved sail or its history unless it's for that owner or a sailmaker. That no list, history or mail gives away anything else is only tested.
@@ -63,7 +72,7 @@ The proofs about changes don't cover rows that another release saved. A new rele
 ## What's only tested
 All the rest, including that each allowed action works, that a visitor sees nothing, who gives out roles, everything on the page, when a range is shown, reading, showing and converting lengths, the standard sheets, what the history says, the mail and the accounts.
 
-src/state.tests breaks each rule on purpose, since one that allows too much would be proved too. src/sail.tests compares the server with a plain model on generated steps, and races changes against a sign-off and a cut. src/access.tests plays scenes with and without another owner's boat, sail or number, and compares all that an outsider is sent. src/measuring.tests changes a sail while its owner is measuring, and checks where their number goes. src/acceptances.tests races acceptances against a reading and a cut. src/history.tests draws names and roles and checks each entry's mark, though nobody has tried that with a real screen reader. src/notices.tests draws who has left the loft, and when, and checks who is mailed. Other tests cover screens that are out of date, the widest names, lost replies and crashes.
+src/state.tests breaks each rule on purpose, since one that allows too much would be proved too. src/sail.tests compares the server with a plain model on generated steps, and races changes against a sign-off and a cut. src/access.tests plays scenes with and without another owner's boat, sail or number, and compares all that an outsider is sent. src/measuring.tests changes a sail while its owner is measuring or is on another screen, and checks where their number goes. It also draws what they type during a slow save, though nobody has tried that on a real phone. src/sign_offs.tests draws messages and sign-offs, and checks the mail and the review before cutting. src/sheets.tests draws other ways to type one name. src/acceptances.tests races acceptances against a reading and a cut. src/history.tests draws names and roles and checks each entry's mark, though nobody has tried that with a real screen reader. src/notices.tests draws who has left the loft, and when, and checks who is mailed. Other tests cover screens that are out of date, the widest names and lengths, lost replies and crashes.
 
 The standard sheets' wording and tolerances are ours, so have a sailmaker review them.
 
