@@ -64,7 +64,7 @@ Measuring and cutting:
 - A sailmaker who is asked to accept a number is told that its last two readings were within 5 mm, or 3/16 in. That's in the banner, and in the dialog for as long as the number is "Same twice".
 - If something else comes to be needed first while the owner is measuring, they get a button to go on to it.
 - In one browser tab, the measurement that the owner picked or was asked for stays in hand until they save or clear its number, pick another, or press that button. It outlasts a reload and a visit to another screen, though unsaved digits may not. A new tab, or a sign-in after signing out, starts with what's needed first.
-- What's typed in a form while its number is being saved isn't taken, and the owner is told. If they're still typing when the save ends, the next measurement waits until they've paused for a second.
+- What's typed in a form while its number is being saved isn't taken, and the owner is told. If they're still typing when the save ends, the next measurement waits until they've paused for a second. If they've left that measurement and come back to it by then, it stays in hand.
 - If the measurement that the owner has in hand gets another name or place, even while they're on another screen, what they've typed is dropped, and they have to press a button before they can enter it.
 - Entering the same number again, saving a form unchanged, or changing a sail's name or date keeps the sign-off. Reordering the sheet withdraws it. Changing a number back doesn't restore it.
 - An owner can take back their sign-off until the sail is cut.

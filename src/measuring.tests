@@ -926,14 +926,18 @@ test "a measurement that's picked during a slow save takes its own number at onc
   })
 }
 
-test "a slow save doesn't take away a measurement that has been picked again"
+test "a slow save doesn't take away a measurement that the owner has come back to"
     with scenarios, test_tabs {
+  clicks: List<Text> = each(
+    [css(".name", text: "Foot"), css(".name", text: "Masthead to deck")],
+    ["Messages and history", "Numbers"],
+  )
   play(() => {
     order = sent()
     tab = order.ann.open_tab("/sails/{order.id}")
     tab.set_network(:late_reply(3s))
     answer(tab, "11.54")
-    for name in ["Foot", "Masthead to deck"] { tab.click(css(".name", text: name)) }
+    for target in clicks { tab.click(target) }
     press_keys(tab, "11.45")
     wait(5s)
     expect asked_for(tab) == ["Measured", "Masthead to deck"] and tab.value("Meters") == "11.45"

@@ -36,6 +36,11 @@ pub view SurveyPanel(sail: ShownSail) {
     if @held_id is none and sail.may_measure { hold(@requested) }
   }
 
+  // Coming back to this panel counts as picking it again.
+  task resume {
+    if sail.may_measure and @held.value is some(kept) { hold(kept.measurement) }
+  }
+
   // Passing none goes on to what's needed next.
   fn hold(measurement: Measurement?) {
     if sail.may_measure {
