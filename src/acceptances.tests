@@ -5,45 +5,18 @@ import ../share/length { Length }
 import ../share/sheet { Survey }
 import ./account { signed_in }
 import ./main { play }
-import ./measuring {
-  asked_for, backstay, enter, luff, enter_all, masthead, measured_short, number, reading, request,
-  short_in_feet,
-}
-import ./orders { Order, sent, start_sail }
+import ./measuring
 import ./people { id_of, invited }
-import ./sheets { add_named, give_range, remove_range, rename, reword, sheet_of }
-import ./sign_offs { fits, mark_as_cut, rename_everything, sign }
-
-pub const shortened = "Mast was shortened in 2019."
-
-pub fn finding(order: Order, id: Int) -> Seen<Finding> {
-  Seen.of(order.shown().snapshot.survey.finding(id) else panic("not on the sheet"))
+import ./scenes {
+  accept, accepted_and_signed, add_named, asked_for, backstay, enter, enter_all, finding, fits,
+  give_range, luff, mark_as_cut, masthead, measured_short, number, Order, reading, remove_range,
+  rename, rename_everything, request, reword, sent, sheet_of, short_in_feet, short_twice, shortened,
+  sign, start_sail, unaccept,
 }
-
-pub fn accept(order: Order, id: Int, reason: Str = shortened) {
-  order.sam.send(Server.acceptances.give(order.id, finding(order, id), reason))
-}
-
-pub fn unaccept(order: Order, id: Int) {
-  order.sam.send(Server.acceptances.take_back(order.id, finding(order, id)))
-}
+import ./sign_offs
 
 fn acceptance(order: Order, id: Int) -> Acceptance? {
   order.shown().snapshot.survey.acceptances.get(id)
-}
-
-// Luff is 200 mm under its range, and has come out the same twice.
-pub fn short_twice() -> Order {
-  order = measured_short()
-  enter(order, luff, 10_050)
-  order
-}
-
-pub fn accepted_and_signed() -> Order {
-  order = short_twice()
-  accept(order, luff)
-  sign(order)
-  order
 }
 
 test "only a sailmaker accepts a number, and only one that's unexpected and the same twice"

@@ -4,17 +4,21 @@ import server/scenarios { anonymous, TestClient }
 import server/two_worlds
 import ../share/rig { Span }
 import ../share/sheet { CheckDetails, Finding, MeasurementDetails, Sheet }
-import ./acceptances { accept, unaccept }
+import ./acceptances
 import ./account { joined, signed_in }
 import ./boats { boat_named }
+import ./history
 import ./main { play }
-import ./measuring { enter, reading }
-import ./orders { drafted, Order, sent, start_sail }
+import ./measuring
+import ./orders
 import ./people { invited }
 import ./sail { SailDetails }
-import ./sheets { add_named, Expectation, give_range }
-import ./sign_offs { mark_as_cut, sign }
-import ./history
+import ./scenes {
+  accept, add_named, drafted, enter, give_range, mark_as_cut, Order, reading, sent, sign,
+  start_sail, unaccept,
+}
+import ./sheets { Expectation }
+import ./sign_offs
 import ./standard_sheets
 
 // This fails if a user can see or change what's another's, or use what's only for staff. It finds

@@ -2,15 +2,17 @@ import calls { Edit }
 import test_tabs { css }
 import server/scenarios { TestClient, becomes_true, move_clock }
 import ../share/length { Length }
-import ./acceptances { accept, accepted_and_signed, short_twice, shortened, unaccept }
 import ./account { joined, signed_in }
 import ./main { play }
-import ./measuring { boom_length, enter, luff, measured_short, reading, with_ranges }
-import ./orders { drafted, Order, sent }
+import ./measuring
+import ./orders
 import ./people { id_of }
 import ./roles { Role }
-import ./sheets { add_named, give_range, make, remove, rename, reword, swap_luff_and_leech }
-import ./sign_offs { mark_as_cut, rename_everything, sign, signed_off }
+import ./scenes {
+  accept, accepted_and_signed, add_named, boom_length, drafted, enter, give_range, luff, make,
+  mark_as_cut, measured_short, Order, reading, remove, rename, rename_everything, reword, sent,
+  short_twice, shortened, sign, signed_off, swap_luff_and_leech, unaccept, with_ranges,
+}
 
 test "the history tells who did what, newest first" with scenarios, test_tabs {
   play(() => {

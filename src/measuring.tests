@@ -1,58 +1,19 @@
 import tasks
 import test_tabs { BrowserTab, css }
 import server/scenarios { anonymous, becomes_true, checkpoint, kill, start, wait }
-import ../share/asking { next_request, Request }
 import ../share/length { Units }
 import ../share/rig { Span }
 import ../share/sheet { MeasurementDetails }
 import ./account { joined }
 import ./main { play }
-import ./orders { drafted, Order, sent, start_sail }
-import ./standard_sheets { true_mainsail }
-import ./acceptances { short_twice }
-import ./sign_offs { fits, sign }
-import ./sheets {
-  add_named, add_terms, details_of, give_range, remove, rename, revise, reword, sheet_of,
-  swap_luff_and_leech,
+import ./orders
+import ./scenes {
+  add_named, add_terms, answer, asked_for, backstay, band_to_end, boom_height, boom_length,
+  details_of, drafted, enter, fits, foot, give_range, is_marked, leech, luff, make, masthead,
+  measured, measured_short, number, Order, reading, remove, rename, request, revise, reword, sent,
+  sheet_of, short_in_feet, short_twice, sign, start_sail, swap_luff_and_leech, with_ranges,
 }
-
-// The ids of some of the mainsail's measurements.
-pub const masthead = 1
-pub const luff = 2
-pub const leech = 3
-pub const boom_height = 4
-pub const foot = 5
-const band_to_end = 6
-pub const boom_length = 7
-pub const backstay = 8
-
-pub fn reading(order: Order, id: Int) -> Seen<Reading> {
-  survey = copy order.shown().snapshot.survey
-  measurement = survey.sheet.measurement(id) else panic("not on the sheet")
-  Seen.of(Reading { sail_id: order.id, measurement, length: survey.numbers.get(id) })
-}
-
-pub fn enter(order: Order, id: Int, length: Length) {
-  order.ann.send(Server.measuring.record(reading(order, id), length))
-}
-
-// An order whose numbers are all in, and agree.
-pub fn measured() -> Order {
-  order = sent()
-  enter_all(order)
-  order
-}
-
-pub fn enter_all(order: Order) {
-  for at, length in true_mainsail { enter(order, at + 1, length) }
-}
-
-pub fn number(order: Order, id: Int) -> Length? { order.shown().snapshot.survey.numbers.get(id) }
-
-pub fn request(order: Order) -> Request? {
-  sail = order.shown()
-  next_request(sail.snapshot.survey, sail.confirmed)
-}
+import ./sheets
 
 test "a sail's status follows its numbers" with scenarios {
   play(() => {
@@ -141,13 +102,6 @@ test "a copied sheet comes without its numbers" with scenarios {
 }
 
 // ## Through the page
-
-pub fn asked_for(tab: BrowserTab) -> List<Text> { tab.texts(css(".in-hand hgroup > *")) }
-
-pub fn answer(tab: BrowserTab, meters: Str) {
-  tab.type("Meters", meters)
-  tab.click("Save")
-}
 
 test "an owner is led through the sheet, and back to a slip" with scenarios, test_tabs {
   play(() => {
@@ -329,26 +283,6 @@ test "the widest lengths show whole wherever they're entered, on any screen from
 
 // ## Numbers outside their ranges
 
-// An order with ranges for Luff and Mast to backstay, and the true numbers.
-pub fn with_ranges() -> Order {
-  order = drafted()
-  give_range(order, luff, 10_250, 10_450)
-  give_range(order, backstay, 3_800, 4_300)
-  order.sam.send(Server.orders.send(order.seen()))
-  enter_all(order)
-  order
-}
-
-// The same, but measured with a tape that was hoisted 300 mm short.
-pub fn measured_short() -> Order {
-  order = with_ranges()
-  for (id, length) in [(masthead, 11_150), (luff, 10_050), (leech, 10_560)] {
-    enter(order, id, length)
-  }
-
-  order
-}
-
 test "a range shows once there's a number, and one outside it is asked for again"
     with scenarios, test_tabs {
   play(() => {
@@ -460,8 +394,6 @@ test "a new range doesn't interrupt an owner who is typing, or show itself"
 
 // ## Readings that are close
 
-pub fn is_marked(order: Order, id: Int) -> Bool { order.shown().confirmed.has(id) }
-
 test "close readings move the asking on to the slip" with scenarios, test_tabs {
   play(() => {
     order = with_ranges()
@@ -529,17 +461,6 @@ test "a cleared number is close to nothing, and a reworded one can be marked aga
     enter(order, luff, 10_051)
     expect is_marked(order, luff)
   })
-}
-
-// Its one measurement, Luff, should be from 33 ft to 34 ft, and stands at 32 ft 6 in.
-pub fn short_in_feet() -> Order {
-  first = drafted(:imperial)
-  order = Order { ..first, id: start_sail(first.sam, first.boat_id, "Jib", :standard(:blank)) }
-  id = add_named(order, "Luff")
-  give_range(order, id, 33 * 192, 34 * 192)
-  order.sam.send(Server.orders.send(order.seen()))
-  enter(order, id, 32 * 192 + 6 * 16)
-  order
 }
 
 test "in feet and inches, 3/16 in is close, and 1/4 in isn't" with scenarios, test_tabs {
@@ -811,7 +732,7 @@ fn do_elsewhere(order: Order, change: Elsewhere) {
     :rename(row) => rename(order, row.id, "new {details_of(order, row.id).name}")
     :draw(row) =>
       revise(order, row.id, MeasurementDetails { ..details_of(order, row.id), span: Span {} })
-    :loosen => sheets.make(order, :loosen)
+    :loosen => make(order, :loosen)
   }
 }
 

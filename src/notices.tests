@@ -1,23 +1,16 @@
 import test_tabs { css }
-import server/scenarios { Checkpoint, checkpoint, kill, set_peer, start, wait }
-import ./acceptances { accept, accepted_and_signed, unaccept }
+import server/scenarios { checkpoint, kill, set_peer, start, wait }
 import ./account { signed_in }
-import ./main { play }
-import ./measuring {
-  backstay, enter, enter_all, is_marked, leech, luff, measured, measured_short, number, request,
-  with_ranges,
-}
-import ./orders { drafted, Order, sent, start_sail }
-import ./people { id_of, invited }
-import ./sheets { give_range, make, remove_range, rename, reword }
-import ./sign_offs { mark_as_cut, sign }
 import ./history
-
-// The first line of each mail that someone has been sent.
-fn mail_to(name: Str, since: Checkpoint) -> List<Text> {
-  wait(30s)
-  since.outgoing_calls("MAIL {name}@example.com").map(it => Text(it.body.lines()[0]))
+import ./main { play }
+import ./orders
+import ./people { id_of, invited }
+import ./scenes {
+  accept, accepted_and_signed, backstay, drafted, enter, enter_all, give_range, is_marked, leech,
+  luff, mail_to, mailed_by, make, mark_as_cut, measured, measured_short, number, Order,
+  remove_range, rename, request, reword, sent, sign, start_sail, unaccept, with_ranges, write,
 }
+import ./sign_offs
 
 test "each side is mailed when it's their turn" with scenarios {
   play(() => {
@@ -98,16 +91,6 @@ fn disable(order: Order, name: Str) {
 
 fn give_role(order: Order, name: Str, role: Role) {
   order.sam.send(Server.people.set_role(id_of(order.sam, name), role))
-}
-
-pub fn write(order: Order, text: Str) { order.ann.send(Server.history.write(order.id, text)) }
-
-// Whom an action sets off mail to, with a name for each mail.
-pub fn mailed_by(action: fn()) -> List<Text> {
-  since = checkpoint()
-  action()
-  wait(30s)
-  since.outgoing_calls("MAIL ").map(it => Text(it.text.cut(' ').1?.cut('@').0 else never)).sorted()
 }
 
 test "an owner's message goes to the admins once their sailmaker is disabled" with scenarios {

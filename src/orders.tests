@@ -1,42 +1,12 @@
-// The helpers at the top set the scene for the other tests of sails.
 import test_tabs { css }
 import server/backend
-import server/scenarios { TestClient, becomes_true }
-import ../share/status { Status }
+import server/scenarios { becomes_true }
 import ./account { joined }
-import ./boats { BoatDetails, boat_named }
+import ./boats
 import ./main { play }
-import ./people { invited }
-import ./sails { ShownSail }
+import ./sails
+import ./scenes { drafted, Order, sent, start_sail }
 import ./state { state_with_namesakes }
-
-// Sam the sailmaker is making a mainsail for Ann's boat, Tern.
-pub data Order { sam: TestClient, ann: TestClient, boat_id: Text, id: Text }
-
-pub fn drafted(units: Units = :metric) -> Order {
-  (ann, (sam, _)) = (joined("Ann"), invited("Sam", :sailmaker))
-  boat_id = ann.send(Server.boats.add(BoatDetails { ..boat_named("Tern"), tape: units }))
-  Order { id: start_sail(sam, boat_id, "Mainsail"), sam, ann, boat_id }
-}
-
-pub fn sent(units: Units = :metric) -> Order {
-  order = drafted(units)
-  order.sam.send(Server.orders.send(order.seen()))
-  order
-}
-
-pub fn start_sail(
-  sam: TestClient,
-  boat_id: Str,
-  name: Str,
-  source: Source = :standard(:mainsail),
-) -> Text {
-  sam.send(Server.orders.start(boat_id, SailDetails { name }, source))
-}
-
-pub fn Order.shown(self) -> ShownSail { @sam.send(Server.sails.one(@id)) }
-pub fn Order.status(self) -> Status { @shown().status }
-pub fn Order.seen(self) -> Seen<Snapshot> { Seen.of(@shown().snapshot) }
 
 test "an owner sees a sail once its sheet is sent, and nobody else's ever" with scenarios {
   play(() => {

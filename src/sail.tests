@@ -7,15 +7,17 @@ import ../share/length { LengthRange }
 import ../share/rig { Span }
 import ../share/sheet { Check, CheckDetails, MeasurementDetails }
 import ../share/status { Status }
-import ./acceptances { accept, finding, shortened, unaccept }
+import ./acceptances
 import ./main { play }
-import ./measuring { enter, reading }
-import ./orders { drafted, Order, start_sail }
-import ./sheets {
-  add_named, add_terms, details_of, expectation, give_range, remove_range, revise, sheet_of,
-}
-import ./sign_offs { mark_as_cut, sign }
+import ./measuring
+import ./orders
 import ./sails
+import ./scenes {
+  accept, add_named, add_terms, details_of, drafted, enter, expectation, give_range, mark_as_cut,
+  Order, reading, remove_range, revise, sheet_of, shortened, sign, start_sail, unaccept,
+}
+import ./sheets
+import ./sign_offs
 
 // The one check is that fore and aft add up to the whole. A small slip is within its tolerance, and
 // a larger one only when it has been loosened.

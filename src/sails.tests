@@ -5,10 +5,8 @@ import server/scenarios { move_clock, wait }
 import ./account { joined }
 import ./boats { boat_named }
 import ./main { play }
-import ./measuring { enter, enter_all, luff }
-import ./orders { drafted, Order, sent }
-import ./sheets { give_range }
-import ./sign_offs { mark_as_cut, sign }
+import ./orders
+import ./scenes { drafted, enter, enter_all, give_range, luff, mark_as_cut, Order, sent, sign }
 
 // Starts a sail, and takes it as far as `status`.
 fn add_sail(like: Order, name: Str, due: Str, status: Status) {

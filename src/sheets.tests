@@ -5,103 +5,23 @@ import server/backend
 import server/saved_state
 import server/scenarios { wait }
 import ../share/length { Length, Units }
-import ../share/sheet { CheckKind, Finding }
+import ../share/sheet { Finding }
 import ./acceptances
 import ./account { joined }
 import ./boats { BoatDetails, boat_named }
 import ./history
 import ./main { play }
-import ./measuring {
-  asked_for, boom_height, enter, foot, leech, luff, measured, number, reading, Reading,
-}
-import ./orders { drafted, Order, sent, start_sail }
+import ./measuring { Reading }
+import ./orders
 import ./sails
+import ./scenes {
+  add_named, add_terms, asked_for, boom_height, details_of, drafted, enter, expectation, foot,
+  give_range, luff, make, mark_as_cut, measured, number, Order, reading, remove, remove_range,
+  rename, reword, sent, set_first_tolerance, sheet_of, SheetEdit, sign, signed_off, start_sail,
+  swap_luff_and_leech,
+}
+import ./sign_offs
 import ./state { state_with_namesakes }
-import ./sign_offs { mark_as_cut, sign, signed_off }
-
-pub fn sheet_of(order: Order) -> Sheet { copy order.shown().snapshot.survey.sheet }
-
-pub fn add_named(order: Order, name: Str) -> Int {
-  order.sam.send(Server.sheets.add_measurement(order.id, MeasurementDetails { name }))
-  sheet_of(order).next_id - 1
-}
-
-pub fn remove(order: Order, id: Int) {
-  order.sam.send(
-    Server.sheets.remove_measurement(order.id, Seen.of(sheet_of(order).measurement(id) else never))
-  )
-}
-
-pub fn details_of(order: Order, id: Int) -> MeasurementDetails {
-  copy (sheet_of(order).measurement(id) else never).details
-}
-
-pub fn revise(order: Order, id: Int, details: MeasurementDetails) {
-  change = Edit.of(details_of(order, id), details)
-  _ = order.sam.send(Server.sheets.update_measurement(order.id, id, change))
-}
-
-pub fn rename(order: Order, id: Int, name: Str) {
-  revise(order, id, MeasurementDetails { ..details_of(order, id), name })
-}
-
-pub fn reword(order: Order, id: Int, instructions: Str) {
-  revise(order, id, MeasurementDetails { ..details_of(order, id), instructions })
-}
-
-pub fn swap_luff_and_leech(order: Order) {
-  for (id, name) in [(luff, "Spare"), (leech, "Luff"), (luff, "Leech")] { rename(order, id, name) }
-}
-
-fn set_first_tolerance(order: Order, tolerance: Int) {
-  Check { id, details } = copy sheet_of(order).checks[0]
-  _ = order.sam.send(Server.sheets.update_check(order.id, id, Edit.of(details, CheckDetails {
-    ..details,
-    tolerance,
-  })))
-}
-
-pub fn add_terms(order: Order, parts: List<Int>, whole: Int, kind: CheckKind = :adds_up) {
-  order.sam.send(Server.sheets.add_check(order.id, CheckDetails {
-    name: "Extra",
-    kind,
-    parts,
-    whole,
-    tolerance: 5,
-  }))
-}
-
-pub fn expectation(order: Order, id: Int) -> Seen<Expectation> {
-  sheet = sheet_of(order)
-  Seen.of(Expectation {
-    measurement: sheet.measurement(id) else never,
-    range: sheet.ranges.get(id),
-  })
-}
-
-pub fn give_range(order: Order, id: Int, shortest: Length, longest: Length) {
-  range = LengthRange { shortest, longest }
-  order.sam.send(Server.sheets.set_range(order.id, expectation(order, id), range))
-}
-
-pub fn remove_range(order: Order, id: Int) {
-  order.sam.send(Server.sheets.set_range(order.id, expectation(order, id), none))
-}
-
-pub type SheetEdit = add | reword | move | give_range | add_check | loosen | remove_check
-
-pub fn make(order: Order, change: SheetEdit) {
-  match change {
-    :add => _ = add_named(order, "Reef height")
-    :reword => reword(order, luff, "Measure to the tack pin.")
-    :move => order.sam.send(Server.sheets.move_measurement(order.id, luff, none))
-    :give_range => give_range(order, luff, 10_250, 10_450)
-    :add_check => add_terms(order, [luff], 3, :fits_within)
-    :loosen => set_first_tolerance(order, 21)
-    :remove_check =>
-      order.sam.send(Server.sheets.remove_check(order.id, Seen.of(sheet_of(order).checks[0])))
-  }
-}
 
 test "every change to the sheet withdraws the sign-off, and keeps the numbers" with scenarios {
   play(() => {

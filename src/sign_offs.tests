@@ -1,24 +1,17 @@
 import tasks
-import test_tabs { BrowserTab, css }
+import test_tabs { css }
 import server/scenarios { becomes_true, kill, move_clock, start, wait }
 import ./account { joined }
-import ./main { play }
-import ./measuring { enter, enter_all, luff, measured, number, reading }
-import ./notices { mailed_by, write }
-import ./history
-import ./orders { drafted, Order }
-import ./people { invited }
-import ./sheets { add_named, add_terms, reword, swap_luff_and_leech }
-import ./sail { SailDetails }
 import ./boats { BoatDetails }
-
-pub fn sign(order: Order) { order.ann.send(Server.sign_offs.give(order.seen())) }
-pub fn mark_as_cut(order: Order) { order.sam.send(Server.sign_offs.mark_cut(order.seen())) }
-
-pub fn signed_off() -> Order {
-  order = measured()
-  sign(order)
-  order
+import ./history
+import ./main { play }
+import ./measuring
+import ./orders
+import ./people { invited }
+import ./sail { SailDetails }
+import ./scenes {
+  add_named, add_terms, drafted, enter, enter_all, fits, luff, mailed_by, mark_as_cut, measured,
+  number, Order, reading, rename_everything, reword, sign, signed_off, swap_luff_and_leech, write,
 }
 
 test "nobody signs off with a check failing or a number missing" with scenarios {
@@ -169,18 +162,6 @@ test "an owner signs off, and the sailmaker cuts and gets a ticket" with scenari
     dock.click(css(".name", text: "Luff"))
     expect not dock.is_visible("Save")
   })
-}
-
-// Ann becomes Bo, and her Tern becomes Petrel. Sam becomes Max.
-pub fn rename_everything(order: Order) {
-  was = copy order.ann.send(Server.boats.one(order.boat_id)).details
-  petrel = BoatDetails { name: "Petrel", design: "J/24", berth: "Mooring 9", tape: :imperial }
-  _ = order.ann.send(Server.boats.update(order.boat_id, calls.Edit.of(was, petrel)))
-  for (client, name) in [(order.ann, "Bo"), (order.sam, "Max")] {
-    _ = client.send(
-      Server.account.rename(calls.Edit.of(client.send(Server.account.my_name()), name))
-    )
-  }
 }
 
 test "a cutting ticket keeps the names that it was cut under" with scenarios, test_tabs {
@@ -428,11 +409,6 @@ test "if every suspect is confirmed, the owner is told to talk to the loft"
     expect tab.is_visible("Measuring again hasn't settled it")
       and not tab.is_visible("Review and sign off")
   })
-}
-
-// Whether every match is inside a window of this width.
-pub fn fits(tab: BrowserTab, target: Str, width: Int) -> Bool {
-  tab.bounding_boxes(target).all(box => box.x >= 0.0 and box.x + box.width <= F64(width))
 }
 
 test "a long name doesn't push the numbers out of a phone's sign-off" with scenarios, test_tabs {
