@@ -8,10 +8,10 @@ import ./main { play }
 import ./measuring
 import ./people { id_of, invited }
 import ./scenes {
-  accept, accepted_and_signed, add_named, asked_for, backstay, enter, enter_all, finding, fits,
-  give_range, luff, mark_as_cut, masthead, measured_short, number, Order, reading, remove_range,
-  rename, rename_everything, request, reword, sent, sheet_of, short_in_feet, short_twice, shortened,
-  sign, start_sail, unaccept,
+  accept, accepted_and_signed, add_named, another_sail, asked_for, backstay, clear_number, enter,
+  enter_all, finding, fits, give_range, luff, mark_as_cut, masthead, measured_short, number, Order,
+  reading, remove_range, rename, rename_everything, request, reword, sent, sheet_of, short_in_feet,
+  short_twice, shortened, sign, unaccept,
 }
 import ./sign_offs
 
@@ -101,7 +101,7 @@ test "an acceptance goes with its number or its range" with scenarios {
   play(() => {
     order = accepted_and_signed()
     match each(0..3) {
-      0 => order.ann.send(Server.measuring.clear(reading(order, luff)))
+      0 => clear_number(order, luff)
       1 => rename(order, luff, "Hoist")
       else => remove_range(order, luff)
     }
@@ -161,10 +161,7 @@ test "an acceptance is never copied" with scenarios {
   play(() => {
     first = accepted_and_signed()
     mark_as_cut(first)
-    second = Order {
-      ..first,
-      id: start_sail(first.sam, first.boat_id, "Spare", :copy_of(first.id)),
-    }
+    second = another_sail(first, "Spare", :copy_of(first.id))
 
     expect second.shown().snapshot.survey == Survey { sheet: sheet_of(first) }
   })

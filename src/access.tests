@@ -14,8 +14,8 @@ import ./orders
 import ./people { invited }
 import ./sail { SailDetails }
 import ./scenes {
-  accept, add_named, drafted, enter, give_range, mark_as_cut, Order, reading, sent, sign,
-  start_sail, unaccept,
+  accept, add_named, clear_number, drafted, enter, give_range, mark_as_cut, Order, reading,
+  send_sheet, sent, sign, start_sail, take_back_sign_off, unaccept,
 }
 import ./sheets { Expectation }
 import ./sign_offs
@@ -175,16 +175,16 @@ fn make_sails(name: Str, owner: TestClient, sailmaker: TestClient) {
 
     sailmaker.send(Server.sheets.move_measurement(order.id, luff + 1, luff))
     give_range(order, luff, 10_250, 10_300)
-    sailmaker.send(Server.orders.send(order.seen()))
+    send_sheet(order)
     for id in [luff, luff, luff + 1] { enter(order, id, 10_350) }
     accept(order, luff, "{name}'s mast is new.")
     sign(order)
     if is_finished {
       mark_as_cut(order)
     } else {
-      owner.send(Server.sign_offs.take_back(order.seen()))
+      take_back_sign_off(order)
       unaccept(order, luff)
-      owner.send(Server.measuring.clear(reading(order, luff)))
+      clear_number(order, luff)
     }
   }
 }

@@ -4,14 +4,13 @@ import server/scenarios { TestClient, becomes_true, move_clock }
 import ../share/length { Length }
 import ./account { joined, signed_in }
 import ./main { play }
-import ./measuring
-import ./orders
 import ./people { id_of }
 import ./roles { Role }
 import ./scenes {
-  accept, accepted_and_signed, add_named, boom_length, drafted, enter, give_range, luff, make,
-  mark_as_cut, measured_short, Order, reading, remove, rename, rename_everything, reword, sent,
-  short_twice, shortened, sign, signed_off, swap_luff_and_leech, unaccept, with_ranges,
+  accept, accepted_and_signed, add_named, boom_length, clear_number, drafted, edit_sheet, enter,
+  give_range, luff, mark_as_cut, measured_short, Order, remove, rename, rename_everything, reword,
+  send_sheet, sent, short_twice, shortened, sign, signed_off, swap_luff_and_leech, unaccept,
+  with_ranges, write_to_loft, write_to_owner,
 }
 
 test "the history tells who did what, newest first" with scenarios, test_tabs {
@@ -19,11 +18,11 @@ test "the history tells who did what, newest first" with scenarios, test_tabs {
     order = signed_off()
     for length in [10_530, 10_530, 10_350] { enter(order, luff, length) }
     sign(order)
-    make(order, :loosen)
-    make(order, :move)
+    edit_sheet(order, :loosen)
+    edit_sheet(order, :move)
     reef = add_named(order, "Reef")
     enter(order, reef, 1_500)
-    order.ann.send(Server.measuring.clear(reading(order, reef)))
+    clear_number(order, reef)
     remove(order, reef)
     sign(order)
     mark_as_cut(order)
@@ -162,7 +161,7 @@ test "a new name doesn't rewrite a cut sail's history" with scenarios {
     order = signed_off()
     mark_as_cut(order)
     rename_everything(order)
-    order.ann.send(Server.history.write(order.id, "I've changed my name."))
+    write_to_loft(order, "I've changed my name.")
     told = order.sam.send(Server.history.latest(order.id, 3))
     expect told.events.map(it => it.author) == ["Bo", "Sam", "Ann"]
   })
@@ -171,9 +170,7 @@ test "a new name doesn't rewrite a cut sail's history" with scenarios {
 test "the owner and the loft write to each other, and can read far back" with scenarios, test_tabs {
   play(() => {
     order = sent()
-    for number in 1..=39 {
-      order.sam.send(Server.history.write(order.id, "Note {number}"))
-    }
+    for number in 1..=39 { write_to_owner(order, "Note {number}") }
 
     (dock, loft) =
       (order.ann.open_tab("/sails/{order.id}"), order.sam.open_tab("/sails/{order.id}?tab=history"))
@@ -191,10 +188,9 @@ test "the owner and the loft write to each other, and can read far back" with sc
 test "a draft has no history and takes no messages" with scenarios {
   play(() => {
     order = drafted()
-    make(order, :add)
-    expect order.sam.send(Server.history.write(order.id, "Hello")) fails e
-      and e.message.contains("hasn't been sent")
-    order.sam.send(Server.orders.send(order.seen()))
+    edit_sheet(order, :add)
+    expect write_to_owner(order, "Hello") fails e and e.message.contains("hasn't been sent")
+    send_sheet(order)
     expect order.ann.send(Server.history.latest(order.id, 10)).events.map(it => it.what) == [:sent]
   })
 }
@@ -325,7 +321,7 @@ test "a message keeps its spaces and its lines, for both sides" with scenarios, 
   play(() => {
     order = sent()
     for text in ["Aft 0.300", "Car  Port  Stbd\nAft        0.300", "Aft{" ".repeat(300)}0.300"] {
-      order.ann.send(Server.history.write(order.id, text))
+      write_to_loft(order, text)
     }
 
     for reader in [order.ann, order.sam] {
@@ -344,7 +340,7 @@ test "wherever lines of typing are shown, a space takes room" with scenarios, te
     order = signed_off()
     reword(order, luff, text)
     sign(order)
-    order.ann.send(Server.history.write(order.id, text))
+    write_to_loft(order, text)
     tab = order.sam.open_tab("/sails/{order.id}")
     tab.click(css(".name", text: "Luff"))
     expect tab.bounding_box(css(".instructions")).height > 40.0  // more than one line
@@ -360,9 +356,7 @@ test "a message's columns line up, since each letter is as wide as the next"
   set_time_limit(2m)
   play(() => {
     order = sent()
-    for letter in ["i", "W", "0", "."] {
-      order.ann.send(Server.history.write(order.id, letter.repeat(1_000)))
-    }
+    for letter in ["i", "W", "0", "."] { write_to_loft(order, letter.repeat(1_000)) }
 
     boxes = order.sam.open_tab("/sails/{order.id}?tab=history").bounding_boxes(css("blockquote"))
     expect boxes.all(it => it.height == boxes[0].height)

@@ -6,12 +6,12 @@ import ../share/rig { Span }
 import ../share/sheet { MeasurementDetails }
 import ./account { joined }
 import ./main { play }
-import ./orders
 import ./scenes {
-  add_named, add_terms, answer, asked_for, backstay, band_to_end, boom_height, boom_length,
-  details_of, drafted, enter, fits, foot, give_range, is_marked, leech, luff, make, masthead,
-  measured, measured_short, number, Order, reading, remove, rename, request, revise, reword, sent,
-  sheet_of, short_in_feet, short_twice, sign, start_sail, swap_luff_and_leech, with_ranges,
+  add_named, add_terms, another_sail, answer, asked_for, backstay, band_to_end, blank_draft,
+  boom_height, boom_length, clear_number, details_of, drafted, edit_sheet, enter, fits, foot,
+  give_range, is_marked, leech, luff, masthead, measured, measured_short, number, Order, reading,
+  remove, rename, request, revise, reword, send_sheet, sent, sheet_of, short_in_feet, short_twice,
+  sign, swap_luff_and_leech, with_ranges,
 }
 import ./sheets
 
@@ -21,7 +21,7 @@ test "a sail's status follows its numbers" with scenarios {
     expect order.status() is :agreed
     enter(order, luff, 10_530)
     expect order.status() is :failing
-    order.ann.send(Server.measuring.clear(reading(order, luff)))
+    clear_number(order, luff)
     expect order.status() is :measuring and number(order, luff) is none
   })
 }
@@ -91,10 +91,7 @@ test "a number that's sent again after a restart doesn't count as measured twice
 test "a copied sheet comes without its numbers" with scenarios {
   play(() => {
     first = measured()
-    second = Order {
-      ..first,
-      id: start_sail(first.sam, first.boat_id, "Spare", :copy_of(first.id)),
-    }
+    second = another_sail(first, "Spare", :copy_of(first.id))
 
     expect second.shown().snapshot.survey.sheet == first.shown().snapshot.survey.sheet
     expect second.shown().snapshot.survey.numbers.is_empty()
@@ -287,7 +284,7 @@ test "a range shows once there's a number, and one outside it is asked for again
     with scenarios, test_tabs {
   play(() => {
     order = with_ranges()
-    order.ann.send(Server.measuring.clear(reading(order, backstay)))
+    clear_number(order, backstay)
     tab = order.ann.open_tab("/sails/{order.id}")
     expect asked_for(tab) == ["To measure", "Mast to backstay"]
     expect tab.texts(css(".range")) == ["The loft expects 10.250 m to 10.450 m."]
@@ -365,7 +362,7 @@ test "an owner is told what the loft has to decide on, and can go on measuring"
     expect asked_for(tab) == ["For the loft to decide", "Luff"]
 
     // It's the loft's turn whatever else is failing or missing.
-    order.ann.send(Server.measuring.clear(reading(order, foot)))
+    clear_number(order, foot)
     enter(order, backstay, 3_000)
     tab.visit("/")
     expect tab.texts(css(".sails .badge")) == ["Loft to decide"]
@@ -451,7 +448,7 @@ test "a close reading gets no mark if there was no failure before it" with scena
 test "a cleared number is close to nothing, and a reworded one can be marked again" with scenarios {
   play(() => {
     order = measured_short()
-    order.ann.send(Server.measuring.clear(reading(order, luff)))
+    clear_number(order, luff)
     enter(order, luff, 10_052)
     expect not is_marked(order, luff) and request(order) == :measure_again(luff)
     enter(order, luff, 10_050)
@@ -591,7 +588,7 @@ type Errand = to_messages | reload | to_my_boats
 
 // The owner leaves the sail's numbers, and comes back to them in the same tab. Given none, they
 // stay.
-fn run(tab: BrowserTab, errand: Errand?, meanwhile: fn()) {
+fn run_errand(tab: BrowserTab, errand: Errand?, meanwhile: fn()) {
   going = errand else return meanwhile()
   match going {
     :to_messages => {
@@ -623,7 +620,7 @@ test "the measurement that the owner picked is still in hand when they come back
     order = sent()
     tab = order.ann.open_tab("/sails/{order.id}")
     tab.click(css(".name", text: "Foot"))
-    run(tab, errand, () => {})
+    run_errand(tab, errand, () => {})
     expect asked_for(tab) == ["To measure", "Foot"]
     expect tab.is_visible("Go on to what's needed next")
     expect asked_for(order.ann.open_tab("/sails/{order.id}")) == ["To measure", "Masthead to deck"]
@@ -640,12 +637,12 @@ test "an owner is warned of a new name that their measurement got while they wer
     order = sent()
     tab = order.ann.open_tab("/sails/{order.id}")
     tab.click(css(".name", text: "Foot"))
-    run(tab, errand, () => rename(order, foot, "Reef height"))
+    run_errand(tab, errand, () => rename(order, foot, "Reef height"))
     expect asked_for(tab) == ["To measure", "Reef height"] and not tab.is_visible("Meters")
     expect tab.has_text(css(".in-hand .alert"), "since you were asked for “Foot”")
 
     tab.click("Measure it as it is now")
-    run(tab, errand, () => {})
+    run_errand(tab, errand, () => {})
     answer(tab, "1.5")
     expect number(order, foot) == 1_500
   })
@@ -655,8 +652,8 @@ test "each sail has its own measurement in hand, and a sailmaker's look isn't ke
     with scenarios, test_tabs {
   play(() => {
     order = sent()
-    spare = Order { ..order, id: start_sail(order.sam, order.boat_id, "Spare") }
-    spare.sam.send(Server.orders.send(spare.seen()))
+    spare = another_sail(order, "Spare")
+    send_sheet(spare)
     for (client, kept) in [(order.ann, "Foot"), (order.sam, "Masthead to deck")] {
       tab = client.open_tab("/sails/{order.id}")
       tab.click(css(".name", text: "Foot"))
@@ -720,7 +717,7 @@ fn do_elsewhere(order: Order, change: Elsewhere) {
   match change {
     :enter(row) => enter(order, row.id, row.truth)
     :slip(row) => enter(order, row.id, row.truth + 50)
-    :clear(row) => order.ann.send(Server.measuring.clear(reading(order, row.id)))
+    :clear(row) => clear_number(order, row.id)
     :move_last(row) => order.sam.send(Server.sheets.move_measurement(order.id, row.id, none))
     :remove(row) => {
       for check in sheet_of(order).checks_on(row.id) {
@@ -732,7 +729,7 @@ fn do_elsewhere(order: Order, change: Elsewhere) {
     :rename(row) => rename(order, row.id, "new {details_of(order, row.id).name}")
     :draw(row) =>
       revise(order, row.id, MeasurementDetails { ..details_of(order, row.id), span: Span {} })
-    :loosen => make(order, :loosen)
+    :loosen => edit_sheet(order, :loosen)
   }
 }
 
@@ -744,12 +741,11 @@ test "wherever the owner goes and whatever happens, a number is saved for what t
 ) with scenarios, test_tabs {
   set_time_limit(5m)
   play(() => {
-    first = drafted()
-    order = Order { ..first, id: start_sail(first.sam, first.boat_id, "Cover", :standard(:blank)) }
+    order = blank_draft()
     for row in Row.all { _ = add_named(order, row.name) }
     _ = add_named(order, "spare")  // It stays missing, so there's always something to ask for.
     add_terms(order, [1, 2], 3)
-    order.sam.send(Server.orders.send(order.seen()))
+    send_sheet(order)
     for change in earlier { do_elsewhere(order, change) }
 
     tab = order.ann.open_tab("/sails/{order.id}")
@@ -760,7 +756,7 @@ test "wherever the owner goes and whatever happens, a number is saved for what t
     }
 
     asked = details_of(order, taken)
-    run(tab, errand, () => for change in meanwhile { do_elsewhere(order, change) })
+    run_errand(tab, errand, () => for change in meanwhile { do_elsewhere(order, change) })
     wait(15s)
 
     // If what they went to measure is no longer on the sheet, there's nowhere to put their number.
@@ -780,7 +776,7 @@ test "wherever the owner goes and whatever happens, a number is saved for what t
     next = request(order).map(it => now.sheet.measurement(it.id()) else never)
     for _ in 0..2 {
       expect tab.texts(css(".in-hand h2")).first() == next.map(it => Text(it.details.name))
-      run(tab, errand, () => {})
+      run_errand(tab, errand, () => {})
     }
   })
 }

@@ -1,24 +1,24 @@
 import test_tabs { css }
 import server/scenarios { checkpoint, kill, set_peer, start, wait }
 import ./account { signed_in }
-import ./history
 import ./main { play }
 import ./orders
 import ./people { id_of, invited }
 import ./scenes {
-  accept, accepted_and_signed, backstay, drafted, enter, enter_all, give_range, is_marked, leech,
-  luff, mail_to, mailed_by, make, mark_as_cut, measured, measured_short, number, Order,
-  remove_range, rename, request, reword, sent, sign, start_sail, unaccept, with_ranges, write,
+  accept, accepted_and_signed, backstay, drafted, edit_sheet, enter, enter_all, give_range,
+  is_marked, leech, luff, mail_to, mailed_by, mark_as_cut, measured, measured_short, number, Order,
+  remove_range, rename, request, reword, send_sheet, sent, sign, start_sail, take_back_sign_off,
+  unaccept, with_ranges, write_to_loft, write_to_owner,
 }
 import ./sign_offs
 
 test "each side is mailed when it's their turn" with scenarios {
   play(() => {
     (order, since) = (drafted(), checkpoint())
-    order.sam.send(Server.orders.send(order.seen()))
+    send_sheet(order)
     enter_all(order)
     sign(order)
-    make(order, :loosen)
+    edit_sheet(order, :loosen)
     sign(order)
     enter(order, luff, 10_351)
     sign(order)
@@ -39,12 +39,12 @@ test "each side is mailed when it's their turn" with scenarios {
 test "a run of messages sends one mail, and another after an hour" with scenarios {
   play(() => {
     (order, since) = (sent(), checkpoint())
-    for _ in 0..3 { order.ann.send(Server.history.write(order.id, "Hello?")) }
+    for _ in 0..3 { write_to_loft(order, "Hello?") }
     expect mail_to("sam", since) == ["Ann has written to you about “Mainsail”, for Tern."]
     expect since.outgoing_calls("MAIL sam@example.com")[0].body
       .contains("/sails/{order.id}?tab=history")
     wait(1h)
-    order.ann.send(Server.history.write(order.id, "Anyone?"))
+    write_to_loft(order, "Anyone?")
     expect mail_to("sam", since).size == 2
   })
 }
@@ -79,7 +79,7 @@ fn started_by_kim() -> Order {
   order = Order { ..first, id: start_sail(kim, first.boat_id, "Mainsail") }
   signed_in("admin").send(Server.people.set_role(id_of(order.sam, "sam"), :admin))
   disable(order, "admin")
-  kim.send(Server.orders.send(order.seen()))
+  send_sheet(Order { ..order, sam: kim })
   enter_all(order)
   wait(30s)
   order
@@ -96,13 +96,14 @@ fn give_role(order: Order, name: Str, role: Role) {
 test "an owner's message goes to the admins once their sailmaker is disabled" with scenarios {
   play(() => {
     order = started_by_kim()
-    expect mailed_by(() => write(order, "Hello.")) == ["kim"]
+    expect mailed_by(() => write_to_loft(order, "Hello.")) == ["kim"]
     disable(order, "kim")
     wait(2h)
     since = checkpoint()
-    expect mailed_by(() => write(order, "Don't cut yet, I have a new boom.")) == ["lee", "sam"]
+    expect mailed_by(() => write_to_loft(order, "Don't cut yet, I have a new boom."))
+      == ["lee", "sam"]
     expect mail_to("lee", since) == ["Ann has written to you about “Mainsail”, for Tern."]
-    expect mailed_by(() => write(order, "It's longer.")).is_empty()
+    expect mailed_by(() => write_to_loft(order, "It's longer.")).is_empty()
   })
 }
 
@@ -113,7 +114,7 @@ test "the admins who can sign in stand in for a sailmaker only while she isn't o
     disable(order, "lee")
     expect mailed_by(() => sign(order)) == ["sam"]
     give_role(order, "kim", :sailmaker)
-    expect mailed_by(() => order.ann.send(Server.sign_offs.take_back(order.seen()))) == ["kim"]
+    expect mailed_by(() => take_back_sign_off(order)) == ["kim"]
   })
 }
 
@@ -123,16 +124,17 @@ test "each of an owner's messages is mailed from the sign-off until the cut" wit
     order = started_by_kim()
     sign(order)
     wait(30s)
-    expect mailed_by(() => write(order, "Thanks")) == ["kim"]
+    expect mailed_by(() => write_to_loft(order, "Thanks")) == ["kim"]
     if has_left { disable(order, "kim") }
     wait(50m)
     loft: List<Text> = if has_left { ["lee", "sam"] } else { ["kim"] }
-    expect mailed_by(() => write(order, "Don't cut yet")) == loft and order.status() is :signed
+    expect mailed_by(() => write_to_loft(order, "Don't cut yet")) == loft
+      and order.status() is :signed
 
     mark_as_cut(order)
     wait(2h)
-    expect mailed_by(() => write(order, "When is it ready?")) == loft
-    expect mailed_by(() => write(order, "No hurry.")).is_empty()
+    expect mailed_by(() => write_to_loft(order, "When is it ready?")) == loft
+    expect mailed_by(() => write_to_loft(order, "No hurry.")).is_empty()
   })
 }
 
@@ -158,7 +160,7 @@ test "whoever has left, and whenever, the loft hears once of what an owner does"
     mailed = mailed_by(() => {
       if is_mail_held_up {
         set_peer("smtp", :down)
-        act(order, deed)
+        do_as_owner(order, deed)
       }
 
       for (name, standing) in [("kim", kim), ("lee", lee)] {
@@ -172,7 +174,7 @@ test "whoever has left, and whenever, the loft hears once of what an owner does"
         set_peer("smtp", :ok)
         wait(15m)
       } else {
-        act(order, deed)
+        do_as_owner(order, deed)
       }
     })
 
@@ -186,11 +188,11 @@ test "whoever has left, and whenever, the loft hears once of what an owner does"
   })
 }
 
-fn act(order: Order, deed: Deed) {
+fn do_as_owner(order: Order, deed: Deed) {
   match deed {
-    :write => write(order, "Hello.")
+    :write => write_to_loft(order, "Hello.")
     :sign => sign(order)
-    :take_back => order.ann.send(Server.sign_offs.take_back(order.seen()))
+    :take_back => take_back_sign_off(order)
     :change_a_signed_number => enter(order, luff, 10_351)
     :confirm_an_unexpected_number => enter(order, luff, 10_350)
   }
@@ -220,9 +222,9 @@ test "someone who started their own sail isn't mailed, and is heard once they've
     first = started_by_kim()
     give_role(first, "ann", :sailmaker)
     order = Order { ..first, id: start_sail(first.ann, first.boat_id, "Jib") }
-    expect mailed_by(() => order.ann.send(Server.orders.send(order.seen()))).is_empty()
+    expect mailed_by(() => send_sheet(Order { ..order, sam: order.ann })).is_empty()
     give_role(order, "ann", :owner)
-    expect mailed_by(() => write(order, "Who has this now?")) == ["lee", "sam"]
+    expect mailed_by(() => write_to_loft(order, "Who has this now?")) == ["lee", "sam"]
   })
 }
 
@@ -230,7 +232,7 @@ test "mail for an owner who is disabled goes to nobody else" with scenarios {
   play(() => {
     order = started_by_kim()
     disable(order, "ann")
-    expect mailed_by(() => order.sam.send(Server.history.write(order.id, "Hello?"))).is_empty()
+    expect mailed_by(() => write_to_owner(order, "Hello?")).is_empty()
   })
 }
 

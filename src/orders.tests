@@ -5,7 +5,7 @@ import ./account { joined }
 import ./boats
 import ./main { play }
 import ./sails
-import ./scenes { drafted, Order, sent, start_sail }
+import ./scenes { blank_draft, drafted, send_sheet, sent, start_sail }
 import ./state { state_with_namesakes }
 
 test "an owner sees a sail once its sheet is sent, and nobody else's ever" with scenarios {
@@ -14,13 +14,12 @@ test "an owner sees a sail once its sheet is sent, and nobody else's ever" with 
     expect order.ann.send(Server.sails.list()).is_empty()
     expect order.ann.send(Server.sails.one(order.id)) fails e and e.kind is :not_found
 
-    order.sam.send(Server.orders.send(order.seen()))
+    send_sheet(order)
     expect order.ann.send(Server.sails.list()).map(it => (it.name, it.status))
       == [("Mainsail", :measuring)]
     expect bo.send(Server.sails.list()).is_empty()
     expect bo.send(Server.sails.one(order.id)) fails e and e.kind is :not_found
-    expect order.sam.send(Server.orders.send(order.seen())) fails e
-      and e.message.contains("already been sent")
+    expect send_sheet(order) fails e and e.message.contains("already been sent")
   })
 }
 
@@ -42,10 +41,8 @@ test "an owner can't start, rename or cancel a sail" with scenarios {
 
 test "an empty sheet can't be sent" with scenarios {
   play(() => {
-    first = drafted()
-    order = Order { ..first, id: start_sail(first.sam, first.boat_id, "Jib", :standard(:blank)) }
-    expect order.sam.send(Server.orders.send(order.seen())) fails e
-      and e.message.contains("at least one")
+    order = blank_draft()
+    expect send_sheet(order) fails e and e.message.contains("at least one")
   })
 }
 

@@ -5,16 +5,16 @@ import tasks
 import server/scenarios { Call, kill, start }
 import ../share/length { LengthRange }
 import ../share/rig { Span }
-import ../share/sheet { Check, CheckDetails, MeasurementDetails }
+import ../share/sheet { MeasurementDetails }
 import ../share/status { Status }
 import ./acceptances
 import ./main { play }
 import ./measuring
-import ./orders
 import ./sails
 import ./scenes {
-  accept, add_named, add_terms, details_of, drafted, enter, expectation, give_range, mark_as_cut,
-  Order, reading, remove_range, revise, sheet_of, shortened, sign, start_sail, unaccept,
+  accept, add_named, add_terms, blank_draft, clear_number, details_of, enter, expectation,
+  give_range, mark_as_cut, Order, reading, remove_range, revise, send_sheet, set_first_tolerance,
+  sheet_of, shortened, sign, take_back_sign_off, unaccept,
 }
 import ./sheets
 import ./sign_offs
@@ -192,20 +192,13 @@ fn Model.apply(edit self, step: Step, on_old_screen: Model) -> Bool {
 
 // The sail that a new Model stands for.
 pub fn small_signed_sail() -> Order {
-  first = drafted()
-  order = Order { ..first, id: start_sail(first.sam, first.boat_id, "Cover", :standard(:blank)) }
+  order = blank_draft()
   for side in Side.all { _ = add_named(order, side.name) }
   add_terms(order, [1, 2], 3)
-  order.sam.send(Server.orders.send(order.seen()))
+  send_sheet(order)
   for side in Side.all { enter(order, side.id, side.truth) }
   sign(order)
   order
-}
-
-fn change_tolerance(order: Order) {
-  Check { id, details } = copy sheet_of(order).checks[0]
-  changed = CheckDetails { ..details, tolerance: if details.tolerance == 5 { 20 } else { 5 } }
-  _ = order.sam.send(Server.sheets.update_check(order.id, id, Edit.of(details, changed)))
 }
 
 fn revised(was: MeasurementDetails, revision: Revision) -> MeasurementDetails {
@@ -228,9 +221,12 @@ fn revised(was: MeasurementDetails, revision: Revision) -> MeasurementDetails {
 fn take_step(order: Order, step: Step, old_screen: Seen<sails.Snapshot>) {
   match step {
     :enter(side, slip) => enter(order, side.id, side.truth + slip.size)
-    :clear(side) => order.ann.send(Server.measuring.clear(reading(order, side.id)))
+    :clear(side) => clear_number(order, side.id)
     :revise(side, revision) => revise(order, side.id, revised(details_of(order, side.id), revision))
-    :change_tolerance => change_tolerance(order)
+    :change_tolerance => {
+      is_tight = sheet_of(order).checks[0].details.tolerance == 5
+      set_first_tolerance(order, if is_tight { 20 } else { 5 })
+    }
     :set_range(side, some(band)) =>
       give_range(order, side.id, side.truth + band.from, side.truth + band.to)
     :set_range(side, none) => remove_range(order, side.id)
@@ -243,7 +239,7 @@ fn take_step(order: Order, step: Step, old_screen: Seen<sails.Snapshot>) {
     :look => {}
     :sign => sign(order)
     :sign_from_old_screen => order.ann.send(Server.sign_offs.give(old_screen))
-    :take_back => order.ann.send(Server.sign_offs.take_back(order.seen()))
+    :take_back => take_back_sign_off(order)
     :cut => mark_as_cut(order)
     :cut_from_old_screen => order.sam.send(Server.sign_offs.mark_cut(old_screen))
     :crash => {
@@ -359,7 +355,7 @@ test "a change that races a sign-off always leaves the sail unsigned" with scena
   rival = each(Rival.all)
   play(() => {
     order = small_signed_sail()
-    order.ann.send(Server.sign_offs.take_back(order.seen()))
+    take_back_sign_off(order)
     racers = [rival_call(order, rival), order.ann.new_call(Server.sign_offs.give(order.seen()))]
     simulate(only: [], () => {
       replies = tasks.map_index(2, i => racers[i].send())

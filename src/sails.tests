@@ -6,7 +6,9 @@ import ./account { joined }
 import ./boats { boat_named }
 import ./main { play }
 import ./orders
-import ./scenes { drafted, enter, enter_all, give_range, luff, mark_as_cut, Order, sent, sign }
+import ./scenes {
+  drafted, enter, enter_all, give_range, luff, mark_as_cut, Order, send_sheet, sent, sign,
+}
 
 // Starts a sail, and takes it as far as `status`.
 fn add_sail(like: Order, name: Str, due: Str, status: Status) {
@@ -16,7 +18,7 @@ fn add_sail(like: Order, name: Str, due: Str, status: Status) {
     id: like.sam.send(Server.orders.start(like.boat_id, details, :standard(:mainsail))),
   }
 
-  order.sam.send(Server.orders.send(order.seen()))
+  send_sheet(order)
   if status is :measuring { return enter(order, luff, 10_350) }
   enter_all(order)
   if status is :failing { enter(order, luff, 10_530) }

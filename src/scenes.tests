@@ -40,9 +40,14 @@ pub fn drafted(units: Units = :metric) -> Order {
   Order { id: start_sail(sam, boat_id, "Mainsail"), sam, ann, boat_id }
 }
 
+// Its sheet has nothing on it yet.
+pub fn blank_draft(units: Units = :metric) -> Order {
+  another_sail(drafted(units), "Cover", :standard(:blank))
+}
+
 pub fn sent(units: Units = :metric) -> Order {
   order = drafted(units)
-  order.sam.send(Server.orders.send(order.seen()))
+  send_sheet(order)
   order
 }
 
@@ -64,7 +69,7 @@ pub fn with_ranges() -> Order {
   order = drafted()
   give_range(order, luff, 10_250, 10_450)
   give_range(order, backstay, 3_800, 4_300)
-  order.sam.send(Server.orders.send(order.seen()))
+  send_sheet(order)
   enter_all(order)
   order
 }
@@ -95,11 +100,10 @@ pub fn accepted_and_signed() -> Order {
 
 // Its one measurement, Luff, should be from 33 ft to 34 ft, and stands at 32 ft 6 in.
 pub fn short_in_feet() -> Order {
-  first = drafted(:imperial)
-  order = Order { ..first, id: start_sail(first.sam, first.boat_id, "Jib", :standard(:blank)) }
+  order = blank_draft(:imperial)
   id = add_named(order, "Luff")
   give_range(order, id, 33 * 192, 34 * 192)
-  order.sam.send(Server.orders.send(order.seen()))
+  send_sheet(order)
   enter(order, id, 32 * 192 + 6 * 16)
   order
 }
@@ -156,9 +160,17 @@ pub fn enter_all(order: Order) {
   for at, length in true_mainsail { enter(order, at + 1, length) }
 }
 
+pub fn clear_number(order: Order, id: Int) {
+  order.ann.send(Server.measuring.clear(reading(order, id)))
+}
+
 pub fn sign(order: Order) { order.ann.send(Server.sign_offs.give(order.seen())) }
 
-pub fn write(order: Order, text: Str) { order.ann.send(Server.history.write(order.id, text)) }
+pub fn take_back_sign_off(order: Order) { order.ann.send(Server.sign_offs.take_back(order.seen())) }
+
+pub fn write_to_loft(order: Order, text: Str) {
+  order.ann.send(Server.history.write(order.id, text))
+}
 
 // ## What the loft does
 
@@ -169,6 +181,17 @@ pub fn start_sail(
   source: Source = :standard(:mainsail),
 ) -> Text {
   sam.send(Server.orders.start(boat_id, SailDetails { name }, source))
+}
+
+// A second draft, for the same boat.
+pub fn another_sail(like: Order, name: Str, source: Source = :standard(:mainsail)) -> Order {
+  Order { ..like, id: start_sail(like.sam, like.boat_id, name, source) }
+}
+
+pub fn send_sheet(order: Order) { order.sam.send(Server.orders.send(order.seen())) }
+
+pub fn write_to_owner(order: Order, text: Str) {
+  order.sam.send(Server.history.write(order.id, text))
 }
 
 pub const shortened = "Mast was shortened in 2019."
@@ -246,15 +269,14 @@ pub fn add_terms(order: Order, parts: List<Int>, whole: Int, kind: CheckKind = :
 
 pub fn set_first_tolerance(order: Order, tolerance: Int) {
   Check { id, details } = copy sheet_of(order).checks[0]
-  _ = order.sam.send(Server.sheets.update_check(order.id, id, Edit.of(details, CheckDetails {
-    ..details,
-    tolerance,
-  })))
+  change = Edit.of(details, CheckDetails { ..details, tolerance })
+  _ = order.sam.send(Server.sheets.update_check(order.id, id, change))
 }
 
+// One edit of each kind that suits the standard mainsail.
 pub type SheetEdit = add | reword | move | give_range | add_check | loosen | remove_check
 
-pub fn make(order: Order, change: SheetEdit) {
+pub fn edit_sheet(order: Order, change: SheetEdit) {
   match change {
     :add => _ = add_named(order, "Reef height")
     :reword => reword(order, luff, "Measure to the tack pin.")
@@ -269,18 +291,28 @@ pub fn make(order: Order, change: SheetEdit) {
 
 // ## Mail
 
+// `to` is a name, such as "sam".
+data Mail { to: Text, first_line: Text }
+
+// This gives the server time to send what's waiting.
+fn mail_since(since: Checkpoint) -> List<Mail> {
+  wait(30s)
+  since.outgoing_calls("MAIL ").map(it => Mail {
+    to: it.text.cut(' ').1?.cut('@').0 else never,
+    first_line: it.body.lines()[0],
+  })
+}
+
 // The first line of each mail that someone has been sent.
 pub fn mail_to(name: Str, since: Checkpoint) -> List<Text> {
-  wait(30s)
-  since.outgoing_calls("MAIL {name}@example.com").map(it => Text(it.body.lines()[0]))
+  mail_since(since).filter(it => it.to == name).map(it => it.first_line)
 }
 
 // Whom an action sets off mail to, with a name for each mail.
 pub fn mailed_by(action: fn()) -> List<Text> {
   since = checkpoint()
   action()
-  wait(30s)
-  since.outgoing_calls("MAIL ").map(it => Text(it.text.cut(' ').1?.cut('@').0 else never)).sorted()
+  mail_since(since).map(it => it.to).sorted()
 }
 
 // ## On the page

@@ -12,13 +12,12 @@ import ./boats { BoatDetails, boat_named }
 import ./history
 import ./main { play }
 import ./measuring { Reading }
-import ./orders
 import ./sails
 import ./scenes {
-  add_named, add_terms, asked_for, boom_height, details_of, drafted, enter, expectation, foot,
-  give_range, luff, make, mark_as_cut, measured, number, Order, reading, remove, remove_range,
-  rename, reword, sent, set_first_tolerance, sheet_of, SheetEdit, sign, signed_off, start_sail,
-  swap_luff_and_leech,
+  add_named, add_terms, another_sail, asked_for, blank_draft, boom_height, details_of, drafted,
+  edit_sheet, enter, expectation, foot, give_range, luff, mark_as_cut, measured, number, Order,
+  reading, remove, remove_range, rename, reword, send_sheet, sent, set_first_tolerance, sheet_of,
+  SheetEdit, sign, signed_off, start_sail, swap_luff_and_leech,
 }
 import ./sign_offs
 import ./state { state_with_namesakes }
@@ -26,7 +25,7 @@ import ./state { state_with_namesakes }
 test "every change to the sheet withdraws the sign-off, and keeps the numbers" with scenarios {
   play(() => {
     order = signed_off()
-    make(order, each(SheetEdit.all))
+    edit_sheet(order, each(SheetEdit.all))
     expect mark_as_cut(order) fails e and e.message.contains("aren't signed off")
     expect number(order, luff) == 10_350
   })
@@ -39,7 +38,7 @@ test "saving a check as it was keeps the sign-off, and a cut sail's sheet is loc
     set_first_tolerance(order, 20)
     mark_as_cut(order)
     for change in SheetEdit.all {
-      expect make(order, change) fails e and e.message.contains("has been cut")
+      expect edit_sheet(order, change) fails e and e.message.contains("has been cut")
     }
   })
 }
@@ -48,7 +47,7 @@ test "an owner can't change their own sheet" with scenarios {
   play(() => {
     order = sent()
     for change in SheetEdit.all {
-      expect make(Order { ..order, sam: order.ann }, change) fails e and e.kind is :forbidden
+      expect edit_sheet(Order { ..order, sam: order.ann }, change) fails e and e.kind is :forbidden
     }
   })
 }
@@ -78,7 +77,7 @@ test "an owner can't sign or measure from a sheet that has since changed" with s
   play(() => {
     order = measured()
     (snapshot, seen_luff) = (order.seen(), reading(order, luff))
-    make(order, :reword)
+    edit_sheet(order, :reword)
     expect order.ann.send(Server.sign_offs.give(snapshot)) fails e and e.code == "changed_elsewhere"
     expect order.ann.send(Server.measuring.record(seen_luff, 10_351)) fails e
       and e.code == "changed_elsewhere"
@@ -104,11 +103,10 @@ test "a measurement takes its number with it, and can't go while a check uses it
 
 test "a sheet that has been sent keeps at least one measurement" with scenarios {
   play(() => {
-    first = drafted()
-    order = Order { ..first, id: start_sail(first.sam, first.boat_id, "Jib", :standard(:blank)) }
+    order = blank_draft()
     remove(order, add_named(order, "Luff"))
     id = add_named(order, "Foot")
-    order.sam.send(Server.orders.send(order.seen()))
+    send_sheet(order)
     expect remove(order, id) fails e and e.message.contains("at least one")
   })
 }
@@ -250,11 +248,7 @@ test "the largest sheet can be measured, signed off and cut, and its ticket has 
     with scenarios, test_tabs {
   set_time_limit(5m)
   play(() => {
-    first = drafted()
-    order = Order {
-      ..first,
-      id: start_sail(first.sam, first.boat_id, "Square rig", :standard(:blank)),
-    }
+    order = blank_draft()
 
     wide = "🌊"
     measurements = List.filled_by(100, at => Measurement {
@@ -269,7 +263,7 @@ test "the largest sheet can be measured, signed off and cut, and its ticket has 
     for _ in 0..100 { add_terms(order, List.filled_by(99, at => at + 1), 100) }
     expect add_terms(order, [1], 2) fails e and e.message == "A sheet has room for 100 checks."
 
-    order.sam.send(Server.orders.send(order.seen()))
+    send_sheet(order)
     _ = order.sam.send(Server.account.rename(Edit.of("Sam", wide.repeat(100))))
 
     // Every number is outside its range, and is accepted with the longest reason.
@@ -300,8 +294,7 @@ test "the largest sheet can be measured, signed off and cut, and its ticket has 
 
 test "a sailmaker writes a sheet from nothing" with scenarios, test_tabs {
   play(() => {
-    first = drafted()
-    order = Order { ..first, id: start_sail(first.sam, first.boat_id, "Cover", :standard(:blank)) }
+    order = blank_draft()
     tab = order.sam.open_tab("/sails/{order.id}")
     expect tab.is_disabled("Add a check")
     for name in ["Fore", "Aft", "Whole", "Width"] {
@@ -505,7 +498,7 @@ test "a range isn't saved over another's change, or under another name" with sce
   play(() => {
     order = sent()
     seen = expectation(order, luff)
-    if each(true, false) { make(order, :give_range) } else { swap_luff_and_leech(order) }
+    if each(true, false) { edit_sheet(order, :give_range) } else { swap_luff_and_leech(order) }
     range = LengthRange { shortest: 10_000, longest: 11_000 }
     expect order.sam.send(Server.sheets.set_range(order.id, seen, range)) fails e
       and e.code == "changed_elsewhere"
@@ -515,13 +508,13 @@ test "a range isn't saved over another's change, or under another name" with sce
 test "a copied sheet keeps its ranges, at the nearest marks that are lengths" with scenarios {
   play(() => {
     tern = sent()
-    make(tern, :give_range)
+    edit_sheet(tern, :give_range)
     boat_id = tern.ann.send(Server.boats.add(BoatDetails { ..boat_named("Auk"), tape: :imperial }))
     auk = Order { ..tern, boat_id, id: start_sail(tern.sam, boat_id, "Main", :copy_of(tern.id)) }
     expect shown_range(auk, luff) == "33 ft 7 9/16 in to 34 ft 3 7/16 in"
 
     give_range(auk, luff, 30 * 192, 700 * 192)
-    back = Order { ..tern, id: start_sail(tern.sam, tern.boat_id, "Spare", :copy_of(auk.id)) }
+    back = another_sail(tern, "Spare", :copy_of(auk.id))
     expect shown_range(back, luff) == "9.144 m to 200.000 m" and sheet_of(back).ranges.size == 1
   })
 }
@@ -578,7 +571,7 @@ test "a sailmaker is stopped once if the range changes while they type" with sce
     order = sent()
     tab = order.sam.open_tab("/sails/{order.id}?tab=sheet")
     tab.click("Range of Luff")
-    make(order, :give_range)
+    edit_sheet(order, :give_range)
     wait(each(0s, 15s))
     type_range(tab, "10", "11")
     expect shown_range(order, luff) == "10.250 m to 10.450 m"
@@ -593,7 +586,7 @@ test "each of the editor's dialogs has Save in view on a laptop" with scenarios,
   play(() => {
     order = sent(each(Units.all))
     enter(order, luff, 10_350)
-    make(order, :give_range)
+    edit_sheet(order, :give_range)
     tab = order.sam.open_tab("/sails/{order.id}?tab=sheet")
     tab.resize(1_280, 600)  // what a browser leaves of a small laptop's screen
     for opener in [

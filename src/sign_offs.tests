@@ -3,15 +3,15 @@ import test_tabs { css }
 import server/scenarios { becomes_true, kill, move_clock, start, wait }
 import ./account { joined }
 import ./boats { BoatDetails }
-import ./history
 import ./main { play }
 import ./measuring
 import ./orders
 import ./people { invited }
 import ./sail { SailDetails }
 import ./scenes {
-  add_named, add_terms, drafted, enter, enter_all, fits, luff, mailed_by, mark_as_cut, measured,
-  number, Order, reading, rename_everything, reword, sign, signed_off, swap_luff_and_leech, write,
+  add_named, add_terms, clear_number, drafted, enter, enter_all, fits, luff, mailed_by, mark_as_cut,
+  measured, number, Order, reading, rename_everything, reword, send_sheet, sign, signed_off,
+  swap_luff_and_leech, take_back_sign_off, write_to_loft, write_to_owner,
 }
 
 test "nobody signs off with a check failing or a number missing" with scenarios {
@@ -19,7 +19,7 @@ test "nobody signs off with a check failing or a number missing" with scenarios 
     order = measured()
     enter(order, luff, 10_371)
     expect sign(order) fails e and e.message.contains("every check passes")
-    order.ann.send(Server.measuring.clear(reading(order, luff)))
+    clear_number(order, luff)
     expect sign(order) fails e and e.message.contains("every measurement is in")
     enter(order, luff, 10_370)
     sign(order)
@@ -36,7 +36,7 @@ test "only the owner signs off or takes it back, and only a sailmaker cuts" with
     sign(order)
     expect order.sam.send(Server.sign_offs.take_back(order.seen())) fails e and e.kind is :forbidden
     expect order.ann.send(Server.sign_offs.mark_cut(order.seen())) fails e and e.kind is :forbidden
-    order.ann.send(Server.sign_offs.take_back(order.seen()))
+    take_back_sign_off(order)
     expect mark_as_cut(order) fails e and e.message.contains("aren't signed off")
   })
 }
@@ -60,7 +60,7 @@ test "clearing a number withdraws the sign-off, but renaming the sail doesn't" w
     renaming = calls.Edit.of(order.shown().details, SailDetails { name: "Racing main" })
     _ = order.sam.send(Server.orders.update(order.id, renaming))
     expect order.status() is :signed
-    order.ann.send(Server.measuring.clear(reading(order, luff)))
+    clear_number(order, luff)
     expect order.status() is :measuring
   })
 }
@@ -91,7 +91,7 @@ test "once a sail is cut, every change is refused, even after a restart" with sc
     start([])
     refusal = "This sail has been cut, so nothing about it can change."
     expect enter(order, luff, 10_351) fails e and e.message == refusal
-    expect order.ann.send(Server.sign_offs.take_back(order.seen())) fails e and e.message == refusal
+    expect take_back_sign_off(order) fails e and e.message == refusal
     expect order.sam.send(Server.orders.cancel(order.seen())) fails e and e.message == refusal
     expect mark_as_cut(order) fails e and e.message == refusal
   })
@@ -271,14 +271,14 @@ test "the review before cutting shows what the owner has written, and doesn't st
     with scenarios, test_tabs {
   play(() => {
     order = signed_off()
-    write(order, "Thanks")
+    write_to_loft(order, "Thanks")
     wait(50m)
-    write(order, "Don't cut yet")
+    write_to_loft(order, "Don't cut yet")
     tab = order.sam.open_tab("/sails/{order.id}")
     tab.click("Review and cut")
     expect tab.texts(css("dialog blockquote")) == ["Don't cut yet", "Thanks"]
 
-    write(order, "Go ahead after all")
+    write_to_loft(order, "Go ahead after all")
     wait(5s)
     expect tab.texts(css("dialog blockquote")) == ["Go ahead after all", "Don't cut yet", "Thanks"]
     expect tab.is_visible("Read the owner's 3 messages above before you cut.")
@@ -291,13 +291,14 @@ test "the review leaves out the loft's messages, and those from before the sign-
     with scenarios, test_tabs {
   play(() => {
     order = signed_off()
-    write(order, "Wait")
-    order.ann.send(Server.sign_offs.take_back(order.seen()))
+    write_to_loft(order, "Wait")
+    take_back_sign_off(order)
     wait(30s)
-    expect mailed_by(() => for text in ["New boom?", "No, the old one."] { write(order, text) })
-      == ["sam"]
+    expect mailed_by(
+      () => for text in ["New boom?", "No, the old one."] { write_to_loft(order, text) }
+    ) == ["sam"]
     sign(order)
-    order.sam.send(Server.history.write(order.id, "Cutting tomorrow"))
+    write_to_owner(order, "Cutting tomorrow")
     tab = order.sam.open_tab("/sails/{order.id}")
     tab.click("Review and cut")
     expect tab.count(css("dialog blockquote")) == 0
@@ -312,7 +313,7 @@ test "the review is up to date when it opens, even if the screen was behind"
     tab = order.sam.open_tab("/sails/{order.id}")
     tab.set_network(:late_reply(20s), only: "/_calls/live")
     for text in ["Thanks", "Don't cut yet"] {
-      write(order, text)
+      write_to_loft(order, text)
       wait(2s)
     }
 
@@ -348,16 +349,12 @@ test "whatever has passed between them, the loft is mailed and shown all since t
         :ann_writes(count) => {
           texts = List.filled_by(count, n => "Note {at}.{n}")
           mails = if is_signed { count } else if last_writer == "ann" { 0 } else { 1 }
-          expect mailed_by(() => for text in texts { write(order, text) }).size == mails
+          expect mailed_by(() => for text in texts { write_to_loft(order, text) }).size == mails
           unheard = texts.reversed() + unheard
           last_writer = "ann"
         }
         :sam_writes(count) => {
-          mailed = mailed_by(
-            () => for _ in 0..count {
-              order.sam.send(Server.history.write(order.id, "From the loft"))
-            }
-          )
+          mailed = mailed_by(() => for _ in 0..count { write_to_owner(order, "From the loft") })
 
           expect mailed.size == if last_writer == "sam" { 0 } else { 1 }
           last_writer = "sam"
@@ -367,7 +364,7 @@ test "whatever has passed between them, the loft is mailed and shown all since t
           (is_signed, unheard, last_writer) = (true, [], "")
         }
         :take_back if is_signed => {
-          order.ann.send(Server.sign_offs.take_back(order.seen()))
+          take_back_sign_off(order)
           (is_signed, last_writer) = (false, "")
         }
         :sam_edits => {
@@ -433,7 +430,7 @@ test "the widest names leave every length in view, from measuring to the printed
     _ = order.ann.send(Server.boats.update(order.boat_id, boat_edit))
     _ = order.sam.send(Server.orders.update(order.id, calls.Edit.of(sail, SailDetails { name })))
     _ = order.ann.send(Server.account.rename(calls.Edit.of("Ann", name)))
-    order.sam.send(Server.orders.send(order.seen()))
+    send_sheet(order)
     enter_all(order)
     long = add_named(order, name)
     add_terms(order, [luff], long, :fits_within)
