@@ -1,10 +1,11 @@
 // The measurement in hand stays there while the owner's eyes are on the tape.
 import calls { Seen }
-import test_tabs { BrowserTab, css }
+import test_tabs { BrowserTab, css, open_tab }
 import server/scenarios { wait }
 import ../share/length { Length }
 import ../share/rig { Span }
 import ../share/sheet { MeasurementDetails }
+import ./account { sign_in_by_form }
 import ./main { play }
 import ./scenes {
   add_named, add_terms, another_sail, answer, asked_for, blank_draft, clear_number, details_of,
@@ -160,6 +161,43 @@ test "each sail has its own measurement in hand, and a sailmaker's look isn't ke
       tab.back()
       expect asked_for(tab)[1] == kept
     }
+  })
+}
+
+test "an owner who signs out and in again starts with what's needed first"
+    with scenarios, test_tabs {
+  play(() => {
+    order = sent()
+    tab = open_tab("/sails/{order.id}")
+    sign_in_by_form(tab, "ann", "a-password")
+    tab.click(css(".name", text: "Foot"))
+    expect asked_for(tab) == ["To measure", "Foot"]
+    tab.click("Sign out")
+    sign_in_by_form(tab, "ann", "a-password")
+    tab.click("Measure: Mainsail")
+    expect asked_for(tab) == ["To measure", "Masthead to deck"]
+  })
+}
+
+test "a sailmaker's screen follows the owner until he picks a measurement"
+    with scenarios, test_tabs {
+  play(() => {
+    order = sent()
+    reef = add_named(order, "Reef")
+    tab = order.sam.open_tab("/sails/{order.id}")
+    enter(order, masthead, 11_450)
+    wait(15s)
+    expect asked_for(tab) == ["To measure", "Luff"]
+    tab.click(css(".name", text: "Reef"))
+    enter(order, luff, 10_350)
+    wait(15s)
+    expect asked_for(tab) == ["To measure", "Reef"]
+
+    remove(order, reef)
+    wait(15s)
+    expect tab.is_visible("That measurement has been removed from the sheet.")
+    tab.click("Go on to what's needed next")
+    expect asked_for(tab) == ["To measure", "Leech"] and not tab.is_visible("Meters")
   })
 }
 

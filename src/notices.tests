@@ -6,9 +6,9 @@ import ./orders
 import ./people { id_of, invited }
 import ./scenes {
   accept, accepted_and_signed, backstay, drafted, edit_sheet, enter, enter_all, give_range,
-  is_marked, leech, luff, mail_to, mailed_by, mark_as_cut, measured, measured_short, number, Order,
-  remove_range, rename, request, reword, send_sheet, sent, sign, start_sail, take_back_sign_off,
-  unaccept, with_ranges, write_to_loft, write_to_owner,
+  is_marked, leech, luff, mail_to, mailed_by, mark_as_cut, masthead, measured, measured_short,
+  number, Order, remove_range, rename, request, reword, send_sheet, sent, sign, start_sail,
+  take_back_sign_off, unaccept, with_ranges, write_to_loft, write_to_owner,
 }
 import ./sign_offs
 
@@ -46,6 +46,21 @@ test "a run of messages sends one mail, and another after an hour" with scenario
     wait(1h)
     write_to_loft(order, "Anyone?")
     expect mail_to("sam", since).size == 2
+  })
+}
+
+test "anything else that happens between two messages starts a new run" with scenarios {
+  play(() => {
+    order = sent()
+    wait(30s)
+
+    // Each `mailed_by` takes half a minute.
+    expect mailed_by(() => write_to_loft(order, "One")) == ["sam"]
+    wait(30s)
+    expect mailed_by(() => write_to_loft(order, "Two")).is_empty()
+    expect mailed_by(() => enter(order, masthead, 11_450)).is_empty()
+    expect mailed_by(() => write_to_loft(order, "Three")) == ["sam"]
+    expect mailed_by(() => write_to_loft(order, "Four")).is_empty()
   })
 }
 
@@ -311,6 +326,21 @@ test "the sailmaker is mailed when a close reading ends an acceptance" with scen
       "Ann has got the same unexpected number twice for “Mainsail”, for Tern.",
       "Ann has made a change that withdraws the sign-off of “Mainsail”, for Tern.",
     ]
+  })
+}
+
+test "a range that makes it the loft's turn mails nobody, and its removal mails the owner"
+    with scenarios {
+  play(() => {
+    order = measured()
+    for _ in 0..2 { enter(order, luff, 10_530) }
+    expect is_marked(order, luff)
+    wait(30s)
+    expect mailed_by(() => give_range(order, luff, 10_250, 10_450)).is_empty()
+    expect order.status() is :deciding
+    expect mailed_by(() => enter(order, luff, 10_528)).is_empty()
+    expect mailed_by(() => remove_range(order, luff)) == ["ann"]
+    expect is_marked(order, luff) and order.status() is :failing
   })
 }
 

@@ -566,6 +566,37 @@ test "a range in feet and inches starts from what's saved" with scenarios, test_
   })
 }
 
+test "a range that's typed in inches alone comes back in feet and inches"
+    with scenarios, test_tabs {
+  play(() => {
+    order = sent(:imperial)
+    tab = order.sam.open_tab("/sails/{order.id}?tab=sheet")
+    tab.click("Range of Luff")
+    tab.type("Shortest: Inches", "11")
+    tab.type("Shortest: Fraction of an inch", "15")
+    tab.type("Longest: Inches", "450")
+    tab.click("Save")
+    expect tab.texts(css(".range")) == ["Expected 11 15/16 in to 37 ft 6 in"]
+
+    tab.click("Range of Luff")
+    fields = ["Feet", "Inches", "Fraction of an inch"]
+    expect fields.map(it => tab.value("Shortest: {it}")) == ["0", "11", "15"]
+    expect fields.map(it => tab.value("Longest: {it}")) == ["37", "6", "0"]
+  })
+}
+
+test "a range in meters comes back with a point and three decimals" with scenarios, test_tabs {
+  play(() => {
+    order = sent()
+    tab = order.sam.open_tab("/sails/{order.id}?tab=sheet")
+    tab.click("Range of Luff")
+    type_range(tab, ",045", "200")
+    expect tab.texts(css(".range")) == ["Expected 0.045 m to 200.000 m"]
+    tab.click("Range of Luff")
+    expect tab.value("Shortest: Meters") == "0.045" and tab.value("Longest: Meters") == "200.000"
+  })
+}
+
 test "a sailmaker is stopped once if the range changes while they type" with scenarios, test_tabs {
   play(() => {
     order = sent()

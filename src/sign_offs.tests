@@ -9,9 +9,9 @@ import ./orders
 import ./people { invited }
 import ./sail { SailDetails }
 import ./scenes {
-  add_named, add_terms, clear_number, drafted, enter, enter_all, fits, luff, mailed_by, mark_as_cut,
-  measured, number, Order, reading, rename_everything, reword, send_sheet, sign, signed_off,
-  swap_luff_and_leech, take_back_sign_off, write_to_loft, write_to_owner,
+  add_named, add_terms, asked_for, clear_number, drafted, enter, enter_all, fits, luff, mailed_by,
+  mark_as_cut, measured, number, Order, reading, rename_everything, reword, send_sheet, sign,
+  signed_off, swap_luff_and_leech, take_back_sign_off, write_to_loft, write_to_owner,
 }
 
 test "nobody signs off with a check failing or a number missing" with scenarios {
@@ -216,6 +216,25 @@ test "an owner is asked before a new number withdraws their sign-off" with scena
     tab.click("Sign off these numbers")
     tab.click("Take back my sign-off")
     expect order.status() is :agreed
+  })
+}
+
+test "an owner is asked before clearing a number withdraws it too" with scenarios, test_tabs {
+  play(() => {
+    order = signed_off()
+    wait(30s)
+    tab = order.ann.open_tab("/sails/{order.id}")
+    tab.click(css(".name", text: "Foot"))
+    tab.click("Clear the number")
+    expect tab.is_visible("Withdraw your sign-off?")
+    tab.click("Cancel")
+    expect tab.texts(css(".length"))[4] == "3.280 m" and order.status() is :signed
+
+    tab.click("Clear the number")
+    expect mailed_by(() => tab.click("Change the number")) == ["sam"]
+    expect tab.is_visible("Being measured") and asked_for(tab) == ["To measure", "Foot"]
+    tab.click("Messages and history")
+    expect tab.texts(css(".event"))[..2] == ["Ann withdrew the sign-off.", "Ann cleared Foot."]
   })
 }
 

@@ -97,6 +97,21 @@ test "a slow save doesn't take away a measurement that the owner has come back t
   })
 }
 
+test "a reload during a slow save leaves that measurement in hand" with scenarios, test_tabs {
+  play(() => {
+    order = sent()
+    tab = order.ann.open_tab("/sails/{order.id}")
+    tab.set_network(:late_reply(3s))
+    answer(tab, "11.45")
+    tab.reload()
+    wait(15s)
+    expect asked_for(tab) == ["Measured", "Masthead to deck"] and tab.value("Meters") == ""
+    expect tab.texts(css(".so-far")) == ["It stands at 11.450 m."]
+    tab.click("Go on to what's needed next")
+    expect asked_for(tab) == ["To measure", "Luff"]
+  })
+}
+
 // What an owner may put in the form that's waiting, and what they may do after that.
 type Intrusion = keys | keys_and_enter | keys_in_next_field | pasted | fraction
 type Intrusions = List<Intrusion> where 1 <= it.size <= 3
