@@ -5,9 +5,9 @@ import ../share/checking { is_unexpected }
 import ../share/sheet { Acceptance, Finding, Reason }
 import ./access
 import ./account { name_of }
-import ./history { save_sail }
 import ./sail { Sail }
 import ./sail_rules
+import ./saving { save_sail }
 import ./state { State }
 
 export mutation give(

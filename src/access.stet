@@ -92,6 +92,11 @@ pub fn sail(db: State, user: User, id: Str, action: SailAction) -> Sail {
   saved
 }
 
+// For a sail that the caller has already been let in to.
+pub fn owner_of(db: State, sail_id: Str) -> Text {
+  db.sails.get(sail_id)?.owner else panic("this sail has just been found")
+}
+
 // For claims about a sail's row.
 pub spec fn saved_sail(db: State, user: User, id: Str) -> Sail? { open(user, try db.sails.row(id)) }
 

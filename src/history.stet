@@ -5,7 +5,6 @@ import ./access
 import ./account
 import ./event { Event, Happening, Message }
 import ./notices
-import ./sail { Sail }
 import ./state { State }
 
 // Anyone may take any name, so only `is_by_owner` tells which side an entry is from.
@@ -25,7 +24,7 @@ export query latest(user: User, db: State, sail_id: Text, count: u16) -> History
   }
 
   found = access.events(db, user, sail_id, Int(count) + 1)
-  owner_id = owner_of(db, sail_id)
+  owner_id = access.owner_of(db, sail_id)
   events = found[..min(found.size, Int(count))].map(((id, saved)) => ShownEvent {
     id,
     at: saved.at,
@@ -41,7 +40,7 @@ export mutation write(user: User, edit db: State, edit tx: Tx, sail_id: Text, te
   about = access.sail(db, user, sail_id, :discuss)
 
   // Any of these could be "Don't cut yet".
-  may_stop_a_cut = about.stage is :signed(_) and user.id == owner_of(db, sail_id)
+  may_stop_a_cut = about.stage is :signed(_) and user.id == access.owner_of(db, sail_id)
   if may_stop_a_cut or not has_just_written(db, user, sail_id, tx.now) {
     notices.queue(db, edit tx, sail_id, about, :message)
   }
@@ -56,24 +55,8 @@ fn has_just_written(db: State, user: User, sail_id: Str, now: Moment) -> Bool {
   )
 }
 
-// Every change to a sail is saved by this, which also records it and mails whoever should know.
-pub fn save_sail(edit db: State, edit tx: Tx, id: Str, was: Sail, now: Sail) {
-  for what in event.happenings(was, now) {
-    record(edit db, edit tx, id, what)
-    if notices.news_of(what) is some(news) { notices.queue(db, edit tx, id, now, news) }
-  }
-
-  owner_id = owner_of(db, id)
-  notices.queue_turn(db, edit tx, id, was, now, tx.user_id == owner_id)
-  db.sails.put(id, Private(owner_id, now))
-}
-
-fn record(edit db: State, edit tx: Tx, sail_id: Str, what: Happening) {
+pub fn record(edit db: State, edit tx: Tx, sail_id: Str, what: Happening) {
   author = account.name_of(db, tx.user_id)
   happened = Event { at: tx.now, author_id: tx.user_id, what, author }
-  db.events.insert((sail_id, tx.new_id()), Private(owner_of(db, sail_id), happened))
-}
-
-fn owner_of(db: State, sail_id: Str) -> Text {
-  db.sails.get(sail_id)?.owner else panic("access.stet has just found this sail")
+  db.events.insert((sail_id, tx.new_id()), Private(access.owner_of(db, sail_id), happened))
 }

@@ -5,8 +5,8 @@ import ../share/asking { failures }
 import ../share/length { Length }
 import ../share/sheet { Measurement }
 import ./access
-import ./history { save_sail }
 import ./sail { Sail }
+import ./saving { save_sail }
 import ./state { State }
 
 // A measurement and its number, as the owner saw them. So a number can't be saved for something

@@ -1,14 +1,12 @@
 // How a sailmaker starts a sail, sends its sheet to the owner, or cancels it.
 import calls { Edit, Seen }
 import server/backend { Staff, Tx, User }
-import server/private_rows { Private }
 import ../share/length { Units }
 import ../share/sheet { Sheet, Survey }
 import ./access
-import ./history { save_sail }
-import ./notices
 import ./sail { Sail, SailDetails }
 import ./sails { Snapshot }
+import ./saving { add_draft, remove_sail, save_sail }
 import ./standard_sheets { StandardSheet }
 import ./state { State }
 
@@ -26,10 +24,8 @@ export mutation start(
   user = User.of_staff(staff)
   its_boat = access.boat(db, user, boat_id)
   first_sheet = sheet_from(db, user, source, its_boat.details.tape)
-  id = tx.new_id()
   draft = Sail { boat_id, sailmaker_id: staff.id, details, survey: Survey { sheet: first_sheet } }
-  db.sails.insert(id, Private(its_boat.owner_id, draft))
-  id
+  add_draft(edit db, edit tx, its_boat.owner_id, draft)
 }
 
 fn sheet_from(db: State, user: User, source: Source, units: Units) -> Sheet {
@@ -77,7 +73,5 @@ export mutation cancel(staff: Staff, edit db: State, edit tx: Tx, seen: Seen<Sna
   id = seen.value.id
   saved = access.managed_sail(db, staff, id)
   seen.check_unchanged(Snapshot(id, saved))
-  if saved.stage is not :draft { notices.queue(db, edit tx, id, saved, :canceled) }
-  db.sails.remove(id)
-  for key in db.events.all().under(id).keys() { db.events.remove(key) }
+  remove_sail(edit db, edit tx, id, saved)
 }

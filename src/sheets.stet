@@ -4,8 +4,8 @@ import server/backend { Staff, Tx }
 import ../share/length { LengthRange }
 import ../share/sheet { Check, CheckDetails, max_rows, Measurement, MeasurementDetails, Sheet }
 import ./access
-import ./history { save_sail }
 import ./sail { Sail }
+import ./saving { save_sail }
 import ./state { State }
 
 // ## Measurements

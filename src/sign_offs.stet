@@ -4,10 +4,10 @@ import server/backend { Staff, Tx, User }
 import ../share/checking { agrees }
 import ./access
 import ./account { name_of }
-import ./history { save_sail }
 import ./sail { CutNames, Cutting, Sail, SignOff }
 import ./sail_rules
 import ./sails { Snapshot }
+import ./saving { save_sail }
 import ./state { State }
 
 export mutation give(user: User, edit db: State, edit tx: Tx, seen: Seen<Snapshot>) {
