@@ -38,21 +38,8 @@ export query latest(user: User, db: State, sail_id: Text, count: u16) -> History
 
 export mutation write(user: User, edit db: State, edit tx: Tx, sail_id: Text, text: Message) {
   about = access.sail(db, user, sail_id, :discuss)
-
-  // Any of these could be "Don't cut yet".
-  may_stop_a_cut = about.stage is :signed(_) and user.id == access.owner_of(db, sail_id)
-  if may_stop_a_cut or not has_just_written(db, user, sail_id, tx.now) {
-    notices.queue(db, edit tx, sail_id, about, :message)
-  }
-
+  notices.on_message(db, edit tx, user, sail_id, about)
   record(edit db, edit tx, sail_id, :message(text))
-}
-
-// Any other run of messages needs only one mail.
-fn has_just_written(db: State, user: User, sail_id: Str, now: Moment) -> Bool {
-  access.events(db, user, sail_id, 1).any(
-    ((_, last)) => last.what is :message(_) and last.author_id == user.id and now - last.at < 1h
-  )
 }
 
 pub fn record(edit db: State, edit tx: Tx, sail_id: Str, what: Happening) {

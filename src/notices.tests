@@ -11,6 +11,7 @@ import ./scenes {
   take_back_sign_off, unaccept, with_ranges, write_to_loft, write_to_owner,
 }
 import ./sign_offs
+import ./state { state_with_namesakes }
 
 test "each side is mailed when it's their turn" with scenarios {
   play(() => {
@@ -249,6 +250,21 @@ test "mail for an owner who is disabled goes to nobody else" with scenarios {
     disable(order, "ann")
     expect mailed_by(() => write_to_owner(order, "Hello?")).is_empty()
   })
+}
+
+test "a waiting mail that doesn't say whose action it reports is taken for the owner's" {
+  db = state_with_namesakes()
+  waiting = Notice {
+    recipient_id: "sam",
+    is_for_loft: true,
+    news: :signed,
+    text: "",
+    sail_id: "main",
+  }
+
+  expect actor_of(db, waiting) == "ann"
+  expect actor_of(db, Notice { ..waiting, sail_id: "canceled" }) is none
+  expect actor_of(db, Notice { ..waiting, sail_id: "canceled", actor_id: "ann" }) == "ann"
 }
 
 // ## When it's the loft's turn to decide

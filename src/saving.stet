@@ -18,19 +18,17 @@ pub fn add_draft(edit db: State, edit tx: Tx, owner_id: Str, draft: Sail) -> Tex
 
 // Saves a change to a sail, records it in the history, and mails whoever should know.
 pub fn save_sail(edit db: State, edit tx: Tx, id: Str, was: Sail, now: Sail) {
-  for what in event.happenings(was, now) {
-    history.record(edit db, edit tx, id, what)
-    if notices.news_of(what) is some(news) { notices.queue(db, edit tx, id, now, news) }
-  }
+  happenings = event.happenings(was, now)
+  for what in happenings { history.record(edit db, edit tx, id, what) }
 
   owner_id = access.owner_of(db, id)
-  notices.queue_turn(db, edit tx, id, was, now, tx.user_id == owner_id)
+  notices.on_change(db, edit tx, id, was, now, happenings, is_by_owner: tx.user_id == owner_id)
   db.sails.put(id, Private(owner_id, now))
 }
 
 // Its history goes with it.
 pub fn remove_sail(edit db: State, edit tx: Tx, id: Str, saved: Sail) {
-  if saved.stage is not :draft { notices.queue(db, edit tx, id, saved, :canceled) }
+  notices.on_cancellation(db, edit tx, id, saved)
   db.sails.remove(id)
   for key in db.events.all().under(id).keys() { db.events.remove(key) }
 }
