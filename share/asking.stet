@@ -1,6 +1,7 @@
 // Which measurement to ask the owner for next.
 import ./checking { breaks_range, is_unexpected, judge }
-import ./sheet { CheckDetails, Survey }
+import ./sheet { CheckDetails }
+import ./survey { Survey }
 
 // Each has the id of a measurement.
 pub type Request = measure_again(Int) | measure(Int)

@@ -1,6 +1,7 @@
 // Whether the numbers agree. The server decides by this, and the page shows its working.
 import ./length { Length }
-import ./sheet { CheckDetails, CheckKind, Numbers, Survey }
+import ./sheet { CheckDetails, CheckKind }
+import ./survey { Numbers, Survey }
 
 // What a check's parts come to, and what its whole was measured as.
 pub data Comparison { expected: Size, measured: Length }

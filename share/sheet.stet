@@ -1,6 +1,6 @@
 // A sail's sheet is the sailmaker's list of what to measure, and of how the numbers should agree.
-import unicode
 import ./length { Length, LengthRange, Units }
+import ./names { name_key }
 import ./rig { Span }
 
 pub type Title = Text
@@ -15,31 +15,6 @@ pub type Tolerance = Int where 0 <= it <= max_tolerance, "Enter a whole number f
 // `span` is where it goes on the drawing of the rig, if anywhere.
 pub data MeasurementDetails { name: Title, instructions: Instructions = "", span: Span? = none }
 pub data Measurement { key id: Int, details: MeasurementDetails }
-
-// Two measurements' names are the same if their keys are. That ignores capitals, how long a run of
-// white space is, and characters that show nothing. Letters that only look alike still differ.
-pub fn name_key(name: Str) -> Text {
-  var shown = ""
-  for letter in name.chars {
-    if letter.is_space() or letter == braille_blank {
-      shown.push(' ')
-    } else if not shows_nothing(letter) {
-      shown.push_char(letter)
-    }
-  }
-
-  unicode.name_key(unicode.words(shown).join(" "))
-}
-
-// Unicode calls this a symbol, but it's drawn as a space.
-const braille_blank: Char = '\u{2800}'
-
-// Browsers also draw nothing for the marks of annotations and embedded objects.
-fn shows_nothing(letter: Char) -> Bool {
-  unicode.is_default_ignorable(letter)
-    or unicode.category(letter) is :control
-    or letter is '\u{fff9}'..='\u{fffc}'
-}
 
 // Whether a number that was taken for one will do for the other. We can't tell a typo from a
 // different length, so any other name, or any other place on the drawing, counts as different.
@@ -183,39 +158,4 @@ pub fn Sheet.in_units(self, units: Units) -> Sheet {
   for id, range in @ranges { converted.ranges[id] = @units.convert_range(range, units) }
 
   converted
-}
-
-// The owner's numbers, by the ids of their measurements.
-pub type Numbers = Map<Int, Length>
-
-pub type Reason = Text
-  where not it.is_blank() and it.char_count() <= 200, "Give a reason of up to 200 characters."
-
-// A sailmaker's word that a number is right, though it's outside its range. It has its own copy of
-// both, so it can't come to mean others. `by` is their name at the time.
-pub data Acceptance { length: Length, range: LengthRange, reason: Reason, by: Text }
-
-// A sheet with the numbers that have been entered on it, and those that the loft has accepted. This
-// is what an owner signs off.
-pub data Survey {
-  sheet: Sheet,
-  numbers: Numbers = Map(),
-  acceptances: Map<Int, Acceptance> = Map(),
-}
-
-// All that a sailmaker goes by when they accept a number, or take that back.
-pub data Finding {
-  measurement: Measurement,
-  length: Length?,
-  range: LengthRange?,
-  acceptance: Acceptance?,
-}
-
-pub fn Survey.finding(self, id: Int) -> Finding? {
-  Finding {
-    measurement: try @sheet.measurement(id),
-    length: @numbers.get(id),
-    range: @sheet.ranges.get(id),
-    acceptance: @acceptances.get(id),
-  }
 }

@@ -2,7 +2,7 @@
 import calls { Seen }
 import server/backend { Staff, Tx }
 import ../share/checking { is_unexpected }
-import ../share/sheet { Acceptance, Finding, Reason }
+import ../share/survey { Acceptance, Finding, Reason }
 import ./access
 import ./account { name_of }
 import ./sail { Sail }

@@ -2,7 +2,7 @@ import tasks
 import test_tabs { css }
 import server/scenarios { wait }
 import ../share/length { Length }
-import ../share/sheet { Survey }
+import ../share/survey { Survey }
 import ./account { signed_in }
 import ./main { play }
 import ./measuring

@@ -3,7 +3,8 @@ import server/access_test { Customer }
 import server/scenarios { anonymous, TestClient }
 import server/two_worlds
 import ../share/rig { Span }
-import ../share/sheet { CheckDetails, Finding, MeasurementDetails, Sheet }
+import ../share/sheet { CheckDetails, MeasurementDetails, Sheet }
+import ../share/survey { Finding }
 import ./acceptances
 import ./account { joined, signed_in }
 import ./boats { boat_named }

@@ -1,7 +1,8 @@
 // What has happened to a sail. Its history is worked out by comparing it before and after each
 // change, so that no mutation has to remember what to record.
 import ../share/length { Length, LengthRange }
-import ../share/sheet { Measurement, Reason, Sheet, Survey }
+import ../share/sheet { Measurement, Sheet }
+import ../share/survey { Reason, Survey }
 import ./sail { Sail }
 
 pub type Message = Text

@@ -2,7 +2,8 @@
 import calls { Edit, Seen }
 import server/backend { Staff, Tx, User }
 import ../share/length { Units }
-import ../share/sheet { Sheet, Survey }
+import ../share/sheet { Sheet }
+import ../share/survey { Survey }
 import ./access
 import ./sail { Sail, SailDetails }
 import ./sails { Snapshot }

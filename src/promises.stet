@@ -4,7 +4,7 @@ import calls { Edit, Seen }
 import server/backend { Staff, Tx, User }
 import server/private_rows { Private }
 import ../share/length { Length, LengthRange }
-import ../share/sheet { Finding, Reason }
+import ../share/survey { Finding, Reason }
 import ./acceptances
 import ./access
 import ./boat { Boat, BoatDetails }

@@ -4,7 +4,8 @@ import server/private_rows { Private }
 import server/store
 import ../share/asking { to_decide }
 import ../share/length { Length }
-import ../share/sheet { Acceptance, Sheet, Survey, Title }
+import ../share/sheet { Sheet, Title }
+import ../share/survey { Acceptance, Survey }
 import ./boat { BoatDetails }
 import ./sail_rules
 

@@ -3,8 +3,8 @@ import time
 import server/backend { User }
 import ../share/asking { Progress }
 import ../share/checking { agrees, breaks_range }
-import ../share/sheet { Survey }
 import ../share/status { Status }
+import ../share/survey { Survey }
 import ./access
 import ./account
 import ./boat { BoatDetails }

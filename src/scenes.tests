@@ -4,8 +4,9 @@ import test_tabs { BrowserTab, css }
 import server/scenarios { Checkpoint, checkpoint, TestClient, wait }
 import ../share/asking { next_request, Request }
 import ../share/length { Length, LengthRange, Units }
-import ../share/sheet { Check, CheckDetails, CheckKind, Finding, MeasurementDetails, Sheet }
+import ../share/sheet { Check, CheckDetails, CheckKind, MeasurementDetails, Sheet }
 import ../share/status { Status }
+import ../share/survey { Finding }
 import ./acceptances
 import ./account { joined }
 import ./boats { BoatDetails, boat_named }

@@ -202,9 +202,13 @@ fn check_terms(edited: Sheet, details: CheckDetails) {
   }
 }
 
-// Saving a form as it was mustn't cost the owner their sign-off.
+// ## Saving
+
 fn save(edit db: State, edit tx: Tx, sail_id: Str, saved: Sail, edited: Sheet) {
+  // Saving a form as it was mustn't cost the owner their sign-off.
   if edited == saved.survey.sheet { return }
+
+  // Every edit comes through here, so none can give the ticket two rows with one name.
   if edited.repeated_name(saved.survey.sheet.measurements) is not none {
     fail calls.invalid("Another measurement has that name.", field: "name")
   }

@@ -5,7 +5,7 @@ import server/backend
 import server/saved_state
 import server/scenarios { wait }
 import ../share/length { Length, Units }
-import ../share/sheet { Finding }
+import ../share/survey { Finding }
 import ./acceptances
 import ./account { joined }
 import ./boats { BoatDetails, boat_named }

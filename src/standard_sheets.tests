@@ -1,6 +1,6 @@
 import ../share/asking { next_request }
 import ../share/checking { agrees, numbers_of }
-import ../share/sheet { Survey }
+import ../share/survey { Survey }
 
 // The true lengths of a 32-foot sloop, in the order of the mainsail's sheet.
 pub const true_mainsail = [11_450, 10_350, 10_860, 1_100, 3_280, 170, 3_450, 4_020]

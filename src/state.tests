@@ -4,7 +4,8 @@ import server/backend
 import ../share/checking { check_of, survey_of }
 import ../share/length { Length, LengthRange, Units }
 import ../share/rig { Span }
-import ../share/sheet { Acceptance, Measurement, MeasurementDetails, Survey }
+import ../share/sheet { Measurement, MeasurementDetails }
+import ../share/survey { Acceptance, Survey }
 import ./boat { BoatDetails }
 import ./history
 import ./sail { CutNames, Cutting, SailDetails, SignOff, Stage }

@@ -2,7 +2,7 @@
 import calls
 import widgets/dialog
 import ../../share/length { Units }
-import ../../share/sheet { Finding }
+import ../../share/survey { Finding }
 import ../../src/acceptances
 import ../../src/sails { ShownSail }
 import ./layout { Field, FormButtons }

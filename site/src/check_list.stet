@@ -2,7 +2,8 @@
 import icons { Icon }
 import ../../share/checking { Comparison, judge, Verdict }
 import ../../share/length { Units }
-import ../../share/sheet { Check, CheckDetails, Sheet, Survey }
+import ../../share/sheet { Check, CheckDetails, Sheet }
+import ../../share/survey { Survey }
 
 table rank(verdict: Verdict) -> Int {
   :disagrees(_) => 0

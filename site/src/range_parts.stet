@@ -1,6 +1,6 @@
 // How a number compares with the range that the loft expects.
 import ../../share/checking { is_unexpected }
-import ../../share/sheet { Acceptance, Survey }
+import ../../share/survey { Acceptance, Survey }
 
 // Gives "The loft expects 10.250 m to 10.450 m. It's 200 mm under." A range could lead the owner's
 // reading, so this is none until there's a number.

@@ -4,7 +4,8 @@ import icons { Icon }
 import extra/sortable { Sortable }
 import widgets/dialog
 import ../../share/length { Length }
-import ../../share/sheet { Check, Measurement, Numbers, Sheet }
+import ../../share/sheet { Check, Measurement, Sheet }
+import ../../share/survey { Numbers }
 import ../../src/sails { ShownSail }
 import ../../src/sheets { Expectation }
 import ./check_forms { EditCheckDialog, NewCheckDialog }

@@ -4,7 +4,8 @@ import json { Json }
 import page
 import storage
 import ../../share/asking { check_failures, failures, next_request, progress, to_decide }
-import ../../share/sheet { Measurement, Survey }
+import ../../share/sheet { Measurement }
+import ../../share/survey { Survey }
 import ../../src/measuring { Reading }
 import ../../src/sails { ShownSail }
 import ./acceptance_forms { UnacceptButton }

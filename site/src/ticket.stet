@@ -3,7 +3,8 @@ import fields
 import icons { Icon }
 import locale
 import extra/data_table
-import ../../share/sheet { max_rows, Survey }
+import ../../share/sheet { max_rows }
+import ../../share/survey { Survey }
 import ../../src/sails { ShownSail }
 import ./range_parts { AcceptedNumbers }
 
