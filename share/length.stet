@@ -29,7 +29,8 @@ pub data LengthRange { shortest: Length, longest: Length } where shortest <= lon
 
 pub fn LengthRange.has(self, length: Length) -> Bool { @shortest <= length <= @longest }
 
-const steps_per_inch = 16
+const steps_per_meter = 1000
+pub const steps_per_inch = 16
 const steps_per_foot = 12 * steps_per_inch
 
 // A sixteenth of an inch is exactly 127/80 mm. This rounds, so it's never for an owner's number.
@@ -51,22 +52,32 @@ const tie = "\u{a0}"
 
 // Gives "12.450 m" or "40 ft 10 1/4 in".
 pub fn Units.show(self, steps: Size) -> Text {
-  if self is :metric { return "{steps / 1000}.{(steps % 1000).zero_pad(3)}{tie}m" }
-  if steps < steps_per_foot { return show_inches(steps) }
-  "{steps / steps_per_foot}{tie}ft{tie}{show_inches(steps % steps_per_foot)}"
+  if self is :metric { return "{write_meters(steps)}{tie}m" }
+  (feet, inches, sixteenths) = feet_and_inches(steps)
+  rest = show_inches(inches, sixteenths)
+  if feet == 0 { rest } else { "{feet}{tie}ft{tie}{rest}" }
 }
 
 // For a difference or a tolerance, which reads better as "20 mm" than as "0.020 m".
 pub fn Units.show_small(self, steps: Size) -> Text {
-  if self is :metric and steps < 1000 { "{steps}{tie}mm" } else { @show(steps) }
+  if self is :metric and steps < steps_per_meter { "{steps}{tie}mm" } else { @show(steps) }
 }
 
 pub fn Units.show_range(self, range: LengthRange) -> Text {
   "{@show(range.shortest)} to {@show(range.longest)}"
 }
 
-fn show_inches(steps: Size) -> Text {
-  (whole, sixteenths) = (steps / steps_per_inch, steps % steps_per_inch)
+// Gives "12.450", which `read_meters` reads.
+pub fn write_meters(steps: Size) -> Text {
+  "{steps / steps_per_meter}.{(steps % steps_per_meter).zero_pad(3)}"
+}
+
+// Gives the whole feet, the whole inches that are left, and then the sixteenths.
+pub fn feet_and_inches(steps: Size) -> (Int, Int, Int) {
+  (steps / steps_per_foot, steps % steps_per_foot / steps_per_inch, steps % steps_per_inch)
+}
+
+fn show_inches(whole: Int, sixteenths: Int) -> Text {
   if sixteenths == 0 { return "{whole}{tie}in" }
   part = "{fraction(sixteenths)}{tie}in"
   if whole == 0 { part } else { "{whole}{tie}{part}" }
@@ -85,7 +96,7 @@ pub fn read_meters(text: Str) -> Length? {
   decimals = after_point else ""
   if decimals.size > 3 { return none }
   millimeters = try read_count(decimals + "0".repeat(3 - decimals.size))
-  Length.of((try read_count(whole)) * 1000 + millimeters)
+  Length.of((try read_count(whole)) * steps_per_meter + millimeters)
 }
 
 // Some tapes count only inches, so those may be 12 or more if there are no feet.

@@ -36,6 +36,12 @@ test "every length in meters reads back as it's shown" (length: Length) {
   expect read_meters(Units.metric.show(length).replace(tied(" m"), "")) == length
 }
 
+test "every length reads back from the fields that it's put in" (length: Length) {
+  (feet, inches, sixteenths) = feet_and_inches(length)
+  expect read_feet_and_inches("{feet}", "{inches}", sixteenths) == length
+  expect read_meters(write_meters(length)) == length
+}
+
 // Adds up text such as "40 ft 10 1/4 in", in sixteenths, as someone would at the cutting table.
 fn read_off_ticket(shown: Str) -> Int {
   var total = 0, pending = 0

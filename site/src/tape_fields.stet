@@ -1,17 +1,16 @@
 // The fields in which someone types one length, in a sail's units.
 import calls
-import ../../share/length { fraction, Length, read_feet_and_inches, read_meters, Units }
+import ../../share/length {
+  feet_and_inches, fraction, Length, read_feet_and_inches, read_meters, steps_per_inch, Units,
+  write_meters,
+}
 
 // What's in the fields. Only those for the sail's units are drawn.
 pub data Typed { meters: Text = "", feet: Text = "", inches: Text = "", sixteenths: Int = 0 }
 
 fn Typed.of(length: Length) -> Typed {
-  Typed {
-    meters: "{length / 1000}.{(length % 1000).zero_pad(3)}",
-    feet: "{length / 16 / 12}",
-    inches: "{length / 16 % 12}",
-    sixteenths: length % 16,
-  }
+  (feet, inches, sixteenths) = feet_and_inches(length)
+  Typed { meters: write_meters(length), feet: "{feet}", inches: "{inches}", sixteenths }
 }
 
 // `field` is the name of the fields at which a refusal is shown.
@@ -89,7 +88,7 @@ pub view TapeFields(
         aria-label="{@prefix}Fraction of an inch"
       >
         <option value="0">"+ 0"</option>
-        for sixteenths in 1..16 {
+        for sixteenths in 1..steps_per_inch {
           <option value={sixteenths}>"+ {fraction(sixteenths)}"</option>
         }
       </select>
