@@ -7,6 +7,9 @@
   --font-heading: "Iowan Old Style", "Palatino Linotype", Palatino, Charter, Georgia, serif;
   --font-size: 15px;
   --tape: #f5c12e;
+
+  /* A number that's lined up under a heading stays there, whatever font the reader has. */
+  --font-message: ui-monospace, monospace;
 }
 
 .error-page { max-width: 36rem; margin: 3rem auto; padding-inline: 1rem }
@@ -22,6 +25,19 @@ hgroup .badge { margin-inline-end: 0.25rem }
 
 /* A name may be one long word, which mustn't push a length out of view. */
 h1, h2, p, dd, td.wrap, .check { overflow-wrap: anywhere }
+
+/* A message or a reason, in the history or in the review before cutting. */
+blockquote {
+  margin: 0.4rem 0 0;
+  padding: 0.6rem 0.9rem;
+  border: 0;
+  border-radius: var(--radius);
+  background: color-mix(in oklab, var(--primary) 10%, var(--background));
+  color: var(--foreground);
+  white-space: pre-wrap;
+}
+
+blockquote.message { font-family: var(--font-message) }
 
 @media print {
   .no-print { display: none }

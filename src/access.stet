@@ -4,7 +4,7 @@ import calls
 import server/backend { Staff, User }
 import server/private_rows { Private }
 import ./boat { Boat }
-import ./event { Event, SentMessage }
+import ./event { Event }
 import ./roles { Role }
 import ./sail { Sail }
 import ./state { State }
@@ -126,25 +126,4 @@ pub fn events(db: State, user: User, sail_id: Str, count: Size) -> List<(Text, E
     .limit(count)
     .to_list()
     .filter_map(((key, stored)) => some((key.1, copy (try open(user, stored)))))
-}
-
-// The latest messages that a sail's owner has written since they last signed off, with the newest
-// first. This goes by the history's order, since the clock may have been put back.
-pub fn messages_since_sign_off(
-  db: State,
-  user: User,
-  sail_id: Str,
-  count: Size,
-) -> List<SentMessage> {
-  var found = List<SentMessage>()
-  for row in db.events.all().under(sail_id).reversed() {
-    stored = row.value()
-    happened = open(user, stored) else continue
-    if happened.what is :signed or found.size == count { break }
-    if happened.what is :message(text) and happened.author_id == stored.owner {
-      found.push(SentMessage { id: row.key().1, at: happened.at, text })
-    }
-  }
-
-  found
 }

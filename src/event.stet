@@ -8,8 +8,6 @@ import ./sail { Sail }
 pub type Message = Text
   where not it.is_blank() and it.char_count() <= 2_000, "Write a message of up to 2,000 characters."
 
-pub data SentMessage { key id: Text, at: Moment, text: Message }
-
 // Names are copied, since a measurement may later be renamed or removed.
 pub data NumberChange { name: Text, was: Length?, now: Length? }
 

@@ -5,6 +5,7 @@ import ./access
 import ./account
 import ./event { Event, Happening, Message }
 import ./notices
+import ./sail { Sail }
 import ./state { State }
 
 // Anyone may take any name, so only `is_by_owner` tells which side an entry is from.
@@ -46,4 +47,37 @@ pub fn record(edit db: State, edit tx: Tx, sail_id: Str, what: Happening) {
   author = account.name_of(db, tx.user_id)
   happened = Event { at: tx.now, author_id: tx.user_id, what, author }
   db.events.insert((sail_id, tx.new_id()), Private(access.owner_of(db, sail_id), happened))
+}
+
+// ## For the review before cutting
+
+const max_reviewed_messages = 5
+
+pub data SentMessage { key id: Text, at: Moment, text: Message }
+pub data MessagesSinceSignOff { newest: List<SentMessage> = [], has_more: Bool = false }
+
+// What the owner has written since the sign-off that stands, with the newest first. This goes by
+// the history's order, since the clock may have been put back.
+pub fn messages_since_sign_off(
+  db: State,
+  user: User,
+  sail_id: Str,
+  about: Sail,
+) -> MessagesSinceSignOff {
+  if about.stage is not :signed(_) { return MessagesSinceSignOff {} }
+  var newest = List<SentMessage>()
+  for row in db.events.all().under(sail_id).reversed() {
+    stored = row.value()
+    happened = access.open(user, stored) else continue
+    if happened.what is :signed { break }
+    if happened.what is :message(text) and happened.author_id == stored.owner {
+      if newest.size == max_reviewed_messages {
+        return MessagesSinceSignOff { newest, has_more: true }
+      }
+
+      newest.push(SentMessage { id: row.key().1, at: happened.at, text })
+    }
+  }
+
+  MessagesSinceSignOff { newest }
 }

@@ -1,4 +1,5 @@
 // Showing sails, to their owners and to the loft.
+import json { Json }
 import time
 import server/backend { User }
 import ../share/asking { Progress }
@@ -8,7 +9,7 @@ import ../share/survey { Survey }
 import ./access
 import ./account
 import ./boat { BoatDetails }
-import ./event { SentMessage }
+import ./history { MessagesSinceSignOff }
 import ./sail { Sail, SailDetails }
 import ./state { State }
 
@@ -35,12 +36,6 @@ pub fn Snapshot.new(id: Str, saved: Sail) -> Snapshot {
 
 pub data CutNote { at: Moment, by: Text }
 
-const max_late_messages = 5
-
-// What the owner has written since the sign-off that stands, with the newest first. It's no part of
-// the Snapshot, since a message doesn't stop a cut.
-pub data LateMessages { newest: List<SentMessage> = [], has_more: Bool = false }
-
 pub data ShownSail {
   snapshot: Snapshot,
   details: SailDetails,
@@ -51,10 +46,13 @@ pub data ShownSail {
   owner: Text,
   sailmaker: Text,
   cut: CutNote?,
-  late_messages: LateMessages,
+  since_sign_off: MessagesSinceSignOff,  // It's not in the snapshot, since it doesn't stop a cut.
   may_measure: Bool,
   may_manage: Bool,
 }
+
+// A page that was opened before a deploy still reads the name that it knows.
+pub ShownSail is Json { since_sign_off as "late_messages" }
 
 export query list(user: User, db: State) -> List<ListedSail> {
   access.sails(db, user).map(((id, saved)) => listed(db, user, id, saved))
@@ -110,7 +108,7 @@ export query one(user: User, db: State, id: Text) -> ShownSail {
     owner: as_cut?.owner else account.name_of(db, its_boat.owner_id),
     sailmaker: as_cut?.sailmaker else account.name_of(db, saved.sailmaker_id),
     cut: cut_note(db, saved),
-    late_messages: late_messages(db, user, id, saved),
+    since_sign_off: history.messages_since_sign_off(db, user, id, saved),
     may_measure: access.sail_refusal(user, its_boat.owner_id, saved, :measure) is none,
     may_manage: access.sail_refusal(user, its_boat.owner_id, saved, :manage) is none,
   }
@@ -121,15 +119,6 @@ fn cut_note(db: State, saved: Sail) -> CutNote? {
   CutNote {
     at: cutting.at,
     by: cutting.names?.cut_by else account.name_of(db, cutting.sailmaker_id),
-  }
-}
-
-fn late_messages(db: State, user: User, id: Str, saved: Sail) -> LateMessages {
-  if saved.stage is not :signed(_) { return LateMessages {} }
-  found = access.messages_since_sign_off(db, user, id, max_late_messages + 1)
-  LateMessages {
-    newest: found[..min(found.size, max_late_messages)],
-    has_more: found.size > max_late_messages,
   }
 }
 

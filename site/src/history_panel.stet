@@ -4,7 +4,6 @@ import locale
 import ../../share/length { Units }
 import ../../src/event { Happening, NumberChange }
 import ../../src/history { ShownEvent }
-import ../../src/sails { LateMessages }
 
 const page_size = 40
 
@@ -58,28 +57,6 @@ view EventRow(shown: ShownEvent, units: Units) {
     </div>
     <time class="muted" datetime="{shown.at}">{locale.date_time(shown.at)}</time>
   </li>
-}
-
-// For the review before cutting.
-pub view SinceSignOff(messages: LateMessages) {
-  <div role="status">
-    if messages.newest.is_empty() {
-      <p class="muted">"The owner hasn't written since signing off."</p>
-    } else {
-      <div class="alert warning">
-        <div class="late">
-          <strong>"The owner has written since signing off."</strong>
-          for message in messages.newest {
-            <div class="event">
-              <time class="muted" datetime="{message.at}">{locale.date_time(message.at)}</time>
-              <blockquote class="message">{message.text}</blockquote>
-            </div>
-          }
-          if messages.has_more { <p>"There are more under “Messages and history”."</p> }
-        </div>
-      </div>
-    }
-  </div>
 }
 
 fn describe(what: Happening, units: Units) -> Text {

@@ -12,7 +12,7 @@
 .words { flex: 1 1 20rem; display: grid; gap: 0.25rem }
 .words > * { margin: 0 }
 .named { max-width: 100%; height: auto; padding-block: 0.35rem; white-space: normal; overflow-wrap: anywhere }
-h2 { font-size: 1.15rem; outline: none }
+h2 { font-size: 1.15rem }
 
 @media print {
   .banner { display: none }

@@ -2,16 +2,13 @@
 import calls
 import icons { Icon }
 import locale
-import widgets/dialog
 import ../../share/asking { next_request, to_decide }
 import ../../share/sheet { Measurement }
 import ../../src/orders
 import ../../src/sails { ShownSail }
 import ../../src/sign_offs
 import ./acceptance_forms { AcceptDialog, closeness }
-import ./history_panel { SinceSignOff }
-import ./layout { FormButtons }
-import ./ticket { NumberTable }
+import ./reviews { CutReview, SignOffReview }
 
 // There's no banner while there's something to measure, since that is then the next step.
 pub view NextStep(sail: ShownSail) {
@@ -59,7 +56,7 @@ pub view NextStep(sail: ShownSail) {
         title="Everything agrees"
         detail="Look your numbers over and sign them off, so that the loft can cut."
       >
-        <SignOffButton sail={sail}/>
+        <SignOffReview sail={sail}/>
       </Banner>
     } else {
       <Banner title="Everything agrees" detail="It can be cut once {sail.owner} has signed off."/>
@@ -70,7 +67,7 @@ pub view NextStep(sail: ShownSail) {
       detail="Any change to the numbers or the sheet withdraws that, until the sail is marked as cut."
     >
       if sail.may_measure { <TakeBackButton sail={sail}/> }
-      if sail.may_manage { <CutButton sail={sail}/> }
+      if sail.may_manage { <CutReview sail={sail}/> }
     </Banner>
     :cut => <Banner
       tone="done"
@@ -102,65 +99,10 @@ view SendButton(sail: ShownSail) {
   </button>
 }
 
-view SignOffButton(sail: ShownSail) {
-  live decision = calls.deciding_on(sail.snapshot)
-  var is_reviewing = false
-
-  <button class="primary" on.click={@is_reviewing = true}>
-    <Icon name={icons.pen_line}/>"Review and sign off"
-  </button>
-  if @is_reviewing {
-    <dialog.Dialog aria-label="Your sign-off" on.close={@is_reviewing = false}>
-      <form on.submit={await Server.sign_offs.give(@decision.seen)}>
-        <h2 tabindex="-1" autofocus>"Sign off {sail.details.name}"</h2>
-        <p>"The loft will cut your sail to exactly these numbers."</p>
-        <NumberTable survey={sail.snapshot.survey}/>
-        <FormButtons submit="Sign off these numbers" on.cancel={@is_reviewing = false}/>
-      </form>
-    </dialog.Dialog>
-  }
-}
-
 view TakeBackButton(sail: ShownSail) {
   live decision = calls.deciding_on(sail.snapshot)
 
   <button on.click={await Server.sign_offs.take_back(@decision.seen)}>
     "Take back my sign-off"
   </button>
-}
-
-view CutButton(sail: ShownSail) {
-  live decision = calls.deciding_on(sail.snapshot)
-  var is_reviewing = false
-
-  // A connection that has died can leave the screen behind, and no message would stop the cut.
-  <button
-    class="primary"
-    on.click={
-      @is_reviewing = true
-      Server.refresh()
-    }
-  >
-    <Icon name={icons.scissors}/>"Review and cut"
-  </button>
-  if @is_reviewing {
-    <dialog.Dialog aria-label="Cutting" on.close={@is_reviewing = false}>
-      <form on.submit={await Server.sign_offs.mark_cut(@decision.seen)}>
-        // The focus starts here, so that a second press of Enter can't cut.
-        <h2 tabindex="-1" autofocus>"Cut {sail.details.name}"</h2>
-        <p>"Mark it before you touch the cloth. That locks these numbers for good."</p>
-        <SinceSignOff messages={sail.late_messages}/>
-        <NumberTable survey={sail.snapshot.survey}/>
-
-        // On a long sheet, one may have come while the top was out of view.
-        count = sail.late_messages.newest.size
-        if count > 0 {
-          <p class="warning">
-            "Read the owner's {count.with_noun("message")} above before you cut."
-          </p>
-        }
-        <FormButtons submit="Mark as cut" on.cancel={@is_reviewing = false}/>
-      </form>
-    </dialog.Dialog>
-  }
 }
