@@ -44,26 +44,26 @@ pub fn passes(survey: Survey, id: Int) -> Int {
   )
 }
 
-// `confirmed` has the measurements that were taken again and came out close. To ask for one of
+// `same_twice` has the measurements that were taken again and came out close. To ask for one of
 // those a third time would tell us nothing.
-pub fn next_request(survey: Survey, confirmed: [Int]) -> Request? {
+pub fn next_request(survey: Survey, same_twice: [Int]) -> Request? {
   // It asks again for a measurement in the most failures, and does that before anything else.
   claim if result is some(:measure_again(id)) {
     all_failures(survey, id) > 0
-      and not confirmed.has(id)
+      and not same_twice.has(id)
       and every other in survey.sheet.measurements {
-        confirmed.has(other.id) or all_failures(survey, other.id) <= all_failures(survey, id)
+        same_twice.has(other.id) or all_failures(survey, other.id) <= all_failures(survey, id)
       }
   } else {
     every other in survey.sheet.measurements {
-      confirmed.has(other.id) or all_failures(survey, other.id) == 0
+      same_twice.has(other.id) or all_failures(survey, other.id) == 0
     }
   }
 
   // A tie goes to the one that the fewest checks vouch for.
   claim if result is some(:measure_again(id)) {
     every other in survey.sheet.measurements {
-      confirmed.has(other.id)
+      same_twice.has(other.id)
         or all_failures(survey, other.id) < all_failures(survey, id)
         or passing_checks(survey, other.id) >= passing_checks(survey, id)
     }
@@ -86,27 +86,28 @@ pub fn next_request(survey: Survey, confirmed: [Int]) -> Request? {
     every measurement in survey.sheet.measurements { survey.numbers.has(measurement.id) }
   }
 
-  if likeliest_culprit(survey, confirmed) is some(id) { return :measure_again(id) }
+  if likeliest_culprit(survey, same_twice) is some(id) { return :measure_again(id) }
   missing = try survey.sheet.measurements.first_where(it => not survey.numbers.has(it.id))
   :measure(missing.id)
 }
 
 // A tie goes to the one that the fewest checks vouch for, and then to the first on the sheet.
-fn likeliest_culprit(survey: Survey, confirmed: [Int]) -> Int? {
-  suspects =
-    survey.sheet.measurements.filter(it => failures(survey, it.id) > 0 and not confirmed.has(it.id))
+fn likeliest_culprit(survey: Survey, same_twice: [Int]) -> Int? {
+  suspects = survey.sheet.measurements.filter(
+    it => failures(survey, it.id) > 0 and not same_twice.has(it.id)
+  )
   worst = try suspects.max_by(it => failures(survey, it.id))
   tied = suspects.filter(it => failures(survey, it.id) == failures(survey, worst.id))
   (tied.min_by(it => passes(survey, it.id)) else worst).id
 }
 
 // Measuring again has settled nothing about these, so the loft has to decide on them.
-pub fn to_decide(survey: Survey, confirmed: [Int]) -> List<Int> {
+pub fn to_decide(survey: Survey, same_twice: [Int]) -> List<Int> {
   claim every id: Int {
-    result.has(id) == (confirmed.has(id) and breaks_range(survey, id))
+    result.has(id) == (same_twice.has(id) and breaks_range(survey, id))
   }
 
-  confirmed.filter(id => is_unexpected(survey, id))
+  same_twice.filter(id => is_unexpected(survey, id))
 }
 
 pub data Progress {

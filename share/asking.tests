@@ -29,12 +29,12 @@ test "a number that came out the same twice isn't asked for again" {
 
 test "whichever number is wrong, answering each request truly ends in agreement" (slip: u8) {
   (truth, wrong_at) = ([100, 200, 300, 400, 600], each(0..5))
-  var lengths = copy truth, confirmed = List<Int>()
+  var lengths = copy truth, same_twice = List<Int>()
   lengths[wrong_at] += 11 + Int(slip)
   for _ in 0..5 {
-    request = next_request(two_sums(lengths), confirmed) else break
+    request = next_request(two_sums(lengths), same_twice) else break
     at = request.id() - 1
-    if lengths[at] == truth[at] { confirmed.push(request.id()) } else { lengths[at] = truth[at] }
+    if lengths[at] == truth[at] { same_twice.push(request.id()) } else { lengths[at] = truth[at] }
   }
 
   expect lengths == truth

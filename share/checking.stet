@@ -34,7 +34,7 @@ fn combine(check: CheckDetails, numbers: Numbers) -> Size {
   if check.kind is :right_angle { nearest_root(lengths.sum(it => it * it)) } else { lengths.sum() }
 }
 
-// A diagonal is rounded to the tape's nearest mark, so that the gap which is shown is the very one
+// A diagonal is rounded to the tape's nearest step, so that the gap which is shown is the very one
 // that's judged.
 fn nearest_root(square: Int) -> Int {
   claim is_nearest_root(result, square)

@@ -42,7 +42,7 @@ test "parts may fall short of what they fit within, by any amount" {
   expect verdict(:fits_within, [300, 400, 689]) is :disagrees(_)
 }
 
-test "a right angle is checked by its diagonal, to the nearest mark" {
+test "a right angle is checked by its diagonal, to the nearest step" {
   expect verdict(:right_angle, [300, 400, each(490, 510)]) is :passes(_)
   expect verdict(:right_angle, [300, 400, each(489, 511, 700)]) is :disagrees(_)
 

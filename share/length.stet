@@ -15,7 +15,7 @@ const max_steps = 200_000
 // Zero isn't a length, so that it can't stand in for one that nobody took.
 pub type Length = Int where 1 <= it <= max_steps
 
-// Nobody reads a hoisted tape to the same mark twice.
+// Nobody reads a hoisted tape to the same step twice.
 pub fn Units.are_close(self, first: Length, second: Length) -> Bool {
   // The rules and the code both go by this, so only this claim would notice a mistake in it.
   claim result
@@ -39,7 +39,7 @@ pub fn Units.convert(self, steps: Size, to: Units) -> Size {
   if to is :imperial { (steps * 80 + 63) / 127 } else { (steps * 127 + 40) / 80 }
 }
 
-// Each end goes to the nearest mark that's a length.
+// Each end goes to the nearest step that's a length.
 pub fn Units.convert_range(self, range: LengthRange, to: Units) -> LengthRange {
   LengthRange {
     shortest: min(max_steps, @convert(range.shortest, to)),

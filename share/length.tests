@@ -76,15 +76,15 @@ test "no length has a space that a line could break at" (units: Units, length: L
   expect not units.show(length).has(' ') and not units.show_small(length).has(' ')
 }
 
-test "a range is converted to the nearest marks that are lengths" (range: LengthRange) {
+test "a range is converted to the nearest steps that are lengths" (range: LengthRange) {
   // In eightieths of a millimeter, a millimeter is 80 and a sixteenth of an inch is 127.
-  (from, to, mark, new_mark) =
+  (from, to, step, new_step) =
     each((Units.metric, Units.imperial, 80, 127), (Units.imperial, Units.metric, 127, 80))
   converted = from.convert_range(range, to)
   for (was, now) in [(range.shortest, converted.shortest), (range.longest, converted.longest)] {
     for other in [now - 1, now + 1] {
       if Length.of(other) is none { continue }
-      expect (now * new_mark - was * mark).abs() <= (other * new_mark - was * mark).abs()
+      expect (now * new_step - was * step).abs() <= (other * new_step - was * step).abs()
     }
   }
 

@@ -19,7 +19,7 @@ pub fn name_key(name: Str) -> Text {
 // Unicode calls this a symbol, but it's drawn as a space.
 const braille_blank: Char = '\u{2800}'
 
-// Browsers also draw nothing for the marks of annotations and embedded objects.
+// Browsers also draw nothing for the signs of annotations and embedded objects.
 fn shows_nothing(letter: Char) -> Bool {
   unicode.is_default_ignorable(letter)
     or unicode.category(letter) is :control

@@ -148,7 +148,7 @@ pub fn Sheet.add_check(edit self, details: CheckDetails) {
   @next_id += 1
 }
 
-// The same sheet for another tape, with each tolerance and range at that tape's nearest mark.
+// The same sheet for another tape, with each tolerance and range at that tape's nearest step.
 pub fn Sheet.in_units(self, units: Units) -> Sheet {
   var converted = Sheet { ..self, units }
   for edit check in converted.checks {

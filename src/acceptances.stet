@@ -35,14 +35,14 @@ fn accepted(saved: Sail, seen: Seen<Finding>, reason: Reason, by: Str) -> Sail {
   // refused.
   spec seen_id = seen.value.measurement.id
   claim if saved.survey.finding(seen_id) == seen.value {
-    succeeds == (is_unexpected(saved.survey, seen_id) and saved.confirmed.has(seen_id))
+    succeeds == (is_unexpected(saved.survey, seen_id) and saved.same_twice.has(seen_id))
   }
 
   check_as_seen(saved, seen)
   Finding { measurement, length, range, .. } = seen.value
   (id, name) = (measurement.id, measurement.details.name)
   if not is_unexpected(saved.survey, id) { fail calls.invalid("{name} doesn't need accepting.") }
-  if not saved.confirmed.has(id) {
+  if not saved.same_twice.has(id) {
     fail calls.invalid("You can accept {name} once it has come out the same twice.")
   }
 

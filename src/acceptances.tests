@@ -55,7 +55,7 @@ test "a sailmaker may accept a number on their own boat" with scenarios {
   })
 }
 
-test "taking an acceptance back, or changing its range, leaves the number and its mark"
+test "taking an acceptance back, or changing its range, leaves the number the same twice"
     with scenarios {
   play(() => {
     order = accepted_and_signed()
@@ -67,7 +67,7 @@ test "taking an acceptance back, or changing its range, leaves the number and it
 
     shown = order.shown()
     expect acceptance(order, luff) is none and shown.snapshot.signed_at is none
-    expect number(order, luff) == 10_050 and shown.confirmed == [luff]
+    expect number(order, luff) == 10_050 and shown.same_twice == [luff]
     expect shown.status is :deciding
   })
 }
@@ -81,18 +81,19 @@ test "new instructions, or another number, end an acceptance for good" with scen
       for length in [10_060, 10_050] { enter(order, luff, length) }
     }
 
-    expect acceptance(order, luff) is none and order.shown().confirmed.is_empty()
+    expect acceptance(order, luff) is none and order.shown().same_twice.is_empty()
     expect order.status() is :failing and request(order) == :measure_again(luff)
   })
 }
 
-test "a close reading keeps the mark, but ends the acceptance and the sign-off" with scenarios {
+test "a close reading is still the same twice, but ends the acceptance and the sign-off"
+    with scenarios {
   play(() => {
     order = accepted_and_signed()
     for length in [10_051, 10_050] {
       enter(order, luff, length)
       expect acceptance(order, luff) is none and order.shown().snapshot.signed_at is none
-      expect order.shown().confirmed == [luff] and order.status() is :deciding
+      expect order.shown().same_twice == [luff] and order.status() is :deciding
     }
   })
 }

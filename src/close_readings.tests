@@ -6,7 +6,7 @@ import ../share/length { Length }
 import ./main { play }
 import ./measuring
 import ./scenes {
-  answer, asked_for, band_to_end, boom_length, clear_number, enter, foot, give_range, is_marked,
+  answer, asked_for, band_to_end, boom_length, clear_number, enter, foot, give_range, is_same_twice,
   leech, luff, masthead, measured_short, number, reading, request, reword, short_in_feet,
   with_ranges,
 }
@@ -25,7 +25,7 @@ test "close readings move the asking on to the slip" with scenarios, test_tabs {
 
     expect tab.texts(css(".length"))[4..7] == ["3.278 m", "0.173 m", "3.452 m"]
     expect tab.texts(css(".measurement .badge")) == ["Same twice", "Same twice"]
-    expect order.shown().confirmed == [band_to_end, foot] and tab.is_visible("Everything agrees")
+    expect order.shown().same_twice == [band_to_end, foot] and tab.is_visible("Everything agrees")
   })
 }
 
@@ -36,7 +36,7 @@ test "5 mm either way is close, and 6 mm isn't" with scenarios {
     order = measured_short()
     expect request(order) == :measure_again(luff)
     enter(order, luff, length)
-    expect number(order, luff) == length and is_marked(order, luff) == is_close
+    expect number(order, luff) == length and is_same_twice(order, luff) == is_close
     expect request(order) == if is_close { none } else { some(:measure_again(luff)) }
   })
 }
@@ -47,36 +47,37 @@ test "a reading is compared with the one just before it" with scenarios {
     order = measured_short()
     enter(order, luff, 10_056)
     enter(order, luff, length)
-    expect number(order, luff) == length and is_marked(order, luff) == is_close
+    expect number(order, luff) == length and is_same_twice(order, luff) == is_close
   })
 }
 
-test "a close reading gets no mark if there was no failure before it" with scenarios {
+test "a close reading isn't the same twice if there was no failure before it" with scenarios {
   play(() => {
     order = with_ranges()
     enter(order, boom_length, 3_460)
     for length in [3_458, 3_462] {
       expect order.status() is :agreed
       enter(order, boom_length, length)
-      expect number(order, boom_length) == length and order.shown().confirmed.is_empty()
+      expect number(order, boom_length) == length and order.shown().same_twice.is_empty()
     }
 
     expect order.status() is :failing and request(order) == :measure_again(band_to_end)
   })
 }
 
-test "a cleared number is close to nothing, and a reworded one can be marked again" with scenarios {
+test "a cleared number is close to nothing, and a reworded one can be the same twice again"
+    with scenarios {
   play(() => {
     order = measured_short()
     clear_number(order, luff)
     enter(order, luff, 10_052)
-    expect not is_marked(order, luff) and request(order) == :measure_again(luff)
+    expect not is_same_twice(order, luff) and request(order) == :measure_again(luff)
     enter(order, luff, 10_050)
-    expect is_marked(order, luff)
+    expect is_same_twice(order, luff)
     reword(order, luff, "Hoist it fully.")
-    expect not is_marked(order, luff)
+    expect not is_same_twice(order, luff)
     enter(order, luff, 10_051)
-    expect is_marked(order, luff)
+    expect is_same_twice(order, luff)
   })
 }
 
@@ -106,7 +107,7 @@ test "a shortened mast's three long lengths take three more trips with the tape"
       enter(order, id, (number(order, id) else never) + wobble)
     }
 
-    expect order.shown().confirmed.sorted() == [masthead, luff, leech] and request(order) is none
+    expect order.shown().same_twice.sorted() == [masthead, luff, leech] and request(order) is none
   })
 }
 
@@ -116,6 +117,7 @@ test "close readings that are sent at once aren't taken for one after the other"
     seen = reading(order, luff)
     replies =
       tasks.map_index(4, i => order.ann.post_call(Server.measuring.record(seen, 10_060 + i)))
-    expect replies.count(it => it.contains("changed_elsewhere")) == 3 and not is_marked(order, luff)
+    expect replies.count(it => it.contains("changed_elsewhere")) == 3
+      and not is_same_twice(order, luff)
   })
 }

@@ -1,5 +1,7 @@
 // What has happened to a sail. Its history is worked out by comparing it before and after each
 // change, so that no mutation has to remember what to record.
+import json { Json }
+import server/store
 import ../share/length { Length, LengthRange }
 import ../share/sheet { Measurement, Sheet }
 import ../share/survey { Reason, Survey }
@@ -14,7 +16,7 @@ pub data NumberChange { name: Text, was: Length?, now: Length? }
 pub type Happening =
   | sent
   | number_changed(NumberChange)
-  | confirmed(Text)
+  | same_twice(Text)
   | added(Text)
   | edited(Text)
   | removed(Text)
@@ -27,6 +29,10 @@ pub type Happening =
   | accepted(name: Text, length: Length, reason: Reason)
   | acceptance_ended(name: Text, length: Length)
   | came_close(name: Text, was: Length, now: Length)  // a new number that counts as the same
+
+// Saved events, and a page that was opened before a deploy, have this case under its first name.
+pub Happening is store.Row { same_twice as "confirmed" }
+pub Happening is Json { same_twice as "confirmed" }
 
 // `author` is their name at the time. It's none in an event from a release that didn't save it.
 pub data Event { at: Moment, author_id: Text, what: Happening, author: Text? = none }
@@ -56,8 +62,8 @@ fn number_changes(was: Sail, now: Sail) -> List<Happening> {
     (id, name) = (measurement.id, Text(measurement.details.name))
     change = NumberChange { name, was: was.survey.numbers.get(id), now: now.survey.numbers.get(id) }
     if change.was == change.now {
-      if now.confirmed.has(id) and not was.confirmed.has(id) { found.push(:confirmed(name)) }
-    } else if change.was is some(first) and change.now is some(second) and now.confirmed.has(id) {
+      if now.same_twice.has(id) and not was.same_twice.has(id) { found.push(:same_twice(name)) }
+    } else if change.was is some(first) and change.now is some(second) and now.same_twice.has(id) {
       found.push(:came_close(name, first, second))
     } else if change.was is some(length)
         and was.survey.sheet.measurement(id) is some(earlier)

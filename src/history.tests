@@ -58,7 +58,7 @@ fn told_of(order: Order, id: Int, lengths: [Length]) -> List<Text> {
   tab.texts(css(".event")).reversed()[earlier..]
 }
 
-test "a close reading that leaves a new number marked is one entry, with both lengths"
+test "a close reading that leaves a new number the same twice is one entry, with both lengths"
     with scenarios, test_tabs {
   play(() => {
     expect told_of(measured_short(), luff, [10_053, 10_057, 10_057, 10_063, 10_063]) == [
@@ -70,7 +70,7 @@ test "a close reading that leaves a new number marked is one entry, with both le
   })
 }
 
-test "a close reading that leaves no mark is told as a change" with scenarios, test_tabs {
+test "a close reading that isn't the same twice is told as a change" with scenarios, test_tabs {
   play(() => {
     order = with_ranges()
     enter(order, boom_length, 3_460)

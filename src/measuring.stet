@@ -29,27 +29,28 @@ export mutation record(
 pub fn after_reading(saved: Sail, id: Int, length: Length) -> Sail {
   claim result.survey.numbers.get(id) == length
 
-  // It's marked just when it's close to the number that stood, and that had a mark or a failure.
-  claim result.confirmed.has(id)
+  // It's the same twice just when it's close to the number that stood, and that one was the same
+  // twice or had a failure.
+  claim result.same_twice.has(id)
     == (saved.survey.numbers.get(id) is some(earlier)
       and saved.survey.sheet.units.are_close(earlier, length)
-      and (saved.confirmed.has(id) or failures(saved.survey, id) > 0))
+      and (saved.same_twice.has(id) or failures(saved.survey, id) > 0))
   claim every other: Int {
-    other == id or result.confirmed.has(other) == saved.confirmed.has(other)
+    other == id or result.same_twice.has(other) == saved.same_twice.has(other)
   }
 
   var changed = copy saved
   if saved.survey.numbers.get(id) != length { changed.set_number(id, length) }
-  if is_same_twice(saved, id, length) { changed.confirm(id) }
+  if is_same_twice(saved, id, length) { changed.set_same_twice(id) }
   changed
 }
 
-// A close reading of a suspect shows that the fault lies elsewhere. One of any other number only
-// keeps the mark that it has.
+// A close reading of a suspect shows that the fault lies elsewhere. Any other number is only the
+// same twice if it already was.
 fn is_same_twice(saved: Sail, id: Int, length: Length) -> Bool {
   standing = saved.survey.numbers.get(id) else return false
   saved.survey.sheet.units.are_close(standing, length)
-    and (saved.confirmed.has(id) or failures(saved.survey, id) > 0)
+    and (saved.same_twice.has(id) or failures(saved.survey, id) > 0)
 }
 
 export mutation clear(user: User, edit db: State, edit tx: Tx, seen: Seen<Reading>) {

@@ -19,17 +19,17 @@ test "a sail's status follows its numbers" with scenarios {
   })
 }
 
-test "a number is confirmed only while it's in doubt, and only until a reading isn't close"
+test "a number is the same twice only while it's in doubt, and only until a reading isn't close"
     with scenarios {
   play(() => {
     order = measured()
     enter(order, foot, 3_280)
     enter(order, luff, 10_530)
-    expect order.shown().confirmed.is_empty() and request(order) == :measure_again(luff)
+    expect order.shown().same_twice.is_empty() and request(order) == :measure_again(luff)
     enter(order, luff, 10_530)
-    expect order.shown().confirmed == [luff] and request(order) == :measure_again(1)
+    expect order.shown().same_twice == [luff] and request(order) == :measure_again(1)
     enter(order, luff, 10_540)
-    expect order.shown().confirmed.is_empty() and request(order) == :measure_again(luff)
+    expect order.shown().same_twice.is_empty() and request(order) == :measure_again(luff)
   })
 }
 
@@ -77,7 +77,7 @@ test "a number that's sent again after a restart doesn't count as measured twice
     kill()
     start([])
     phone.send(call)
-    expect number(order, luff) == 10_530 and order.shown().confirmed.is_empty()
+    expect number(order, luff) == 10_530 and order.shown().same_twice.is_empty()
   })
 }
 
@@ -185,7 +185,7 @@ test "a number is saved once, whatever the network at the dock does" with scenar
     tab.set_network(each(:lost_request(1), :lost_reply(1), :repeat(5s)))
     answer(tab, "10.53")
     wait(45s)
-    expect number(order, luff) == 10_530 and order.shown().confirmed.is_empty()
+    expect number(order, luff) == 10_530 and order.shown().same_twice.is_empty()
     expect tab.value("Meters") == "" and tab.count(css(".form-error")) == 0
   })
 }

@@ -52,7 +52,7 @@ pub fn on_change(
   // The loft is told of its turn only if a reading passed it. An owner who takes the turn back,
   // even as a sailmaker, needs no mail to say so.
   match (was.awaits_loft(), now.awaits_loft()) {
-    (false, true) if happenings.any(it => it is :confirmed(_) | :came_close(_, _, _)) =>
+    (false, true) if happenings.any(it => it is :same_twice(_) | :came_close(_, _, _)) =>
       queue(db, edit tx, id, now, :undecided)
     (true, false) if not is_by_owner => queue(db, edit tx, id, now, :decided)
     else => {}

@@ -6,7 +6,7 @@ import ./orders
 import ./people { id_of, invited }
 import ./scenes {
   accept, accepted_and_signed, backstay, drafted, edit_sheet, enter, enter_all, give_range,
-  is_marked, leech, luff, mail_to, mailed_by, mark_as_cut, masthead, measured, measured_short,
+  is_same_twice, leech, luff, mail_to, mailed_by, mark_as_cut, masthead, measured, measured_short,
   number, Order, remove_range, rename, request, reword, send_sheet, sent, sign, start_sail,
   take_back_sign_off, unaccept, with_ranges, write_to_loft, write_to_owner,
 }
@@ -155,7 +155,7 @@ test "each of an owner's messages is mailed from the sign-off until the cut" wit
 }
 
 data Standing { role: Role, is_disabled: Bool }
-type Deed = write | sign | take_back | change_a_signed_number | confirm_an_unexpected_number
+type Deed = write | sign | take_back | change_a_signed_number | repeat_an_unexpected_number
 
 test "whoever has left, and whenever, the loft hears once of what an owner does" (
   kim: Standing,
@@ -170,7 +170,7 @@ test "whoever has left, and whenever, the loft hears once of what an owner does"
     order.sam.send(Server.people.invite("Max", "max@example.com", :admin))  // He never accepts.
     give_role(order, "ann", anns_role)
     if deed is :take_back | :change_a_signed_number { sign(order) }
-    if deed is :confirm_an_unexpected_number { give_range(order, luff, 10_400, 10_500) }
+    if deed is :repeat_an_unexpected_number { give_range(order, luff, 10_400, 10_500) }
     wait(30s)
 
     mailed = mailed_by(() => {
@@ -210,7 +210,7 @@ fn do_as_owner(order: Order, deed: Deed) {
     :sign => sign(order)
     :take_back => take_back_sign_off(order)
     :change_a_signed_number => enter(order, luff, 10_351)
-    :confirm_an_unexpected_number => enter(order, luff, 10_350)
+    :repeat_an_unexpected_number => enter(order, luff, 10_350)
   }
 }
 
@@ -310,13 +310,13 @@ test "a run of close readings mails the sailmaker once" with scenarios {
     wait(30s)
     expect mailed_by(() => enter(order, luff, 10_053)) == ["sam"] and order.status() is :deciding
     expect mailed_by(() => enter(order, luff, 10_057)).is_empty()
-    expect number(order, luff) == 10_057 and is_marked(order, luff)
-    expect mailed_by(() => enter(order, luff, 10_063)).is_empty() and not is_marked(order, luff)
+    expect number(order, luff) == 10_057 and is_same_twice(order, luff)
+    expect mailed_by(() => enter(order, luff, 10_063)).is_empty() and not is_same_twice(order, luff)
     expect order.status() is :failing and request(order) == :measure_again(luff)
   })
 }
 
-test "the sailmaker is mailed when a close reading takes a marked number out of its range"
+test "the sailmaker is mailed when a number that's the same twice drifts out of its range"
     with scenarios, test_tabs {
   play(() => {
     order = with_ranges()
@@ -324,9 +324,9 @@ test "the sailmaker is mailed when a close reading takes a marked number out of 
     wait(30s)
     expect request(order) == :measure_again(backstay)
     expect mailed_by(() => enter(order, backstay, 4_299)).is_empty()
-    expect is_marked(order, backstay) and order.status() is :agreed
+    expect is_same_twice(order, backstay) and order.status() is :agreed
     expect mailed_by(() => enter(order, backstay, 4_302)) == ["sam"]
-    expect is_marked(order, backstay) and order.status() is :deciding
+    expect is_same_twice(order, backstay) and order.status() is :deciding
     expect order.ann.open_tab("/sails/{order.id}").texts(css(".range"))[1].ends_with("2 mm over.")
   })
 }
@@ -350,13 +350,13 @@ test "a range that makes it the loft's turn mails nobody, and its removal mails 
   play(() => {
     order = measured()
     for _ in 0..2 { enter(order, luff, 10_530) }
-    expect is_marked(order, luff)
+    expect is_same_twice(order, luff)
     wait(30s)
     expect mailed_by(() => give_range(order, luff, 10_250, 10_450)).is_empty()
     expect order.status() is :deciding
     expect mailed_by(() => enter(order, luff, 10_528)).is_empty()
     expect mailed_by(() => remove_range(order, luff)) == ["ann"]
-    expect is_marked(order, luff) and order.status() is :failing
+    expect is_same_twice(order, luff) and order.status() is :failing
   })
 }
 

@@ -49,8 +49,8 @@ pub fn recording(user: User, edit db: State, edit tx: Tx, seen: Seen<Reading>, l
   prove access.saved_sail(db, user, seen.value.sail_id) is not none
 }
 
-pub fn marking(user: User, edit db: State, edit tx: Tx, seen: Seen<Reading>, length: Length) {
-  // What's saved is just what `after_reading` gives, so its claims hold for the saved marks.
+pub fn reading_again(user: User, edit db: State, edit tx: Tx, seen: Seen<Reading>, length: Length) {
+  // What's saved is just what `after_reading` gives, so its claims about "Same twice" hold for it.
   claim if succeeds {
     access.saved_sail(old db, user, seen.value.sail_id) is some(was)
       and access.saved_sail(db, user, seen.value.sail_id) is some(now)

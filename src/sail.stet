@@ -29,9 +29,12 @@ pub data Sail {
   sailmaker_id: Text,  // who started it
   details: SailDetails,
   survey: Survey,
-  confirmed: List<Int> = [],  // the measurements that were taken again and came out close
+  same_twice: List<Int> = [],  // the measurements whose last two readings were close
   stage: Stage = :draft,
 }
+
+// The field had another name when it was first saved.
+pub Sail is store.Row { same_twice as "confirmed" }
 
 pub fn Sail.sign_off(self) -> SignOff? {
   // The rules all go by this, so only these claims would notice a mistake in it.
@@ -53,30 +56,36 @@ pub fn Sail.cut_names(self) -> CutNames? {
   cutting.names
 }
 
-pub fn Sail.awaits_loft(self) -> Bool { not to_decide(@survey, @confirmed).is_empty() }
+pub fn Sail.awaits_loft(self) -> Bool { not to_decide(@survey, @same_twice).is_empty() }
 
 fn Sail.withdraw_sign_off(edit self) {
   if @stage is :signed(_) { @stage = :measuring }
 }
 
-pub fn Sail.confirm(edit self, id: Int) {
-  claim @confirmed.has(id) and identical(self, Sail { ..old self, confirmed: @confirmed })
+pub fn Sail.set_same_twice(edit self, id: Int) {
+  claim @same_twice.has(id) and identical(self, Sail { ..old self, same_twice: @same_twice })
 
-  if not @confirmed.has(id) { @confirmed.push(id) }
+  if not @same_twice.has(id) { @same_twice.push(id) }
 }
 
 // Passing none clears it.
 pub fn Sail.set_number(edit self, id: Int, length: Length?) {
-  claim @survey.numbers.get(id) == length and not @confirmed.has(id) and @stage is not :signed(_)
+  claim @survey.numbers.get(id) == length and not @same_twice.has(id) and @stage is not :signed(_)
   claim identical(@stage, if old @stage is :signed(_) { Stage.measuring } else { old @stage })
-  claim identical(self, Sail { ..old self, survey: @survey, confirmed: @confirmed, stage: @stage })
+  claim identical(self, Sail {
+    ..old self,
+    survey: @survey,
+    same_twice: @same_twice,
+    stage: @stage,
+  })
+
   claim identical(@survey.sheet, old @survey.sheet)
   claim every other: Int {
     other == id or @survey.numbers.get(other) == (old @survey.numbers).get(other)
   }
 
   claim sail_rules.leaves_lofts_part(old self, self)
-  claim sail_rules.confirms_only_close_readings(old self, self)
+  claim sail_rules.only_close_is_same_twice(old self, self)
   claim sail_rules.gives_no_acceptance(old self, self)
   claim if (old @survey.numbers).get(id) != length { sail_rules.leaves_acceptances(old self, self) }
   claim if sail_rules.has_no_stale_acceptances(old self) {
@@ -93,7 +102,7 @@ pub fn Sail.set_number(edit self, id: Int, length: Length?) {
     _ = @survey.numbers.swap_remove(id)
   }
 
-  @confirmed.retain(other => other != id)
+  @same_twice.retain(other => other != id)
   _ = @survey.acceptances.swap_remove(id)
   @withdraw_sign_off()
 }
@@ -110,11 +119,11 @@ pub fn Sail.set_acceptance(edit self, id: Int, acceptance: Acceptance?) {
 }
 
 // A measurement that has gone takes its number with it, and one that's new, or is now a different
-// length, starts with none. One that's only reworded loses just its mark. An acceptance goes with
-// its mark or its range.
+// length, starts with none. One that's only reworded loses just its "Same twice". An acceptance
+// goes with that, or with its range.
 pub fn Sail.set_sheet(edit self, sheet: Sheet) {
   claim sail_rules.leaves_owners_part(old self, self)
-  claim sail_rules.confirms_only_close_readings(old self, self)
+  claim sail_rules.only_close_is_same_twice(old self, self)
   claim sail_rules.keeps_numbers_in_place(old self, self)
   claim sail_rules.has_no_stray_numbers(self)
   claim sail_rules.gives_no_acceptance(old self, self)
@@ -124,16 +133,21 @@ pub fn Sail.set_sheet(edit self, sheet: Sheet) {
 
   claim identical(@survey.sheet, sheet)
   claim identical(@stage, if old @stage is :signed(_) { Stage.measuring } else { old @stage })
-  claim identical(self, Sail { ..old self, survey: @survey, confirmed: @confirmed, stage: @stage })
+  claim identical(self, Sail {
+    ..old self,
+    survey: @survey,
+    same_twice: @same_twice,
+    stage: @stage,
+  })
 
   @survey.numbers.retain((id, _) => sheet.asks_same_length(@survey.sheet, id))
-  @confirmed.retain(id => {
+  @same_twice.retain(id => {
     sheet.asks_same_length(@survey.sheet, id)
       and sheet.instructions(id) == @survey.sheet.instructions(id)
   })
 
   @survey.acceptances.retain(
-    (id, given) => @confirmed.has(id) and sheet.ranges.get(id) == given.range
+    (id, given) => @same_twice.has(id) and sheet.ranges.get(id) == given.range
   )
   @survey.sheet = sheet
   @withdraw_sign_off()

@@ -270,7 +270,7 @@ fn compare_with_model(steps: [Step]) {
     expect shown.status == model.status()
     for at, side in Side.all {
       expect shown.snapshot.survey.numbers.get(side.id) == model.numbers[at]
-      expect shown.confirmed.has(side.id) == model.same_twice[at]
+      expect shown.same_twice.has(side.id) == model.same_twice[at]
       expect shown.snapshot.survey.acceptances.has(side.id) == model.accepted[at]
     }
   }

@@ -14,23 +14,23 @@ pub fn leaves_lofts_part(before: read Sail?, after: read Sail?) -> Bool {
 }
 
 // Whether this leaves alone all that only the owner may change. A number and its "Same twice" go
-// when their measurement does, or becomes a different length. The mark also goes when its
+// when their measurement does, or becomes a different length. "Same twice" also goes when its
 // instructions change, and a sign-off may be withdrawn. None of them may be given.
 pub fn leaves_owners_part(before: read Sail?, after: read Sail?) -> Bool {
-  // It never lets by a number or a mark that wasn't there before, even one that's off the sheet.
+  // It never lets by a new number or a new "Same twice", even one that's off the sheet.
   claim if result and after is some(changed) {
     (every id, length in changed.survey.numbers { before?.survey.numbers.get(id) == length })
-      and (every id in changed.confirmed { before?.confirmed.has(id) == true })
+      and (every id in changed.same_twice { before?.same_twice.has(id) == true })
   }
 
   now = after else return true
   was = before
     else return now.survey.numbers.is_empty()
-      and now.confirmed.is_empty()
+      and now.same_twice.is_empty()
       and now.sign_off() is none
 
   gives_nothing = now.survey.numbers.all((id, length) => was.survey.numbers.get(id) == length)
-    and now.confirmed.all(id => was.confirmed.has(id))
+    and now.same_twice.all(id => was.same_twice.has(id))
     and (now.sign_off() is none or now.sign_off() == was.sign_off())
 
   // A measurement keeps what it had, and one that's new or different starts with nothing.
@@ -38,7 +38,7 @@ pub fn leaves_owners_part(before: read Sail?, after: read Sail?) -> Bool {
     is_same = now.survey.sheet.asks_same_length(was.survey.sheet, it.id)
     is_reworded = now.survey.sheet.instructions(it.id) != was.survey.sheet.instructions(it.id)
     now.survey.numbers.has(it.id) == (is_same and was.survey.numbers.has(it.id))
-      and now.confirmed.has(it.id) == (is_same and not is_reworded and was.confirmed.has(it.id))
+      and now.same_twice.has(it.id) == (is_same and not is_reworded and was.same_twice.has(it.id))
   })
 
   gives_nothing and keeps_the_rest
@@ -64,14 +64,14 @@ pub fn repeats_no_name(before: read Sail?, after: read Sail?) -> Bool {
   now.survey.sheet.repeated_name(was.survey.sheet.measurements) is none
 }
 
-// The owner isn't asked again for a number that's marked, so a false mark could hide a slip.
-pub fn confirms_only_close_readings(before: read Sail?, after: read Sail?) -> Bool {
+// The owner isn't asked again for a number that's the same twice, so a false one could hide a slip.
+pub fn only_close_is_same_twice(before: read Sail?, after: read Sail?) -> Bool {
   now = after else return true
-  was = before else return now.confirmed.is_empty()
-  now.confirmed.all(id => {
+  was = before else return now.same_twice.is_empty()
+  now.same_twice.all(id => {
     stays_close = match (was.survey.numbers.get(id), now.survey.numbers.get(id)) {
       (some(earlier), some(later)) => was.survey.sheet.units.are_close(earlier, later)
-      (none, none) => was.confirmed.has(id)
+      (none, none) => was.same_twice.has(id)
       else => false
     }
 
@@ -109,7 +109,7 @@ pub fn accepts_only_what_was_saved(before: read Sail?, after: read Sail?, name: 
   now.survey.acceptances.all((id, given) => {
     was.survey.acceptances.get(id) == given
       or (given.by == name
-        and was.confirmed.has(id)
+        and was.same_twice.has(id)
         and now.survey.numbers == was.survey.numbers
         and now.survey.sheet == was.survey.sheet)
   })
@@ -184,7 +184,7 @@ pub fn has_no_stale_acceptances(saved: read Sail?) -> Bool {
   now.survey.acceptances.all((id, given) => {
     now.survey.numbers.get(id) == given.length
       and now.survey.sheet.ranges.get(id) == given.range
-      and now.confirmed.has(id)
+      and now.same_twice.has(id)
   })
 }
 

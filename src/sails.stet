@@ -40,7 +40,7 @@ pub data ShownSail {
   snapshot: Snapshot,
   details: SailDetails,
   status: Status,
-  confirmed: List<Int>,
+  same_twice: List<Int>,
   boat_id: Text,
   boat: BoatDetails,
   owner: Text,
@@ -51,8 +51,11 @@ pub data ShownSail {
   may_manage: Bool,
 }
 
-// A page that was opened before a deploy still reads the name that it knows.
-pub ShownSail is Json { since_sign_off as "late_messages" }
+// A page that was opened before a deploy still reads the names that it knows.
+pub ShownSail is Json {
+  same_twice as "confirmed"
+  since_sign_off as "late_messages"
+}
 
 export query list(user: User, db: State) -> List<ListedSail> {
   access.sails(db, user).map(((id, saved)) => listed(db, user, id, saved))
@@ -74,7 +77,7 @@ fn listed(db: State, user: User, id: Str, saved: Sail) -> ListedSail {
     may_measure,
     may_go_on: may_measure
       and status is :deciding
-      and asking.next_request(saved.survey, saved.confirmed) is not none,
+      and asking.next_request(saved.survey, saved.same_twice) is not none,
   }
 }
 
@@ -84,7 +87,7 @@ export query one(user: User, db: State, id: Text) -> ShownSail {
     access.saved_sail(db, user, id) is some(row)
       and result.snapshot.id == id
       and result.snapshot.survey == row.survey
-      and result.confirmed == row.confirmed
+      and result.same_twice == row.same_twice
       and (result.status is :signed) == (row.stage is :signed(_))
       and (result.status is :cut) == (row.stage is :cut(_))
       and (result.status is :agreed) == (row.stage is :measuring and agrees(row.survey))
@@ -92,7 +95,7 @@ export query one(user: User, db: State, id: Text) -> ShownSail {
 
   // It's the loft's turn just when a number that came out the same twice is still unexpected.
   claim if succeeds and access.saved_sail(db, user, id) is some(row) and row.stage is :measuring {
-    (result.status is :deciding) == any marked in row.confirmed { breaks_range(row.survey, marked) }
+    (result.status is :deciding) == any twice in row.same_twice { breaks_range(row.survey, twice) }
   }
 
   saved = access.sail(db, user, id, :read)
@@ -102,7 +105,7 @@ export query one(user: User, db: State, id: Text) -> ShownSail {
     snapshot: Snapshot(id, saved),
     details: saved.details,
     status: status_of(saved),
-    confirmed: saved.confirmed,
+    same_twice: saved.same_twice,
     boat_id: saved.boat_id,
     boat: as_cut?.boat else its_boat.details,
     owner: as_cut?.owner else account.name_of(db, its_boat.owner_id),

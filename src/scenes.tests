@@ -122,11 +122,11 @@ pub fn details_of(order: Order, id: Int) -> MeasurementDetails {
 
 pub fn number(order: Order, id: Int) -> Length? { order.shown().snapshot.survey.numbers.get(id) }
 
-pub fn is_marked(order: Order, id: Int) -> Bool { order.shown().confirmed.has(id) }
+pub fn is_same_twice(order: Order, id: Int) -> Bool { order.shown().same_twice.has(id) }
 
 pub fn request(order: Order) -> Request? {
   sail = order.shown()
-  next_request(sail.snapshot.survey, sail.confirmed)
+  next_request(sail.snapshot.survey, sail.same_twice)
 }
 
 // ## What a page would send back as seen

@@ -428,7 +428,7 @@ test "moving a measurement on the drawing clears its number, and moving it back 
   })
 }
 
-test "new instructions keep the number, and clear that measurement's mark alone"
+test "new instructions keep the number, and clear that measurement's same twice alone"
     with scenarios, test_tabs {
   play(() => {
     order = measured()
@@ -440,9 +440,9 @@ test "new instructions keep the number, and clear that measurement's mark alone"
 
     loft.click("Edit Luff")
     loft.click("Save")
-    expect order.shown().confirmed == [luff]
+    expect order.shown().same_twice == [luff]
     reword(order, foot, "Pull the tape tight.")
-    expect order.shown().confirmed == [luff]
+    expect order.shown().same_twice == [luff]
 
     reword(order, luff, "Read it at the top of the boom.")
     dock.reload()
@@ -505,7 +505,7 @@ test "a range isn't saved over another's change, or under another name" with sce
   })
 }
 
-test "a copied sheet keeps its ranges, at the nearest marks that are lengths" with scenarios {
+test "a copied sheet keeps its ranges, at the nearest steps that are lengths" with scenarios {
   play(() => {
     tern = sent()
     edit_sheet(tern, :give_range)

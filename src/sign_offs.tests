@@ -416,7 +416,7 @@ test "whatever has passed between them, the loft is mailed and shown all since t
   })
 }
 
-test "if every suspect is confirmed, the owner is told to talk to the loft"
+test "if every suspect is the same twice, the owner is told to talk to the loft"
     with scenarios, test_tabs {
   play(() => {
     order = measured()

@@ -118,12 +118,12 @@ pub State is saved_state.Stored {
     kept_names_differ = tx.keeps_rule("a sheet takes no name that it already has", names_differ)
     proved require kept_names_differ
 
-    confirmed = sails.all_changes(
+    same_twice = sails.all_changes(
       before.sails,
-      (_, was, now) => sail_rules.confirms_only_close_readings(opened(was), opened(now)),
+      (_, was, now) => sail_rules.only_close_is_same_twice(opened(was), opened(now)),
     )
-    kept_confirmed = tx.keeps_rule("only a close reading is marked as the same twice", confirmed)
-    proved require kept_confirmed
+    kept_same_twice = tx.keeps_rule("only a close reading counts as the same twice", same_twice)
+    proved require kept_same_twice
 
     lofts_word = sails.all_changes(before.sails, (_, was, now) => {
       is_sailmaker or sail_rules.leaves_acceptances(opened(was), opened(now))
@@ -260,8 +260,10 @@ pub State is saved_state.Stored {
       stored => sail_rules.has_no_stale_acceptances(opened(stored)),
       holds => holds,
     )
-    kept_none_stale =
-      checks.keeps_rule("an acceptance ends with its number, range or mark", none_stale)
+    kept_none_stale = checks.keeps_rule(
+      "an acceptance ends with its number, its range or its same twice",
+      none_stale,
+    )
     proved require kept_none_stale
 
     within_ranges = sails.all_new_values(

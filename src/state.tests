@@ -172,7 +172,7 @@ test "a sailmaker can't plant a number for a measurement that's yet to be added"
 }
 
 test "a number goes with its measurement" {
-  was = Sail { ..sail_of(measured([300, 400, 700, 50])), confirmed: [4] }
+  was = Sail { ..sail_of(measured([300, 400, 700, 50])), same_twice: [4] }
   expect change("sam", was, sail_of(good())) is none
   var left_behind = sail_of(good())
   left_behind.survey.numbers[4] = 50
@@ -255,58 +255,58 @@ test "a sheet takes no name that it already has" {
   expect change("ann", with_namesakes(), without_number(with_namesakes(), 3)) is none
 }
 
-test "only the owner marks a number as the same twice, or takes that mark off" {
+test "only the owner makes a number the same twice, or undoes that" {
   rule = "only the owner enters numbers or signs off"
   plain = sail_of(measured([300, 400, 711]))
-  marked = Sail { ..plain, confirmed: [2] }
-  (was, now) = each((plain, marked), (marked, plain))
+  repeated = Sail { ..plain, same_twice: [2] }
+  (was, now) = each((plain, repeated), (repeated, plain))
   expect change("ann", was, now) is none
   expect change("sam", was, now) == rule
-  expect change("sam", none, Sail { ..sail_of(measured([0, 0, 0]), :draft), confirmed: [2] })
+  expect change("sam", none, Sail { ..sail_of(measured([0, 0, 0]), :draft), same_twice: [2] })
     == rule
 }
 
-test "a sailmaker takes a mark off by rewording its own measurement, and can't leave it on" {
+test "a sailmaker clears a same twice by rewording its own measurement, and can't leave it" {
   rule = "only the owner enters numbers or signs off"
-  was = Sail { ..sail_of(measured([300, 400, 711])), confirmed: [1, 2] }
+  was = Sail { ..sail_of(measured([300, 400, 711])), same_twice: [1, 2] }
   reworded = edited(was, MeasurementDetails { name: "Length 1", instructions: "Pull hard." })
-  expect change("sam", was, Sail { ..reworded, confirmed: [2] }) is none
-  expect change("sam", was, Sail { ..reworded, confirmed: [] }) == rule
+  expect change("sam", was, Sail { ..reworded, same_twice: [2] }) is none
+  expect change("sam", was, Sail { ..reworded, same_twice: [] }) == rule
   expect change("sam", was, reworded) == rule
-  expect not sail_rules.confirms_only_close_readings(was, reworded)
+  expect not sail_rules.only_close_is_same_twice(was, reworded)
 
   in_capitals = edited(was, MeasurementDetails { name: "LENGTH 1" })
   expect change("sam", was, in_capitals) is none
-  expect change("sam", was, Sail { ..in_capitals, confirmed: [2] }) == rule
+  expect change("sam", was, Sail { ..in_capitals, same_twice: [2] }) == rule
 }
 
-test "only a close reading is marked as the same twice" {
-  was = Sail { ..sail_of(measured([300, 0, 711])), confirmed: [1] }
+test "only a close reading counts as the same twice" {
+  was = Sail { ..sail_of(measured([300, 0, 711])), same_twice: [1] }
   now = each(
     Sail { ..was, survey: measured([306, 0, 711]) },
     Sail { ..was, survey: measured([294, 0, 711]) },
     Sail { ..was, survey: measured([0, 0, 711]) },
-    Sail { ..was, survey: measured([300, 0, 717]), confirmed: [1, 3] },
-    Sail { ..was, confirmed: [1, 2] },
-    Sail { ..was, survey: measured([300, 400, 711]), confirmed: [1, 2] },
+    Sail { ..was, survey: measured([300, 0, 717]), same_twice: [1, 3] },
+    Sail { ..was, same_twice: [1, 2] },
+    Sail { ..was, survey: measured([300, 400, 711]), same_twice: [1, 2] },
   )
-  expect change("ann", was, now) == "only a close reading is marked as the same twice"
+  expect change("ann", was, now) == "only a close reading counts as the same twice"
 }
 
 test "how close is close goes by the sail's units, and the reading has to be the owner's" {
   (units, allowance) = each((Units.metric, 5), (Units.imperial, 3))
-  var was = Sail { ..sail_of(measured([300, 400, 711])), confirmed: each([], [1]) }
+  var was = Sail { ..sail_of(measured([300, 400, 711])), same_twice: each([], [1]) }
   was.survey.sheet.units = units
-  var now = Sail { ..was, confirmed: [1] }
+  var now = Sail { ..was, same_twice: [1] }
   now.survey.numbers[1] = 300 + allowance
   expect change("ann", was, now) is none
   expect change("sam", was, now) == "only the owner enters numbers or signs off"
   now.survey.numbers[1] = 301 + allowance
-  expect change("ann", was, now) == "only a close reading is marked as the same twice"
+  expect change("ann", was, now) == "only a close reading counts as the same twice"
 }
 
 // Its first number is 1 mm over its range, and has come out the same twice.
-fn undecided() -> Sail { Sail { ..sail_of(ranged(good(), 299)), confirmed: [1] } }
+fn undecided() -> Sail { Sail { ..sail_of(ranged(good(), 299)), same_twice: [1] } }
 
 fn accepted(was: Sail, by: Str = "Sam") -> Sail {
   var now = copy was
@@ -332,8 +332,8 @@ test "a sailmaker accepts what was saved, under their own name" {
   expect change("sam", undecided(), accepted(undecided(), "Kim")) == rule
   expect change("sam", Sail { ..undecided(), survey: good() }, accepted(undecided())) == rule
   expect change("sam", none, accepted(sail_of(measured([0, 0, 0]), :draft))) == rule
-  unmarked = Sail { ..undecided(), confirmed: [] }
-  expect change("sam", unmarked, accepted(unmarked)) == rule
+  taken_once = Sail { ..undecided(), same_twice: [] }
+  expect change("sam", taken_once, accepted(taken_once)) == rule
 
   // On his own boat, Sam could otherwise change another number as he accepts this one.
   var changed = accepted(undecided())
@@ -341,16 +341,17 @@ test "a sailmaker accepts what was saved, under their own name" {
   expect not sail_rules.accepts_only_what_was_saved(undecided(), changed, "Sam")
 }
 
-test "an acceptance ends with its number, range or mark" {
+test "an acceptance ends with its number, its range or its same twice" {
   was = accepted(undecided())
   (user_id, now) = each(
     ("ann", accepted(sail_of(ranged(also_good(), 299)))),
     ("ann", accepted(Sail { ..was, survey: ranged(also_good(), 299) })),
-    ("ann", Sail { ..was, confirmed: [] }),
+    ("ann", Sail { ..was, same_twice: [] }),
     ("sam", accepted(Sail { ..was, survey: ranged(good(), 298) })),
     ("sam", accepted(Sail { ..was, survey: good() })),
   )
-  expect change(user_id, was, now) == "an acceptance ends with its number, range or mark"
+  expect change(user_id, was, now)
+    == "an acceptance ends with its number, its range or its same twice"
 }
 
 test "an acceptance lets by just its own number and range, and no failing check" {

@@ -37,7 +37,7 @@ pub view AcceptDialog(sail: ShownSail, finding: Finding, on.close) {
           "Its number has been cleared."
         }
       </p>
-      if sail.confirmed.has(finding.measurement.id) {
+      if sail.same_twice.has(finding.measurement.id) {
         <p class="closeness">{closeness(@survey.sheet.units)}</p>
       }
       <Field label="Reason" name="reason" autocomplete="off" required/>

@@ -64,7 +64,7 @@ fn describe(what: Happening, units: Units) -> Text {
     :sent => "sent the sheet."
     :number_changed(change) => describe_number(change, units)
     :voided(name, length) => "cleared {units.show(length)} from {name}."
-    :confirmed(name) => "measured {name} again, and got the same."
+    :same_twice(name) => "measured {name} again, and got the same."
     :came_close(name, was, now) =>
       "measured {name} again as {units.show(now)}, which counts as the same as {units.show(was)}."
     :accepted(name, length, _) => "accepted {units.show(length)} for {name}:"

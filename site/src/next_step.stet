@@ -26,7 +26,7 @@ pub view NextStep(sail: ShownSail) {
     >
       <SendButton sail={sail}/>
     </Banner>
-    :measuring | :failing => if next_request(sail.snapshot.survey, sail.confirmed) is none {
+    :measuring | :failing => if next_request(sail.snapshot.survey, sail.same_twice) is none {
       <Banner
         tone="failing"
         title="Measuring again hasn't settled it"
@@ -78,7 +78,7 @@ pub view NextStep(sail: ShownSail) {
 }
 
 fn undecided(sail: ShownSail) -> List<Measurement> {
-  ids = to_decide(sail.snapshot.survey, sail.confirmed)
+  ids = to_decide(sail.snapshot.survey, sail.same_twice)
   sail.snapshot.survey.sheet.measurements.filter(it => ids.has(it.id))
 }
 

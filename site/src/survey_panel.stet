@@ -28,7 +28,7 @@ pub view SurveyPanel(sail: ShownSail) {
   live held_id = if sail.may_measure { @held.value?.measurement.id } else { @viewed_id }
   live survey = sail.snapshot.survey
   live tally = progress(@survey)
-  live requested = find(@survey, next_request(@survey, sail.confirmed)?.id())
+  live requested = find(@survey, next_request(@survey, sail.same_twice)?.id())
   live in_hand = if @held_id is none { @requested } else { find(@survey, @held_id) }
 
   task hold_request {
@@ -106,7 +106,7 @@ view InHand(sail: ShownSail, measurement: Measurement, held: Held?, on.retake, o
   live survey = sail.snapshot.survey
   live length = @survey.numbers.get(measurement.id)
   live failing = check_failures(@survey, measurement.id)
-  live is_with_loft = to_decide(@survey, sail.confirmed).has(measurement.id)
+  live is_with_loft = to_decide(@survey, sail.same_twice).has(measurement.id)
   live is_in_doubt = failures(@survey, measurement.id) > 0 and not @is_with_loft
 
   <article class="card in-hand" aria-live="polite">
@@ -175,7 +175,7 @@ view MeasurementRow(sail: ShownSail, measurement: Measurement, is_in_hand: Bool,
   <li>
     <button class="plain measurement" aria-current={is_in_hand} on.click={on.pick()}>
       <span class="name">{measurement.details.name}</span>
-      if sail.confirmed.has(measurement.id) { <span class="badge">"Same twice"</span> }
+      if sail.same_twice.has(measurement.id) { <span class="badge">"Same twice"</span> }
       if @failing > 0 { <span class="badge danger">"{@failing} failing"</span> }
       if @survey.numbers.get(measurement.id) is some(length) {
         <strong class="length number">{@survey.sheet.units.show(length)}</strong>
