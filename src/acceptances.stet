@@ -29,7 +29,7 @@ export mutation give(
 }
 
 fn accepted(saved: Sail, seen: Seen<Finding>, reason: Reason, by: Str) -> Sail {
-  claim if succeeds { sail_rules.accepts_only_what_was_saved(saved, result, by) }
+  claim if succeeds { sail_rules.accepts_what_was_saved(saved, result, by) }
 
   // If their screen is up to date, and the number is unexpected and the same twice, they aren't
   // refused.

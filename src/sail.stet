@@ -84,16 +84,16 @@ pub fn Sail.set_number(edit self, id: Int, length: Length?) {
     other == id or @survey.numbers.get(other) == (old @survey.numbers).get(other)
   }
 
-  claim sail_rules.leaves_lofts_part(old self, self)
+  claim sail_rules.leaves_sheet_and_cut(old self, self)
   claim sail_rules.only_close_is_same_twice(old self, self)
   claim sail_rules.gives_no_acceptance(old self, self)
   claim if (old @survey.numbers).get(id) != length { sail_rules.leaves_acceptances(old self, self) }
-  claim if sail_rules.has_no_stale_acceptances(old self) {
-    sail_rules.has_no_stale_acceptances(self)
+  claim if sail_rules.acceptance_ends_with_its_number(old self) {
+    sail_rules.acceptance_ends_with_its_number(self)
   }
 
-  claim if sail_rules.has_no_stray_numbers(old self) and @survey.sheet.has_measurement(id) {
-    sail_rules.has_no_stray_numbers(self)
+  claim if sail_rules.numbers_are_on_the_sheet(old self) and @survey.sheet.has_measurement(id) {
+    sail_rules.numbers_are_on_the_sheet(self)
   }
 
   if length is some(number) {
@@ -122,13 +122,13 @@ pub fn Sail.set_acceptance(edit self, id: Int, acceptance: Acceptance?) {
 // length, starts with none. One that's only reworded loses just its "Same twice". An acceptance
 // goes with that, or with its range.
 pub fn Sail.set_sheet(edit self, sheet: Sheet) {
-  claim sail_rules.leaves_owners_part(old self, self)
+  claim sail_rules.leaves_numbers_and_sign_off(old self, self)
   claim sail_rules.only_close_is_same_twice(old self, self)
-  claim sail_rules.keeps_numbers_in_place(old self, self)
-  claim sail_rules.has_no_stray_numbers(self)
+  claim sail_rules.number_keeps_name_and_place(old self, self)
+  claim sail_rules.numbers_are_on_the_sheet(self)
   claim sail_rules.gives_no_acceptance(old self, self)
-  claim if sail_rules.has_no_stale_acceptances(old self) {
-    sail_rules.has_no_stale_acceptances(self)
+  claim if sail_rules.acceptance_ends_with_its_number(old self) {
+    sail_rules.acceptance_ends_with_its_number(self)
   }
 
   claim identical(@survey.sheet, sheet)

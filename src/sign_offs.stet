@@ -78,7 +78,7 @@ fn cut(saved: Sail, seen: Seen<Snapshot>, sailmaker_id: Str, names: CutNames, no
     result.stage is :cut(_) and result.survey == seen.value.survey
   }
 
-  claim if succeeds { sail_rules.leaves_owners_part(saved, result) }
+  claim if succeeds { sail_rules.leaves_numbers_and_sign_off(saved, result) }
 
   // If their screen is up to date and the sail is signed off, they aren't refused.
   claim if saved.stage is :signed(given) and given.survey == saved.survey {

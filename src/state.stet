@@ -48,232 +48,82 @@ pub State is saved_state.Stored {
 
   // This runs after every change, whichever mutation, job or sign-up made it. If a rule is broken,
   // nothing is saved. Each `proved require` has `stet prove` show that no mutation can break one.
+  // This has to keep one such line of its own, or those in its groups wouldn't reach the mutations.
   fn rules(before: State, after: State, edit tx: saved_state.Tx) {
     State { names, boats, sails, events } = after
-    is_sailmaker = tx.role >= Role.sailmaker.rank()
 
-    only_own_name = names.all_changes(before.names, (member_id, _, _) => member_id == tx.user_id)
-    tx.guard_rule("only a sailmaker can set someone else's name", only_own_name or is_sailmaker)
-
-    only_own_boats = boats.all_old_rows(before.boats, boat => boat.owner_id == tx.user_id)
-      and boats.all_new_values(before.boats, boat => boat.owner_id, id => id == tx.user_id)
-    kept_own_boats =
-      tx.keeps_rule("an owner changes only their own boats", only_own_boats or is_sailmaker)
-    proved require kept_own_boats
-
-    same_owner = boats.all_changes(before.boats, (_, old_boat, new_boat) => {
-      old_boat is none or new_boat is none or old_boat?.owner_id == new_boat?.owner_id
-    })
-
-    kept_same_owner = tx.keeps_rule("a boat never changes hands", same_owner)
-    proved require kept_same_owner
-
-    few_boats = boats.all_new_values(
-      before.boats,
-      boat => boat.owner_id,
-      id => boats.count_by(it => it.owner, id) <= max_own_boats,
+    // Anyone but a sailmaker keeps to their own rows.
+    tx.guard_rule(
+      "only a sailmaker can set someone else's name",
+      is_sailmaker(tx) or names.all_changes(before.names, (id, _, _) => id == tx.user_id),
     )
-    kept_few_boats = tx.keeps_rule("an owner adds only so many boats", few_boats or is_sailmaker)
-    proved require kept_few_boats
 
-    only_own_sails = sails.all_old_rows(before.sails, stored => stored.owner == tx.user_id)
-    kept_own_sails =
-      tx.keeps_rule("an owner changes only their own sails", only_own_sails or is_sailmaker)
-    proved require kept_own_sails
-
-    lofts_part = sails.all_changes(before.sails, (_, was, now) => {
-      is_sailmaker or sail_rules.leaves_lofts_part(opened(was), opened(now))
-    })
-
-    kept_lofts_part = tx.keeps_rule("only a sailmaker writes a sheet or cuts a sail", lofts_part)
-    proved require kept_lofts_part
-
-    // Otherwise a sailmaker could pass the next rule by making the sail their own.
-    same_hands = sails.all_changes(
-      before.sails,
-      (_, was, now) => was is none or now is none or was?.owner == now?.owner,
+    only_own_boats = tx.keeps_rule(
+      "an owner changes only their own boats",
+      is_sailmaker(tx)
+        or (boats.all_old_rows(before.boats, boat => boat.owner_id == tx.user_id)
+          and boats.all_new_values(before.boats, boat => boat.owner_id, id => id == tx.user_id)),
     )
-    kept_same_hands = tx.keeps_rule("a sail never changes hands", same_hands)
-    proved require kept_same_hands
+    proved require only_own_boats
 
-    owners_part = sails.all_changes(before.sails, (_, was, now) => {
-      now?.owner == tx.user_id or sail_rules.leaves_owners_part(opened(was), opened(now))
-    })
-
-    kept_owners_part = tx.keeps_rule("only the owner enters numbers or signs off", owners_part)
-    proved require kept_owners_part
-
-    in_place = sails.all_changes(
-      before.sails,
-      (_, was, now) => sail_rules.keeps_numbers_in_place(opened(was), opened(now)),
+    only_own_sails = tx.keeps_rule(
+      "an owner changes only their own sails",
+      is_sailmaker(tx) or sails.all_old_rows(before.sails, stored => stored.owner == tx.user_id),
     )
-    kept_in_place =
-      tx.keeps_rule("a number keeps the name and place that it was taken for", in_place)
-    proved require kept_in_place
+    proved require only_own_sails
 
-    names_differ = sails.all_changes(
-      before.sails,
-      (_, was, now) => sail_rules.repeats_no_name(opened(was), opened(now)),
-    )
-    kept_names_differ = tx.keeps_rule("a sheet takes no name that it already has", names_differ)
-    proved require kept_names_differ
-
-    same_twice = sails.all_changes(
-      before.sails,
-      (_, was, now) => sail_rules.only_close_is_same_twice(opened(was), opened(now)),
-    )
-    kept_same_twice = tx.keeps_rule("only a close reading counts as the same twice", same_twice)
-    proved require kept_same_twice
-
-    lofts_word = sails.all_changes(before.sails, (_, was, now) => {
-      is_sailmaker or sail_rules.leaves_acceptances(opened(was), opened(now))
-    })
-
-    kept_lofts_word =
-      tx.keeps_rule("only a sailmaker accepts a number or takes that back", lofts_word)
-    proved require kept_lofts_word
-
-    only_accepts = sails.all_changes(before.sails, (_, was, now) => {
-      sail_rules.accepts_only_what_was_saved(
-        opened(was),
-        opened(now),
-        names.get(tx.user_id) else "",
-      )
-    })
-
-    kept_only_accepts =
-      tx.keeps_rule("a sailmaker accepts what was saved, under their own name", only_accepts)
-    proved require kept_only_accepts
-
-    agreed = sails.all_changes(
-      before.sails,
-      (_, was, now) => sail_rules.signs_only_agreement(opened(was), opened(now)),
-    )
-    kept_agreed = tx.keeps_rule("nobody signs off until everything agrees", agreed)
-    proved require kept_agreed
-
-    withdrawn = sails.all_changes(
-      before.sails,
-      (_, was, now) => sail_rules.withdraws_stale_sign_off(opened(was), opened(now)),
-    )
-    kept_withdrawn = tx.keeps_rule("a change withdraws the sign-off", withdrawn)
-    proved require kept_withdrawn
-
-    dated = sails.all_changes(
-      before.sails,
-      (_, was, now) => sail_rules.dates_new_sign_off(opened(was), opened(now), tx.now),
-    )
-    kept_dated = tx.keeps_rule("a sign-off has the time that it was given", dated)
-    proved require kept_dated
-
-    cut_as_signed = sails.all_changes(
-      before.sails,
-      (_, was, now) => sail_rules.cuts_only_what_was_signed(opened(was), opened(now)),
-    )
-    kept_cut_as_signed =
-      tx.keeps_rule("a sail is cut only on the numbers that were signed off", cut_as_signed)
-    proved require kept_cut_as_signed
-
-    still_sent = sails.all_changes(
-      before.sails,
-      (_, was, now) => sail_rules.stays_sent(opened(was), opened(now)),
-    )
-    kept_sent =
-      tx.keeps_rule("a sail that's been sent never goes back to being a draft", still_sent)
-    proved require kept_sent
-
-    cut_is_final =
-      sails.all_old_rows(before.sails, stored => opened(stored)?.stage is not some(:cut(_)))
-    kept_cut_is_final = tx.keeps_rule("a sail that's been cut never changes", cut_is_final)
-    proved require kept_cut_is_final
-
-    cut_is_true =
-      sails.all_changes(before.sails, (_, _, now) => records_cut(after, tx, opened(now)))
-    kept_cut_is_true = tx.keeps_rule("a cut records who, when and for which boat", cut_is_true)
-    proved require kept_cut_is_true
-
-    same_boat = sails.all_changes(
-      before.sails,
-      (_, was, now) => sail_rules.stays_on_its_boat(opened(was), opened(now)),
-    )
-    kept_same_boat = tx.keeps_rule("a sail keeps its boat and its units", same_boat)
-    proved require kept_same_boat
-
-    is_fixed = events.all_changes(before.events, ((sail_id, _), was, now) => {
-      if now is some(stored) {
-        was is none and sails.get(sail_id)?.owner == stored.owner
-      } else {
-        not sails.has(sail_id)
-      }
-    })
-
-    kept_fixed = tx.keeps_rule("a sail's history is its owner's, and only grows", is_fixed)
-    proved require kept_fixed
-
-    only_own_history =
-      events.all_new_values(before.events, stored => stored.owner, id => id == tx.user_id)
     tx.guard_rule(
       "an owner writes only in their own sails' history",
-      only_own_history or is_sailmaker,
+      is_sailmaker(tx)
+        or events.all_new_values(before.events, stored => stored.owner, id => id == tx.user_id),
     )
 
-    is_attributed = events.all_changes(before.events, (_, _, now) => {
-      happened = opened(now) else return true
-      happened.at == tx.now
-        and happened.author_id == tx.user_id
-        and happened.author == (names.get(tx.user_id) else "")
-    })
-
-    tx.guard_rule("nobody writes history under another name or time", is_attributed)
+    boat_rules(before, after, edit tx)
+    order_rules(before, after, edit tx)
+    sheet_rules(before, after, edit tx)
+    number_rules(before, after, edit tx)
+    acceptance_rules(before, after, edit tx)
+    sign_off_rules(before, after, edit tx)
+    cutting_rules(before, after, edit tx)
+    history_rules(before, after, edit tx)
   }
 
   fn invariants(before: State, after: State, edit checks: saved_state.Checks) {
     State { boats, sails, .. } = after
 
-    owned_with_boat = sails.all_new_values(
-      before.sails,
-      stored => (Text(opened(stored)?.boat_id else ""), stored.owner),
-      ((boat_id, owner_id)) => boats.get(boat_id)?.owner_id == owner_id,
+    belongs_to_boats_owner = checks.keeps_rule(
+      "a sail belongs to its boat's owner",
+      sails.all_new_values(
+        before.sails,
+        stored => (Text(opened(stored)?.boat_id else ""), stored.owner),
+        ((boat_id, owner_id)) => boats.get(boat_id)?.owner_id == owner_id,
+      ),
     )
-    kept_owned_with_boat = checks.keeps_rule("a sail belongs to its boat's owner", owned_with_boat)
-    proved require kept_owned_with_boat
+    proved require belongs_to_boats_owner
 
-    signed_as_it_stands = sails.all_new_values(
-      before.sails,
-      stored => sail_rules.is_signed_as_it_stands(opened(stored)),
-      holds => holds,
+    sign_off_is_for_its_numbers = checks.keeps_rule(
+      "a sign-off is for its sail's numbers",
+      all_new_sails(before, after, sail_rules.sign_off_is_for_its_numbers),
     )
-    kept_signed_as_it_stands =
-      checks.keeps_rule("a sign-off is for its sail's numbers", signed_as_it_stands)
-    proved require kept_signed_as_it_stands
+    proved require sign_off_is_for_its_numbers
 
-    no_strays = sails.all_new_values(
-      before.sails,
-      stored => sail_rules.has_no_stray_numbers(opened(stored)),
-      holds => holds,
+    numbers_are_on_the_sheet = checks.keeps_rule(
+      "a number is for a measurement on the sheet",
+      all_new_sails(before, after, sail_rules.numbers_are_on_the_sheet),
     )
-    kept_no_strays = checks.keeps_rule("a number is for a measurement on the sheet", no_strays)
-    proved require kept_no_strays
+    proved require numbers_are_on_the_sheet
 
-    none_stale = sails.all_new_values(
-      before.sails,
-      stored => sail_rules.has_no_stale_acceptances(opened(stored)),
-      holds => holds,
-    )
-    kept_none_stale = checks.keeps_rule(
+    acceptance_ends_with_its_number = checks.keeps_rule(
       "an acceptance ends with its number, its range or its same twice",
-      none_stale,
+      all_new_sails(before, after, sail_rules.acceptance_ends_with_its_number),
     )
-    proved require kept_none_stale
+    proved require acceptance_ends_with_its_number
 
-    within_ranges = sails.all_new_values(
-      before.sails,
-      stored => sail_rules.is_signed_within_ranges(opened(stored)),
-      holds => holds,
+    signed_is_in_range_or_accepted = checks.keeps_rule(
+      "a signed or cut number is in its range, or accepted",
+      all_new_sails(before, after, sail_rules.signed_is_in_range_or_accepted),
     )
-    kept_within_ranges =
-      checks.keeps_rule("a signed or cut number is in its range, or accepted", within_ranges)
-    proved require kept_within_ranges
+    proved require signed_is_in_range_or_accepted
 
     checks_are_whole = sails.all_changes(before.sails, (_, _, stored) => {
       sheet = opened(stored)?.survey.sheet else return true
@@ -291,16 +141,165 @@ pub State is saved_state.Stored {
 
     checks.guard_rule("each row of a sheet has an id of its own", ids_differ)
 
-    no_sails_left = boats.all_changes(
-      before.boats,
-      (id, _, boat) => boat is not none or sails.count_by(it => it.boat, id) == 0,
+    boat_with_sails_stays = checks.keeps_rule(
+      "a boat that has sails isn't removed",
+      boats.all_changes(
+        before.boats,
+        (id, _, boat) => boat is not none or sails.count_by(it => it.boat, id) == 0,
+      ),
     )
-    kept_no_sails_left = checks.keeps_rule("a boat that has sails isn't removed", no_sails_left)
-    proved require kept_no_sails_left
+    proved require boat_with_sails_stays
   }
 }
 
-fn records_cut(db: State, tx: saved_state.Tx, changed: read Sail?) -> Bool {
+// ## The groups of rules
+//
+// A rule that calls a function in sail_rules.stet has that function's name, and its sentence stands
+// above the function there. Most also have a test in state.tests, with the sentence as its title.
+
+fn boat_rules(before: State, after: State, edit tx: saved_state.Tx) {
+  boat_never_changes_hands = tx.keeps_rule(
+    "a boat never changes hands",
+    after.boats.all_changes(
+      before.boats,
+      (_, was, now) => was is none or now is none or was?.owner_id == now?.owner_id,
+    ),
+  )
+  proved require boat_never_changes_hands
+
+  only_so_many_boats = tx.keeps_rule(
+    "an owner adds only so many boats",
+    is_sailmaker(tx)
+      or after.boats.all_new_values(
+        before.boats,
+        boat => boat.owner_id,
+        id => after.boats.count_by(it => it.owner, id) <= max_own_boats,
+      ),
+  )
+  proved require only_so_many_boats
+}
+
+// What's settled once a sail has been started, or sent.
+fn order_rules(before: State, after: State, edit tx: saved_state.Tx) {
+  // Otherwise a sailmaker could enter its numbers by making the sail their own.
+  sail_never_changes_hands = tx.keeps_rule(
+    "a sail never changes hands",
+    after.sails.all_changes(
+      before.sails,
+      (_, was, now) => was is none or now is none or was?.owner == now?.owner,
+    ),
+  )
+  proved require sail_never_changes_hands
+
+  keeps_boat_and_units = tx.keeps_rule(
+    "a sail keeps its boat and its units",
+    all_sails(before, after, sail_rules.keeps_boat_and_units),
+  )
+  proved require keeps_boat_and_units
+
+  never_back_to_draft = tx.keeps_rule(
+    "a sail that's been sent never goes back to being a draft",
+    all_sails(before, after, sail_rules.never_back_to_draft),
+  )
+  proved require never_back_to_draft
+}
+
+fn sheet_rules(before: State, after: State, edit tx: saved_state.Tx) {
+  leaves_sheet_and_cut = tx.keeps_rule(
+    "only a sailmaker writes a sheet or cuts a sail",
+    is_sailmaker(tx) or all_sails(before, after, sail_rules.leaves_sheet_and_cut),
+  )
+  proved require leaves_sheet_and_cut
+
+  takes_no_name_it_has = tx.keeps_rule(
+    "a sheet takes no name that it already has",
+    all_sails(before, after, sail_rules.takes_no_name_it_has),
+  )
+  proved require takes_no_name_it_has
+}
+
+fn number_rules(before: State, after: State, edit tx: saved_state.Tx) {
+  leaves_numbers_and_sign_off = tx.keeps_rule(
+    "only the owner enters numbers or signs off",
+    after.sails.all_changes(before.sails, (_, was, now) => {
+      now?.owner == tx.user_id or sail_rules.leaves_numbers_and_sign_off(opened(was), opened(now))
+    }),
+  )
+  proved require leaves_numbers_and_sign_off
+
+  number_keeps_name_and_place = tx.keeps_rule(
+    "a number keeps the name and place that it was taken for",
+    all_sails(before, after, sail_rules.number_keeps_name_and_place),
+  )
+  proved require number_keeps_name_and_place
+
+  only_close_is_same_twice = tx.keeps_rule(
+    "only a close reading counts as the same twice",
+    all_sails(before, after, sail_rules.only_close_is_same_twice),
+  )
+  proved require only_close_is_same_twice
+}
+
+fn acceptance_rules(before: State, after: State, edit tx: saved_state.Tx) {
+  leaves_acceptances = tx.keeps_rule(
+    "only a sailmaker accepts a number or takes that back",
+    is_sailmaker(tx) or all_sails(before, after, sail_rules.leaves_acceptances),
+  )
+  proved require leaves_acceptances
+
+  accepts_what_was_saved = tx.keeps_rule(
+    "a sailmaker accepts what was saved, under their own name",
+    all_sails(before, after, (was, now) => {
+      sail_rules.accepts_what_was_saved(was, now, after.names.get(tx.user_id) else "")
+    }),
+  )
+  proved require accepts_what_was_saved
+}
+
+fn sign_off_rules(before: State, after: State, edit tx: saved_state.Tx) {
+  signs_off_once_all_agrees = tx.keeps_rule(
+    "nobody signs off until everything agrees",
+    all_sails(before, after, sail_rules.signs_off_once_all_agrees),
+  )
+  proved require signs_off_once_all_agrees
+
+  change_withdraws_sign_off = tx.keeps_rule(
+    "a change withdraws the sign-off",
+    all_sails(before, after, sail_rules.change_withdraws_sign_off),
+  )
+  proved require change_withdraws_sign_off
+
+  sign_off_has_its_time = tx.keeps_rule(
+    "a sign-off has the time that it was given",
+    all_sails(before, after, (was, now) => sail_rules.sign_off_has_its_time(was, now, tx.now)),
+  )
+  proved require sign_off_has_its_time
+}
+
+fn cutting_rules(before: State, after: State, edit tx: saved_state.Tx) {
+  cuts_only_what_was_signed = tx.keeps_rule(
+    "a sail is cut only on the numbers that were signed off",
+    all_sails(before, after, sail_rules.cuts_only_what_was_signed),
+  )
+  proved require cuts_only_what_was_signed
+
+  cut_never_changes = tx.keeps_rule(
+    "a sail that's been cut never changes",
+    after.sails.all_old_rows(before.sails, stored => opened(stored)?.stage is not some(:cut(_))),
+  )
+  proved require cut_never_changes
+
+  cut_records_who_and_when = tx.keeps_rule(
+    "a cut records who, when and for which boat",
+    after.sails.all_changes(
+      before.sails,
+      (_, _, now) => records_who_and_when(after, tx, opened(now)),
+    ),
+  )
+  proved require cut_records_who_and_when
+}
+
+fn records_who_and_when(db: State, tx: saved_state.Tx, changed: read Sail?) -> Bool {
   now = changed else return true
   :cut(cutting) = now.stage else return true
   (some(names), some(its_boat)) = (cutting.names, db.boats.get(now.boat_id)) else return false
@@ -310,6 +309,41 @@ fn records_cut(db: State, tx: saved_state.Tx, changed: read Sail?) -> Bool {
     and names.owner == (db.names.get(its_boat.owner_id) else "")
     and names.sailmaker == (db.names.get(now.sailmaker_id) else "")
     and names.cut_by == (db.names.get(tx.user_id) else "")
+}
+
+fn history_rules(before: State, after: State, edit tx: saved_state.Tx) {
+  history_only_grows = tx.keeps_rule(
+    "a sail's history is its owner's, and only grows",
+    after.events.all_changes(before.events, ((sail_id, _), was, now) => {
+      stored = now else return not after.sails.has(sail_id)
+      was is none and after.sails.get(sail_id)?.owner == stored.owner
+    }),
+  )
+  proved require history_only_grows
+
+  tx.guard_rule(
+    "nobody writes history under another name or time",
+    after.events.all_changes(before.events, (_, _, now) => {
+      happened = opened(now) else return true
+      happened.at == tx.now
+        and happened.author_id == tx.user_id
+        and happened.author == (after.names.get(tx.user_id) else "")
+    }),
+  )
+}
+
+// ## What the rules are written in
+
+fn is_sailmaker(tx: saved_state.Tx) -> Bool { tx.role >= Role.sailmaker.rank() }
+
+// Tests each sail that was added, edited or removed, as it was and as it is.
+fn all_sails(before: State, after: State, holds: fn(read Sail?, read Sail?) -> Bool) -> Bool {
+  after.sails.all_changes(before.sails, (_, was, now) => holds(opened(was), opened(now)))
+}
+
+// Tests each sail that was added or edited, as it is, unless it failed before too.
+fn all_new_sails(before: State, after: State, holds: fn(read Sail?) -> Bool) -> Bool {
+  after.sails.all_new_values(before.sails, stored => holds(opened(stored)), passed => passed)
 }
 
 // Only the rules may use this, as main.stet claims.

@@ -338,7 +338,7 @@ test "a sailmaker accepts what was saved, under their own name" {
   // On his own boat, Sam could otherwise change another number as he accepts this one.
   var changed = accepted(undecided())
   changed.set_number(2, 401)
-  expect not sail_rules.accepts_only_what_was_saved(undecided(), changed, "Sam")
+  expect not sail_rules.accepts_what_was_saved(undecided(), changed, "Sam")
 }
 
 test "an acceptance ends with its number, its range or its same twice" {
@@ -366,10 +366,10 @@ test "an acceptance lets by just its own number and range, and no failing check"
 // No change gets this far, so it's for the rows that a release starts with.
 test "a signed or cut number is in its range, or accepted" {
   stage = each(signed(good()), cut(good()))
-  expect sail_rules.is_signed_within_ranges(sail_of(ranged(good(), 300), stage))
-    and not sail_rules.is_signed_within_ranges(Sail { ..undecided(), stage })
-  expect sail_rules.is_signed_within_ranges(accepted(Sail { ..undecided(), stage }))
-  expect not sail_rules.is_signed_within_ranges(
+  expect sail_rules.signed_is_in_range_or_accepted(sail_of(ranged(good(), 300), stage))
+    and not sail_rules.signed_is_in_range_or_accepted(Sail { ..undecided(), stage })
+  expect sail_rules.signed_is_in_range_or_accepted(accepted(Sail { ..undecided(), stage }))
+  expect not sail_rules.signed_is_in_range_or_accepted(
     accepted(sail_of(each(ranged(good(), 298), ranged(also_good(), 299)), stage))
   )
 }
@@ -420,8 +420,8 @@ test "a sign-off has the time that it was given" {
 // No change gets this far, so it's for the rows that a release starts with.
 test "a sign-off is for its sail's numbers" {
   stage = each(signed(good()), cut(good()))
-  expect sail_rules.is_signed_as_it_stands(sail_of(good(), stage))
-  expect not sail_rules.is_signed_as_it_stands(sail_of(also_good(), stage))
+  expect sail_rules.sign_off_is_for_its_numbers(sail_of(good(), stage))
+  expect not sail_rules.sign_off_is_for_its_numbers(sail_of(also_good(), stage))
 }
 
 test "a sail is cut only on the numbers that were signed off" {
