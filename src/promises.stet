@@ -44,9 +44,7 @@ pub fn recording(user: User, edit db: State, edit tx: Tx, seen: Seen<Reading>, l
   }
 
   measuring.record(user, edit db, edit tx, seen, length)
-  prove (old db).sails.row(seen.value.sail_id)?.owner == user.id
-  prove db.sails.row(seen.value.sail_id)?.owner == user.id
-  prove access.saved_sail(db, user, seen.value.sail_id) is not none
+  proof owner_can_look(old db, db, user, seen.value.sail_id)
 }
 
 pub fn reading_again(user: User, edit db: State, edit tx: Tx, seen: Seen<Reading>, length: Length) {
@@ -58,9 +56,7 @@ pub fn reading_again(user: User, edit db: State, edit tx: Tx, seen: Seen<Reading
   }
 
   measuring.record(user, edit db, edit tx, seen, length)
-  prove (old db).sails.row(seen.value.sail_id)?.owner == user.id
-  prove db.sails.row(seen.value.sail_id)?.owner == user.id
-  prove access.saved_sail(db, user, seen.value.sail_id) is not none
+  proof owner_can_look(old db, db, user, seen.value.sail_id)
 }
 
 pub fn clearing(user: User, edit db: State, edit tx: Tx, seen: Seen<Reading>) {
@@ -69,9 +65,16 @@ pub fn clearing(user: User, edit db: State, edit tx: Tx, seen: Seen<Reading>) {
   }
 
   measuring.clear(user, edit db, edit tx, seen)
-  prove (old db).sails.row(seen.value.sail_id)?.owner == user.id
-  prove db.sails.row(seen.value.sail_id)?.owner == user.id
-  prove access.saved_sail(db, user, seen.value.sail_id) is not none
+  proof owner_can_look(old db, db, user, seen.value.sail_id)
+}
+
+// The claims above read the sail as the caller, before the call and after it. Without being shown
+// that it's theirs at both times, the prover needs its longer search, which is less steady.
+proof fn owner_can_look(before: State, after: State, user: User, sail_id: Str) {
+  require before.sails.row(sail_id)?.owner == user.id
+  require after.sails.row(sail_id)?.owner == user.id
+  claim access.saved_sail(before, user, sail_id) is not none
+  claim access.saved_sail(after, user, sail_id) is not none
 }
 
 spec fn saved_number(db: State, user: User, sail_id: Str, id: Int) -> Length? {
