@@ -1,75 +1,35 @@
 // A sail's numbers and checks, under the one measurement that's in hand.
 import icons { Icon }
-import json { Json }
-import page
-import storage
-import ../../share/asking { check_failures, failures, next_request, progress, to_decide }
+import ../../share/asking { check_failures, failures, progress, to_decide }
 import ../../share/sheet { Measurement }
-import ../../share/survey { Survey }
 import ../../src/measuring { Reading }
 import ../../src/sails { ShownSail }
 import ./acceptance_forms { UnacceptButton }
 import ./check_list { CheckList }
+import ./hand { hand, Held }
 import ./measure_form { MeasureForm }
 import ./range_parts { AcceptedBy, range_working, RangeBadge }
 import ./rig_drawing { RigDrawing }
 
-// A measurement as it was when the owner picked it or was asked for it. `turn` is new each time.
-data Held { measurement: Measurement, turn: Text }
-
-Held is Json
-
 pub view SurveyPanel(sail: ShownSail) {
-  // The owner's eyes are on the tape, so only what they do here may put another in its place. The
-  // browser's tab keeps it, since they may look at another screen, and a phone may reload.
-  live held =
-    storage.slot<Held?>("in hand {sail.snapshot.id}", none, area: :session, shows_notice: false)
-  var viewed_id: Int? = none  // the pick of someone who can only look
-  live held_id = if sail.may_measure { @held.value?.measurement.id } else { @viewed_id }
+  live in_hand = hand(sail)
   live survey = sail.snapshot.survey
   live tally = progress(@survey)
-  live requested = find(@survey, next_request(@survey, sail.same_twice)?.id())
-  live in_hand = if @held_id is none { @requested } else { find(@survey, @held_id) }
 
-  task hold_request {
-    restart on @held_id, @requested
-
-    if @held_id is none and sail.may_measure { hold(@requested) }
-  }
-
-  // Coming back to this panel counts as picking it again.
-  task resume {
-    if sail.may_measure and @held.value is some(kept) { hold(kept.measurement) }
-  }
-
-  // Passing none goes on to what's needed next.
-  fn hold(measurement: Measurement?) {
-    if sail.may_measure {
-      @held.set(measurement.map(it => Held { measurement: it, turn: page.uuid() }))
-    } else {
-      @viewed_id = measurement?.id
-    }
-  }
-
-  // A slow save may end after the owner has picked another, or has picked the same one again.
-  fn let_go(saved: Held?) {
-    @held.change(it => if it == saved { it = none })
-  }
-
-  if @in_hand is some(measurement) {
+  if @in_hand.measurement is some(measurement) {
     <InHand
       key={measurement.id}
       sail={sail}
       measurement={measurement}
-      held={@held.value}
-      on.retake={hold(measurement)}
-      on.done={let_go(value)}
+      held={@in_hand.held}
+      on.retake={@in_hand.hold(measurement)}
+      on.done={@in_hand.let_go(value)}
     />
-  } else if @held_id is not none {
+  } else if @in_hand.held is not none {
     <p class="alert" role="status">"That measurement has been removed from the sheet."</p>
   }
-  if @requested is some(next) and next.id != @in_hand?.id {
-    <div><button on.click={hold(none)}>"Go on to what's needed next"</button></div>
+  if @in_hand.needed_next is some(next) and next.id != @in_hand.measurement?.id {
+    <div><button on.click={@in_hand.hold(none)}>"Go on to what's needed next"</button></div>
   }
   <div class="columns">
     <section>
@@ -82,8 +42,8 @@ pub view SurveyPanel(sail: ShownSail) {
           <MeasurementRow
             sail={sail}
             measurement={measurement}
-            is_in_hand={measurement.id == @in_hand?.id}
-            on.pick={if measurement.id != @held_id { hold(measurement) }}
+            is_in_hand={measurement.id == @in_hand.measurement?.id}
+            on.pick={@in_hand.pick(measurement)}
           />
         }
       </ul>
@@ -97,8 +57,6 @@ pub view SurveyPanel(sail: ShownSail) {
     </section>
   </div>
 }
-
-fn find(survey: Survey, id: Int?) -> Measurement? { survey.sheet.measurement(try id) }
 
 view InHand(sail: ShownSail, measurement: Measurement, held: Held?, on.retake, on.done: Held?) {
   // If the loft makes this a different length, what the owner has read off the tape isn't for it.
