@@ -25,7 +25,7 @@ Signing off and cutting:
 - Nobody signs off until every measurement is in and every check passes.
 - No sail is signed off or cut with a number outside its range, unless a sailmaker has accepted that very number against that very range.
 - An acceptance is for the number and the range that the sailmaker was looking at, and never changes a number or makes a check pass. It ends when either changes or goes, when the "Same twice" goes, or when a sailmaker takes it back before the cut. Changing things back doesn't restore it, and it's never copied.
-- A sign-off is for the exact numbers, sheet and acceptances that the owner was looking at. Any change to those withdraws it, even a close reading or a new order of the measurements, and changing them back doesn't restore it.
+- A sign-off is for the exact numbers, sheet and acceptances that the owner was looking at. Any change to those withdraws it, even a close reading that differs or a new order of the measurements, and changing them back doesn't restore it.
 - A sail is cut only on the numbers that its owner signed off, and that the sailmaker was looking at.
 - A sailmaker's review before cutting always shows whether the owner has written since signing off.
 - Once a sail is cut, its record never changes and is never deleted. That includes the boat's details and the names on its ticket.
@@ -72,7 +72,7 @@ The history:
 - A close reading that changes a number and leaves it "Same twice" is one entry, which gives both lengths and says that they count as the same. Each acceptance has an entry, with its number and reason. So has each acceptance or sign-off that ends, and each number that an edit clears.
 
 Mail is sent about a sail for these reasons, and no others:
-- The owner is mailed when the loft sends the sheet, cuts the sail, cancels one that was sent, withdraws the sign-off or writes, and when an acceptance or an edit ends "Loft to decide".
+- The owner is mailed when the loft sends the sheet, cuts the sail, cancels one that was sent, withdraws the sign-off or writes, and when a sailmaker's acceptance or edit ends "Loft to decide".
 - The sailmaker who started the sail is mailed when the owner signs off, withdraws that or writes, and when the owner's reading makes it "Loft to decide".
 - A run of messages from one person, each within an hour of the last, sends one mail, even if its reader leaves the loft partway. But while the sail is signed off and not cut, each of the owner's messages sends its own.
 - While that sailmaker is disabled or is no longer a sailmaker, each of their mails goes once to every admin who can sign in, even if they started the sail for their own boat. That's judged when the mail is sent, and leaves out an admin who is only invited.
