@@ -23,7 +23,7 @@ import ./standard_sheets { true_mainsail }
 // Sam the sailmaker is making a mainsail for Ann's boat, Tern.
 pub data Order { sam: TestClient, ann: TestClient, boat_id: Text, id: Text }
 
-// The ids of some of the mainsail's measurements.
+// The ids of the mainsail's measurements.
 pub const masthead = 1
 pub const luff = 2
 pub const leech = 3
